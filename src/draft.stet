@@ -1,0 +1,44 @@
+// The draft charter, and how draft.txt is read.
+import ./paper { Mistake }
+
+pub data Draft { title: Text, articles: List<Article> }
+pub data Article { heading: Text, text: Text }
+
+pub fn parse(contents: Str) -> Draft {
+  outline = paper.outline(contents)
+  title = parse_title(outline.opening)
+  var articles = List<Article>(), labels = Set<Text>()
+  for section in outline.sections {
+    label = paper.label(section.heading)
+    text = paper.prose(section.body)
+    if labels.has(label) {
+      fail section.mistake("there's already an article named {label}")
+    }
+
+    if text.is_empty() { fail section.mistake("{label} has no text") }
+    labels.add(label)
+    articles.push(Article { heading: section.heading, text })
+  }
+
+  if articles.is_empty() {
+    fail Mistake { message: `there are no articles. Begin each like "## Article 1: Name"` }
+  }
+
+  Draft { title, articles }
+}
+
+fn parse_title(opening: [paper.Line]) -> Text {
+  written = opening.filter(line => not line.text.is_blank())
+  first = written.first() else fail no_title()
+  title = paper.single_spaced(first.text.strip_prefix("#") else fail no_title())
+  if title.is_empty() { fail no_title() }
+  if written.get(1) is some(stray) {
+    fail stray.mistake(`this is outside any article. Give it a heading, like "## Preamble"`)
+  }
+
+  title
+}
+
+fn no_title() -> Mistake {
+  Mistake { message: `begin with a title, like "# Our Charter"` }
+}

@@ -1,0 +1,75 @@
+// What the secretary's text files have in common: lines, headed sections and paragraphs.
+
+// A mistake in a paper. `line` is none if no one line is at fault.
+pub data Mistake { line: Int? = none, message: Text }
+
+pub data Line { number: Int, text: Text }
+
+// A line such as "## Article 3: Council", and the lines below it.
+pub data Section { line: Int, heading: Text, body: List<Line> = [] }
+
+// `opening` has the lines above the first section.
+pub data Outline { opening: List<Line> = [], sections: List<Section> = [] }
+
+pub fn Line.mistake(self, message: Str) -> Mistake { Mistake { line: @number, message } }
+
+pub fn Section.mistake(self, message: Str) -> Mistake { Mistake { line: @line, message } }
+
+// Control characters are refused, since the screen couldn't show the wording that holds them.
+pub fn lines(contents: Str) -> List<Line> {
+  var numbered = List<Line>()
+  for index, text in contents.trim_prefix("\u{feff}").lines() {
+    line = Line { number: index + 1, text }
+    if text.chars.any(char => char != '\t' and char.is_unsafe_to_print()) {
+      fail line.mistake("this line has a control character")
+    }
+
+    numbered.push(line)
+  }
+
+  numbered
+}
+
+pub fn outline(contents: Str) -> Outline {
+  var found = Outline {}
+  for line in lines(contents) {
+    if line.text.strip_prefix("##") is some(heading) {
+      if label(heading).is_empty() { fail line.mistake("this heading has no name") }
+      if heading.starts_with("#") { fail line.mistake("a heading begins with just ##") }
+      found.sections.push(Section { line: line.number, heading: single_spaced(heading) })
+    } else if edit found.sections.last() is some(section) {
+      section.body.push(line)
+    } else {
+      found.opening.push(line)
+    }
+  }
+
+  found
+}
+
+// The part of a heading before any colon, by which other papers refer to it.
+pub fn label(heading: Str) -> Str { heading.cut(':').0.trim() }
+
+expect label("Article 3: Council") == "Article 3" and label("Preamble") == "Preamble"
+
+pub fn single_spaced(text: Str) -> Text { text.words().list().join(" ") }
+
+// Joins lines into paragraphs, so that it doesn't matter where they were wrapped. A blank line ends
+// a paragraph, and "- " starts one.
+pub fn prose(body: [Line]) -> Text {
+  var text = "", follows_blank = false
+  for line in body {
+    words = single_spaced(line.text)
+    if not text.is_empty() and not words.is_empty() {
+      text.add(if follows_blank or words.starts_with("- ") { "\n\n" } else { " " })
+    }
+
+    text.add(words)
+    follows_blank = words.is_empty()
+  }
+
+  text
+}
+
+expect prose(lines("\n a  b\r\nc\n\n\nd\n- e\n\tf\n\n")) == "a b c\n\nd\n\n- e f"
+expect lines("a\nb\x1b[2J") fails Mistake { line: 2, .. }
