@@ -1,0 +1,33 @@
+import ./paper
+
+test "punctuation is apart from the word that it touches" {
+  expect split("(See “two-thirds”, 1.5.)\n\nIt's so").map(word => word.text)
+    == ["(", "See", "“", "two-thirds", "”", ",", "1.5", ".", ")", "\n\n", "It's", "so"]
+}
+
+test "splitting and joining changes no text" (choices: [u8]) {
+  pieces: [Str] = ["a", "é", " ", " ", "\n\n", "(", ")", "\"", "'", ".", ",", "-", "“"]
+  text = paper.prose(paper.lines(choices.map(choice => pieces[choice % pieces.size]).join("")))
+  expect join(split(text)) == text
+}
+
+test "joined wording is spaced as a typist would space it" {
+  expect join(split("two years") + split(", unless recalled") + split("."))
+    == "two years, unless recalled."
+  expect join(split("vote (") + split("in secret") + split(") now")) == "vote (in secret) now"
+  expect join(split("the") + split("\"council\"") + split("meets")) == "the \"council\" meets"
+}
+
+test "a paragraph that's empty leaves no gap" {
+  gap: List<Word> = [paragraph_break, paragraph_break]
+  expect join(gap + split("a") + gap + split("b") + gap) == "a\n\nb"
+  expect join(gap) == "" and join([]) == ""
+}
+
+test "a quotation matches whole words only" {
+  text = split("A member, or members, or a member.")
+  expect occurrences(text, split("member")) == [1, 8]
+  expect occurrences(text, split(", or a")) == [5]
+  expect occurrences(text, split("ember")).is_empty()
+  expect occurrences(split("a"), text).is_empty()
+}
