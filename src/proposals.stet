@@ -1,0 +1,124 @@
+// The proposals as their movers wrote them, and how proposals.txt is read.
+import ./fields { Fields }
+import ./paper { Section }
+
+pub data Proposal { id: Text, title: Text, mover: Text?, request: Request }
+
+// A target is an article's label or another proposal's id.
+pub type Request =
+  | reword(target: Text, rewording: Rewording)
+  | append(target: Text, text: Text)
+  | append_paragraph(target: Text, text: Text)
+  | substitute(target: Text, text: Text)
+  | remove(target: Text)
+  | add(NewArticle)
+
+// Finds the words `after`, `strike` and `before` in a row, and puts `insert` in place of `strike`.
+// What the mover left out is empty.
+pub data Rewording { after: Text = "", strike: Text = "", before: Text = "", insert: Text = "" }
+
+// It goes at the end, unless it follows an article of the draft.
+pub data NewArticle { heading: Text, follows: Text?, text: Text }
+
+pub fn Request.target(self) -> Text? {
+  match self {
+    :reword(target, _) | :substitute(target, _) | :remove(target) => target
+    :append(target, _) | :append_paragraph(target, _) => target
+    :add(_) => none
+  }
+}
+
+// The wording that would go in, which is what an amendment to this proposal can change.
+pub fn Request.new_text(self) -> Text {
+  match self {
+    :reword(_, rewording) => rewording.insert
+    :append(_, text) | :append_paragraph(_, text) | :substitute(_, text) => text
+    :remove(_) => ""
+    :add(article) => article.text
+  }
+}
+
+const field_names: [Str] = [
+  "by", "amends", "after", "strike", "before", "insert", "append", "append paragraph", "substitute",
+  "removes", "adds", "follows", "text",
+]
+
+pub fn parse(contents: Str) -> List<Proposal> {
+  outline = paper.outline(contents)
+  if outline.opening.first_where(
+    line => not line.text.is_blank() and not line.text.starts_with("//")
+  ) is some(stray) {
+    fail stray.mistake(`begin each proposal with a line like "## A1: Shorter terms"`)
+  }
+
+  outline.sections.map(section => parse_proposal(section))
+}
+
+fn parse_proposal(section: Section) -> Proposal {
+  given = fields.parse(section.body, field_names)
+  title = (section.heading.cut(':').1 else "").trim()
+  if title.is_empty() {
+    fail section.mistake(`give it a title, like "## A1: Shorter terms"`)
+  }
+
+  (request, used) = parse_request(section, given)
+  for field in given.all {
+    if field.name != "by" and not used.any(name => name == field.name) {
+      fail field.mistake("\"{field.name}:\" doesn't go with this proposal's other fields")
+    }
+  }
+
+  Proposal { id: paper.label(section.heading), title, mover: one_line(given, "by"), request }
+}
+
+// Also returns the names of the fields that this kind of request may have.
+fn parse_request(section: Section, given: Fields) -> (Request, List<Text>) {
+  if one_line(given, "removes") is some(target) { return (:remove(target), ["removes"]) }
+  if one_line(given, "adds") is some(heading) {
+    if paper.label(heading).is_empty() { fail section.mistake("the new article has no name") }
+    text = wording(given, "text") else fail section.mistake(`a new article needs "text:"`)
+    article = NewArticle { heading, follows: one_line(given, "follows"), text }
+    return (:add(article), ["adds", "follows", "text"])
+  }
+
+  target = one_line(given, "amends")
+    else fail section.mistake(`a proposal needs "amends:", "removes:" or "adds:"`)
+  if wording(given, "substitute") is some(text) {
+    return (:substitute(target, text), ["amends", "substitute"])
+  }
+
+  if wording(given, "append") is some(text) { return (:append(target, text), ["amends", "append"]) }
+  if wording(given, "append paragraph") is some(text) {
+    return (:append_paragraph(target, text), ["amends", "append paragraph"])
+  }
+
+  (
+    :reword(target, parse_rewording(section, given)),
+    ["amends", "after", "strike", "before", "insert"],
+  )
+}
+
+fn parse_rewording(section: Section, given: Fields) -> Rewording {
+  rewording = Rewording {
+    after: wording(given, "after") else "",
+    strike: wording(given, "strike") else "",
+    before: wording(given, "before") else "",
+    insert: wording(given, "insert") else "",
+  }
+
+  if rewording.strike.is_empty() {
+    if rewording.insert.is_empty() {
+      fail section.mistake(`an amendment needs "strike:", "insert:", "append:" or "substitute:"`)
+    }
+
+    if rewording.after.is_empty() and rewording.before.is_empty() {
+      fail section.mistake(`say where the words go, with "strike:", "after:" or "before:"`)
+    }
+  }
+
+  rewording
+}
+
+fn wording(given: Fields, name: Str) -> Text? { given.get(name).map(field => field.text()) }
+
+fn one_line(given: Fields, name: Str) -> Text? { paper.single_spaced(try wording(given, name)) }
