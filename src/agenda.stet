@@ -1,0 +1,214 @@
+// Links each proposal to its target, and puts them all in the order of business.
+import ./draft { Draft }
+import ./motions { Change, Motion, Span, Splice, is_in_order }
+import ./paper { Mistake }
+import ./proposals { Proposal, Request, Rewording }
+import ./words { Word }
+
+// The id of the question on the whole charter.
+pub const final_id = "Final"
+
+// An article that's only proposed has no words of its own, since its motion supplies them.
+pub data Article { heading: Text, words: List<Word> }
+
+pub type Agenda {
+  pub readonly draft: Draft,
+  pub readonly proposals: List<Proposal>,
+  pub readonly articles: List<Article>,
+  pub readonly motions: List<Motion>,
+} where motions.size > 0 and is_in_order(motions)
+
+// The position of the question on the whole charter.
+pub fn Agenda.last(self) -> Size { @motions.size - 1 }
+
+// An article, by its place in the charter, or a proposal, by its place among those handed in.
+type Target = article(Size) | proposal(Size)
+
+// A proposal that has no place on the agenda yet.
+data Link { target: Target, change: Change }
+
+pub fn Agenda.new(draft: Draft, proposals: [Proposal]) -> Agenda {
+  (articles, targets) = lay_out(draft, proposals)
+  links = proposals.map(proposal => link(proposal, targets, articles, proposals))
+  order = order_of_business(links)
+
+  var positions = List<Size?>.filled(proposals.size, none)
+  for position, index in order { positions[index] = position }
+  if positions.find(none) is some(stranded) {
+    fail mistake(proposals[stranded], "its targets go round in a circle")
+  }
+
+  var motions = List<Motion>()
+  for index in order {
+    proposal = proposals[index]
+    motions.push(Motion {
+      id: proposal.id,
+      proposal,
+      amends: if links[index].target is :proposal(parent) { positions[parent] } else { order.size },
+      article: article_of(links, index),
+      change: links[index].change,
+      words: words.split(proposal.request.new_text()),
+    })
+  }
+
+  motions.push(Motion {
+    id: final_id,
+    proposal: none,
+    amends: none,
+    article: 0,
+    change: :ratify,
+    words: [],
+  })
+
+  Agenda { draft, proposals, articles, motions }
+}
+
+fn mistake(proposal: Proposal, message: Str) -> Mistake {
+  Mistake { message: "{proposal.id}: {message}" }
+}
+
+// What labels and ids refer to. `added` has the place of each new article, by its proposal's id.
+data Targets { named: Map<Text, Target> = Map(), added: Map<Text, Size> = Map() }
+
+// Returns the drafted and the proposed articles, in the order that the charter would have them.
+fn lay_out(draft: Draft, proposals: [Proposal]) -> (List<Article>, Targets) {
+  var articles = List<Article>(), targets = Targets {}
+  for article in draft.articles {
+    label = paper.label(article.heading)
+    targets.named[label] = :article(articles.size)
+    articles.push(Article { heading: article.heading, words: words.split(article.text) })
+    make_room(edit articles, edit targets.added, proposals, label)
+  }
+
+  make_room(edit articles, edit targets.added, proposals, none)
+  for index, proposal in proposals {
+    if targets.named.has(proposal.id) or proposal.id == final_id {
+      fail mistake(proposal, "that name is already in use")
+    }
+
+    targets.named[proposal.id] = :proposal(index)
+  }
+
+  (articles, targets)
+}
+
+fn make_room(
+  edit articles: List<Article>,
+  edit added: Map<Text, Size>,
+  proposals: [Proposal],
+  follows: Text?,
+) {
+  for proposal in proposals {
+    if proposal.request is :add(article) and article.follows == follows {
+      added[proposal.id] = articles.size
+      articles.push(Article { heading: article.heading, words: [] })
+    }
+  }
+}
+
+fn link(proposal: Proposal, targets: Targets, articles: [Article], proposals: [Proposal]) -> Link {
+  if proposal.request is :add(article) {
+    label = paper.label(article.heading)
+    if targets.named.get(label) is some(:article(_)) {
+      fail mistake(proposal, "the draft already has {label}")
+    }
+
+    place = targets.added.get(proposal.id)
+      else fail mistake(proposal, "\"follows:\" has to name an article of the draft")
+    return Link { target: :article(place), change: :add(label) }
+  }
+
+  name = proposal.request.target() else panic("only a new article has no target")
+  target = targets.named.get(name)
+    else fail mistake(proposal, "no proposal, and no article of the draft, is named {name}")
+  target_words = match target {
+    :article(place) => articles[place].words
+    :proposal(index) => {
+      if proposal.request is :remove(_) { fail mistake(proposal, "only an article can be removed") }
+      if proposals[index].request is :remove(_) {
+        fail mistake(proposal, "{name} has no wording to amend")
+      }
+
+      words.split(proposals[index].request.new_text())
+    }
+  }
+
+  end = Span { from: target_words.size, to: target_words.size }
+  change: Change = match proposal.request {
+    :remove(_) => :remove
+    :substitute(_, _) => :substitute
+    :append(_, _) => :splice(Splice { struck: end, needed: end })
+    :append_paragraph(_, _) => :splice(Splice { struck: end, needed: end, opens_paragraph: true })
+    :reword(_, rewording) => :splice(locate(proposal, rewording, name, target_words))
+    :add(_) => panic("a new article was linked above")
+  }
+
+  Link { target, change }
+}
+
+fn locate(proposal: Proposal, rewording: Rewording, name: Str, target_words: [Word]) -> Splice {
+  after = words.split(rewording.after)
+  strike = words.split(rewording.strike)
+  before = words.split(rewording.before)
+  quoted = after + strike + before
+  start = match words.occurrences(target_words, quoted)[..] {
+    [only] => only
+    [] => fail mistake(
+      proposal,
+      "“{words.join(quoted)}” isn't in {name}, as that was first written",
+    )
+    else => fail mistake(
+      proposal,
+      "“{words.join(quoted)}” is in {name} more than once, so quote more with \"after:\" or \"before:\"",
+    )
+  }
+
+  struck = Span { from: start + after.size, to: start + after.size + strike.size }
+  if not strike.is_empty() { return Splice { struck, needed: struck } }
+  needed = Span {
+    from: if after.is_empty() { struck.from } else { struck.from - 1 },
+    to: if before.is_empty() { struck.to } else { struck.to + 1 },
+  }
+
+  Splice { struck, needed }
+}
+
+fn article_of(links: [Link], index: Size) -> Size {
+  match links[index].target {
+    :article(place) => place
+    :proposal(parent) => article_of(links, parent)
+  }
+}
+
+// Goes through the charter from the top, and takes each proposal just after its own amendments. A
+// proposal that doesn't lead back to an article is left out.
+fn order_of_business(links: [Link]) -> List<Size> {
+  var to_draft = List<Size>(), amendments = List.filled(links.size, List<Size>())
+  for index in List.filled_by(links.size, at => Size(at)).sorted_by(at => precedence(links[at])) {
+    match links[index].target {
+      :article(_) => to_draft.push(index)
+      :proposal(parent) => amendments[parent].push(index)
+    }
+  }
+
+  var order = List<Size>()
+  for index in to_draft { take_up(index, amendments, edit order) }
+  order
+}
+
+fn take_up(index: Size, amendments: [List<Size>], edit order: List<Size>) {
+  for amendment in amendments[index] { take_up(amendment, amendments, edit order) }
+  order.push(index)
+}
+
+// Of the proposals with one target, those that would make others moot come first: removals, then
+// substitutes, and then changes of words, in reading order and the widest first. Ties stay in the
+// order in which they were handed in.
+fn precedence(link: Link) -> (Int, Int, Int, Int) {
+  article = if link.target is :article(place) { place } else { 0 }
+  match link.change {
+    :remove => (article, 0, 0, 0)
+    :substitute | :add(_) | :ratify => (article, 1, 0, 0)
+    :splice(splice) => (article, 2, splice.needed.from, splice.struck.from - splice.struck.to)
+  }
+}

@@ -1,0 +1,33 @@
+// A motion is a question that can be put: a proposal whose quotations have been found in its
+// target, or the last question, on the whole charter. Motions refer to each other by their agenda
+// positions.
+import ./proposals { Proposal }
+import ./words { Word }
+
+// The words from `from` up to `to` in a target, as that was first written. Positions never shift,
+// so a motion can't come to mean some other words that happen to read the same.
+pub data Span { from: Size, to: Size }
+
+// The motion's words go in place of `struck`, which is empty for an insertion. `needed` has the
+// words that must still stand: those that it strikes, or else those that it goes next to.
+pub data Splice { struck: Span, needed: Span, opens_paragraph: Bool = false }
+
+pub type Change = remove | substitute | splice(Splice) | add(label: Text) | ratify
+
+// An amendment to the draft `amends` the last question, which alone has no proposal and amends
+// nothing. `article` is a position in the agenda's articles.
+pub data Motion {
+  id: Text,
+  proposal: Proposal?,
+  amends: Size?,
+  article: Size,
+  change: Change,
+  words: List<Word>,
+}
+
+// Every motion comes before the one that it amends.
+pub fn is_in_order(motions: [Motion]) -> Bool {
+  every at, motion in motions {
+    if motion.amends is some(parent) { at < parent < motions.size } else { true }
+  }
+}
