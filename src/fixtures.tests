@@ -1,7 +1,10 @@
 // Papers that the tests share.
 import ./agenda { Agenda }
+import ./business { Business }
 import ./draft
 import ./proposals
+import ./rules_paper
+import ./voting { Roll, Vote }
 
 pub const short_draft = """
   # Ours
@@ -22,4 +25,44 @@ pub fn proposals_text(brief: [Str]) -> Text {
 
 pub fn agenda_of(brief: [Str]) -> Agenda {
   Agenda.new(draft.parse(short_draft), proposals.parse(proposals_text(brief)))
+}
+
+pub const short_rules = """
+  members: Ada, Bo, Cy, Dee, Eve
+  quorum: at least 3
+  amendments: more than 1/2
+  charter: at least 2/3
+  abstentions: ignored
+  """
+
+// There's a letter for each member: y, n, a to abstain, or - for one who is absent.
+pub fn votes_of(letters: Str) -> List<Vote> { letters.char_list().map(letter => vote_of(letter)) }
+
+table vote_of(letter: Char) -> Vote {
+  'y'  => :aye
+  'n'  => :no
+  'a'  => :abstain
+  else => :absent
+}
+
+pub fn roll_of(letters: Str) -> Roll {
+  Roll { rules: Frozen.of(rules_paper.parse(short_rules)), votes: votes_of(letters) }
+}
+
+// All of the proposals have been received.
+pub fn business_of(brief: [Str]) -> Business {
+  var business = Business.new(Frozen.of(agenda_of(brief)))
+  business.receive(Set.of(business.agenda.proposals.map(proposal => proposal.id)))
+  business
+}
+
+pub fn position(business: Business, id: Str) -> Size {
+  business.agenda.motions.find_where(motion => motion.id == id) else panic("there's no {id}")
+}
+
+// Expects this to be the question before the meeting, and calls the roll on it.
+pub fn put(edit business: Business, id: Str, letters: Str = "yyyyy") {
+  at = position(business, id)
+  expect business.question() == at
+  _ = business.decide(at, roll_of(letters))
 }

@@ -1,3 +1,5 @@
+import ./fixtures { votes_of }
+
 const half = Share { comparison: :more_than, numerator: 1, denominator: 2 }
 const two_thirds = Share { comparison: :at_least, numerator: 2, denominator: 3 }
 
@@ -17,16 +19,7 @@ fn verdict(
     abstentions,
   }
 
-  Roll { rules: Frozen.of(rules), votes: votes.char_list().map(letter => vote_of(letter)) }.verdict(
-    :amendment
-  )
-}
-
-table vote_of(letter: Char) -> Vote {
-  'y'  => :aye
-  'n'  => :no
-  'a'  => :abstain
-  else => :absent
+  Roll { rules: Frozen.of(rules), votes: votes_of(votes) }.verdict(:amendment)
 }
 
 test "a tie isn't more than half" {
