@@ -38,3 +38,64 @@ test "an amendment can come late, but not after its target is settled" {
   put(edit business, "A")
   expect business.receive(Set.of(["B"])) fails TooLate { at: 0 }
 }
+
+// Lists what's set aside, each with its cause, once the first question has been adopted.
+fn fallout(brief: [Str]) -> Text {
+  var business = business_of(brief)
+  put(edit business, brief[0].cut(';').0)
+  set_aside(business)
+}
+
+fn set_aside(business: Business) -> Text {
+  var found = List<Text>()
+  for at, motion in business.agenda.motions {
+    if business.standings[at] is :set_aside(cause) {
+      found.push("{motion.id} by {business.agenda.motions[cause].id}")
+    }
+  }
+
+  found.join(", ")
+}
+
+test "striking words moots what strikes or follows them, and nothing else" {
+  expect fallout([terms, "X; amends: One; strike: years, and"]) == "X by A"
+  expect fallout([terms, "X; amends: One; after: two; insert: long"]) == "X by A"
+  expect fallout([terms, "X; amends: One; before: two; insert: just"]) == "X by A"
+  expect fallout([terms, "X; amends: One; strike: , and"]) == ""
+  expect fallout([terms, "X; amends: One; after: years, and; insert: all"]) == ""
+  expect fallout([terms, "X; amends: One; append: Always."]) == ""
+  expect fallout([terms, "X; amends: Two; strike: coins."]) == ""
+}
+
+test "removing an article moots its amendments, and theirs" {
+  expect fallout(["R; removes: One", terms, terms_amended, "S; removes: One", "X; removes: Two"])
+    == "S by R, B by A, A by R"
+}
+
+test "a substitute moots amendments to the old text, but the article can still be removed" {
+  brief: [Str] = [
+    "S; amends: One; substitute: New.",
+    "X; amends: One; append: More.",
+    "R; removes: One",
+  ]
+  var business = Business.new(Frozen.of(agenda_of(brief)))
+  business.receive(Set.of(["S"]))
+  put(edit business, "S")
+  business.receive(Set.of(["X", "R"]))
+  expect set_aside(business) == "X by S"
+  put(edit business, "R")
+}
+
+test "two new articles can't have one name" {
+  expect fallout([
+    "A; adds: New: Ours; text: a",
+    "B; adds: New: Theirs; text: b",
+    "C; adds: Other; text: c",
+  ]) == "B by A"
+}
+
+test "a rejected proposal moots nothing" {
+  var business = business_of(["R; removes: One", terms])
+  put(edit business, "R", "nnnnn")
+  put(edit business, "A")
+}

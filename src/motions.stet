@@ -11,6 +11,7 @@ pub data Span { from: Size, to: Size }
 // The motion's words go in place of `struck`, which is empty for an insertion. `needed` has the
 // words that must still stand: those that it strikes, or else those that it goes next to.
 pub data Splice { struck: Span, needed: Span, opens_paragraph: Bool = false }
+  where struck.from == struck.to or needed == struck
 
 pub type Change = remove | substitute | splice(Splice) | add(label: Text) | ratify
 
@@ -30,4 +31,28 @@ pub fn is_in_order(motions: [Motion]) -> Bool {
   every at, motion in motions {
     if motion.amends is some(parent) { at < parent < motions.size } else { true }
   }
+}
+
+// An empty span overlaps another only if it's strictly inside it.
+fn Span.overlaps(self, other: Span) -> Bool { @from < other.to and other.from < @to }
+
+// Whether adopting this motion takes away the target of the other.
+pub fn Motion.displaces(self, other: Motion) -> Bool {
+  if @change is :add(label) { return other.change is :add(rival) and rival == label }
+  if @amends != other.amends or @article != other.article { return false }
+  match @change {
+    :remove => true
+    :substitute => other.change is not :remove  // The article is still there to be removed.
+    :splice(ours) => other.change is :splice(theirs) and ours.struck.overlaps(theirs.needed)
+    :add(_) | :ratify => false
+  }
+}
+
+// Whether some word is struck by both. This is for claims, and doesn't depend on `displaces`.
+pub spec fn strike_same_word(first: Motion, second: Motion) -> Bool {
+  first.amends == second.amends
+    and first.article == second.article
+    and first.change is :splice(one)
+    and second.change is :splice(other)
+    and max(one.struck.from, other.struck.from) < min(one.struck.to, other.struck.to)
 }
