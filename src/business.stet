@@ -7,11 +7,13 @@ import ./voting { Roll, Stake, Verdict, passes }
 pub type Standing =
   | unfiled  // It's in the papers, but no meeting has received it yet.
   | pending
+  | postponed  // It waits for the next meeting.
   | adopted(Roll)
   | rejected(Roll)
+  | withdrawn
   | set_aside(cause: Size)  // It was displaced by `cause`, or amends `cause` and fell with it.
 
-pub fn Standing.is_open(self) -> Bool { self is :pending }
+pub fn Standing.is_open(self) -> Bool { self is :pending | :postponed }
 
 pub fn Standing.is_settled(self) -> Bool { not @is_open() and self is not :unfiled }
 
@@ -45,6 +47,12 @@ pub type Business { pub readonly agenda: Frozen<Agenda>, pub readonly standings:
       if was.is_settled() { @standings[at] == was }
     }
   }
+  // What's postponed isn't voted on, or made pending, until business is resumed.
+  claim every method except [resume] {
+    every at, was in old @standings {
+      if was is :postponed { @standings[at] is :postponed | :withdrawn | :set_aside(_) }
+    }
+  }
 
 spec fn is_displaced(motions: [Motion], standings: [Standing], motion: Motion) -> Bool {
   any at, rival in motions {
@@ -57,7 +65,7 @@ spec fn has_good_cause(motions: [Motion], standings: [Standing], at: Int) -> Boo
   (some(motion), some(rival)) = (motions.get(at), motions.get(cause)) else return false
   match standings.get(cause) {
     some(:adopted(_)) => rival.displaces(motion)
-    some(:set_aside(_)) => motion.amends == cause
+    some(:set_aside(_) | :withdrawn) => motion.amends == cause
     else => false
   }
 }
@@ -114,7 +122,13 @@ pub fn Business.question(self) -> Size? {
   claim if result is some(at) { at < @standings.size and @is_ready(at) }
   claim every at in 0..(result else @standings.size) { not @is_ready(at) }
 
+  // Business never stalls: unless something is postponed, there's a question until all are settled.
+  claim if result is none and not @standings.has(:postponed) { not @standings.has(:pending) }
+
   for at in 0..@standings.size {
+    invariant @standings.has(:postponed)
+      or every earlier in 0..at { not @standings[earlier].is_open() }
+
     if @is_ready(at) { return at }
   }
 
@@ -138,29 +152,83 @@ pub fn Business.decide(edit self, at: Size, roll: Roll) -> Verdict {
   verdict
 }
 
-// Sets aside each open motion whose target has vanished. It goes backward, so that it knows the
-// fate of a proposal before it comes to that proposal's amendments.
+// Its open amendments are set aside with it.
+pub fn Business.withdraw(edit self, at: Size) {
+  require at < @standings.size
+    and @standings[at].is_open()
+    and @agenda.motions[at].amends is not none
+  claim @standings[at] is :withdrawn
+
+  @standings[at] = :withdrawn
+  sweep(@agenda.motions, edit @standings)
+}
+
+// Its open amendments are postponed with it.
+pub fn Business.postpone(edit self, at: Size) {
+  require at < @standings.size and @standings[at] is :pending
+  claim @standings[at] is :postponed
+
+  @standings[at] = :postponed
+  sweep(@agenda.motions, edit @standings)
+}
+
+// Brings back whatever was postponed, for a new meeting.
+pub fn Business.resume(edit self) {
+  claim every at, was in old @standings {
+    if was is :postponed { @standings[at] is :pending } else { @standings[at] == was }
+  }
+
+  @standings = @standings.map(standing => if standing is :postponed { :pending } else { standing })
+}
+
+// Sets aside each open motion whose target has vanished, and postpones each whose target is
+// postponed. It goes backward, so that it knows a proposal's fate before it comes to its
+// amendments.
 fn sweep(motions: [Motion], edit standings: List<Standing>) {
   proved require standings.size == motions.size and is_in_order(motions)
   proved require every at, motion in motions {
-    if standings[at].is_open() and motion.amends is some(parent) { standings[parent].is_open() }
+    if standings[at].is_open() and motion.amends is some(parent) {
+      standings[parent].is_open() or standings[parent] is :withdrawn
+    }
   }
 
   claim standings.size == motions.size
   claim every at in 0..motions.size { is_swept(motions, old standings, standings, at) }
+  claim if has_every_target(motions, old standings) {
+    every at in 0..motions.size { standings[at].is_open() == (old standings)[at].is_open() }
+  }
 
   for at in reverse 0..motions.size {
     invariant standings.size == motions.size
     invariant every earlier in 0..at { standings[earlier] == (old standings)[earlier] }
     invariant every done in at..motions.size { is_swept(motions, old standings, standings, done) }
+    invariant if has_every_target(motions, old standings) {
+      every other in 0..motions.size {
+        standings[other].is_open() == (old standings)[other].is_open()
+      }
+    }
 
     if not standings[at].is_open() { continue }
     if motions[at].amends is some(parent) and not standings[parent].is_open() {
       standings[at] = :set_aside(parent)
     } else if displacer(motions, standings, motions[at]) is some(rival) {
       standings[at] = :set_aside(rival)
+    } else if motions[at].amends is some(parent) and standings[parent] is :postponed {
+      standings[at] = :postponed
     }
   }
+}
+
+spec fn has_every_target(motions: [Motion], standings: [Standing]) -> Bool {
+  every at, motion in motions {
+    if is_open_at(standings, at) {
+      not is_displaced(motions, standings, motion) and is_open_at(standings, motion.amends else at)
+    }
+  }
+}
+
+spec fn is_open_at(standings: [Standing], at: Int) -> Bool {
+  standings.get(at) is some(standing) and standing.is_open()
 }
 
 spec fn is_swept(motions: [Motion], before: [Standing], after: [Standing], at: Int) -> Bool {
@@ -168,13 +236,9 @@ spec fn is_swept(motions: [Motion], before: [Standing], after: [Standing], at: I
     (motions.get(at), before.get(at), after.get(at)) else return false
   if not was.is_open() { return now == was }
   if now is :set_aside(_) { return has_good_cause(motions, after, at) }
-  now == was
+  (now == was or now is :postponed)
     and not is_displaced(motions, before, motion)
-    and if motion.amends is some(parent) {
-      after.get(parent) is some(above) and above.is_open()
-    } else {
-      true
-    }
+    and is_open_at(after, motion.amends else at)
 }
 
 // Finds an adopted motion that has taken away this one's target.

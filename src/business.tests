@@ -99,3 +99,36 @@ test "a rejected proposal moots nothing" {
   put(edit business, "R", "nnnnn")
   put(edit business, "A")
 }
+
+test "a withdrawn proposal takes its amendments with it" {
+  var business = business_of([terms, terms_amended])
+  business.withdraw(position(business, "A"))
+  expect set_aside(business) == "B by A"
+  put(edit business, "Final")
+}
+
+test "a postponed amendment holds up its target and the charter, but nothing else" {
+  var business = business_of([terms, terms_amended, "C; removes: Two"])
+  business.postpone(position(business, "B"))
+  put(edit business, "C")
+  expect business.question() is none
+
+  business.resume()
+  for id in ["B", "A", "Final"] { put(edit business, id) }
+}
+
+test "a postponed proposal takes its amendments with it, even one that comes later" {
+  var business =
+    Business.new(Frozen.of(agenda_of([terms, terms_amended, "C; amends: B; append: b"])))
+  business.receive(Set.of(["A", "B"]))
+  business.postpone(position(business, "A"))
+  business.receive(Set.of(["C"]))
+  expect business.standings == [:postponed, :postponed, :postponed, :pending]
+}
+
+test "a postponed proposal can still be made moot" {
+  var business = business_of([terms, "X; amends: One; after: two; insert: long"])
+  business.postpone(position(business, "A"))
+  put(edit business, "X")
+  expect set_aside(business) == "A by X"
+}
