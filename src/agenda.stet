@@ -202,13 +202,14 @@ fn take_up(index: Size, amendments: [List<Size>], edit order: List<Size>) {
 }
 
 // Of the proposals with one target, those that would make others moot come first: removals, then
-// substitutes, and then changes of words, in reading order and the widest first. Ties stay in the
-// order in which they were handed in.
+// substitutes, and then changes of words, in reading order and the widest first. New paragraphs
+// are last. Ties stay in the order in which they were handed in.
 fn precedence(link: Link) -> (Int, Int, Int, Int) {
   article = if link.target is :article(place) { place } else { 0 }
   match link.change {
     :remove => (article, 0, 0, 0)
     :substitute | :add(_) | :ratify => (article, 1, 0, 0)
+    :splice(splice) if splice.opens_paragraph => (article, 3, 0, 0)
     :splice(splice) => (article, 2, splice.needed.from, splice.struck.from - splice.struck.to)
   }
 }
