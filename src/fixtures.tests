@@ -1,7 +1,9 @@
 // Papers that the tests share.
+import time { Date }
 import ./agenda { Agenda }
 import ./business { Business }
 import ./draft
+import ./proceedings { Opening, Proceedings, RollCall, Step }
 import ./proposals
 import ./rules_paper
 import ./voting { Roll, Vote }
@@ -65,4 +67,25 @@ pub fn put(edit business: Business, id: Str, letters: Str = "yyyyy") {
   at = position(business, id)
   expect business.question() == at
   _ = business.decide(at, roll_of(letters))
+}
+
+// `attendance` has a letter for each member, which is - for one who is absent.
+pub fn opening(attendance: Str = "yyyyy", rules: Str = short_rules) -> Step {
+  :opened(Opening {
+    date: Date { year: 2027, month: 1, day: 7 },
+    rules: rules_paper.parse(rules),
+    present: attendance.char_list().map(letter => letter != '-'),
+  })
+}
+
+pub fn vote(id: Str, letters: Str = "yyyyy") -> Step {
+  :voted(RollCall { id, votes: votes_of(letters) })
+}
+
+// The first meeting has opened and received the proposals.
+pub fn in_session(brief: [Str], attendance: Str = "yyyyy") -> Proceedings {
+  var proceedings = Proceedings.new(Frozen.of(agenda_of(brief)))
+  proceedings.add(opening(attendance))
+  proceedings.receive_new()
+  proceedings
 }

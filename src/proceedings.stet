@@ -1,0 +1,194 @@
+// The meetings, as a list of steps. Everything else follows from the papers and that list, so a
+// step is checked in the same way whether the chair has just taken it or it's read from the record.
+import time { Date }
+import ./agenda { Agenda }
+import ./business { Business, Standing }
+import ./voting { Roll, Rules, Vote }
+
+// A meeting keeps the rules that it opened with. `present` has an item for each member.
+pub data Opening { date: Date, rules: Rules, present: List<Bool> }
+
+pub data RollCall { id: Text, votes: List<Vote> }
+
+pub type Step =
+  | opened(Opening)
+  | received(ids: List<Text>)
+  | attendance(present: List<Bool>)
+  | voted(RollCall)
+  | postponed(id: Text)
+  | withdrawn(id: Text)
+  | adjourned
+
+pub data Meeting { number: Size, date: Date, rules: Frozen<Rules>, present: List<Bool> }
+
+pub fn Meeting.attendance(self) -> Size { @present.count(is_present => is_present) }
+
+pub fn Meeting.has_quorum(self) -> Bool { @rules.has_quorum(@attendance()) }
+
+// A step, and the meeting as it left it. `affected` has the motions whose standing it changed, or
+// for an adjournment, those that are left open.
+pub data Entry { step: Step, meeting: Meeting, affected: List<(Size, Standing)> }
+
+// Why a step can't be taken, in words for the chair.
+pub data Refusal { message: Text }
+
+pub type Proceedings {
+  pub readonly business: Business,
+  pub readonly entries: List<Frozen<Entry>> = [],
+}
+
+pub fn Proceedings.new(agenda: Frozen<Agenda>) -> Proceedings {
+  Proceedings { business: Business.new(agenda) }
+}
+
+// The meeting that's in session.
+pub fn Proceedings.meeting(self) -> Meeting? {
+  latest = try @entries.last()
+  if latest.step is :adjourned { none } else { latest.meeting }
+}
+
+pub fn Proceedings.meetings_held(self) -> Size { @entries.last()?.meeting.number else 0 }
+
+// Whether the vote on the whole charter has been taken.
+pub fn Proceedings.is_concluded(self) -> Bool {
+  @business.standings[@business.agenda.last()].is_settled()
+}
+
+// The meeting, if it's able to do business.
+pub fn Proceedings.quorate_meeting(self) -> Meeting {
+  meeting = @meeting() else fail not_in_session()
+  if not meeting.has_quorum() {
+    fail Refusal { message: "There's no quorum, so no business can be done." }
+  }
+
+  meeting
+}
+
+fn not_in_session() -> Refusal { Refusal { message: "No meeting is in session." } }
+
+// A step that's refused changes nothing.
+pub fn Proceedings.add(edit self, step: Step) {
+  var after = copy @business
+  meeting = @carry_out(step, edit after)
+  var affected = List<(Size, Standing)>()
+  for at, now in after.standings {
+    was = @business.standings[at]
+    if was.is_settled() { continue }
+    if now != was or (step is :adjourned and now.is_open()) { affected.push((at, now)) }
+  }
+
+  @business = after
+  @entries.push(Frozen.of(Entry { step, meeting, affected }))
+}
+
+// Returns the meeting as the step leaves it.
+fn Proceedings.carry_out(self, step: Step, edit after: Business) -> Meeting {
+  match step {
+    :opened(opening) => @open_meeting(opening, edit after)
+    :received(ids) => {
+      receive(edit after, ids)
+      @meeting() else fail not_in_session()
+    }
+    :attendance(present) => with_attendance(@meeting() else fail not_in_session(), present)
+    :voted(call) => call_roll(edit after, @quorate_meeting(), call)
+    :postponed(id) => {
+      at = open_motion(after, id)
+      if after.standings[at] is not :pending {
+        fail Refusal { message: "{id} is already postponed." }
+      }
+
+      after.postpone(at)
+      @quorate_meeting()
+    }
+    :withdrawn(id) => {
+      at = open_motion(after, id)
+      if at == after.agenda.last() { fail Refusal { message: "The charter can't be withdrawn." } }
+      after.withdraw(at)
+      @quorate_meeting()
+    }
+    :adjourned => @meeting() else fail not_in_session()
+  }
+}
+
+fn Proceedings.open_meeting(self, opening: Opening, edit after: Business) -> Meeting {
+  if @meeting() is not none { fail Refusal { message: "A meeting is already in session." } }
+  if @is_concluded() { fail Refusal { message: "There's no business left." } }
+  after.resume()
+  meeting = Meeting {
+    number: @meetings_held() + 1,
+    date: opening.date,
+    rules: Frozen.of(opening.rules),
+    present: [],
+  }
+
+  with_attendance(meeting, opening.present)
+}
+
+fn with_attendance(meeting: Meeting, present: [Bool]) -> Meeting {
+  if present.size != meeting.rules.members.size {
+    fail Refusal { message: "The attendance doesn't match the list of members." }
+  }
+
+  Meeting { ..meeting, present }
+}
+
+fn receive(edit after: Business, ids: [Text]) {
+  after.receive(Set.of(ids)) catch late {
+    id = after.agenda.motions[late.at].id
+    fail Refusal { message: "{id} comes too late, since what it amends is already settled." }
+  }
+}
+
+// A member who doesn't answer has left the meeting.
+fn call_roll(edit after: Business, meeting: Meeting, call: RollCall) -> Meeting {
+  at = open_motion(after, call.id)
+  if after.question() != at {
+    fail Refusal { message: "{call.id} isn't the question before the meeting." }
+  }
+
+  remaining = with_attendance(meeting, call.votes.map(vote => vote is not :absent))
+  for member, has_voted in remaining.present {
+    if has_voted and not meeting.present[member] {
+      fail Refusal { message: "{meeting.rules.members[member]} is absent, and can't vote." }
+    }
+  }
+
+  _ = after.decide(at, Roll { rules: meeting.rules, votes: call.votes })
+  remaining
+}
+
+fn open_motion(current: Business, id: Str) -> Size {
+  if current.agenda.motions.find_where(motion => motion.id == id) is some(at)
+      and current.standings[at].is_open() {
+    return at
+  }
+
+  fail Refusal { message: "{id} isn't open." }
+}
+
+// Takes a step that receives whatever is new in the papers. Between meetings, it only checks that
+// the next one will be able to.
+pub fn Proceedings.receive_new(edit self) {
+  var ids = List<Text>()
+  for at, motion in @business.agenda.motions {
+    if @business.standings[at] is :unfiled { ids.push(motion.id) }
+  }
+
+  if ids.is_empty() { return }
+  if @meeting() is not none { return @add(:received(ids)) }
+  var trial = copy @business
+  receive(edit trial, ids)
+}
+
+// The position of the last step that the chair took. The program receives proposals by itself.
+pub fn Proceedings.last_action(self) -> Size? {
+  @entries.find_last_where(entry => entry.step is not :received(_))
+}
+
+// The proceedings as they were before the chair's last step.
+pub fn Proceedings.undone(self) -> Proceedings {
+  end = @last_action() else fail Refusal { message: "There's nothing to undo." }
+  var earlier = Proceedings.new(@business.agenda)
+  for entry in @entries[..end] { earlier.add(entry.step) }
+  earlier
+}
