@@ -21,6 +21,11 @@ pub type Agenda {
 // The position of the question on the whole charter.
 pub fn Agenda.last(self) -> Size { @motions.size - 1 }
 
+pub fn Agenda.find(self, id: Str) -> Size? { @motions.find_where(motion => motion.id == id) }
+
+// For an id that's known to be on the agenda.
+pub fn Agenda.position(self, id: Str) -> Size { @find(id) else panic("{id} is on the agenda") }
+
 // An article, by its place in the charter, or a proposal, by its place among those handed in.
 type Target = article(Size) | proposal(Size)
 

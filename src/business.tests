@@ -1,9 +1,11 @@
-import ./fixtures { agenda_of, business_of, position, put, roll_of }
+import ./fixtures { agenda_of, business_of, put, roll_of }
 
 const terms = "A; amends: One; strike: two years; insert: one year"
 const terms_amended = "B; amends: A; strike: one; insert: a"
 
-fn standing(business: Business, id: Str) -> Standing { business.standings[position(business, id)] }
+fn standing(business: Business, id: Str) -> Standing {
+  business.standings[business.agenda.position(id)]
+}
 
 test "questions are put from the inside out, and the charter last" {
   var business = business_of([terms, terms_amended])
@@ -33,7 +35,7 @@ test "an amendment can come late, but not after its target is settled" {
   business.receive(Set.of(["A"]))
   var in_time = copy business
   in_time.receive(Set.of(["B"]))
-  expect in_time.question() == position(in_time, "B")
+  expect in_time.question() == in_time.agenda.position("B")
 
   put(edit business, "A")
   expect business.receive(Set.of(["B"])) fails TooLate { at: 0 }
@@ -102,14 +104,14 @@ test "a rejected proposal moots nothing" {
 
 test "a withdrawn proposal takes its amendments with it" {
   var business = business_of([terms, terms_amended])
-  business.withdraw(position(business, "A"))
+  business.withdraw(business.agenda.position("A"))
   expect set_aside(business) == "B by A"
   put(edit business, "Final")
 }
 
 test "a postponed amendment holds up its target and the charter, but nothing else" {
   var business = business_of([terms, terms_amended, "C; removes: Two"])
-  business.postpone(position(business, "B"))
+  business.postpone(business.agenda.position("B"))
   put(edit business, "C")
   expect business.question() is none
 
@@ -121,14 +123,14 @@ test "a postponed proposal takes its amendments with it, even one that comes lat
   var business =
     Business.new(Frozen.of(agenda_of([terms, terms_amended, "C; amends: B; append: b"])))
   business.receive(Set.of(["A", "B"]))
-  business.postpone(position(business, "A"))
+  business.postpone(business.agenda.position("A"))
   business.receive(Set.of(["C"]))
   expect business.standings == [:postponed, :postponed, :postponed, :pending]
 }
 
 test "a postponed proposal can still be made moot" {
   var business = business_of([terms, "X; amends: One; after: two; insert: long"])
-  business.postpone(position(business, "A"))
+  business.postpone(business.agenda.position("A"))
   put(edit business, "X")
   expect set_aside(business) == "A by X"
 }

@@ -58,13 +58,9 @@ pub fn business_of(brief: [Str]) -> Business {
   business
 }
 
-pub fn position(business: Business, id: Str) -> Size {
-  business.agenda.motions.find_where(motion => motion.id == id) else panic("there's no {id}")
-}
-
 // Expects this to be the question before the meeting, and calls the roll on it.
 pub fn put(edit business: Business, id: Str, letters: Str = "yyyyy") {
-  at = position(business, id)
+  at = business.agenda.position(id)
   expect business.question() == at
   _ = business.decide(at, roll_of(letters))
 }

@@ -142,7 +142,7 @@ test "meetings go as they would for a clerk with a pencil" (ideas: [Idea], fates
     sheets[index].is_open = fate is :postpone
     cross_out_moot(edit sheets)
     for sheet in sheets[2..] {
-      expect business.standings[fixtures.position(business, sheet.name)].is_open() == sheet.is_open
+      expect business.standings[business.agenda.position(sheet.name)].is_open() == sheet.is_open
     }
   }
 

@@ -158,10 +158,7 @@ fn call_roll(edit after: Business, meeting: Meeting, call: RollCall) -> Meeting 
 }
 
 fn open_motion(current: Business, id: Str) -> Size {
-  if current.agenda.motions.find_where(motion => motion.id == id) is some(at)
-      and current.standings[at].is_open() {
-    return at
-  }
+  if current.agenda.find(id) is some(at) and current.standings[at].is_open() { return at }
 
   fail Refusal { message: "{id} isn't open." }
 }

@@ -1,4 +1,4 @@
-import ./fixtures { business_of, position, put }
+import ./fixtures { business_of, put }
 
 const drafted = "Officers serve for two years, and officers meet in private."
 const terms = "A; amends: One; strike: two years; insert: one year"
@@ -46,7 +46,7 @@ test "words that an earlier amendment put in aren't mistaken for the target" {
 test "an adopted amendment to a rejected proposal leaves no trace" {
   var business = business_of([terms, terms_amended])
   put(edit business, "B")
-  expect new_words(business, position(business, "A")) == "six months"
+  expect new_words(business, business.agenda.position("A")) == "six months"
   put(edit business, "A", "nnnnn")
   expect texts(working_draft(business))[0] == drafted
 }
@@ -61,14 +61,14 @@ test "there's no charter unless it's adopted" {
 
 test "a preview of an amendment to a proposal shows the whole article" {
   business = business_of([terms, terms_amended])
-  shown = preview(business, position(business, "B"))
+  shown = preview(business, business.agenda.position("B"))
   expect text(shown.if_adopted) == "Officers serve for six months, and officers meet in private."
   expect text(shown.if_rejected) == "Officers serve for one year, and officers meet in private."
 }
 
 test "a substitute that comes back from postponement replaces what was adopted meanwhile" {
   var business = business_of(["S; amends: One; substitute: New.", terms])
-  business.postpone(position(business, "S"))
+  business.postpone(business.agenda.position("S"))
   put(edit business, "A")
   business.resume()
   put(edit business, "S")

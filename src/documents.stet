@@ -1,0 +1,128 @@
+// The text of the charter, the working draft and the minutes.
+import ./agenda { Agenda }
+import ./business { Business }
+import ./phrases
+import ./proceedings { Entry, Meeting, Proceedings }
+import ./reading { Passage }
+import ./voting { Vote }
+
+// Until the charter is adopted, this has none of the draft's wording.
+pub fn charter(business: Business) -> Text {
+  passages = reading.charter(business) else return "No charter has been adopted.\n"
+  articles(business.agenda, passages)
+}
+
+pub fn working_draft(business: Business) -> Text {
+  "WORKING DRAFT, with the amendments adopted so far\n\n"
+    + articles(business.agenda, reading.working_draft(business))
+}
+
+fn articles(plan: Agenda, passages: [Passage]) -> Text {
+  var text = "# {plan.draft.title}\n"
+  for passage in passages {
+    text.add("\n## {plan.articles[passage.article].heading}\n{reading.text(passage.pieces)}\n")
+  }
+
+  text
+}
+
+pub fn minutes(proceedings: Proceedings) -> Text {
+  var text = "# Minutes: {proceedings.business.agenda.draft.title}\n"
+  for entry in proceedings.entries {
+    if entry.step is :opened(_) {
+      text.add("\n## Meeting {entry.meeting.number}, {entry.meeting.date}\n")
+    }
+
+    // A withdrawn proposal's amendments fall first, and a vote comes before what it makes moot.
+    own = item(
+      phrases.summary(proceedings.business.agenda, entry),
+      details(proceedings.business, entry),
+    )
+    fallen = set_aside(proceedings.business, entry)
+    text.add(if entry.step is :withdrawn(_) { fallen + own } else { own + fallen })
+  }
+
+  text
+}
+
+fn item(summary: Str, lines: [Text]) -> Text {
+  "\n{summary}\n" + lines.map(line => "    {line.replace("\n\n", "\n\n    ")}\n").join("")
+}
+
+fn details(business: Business, entry: Entry) -> List<Text> {
+  plan = business.agenda
+  rules = entry.meeting.rules
+  still_open = entry.affected.filter(((_, standing)) => standing.is_open()).map(((at, _)) => at)
+  match entry.step {
+    :opened(_) => roster(entry.meeting)
+      + [
+        "Quorum: {phrases.quorum(rules)}",
+        "An amendment needs: {phrases.majority(rules, :amendment)}",
+        "The charter needs: {phrases.majority(rules, :charter)}",
+      ]
+      + listed("Brought back from postponement", phrases.ids(plan, still_open))
+    :received(_) => []
+    :attendance(_) => roster(entry.meeting)
+    :voted(call) => {
+      var lines = motion_lines(business, plan.position(call.id))
+      for (label, vote) in vote_labels {
+        lines.append(listed(label, names(entry.meeting, member => call.votes[member] == vote)))
+      }
+
+      lines
+    }
+    :postponed(id) => listed(
+      "Postponed with it",
+      phrases.ids(plan, still_open.filter(at => at != plan.position(id))),
+    )
+    :withdrawn(id) => motion_lines(business, plan.position(id))
+    :adjourned => listed("Carried to the next meeting", phrases.ids(plan, still_open))
+  }
+}
+
+const vote_labels: [(Str, Vote)] = [
+  ("Aye", :aye),
+  ("No", :no),
+  ("Abstaining", :abstain),
+  ("Absent", :absent),
+]
+
+// A settled motion's wording can't change, so it still reads as it did when it was settled.
+fn motion_lines(business: Business, at: Size) -> List<Text> {
+  var lines: List<Text> = ["Question: {phrases.motion(business, at)}"]
+  if business.agenda.motions[at].proposal is some(proposal) and proposal.mover is some(mover) {
+    lines.push("Moved by: {mover}")
+  }
+
+  lines
+}
+
+fn set_aside(business: Business, entry: Entry) -> Text {
+  var text = ""
+  for (at, standing) in entry.affected {
+    :set_aside(cause) = standing else continue
+    summary = "{phrases.name(business.agenda, at)} was set aside, since {phrases.mootness(business, at, cause)}."
+    text.add(item(summary, motion_lines(business, at)))
+  }
+
+  text
+}
+
+fn roster(meeting: Meeting) -> List<Text> {
+  listed("Present", names(meeting, member => meeting.present[member]))
+    + listed("Absent", names(meeting, member => not meeting.present[member]))
+}
+
+fn names(meeting: Meeting, is_wanted: fn(Size) -> Bool) -> Text {
+  var wanted = List<Text>()
+  for member, name in meeting.rules.members {
+    if is_wanted(member) { wanted.push(name) }
+  }
+
+  wanted.join(", ")
+}
+
+// A line, unless it would list nothing.
+fn listed(label: Str, items: Str) -> List<Text> {
+  if items.is_empty() { [] } else { ["{label}: {items}"] }
+}
