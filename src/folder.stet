@@ -1,19 +1,93 @@
 // The folder that holds a group's papers. No other module touches files.
 import io
+import json
+import ./agenda { Agenda }
+import ./documents
 import ./draft { Draft }
-import ./paper
+import ./paper { Mistake }
+import ./proceedings { Proceedings }
+import ./proposals
+import ./record { Record }
+import ./rules_paper
+import ./voting { Rules }
 
-// Why the papers can't be used, in words for the secretary.
+// Why the folder can't be used, in words for the secretary.
 pub data Problem { message: Text }
 
-pub fn load(folder: Path) -> Draft { read_paper(folder, "draft.txt", text => draft.parse(text)) }
+// `rules` are for the next meeting that opens. `held` is as it was saved, so it hasn't received any
+// new proposals yet.
+pub data Papers { rules: Rules, held: Proceedings }
 
-fn read_paper<T: Owned>(folder: Path, name: Str, parse: fn(Str) -> T fails paper.Mistake) -> T {
-  contents = io.read_text("{folder}/{name}") catch e { fail Problem { message: "{e.unquoted()}" } }
-  parse(contents) catch mistake { fail problem_in(name, mistake) }
+// Keeps out a second copy of the program, whose saves would overwrite this one's.
+pub fn lock(folder: Path) -> io.Lock {
+  io.lock("{folder}/", 0s) catch e {
+    if e.reason is :busy {
+      fail Problem { message: "another copy of the program is using that folder" }
+    }
+
+    fail file_problem(e)
+  }
 }
 
-fn problem_in(name: Str, mistake: paper.Mistake) -> Problem {
-  place = if mistake.line is some(line) { "{name}, line {line}" } else { name }
-  Problem { message: "{place}: {mistake.message}" }
+pub fn load(folder: Path) -> Papers {
+  rules = blaming("rules.txt", () => rules_paper.parse(io.read_text("{folder}/rules.txt")))
+  drafted = blaming("draft.txt", () => draft.parse(io.read_text("{folder}/draft.txt")))
+  saved = read_record(folder) else Record { draft: drafted, proposals: [], steps: [] }
+  blaming("draft.txt", () => saved.check_draft(drafted))
+  plan = blaming("proposals.txt", () => {
+    written = proposals.parse(io.read_text("{folder}/proposals.txt"))
+    Agenda.new(drafted, saved.with_new_proposals(written))
+  })
+
+  held = blaming("record.json", () => saved.replay(plan))
+
+  var trial = copy held
+  trial.receive_new() catch refusal { fail Problem { message: "proposals.txt: {refusal.message}" } }
+  Papers { rules, held }
 }
+
+fn read_record(folder: Path) -> Record? {
+  contents = io.read("{folder}/record.json") catch e {
+    if e.reason is :missing { return none }
+    fail file_problem(e)
+  }
+
+  json.decode_saved<Record>(contents) catch e {
+    fail Problem { message: "record.json is damaged: {e}" }
+  }
+}
+
+// One atomic write, so that a crash leaves the record as it was before the step or after it.
+pub fn save_record(folder: Path, held: Proceedings) {
+  io.save("{folder}/record.json", json.pretty(json.encode(record.of(held)))) catch e {
+    fail file_problem(e)
+  }
+}
+
+// These follow from the record and are never read. If a crash leaves them behind it, the next start
+// writes them again.
+pub fn write_documents(folder: Path, held: Proceedings) {
+  {
+    io.make_folders("{folder}/output")
+    io.save("{folder}/output/charter.txt", documents.charter(held.business))
+    io.save("{folder}/output/working-draft.txt", documents.working_draft(held.business))
+    io.save("{folder}/output/minutes.txt", documents.minutes(held))
+  } catch e {
+    fail file_problem(e)
+  }
+}
+
+// Reports a mistake as being in this file.
+fn blaming<T: Owned>(file: Str, work: fn() -> T fails Mistake | io.Error) -> T {
+  work() catch e {
+    fail match e {
+      Mistake(mistake) => {
+        place = if mistake.line is some(line) { "{file}, line {line}" } else { file }
+        Problem { message: "{place}: {mistake.message}" }
+      }
+      io.Error(error) => file_problem(error)
+    }
+  }
+}
+
+fn file_problem(error: io.Error) -> Problem { Problem { message: "{error.unquoted()}" } }

@@ -1,4 +1,4 @@
-// question FOLDER
+// question [--check] FOLDER
 //
 // Chairs the meetings that adopt a charter, from the papers in FOLDER.
 import cli
@@ -9,10 +9,14 @@ import terminal
 import extra/term_ui as ui
 import ./app { App }
 import ./folder
+import ./phrases
 import ./view
 
 // Puts amendments to a charter in order, and takes a roll call on each.
-data Options { folder: cli.File }
+data Options {
+  folder: cli.File,
+  check: Bool,  // check the papers, and print the questions that are still to come
+}
 
 Options is cli.Cli { folder as "FOLDER" }
 
@@ -35,16 +39,30 @@ fn run_on_screen(edit app: App) -> ui.Ending {
 }
 
 fn chair(path: Path) -> u8 {
-  var app = App { draft: folder.load(path) }
+  _lock = folder.lock(path)
+  papers = folder.load(path)
+  folder.write_documents(path, papers.held)
+  var app = App { draft: papers.held.business.agenda.draft }
   match run_on_screen(edit app) {
     :quit => 0
     :interrupted => 130  // as a shell reports Ctrl-C
   }
 }
 
+fn print_questions(path: Path) -> u8 {
+  business = folder.load(path).held.business
+  for at, standing in business.standings {
+    if standing.is_settled() { continue }
+    Console.print("{phrases.name(business.agenda, at)}: {phrases.motion(business, at)}")
+  }
+
+  0
+}
+
 fn main() -> u8 {
   options = cli.read<Options>("question") catch e { return cli.report(e) }
-  chair(options.folder.path()) catch problem {
+  path = options.folder.path()
+  (if options.check { print_questions(path) } else { chair(path) }) catch problem {
     io.report(1, "question: {system.unquoted_line(problem.message)}")
   }
 }

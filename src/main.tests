@@ -3,10 +3,21 @@ import extra/tui
 import server/scenarios { CommandResult, HostProcess, becomes_true, run_command, start_command }
 
 const draft_text: [u8] = embed "../example/draft.txt"
+const rules_text: [u8] = embed "../example/rules.txt"
+const proposals_text: [u8] = embed "../example/proposals.txt"
 
 // Runs a scene on a machine that has the example's papers in the folder "papers".
 fn with_papers(scene: fn()) {
-  scenarios.run(main, autostart: false, files: [("papers/draft.txt", draft_text)], scene)
+  scenarios.run(
+    main,
+    autostart: false,
+    files: [
+      ("papers/draft.txt", draft_text),
+      ("papers/rules.txt", rules_text),
+      ("papers/proposals.txt", proposals_text),
+    ],
+    scene,
+  )
 }
 
 fn screen(program: HostProcess) -> Text {
@@ -51,5 +62,25 @@ test "a mistake in a paper is reported with its file and line" with scenarios {
       exit_code: 1,
       stderr: "question: draft.txt, line 2: Article 1 has no text\n",
     }
+  })
+}
+
+test "--check prints the order of business, and writes nothing" with scenarios {
+  with_papers(() => {
+    printed = run_command("--check papers").stdout
+    lines = printed.lines()
+    expect lines.map(line => line.cut(' ').0).join(" ")
+      == "A12 A4 A1 A5 A6 A2 A7 A3 A8 A13 A11 A10 A9 The"
+    expect lines[1]
+      == "A4 (Meet halfway on terms): In A1, strike “one year” and insert “eighteen months”."
+    expect scenarios.read_file("papers/output/minutes.txt") is none
+  })
+}
+
+test "two copies can't chair one folder" with scenarios {
+  with_papers(() => {
+    _ = start_showing("Driftwood")
+    second = run_command("papers", has_terminal: true)
+    expect second.exit_code == 1 and second.stderr.contains("another copy")
   })
 }

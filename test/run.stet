@@ -8,6 +8,14 @@ import settings
 import tasks
 import extra/tui
 
+const rules = """
+  members: Ada, Bo, Cy
+  quorum: at least 2
+  amendments: more than 1/2
+  charter: at least 2/3
+  abstentions: ignored
+  """
+
 // Plays the program's output on `screen`, which is a terminal emulator, until that shows `text`.
 fn wait_for(terminal: net.Conn, edit screen: tui.Pane, text: Str) {
   while not screen.frame(0).text().contains(text) {
@@ -28,6 +36,11 @@ fn main() {
 
   io.make_folders("papers")
   io.save("papers/draft.txt", "# Ours\n## Article 1\nWe meet weekly.\n")
+  io.save(
+    "papers/proposals.txt",
+    "## A1: Less often\namends: Article 1\nstrike: weekly\ninsert: monthly\n",
+  )
+  io.save("papers/rules.txt", rules)
   :started(child) = exec.start("{program} papers", options) else panic("it didn't start")
   terminal = Exec.stream(child, :input) else panic("it has no terminal")
   var screen = tui.Pane.new(80, 24, 0)

@@ -1,0 +1,62 @@
+// What's saved between runs: the steps taken, and a copy of the papers that they were taken on.
+import json { Json }
+import ./agenda { Agenda }
+import ./draft { Draft }
+import ./paper { Mistake }
+import ./proceedings { Proceedings, Step }
+import ./proposals { Proposal }
+
+// `proposals` has just those that a meeting has received.
+pub data Record { draft: Draft, proposals: List<Proposal>, steps: List<Step> }
+
+pub Record is Json { is_saved = true }
+
+pub fn of(held: Proceedings) -> Record {
+  plan = held.business.agenda
+  var received = Set<Text>()
+  for at, motion in plan.motions {
+    if held.business.standings[at] is not :unfiled { received.add(motion.id) }
+  }
+
+  Record {
+    draft: plan.draft,
+    proposals: plan.proposals.filter(proposal => received.has(proposal.id)),
+    steps: held.entries.map(entry => entry.step),
+  }
+}
+
+// The draft is fixed once a meeting has opened on it.
+pub fn Record.check_draft(self, current: Draft) {
+  if @steps.is_empty() or current == @draft { return }
+  changed = @draft.articles.first_where(article => not current.articles.has(article))
+  what = if changed is some(article) { paper.label(article.heading) } else { "the draft" }
+  fail Mistake {
+    message: "{what} has changed since the first meeting opened. Put it back, and propose an amendment",
+  }
+}
+
+// Returns the proposals that were received, in their first order, and then the new ones. That order
+// breaks ties on the agenda, so moving a proposal within the file mustn't change it.
+pub fn Record.with_new_proposals(self, current: [Proposal]) -> List<Proposal> {
+  var unmatched = copy current
+  for received in @proposals {
+    at = unmatched.find(received) else fail Mistake {
+      message: "{received.id} has been changed or deleted since a meeting received it. Put it back, and withdraw or amend it",
+    }
+
+    _ = unmatched.remove(at)
+  }
+
+  @proposals + unmatched
+}
+
+pub fn Record.replay(self, take plan: Agenda) -> Proceedings {
+  var held = Proceedings.new(Frozen.of(plan))
+  for index, step in @steps {
+    held.add(step) catch refusal {
+      fail Mistake { message: "step {index + 1} is out of order. {refusal.message}" }
+    }
+  }
+
+  held
+}
