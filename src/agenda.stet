@@ -26,6 +26,17 @@ pub fn Agenda.find(self, id: Str) -> Size? { @motions.find_where(motion => motio
 // For an id that's known to be on the agenda.
 pub fn Agenda.position(self, id: Str) -> Size { @find(id) else panic("{id} is on the agenda") }
 
+// The proposal that this motion amends, the one that that amends, and so on.
+pub fn Agenda.amended_proposals(self, at: Size) -> List<Size> {
+  var chain = List<Size>(), above = at
+  while @motions[above].amends is some(parent) and parent != @last() {
+    chain.push(parent)
+    above = parent
+  }
+
+  chain
+}
+
 // An article, by its place in the charter, or a proposal, by its place among those handed in.
 type Target = article(Size) | proposal(Size)
 

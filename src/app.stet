@@ -1,4 +1,127 @@
 // The state of the interface, and what the chair can do to it.
-import ./draft { Draft }
+import time { Date }
+import ./folder
+import ./phrases
+import ./proceedings { Opening, Proceedings, Step }
+import ./voting { Rules }
 
-pub data App { draft: Draft }
+// Attendance that's being taken.
+pub data Register { members: List<Text>, present: List<Bool>, cursor: Size = 0 }
+
+pub type Mode = floor | attendance(Register)
+
+pub data Notice { text: Text = "", is_warning: Bool = false }
+
+// `rules` are for the next meeting that opens, and `selected` is the motion on show.
+pub type App {
+  path: Path,
+  pub readonly rules: Frozen<Rules>,
+  pub readonly held: Proceedings,
+  pub readonly notice: Notice = Notice {},
+  pub selected: Size = 0,
+  pub mode: Mode = :floor,
+}
+
+pub fn Register.mark(edit self, is_present: Bool) {
+  @present[@cursor] = is_present
+  if @cursor + 1 < @present.size { @cursor += 1 }
+}
+
+pub fn App.new(path: Path, papers: folder.Papers, today: Date) -> App {
+  var app = App { path, rules: Frozen.of(papers.rules), held: with_new_proposals(papers.held) }
+  app.show_question()
+  app.notice = Notice { text: news(app.held, papers.held.entries.size) }
+  if app.held.meeting() is some(meeting) {
+    if meeting.date != today {
+      app.warn(
+        "Meeting {meeting.number}, of {meeting.date}, was never adjourned, and is still in session."
+      )
+    }
+
+    if meeting.rules != app.rules {
+      app.warn("The changes to rules.txt apply from the next meeting.")
+    }
+  }
+
+  app
+}
+
+fn with_new_proposals(take held: Proceedings) -> Proceedings {
+  held.receive_new() catch refusal { panic("loading the papers checked this: {refusal.message}") }
+  held
+}
+
+// Tells what has happened from this entry on.
+fn news(held: Proceedings, first: Size) -> Text {
+  plan = held.business.agenda
+  var sentences = List<Text>()
+  for entry in held.entries[first..] {
+    sentences.push(
+      if entry.step is :received(ids) {
+        "Received {ids.size.with_noun("proposal", "proposals")}."
+      } else {
+        phrases.summary(plan, entry)
+      }
+    )
+
+    fallen =
+      entry.affected.filter(((_, standing)) => standing is :set_aside(_)).map(((at, _)) => at)
+    if not fallen.is_empty() {
+      sentences.push("Set aside as moot: {phrases.ids(plan, fallen)}.")
+    }
+  }
+
+  sentences.join(" ")
+}
+
+// Adds to what the notice already says.
+fn App.warn(edit self, text: Str) {
+  @notice = Notice { text: "{@notice.text} {text}".trim(), is_warning: true }
+}
+
+fn App.refuse(edit self, text: Str) { @notice = Notice { text, is_warning: true } }
+
+fn App.show_question(edit self) {
+  business = @held.business
+  @selected = business.question() else business.agenda.last()
+}
+
+fn App.perform(edit self, step: Step) {
+  var next = copy @held
+  next.add(step) catch refusal { return @refuse(refusal.message) }
+  next = with_new_proposals(next)
+  @commit(next, news(next, @held.entries.size))
+}
+
+// Nothing is announced until it's saved. If the save fails, the screen stays as it is, so that the
+// chair can try again without calling the roll again.
+fn App.commit(edit self, next: Proceedings, announcement: Text) {
+  folder.save_record(@path, next) catch problem {
+    return @refuse("Not recorded, so try again: {problem.message}")
+  }
+
+  @held = next
+  @mode = :floor
+  @notice = Notice { text: announcement }
+  @show_question()
+  folder.write_documents(@path, @held) catch problem {
+    @warn("That's recorded, but the output folder is out of date: {problem.message}")
+  }
+}
+
+// Between meetings, this is the first step toward opening one, and everyone starts as absent.
+pub fn App.begin_attendance(edit self) {
+  @notice = Notice {}
+  @mode = :attendance(
+    if @held.meeting() is some(meeting) {
+      Register { members: meeting.rules.members, present: meeting.present }
+    } else {
+      Register { members: @rules.members, present: List.filled(@rules.members.size, false) }
+    }
+  )
+}
+
+pub fn App.record_attendance(edit self, present: [Bool], today: Date) {
+  if @held.meeting() is not none { return @perform(:attendance(present)) }
+  @perform(:opened(Opening { date: today, rules: @rules, present }))
+}

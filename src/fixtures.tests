@@ -8,6 +8,16 @@ import ./proposals
 import ./rules_paper
 import ./voting { Roll, Vote }
 
+const example_draft: [u8] = embed "../example/draft.txt"
+const example_rules: [u8] = embed "../example/rules.txt"
+const example_proposals: [u8] = embed "../example/proposals.txt"
+
+pub const example: [(Str, [u8])] = [
+  ("papers/draft.txt", example_draft),
+  ("papers/rules.txt", example_rules),
+  ("papers/proposals.txt", example_proposals),
+]
+
 pub const short_draft = """
   # Ours
   ## One: Terms

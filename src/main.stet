@@ -8,6 +8,7 @@ import system
 import terminal
 import extra/term_ui as ui
 import ./app { App }
+import ./calendar { Calendar }
 import ./folder
 import ./phrases
 import ./view
@@ -24,10 +25,10 @@ Options is cli.Cli { folder as "FOLDER" }
 const time_to_stop = 5s
 
 // Takes over the terminal, runs the view until it ends, and then puts the terminal back.
-fn run_on_screen(edit app: App) -> ui.Ending {
+fn run_on_screen(edit app: App, calendar: Calendar) -> ui.Ending {
   (ending, received) = terminal.full_screen(time_to_stop, screen => with ScreenIo = screen.io() {
     ui.run(edit app, (edit draft, edit provider) => with ui.View = edit provider {
-      view.show(draft)
+      view.show(edit draft, calendar.today())
     })
   }) catch e {
     fail folder.Problem { message: "can't use the terminal: {e}" }
@@ -42,8 +43,9 @@ fn chair(path: Path) -> u8 {
   _lock = folder.lock(path)
   papers = folder.load(path)
   folder.write_documents(path, papers.held)
-  var app = App { draft: papers.held.business.agenda.draft }
-  match run_on_screen(edit app) {
+  calendar = Calendar.new() catch e { fail folder.Problem { message: "can't tell the date: {e}" } }
+  var app = App.new(path, papers, calendar.today())
+  match run_on_screen(edit app, calendar) {
     :quit => 0
     :interrupted => 130  // as a shell reports Ctrl-C
   }

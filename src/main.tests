@@ -1,24 +1,10 @@
 // These tests run the real main on a simulated machine, where waiting takes no time.
 import extra/tui
 import server/scenarios { CommandResult, HostProcess, becomes_true, run_command, start_command }
-
-const draft_text: [u8] = embed "../example/draft.txt"
-const rules_text: [u8] = embed "../example/rules.txt"
-const proposals_text: [u8] = embed "../example/proposals.txt"
+import ./fixtures { example }
 
 // Runs a scene on a machine that has the example's papers in the folder "papers".
-fn with_papers(scene: fn()) {
-  scenarios.run(
-    main,
-    autostart: false,
-    files: [
-      ("papers/draft.txt", draft_text),
-      ("papers/rules.txt", rules_text),
-      ("papers/proposals.txt", proposals_text),
-    ],
-    scene,
-  )
-}
+fn with_papers(scene: fn()) { scenarios.run(main, autostart: false, files: example, scene) }
 
 fn screen(program: HostProcess) -> Text {
   var pane = tui.Pane.new(80, 24, 0)

@@ -59,12 +59,9 @@ pub fn new_words(business: Business, at: Size) -> Text {
 pub fn preview(business: Business, at: Size) -> Preview {
   plan = business.agenda
   article = plan.motions[at].article
-  var adopted = adoptions(business), above = at
-  while plan.motions[above].amends is some(parent) {
-    adopted[above] = true
-    above = parent
-  }
-
+  var adopted = adoptions(business)
+  for above in plan.amended_proposals(at) { adopted[above] = true }
+  adopted[at] = true
   if_adopted = amended(plan, adopted, plan.last(), article)
   adopted[at] = false
   Preview { if_adopted, if_rejected: amended(plan, adopted, plan.last(), article) }

@@ -1,17 +1,117 @@
-// What the screen shows, and what each key does.
+// What the screen shows, and what each key does. This runs again after every key, so it changes the
+// state only inside a handler.
+import time { Date }
 import extra/term_ui as ui
 import extra/tui { Style }
 import ./app { App }
+import ./business { Business }
+import ./phrases
 
-// This runs again after every key, so it changes the state only inside a handler.
-pub fn show(app: App) {
-  ui.panel(app.draft.title, height: :fill, () => {
-    for article in app.draft.articles {
-      ui.text(article.heading, style: Style { bold: true })
-      ui.text(article.text)
-    }
+const side_width: ui.Length = :percent(40)
+
+pub fn show(edit app: App, today: Date) {
+  header(app)
+  ui.row(height: :fill, () => match app.mode {
+    :floor => queue(edit app)
+    :attendance(_) => attendance_sheet(edit app, today)
   })
 
-  if ui.is_pressed(:char('q'), help: "quit") { ui.quit() }
+  if not app.notice.text.is_empty() {
+    ui.text(app.notice.text, style: Style {
+      bold: true,
+      color: if app.notice.is_warning { :red } else { :usual },
+    })
+  }
+
+  if app.mode is :floor { floor_keys(edit app) }
   ui.key_help()
+}
+
+fn header(app: App) {
+  ui.row(gap: 2, padding: (1, 0), style: Style { reverse: true }, () => {
+    ui.label(app.held.business.agenda.draft.title, style: Style { bold: true }, width: :fill)
+    ui.label(
+      if app.held.meeting() is some(meeting) {
+        "Meeting {meeting.number}: {phrases.attendance(meeting)}"
+      } else {
+        "Not in session"
+      }
+    )
+  })
+}
+
+fn floor_keys(edit app: App) {
+  if app.held.meeting() is not none {
+    if ui.is_pressed(:char('t'), help: "attendance") { app.begin_attendance() }
+  } else if not app.held.is_concluded() {
+    help = "open meeting {app.held.meetings_held() + 1}"
+    if ui.is_pressed(:enter, help: help) { app.begin_attendance() }
+  }
+
+  if ui.is_pressed(:char('q'), help: "quit") { ui.quit() }
+}
+
+fn queue(edit app: App) {
+  business = app.held.business
+  question = if app.held.meeting() is not none { business.question() } else { none }
+  var selected = app.selected
+  ui.panel("Order of business", width: side_width, () => {
+    selected = ui.list(
+      "queue",
+      business.standings.size,
+      selected,
+      at => queue_line(business, at, question == at),
+    )
+  })
+
+  app.selected = selected
+}
+
+fn queue_line(business: Business, at: Size, is_question: Bool) {
+  (mark, style): (Str, Style) = match business.standings[at] {
+    _ if is_question => ("▶", Style { bold: true })
+    :unfiled | :pending => (" ", Style {})
+    :postponed => ("»", Style { color: :yellow })
+    :adopted(_) => ("✓", Style { color: :green })
+    :rejected(_) => ("✗", Style { color: :red })
+    :withdrawn | :set_aside(_) => ("–", Style { dim: true, strike: true })
+  }
+
+  motion = business.agenda.motions[at]
+  title = if motion.proposal is some(proposal) { proposal.title } else { "vote on the charter" }
+  ui.label(
+    "{mark} {"┌ ".repeat(business.agenda.amended_proposals(at).size)}{motion.id} {title}",
+    style: style,
+  )
+}
+
+fn attendance_sheet(edit app: App, today: Date) {
+  :attendance(shown) = app.mode else return
+  var register = copy shown
+  count = register.present.count(is_present => is_present)
+  ui.panel("Attendance: {count} of {register.members.size}", width: side_width, () => {
+    register.cursor = ui.list("register", register.members.size, register.cursor, member => {
+      (answer, style): (Str, Style) = if register.present[member] {
+        ("present", Style { color: :green })
+      } else {
+        ("absent", Style { dim: true })
+      }
+
+      member_line(register.members[member], answer, style)
+    })
+  })
+
+  if ui.is_pressed(:char('y'), help: "present") { register.mark(true) }
+  if ui.is_pressed(:char('n'), help: "absent") { register.mark(false) }
+  if ui.is_pressed(:char('e'), help: "everyone") { register.present.fill(true) }
+  app.mode = :attendance(register)
+  if ui.is_pressed(:enter, help: "record") { app.record_attendance(register.present, today) }
+  if ui.is_pressed(:escape, help: "cancel") { app.mode = :floor }
+}
+
+fn member_line(name: Str, answer: Str, style: Style) {
+  ui.row(gap: 1, () => {
+    ui.label(name, width: :fill)
+    ui.label(answer, style: style)
+  })
 }
