@@ -135,6 +135,20 @@ pub fn Business.question(self) -> Size? {
   none
 }
 
+// The open motions that adopting this one would set aside.
+pub fn Business.casualties(self, at: Size) -> List<Size> {
+  motions = @agenda.motions
+  var falls = List.filled(motions.size, false), fallen = List<Size>()
+  for other, motion in reverse motions {
+    if other == at or not @standings[other].is_open() { continue }
+    falls[other] =
+      motions[at].displaces(motion) or (motion.amends is some(parent) and falls[parent])
+    if falls[other] { fallen.push(other) }
+  }
+
+  fallen.reversed()
+}
+
 // Settles the question before the meeting, unless the roll call had no quorum.
 pub fn Business.decide(edit self, at: Size, roll: Roll) -> Verdict {
   require @question() == at

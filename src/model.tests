@@ -131,7 +131,12 @@ test "meetings go as they would for a clerk with a pencil" (ideas: [Idea], fates
     turn += 1
     match fate {
       :adopt | :adopt_too => {
+        (warned, before) = (business.casualties(at), business.standings)
         _ = business.decide(at, roll_of("yyynn"))
+        for other, was in before {
+          expect warned.has(other) == (was.is_open() and business.standings[other] is :set_aside(_))
+        }
+
         pencil_in(edit sheets, index)
       }
       :reject => _ = business.decide(at, roll_of("yynnn"))

@@ -6,14 +6,20 @@ import extra/tui { Style }
 import ./app { App }
 import ./business { Business }
 import ./phrases
+import ./question_view
 
 const side_width: ui.Length = :percent(40)
 
 pub fn show(edit app: App, today: Date) {
   header(app)
-  ui.row(height: :fill, () => match app.mode {
-    :floor => queue(edit app)
-    :attendance(_) => attendance_sheet(edit app, today)
+  question = if app.held.meeting() is not none { app.held.business.question() } else { none }
+  ui.row(height: :fill, () => {
+    match app.mode {
+      :floor => queue(edit app, question)
+      :attendance(_) => attendance_sheet(edit app, today)
+    }
+
+    question_view.show(app.held.business, app.selected, question == app.selected)
   })
 
   if not app.notice.text.is_empty() {
@@ -51,9 +57,8 @@ fn floor_keys(edit app: App) {
   if ui.is_pressed(:char('q'), help: "quit") { ui.quit() }
 }
 
-fn queue(edit app: App) {
+fn queue(edit app: App, question: Size?) {
   business = app.held.business
-  question = if app.held.meeting() is not none { business.question() } else { none }
   var selected = app.selected
   ui.panel("Order of business", width: side_width, () => {
     selected = ui.list(
