@@ -1,14 +1,17 @@
 // The state of the interface, and what the chair can do to it.
 import time { Date }
+import ./ballot { Ballot }
 import ./folder
 import ./phrases
-import ./proceedings { Opening, Proceedings, Step }
+import ./proceedings { Opening, Proceedings, RollCall, Step }
 import ./voting { Rules }
+
+const nothing_to_put = "No more questions can be put at this meeting."
 
 // Attendance that's being taken.
 pub data Register { members: List<Text>, present: List<Bool>, cursor: Size = 0 }
 
-pub type Mode = floor | attendance(Register)
+pub type Mode = floor | attendance(Register) | roll_call(Ballot)
 
 pub data Notice { text: Text = "", is_warning: Bool = false }
 
@@ -71,6 +74,10 @@ fn news(held: Proceedings, first: Size) -> Text {
     }
   }
 
+  if held.meeting() is not none and held.business.question() is none {
+    sentences.push(nothing_to_put)
+  }
+
   sentences.join(" ")
 }
 
@@ -125,3 +132,27 @@ pub fn App.record_attendance(edit self, present: [Bool], today: Date) {
   if @held.meeting() is not none { return @perform(:attendance(present)) }
   @perform(:opened(Opening { date: today, rules: @rules, present }))
 }
+
+// If the chair has been looking at another motion, this only goes back to the question, so that a
+// roll is never called on wording that wasn't on the screen.
+pub fn App.begin_roll_call(edit self) {
+  meeting = @held.quorate_meeting() catch refusal { return @refuse(refusal.message) }
+  question = @held.business.question() else return @refuse(nothing_to_put)
+  if @selected != question {
+    @selected = question
+    @notice = Notice { text: "This question comes first. Press Enter to call the roll on it." }
+    return
+  }
+
+  @notice = Notice {}
+  @mode = :roll_call(Ballot.new(meeting))
+}
+
+pub fn App.record_roll_call(edit self, ballot: Ballot) {
+  roll = ballot.roll() else return @refuse("Not everyone has answered.")
+  @perform(:voted(RollCall { id: @selected_id(), votes: roll.votes }))
+}
+
+fn App.selected_id(self) -> Text { @held.business.agenda.motions[@selected].id }
+
+pub fn App.cancel(edit self) { (@mode, @notice) = (:floor, Notice {}) }

@@ -4,9 +4,11 @@ import time { Date }
 import extra/term_ui as ui
 import extra/tui { Style }
 import ./app { App }
-import ./business { Business }
+import ./ballot { Ballot }
+import ./business { Business, stake_of }
 import ./phrases
 import ./question_view
+import ./voting { Stake, Vote }
 
 const side_width: ui.Length = :percent(40)
 
@@ -17,6 +19,7 @@ pub fn show(edit app: App, today: Date) {
     match app.mode {
       :floor => queue(edit app, question)
       :attendance(_) => attendance_sheet(edit app, today)
+      :roll_call(_) => roll_call(edit app)
     }
 
     question_view.show(app.held.business, app.selected, question == app.selected)
@@ -48,6 +51,7 @@ fn header(app: App) {
 
 fn floor_keys(edit app: App) {
   if app.held.meeting() is not none {
+    if ui.is_pressed(:enter, help: "vote") { app.begin_roll_call() }
     if ui.is_pressed(:char('t'), help: "attendance") { app.begin_attendance() }
   } else if not app.held.is_concluded() {
     help = "open meeting {app.held.meetings_held() + 1}"
@@ -111,7 +115,65 @@ fn attendance_sheet(edit app: App, today: Date) {
   if ui.is_pressed(:char('e'), help: "everyone") { register.present.fill(true) }
   app.mode = :attendance(register)
   if ui.is_pressed(:enter, help: "record") { app.record_attendance(register.present, today) }
-  if ui.is_pressed(:escape, help: "cancel") { app.mode = :floor }
+  if ui.is_pressed(:escape, help: "cancel") { app.cancel() }
+}
+
+table vote_key(vote: Vote) -> Char {
+  :aye     => 'y'
+  :no      => 'n'
+  :abstain => 'a'
+  :absent  => 'x'
+}
+
+table vote_style(vote: Vote) -> Style {
+  :aye     => Style { color: :green }
+  :no      => Style { color: :red }
+  :abstain => Style { color: :yellow }
+  :absent  => Style { dim: true }
+}
+
+fn roll_call(edit app: App) {
+  :roll_call(shown) = app.mode else return
+  var ballot = copy shown
+  stake = stake_of(app.held.business.agenda.motions[app.selected])
+  ui.panel("Roll call", width: side_width, () => {
+    cursor = ui.list("roll", ballot.answers.size + 1, ballot.cursor, row => {
+      answer = ballot.answers.get(row)
+        else return ui.label("(end of the roll)", style: Style { dim: true })
+      name = ballot.meeting.rules.members[answer.member]
+      if answer.vote is some(vote) {
+        member_line(name, vote.name, vote_style(vote))
+      } else {
+        ui.label(name)
+      }
+    })
+
+    ballot.cursor = cursor
+    ui.separator()
+    running_count(ballot, stake)
+  })
+
+  for vote in Vote.all {
+    if ui.is_pressed(:char(vote_key(vote)), help: vote.name) { ballot.cast(vote) }
+  }
+
+  if ui.is_pressed(:backspace, help: "back") { ballot.back() }
+  app.mode = :roll_call(ballot)
+  if ui.is_pressed(:enter, help: "record") { app.record_roll_call(ballot) }
+  if ui.is_pressed(:escape, help: "cancel") { app.cancel() }
+}
+
+fn running_count(ballot: Ballot, stake: Stake) {
+  ui.text("Needs {phrases.majority(ballot.meeting.rules, stake)}.", style: Style { dim: true })
+  ui.text("{ballot.count(:aye)} aye, {ballot.count(:no)} no, {ballot.count(:abstain)} abstaining")
+  roll = ballot.roll() else return ui.label("{ballot.count(none)} still to answer")
+  (outcome, style): (Str, Style) = match roll.verdict(stake) {
+    :adopted => ("The ayes have it.", vote_style(:aye))
+    :rejected => ("The question fails.", vote_style(:no))
+    :no_quorum => ("There's no quorum.", vote_style(:abstain))
+  }
+
+  ui.text("{outcome} Press Enter to record that.", style: Style { ..style, bold: true })
 }
 
 fn member_line(name: Str, answer: Str, style: Style) {

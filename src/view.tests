@@ -106,3 +106,60 @@ test "a long text can be paged to its end, and the next motion starts at the top
   expect chair.wording(page_down.repeat(3)).contains("Article 5: Changes")
   expect chair.wording("\x1b[A").starts_with("A9")
 }
+
+fn saved_minutes() -> Text { io.read_text("papers/output/minutes.txt") }
+
+test "a roll call takes a key for each member who is present" {
+  var chair = Chair()
+  _ = chair.press("\ryynyyyy\r")
+  expect chair.press("\ryn").contains("4 still to answer")
+  expect chair.press("\r").contains("Not everyone has answered.")
+  expect chair.press("ayxy").contains("The ayes have it.")
+  expect chair.press("nn\r")
+    .contains("A12 (Count more than code) was adopted: 3 aye, 1 no, 1 abstaining.")
+  expect saved_minutes().contains("Aye: Ada, Emeka, Goran\n    No: Bashir\n    Abstaining: Dara\n")
+  expect chair.press("").contains("5 of 9 present") and chair.press("").contains("▶ ┌ A4")
+}
+
+test "an answer can be taken back, and a member who is skipped is called again" {
+  var chair = Chair()
+  _ = chair.press(open + "\r" + down + "yy\x7fnnnnnnn")
+  expect ui.highlighted_text(chair.frame_after("")).trim().ends_with("quorum met\nAda")
+  expect chair.press("a").contains("The question fails.")
+  _ = chair.press("\r")
+  expect saved_minutes().contains("Aye: Bashir\n") and saved_minutes().contains("Abstaining: Ada\n")
+}
+
+test "a roll call that's canceled leaves nothing behind" {
+  var chair = Chair()
+  expect chair.press(open + "\ryyyyyyyyy" + escape).contains("▶ A12")
+  expect chair.press("\r").contains("9 still to answer")
+}
+
+test "no roll is called without a quorum, or on a motion that's out of turn" {
+  var chair = Chair()
+  expect chair.press("\ryy\r\r").contains("There's no quorum")
+  expect chair.press("te\r" + down + "\r").contains("This question comes first.")
+  expect chair.wording("").starts_with("A12") and chair.app.mode is :floor
+}
+
+test "a vote that can't be saved isn't announced, and can be recorded later" {
+  var chair = Chair()
+  _ = chair.press(open + "\ryyyyyyyyy")
+  Fs.free_bytes = 0
+  screen = chair.press("\r")
+  expect screen.contains("Not recorded") and not screen.contains("was adopted")
+  Fs.free_bytes = 1 << 30
+  expect chair.press("\r").contains("was adopted: 9 aye")
+  expect restarted().app.held == chair.app.held
+}
+
+test "a vote stands even if the minutes can't be written" {
+  var chair = Chair()
+  _ = chair.press(open)
+  Fs.denied = ["papers/output/minutes.txt"]
+  _ = chair.press("\ryyyyyyyyy\r")
+  expect chair.app.notice.text.contains("was adopted")
+    and chair.app.notice.text.contains("out of date")
+  expect restarted().app.held == chair.app.held
+}
