@@ -11,7 +11,10 @@ const nothing_to_put = "No more questions can be put at this meeting."
 // Attendance that's being taken.
 pub data Register { members: List<Text>, present: List<Bool>, cursor: Size = 0 }
 
-pub type Mode = floor | attendance(Register) | roll_call(Ballot)
+// What the chair is asked to confirm.
+pub type Action = withdraw | adjourn | undo
+
+pub type Mode = floor | attendance(Register) | roll_call(Ballot) | confirming(Action)
 
 pub data Notice { text: Text = "", is_warning: Bool = false }
 
@@ -78,6 +81,10 @@ fn news(held: Proceedings, first: Size) -> Text {
     sentences.push(nothing_to_put)
   }
 
+  if held.business.standings[plan.last()] is :adopted(_) {
+    sentences.push("The charter is in output/charter.txt.")
+  }
+
   sentences.join(" ")
 }
 
@@ -93,10 +100,14 @@ fn App.show_question(edit self) {
   @selected = business.question() else business.agenda.last()
 }
 
-fn App.perform(edit self, step: Step) {
+fn App.with_step(self, step: Step) -> Proceedings {
   var next = copy @held
-  next.add(step) catch refusal { return @refuse(refusal.message) }
-  next = with_new_proposals(next)
+  next.add(step)
+  with_new_proposals(next)
+}
+
+fn App.perform(edit self, step: Step) {
+  next = @with_step(step) catch refusal { return @refuse(refusal.message) }
   @commit(next, news(next, @held.entries.size))
 }
 
@@ -151,6 +162,44 @@ pub fn App.begin_roll_call(edit self) {
 pub fn App.record_roll_call(edit self, ballot: Ballot) {
   roll = ballot.roll() else return @refuse("Not everyone has answered.")
   @perform(:voted(RollCall { id: @selected_id(), votes: roll.votes }))
+}
+
+pub fn App.postpone(edit self) { @perform(:postponed(@selected_id())) }
+
+// Refuses at once what would be refused after it was confirmed.
+pub fn App.ask(edit self, action: Action) {
+  _ = @after(action) catch refusal { return @refuse(refusal.message) }
+  (@mode, @notice) = (:confirming(action), Notice {})
+}
+
+pub fn App.prompt(self, action: Action) -> Text {
+  plan = @held.business.agenda
+  match action {
+    :withdraw => "Withdraw {phrases.name(plan, @selected)}? Any open amendments to it fall too."
+    :adjourn => "Adjourn? Whatever is still open is carried to the next meeting."
+    :undo => "Strike this from the record?\n\n{@last_summary()}"
+  }
+}
+
+pub fn App.confirm(edit self, action: Action) {
+  next = @after(action) catch refusal { return @refuse(refusal.message) }
+  @commit(
+    next,
+    if action is :undo { "Undone: {@last_summary()}" } else { news(next, @held.entries.size) },
+  )
+}
+
+fn App.after(self, action: Action) -> Proceedings {
+  match action {
+    :withdraw => @with_step(:withdrawn(@selected_id()))
+    :adjourn => @with_step(:adjourned)
+    :undo => with_new_proposals(@held.undone())
+  }
+}
+
+fn App.last_summary(self) -> Text {
+  last = @held.last_action() else panic("there's a step to undo")
+  phrases.summary(@held.business.agenda, @held.entries[last])
 }
 
 fn App.selected_id(self) -> Text { @held.business.agenda.motions[@selected].id }

@@ -3,7 +3,7 @@
 import time { Date }
 import extra/term_ui as ui
 import extra/tui { Style }
-import ./app { App }
+import ./app { Action, App }
 import ./ballot { Ballot }
 import ./business { Business, stake_of }
 import ./phrases
@@ -17,7 +17,7 @@ pub fn show(edit app: App, today: Date) {
   question = if app.held.meeting() is not none { app.held.business.question() } else { none }
   ui.row(height: :fill, () => {
     match app.mode {
-      :floor => queue(edit app, question)
+      :floor | :confirming(_) => queue(edit app, question)
       :attendance(_) => attendance_sheet(edit app, today)
       :roll_call(_) => roll_call(edit app)
     }
@@ -33,7 +33,16 @@ pub fn show(edit app: App, today: Date) {
   }
 
   if app.mode is :floor { floor_keys(edit app) }
-  ui.key_help()
+  if app.mode is :confirming(action) { confirmation(edit app, action) } else { ui.key_help() }
+}
+
+fn confirmation(edit app: App, action: Action) {
+  ui.dialog("confirm", "Confirm", gap: 1, () => {
+    ui.text(app.prompt(action))
+    if ui.is_pressed(:char('y'), help: action.name) { app.confirm(action) }
+    if ui.is_pressed(:char('n'), help: "cancel") or ui.is_pressed(:escape) { app.cancel() }
+    ui.key_help()
+  })
 }
 
 fn header(app: App) {
@@ -52,12 +61,16 @@ fn header(app: App) {
 fn floor_keys(edit app: App) {
   if app.held.meeting() is not none {
     if ui.is_pressed(:enter, help: "vote") { app.begin_roll_call() }
+    if ui.is_pressed(:char('p'), help: "postpone") { app.postpone() }
+    if ui.is_pressed(:char('w'), help: "withdraw") { app.ask(:withdraw) }
     if ui.is_pressed(:char('t'), help: "attendance") { app.begin_attendance() }
+    if ui.is_pressed(:char('j'), help: "adjourn") { app.ask(:adjourn) }
   } else if not app.held.is_concluded() {
     help = "open meeting {app.held.meetings_held() + 1}"
     if ui.is_pressed(:enter, help: help) { app.begin_attendance() }
   }
 
+  if ui.is_pressed(:char('u'), help: "undo") { app.ask(:undo) }
   if ui.is_pressed(:char('q'), help: "quit") { ui.quit() }
 }
 

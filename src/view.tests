@@ -163,3 +163,84 @@ test "a vote stands even if the minutes can't be written" {
     and chair.app.notice.text.contains("out of date")
   expect restarted().app.held == chair.app.held
 }
+
+const carried = "\ryyyyyyyyy\r"
+
+fn saved_charter() -> Text { io.read_text("papers/output/charter.txt") }
+
+test "a postponed proposal is carried to the next meeting, across a restart" {
+  var chair = Chair()
+  expect chair.press(open + "p").contains("» A12")
+  _ = chair.press(carried.repeat(9))
+  expect chair.app.notice.text.ends_with("No more questions can be put at this meeting.")
+  expect chair.press("jy").contains("Not in session")
+
+  chair = restarted()
+  screen = chair.press(open)
+  expect screen.contains("Meeting 2") and screen.contains("▶ A12")
+  expect saved_charter() == "No charter has been adopted.\n"
+  _ = chair.press(carried.repeat(2))
+  expect saved_charter().contains("Documentation") and not saved_charter().contains("veto")
+}
+
+test "a withdrawal has to be confirmed" {
+  var chair = Chair()
+  expect chair.press(open + down.repeat(2) + "w").contains("Withdraw A1 (Shorter terms)?")
+  _ = chair.press("n")
+  expect not saved_minutes().contains("withdrawn")
+  expect chair.press("wy").contains("A1 (Shorter terms) was withdrawn. Set aside as moot: A4.")
+  expect chair.press(down + "w").contains("A4 isn't open.")
+}
+
+test "undoing the last vote takes back the charter" {
+  var chair = Chair()
+  expect chair.press("u").contains("There's nothing to undo.")
+  _ = chair.press(open + carried.repeat(10))
+  before = saved_minutes()
+  _ = chair.press(carried)
+  expect saved_charter().starts_with("# Charter of")
+  expect chair.press("uy").contains("Undone: The charter as a whole was adopted")
+  expect saved_minutes() == before and saved_charter() == "No charter has been adopted.\n"
+}
+
+test "the keys fit on a screen of 80 columns" {
+  var chair = Chair()
+  expect chair.press(open).contains("quit") and chair.press("\r").contains("cancel")
+}
+
+// Whole phrases of keys, since single ones would rarely finish a roll call.
+const phrasebook: [Str] = [
+  open,
+  open,
+  carried,
+  carried,
+  "\rnnnnnnnnn\r",
+  "\rxxxxxyyyy\r",
+  "p",
+  "wy",
+  "jy",
+  "uy",
+  "t",
+  "y",
+  "u",
+  "\r",
+  "\x7f",
+  down,
+  escape,
+]
+
+test "whatever keys are pressed on any screen, a restart finds what was on it" (
+  choices: [u8],
+  columns: u8,
+  rows: u8,
+) {
+  var chair = Chair((Int(columns % 120), Int(rows % 40)))
+  for choice in choices.first_items(25) {
+    _ = chair.press(phrasebook[choice % phrasebook.size])
+    if chair.app.mode is :roll_call(_) {
+      expect chair.app.held.business.question() == chair.app.selected
+    }
+  }
+
+  expect restarted().app.held == chair.app.held
+}
