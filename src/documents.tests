@@ -80,7 +80,7 @@ test "the minutes tell two meetings, and the charter has what they adopted" {
         Brought back from postponement: A
 
     A (Title) was adopted: 5 aye, 0 no, 0 abstaining.
-        Question: In One, strike “two years” and insert “a year”.
+        Question: In One, strike “two years” and insert “a year”. (As amended.)
         Moved by: Ada
         Aye: Ada, Bo, Cy, Dee, Eve
 

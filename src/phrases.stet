@@ -18,7 +18,7 @@ pub fn motion(business: Business, at: Size) -> Text {
     else return "Adopt the draft, with the amendments made to it, as the charter."
   text = reading.new_words(business, at)
   quoted = if text.is_empty() { "nothing" } else { "“{text}”" }
-  match proposal.request {
+  sentence = match proposal.request {
     :reword(target, rewording) => "In {target}, {reword(rewording, text)}."
     :append(target, _) => "At the end of {target}, add {quoted}."
     :append_paragraph(target, _) => "At the end of {target}, add {quoted} as a new paragraph."
@@ -26,6 +26,8 @@ pub fn motion(business: Business, at: Size) -> Text {
     :remove(target) => "Remove {target}."
     :add(article) => "Add “{article.heading}”, reading {quoted}."
   }
+
+  if text == proposal.request.new_text() { sentence } else { "{sentence} (As amended.)" }
 }
 
 fn reword(rewording: Rewording, inserted: Str) -> Text {

@@ -1,7 +1,6 @@
 // The panel that shows one motion: where it stands, what it asks, and how the text would then read.
 import extra/term_ui as ui
 import extra/tui { Run, Style }
-import ./agenda { Agenda }
 import ./business { Business }
 import ./paper
 import ./phrases
@@ -14,7 +13,7 @@ const struck = Style { color: :red, strike: true }
 
 pub fn show(business: Business, at: Size, is_question: Bool) {
   title = if is_question { "The question before us" } else { "On the agenda" }
-  ui.panel(title, width: :fill, padding: (1, 0), () => ui.with_size((_, rows) => {
+  ui.panel("{title} (PgUp, PgDn)", width: :fill, padding: (1, 0), () => ui.with_size((_, rows) => {
     // Each motion is its own component, so that it's shown from the top.
     ui.component(business.agenda.motions[at].id, () => {
       ui.scroll("wording", takes_focus: false, () => contents(business, at, is_question))
@@ -52,7 +51,7 @@ fn contents(business: Business, at: Size, is_question: Bool) {
   ui.text(phrases.motion(business, at))
   if at == plan.last() {
     whole_charter(business)
-  } else if not business.standings[at].is_settled() {
+  } else if has_target(business, at) {
     casualties = business.casualties(at)
     if not casualties.is_empty() {
       ui.text("Adopting this sets aside {phrases.ids(plan, casualties)}.", style: Style {
@@ -64,9 +63,16 @@ fn contents(business: Business, at: Size, is_question: Bool) {
   }
 }
 
+// A proposal that no meeting has received may already be moot, once something has been adopted.
+fn has_target(business: Business, at: Size) -> Bool {
+  if business.standings[at] is not :unfiled { return business.standings[at].is_open() }
+  not business.standings.any(standing => standing is :adopted(_))
+}
+
 fn status(business: Business, at: Size) -> Text {
   match business.standings[at] {
     :unfiled => "To be received at the next meeting."
+    :pending if at == business.agenda.last() => "Put last, once every proposal is settled."
     :pending if business.is_ready(at) => "Waiting for its turn."
     :pending => "Waiting until its amendments are settled."
     :postponed => "Postponed to the next meeting."
@@ -110,7 +116,7 @@ fn passage(title: Str, pieces: [Piece], other: [Piece], marked: Style) {
 
 // Marks the words that amendments put in.
 fn whole_charter(business: Business) {
-  plan: Agenda = business.agenda
+  plan = business.agenda
   heading(plan.draft.title)
   for part in reading.working_draft(business) {
     heading(plan.articles[part.article].heading)

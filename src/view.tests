@@ -244,3 +244,17 @@ test "whatever keys are pressed on any screen, a restart finds what was on it" (
 
   expect restarted().app.held == chair.app.held
 }
+
+test "between meetings, a new proposal isn't previewed against words that may be gone" {
+  var chair = Chair()
+  expect chair.wording("").contains("Put last, once every proposal is settled.")
+  expect chair.wording("\x1b[A").contains("would read")
+  _ = chair.press(open + carried.repeat(3) + "jy")
+  io.append_lines("papers/proposals.txt", "## A14: Late\namends: Article 2\nstrike: years\n")
+
+  chair = restarted()
+  shown = chair.wording("\x1b[A")
+  expect shown.starts_with("A14") and not shown.contains("would read")
+  _ = chair.press(open)
+  expect chair.app.notice.text.ends_with("Received 1 proposal. Set aside as moot: A14.")
+}
