@@ -85,12 +85,12 @@ fn news(held: Proceedings, first: Size) -> Text {
     sentences.push("The charter is in output/charter.txt.")
   }
 
-  sentences.join(" ")
+  sentences.join("\n")
 }
 
 // Adds to what the notice already says.
 fn App.warn(edit self, text: Str) {
-  @notice = Notice { text: "{@notice.text} {text}".trim(), is_warning: true }
+  @notice = Notice { text: "{@notice.text}\n{text}".trim(), is_warning: true }
 }
 
 fn App.refuse(edit self, text: Str) { @notice = Notice { text, is_warning: true } }

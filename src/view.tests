@@ -64,7 +64,7 @@ test "the queue marks the question, and sets amendments above their targets" {
   var chair = Chair()
   screen = chair.press(open)
   expect screen.contains("▶ A12 Count more than code") and screen.contains("┌ ┌ A11")
-  expect chair.app.notice.text.ends_with("quorum met. Received 13 proposals.")
+  expect chair.app.notice.text.ends_with("quorum met.\nReceived 13 proposals.")
 }
 
 test "a restart warns of a meeting left open, and of new rules" {
@@ -188,7 +188,7 @@ test "a withdrawal has to be confirmed" {
   expect chair.press(open + down.repeat(2) + "w").contains("Withdraw A1 (Shorter terms)?")
   _ = chair.press("n")
   expect not saved_minutes().contains("withdrawn")
-  expect chair.press("wy").contains("A1 (Shorter terms) was withdrawn. Set aside as moot: A4.")
+  expect chair.press("wy").contains("A1 (Shorter terms) was withdrawn.\nSet aside as moot: A4.")
   expect chair.press(down + "w").contains("A4 isn't open.")
 }
 
@@ -256,5 +256,5 @@ test "between meetings, a new proposal isn't previewed against words that may be
   shown = chair.wording("\x1b[A")
   expect shown.starts_with("A14") and not shown.contains("would read")
   _ = chair.press(open)
-  expect chair.app.notice.text.ends_with("Received 1 proposal. Set aside as moot: A14.")
+  expect chair.app.notice.text.ends_with("Received 1 proposal.\nSet aside as moot: A14.")
 }
