@@ -70,3 +70,63 @@ test "two copies can't chair one folder" with scenarios {
     expect second.exit_code == 1 and second.stderr.contains("another copy")
   })
 }
+
+const open_meeting = "\re\r"
+const carried = "\ryyyyyyyyy\r"
+
+test "a meeting that's killed carries on, and adopts the charter" with scenarios {
+  with_papers(() => {
+    first = start_showing("Not in session")
+    press(first, open_meeting + carried.repeat(3), "Set aside as moot: A5.")
+    first.signal(each(:kill, :term, :hup))
+    _ = first.wait_for_exit(10s)
+
+    second = start_showing("▶ A6")
+    press(second, "\rnnnnnyyyy\r" + carried.repeat(6) + "\ryyyyyynnn\rjy", "Not in session")
+    expect scenarios.read_file("papers/output/charter.txt") == """
+      # Charter of the Driftwood Community
+
+      ## Preamble
+      We who built this software, and who have left its former owner, join together to keep it free and to govern it in the open.
+
+      ## Article 1: Membership
+      Anyone who has made three accepted contributions may become a member. Membership lapses after one year without a contribution.
+
+      Documentation, translation and support all count as contributions.
+
+      ## Article 2: The Council
+      A council of five members manages the project. Councillors are elected by the members, and serve for eighteen months.
+
+      The council meets in private, and publishes its decisions.
+
+      ## Article 4: License
+      All code is published under a permissive license. Contributors keep their copyright.
+
+      ## Article 5: Changes
+      This charter may be changed by two thirds of the members, after thirty days' notice.
+
+      ## Article 6: Dissolution
+      If the community dissolves, its assets pass to a charity chosen by a secret ballot of the members.
+
+      """
+  })
+}
+
+test "whatever fails, a vote that was announced is kept, and the minutes catch up" with scenarios {
+  with_papers(() => {
+    first = start_showing("Not in session")
+    press(first, open_meeting + "\ryyyyyyyyy", "The ayes have it.")
+    simulate(() => {
+      first.type_text("\r")
+      scenarios.wait(1s)
+    })
+
+    was_announced = screen(first).contains("was adopted")
+    scenarios.power_loss()
+
+    is_kept = screen(start_showing("Meeting 1")).contains("✓ A12")
+    minutes = scenarios.read_file("papers/output/minutes.txt") else panic("there are minutes")
+    expect is_kept or not was_announced
+    expect minutes.contains("was adopted") == is_kept
+  })
+}

@@ -45,6 +45,8 @@ fn main() {
   terminal = Exec.stream(child, :input) else panic("it has no terminal")
   var screen = tui.Pane.new(80, 24, 0)
   wait_for(terminal, edit screen, "A1 Less often")
+  terminal.add("\re\r\ryyn\r".bytes)
+  wait_for(terminal, edit screen, "A1 (Less often) was adopted")
   terminal.add("q".bytes)
 
   // Read to the end, since it can't end while the terminal's buffer is full.
