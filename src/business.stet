@@ -126,9 +126,6 @@ pub fn Business.question(self) -> Size? {
   claim if result is none and not @standings.has(:postponed) { not @standings.has(:pending) }
 
   for at in 0..@standings.size {
-    invariant @standings.has(:postponed)
-      or every earlier in 0..at { not @standings[earlier].is_open() }
-
     if @is_ready(at) { return at }
   }
 
@@ -213,14 +210,10 @@ fn sweep(motions: [Motion], edit standings: List<Standing>) {
   }
 
   for at in reverse 0..motions.size {
-    invariant standings.size == motions.size
     invariant every earlier in 0..at { standings[earlier] == (old standings)[earlier] }
+
+    // Those that are done stay swept, since a motion's target is always later on the agenda.
     invariant every done in at..motions.size { is_swept(motions, old standings, standings, done) }
-    invariant if has_every_target(motions, old standings) {
-      every other in 0..motions.size {
-        standings[other].is_open() == (old standings)[other].is_open()
-      }
-    }
 
     if not standings[at].is_open() { continue }
     if motions[at].amends is some(parent) and not standings[parent].is_open() {

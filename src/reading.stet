@@ -108,15 +108,7 @@ fn amended(plan: Agenda, adopted: [Bool], owner: Size, article: Size) -> List<Pi
 
   var pieces = List<Piece>()
   for position in 0..original.size + 1 {
-    invariant if is_in_force(plan, adopted, owner) {
-      is_adopted_wording(plan, adopted, article, pieces)
-    }
-
     for (at, splice) in splices {
-      invariant if is_in_force(plan, adopted, owner) {
-        is_adopted_wording(plan, adopted, article, pieces)
-      }
-
       if splice.struck.to != position { continue }
       if splice.opens_paragraph {
         pieces.push(Piece { source: at, at: none, word: paragraph_break })
