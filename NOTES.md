@@ -7,6 +7,9 @@
   a quorum.
 - **In what order do rival amendments come?** The one that goes furthest comes first, since it may
   make the others moot. Some rule books perfect the text first.
+- **Can a proposal amend words that an adopted amendment put in?** No. It quotes its target as that
+  was first written. A substitute for the whole article can replace such words, unless it was a
+  substitute or a new article that brought them.
 
 ## Rules that must always hold
 1. An amendment is settled before the proposal that it amends.
@@ -17,3 +20,27 @@
 5. We never vote on a proposal whose target has vanished, and no other proposal is set aside.
 6. A postponed proposal comes back at the next meeting, and not before.
 7. A decision that the screen has announced is never lost, and editing our papers can't change it.
+
+## Other rules
+- Business goes through the charter from the top. For one target the order is removals, substitutes,
+  changes of words (in reading order, the widest first) and new paragraphs. Ties go as handed in.
+- A removal displaces every other amendment to its article, and a substitute all but a removal. A
+  change of words displaces those that strike, or insert next to, a word that it struck, and those
+  whose words it has split. A new article displaces another of the same name.
+- A proposal can be made moot while it's postponed. A substitute or a removal that's adopted later
+  overrides the changes already made to its target.
+- A proposal's open amendments are postponed with it, and set aside if it's withdrawn or moot. A
+  postponed amendment holds up what it amends, and so the vote on the charter.
+- A new amendment to a proposal that's already settled is refused when the papers are loaded.
+- Without a quorum, the chair can only take attendance, adjourn or undo. A roll call that turns out
+  to lack one is minuted, and its question stays open.
+- The chair has no casting vote, so a tie fails "more than 1/2".
+- A meeting keeps the rules that it opened with. Changes to rules.txt apply from the next one.
+- Quitting doesn't adjourn. A roll call that hasn't been recorded is dropped.
+- Undo is for slips at the keyboard. It can go back any number of steps, and leaves no trace in the
+  minutes.
+- Quotations match whole words, with their case. Line breaks and extra spaces don't count, but a
+  blank line, or a line that begins with "- ", starts a paragraph.
+- Articles are never renumbered, and headings can't be amended. An article with no words left is
+  dropped.
+- Only one copy of the program can chair a folder at a time.
