@@ -1,10 +1,11 @@
 // The panel that shows one motion: where it stands, what it asks, and how the text would then read.
 import extra/term_ui as ui
 import extra/tui { Run, Style }
+import ./amending { Piece }
 import ./business { Business }
 import ./paper
 import ./phrases
-import ./reading { Piece }
+import ./reading
 import ./words
 
 const caption = Style { color: :cyan, bold: true }
