@@ -1,5 +1,6 @@
 // How a text reads once some set of motions is adopted. Nothing here depends on a meeting.
 import ./agenda { Agenda }
+import ./markup { Markup }
 import ./motions { Splice }
 import ./words { Word, paragraph_break }
 
@@ -10,7 +11,9 @@ pub data Piece { source: Size, at: Size?, word: Word }
 // Applies the adopted amendments to a proposal's words, or to an article's if `owner` is the last
 // question.
 pub fn amended(plan: Agenda, adopted: [Bool], owner: Size, article: Size) -> List<Piece> {
+  spec marked = Markup { plan, adopted, article }
   require plan.motions[owner].amends is none or plan.motions[owner].article == article
+  claim result == marked.wording(owner)
   claim if is_in_force(plan, adopted, owner) { is_adopted_wording(plan, adopted, article, result) }
 
   var substitute: Size? = none, splices = List<(Size, Splice)>()
@@ -22,6 +25,10 @@ pub fn amended(plan: Agenda, adopted: [Bool], owner: Size, article: Size) -> Lis
     invariant every entry in splices {
       is_adopted_amendment(plan, adopted, entry.0, owner, article)
     }
+
+    invariant substitute == marked.replacement_among(owner, at)
+    invariant every done in 0..at { marked.change(done, owner) is not some(:remove) }
+    invariant splices == splices_among(marked, owner, at)
 
     if not (adopted[at] and motion.amends == owner and motion.article == article) { continue }
     match motion.change {
@@ -41,7 +48,13 @@ pub fn amended(plan: Agenda, adopted: [Bool], owner: Size, article: Size) -> Lis
 
   var pieces = List<Piece>()
   for position in 0..original.size + 1 {
-    for (at, splice) in splices {
+    invariant pieces == marked.up_to(owner, position)
+
+    for done, (at, splice) in splices {
+      invariant pieces
+        == marked.up_to(owner, position) + put_in(marked, owner, position, splices[..done])
+
+      prove marked.change(at, owner) == :splice(splice)
       if splice.struck.to != position { continue }
       if splice.opens_paragraph {
         pieces.push(Piece { source: at, at: none, word: paragraph_break })
@@ -51,12 +64,40 @@ pub fn amended(plan: Agenda, adopted: [Bool], owner: Size, article: Size) -> Lis
     }
 
     is_struck = splices.any(((_, splice)) => splice.struck.from <= position < splice.struck.to)
+    proof splices_put_in_all(marked, owner, position, plan.motions.size)
+    prove is_struck == marked.is_struck(owner, position)
     if position < original.size and not is_struck {
       pieces.push(Piece { source: owner, at: position, word: original[position] })
     }
   }
 
   pieces
+}
+
+spec fn splices_among(marked: Markup, owner: Size, count: Int) -> [(Size, Splice)] {
+  claim every entry in result { marked.change(entry.0, owner) == :splice(entry.1) }
+  claim every at in 0..count {
+    if marked.change(at, owner) is some(:splice(splice)) { result.has((at, splice)) }
+  }
+
+  if count <= 0 { return [] }
+  earlier = splices_among(marked, owner, count - 1)
+  some(:splice(splice)) = marked.change(count - 1, owner) else return earlier
+  earlier + [(count - 1, splice)]
+}
+
+spec fn put_in(marked: Markup, owner: Size, place: Int, splices: [(Size, Splice)]) -> [Piece] {
+  last = splices.last() else return []
+  put_in(marked, owner, place, splices[..splices.size - 1])
+    + marked.inserted_by(last.0, owner, place)
+}
+
+proof fn splices_put_in_all(marked: Markup, owner: Size, place: Int, count: Int) {
+  require count <= marked.plan.motions.size
+  claim put_in(marked, owner, place, splices_among(marked, owner, count))
+    == marked.inserted(owner, place, count)
+
+  if count > 0 { splices_put_in_all(marked, owner, place, count - 1) }
 }
 
 spec fn is_adopted_amendment(

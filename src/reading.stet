@@ -2,6 +2,7 @@
 // and a preview is the same reading with one more motion supposed adopted.
 import ./amending { Piece, amended, is_adopted_wording }
 import ./business { Business }
+import ./markup { Markup }
 import ./words { paragraph_break }
 
 // `article` is a position in the agenda's articles.
@@ -15,6 +16,7 @@ pub fn text(pieces: [Piece]) -> Text { words.join(pieces.map(piece => piece.word
 // There's no charter until the question on the whole of it is adopted.
 pub fn charter(business: Business) -> List<Passage>? {
   claim (result is not none) == (business.standings[business.agenda.last()] is :adopted(_))
+  claim if result is some(passages) { is_whole_text(business, passages) }
   claim if result is some(passages) {
     every passage in passages {
       is_adopted_wording(business.agenda, adoptions(business), passage.article, passage.pieces)
@@ -27,6 +29,7 @@ pub fn charter(business: Business) -> List<Passage>? {
 
 // The draft with the amendments adopted so far. An article that has no words is left out.
 pub fn working_draft(business: Business) -> List<Passage> {
+  claim is_whole_text(business, result)
   claim if business.standings[business.agenda.last()] is :adopted(_) {
     every passage in result {
       is_adopted_wording(business.agenda, adoptions(business), passage.article, passage.pieces)
@@ -36,6 +39,8 @@ pub fn working_draft(business: Business) -> List<Passage> {
   adopted = adoptions(business)
   var passages = List<Passage>()
   for article in 0..business.agenda.articles.size {
+    invariant has_first_articles(business, passages, article)
+
     pieces = amended(business.agenda, adopted, business.agenda.last(), article)
     if pieces.any(piece => piece.word != paragraph_break) {
       passages.push(Passage { article, pieces })
@@ -63,8 +68,35 @@ pub fn preview(business: Business, at: Size) -> Preview {
 }
 
 fn adoptions(business: Business) -> List<Bool> {
+  claim result == adopted_so_far(business)
   claim result.size == business.standings.size
   claim every at, standing in business.standings { result[at] == (standing is :adopted(_)) }
 
   business.standings.map(standing => standing is :adopted(_))
+}
+
+spec fn adopted_so_far(business: Business) -> [Bool] {
+  business.standings.map(standing => standing is :adopted(_))
+}
+
+// How an article reads with the amendments adopted so far.
+pub spec fn as_it_stands(business: Business, article: Size) -> [Piece] {
+  plan = business.agenda
+  Markup { plan, adopted: adopted_so_far(business), article }.wording(plan.last())
+}
+
+// The passages are just the articles that have any words, each once, in order and as it stands.
+pub spec fn is_whole_text(business: Business, passages: [Passage]) -> Bool {
+  has_first_articles(business, passages, business.agenda.articles.size)
+}
+
+spec fn has_first_articles(business: Business, passages: [Passage], count: Int) -> Bool {
+  passages.map(passage => Int(passage.article))
+      == range_list(0, count).filter(article => has_words(business, article))
+    and every passage in passages { passage.pieces == as_it_stands(business, passage.article) }
+}
+
+spec fn has_words(business: Business, article: Int) -> Bool {
+  0 <= article < business.agenda.articles.size
+    and any piece in as_it_stands(business, article) { piece.word != paragraph_break }
 }

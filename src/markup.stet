@@ -1,0 +1,95 @@
+// What it means to amend a text, for claims. The code in `amending` is proved to agree with this.
+import ./agenda { Agenda }
+import ./amending { Piece }
+import ./motions { Change }
+import ./words { Word, paragraph_break }
+
+// An article, and which motions are adopted. In its methods, `owner` names a text: the proposal at
+// that position, or the article itself if that's the last question.
+pub spec data Markup { plan: Agenda, adopted: List<Bool>, article: Size }
+
+// How the text reads with its adopted amendments, and theirs.
+pub spec fn Markup.wording(self, owner: Size) -> [Piece] {
+  decreases (owner, 3, 0)
+
+  if @is_removed(owner) { return [] }
+  if @replacement(owner) is some(at) { return @wording(at) }
+  @up_to(owner, @first_written(owner).size + 1)
+}
+
+// A place is a word, or the end of the text. Each has what's put in there, and then its own word.
+pub spec fn Markup.up_to(self, owner: Size, places: Int) -> [Piece] {
+  decreases (owner, 2, places)
+
+  if places <= 0 { return [] }
+  place = places - 1
+  @up_to(owner, place) + @inserted(owner, place, @plan.motions.size) + @kept(owner, place)
+}
+
+// What the first `count` motions put in at one place, in the order of business.
+pub spec fn Markup.inserted(self, owner: Size, place: Int, count: Int) -> [Piece] {
+  decreases (owner, 1, count)
+
+  if count <= 0 or count > @plan.motions.size { return [] }
+  @inserted(owner, place, count - 1) + @inserted_by(count - 1, owner, place)
+}
+
+pub spec fn Markup.inserted_by(self, at: Size, owner: Size, place: Int) -> [Piece] {
+  decreases (owner, 0, 0)
+
+  some(:splice(splice)) = @change(at, owner) else return []
+  if splice.struck.to != place { return [] }
+  if not splice.opens_paragraph { return @wording(at) }
+  [Piece { source: at, at: none, word: paragraph_break }] + @wording(at)
+}
+
+// The word that was first written at this place, unless it's struck.
+pub spec fn Markup.kept(self, owner: Size, place: Int) -> [Piece] {
+  word = @first_written(owner).get(place) else return []
+  if @is_struck(owner, place) { [] } else { [Piece { source: owner, at: place, word }] }
+}
+
+pub spec fn Markup.first_written(self, owner: Size) -> [Word] {
+  motion = @plan.motions.get(owner) else return []
+  if motion.amends is not none { return motion.words }
+  drafted = @plan.articles.get(@article) else return []
+  drafted.words
+}
+
+// What this motion does to the text, if it's an adopted amendment to it.
+pub spec fn Markup.change(self, at: Int, owner: Size) -> Change? {
+  claim if result is not none { 0 <= at < owner < @plan.motions.size }
+
+  motion = @plan.motions.get(at) else return none
+  is_amendment = motion.amends == owner and motion.article == @article
+  if is_amendment and @adopted.get(at) == true { motion.change } else { none }
+}
+
+pub spec fn Markup.is_struck(self, owner: Size, place: Int) -> Bool {
+  any at in 0..@plan.motions.size {
+    @change(at, owner) is some(:splice(splice)) and splice.struck.from <= place < splice.struck.to
+  }
+}
+
+pub spec fn Markup.is_removed(self, owner: Size) -> Bool {
+  any at in 0..@plan.motions.size { @change(at, owner) is some(:remove) }
+}
+
+// The substitute, or the motion for a new article, that supplies the whole text.
+pub spec fn Markup.replacement(self, owner: Size) -> Size? {
+  @replacement_among(owner, @plan.motions.size)
+}
+
+pub spec fn Markup.replacement_among(self, owner: Size, count: Int) -> Size? {
+  claim if result is some(at) {
+    at < owner and @change(at, owner) is some(:substitute | :add(_))
+  }
+
+  claim if result is none {
+    every at in 0..count { @change(at, owner) is not some(:substitute | :add(_)) }
+  }
+
+  if count <= 0 { return none }
+  if @change(count - 1, owner) is some(:substitute | :add(_)) { return count - 1 }
+  @replacement_among(owner, count - 1)
+}
