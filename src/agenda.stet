@@ -16,7 +16,31 @@ pub type Agenda {
   pub readonly proposals: List<Proposal>,
   pub readonly articles: List<Article>,
   pub readonly motions: List<Motion>,
-} where motions.size > 0 and is_in_order(motions)
+} where motions.size > 0 and is_in_order(motions) and is_linked(articles, motions)
+
+// Each motion but the last has a target, of a kind and a size that its change can apply to.
+fn is_linked(articles: [Article], motions: [Motion]) -> Bool {
+  every at in 0..motions.size { fits_target(articles, motions, at) }
+}
+
+fn fits_target(articles: [Article], motions: [Motion], at: Size) -> Bool {
+  motion = motions.get(at) else return false
+  parent = motion.amends else return at == motions.size - 1 and motion.change is :ratify
+  target = motions.get(parent) else return false
+  article = articles.get(motion.article) else return false
+  amends_draft = target.amends is none
+  if not amends_draft and target.article != motion.article { return false }
+  match motion.change {
+    :splice(splice) =>
+      splice.fits(if amends_draft { article.words.size } else { target.words.size })
+    :substitute => true
+    :remove => amends_draft
+    :add(_) => amends_draft and every other, rival in motions {
+      other == at or rival.amends != parent or rival.article != motion.article
+    }
+    :ratify => false
+  }
+}
 
 // The position of the question on the whole charter.
 pub fn Agenda.last(self) -> Size { @motions.size - 1 }
@@ -163,6 +187,9 @@ fn link(proposal: Proposal, targets: Targets, articles: [Article], proposals: [P
 }
 
 fn locate(proposal: Proposal, rewording: Rewording, name: Str, target_words: [Word]) -> Splice {
+  // It strikes just the words that the mover named, between those that were quoted around them.
+  claim if succeeds { is_placed_as_asked(rewording, target_words, result.struck) }
+
   after = words.split(rewording.after)
   strike = words.split(rewording.strike)
   before = words.split(rewording.before)
@@ -187,6 +214,14 @@ fn locate(proposal: Proposal, rewording: Rewording, name: Str, target_words: [Wo
   }
 
   Splice { struck, needed }
+}
+
+spec fn is_placed_as_asked(rewording: Rewording, target_words: [Word], struck: Span) -> Bool {
+  (after, strike) = (words.split(rewording.after), words.split(rewording.strike))
+  struck.to - struck.from == strike.size
+    and words.is_at(target_words, after, struck.from - after.size)
+    and words.is_at(target_words, strike, struck.from)
+    and words.is_at(target_words, words.split(rewording.before), struck.to)
 }
 
 fn article_of(links: [Link], index: Size) -> Size {

@@ -13,6 +13,12 @@ pub data Span { from: Size, to: Size }
 pub data Splice { struck: Span, needed: Span, opens_paragraph: Bool = false }
   where struck.from == struck.to or needed == struck
 
+// Whether it's within a text of this many words. Only what's appended needs none of them.
+pub fn Splice.fits(self, size: Size) -> Bool {
+  @needed.from <= @struck.from <= @struck.to <= @needed.to <= size
+    and (@needed.from < @needed.to or @needed.from == size)
+}
+
 pub type Change = remove | substitute | splice(Splice) | add(label: Text) | ratify
 
 // An amendment to the draft `amends` the last question, which alone has no proposal and amends

@@ -63,6 +63,11 @@ pub fn join(words: [Word]) -> Text { spell(words).join("") }
 
 // Returns each position at which `quoted` begins.
 pub fn occurrences(words: [Word], quoted: [Word]) -> List<Size> {
+  claim every start in result { is_at(words, quoted, start) }
+  claim every start in 0..=words.size {
+    if is_at(words, quoted, start) { result.has(start) }
+  }
+
   var found = List<Size>()
   for start in 0..=words.size - quoted.size {
     if every at in 0..quoted.size { words[start + at].text == quoted[at].text } {
@@ -71,4 +76,9 @@ pub fn occurrences(words: [Word], quoted: [Word]) -> List<Size> {
   }
 
   found
+}
+
+pub spec fn is_at(words: [Word], quoted: [Word], start: Int) -> Bool {
+  0 <= start <= words.size - quoted.size
+    and every at, word in quoted { words[start + at].text == word.text }
 }
