@@ -23,7 +23,7 @@ fn is_linked(articles: [Article], motions: [Motion]) -> Bool {
   every at in 0..motions.size { fits_target(articles, motions, at) }
 }
 
-fn fits_target(articles: [Article], motions: [Motion], at: Size) -> Bool {
+pub fn fits_target(articles: [Article], motions: [Motion], at: Size) -> Bool {
   motion = motions.get(at) else return false
   parent = motion.amends else return at == motions.size - 1 and motion.change is :ratify
   target = motions.get(parent) else return false

@@ -1,4 +1,6 @@
 // What it means to amend a text, for claims. The code in `amending` is proved to agree with this.
+part proofs/sources
+
 import ./agenda { Agenda }
 import ./amending { Piece }
 import ./motions { Change }
@@ -92,4 +94,53 @@ pub spec fn Markup.replacement_among(self, owner: Size, count: Int) -> Size? {
   if count <= 0 { return none }
   if @change(count - 1, owner) is some(:substitute | :add(_)) { return count - 1 }
   @replacement_among(owner, count - 1)
+}
+
+// Nothing adopted is lost, and nothing else gets in. Pick out of a text the words that came from
+// one source. They're that source's words, less the struck ones, each once and in order, if the
+// source takes effect, and otherwise there are none.
+pub spec fn Markup.is_faithful(self, pieces: [Piece], owner: Size) -> Bool {
+  every source in 0..@plan.motions.size { words_from(pieces, source) == @due_from(source, owner) }
+}
+
+spec fn words_from(pieces: [Piece], source: Size) -> [Piece] {
+  pieces.filter(piece => piece.source == source and piece.at is not none)
+}
+
+spec fn Markup.due_from(self, source: Size, owner: Size) -> [Piece] {
+  if not @takes_effect(source, owner) or @is_overridden(source) { return [] }
+  @unstruck(source, @first_written(source).size)
+}
+
+spec fn Markup.unstruck(self, source: Size, places: Int) -> [Piece] {
+  if places <= 0 { [] } else { @unstruck(source, places - 1) + @kept(source, places - 1) }
+}
+
+// The source is the text itself, or it prevailed in a text that takes effect there.
+spec fn Markup.takes_effect(self, source: Size, owner: Size) -> Bool {
+  decreases @plan.motions.size - source
+  claim if result { source <= owner }
+
+  if source == owner { return true }
+  motion = @plan.motions.get(source) else return false
+  motion.amends is some(parent) and @prevails(source, parent) and @takes_effect(parent, owner)
+}
+
+// It's an adopted amendment to this text, and no other has removed or replaced the whole text.
+spec fn Markup.prevails(self, at: Size, owner: Size) -> Bool {
+  @change(at, owner) is not none and not @is_removed(owner) and (@replacement(owner) else at) == at
+}
+
+pub spec fn Markup.is_overridden(self, owner: Size) -> Bool {
+  @is_removed(owner) or @replacement(owner) is not none
+}
+
+pub proof fn wording_is_faithful(marked: Markup, owner: Size) {
+  claim marked.is_faithful(marked.wording(owner), owner)
+
+  prove every source in 0..marked.plan.motions.size {
+    words_from(marked.wording(owner), source) == marked.due_from(source, owner)
+  } by {
+    source_in_wording(marked, source, owner)
+  }
 }

@@ -23,6 +23,13 @@ pub fn charter(business: Business) -> List<Passage>? {
     }
   }
 
+  // No struck word is kept, and no adopted word is left out, repeated or out of order.
+  claim if result is some(passages) {
+    every passage in passages {
+      marked_up(business, passage.article).is_faithful(passage.pieces, business.agenda.last())
+    }
+  }
+
   if business.standings[business.agenda.last()] is not :adopted(_) { return none }
   working_draft(business)
 }
@@ -81,8 +88,15 @@ spec fn adopted_so_far(business: Business) -> [Bool] {
 
 // How an article reads with the amendments adopted so far.
 pub spec fn as_it_stands(business: Business, article: Size) -> [Piece] {
-  plan = business.agenda
-  Markup { plan, adopted: adopted_so_far(business), article }.wording(plan.last())
+  claim marked_up(business, article).is_faithful(result, business.agenda.last()) by {
+    markup.wording_is_faithful(marked_up(business, article), business.agenda.last())
+  }
+
+  marked_up(business, article).wording(business.agenda.last())
+}
+
+spec fn marked_up(business: Business, article: Size) -> Markup {
+  Markup { plan: business.agenda, adopted: adopted_so_far(business), article }
 }
 
 // The passages are just the articles that have any words, each once, in order and as it stands.
