@@ -1,7 +1,7 @@
 // How a text reads once some set of motions is adopted. Nothing here depends on a meeting.
 import ./agenda { Agenda }
 import ./markup { Markup }
-import ./motions { Splice }
+import ./motions { Motion, Splice }
 import ./words { Word, paragraph_break }
 
 // A word, the motion that supplied it and its position there. The draft's own words come from the
@@ -72,6 +72,47 @@ pub fn amended(plan: Agenda, adopted: [Bool], owner: Size, article: Size) -> Lis
   }
 
   pieces
+}
+
+// Whether adopting the rival, as it's been amended, takes away the target of this motion. An
+// insertion whose words have all been struck out splits nothing.
+pub fn displaces(plan: Agenda, adopted: [Bool], rival: Size, motion: Motion) -> Bool {
+  claim result == is_displaced_by(plan, adopted, rival, motion)
+
+  ours = plan.motions[rival]
+  if not ours.conflicts_with(motion) { return false }
+  not (ours.is_insertion() and amended(plan, adopted, rival, ours.article).is_empty())
+}
+
+pub spec fn is_displaced_by(plan: Agenda, adopted: [Bool], rival: Size, motion: Motion) -> Bool {
+  opaque
+
+  ours = plan.motions.get(rival) else return false
+  has_words = Markup { plan, adopted, article: ours.article }.wording(rival).size > 0
+  ours.conflicts_with(motion) and (has_words or not ours.is_insertion())
+}
+
+pub spec fn is_displaced(plan: Agenda, adopted: [Bool], motion: Motion) -> Bool {
+  any rival in 0..plan.motions.size {
+    adopted.get(rival) == true and is_displaced_by(plan, adopted, rival, motion)
+  }
+}
+
+pub spec fn displaces_the_same(plan: Agenda, before: [Bool], after: [Bool], rival: Size) -> Bool {
+  every motion in plan.motions {
+    is_displaced_by(plan, before, rival, motion) == is_displaced_by(plan, after, rival, motion)
+  }
+}
+
+pub proof fn displacing_is_settled(plan: Agenda, before: [Bool], after: [Bool], rival: Size) {
+  require rival < plan.motions.size
+  require Markup { plan, adopted: before, article: plan.motions[rival].article }.is_untouched(
+    after, rival,
+  )
+  claim displaces_the_same(plan, before, after, rival)
+
+  article = plan.motions[rival].article
+  markup.untouched_reads_the_same(Markup { plan, adopted: before, article }, after, rival)
 }
 
 spec fn splices_among(marked: Markup, owner: Size, count: Int) -> [(Size, Splice)] {

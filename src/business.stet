@@ -1,7 +1,8 @@
 // Where each motion stands. Only this module changes that, so its claims hold for the whole
 // program.
 import ./agenda { Agenda }
-import ./motions { Motion, is_in_order, strike_same_word }
+import ./amending { displaces, is_displaced, is_displaced_by }
+import ./motions { Motion, strike_same_word }
 import ./voting { Roll, Stake, Verdict, passes }
 
 pub type Standing =
@@ -29,10 +30,12 @@ pub type Business { pub readonly agenda: Frozen<Agenda>, pub readonly standings:
   }
   // No question stays open once its target has vanished.
   claim every at, motion in @agenda.motions {
-    if @standings[at].is_open() { not is_displaced(@agenda.motions, @standings, motion) }
+    if @standings[at].is_open() { not is_displaced(@agenda, adopted_in(@standings), motion) }
   }
   // Nothing is set aside for any other reason.
-  claim every at in 0..@standings.size { has_good_cause(@agenda.motions, @standings, at) }
+  claim every at in 0..@standings.size {
+    has_good_cause(@agenda, adopted_in(@standings), @standings, at)
+  }
   // No word is struck by two adopted amendments, of which only one could have its way.
   claim every at, motion in @agenda.motions {
     every other in 0..at {
@@ -47,6 +50,8 @@ pub type Business { pub readonly agenda: Frozen<Agenda>, pub readonly standings:
       if was.is_settled() { @standings[at] == was }
     }
   }
+  // Only a vote adopts anything.
+  claim every method except [decide] { adopted_in(@standings) == adopted_in(old @standings) }
   // What's postponed isn't voted on, or made pending, until business is resumed.
   claim every method except [resume] {
     every at, was in old @standings {
@@ -54,20 +59,28 @@ pub type Business { pub readonly agenda: Frozen<Agenda>, pub readonly standings:
     }
   }
 
-spec fn is_displaced(motions: [Motion], standings: [Standing], motion: Motion) -> Bool {
-  any at, rival in motions {
-    standings.get(at) is some(:adopted(_)) and rival.displaces(motion)
-  }
-}
-
-spec fn has_good_cause(motions: [Motion], standings: [Standing], at: Int) -> Bool {
+spec fn has_good_cause(plan: Agenda, adopted: [Bool], standings: [Standing], at: Int) -> Bool {
   some(:set_aside(cause)) = standings.get(at) else return true
-  (some(motion), some(rival)) = (motions.get(at), motions.get(cause)) else return false
+  motion = plan.motions.get(at) else return false
   match standings.get(cause) {
-    some(:adopted(_)) => rival.displaces(motion)
+    some(:adopted(_)) => is_displaced_by(plan, adopted, cause, motion)
     some(:set_aside(_) | :withdrawn) => motion.amends == cause
     else => false
   }
+}
+
+// Whether each motion is adopted.
+pub fn adoptions(standings: [Standing]) -> List<Bool> {
+  claim result == adopted_in(standings)
+
+  standings.map(standing => standing is :adopted(_))
+}
+
+pub spec fn adopted_in(standings: [Standing]) -> [Bool] {
+  claim result.size == standings.size
+  claim every at, standing in standings { result[at] == (standing is :adopted(_)) }
+
+  standings.map(standing => standing is :adopted(_))
 }
 
 // A proposal came in after the one that it amends was settled.
@@ -105,7 +118,7 @@ pub fn Business.receive(edit self, ids: Set<Text>) {
   }
 
   @standings = received
-  sweep(@agenda.motions, edit @standings)
+  sweep(@agenda, edit @standings)
 }
 
 // Whether the motion is pending and all of its amendments are settled.
@@ -135,11 +148,12 @@ pub fn Business.question(self) -> Size? {
 // The open motions that adopting this one would set aside.
 pub fn Business.casualties(self, at: Size) -> List<Size> {
   motions = @agenda.motions
+  adopted = adoptions(@standings)
   var falls = List.filled(motions.size, false), fallen = List<Size>()
   for other, motion in reverse motions {
     if other == at or not @standings[other].is_open() { continue }
     falls[other] =
-      motions[at].displaces(motion) or (motion.amends is some(parent) and falls[parent])
+      displaces(@agenda, adopted, at, motion) or (motion.amends is some(parent) and falls[parent])
     if falls[other] { fallen.push(other) }
   }
 
@@ -159,7 +173,15 @@ pub fn Business.decide(edit self, at: Size, roll: Roll) -> Verdict {
     :no_quorum => return verdict
   }
 
-  sweep(@agenda.motions, edit @standings)
+  // What was displaced stays so, since an adopted motion's wording can't change.
+  spec (before, after) = (adopted_in(old @standings), adopted_in(@standings))
+  prove every rival in 0..@standings.size {
+    if before[rival] { amending.displaces_the_same(@agenda, before, after, rival) }
+  } by {
+    amending.displacing_is_settled(@agenda, before, after, rival)
+  }
+
+  sweep(@agenda, edit @standings)
   verdict
 }
 
@@ -171,7 +193,7 @@ pub fn Business.withdraw(edit self, at: Size) {
   claim @standings[at] is :withdrawn
 
   @standings[at] = :withdrawn
-  sweep(@agenda.motions, edit @standings)
+  sweep(@agenda, edit @standings)
 }
 
 // Its open amendments are postponed with it.
@@ -180,7 +202,7 @@ pub fn Business.postpone(edit self, at: Size) {
   claim @standings[at] is :postponed
 
   @standings[at] = :postponed
-  sweep(@agenda.motions, edit @standings)
+  sweep(@agenda, edit @standings)
 }
 
 // Brings back whatever was postponed, for a new meeting.
@@ -195,41 +217,44 @@ pub fn Business.resume(edit self) {
 // Sets aside each open motion whose target has vanished, and postpones each whose target is
 // postponed. It goes backward, so that it knows a proposal's fate before it comes to its
 // amendments.
-fn sweep(motions: [Motion], edit standings: List<Standing>) {
-  proved require standings.size == motions.size and is_in_order(motions)
-  proved require every at, motion in motions {
+fn sweep(plan: Agenda, edit standings: List<Standing>) {
+  proved require standings.size == plan.motions.size
+  proved require every at, motion in plan.motions {
     if standings[at].is_open() and motion.amends is some(parent) {
       standings[parent].is_open() or standings[parent] is :withdrawn
     }
   }
 
-  claim standings.size == motions.size
-  claim every at in 0..motions.size { is_swept(motions, old standings, standings, at) }
-  claim if has_every_target(motions, old standings) {
-    every at in 0..motions.size { standings[at].is_open() == (old standings)[at].is_open() }
+  claim standings.size == plan.motions.size
+  claim adopted_in(standings) == adopted_in(old standings)
+  claim every at in 0..plan.motions.size { is_swept(plan, old standings, standings, at) }
+  claim if has_every_target(plan, old standings) {
+    every at in 0..plan.motions.size { standings[at].is_open() == (old standings)[at].is_open() }
   }
 
-  for at in reverse 0..motions.size {
+  adopted = adoptions(standings)
+  for at in reverse 0..plan.motions.size {
     invariant every earlier in 0..at { standings[earlier] == (old standings)[earlier] }
 
     // Those that are done stay swept, since a motion's target is always later on the agenda.
-    invariant every done in at..motions.size { is_swept(motions, old standings, standings, done) }
+    invariant every done in at..plan.motions.size { is_swept(plan, old standings, standings, done) }
 
     if not standings[at].is_open() { continue }
-    if motions[at].amends is some(parent) and not standings[parent].is_open() {
+    if plan.motions[at].amends is some(parent) and not standings[parent].is_open() {
       standings[at] = :set_aside(parent)
-    } else if displacer(motions, standings, motions[at]) is some(rival) {
+    } else if displacer(plan, adopted, plan.motions[at]) is some(rival) {
       standings[at] = :set_aside(rival)
-    } else if motions[at].amends is some(parent) and standings[parent] is :postponed {
+    } else if plan.motions[at].amends is some(parent) and standings[parent] is :postponed {
       standings[at] = :postponed
     }
   }
 }
 
-spec fn has_every_target(motions: [Motion], standings: [Standing]) -> Bool {
-  every at, motion in motions {
+spec fn has_every_target(plan: Agenda, standings: [Standing]) -> Bool {
+  every at, motion in plan.motions {
     if is_open_at(standings, at) {
-      not is_displaced(motions, standings, motion) and is_open_at(standings, motion.amends else at)
+      not is_displaced(plan, adopted_in(standings), motion)
+        and is_open_at(standings, motion.amends else at)
     }
   }
 }
@@ -238,20 +263,20 @@ spec fn is_open_at(standings: [Standing], at: Int) -> Bool {
   standings.get(at) is some(standing) and standing.is_open()
 }
 
-spec fn is_swept(motions: [Motion], before: [Standing], after: [Standing], at: Int) -> Bool {
+spec fn is_swept(plan: Agenda, before: [Standing], after: [Standing], at: Int) -> Bool {
   (some(motion), some(was), some(now)) =
-    (motions.get(at), before.get(at), after.get(at)) else return false
+    (plan.motions.get(at), before.get(at), after.get(at)) else return false
   if not was.is_open() { return now == was }
-  if now is :set_aside(_) { return has_good_cause(motions, after, at) }
+  if now is :set_aside(_) { return has_good_cause(plan, adopted_in(before), after, at) }
   (now == was or now is :postponed)
-    and not is_displaced(motions, before, motion)
+    and not is_displaced(plan, adopted_in(before), motion)
     and is_open_at(after, motion.amends else at)
 }
 
 // Finds an adopted motion that has taken away this one's target.
-fn displacer(motions: [Motion], standings: [Standing], motion: Motion) -> Size? {
-  for at, rival in motions {
-    if standings[at] is :adopted(_) and rival.displaces(motion) { return at }
+fn displacer(plan: Agenda, adopted: [Bool], motion: Motion) -> Size? {
+  for rival, is_adopted in adopted {
+    if is_adopted and displaces(plan, adopted, rival, motion) { return rival }
   }
 
   none

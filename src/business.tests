@@ -134,3 +134,14 @@ test "a postponed proposal can still be made moot" {
   put(edit business, "X")
   expect set_aside(business) == "A by X"
 }
+
+test "an insertion that's been amended down to nothing splits no words" {
+  var business =
+    business_of([terms, "X; amends: One; after: two; insert: long", "Y; amends: X; strike: long"])
+  business.postpone(business.agenda.position("A"))
+  put(edit business, "Y")
+  expect business.casualties(business.agenda.position("X")).is_empty()
+  put(edit business, "X")
+  business.resume()
+  put(edit business, "A")
+}

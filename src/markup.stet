@@ -1,5 +1,5 @@
 // What it means to amend a text, for claims. The code in `amending` is proved to agree with this.
-part proofs/sources
+part proofs/sources, proofs/untouched
 
 import ./agenda { Agenda }
 import ./amending { Piece }
@@ -143,4 +143,20 @@ pub proof fn wording_is_faithful(marked: Markup, owner: Size) {
   } by {
     source_in_wording(marked, source, owner)
   }
+}
+
+// Whether `other` adopts the same amendments to this text, and to each adopted one in its article.
+pub spec fn Markup.is_untouched(self, other: [Bool], owner: Size) -> Bool {
+  every at, motion in @plan.motions {
+    if motion.article == @article and motion.amends is some(parent) {
+      if parent == owner or @adopted.get(parent) == true { other.get(at) == @adopted.get(at) }
+    }
+  }
+}
+
+pub proof fn untouched_reads_the_same(marked: Markup, other: [Bool], owner: Size) {
+  require marked.is_untouched(other, owner)
+  claim Markup { ..marked, adopted: other }.wording(owner) == marked.wording(owner)
+
+  same_wording(marked, Markup { ..marked, adopted: other }, owner)
 }

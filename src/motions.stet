@@ -39,11 +39,15 @@ pub fn is_in_order(motions: [Motion]) -> Bool {
   }
 }
 
+pub fn Motion.is_insertion(self) -> Bool {
+  @change is :splice(splice) and splice.struck.from == splice.struck.to
+}
+
 // An empty span overlaps another only if it's strictly inside it.
 fn Span.overlaps(self, other: Span) -> Bool { @from < other.to and other.from < @to }
 
-// Whether adopting this motion takes away the target of the other.
-pub fn Motion.displaces(self, other: Motion) -> Bool {
+// Whether this motion would take away the target of the other, supposing that it changes anything.
+pub fn Motion.conflicts_with(self, other: Motion) -> Bool {
   if @change is :add(label) { return other.change is :add(rival) and rival == label }
   if @amends != other.amends or @article != other.article { return false }
   match @change {
@@ -54,7 +58,7 @@ pub fn Motion.displaces(self, other: Motion) -> Bool {
   }
 }
 
-// Whether some word is struck by both. This is for claims, and doesn't depend on `displaces`.
+// Whether some word is struck by both. This is for claims, and doesn't depend on `conflicts_with`.
 pub spec fn strike_same_word(first: Motion, second: Motion) -> Bool {
   first.amends == second.amends
     and first.article == second.article

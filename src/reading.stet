@@ -1,7 +1,7 @@
 // How the charter reads. It's worked out afresh from the draft and the motions that were adopted,
 // and a preview is the same reading with one more motion supposed adopted.
 import ./amending { Piece, amended, is_adopted_wording }
-import ./business { Business }
+import ./business { Business, adopted_in, adoptions }
 import ./markup { Markup }
 import ./words { paragraph_break }
 
@@ -18,9 +18,7 @@ pub fn charter(business: Business) -> List<Passage>? {
   claim (result is not none) == (business.standings[business.agenda.last()] is :adopted(_))
   claim if result is some(passages) { is_whole_text(business, passages) }
   claim if result is some(passages) {
-    every passage in passages {
-      is_adopted_wording(business.agenda, adoptions(business), passage.article, passage.pieces)
-    }
+    every passage in passages { was_adopted(business, passage) }
   }
 
   // No struck word is kept, and no adopted word is left out, repeated or out of order.
@@ -38,12 +36,10 @@ pub fn charter(business: Business) -> List<Passage>? {
 pub fn working_draft(business: Business) -> List<Passage> {
   claim is_whole_text(business, result)
   claim if business.standings[business.agenda.last()] is :adopted(_) {
-    every passage in result {
-      is_adopted_wording(business.agenda, adoptions(business), passage.article, passage.pieces)
-    }
+    every passage in result { was_adopted(business, passage) }
   }
 
-  adopted = adoptions(business)
+  adopted = adoptions(business.standings)
   var passages = List<Passage>()
   for article in 0..business.agenda.articles.size {
     invariant has_first_articles(business, passages, article)
@@ -59,14 +55,16 @@ pub fn working_draft(business: Business) -> List<Passage> {
 
 // The words that a proposal would put in, with its own amendments so far.
 pub fn new_words(business: Business, at: Size) -> Text {
-  text(amended(business.agenda, adoptions(business), at, business.agenda.motions[at].article))
+  text(
+    amended(business.agenda, adoptions(business.standings), at, business.agenda.motions[at].article)
+  )
 }
 
 // For an amendment to a proposal, both readings suppose that the proposal is adopted in its turn.
 pub fn preview(business: Business, at: Size) -> Preview {
   plan = business.agenda
   article = plan.motions[at].article
-  var adopted = adoptions(business)
+  var adopted = adoptions(business.standings)
   for above in plan.amended_proposals(at) { adopted[above] = true }
   adopted[at] = true
   if_adopted = amended(plan, adopted, plan.last(), article)
@@ -74,16 +72,9 @@ pub fn preview(business: Business, at: Size) -> Preview {
   Preview { if_adopted, if_rejected: amended(plan, adopted, plan.last(), article) }
 }
 
-fn adoptions(business: Business) -> List<Bool> {
-  claim result == adopted_so_far(business)
-  claim result.size == business.standings.size
-  claim every at, standing in business.standings { result[at] == (standing is :adopted(_)) }
-
-  business.standings.map(standing => standing is :adopted(_))
-}
-
-spec fn adopted_so_far(business: Business) -> [Bool] {
-  business.standings.map(standing => standing is :adopted(_))
+spec fn was_adopted(business: Business, passage: Passage) -> Bool {
+  adopted = adopted_in(business.standings)
+  is_adopted_wording(business.agenda, adopted, passage.article, passage.pieces)
 }
 
 // How an article reads with the amendments adopted so far.
@@ -96,7 +87,7 @@ pub spec fn as_it_stands(business: Business, article: Size) -> [Piece] {
 }
 
 spec fn marked_up(business: Business, article: Size) -> Markup {
-  Markup { plan: business.agenda, adopted: adopted_so_far(business), article }
+  Markup { plan: business.agenda, adopted: adopted_in(business.standings), article }
 }
 
 // The passages are just the articles that have any words, each once, in order and as it stands.
