@@ -2,7 +2,8 @@
 // program.
 import ./agenda { Agenda }
 import ./amending { displaces, is_displaced, is_displaced_by }
-import ./motions { Motion, strike_same_word }
+import ./motions { Motion, replace_same_text, strike_same_word }
+import ./targets { target_stands }
 import ./voting { Roll, Stake, Verdict, passes }
 
 pub type Standing =
@@ -36,11 +37,13 @@ pub type Business { pub readonly agenda: Frozen<Agenda>, pub readonly standings:
   claim every at in 0..@standings.size {
     has_good_cause(@agenda, adopted_in(@standings), @standings, at)
   }
-  // No word is struck by two adopted amendments, of which only one could have its way.
+  // No word is struck, and no text replaced, by two adopted amendments, of which only one could
+  // have its way.
   claim every at, motion in @agenda.motions {
     every other in 0..at {
       if @standings[at] is :adopted(_) and @standings[other] is :adopted(_) {
         not strike_same_word(motion, @agenda.motions[other])
+          and not replace_same_text(motion, @agenda.motions[other])
       }
     }
   }
@@ -67,6 +70,21 @@ spec fn has_good_cause(plan: Agenda, adopted: [Bool], standings: [Standing], at:
     some(:set_aside(_) | :withdrawn) => motion.amends == cause
     else => false
   }
+}
+
+// The same two rules about what's moot, by looking for the target in the text as it now reads.
+pub proof fn is_moot_just_if_target_is_gone(business: Business, at: Size) {
+  spec (plan, standings) = (business.agenda, business.standings)
+
+  require at < standings.size
+
+  claim if standings[at].is_open() { target_stands(plan, adopted_in(standings), plan.motions[at]) }
+  claim if standings[at] is :set_aside(_)
+      and target_stands(plan, adopted_in(standings), plan.motions[at]) {
+    plan.motions[at].amends is some(parent) and standings[parent] is :withdrawn | :set_aside(_)
+  }
+
+  targets.displaced_just_if_gone(business.agenda, adopted_in(business.standings), at)
 }
 
 // Whether each motion is adopted.

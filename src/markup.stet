@@ -13,6 +13,7 @@ pub spec data Markup { plan: Agenda, adopted: List<Bool>, article: Size }
 // How the text reads with its adopted amendments, and theirs.
 pub spec fn Markup.wording(self, owner: Size) -> [Piece] {
   decreases (owner, 3, 0)
+  claim every piece in result { piece.source <= owner }
 
   if @is_removed(owner) { return [] }
   if @replacement(owner) is some(at) { return @wording(at) }
@@ -22,6 +23,7 @@ pub spec fn Markup.wording(self, owner: Size) -> [Piece] {
 // A place is a word, or the end of the text. Each has what's put in there, and then its own word.
 pub spec fn Markup.up_to(self, owner: Size, places: Int) -> [Piece] {
   decreases (owner, 2, places)
+  claim every piece in result { piece.source <= owner }
 
   if places <= 0 { return [] }
   place = places - 1
@@ -31,6 +33,7 @@ pub spec fn Markup.up_to(self, owner: Size, places: Int) -> [Piece] {
 // What the first `count` motions put in at one place, in the order of business.
 pub spec fn Markup.inserted(self, owner: Size, place: Int, count: Int) -> [Piece] {
   decreases (owner, 1, count)
+  claim every piece in result { piece.source < owner }
 
   if count <= 0 or count > @plan.motions.size { return [] }
   @inserted(owner, place, count - 1) + @inserted_by(count - 1, owner, place)
@@ -38,6 +41,7 @@ pub spec fn Markup.inserted(self, owner: Size, place: Int, count: Int) -> [Piece
 
 pub spec fn Markup.inserted_by(self, at: Size, owner: Size, place: Int) -> [Piece] {
   decreases (owner, 0, 0)
+  claim every piece in result { piece.source < owner }
 
   some(:splice(splice)) = @change(at, owner) else return []
   if splice.struck.to != place { return [] }

@@ -13,10 +13,11 @@ pub data Span { from: Size, to: Size }
 pub data Splice { struck: Span, needed: Span, opens_paragraph: Bool = false }
   where struck.from == struck.to or needed == struck
 
-// Whether it's within a text of this many words. Only what's appended needs none of them.
+// Whether it's within a text of this many words. Only what's appended can need none of them, or
+// open a paragraph.
 pub fn Splice.fits(self, size: Size) -> Bool {
   @needed.from <= @struck.from <= @struck.to <= @needed.to <= size
-    and (@needed.from < @needed.to or @needed.from == size)
+    and (@needed.from == size or (@needed.from < @needed.to and not @opens_paragraph))
 }
 
 pub type Change = remove | substitute | splice(Splice) | add(label: Text) | ratify
@@ -65,4 +66,11 @@ pub spec fn strike_same_word(first: Motion, second: Motion) -> Bool {
     and first.change is :splice(one)
     and second.change is :splice(other)
     and max(one.struck.from, other.struck.from) < min(one.struck.to, other.struck.to)
+}
+
+pub spec fn replace_same_text(first: Motion, second: Motion) -> Bool {
+  first.amends == second.amends
+    and first.article == second.article
+    and first.change is :substitute
+    and second.change is :substitute
 }
