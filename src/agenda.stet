@@ -52,13 +52,29 @@ pub fn Agenda.position(self, id: Str) -> Size { @find(id) else panic("{id} is on
 
 // The proposal that this motion amends, the one that that amends, and so on.
 pub fn Agenda.amended_proposals(self, at: Size) -> List<Size> {
+  claim every other in 0..@motions.size { result.has(other) == @is_above(other, at) }
+
   var chain = List<Size>(), above = at
   while @motions[above].amends is some(parent) and parent != @last() {
+    invariant every other in 0..@motions.size {
+      @is_above(other, at) == (chain.has(other) or @is_above(other, above))
+    }
+
     chain.push(parent)
     above = parent
   }
 
   chain
+}
+
+pub spec fn Agenda.is_above(self, proposal: Int, at: Int) -> Bool {
+  decreases @motions.size - at
+  claim if result { at < proposal }
+
+  motion = @motions.get(at) else return false
+  motion.amends is some(parent)
+    and parent != @last()
+    and (parent == proposal or @is_above(proposal, parent))
 }
 
 // An article, by its place in the charter, or a proposal, by its place among those handed in.

@@ -182,6 +182,7 @@ pub fn Business.casualties(self, at: Size) -> List<Size> {
 pub fn Business.decide(edit self, at: Size, roll: Roll) -> Verdict {
   require @question() == at
   claim (@standings[at] is :adopted(_)) == passes(roll, stake_of(@agenda.motions[at]))
+  claim is_vote_on(old self, self, at)
   claim if result is :no_quorum { @standings == old @standings }
 
   verdict = roll.verdict(stake_of(@agenda.motions[at]))
@@ -201,6 +202,15 @@ pub fn Business.decide(edit self, at: Size, roll: Roll) -> Verdict {
 
   sweep(@agenda, edit @standings)
   verdict
+}
+
+// The motion was pending, and no other has been adopted or has ceased to be.
+pub spec fn is_vote_on(before: Business, after: Business, at: Size) -> Bool {
+  identical(after.agenda, before.agenda)
+    and before.standings.get(at) is some(:pending)
+    and every other, was in before.standings {
+      other == at or (after.standings[other] is :adopted(_)) == (was is :adopted(_))
+    }
 }
 
 // Its open amendments are set aside with it.

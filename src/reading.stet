@@ -1,7 +1,8 @@
 // How the charter reads. It's worked out afresh from the draft and the motions that were adopted,
 // and a preview is the same reading with one more motion supposed adopted.
+import ./agenda
 import ./amending { Piece, amended, is_adopted_wording }
-import ./business { Business, adopted_in, adoptions }
+import ./business { Business, adopted_in, adoptions, is_vote_on }
 import ./markup { Markup }
 import ./words { paragraph_break }
 
@@ -62,14 +63,104 @@ pub fn new_words(business: Business, at: Size) -> Text {
 
 // For an amendment to a proposal, both readings suppose that the proposal is adopted in its turn.
 pub fn preview(business: Business, at: Size) -> Preview {
+  claim result.if_adopted == supposing(business, at, true)
+  claim result.if_rejected == supposing(business, at, false)
+
   plan = business.agenda
   article = plan.motions[at].article
   var adopted = adoptions(business.standings)
-  for above in plan.amended_proposals(at) { adopted[above] = true }
+  chain = plan.amended_proposals(at)
+  for done, above in chain {
+    invariant every other, standing in business.standings {
+      adopted[other] == (standing is :adopted(_) or chain[..done].has(other))
+    }
+
+    adopted[above] = true
+  }
+
   adopted[at] = true
+  prove adopted == suppositions(business, at, true)
   if_adopted = amended(plan, adopted, plan.last(), article)
   adopted[at] = false
+  prove adopted == suppositions(business, at, false)
   Preview { if_adopted, if_rejected: amended(plan, adopted, plan.last(), article) }
+}
+
+// A vote on an amendment to the draft leaves its article as the preview showed for that outcome,
+// and "as it stands" was true. A vote on an amendment to a proposal leaves that proposal's preview
+// so.
+pub proof fn we_get_what_was_shown(before: Business, after: Business, at: Size, parent: Size) {
+  spec article = before.agenda.motions[at].article
+
+  require is_vote_on(before, after, at), before.agenda.motions[at].amends == parent
+
+  claim if preview(before, at) returns shown {
+    chosen = if after.standings[at] is :adopted(_) { shown.if_adopted } else { shown.if_rejected }
+    if parent == before.agenda.last() {
+      as_it_stands(before, article) == shown.if_rejected and as_it_stands(after, article) == chosen
+    } else {
+      if preview(after, parent) returns next { next.if_adopted == chosen }
+    }
+  }
+
+  supposed = suppositions(before, at, after.standings[at] is :adopted(_))
+  if parent == before.agenda.last() {
+    prove suppositions(before, at, false) == adopted_in(before.standings)
+    prove supposed == adopted_in(after.standings)
+  } else {
+    prove agenda.fits_target(before.agenda.articles, before.agenda.motions, at)
+    prove supposed == suppositions(after, parent, true)
+  }
+}
+
+// A vote changes no article but the one that was shown, and that only if it amends the draft.
+pub proof fn nothing_unseen_changes(before: Business, after: Business, at: Size, article: Size) {
+  spec motion = before.agenda.motions[at]
+
+  require is_vote_on(before, after, at)
+  require motion.article != article or motion.amends != before.agenda.last()
+
+  claim as_it_stands(after, article) == as_it_stands(before, article)
+
+  markup.untouched_reads_the_same(
+    marked_up(before, article),
+    adopted_in(after.standings),
+    before.agenda.last(),
+  )
+}
+
+// The charter is the working draft that was shown for the last question.
+pub proof fn charter_is_what_was_shown(before: Business, after: Business) {
+  require is_vote_on(before, after, before.agenda.last())
+  claim if charter(after) returns some(passages) {
+    if working_draft(before) returns shown { passages == shown }
+  }
+
+  prove every article in 0..before.agenda.articles.size {
+    as_it_stands(after, article) == as_it_stands(before, article)
+  } by {
+    nothing_unseen_changes(before, after, before.agenda.last(), article)
+  }
+
+  filter_same(
+    range_list(0, before.agenda.articles.size),
+    article => has_words(before, article),
+    article => has_words(after, article),
+  )
+}
+
+spec fn supposing(business: Business, at: Size, is_adopted: Bool) -> [Piece] {
+  plan = business.agenda
+  motion = plan.motions.get(at) else return []
+  adopted = suppositions(business, at, is_adopted)
+  Markup { plan, adopted, article: motion.article }.wording(plan.last())
+}
+
+spec fn suppositions(business: Business, at: Size, is_adopted: Bool) -> [Bool] {
+  range_list(0, business.standings.size).map(other => {
+    if other == at { return is_adopted }
+    business.standings.get(other) is some(:adopted(_)) or business.agenda.is_above(other, at)
+  })
 }
 
 spec fn was_adopted(business: Business, passage: Passage) -> Bool {
