@@ -47,6 +47,7 @@ pub type Business { pub readonly agenda: Frozen<Agenda>, pub readonly standings:
       }
     }
   }
+  claim every method { identical(@agenda, old @agenda) }
   // What's settled stays as it was settled.
   claim every method {
     every at, was in old @standings {
@@ -182,6 +183,8 @@ pub fn Business.casualties(self, at: Size) -> List<Size> {
 pub fn Business.decide(edit self, at: Size, roll: Roll) -> Verdict {
   require @question() == at
   claim (@standings[at] is :adopted(_)) == passes(roll, stake_of(@agenda.motions[at]))
+  claim if @standings[at] is :adopted(counted) | :rejected(counted) { counted == roll }
+  claim @standings[at].is_settled() == (result is not :no_quorum)
   claim is_vote_on(old self, self, at)
   claim if result is :no_quorum { @standings == old @standings }
 

@@ -2,8 +2,8 @@
 // step is checked in the same way whether the chair has just taken it or it's read from the record.
 import time { Date }
 import ./agenda { Agenda }
-import ./business { Business, Standing }
-import ./voting { Roll, Rules, Vote }
+import ./business { Business, Standing, adopted_in, is_vote_on, stake_of }
+import ./voting { Roll, Rules, Vote, passes }
 
 // A meeting keeps the rules that it opened with. `present` has an item for each member.
 pub data Opening { date: Date, rules: Rules, present: List<Bool> }
@@ -36,6 +36,20 @@ pub type Proceedings {
   pub readonly business: Business,
   pub readonly entries: List<Frozen<Entry>> = [],
 }
+  // The meeting has the rules that it opened with, and the attendance that its steps have left it.
+  claim if @entries.last() is some(latest) and latest.step is not :adjourned {
+    session(@entries) is some(opening)
+      and latest.meeting.rules == opening.rules
+      and latest.meeting.present == opening.present
+      and opening.present.size == opening.rules.members.size
+  }
+  // Whatever is adopted had a roll call in the record, by its own meeting's rules, in which only
+  // those present voted.
+  claim every at, motion in @business.agenda.motions {
+    if @business.standings[at] is :adopted(roll) { has_roll_call(@entries, motion.id, roll) }
+  }
+  // Only `add` can open a meeting, and so bring back what's postponed.
+  claim every method except [add] { stays_postponed(old @business, @business) }
 
 pub fn Proceedings.new(agenda: Frozen<Agenda>) -> Proceedings {
   Proceedings { business: Business.new(agenda) }
@@ -68,8 +82,55 @@ fn not_in_session() -> Refusal { Refusal { message: "No meeting is in session." 
 
 // A step that's refused changes nothing.
 pub fn Proceedings.add(edit self, step: Step) {
+  spec before = old self
+  claim if fails { identical(self, before) }
+  claim if succeeds {
+    @entries.map(entry => entry.step) == before.entries.map(entry => entry.step) + [step]
+  }
+
+  // A roll call is counted by its meeting's rules, and no other step adopts anything.
+  claim if succeeds and step is :voted(call) {
+    before.meeting() is some(current)
+      and is_counted(before.business, @business, call, current.rules)
+  } else {
+    adopted_in(@business.standings) == adopted_in(before.business.standings)
+  }
+
+  // No business is done without a quorum, and with one, a proper roll call is never refused.
+  claim if succeeds and step is :voted(_) | :postponed(_) | :withdrawn(_) {
+    before.meeting() is some(current) and current.has_quorum()
+  }
+
+  claim if step is :voted(call) and before.is_proper(call) { succeeds }
+
+  // What's postponed returns just when a meeting opens, and the next one always can.
+  claim if succeeds and step is :postponed(id) {
+    @business.agenda.find(id) is some(at) and @business.standings[at] is :postponed
+  }
+
+  claim if succeeds and step is :opened(_) {
+    @business.standings == before.business.standings.map(was => if was is :postponed {
+      Standing.pending
+    } else {
+      was
+    })
+  } else {
+    stays_postponed(before.business, @business)
+  }
+
+  claim if step is :adjourned { succeeds == (before.meeting() is not none) }
+  claim if step is :opened(opening) and opening.present.size == opening.rules.members.size {
+    succeeds == (before.meeting() is none and not before.is_concluded())
+  }
+
   var after = copy @business
   meeting = @carry_out(step, edit after)
+  prove every at, motion in after.agenda.motions {
+    if after.standings[at] is :adopted(roll) and @business.standings[at] is not :adopted(_) {
+      is_roll_call(@entries, step, motion.id, roll)
+    }
+  }
+
   var affected = List<(Size, Standing)>()
   for at, now in after.standings {
     was = @business.standings[at]
@@ -79,6 +140,7 @@ pub fn Proceedings.add(edit self, step: Step) {
 
   @business = after
   @entries.push(Frozen.of(Entry { step, meeting, affected }))
+  prove identical(@entries[..@entries.size - 1], old @entries)
 }
 
 // Returns the meeting as the step leaves it.
@@ -188,4 +250,73 @@ pub fn Proceedings.undone(self) -> Proceedings {
   var earlier = Proceedings.new(@business.agenda)
   for entry in @entries[..end] { earlier.add(entry.step) }
   earlier
+}
+
+// The rest of this file is for claims.
+
+spec data Session { rules: Rules, present: List<Bool> }
+
+// The meeting that's in session, by the steps alone.
+spec fn session(entries: [Frozen<Entry>]) -> Session? {
+  latest = entries.last() else return none
+  if latest.step is :opened(opening) {
+    return Session { rules: opening.rules, present: opening.present }
+  }
+
+  earlier = session(entries[..entries.size - 1]) else return none
+  match latest.step {
+    :attendance(present) => Session { ..earlier, present }
+    :voted(call) => Session { ..earlier, present: call.votes.map(vote => vote is not :absent) }
+    :adjourned => none
+    else => earlier
+  }
+}
+
+spec fn Session.admits(self, votes: [Vote]) -> Bool {
+  votes.size == @rules.members.size
+    and every member, vote in votes { vote is :absent or @present.get(member) == true }
+}
+
+spec fn has_roll_call(entries: [Frozen<Entry>], id: Str, roll: Roll) -> Bool {
+  latest = entries.last() else return false
+  earlier = entries[..entries.size - 1]
+  has_roll_call(earlier, id, roll) or is_roll_call(earlier, latest.step, id, roll)
+}
+
+spec fn is_roll_call(earlier: [Frozen<Entry>], step: Step, id: Str, roll: Roll) -> Bool {
+  (:voted(call), some(meeting)) = (step, session(earlier)) else return false
+  call.id == id
+    and call.votes == roll.votes
+    and roll.rules == meeting.rules
+    and meeting.admits(roll.votes)
+}
+
+spec fn stays_postponed(before: Business, after: Business) -> Bool {
+  every at, was in before.standings {
+    if was is :postponed {
+      after.standings.get(at) is some(:postponed | :withdrawn | :set_aside(_))
+    }
+  }
+}
+
+// The call was on the question before the meeting, which is adopted just if these rules say so.
+spec fn is_counted(
+  before: Business,
+  after: Business,
+  call: RollCall,
+  rules: Frozen<Rules>,
+) -> Bool {
+  at = before.question() else return false
+  motion = before.agenda.motions[at]
+  motion.id == call.id
+    and is_vote_on(before, after, at)
+    and call.votes.size == rules.members.size
+    and (after.standings[at] is :adopted(_))
+      == passes(Roll { rules, votes: call.votes }, stake_of(motion))
+}
+
+spec fn Proceedings.is_proper(self, call: RollCall) -> Bool {
+  (some(meeting), some(current)) = (@meeting(), session(@entries)) else return false
+  at = @business.question() else return false
+  meeting.has_quorum() and @business.agenda.find(call.id) == at and current.admits(call.votes)
 }
