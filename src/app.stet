@@ -147,6 +147,10 @@ pub fn App.record_attendance(edit self, present: [Bool], today: Date) {
 // If the chair has been looking at another motion, this only goes back to the question, so that a
 // roll is never called on wording that wasn't on the screen.
 pub fn App.begin_roll_call(edit self) {
+  claim if old @mode is :floor and @mode is :roll_call(begun) {
+    @held.business.question() == @selected and @held.meeting() == begun.meeting
+  }
+
   meeting = @held.quorate_meeting() catch refusal { return @refuse(refusal.message) }
   question = @held.business.question() else return @refuse(nothing_to_put)
   if @selected != question {
@@ -160,6 +164,12 @@ pub fn App.begin_roll_call(edit self) {
 }
 
 pub fn App.record_roll_call(edit self, ballot: Ballot) {
+  // What's recorded is the ballot's answers, on the motion that's on show.
+  claim before App.perform(_, step) {
+    shown = (old @held).business.agenda.motions.get(old @selected)
+    step is :voted(call) and ballot.is_told_by(call.votes) and shown?.id == call.id
+  }
+
   roll = ballot.roll() else return @refuse("Not everyone has answered.")
   @perform(:voted(RollCall { id: @selected_id(), votes: roll.votes }))
 }

@@ -12,8 +12,22 @@ pub type Ballot {
   pub readonly answers: List<Answer>,
   pub cursor: Size = 0,
 }
+  // Just the members who are present are called, each once and in order.
+  claim every answer in @answers { @meeting.present.get(answer.member) == true }
+  claim every member, is_present in @meeting.present {
+    if is_present {
+      any answer in @answers { answer.member == member }
+    }
+  }
+  claim every later, answer in @answers {
+    every earlier in 0..later { @answers[earlier].member < answer.member }
+  }
+  claim every method { identical(@meeting, old @meeting) }
 
 pub fn Ballot.new(meeting: Meeting) -> Ballot {
+  claim result.meeting == meeting and result.cursor == 0
+  claim every answer in result.answers { answer.vote is none }
+
   var answers = List<Answer>()
   for member, is_present in meeting.present {
     if is_present { answers.push(Answer { member }) }
@@ -24,6 +38,16 @@ pub fn Ballot.new(meeting: Meeting) -> Ballot {
 
 // Moves on to the next member who hasn't answered, and then back to any who were skipped.
 pub fn Ballot.cast(edit self, vote: Vote) {
+  // It's the vote of the member who was called, and of nobody else.
+  claim has_one_new_answer(old @answers, @answers, old @cursor, vote)
+  claim if old @cursor < @answers.size {
+    if @answers.get(@cursor) is some(called) {
+      called.vote is none
+    } else {
+      every answer in @answers { answer.vote is not none }
+    }
+  }
+
   edit answer = @answers.get(@cursor) else return
   answer.vote = vote
   later = @answers[@cursor..].find_where(next => next.vote is none).map(offset => @cursor + offset)
@@ -32,6 +56,9 @@ pub fn Ballot.cast(edit self, vote: Vote) {
 
 // Takes back the answer above the cursor.
 pub fn Ballot.back(edit self) {
+  claim has_one_new_answer(old @answers, @answers, old @cursor - 1, none)
+  claim @cursor == max(old @cursor - 1, 0)
+
   if @cursor == 0 { return }
   @cursor -= 1
   @answers[@cursor].vote = none
@@ -41,7 +68,23 @@ pub fn Ballot.count(self, vote: Vote?) -> Size { @answers.count(answer => answer
 
 // There's no roll until everyone has answered.
 pub fn Ballot.roll(self) -> Roll? {
+  claim (result is none) == any answer in @answers { answer.vote is none }
+  claim if result is some(roll) { roll.rules == @meeting.rules and @is_told_by(roll.votes) }
+
   var votes = List.filled(@meeting.present.size, Vote.absent)
   for answer in @answers { votes[answer.member] = try answer.vote }
   Roll { rules: @meeting.rules, votes }
+}
+
+// Each member who was called has the vote that they gave, and the rest are absent.
+pub spec fn Ballot.is_told_by(self, votes: [Vote]) -> Bool {
+  votes.size == @meeting.present.size
+    and every answer in @answers { votes.get(answer.member) == answer.vote }
+    and every member, is_present in @meeting.present { is_present or votes[member] is :absent }
+}
+
+spec fn has_one_new_answer(before: [Answer], after: [Answer], row: Int, vote: Vote?) -> Bool {
+  after.size == before.size and every at, was in before {
+    after[at] == if at == row { Answer { ..was, vote } } else { was }
+  }
 }

@@ -146,6 +146,15 @@ table vote_style(vote: Vote) -> Style {
 }
 
 fn roll_call(edit app: App) {
+  // A vote is only cast for its own key.
+  claim before Ballot.cast(_, vote) {
+    last ui.is_pressed(key) returned true
+      and (key, vote) is (:char('y'), :aye)
+        | (:char('n'), :no)
+        | (:char('a'), :abstain)
+        | (:char('x'), :absent)
+  }
+
   :roll_call(shown) = app.mode else return
   var ballot = copy shown
   stake = stake_of(app.held.business.agenda.motions[app.selected])
