@@ -27,6 +27,11 @@ pub type App {
   pub selected: Size = 0,
   pub mode: Mode = :floor,
 }
+  // The proceedings on the screen change only to ones that have been saved.
+  claim every method {
+    identical(@held, old @held)
+      or any folder.save_record(_, saved) returned _ { identical(saved, @held) }
+  }
 
 pub fn Register.mark(edit self, is_present: Bool) {
   @present[@cursor] = is_present

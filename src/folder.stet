@@ -59,6 +59,8 @@ fn read_record(folder: Path) -> Record? {
 
 // One atomic write, so that a crash leaves the record as it was before the step or after it.
 pub fn save_record(folder: Path, held: Proceedings) {
+  claim if succeeds { io.save(durable: true) returned _ }
+
   io.save("{folder}/record.json", json.pretty(json.encode(record.of(held)))) catch e {
     fail file_problem(e)
   }

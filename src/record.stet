@@ -12,6 +12,8 @@ pub data Record { draft: Draft, proposals: List<Proposal>, steps: List<Step> }
 pub Record is Json { is_saved = true }
 
 pub fn of(held: Proceedings) -> Record {
+  claim result.steps == held.entries.map(entry => entry.step)
+
   plan = held.business.agenda
   var received = Set<Text>()
   for at, motion in plan.motions {
@@ -27,6 +29,8 @@ pub fn of(held: Proceedings) -> Record {
 
 // The draft is fixed once a meeting has opened on it.
 pub fn Record.check_draft(self, current: Draft) {
+  claim succeeds == (@steps.is_empty() or current == @draft)
+
   if @steps.is_empty() or current == @draft { return }
   changed = @draft.articles.first_where(article => not current.articles.has(article))
   what = if changed is some(article) { paper.label(article.heading) } else { "the draft" }
@@ -38,6 +42,8 @@ pub fn Record.check_draft(self, current: Draft) {
 // Returns the proposals that were received, in their first order, and then the new ones. That order
 // breaks ties on the agenda, so moving a proposal within the file mustn't change it.
 pub fn Record.with_new_proposals(self, current: [Proposal]) -> List<Proposal> {
+  claim if succeeds { @proposals.is_prefix_of(result) }
+
   var unmatched = copy current
   for received in @proposals {
     at = unmatched.find(received) else fail Mistake {
@@ -51,6 +57,9 @@ pub fn Record.with_new_proposals(self, current: [Proposal]) -> List<Proposal> {
 }
 
 pub fn Record.replay(self, take plan: Agenda) -> Proceedings {
+  // No step is skipped, even one that's refused.
+  claim if succeeds { result.entries.map(entry => entry.step) == @steps }
+
   var held = Proceedings.new(Frozen.of(plan))
   for index, step in @steps {
     held.add(step) catch refusal {
