@@ -1,159 +1,172 @@
-// Plays generated meetings against a clerk with a pencil, who edits each text in place and looks
-// for a proposal's words in what's left. Every word is different, so that search is never in doubt.
-import ./agenda { Agenda }
-import ./business { Business }
+// Plays generated meetings against the clerk in clerk.tests, and compares them after every move.
+import random
+import ./agenda { Agenda, final_id }
+import ./business { Standing }
+import ./clerk { Clerk, Idea, Kind, Status }
+import ./documents
 import ./draft
-import ./fixtures { proposals_text, roll_of }
-import ./proposals
+import ./fixtures { opening, proposals_text, vote }
+import ./paper { Mistake }
+import ./proceedings { Proceedings }
+import ./proposals { Proposal }
 import ./reading
 
-type Kind = replace | strike | insert | append | substitute | remove
-data Idea { target: u8, kind: Kind, first: u8, extra: u8 }
-type Fate = adopt | adopt_too | reject | postpone | withdraw
+type Move = adopt | adopt_too | reject | postpone | withdraw
 
-// The first two sheets are the articles, and the rest are proposals.
-data Sheet {
-  name: Text,
-  words: List<Text>,
-  target: Size? = none,
-  kind: Kind = :append,
-  quoted: List<Text> = [],
-  is_open: Bool = true,
-  is_substituted: Bool = false,
+data Game { clerk: Clerk, held: Proceedings }
+
+fn parsed(briefs: [Text]) -> List<Proposal> {
+  proposals.parse(proposals_text(briefs.map(brief => brief[..])))
 }
 
-fn fresh_words(name: Str, count: Size) -> List<Text> { List.filled_by(count, at => "{name}w{at}") }
+fn filed(clerk: Clerk) -> List<Text> { clerk.sheets[2..].map(sheet => sheet.brief) }
 
-fn sheets_for(ideas: [Idea]) -> List<Sheet> {
-  var sheets = ["One", "Two"].map(name => Sheet { name, words: fresh_words(name, 6) })
-  for idea in ideas.first_items(14) {
-    target = Int(idea.target) % sheets.size
-    original = sheets[target].words
-    if original.is_empty() or (idea.kind is :remove and target >= 2) { continue }
-    first = Int(idea.first) % original.size
-    quoted: List<Text> = match idea.kind {
-      :replace | :strike => original[first..].first_items(1 + idea.extra % 3)
-      :insert => [original[first]]
-      :append | :substitute | :remove => []
-    }
+fn agenda_for(proposed: [Proposal]) -> Agenda {
+  Agenda.new(draft.parse(Clerk().fair_copy()), proposed)
+}
 
-    // The spec doesn't say which of two insertions at one place goes first.
-    if idea.kind is :insert | :append and sheets.any(other => {
-      other.target == target and other.kind == idea.kind and other.quoted == quoted
-    }) {
-      continue
-    }
-
-    name = "P{sheets.size}"
-    words = fresh_words(name, if idea.kind is :strike | :remove { 0 } else { 3 })
-    sheets.push(Sheet { name, words, target, kind: idea.kind, quoted })
+// Returns whether the idea became a proposal.
+fn file(edit clerk: Clerk, idea: Idea) -> Bool {
+  (sheet, is_unsound) = clerk.write_up(idea) else return false
+  if is_unsound {
+    proposed = parsed(filed(clerk) + [sheet.brief])
+    expect agenda_for(proposed) fails Mistake { .. }
+    return false
   }
 
-  sheets
+  clerk.sheets.push(sheet)
+  true
 }
 
-fn business_for(sheets: [Sheet]) -> Business {
-  briefs = sheets[2..].map(sheet => {
-    target = sheets[sheet.target else panic("it's a proposal")].name
-    (quoted, words) = (sheet.quoted.join(" "), sheet.words.join(" "))
-    "{sheet.name}; " + match sheet.kind {
-      :replace => "amends: {target}; strike: {quoted}; insert: {words}"
-      :strike => "amends: {target}; strike: {quoted}"
-      :insert => "amends: {target}; after: {quoted}; insert: {words}"
-      :append => "amends: {target}; append: {words}"
-      :substitute => "amends: {target}; substitute: {words}"
-      :remove => "removes: {target}"
-    }
-  })
-
-  articles = sheets[..2].map(sheet => "## {sheet.name}\n{sheet.words.join(" ")}\n").join("")
-  filed = proposals.parse(proposals_text(briefs.map(brief => brief[..])))
-  var business = Business.new(Frozen.of(Agenda.new(draft.parse("# T\n{articles}"), filed)))
-  business.receive(Set.of(sheets.map(sheet => sheet.name)))
-  business
+fn Game.new(ideas: [Idea]) -> Game {
+  var clerk = Clerk()
+  for idea in ideas { _ = file(edit clerk, idea) }
+  var held = Proceedings.new(Frozen.of(agenda_for(parsed(filed(clerk)))))
+  held.add(opening())
+  held.receive_new()
+  Game { clerk, held }
 }
 
-fn find_quoted(words: [Text], quoted: [Text]) -> Size? {
-  start = try words.find(quoted[0])
-  if words[start..].first_items(quoted.size) == quoted { start } else { none }
+table status_of(standing: Standing) -> Status? {
+  :unfiled      => none
+  :pending      => :pending
+  :postponed    => :postponed
+  :adopted(_)   => :adopted
+  :rejected(_)  => :rejected
+  :withdrawn    => :withdrawn
+  :set_aside(_) => :set_aside
 }
 
-fn pencil_in(edit sheets: List<Sheet>, index: Size) {
-  sheet = copy sheets[index]
-  edit target = sheets[sheet.target else panic("it's a proposal")]
-  match sheet.kind {
-    :replace | :strike | :insert => {
-      start = find_quoted(target.words, sheet.quoted) else panic("it was put, but it's moot")
-      end = start + sheet.quoted.size
-      kept = if sheet.kind is :insert { end } else { start }
-      target.words = target.words[..kept] + sheet.words + target.words[end..]
-    }
-    :append => target.words.extend(sheet.words)
-    :substitute => (target.words, target.is_substituted) = (sheet.words, true)
-    :remove => (target.words, target.is_open) = ([], false)
+// Compares where each proposal stands, both readings of each open one, and the working draft.
+fn Game.compare(self) {
+  business = @held.business
+  for index in 2..@clerk.sheets.size {
+    sheet = @clerk.sheets[index]
+    at = business.agenda.position(sheet.name)
+    expect status_of(business.standings[at]) == sheet.status
+    if not sheet.is_open() { continue }
+    shown = reading.preview(business, at)
+    expect reading.text(shown.if_adopted) == @clerk.if_adopted(index)
+    expect reading.text(shown.if_rejected) == @clerk.if_rejected(index)
   }
+
+  expect documents.working_draft(business).cut_text("\n\n").1 == @clerk.fair_copy()
 }
 
-fn cross_out_moot(edit sheets: List<Sheet>) {
-  for index in 2..sheets.size {
-    sheet = sheets[index]
-    target = sheets[sheet.target else panic("it's a proposal")]
-    has_target = target.is_open and match sheet.kind {
-      :replace | :strike | :insert => find_quoted(target.words, sheet.quoted) is not none
-      :append | :substitute => not target.is_substituted
-      :remove => true
-    }
+// The sheet of the question before the meeting, unless there's none or it's the charter.
+fn Game.question(self) -> Size? {
+  id = @held.business.agenda.motions[try @held.business.question()].id
+  index = try @clerk.sheets.find_where(sheet => sheet.name == id)
+  expect not @clerk.sheets.any(sheet => sheet.amends() == index and sheet.is_open())
+  index
+}
 
-    if not has_target { sheets[index].is_open = false }
+fn Game.adopt(edit self, index: Size) {
+  (id, before) = (copy @clerk.sheets[index].name, copy @held.business)
+  warned = before.casualties(before.agenda.position(id))
+  @held.add(vote(id, "yyynn"))
+  for other, was in before.standings {
+    expect warned.has(other) == (was.is_open() and @held.business.standings[other] is :set_aside(_))
+  }
+
+  @clerk.pencil_in(index)
+  @clerk.sheets[index].status = :adopted
+}
+
+fn Game.meet_again(edit self) {
+  @held.add(:adjourned)
+  @compare()
+  @held.add(opening())
+  for edit sheet in @clerk.sheets {
+    if sheet.status is :postponed { sheet.status = :pending }
   }
 }
 
-// The article's text if this sheet, and each that it amends, were adopted now.
-fn if_adopted(take sheets: List<Sheet>, index: Size) -> Text {
-  target = sheets[index].target else return sheets[index].words.join(" ")
-  pencil_in(edit sheets, index)
-  if_adopted(sheets, target)
-}
-
-test "meetings go as they would for a clerk with a pencil" (ideas: [Idea], fates: [Fate]) {
-  var sheets = sheets_for(ideas), business = business_for(sheets), turn = 0
-  loop {
-    if business.question() is none { business.resume() }
-    at = business.question() else panic("business has stalled")
-    if at == business.agenda.last() { break }
-
-    index = sheets.find_where(sheet => sheet.name == business.agenda.motions[at].id)
-      else panic("it has a sheet")
-    expect not sheets.any(sheet => sheet.target == index and sheet.is_open)
-    expect reading.text(reading.preview(business, at).if_adopted) == if_adopted(sheets, index)
-
-    fate = fates.get(turn) else :adopt
-    turn += 1
-    match fate {
-      :adopt | :adopt_too => {
-        (warned, before) = (business.casualties(at), business.standings)
-        _ = business.decide(at, roll_of("yyynn"))
-        for other, was in before {
-          expect warned.has(other) == (was.is_open() and business.standings[other] is :set_aside(_))
-        }
-
-        pencil_in(edit sheets, index)
-      }
-      :reject => _ = business.decide(at, roll_of("yynnn"))
-      :postpone => business.postpone(at)
-      :withdraw => business.withdraw(at)
+fn Game.play(edit self, move: Move) {
+  if @held.business.question() is none { @meet_again() }
+  index = @question() else return
+  id = copy @clerk.sheets[index].name
+  match move {
+    :adopt | :adopt_too => @adopt(index)
+    :reject => {
+      @held.add(vote(id, "yynnn"))
+      @clerk.sheets[index].status = :rejected
     }
-
-    sheets[index].is_open = fate is :postpone
-    cross_out_moot(edit sheets)
-    for sheet in sheets[2..] {
-      expect business.standings[business.agenda.position(sheet.name)].is_open() == sheet.is_open
+    :postpone => {
+      @held.add(:postponed(id))
+      @clerk.sheets[index].status = :postponed
+    }
+    :withdraw => {
+      @held.add(:withdrawn(id))
+      @clerk.sheets[index].status = :withdrawn
     }
   }
 
-  expect not sheets[2..].any(sheet => sheet.is_open)
-  _ = business.decide(business.agenda.last(), roll_of("yyyyy"))
-  expect reading.charter(business)
-      .map(passages => passages.map(passage => reading.text(passage.pieces)))
-    == sheets[..2].map(sheet => sheet.words.join(" ")).filter(text => not text.is_empty())
+  @clerk.tidy()
+  @compare()
+}
+
+// Makes the moves, and then adopts whatever is left, and the charter.
+fn play_out(ideas: [Idea], moves: [Move]) {
+  var game = Game(ideas)
+  game.compare()
+  for move in moves { game.play(move) }
+  game.meet_again()
+  while game.question() is not none { game.play(:adopt) }
+
+  expect not game.clerk.sheets[2..].any(sheet => sheet.is_open())
+  game.held.add(vote(final_id))
+  expect documents.charter(game.held.business) == game.clerk.fair_copy()
+}
+
+test "meetings go as they would for a clerk with a pencil" (ideas: [Idea], moves: [Move]) {
+  play_out(ideas.first_items(14), moves)
+}
+
+fn random_idea(edit rng: random.Rng) -> Idea {
+  Idea {
+    target: u8(rng.below(6)),
+    kind: Kind.all[rng.below(Kind.all.size)],
+    first: u8(rng.below(12)),
+    length: u8(rng.below(3)),
+    context: u8(rng.below(4)),
+    wording: u8(rng.below(6)),
+  }
+}
+
+fn random_move(edit rng: random.Rng) -> Move {
+  match rng.below(8) {
+    0..=2 => :postpone
+    3 => :withdraw
+    4 => :reject
+    else => :adopt
+  }
+}
+
+// Generated lists are often short, so these meetings are all long, with many proposals on few
+// texts.
+test "crowded meetings go as they would for the clerk" {
+  var rng = random.new(each(0..200))
+  ideas = List.filled_by(14, _ => random_idea(edit rng))
+  play_out(ideas, List.filled_by(20, _ => random_move(edit rng)))
 }
