@@ -2,18 +2,28 @@
 import random
 import ./agenda { Agenda, final_id }
 import ./business { Standing }
-import ./clerk { Clerk, Idea, Kind, Status }
+import ./clerk { Clerk, Idea, Kind, Sheet, Status }
 import ./documents
 import ./draft
 import ./fixtures { opening, proposals_text, vote }
 import ./paper { Mistake }
-import ./proceedings { Proceedings }
+import ./proceedings { Proceedings, Refusal }
 import ./proposals { Proposal }
 import ./reading
+import ./record
 
-type Move = adopt | adopt_too | reject | postpone | withdraw
+type Move =
+  | adopt
+  | adopt_too
+  | reject
+  | postpone(u8)
+  | withdraw(u8)
+  | hand_in(Idea)
+  | adjourn
+  | undo
 
-data Game { clerk: Clerk, held: Proceedings }
+// `past` has the clerk as it was before each move that can be undone.
+data Game { clerk: Clerk, held: Proceedings, past: List<Clerk> = [] }
 
 fn parsed(briefs: [Text]) -> List<Proposal> {
   proposals.parse(proposals_text(briefs.map(brief => brief[..])))
@@ -102,26 +112,83 @@ fn Game.meet_again(edit self) {
   }
 }
 
-fn Game.play(edit self, move: Move) {
-  if @held.business.question() is none { @meet_again() }
-  index = @question() else return
-  id = copy @clerk.sheets[index].name
-  match move {
-    :adopt | :adopt_too => @adopt(index)
-    :reject => {
-      @held.add(vote(id, "yynnn"))
-      @clerk.sheets[index].status = :rejected
-    }
-    :postpone => {
-      @held.add(:postponed(id))
-      @clerk.sheets[index].status = :postponed
-    }
-    :withdraw => {
-      @held.add(:withdrawn(id))
-      @clerk.sheets[index].status = :withdrawn
-    }
+// The choice counts on from the question that's up. An article's sheet stands for the whole
+// charter.
+fn Game.choose(self, choice: u8) -> (Size, Text) {
+  index = ((@question() else 0) + choice) % @clerk.sheets.size
+  (index, if index < 2 { final_id } else { @clerk.sheets[index].name })
+}
+
+fn Game.postpone(edit self, choice: u8) {
+  (index, id) = @choose(choice)
+  if @clerk.sheets[index].status is not :pending {
+    expect @held.add(:postponed(id)) fails Refusal { .. }
+    return
   }
 
+  @held.add(:postponed(id))
+  for other, edit sheet in @clerk.sheets {
+    if other == index or max(other, index) < 2 { sheet.status = :postponed }
+  }
+}
+
+fn Game.withdraw(edit self, choice: u8) {
+  (index, id) = @choose(choice)
+  if index < 2 or not @clerk.sheets[index].is_open() {
+    expect @held.add(:withdrawn(id)) fails Refusal { .. }
+    return
+  }
+
+  @held.add(:withdrawn(id))
+  @clerk.sheets[index].status = :withdrawn
+}
+
+// Starts again from the record, with the new proposal in a file that's been turned upside down.
+fn Game.hand_in(edit self, idea: Idea) {
+  if not file(edit @clerk, idea) { return }
+  saved = record.of(@held)
+  var restarted =
+    saved.replay(agenda_for(saved.with_new_proposals(parsed(filed(@clerk).reversed()))))
+  if @clerk.sheets.last()?.amends() is some(target) and not @clerk.sheets[target].is_open() {
+    expect restarted.receive_new() fails Refusal { .. }
+    _ = @clerk.sheets.pop()
+    return
+  }
+
+  restarted.receive_new()
+  @held = restarted
+}
+
+// Proposals that were handed in since that step stay in the papers.
+fn Game.undo(edit self) {
+  var earlier = @past.pop() else return
+  for sheet in @clerk.sheets[earlier.sheets.size..] {
+    earlier.sheets.push(Sheet { ..sheet, status: :pending })
+  }
+
+  @clerk = earlier
+  @held = @held.undone()
+  if @held.meeting() is none { @held = @held.undone() }
+  @held.receive_new()
+}
+
+fn Game.play(edit self, move: Move) {
+  (clerk_before, action_before) = (copy @clerk, @held.last_action())
+  match move {
+    :adopt | :adopt_too | :reject if @held.business.question() is none => @meet_again()
+    :adopt | :adopt_too => if @question() is some(index) { @adopt(index) }
+    :reject => if @question() is some(index) {
+      @held.add(vote(@clerk.sheets[index].name, "yynnn"))
+      @clerk.sheets[index].status = :rejected
+    }
+    :postpone(choice) => @postpone(choice)
+    :withdraw(choice) => @withdraw(choice)
+    :hand_in(idea) => @hand_in(idea)
+    :adjourn => @meet_again()
+    :undo => @undo()
+  }
+
+  if move is not :undo and @held.last_action() != action_before { @past.push(clerk_before) }
   @clerk.tidy()
   @compare()
 }
@@ -155,18 +222,22 @@ fn random_idea(edit rng: random.Rng) -> Idea {
 }
 
 fn random_move(edit rng: random.Rng) -> Move {
-  match rng.below(8) {
-    0..=2 => :postpone
-    3 => :withdraw
-    4 => :reject
+  match rng.below(16) {
+    0..=2 => :postpone(0)
+    3 => :postpone(u8(rng.below(16)))
+    4 => :withdraw(u8(rng.below(16)))
+    5 => :reject
+    6..=8 => :hand_in(random_idea(edit rng))
+    9 => :adjourn
+    10 => :undo
     else => :adopt
   }
 }
 
 // Generated lists are often short, so these meetings are all long, with many proposals on few
 // texts.
-test "crowded meetings go as they would for the clerk" {
-  var rng = random.new(each(0..200))
+test "crowded meetings go as they would for the clerk" (seed: u64) {
+  var rng = random.new(seed)
   ideas = List.filled_by(14, _ => random_idea(edit rng))
-  play_out(ideas, List.filled_by(20, _ => random_move(edit rng)))
+  play_out(ideas, List.filled_by(30, _ => random_move(edit rng)))
 }
