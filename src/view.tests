@@ -9,6 +9,7 @@ import ./paper
 with Fs, Disk, FileInfo, FileControl = FakeDisk.new()
 
 const today = Date { year: 2027, month: 1, day: 7 }
+const up = "\x1b[A"
 const down = "\x1b[B"
 const page_down = "\x1b[6~"
 const escape = "\x1b"
@@ -104,7 +105,7 @@ test "a long text can be paged to its end, and the next motion starts at the top
   var chair = Chair()
   expect not chair.wording(open + down.repeat(13)).contains("Article 5")
   expect chair.wording(page_down.repeat(3)).contains("Article 5: Changes")
-  expect chair.wording("\x1b[A").starts_with("A9")
+  expect chair.wording(up).starts_with("A9")
 }
 
 fn saved_minutes() -> Text { io.read_text("papers/output/minutes.txt") }
@@ -248,13 +249,101 @@ test "whatever keys are pressed on any screen, a restart finds what was on it" (
 test "between meetings, a new proposal isn't previewed against words that may be gone" {
   var chair = Chair()
   expect chair.wording("").contains("Put last, once every proposal is settled.")
-  expect chair.wording("\x1b[A").contains("would read")
+  expect chair.wording(up).contains("would read")
   _ = chair.press(open + carried.repeat(3) + "jy")
   io.append_lines("papers/proposals.txt", "## A14: Late\namends: Article 2\nstrike: years\n")
 
   chair = restarted()
-  shown = chair.wording("\x1b[A")
+  shown = chair.wording(up)
   expect shown.starts_with("A14") and not shown.contains("would read")
   _ = chair.press(open)
   expect chair.app.notice.text.ends_with("Received 1 proposal.\nSet aside as moot: A14.")
+}
+
+// The article as the working draft's file has it, on one line.
+fn saved_article(label: Str) -> Text {
+  saved = paper.outline(io.read_text("papers/output/working-draft.txt"))
+  section = saved.sections.first_where(section => paper.label(section.heading) == label)
+    else return "(There is no such article.)"
+  paper.single_spaced(paper.prose(section.body))
+}
+
+// Votes on the question, and returns the two readings that were on the screen during the roll call.
+fn Chair.vote_on_readings(edit self, is_adopted: Bool) -> (Text, Text) {
+  readings = @wording("\r").cut_text(" would read: ").1 else panic("there's a preview")
+  _ = @press(if is_adopted { "yyyyynnnn\r" } else { "yyyynnnnn\r" })
+  if readings.cut_text(" As it stands: ") is (if_adopted, some(as_it_stands)) {
+    return (if_adopted, as_it_stands)
+  }
+
+  without = readings.cut_text(" but not this: ").1 else panic("there's a second reading")
+  (readings.cut_text(" With A").0, without)
+}
+
+test "however the votes go, the files get the text that was on the screen" (outcomes: [Bool; 13]) {
+  var chair = Chair((120, 50))
+  _ = chair.press(open)
+  plan = copy chair.app.held.business.agenda
+  while chair.app.selected != plan.last() {
+    (motion, is_adopted) = (plan.motions[chair.app.selected], outcomes[chair.app.selected])
+    label = paper.label(plan.articles[motion.article].heading)
+    before = saved_article(label)
+    (if_adopted, if_rejected) = chair.vote_on_readings(is_adopted)
+    chosen = if is_adopted { if_adopted } else { if_rejected }
+    if motion.amends is some(parent) and parent != plan.last() {
+      question = chair.app.selected
+      expect chair.wording(down.repeat(parent - question)).contains(" would read: {chosen} ")
+      _ = chair.press(up.repeat(parent - question))
+      expect saved_article(label) == before
+    } else {
+      expect if_rejected == before and saved_article(label) == chosen
+    }
+  }
+
+  shown = chair.wording("\r")
+  _ = chair.press("yyyyyyyyy\r")
+  expect shown.cut_text("as the charter. ").1
+    == paper.single_spaced(saved_charter().replace("#", ""))
+}
+
+table RollKey | keys: Str | vote: Vote? {
+  aye         | "y"       | :aye
+  no          | "n"       | :no
+  abstain     | "a"       | :abstain
+  has_left    | "x"       | :absent
+  take_back   | "\x7f"    | none
+  go_up       | up        | none
+  go_down     | down      | none
+}
+
+// The member whose name is highlighted on the screen.
+fn Chair.called(edit self) -> Size? {
+  highlighted = ui.highlighted_text(@frame_after(""))
+  @app.rules.members.find_where(name => highlighted.contains(name))
+}
+
+test "each key is saved as the vote of the member who was highlighted" (
+  absentees: [u8; 4],
+  keys: [RollKey],
+) {
+  var chair = Chair()
+  present = List.filled_by(9, member => not absentees.any(absentee => absentee % 12 == member))
+  var votes: List<Vote?> = present.map(is_present => if is_present { none } else { :absent })
+  _ = chair.press("\r{present.map(is_present => if is_present { "y" } else { "n" }).join("")}\r\r")
+  for key in keys.first_items(20) + [RollKey.go_up] + List.filled(9, RollKey.no) {
+    called = chair.called()
+    _ = chair.press(key.keys)
+    if key.vote is not none and called is some(member) {
+      expect present[member]
+      votes[member] = key.vote
+    }
+
+    if key is :take_back and chair.called() is some(member) and member != called {
+      votes[member] = none
+    }
+  }
+
+  _ = chair.press("\r")
+  some(:voted(call)) = restarted().app.held.entries.last()?.step else panic("it was recorded")
+  expect call.id == "A12" and call.votes == votes.filter_map(vote => vote)
 }
