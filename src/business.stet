@@ -265,8 +265,6 @@ fn sweep(plan: Agenda, edit standings: List<Standing>) {
 
   adopted = adoptions(standings)
   for at in reverse 0..plan.motions.size {
-    invariant every earlier in 0..at { standings[earlier] == (old standings)[earlier] }
-
     // Those that are done stay swept, since a motion's target is always later on the agenda.
     invariant every done in at..plan.motions.size { is_swept(plan, old standings, standings, done) }
 

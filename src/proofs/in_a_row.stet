@@ -61,20 +61,17 @@ proof fn rival_takes_target(marked: Markup, rival: Size, at: Size) {
   claim not target_stands(marked.plan, marked.adopted, marked.plan.motions[at])
 
   motion = marked.plan.motions[at]
-  unfold is_displaced_by(marked.plan, marked.adopted, rival, motion)
   prove fits(marked, at), fits(marked, rival)
   if motion.amends is some(owner)
       and motion.change is :splice(ours)
       and marked.plan.motions[rival].change is :splice(theirs)
       and not marked.is_overridden(owner) {
     word = max(ours.needed.from, theirs.struck.from)
-    prove marked.change(rival, owner) == :splice(theirs)
     inserted_by_some(marked, owner, word, marked.plan.motions.size)
-    prove marked.is_struck(owner, word) or marked.inserted_by(rival, owner, word).size > 0
+
+    // The rival struck this word, or put something in just before it.
     prove not is_undisturbed(marked, owner, ours.needed, word)
     in_a_row_if_undisturbed(marked, owner, ours.needed, word)
-  } else if motion.amends is some(owner) and motion.change is not :add(_) {
-    prove marked.change(rival, owner) == marked.plan.motions[rival].change
   }
 }
 
@@ -85,32 +82,18 @@ proof fn stands_unless_displaced(marked: Markup, at: Size) {
 
   motion = marked.plan.motions[at]
   prove fits(marked, at)
-  prove every rival, theirs in marked.plan.motions {
-    if marked.adopted.get(rival) == true and theirs.conflicts_with(motion) {
-      theirs.is_insertion() and marked.wording(rival).size == 0
-    }
-  } by {
-    unfold is_displaced_by(marked.plan, marked.adopted, rival, motion)
-  }
 
   if motion.amends is some(owner) and motion.change is not :add(_) {
     prove every rival in 0..marked.plan.motions.size {
       marked.change(rival, owner) is not some(:add(_) | :remove)
-    } by {
-      prove fits(marked, rival)
     }
 
     if motion.change is :splice(ours) {
-      prove not marked.is_overridden(owner)
       prove every word in ours.needed.from..ours.needed.to {
         is_in_place(marked.wording(owner), owner, ours.needed, word)
       } by {
-        prove not marked.is_struck(owner, word)
-        prove word == ours.needed.from or not marked.is_struck(owner, word - 1)
         prove every rival in 0..marked.plan.motions.size {
           word == ours.needed.from or marked.inserted_by(rival, owner, word).size == 0
-        } by {
-          prove fits(marked, rival)
         }
 
         inserted_by_some(marked, owner, word, marked.plan.motions.size)

@@ -47,6 +47,8 @@ proof fn source_in_wording(marked: Markup, source: Size, owner: Size) {
   source_up_to(marked, source, owner, marked.first_written(owner).size + 1)
   if marked.route(source, owner) is some(at) {
     prove agenda.fits_target(marked.plan.articles, marked.plan.motions, at)
+
+    // The amendment fits its target, so its place is one of those that were visited.
     prove 0 <= marked.place_of(at, owner) <= marked.first_written(owner).size
   }
 }
@@ -65,14 +67,8 @@ proof fn source_up_to(marked: Markup, source: Size, owner: Size, places: Int) {
 
   if places <= 0 { return }
   place = places - 1
-  earlier = marked.up_to(owner, place)
-  inserted = marked.inserted(owner, place, marked.plan.motions.size)
-  kept = marked.kept(owner, place)
   source_up_to(marked, source, owner, place)
   source_inserted(marked, source, owner, place, marked.plan.motions.size)
-  words_from_both(earlier, inserted, source)
-  words_from_both(earlier + inserted, kept, source)
-  prove words_from(kept, source) == if source == owner { kept } else { [] }
 }
 
 proof fn source_inserted(marked: Markup, source: Size, owner: Size, place: Int, count: Int) {
@@ -87,19 +83,8 @@ proof fn source_inserted(marked: Markup, source: Size, owner: Size, place: Int, 
   if count <= 0 { return }
   last = count - 1
   source_inserted(marked, source, owner, place, last)
-  words_from_both(
-    marked.inserted(owner, place, last),
-    marked.inserted_by(last, owner, place),
-    source,
-  )
   if marked.place_of(last, owner) == place {
     source_in_wording(marked, source, last)
     only_one_route(marked, source, last, owner)
-    prove words_from(marked.inserted_by(last, owner, place), source)
-      == words_from(marked.wording(last), source)
   }
-}
-
-proof fn words_from_both(first: [Piece], second: [Piece], source: Size) {
-  claim words_from(first + second, source) == words_from(first, source) + words_from(second, source)
 }

@@ -13,22 +13,12 @@ proof fn same_changes(first: Markup, second: Markup, owner: Size) {
   }
 }
 
-proof fn same_replacement(first: Markup, second: Markup, owner: Size, count: Int) {
-  require agree_on(first, second, owner), count <= first.plan.motions.size
-  claim first.replacement_among(owner, count) == second.replacement_among(owner, count)
-
-  same_changes(first, second, owner)
-  if count > 0 { same_replacement(first, second, owner, count - 1) }
-}
-
 proof fn same_wording(first: Markup, second: Markup, owner: Size) {
   require agree_on(first, second, owner)
   decreases (owner, 2, 0)
   claim first.wording(owner) == second.wording(owner)
 
   same_changes(first, second, owner)
-  prove first.is_removed(owner) == second.is_removed(owner)
-  same_replacement(first, second, owner, first.plan.motions.size)
   if first.replacement(owner) is some(at) { same_wording(first, second, at) }
   same_up_to(first, second, owner, first.first_written(owner).size + 1)
 }
@@ -40,7 +30,6 @@ proof fn same_up_to(first: Markup, second: Markup, owner: Size, places: Int) {
 
   if places <= 0 { return }
   same_changes(first, second, owner)
-  prove first.is_struck(owner, places - 1) == second.is_struck(owner, places - 1)
   same_up_to(first, second, owner, places - 1)
   same_inserted(first, second, owner, places - 1, first.plan.motions.size)
 }
@@ -51,7 +40,6 @@ proof fn same_inserted(first: Markup, second: Markup, owner: Size, place: Int, c
   claim first.inserted(owner, place, count) == second.inserted(owner, place, count)
 
   if count <= 0 { return }
-  same_changes(first, second, owner)
   same_inserted(first, second, owner, place, count - 1)
   if first.change(count - 1, owner) is not none { same_wording(first, second, count - 1) }
 }
