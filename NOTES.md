@@ -10,6 +10,8 @@
 - **Can a proposal amend words that an adopted amendment put in?** No. It quotes its target as that
   was first written. A substitute for the whole article can replace such words, unless it was a
   substitute or a new article that brought them.
+- **Has an article vanished if all its words were struck?** Not as a target. It's left out of the
+  text, but a proposal to add to it, substitute for it or remove it is still put.
 
 ## Rules that must always hold
 1. An amendment is settled before the proposal that it amends.
@@ -26,7 +28,12 @@
   changes of words (in reading order, the widest first) and new paragraphs. Ties go as handed in.
 - A removal displaces every other amendment to its article, and a substitute all but a removal. A
   change of words displaces those that strike, or insert next to, a word that it struck, and those
-  whose words it has split. A new article displaces another of the same name.
+  whose words it has split. An insertion that's amended down to nothing splits none. Other words
+  that are quoted just to find the place needn't still stand. A new article displaces another of the
+  same name.
+- Words that are put in at one place read in this order, whenever they were adopted: a replacement,
+  those placed by `after:`, those placed only by `before:` or appended, and new paragraphs. Ties go as
+  handed in.
 - A proposal can be made moot while it's postponed. A substitute or a removal that's adopted later
   overrides the changes already made to its target.
 - A proposal's open amendments are postponed with it, and set aside if it's withdrawn or moot. A

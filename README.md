@@ -71,34 +71,61 @@ To take a new proposal, even during a meeting, quit, add it to the file and star
 and any proposal that a meeting has received, can no longer be edited, so use `--check` first.
 
 ## What's proved
-- No proposal is settled while an amendment to it is left open, and a settled one never changes
-  (undo starts again from the earlier steps). Unless something is postponed, there's a question to
-  put until all are settled.
-- A question is adopted exactly when its roll call has the quorum, the majority and at least one aye,
-  in exact arithmetic and with abstentions counted by the rules. Reading rules.txt, and turning the
-  chair's keys into a roll under that meeting's rules, are only tested.
-- There's a charter only if the vote on the whole was carried. Each word of its articles is from the
-  draft, or from a proposal that was adopted along with all that it amends. That the words are in the
-  right order, that struck ones are gone and that no others are missing is only tested, and so are
-  the headings and writing the file.
-- A proposal that an adopted one displaces doesn't stay open. Nothing is set aside unless it was
-  displaced, or what it amends was withdrawn or set aside. No two adopted amendments strike the same
-  quoted word. Beyond that, which proposals displace which is only tested.
-- A postponed proposal can't be voted on until business is resumed, and then it's pending again.
-  That this happens just when the next meeting opens is only tested.
+The numbers are those of the rules in NOTES.md. Each says where its proof stops.
+
+1. No proposal is settled while an amendment to it is left open, and a settled one never changes.
+   Unless something is postponed, there's a question to put until all are settled. Undo starts again
+   from the earlier steps, and which step it takes back is only tested, as is the order of rivals.
+2. A question is adopted exactly when its roll call has the quorum, the majority and at least one aye,
+   in exact arithmetic, by the rules that its own meeting opened with. Whatever is adopted has such a
+   roll call among the steps, in which only those present voted. With a quorum, a proper roll call is
+   never refused as out of order. Just the members who are present are called. A vote is cast only for
+   its own key, changes only the answer at the cursor, and is recorded as that member's. Reading
+   rules.txt, the keys for attendance, and that the screen highlights the member at the cursor and
+   keeps the ballot from key to key, are only tested.
+3. There's a charter just if the vote on the whole was carried. It has each article that has any words
+   left, once and in the agenda's order. An article has the words of the draft, and of each proposal
+   that was adopted along with all that it amends, less those that were struck, replaced or removed.
+   Each is there once and in order, an amendment's words are at the place that it names, and there
+   are no others. Looking up a quotation gives a place that has just those words. Reading the papers,
+   the rest of linking a proposal to its target, where a new article goes, the headings, the spacing
+   and writing the file are only tested.
+4. A vote on an amendment to the draft leaves its article as the preview had it for that outcome, and
+   the reading "as it stands" was true. A vote on an amendment to a proposal does the same for that
+   proposal's preview. No other article changes, and no step but a vote adopts anything. The charter
+   is the working draft that was put as the last question. Drawing those readings on the screen, and
+   the warning of what a vote would set aside, are only tested.
+5. Every open proposal's target stands: its text hasn't been removed or replaced, and the words that
+   it strikes or goes next to are still there, side by side. (A removal only needs its article not to
+   have been removed, and a new article needs its name to be free.) A proposal whose target stands is
+   set aside only if what it amends was withdrawn or set aside. Working out which words an insertion
+   goes next to is only tested.
+6. Opening a meeting makes all that's postponed pending again. No other step does, or votes on it. A
+   meeting can always be adjourned, and the next one opened, until the charter has had its vote.
+7. The chair's actions change the proceedings on the screen only once they've been saved. The record
+   has every step, and replaying it takes them all or fails. Its checks refuse a changed draft, and
+   keep the received proposals as they were. That loading makes those checks, that the file reads
+   back, that a late proposal changes no earlier decision, and that an announced vote survives a
+   crash, a power cut or a full disk, are only tested.
 
 ## What's only tested, or checked as it runs
-The agenda is checked as it's made, to have each amendment ahead of its target. Generated meetings are
-compared with a plain model that edits the text in place, for what's moot, each preview and the final
-text. The screen, the minutes, the refusal of edited papers, and keeping each announced vote through a
-crash, a power cut or a full disk are tested. So is a meeting of 40 members on 300 proposals.
+The agenda is checked as it's made, to have each amendment ahead of its target and within that
+target's words. The proofs rely on that check.
+
+Generated meetings are compared with a plain model after every move, for where each proposal stands,
+both readings of each open one, and the whole text with its headings. They have every kind of
+proposal, repeated words, punctuation, late proposals, adjournments and undo, and they postpone or
+withdraw any motion. On the example's papers, the readings on the screen are compared with the files
+after each vote, and generated keys with the saved roll call. The minutes and the rest of the screen
+are tested by examples, and so is a meeting of 40 members on 300 proposals.
 
 ## The code
 | In src/ | |
 |-|-|
 | paper, fields, draft, rules_paper, proposals, words | Reading the papers |
-| agenda, motions | The order of business, and what displaces what |
-| voting, business, reading | The proved rules: thresholds, where each motion stands, and how the text reads |
+| agenda, motions | The order of business, and which motions conflict |
+| voting, business, amending, reading | Thresholds, where each motion stands, and how the text reads |
+| markup, targets, proofs/ | For claims only: what amending means, when a target stands, and lemmas |
 | proceedings, record, folder | Meetings as a list of steps, and saving them |
 | phrases, documents | The sentences, the charter and the minutes |
 | app, ballot, view, question_view, calendar, main | The screen and its keys |
