@@ -57,6 +57,11 @@ pub fn Proceedings.new(agenda: Frozen<Agenda>) -> Proceedings {
 
 // The meeting that's in session.
 pub fn Proceedings.meeting(self) -> Meeting? {
+  claim (result is none) == (session(@entries) is none)
+  claim if result is some(current) and session(@entries) is some(told) {
+    current.rules == told.rules and current.present == told.present
+  }
+
   latest = try @entries.last()
   if latest.step is :adjourned { none } else { latest.meeting }
 }
