@@ -347,3 +347,19 @@ test "each key is saved as the vote of the member who was highlighted" (
   some(:voted(call)) = restarted().app.held.entries.last()?.step else panic("it was recorded")
   expect call.id == "A12" and call.votes == votes.filter_map(vote => vote)
 }
+
+fn edit_paper(name: Str, written: Str, corrected: Str) {
+  io.save("papers/{name}", io.read_text("papers/{name}").replace(written, corrected))
+}
+
+test "a meeting doesn't open on rules that have been changed since the program started" {
+  var chair = Chair()
+  _ = chair.press(open + "jy")
+  edit_paper("rules.txt", "amendments: more than 1/2", "amendments: at least 2/3")
+  _ = chair.press(open + "\ryyyyynnnn\r")
+  expect not saved_minutes().contains("was adopted")
+  expect chair.press("").contains("The papers have changed.") and chair.app.mode is :floor
+
+  chair = restarted()
+  expect chair.press(open + "\ryyyyynnnn\r").contains("was rejected: 5 aye, 4 no")
+}
