@@ -32,6 +32,16 @@ pub type App {
     identical(@held, old @held)
       or any folder.save_record(_, saved) returned _ { identical(saved, @held) }
   }
+  // A meeting opens only on the rules, the draft and the proposals that the folder has just then.
+  claim every method except [perform] {
+    before App.perform(_, step) {
+      if step is :opened(opening) {
+        last folder.load(_) returned papers
+          and papers.rules == opening.rules
+          and papers.held == old @held
+      }
+    }
+  }
 
 pub fn Register.mark(edit self, is_present: Bool) {
   @present[@cursor] = is_present
