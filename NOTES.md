@@ -42,7 +42,8 @@
 - Without a quorum, the chair can only take attendance, adjourn or undo. A roll call that turns out
   to lack one is minuted, and its question stays open.
 - The chair has no casting vote, so a tie fails "more than 1/2".
-- A meeting keeps the rules that it opened with. Changes to rules.txt apply from the next one.
+- A meeting keeps the rules that it opened with. Changes to rules.txt apply from the next one. If
+  the papers have changed since the program started, it has to be started again to open a meeting.
 - Quitting doesn't adjourn. A roll call that hasn't been recorded is dropped.
 - Undo is for slips at the keyboard. It can go back any number of steps, and leaves no trace in the
   minutes.

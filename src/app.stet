@@ -144,6 +144,7 @@ fn App.commit(edit self, next: Proceedings, announcement: Text) {
 
 // Between meetings, this is the first step toward opening one, and everyone starts as absent.
 pub fn App.begin_attendance(edit self) {
+  if @held.meeting() is none and @why_not_open() is some(reason) { return @refuse(reason) }
   @notice = Notice {}
   @mode = :attendance(
     if @held.meeting() is some(meeting) {
@@ -156,7 +157,19 @@ pub fn App.begin_attendance(edit self) {
 
 pub fn App.record_attendance(edit self, present: [Bool], today: Date) {
   if @held.meeting() is not none { return @perform(:attendance(present)) }
+  if @why_not_open() is some(reason) {
+    @mode = :floor
+    return @refuse(reason)
+  }
+
   @perform(:opened(Opening { date: today, rules: @rules, present }))
+}
+
+// The secretary may have edited the papers since they were loaded.
+fn App.why_not_open(self) -> Text? {
+  papers = folder.load(@path) catch problem { return problem.message }
+  if Frozen.of(papers.rules) == @rules and papers.held == @held { return none }
+  "The papers have changed. Quit and start again, to open the meeting on them."
 }
 
 // If the chair has been looking at another motion, this only goes back to the question, so that a

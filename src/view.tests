@@ -363,3 +363,25 @@ test "a meeting doesn't open on rules that have been changed since the program s
   chair = restarted()
   expect chair.press(open + "\ryyyyynnnn\r").contains("was rejected: 5 aye, 4 no")
 }
+
+test "an edit while attendance is being taken stops the meeting from opening" {
+  (name, written, corrected, notice) = each(
+    ("rules.txt", "Ines", "Ines, Jo", "The papers have changed."),
+    ("draft.txt", "five members", "six members", "The papers have changed."),
+    ("proposals.txt", "eighteen", "twenty", "The papers have changed."),
+    ("rules.txt", "quorum:", "quorom:", "rules.txt, line 2:"),
+  )
+  var chair = Chair()
+  _ = chair.press("\re")
+  edit_paper(name, written, corrected)
+  screen = chair.press("\r")
+  expect screen.contains("Not in session") and screen.contains(notice) and screen.contains("quit")
+}
+
+test "a meeting opens after an edit that changes no rule or wording" {
+  var chair = Chair()
+  _ = chair.press(open + carried + "jy")
+  edit_paper("rules.txt", "// This can also be", "// Or")
+  edit_paper("draft.txt", "five members", "five\nmembers")
+  expect chair.press(open).contains("Meeting 2 was called to order")
+}
