@@ -1,4 +1,4 @@
-import ./fixtures { in_session, opening, short_rules, vote }
+import ./fixtures { agenda_of, in_session, opening, short_rules, vote }
 import ./proceedings { Step }
 
 test "the minutes tell two meetings, and the charter has what they adopted" {
@@ -112,4 +112,18 @@ test "the minutes say why a proposal was set aside, and give its amendments firs
     "A (Title) was withdrawn.",
   ]
   expect working_draft(held.business).ends_with("# Ours\n\n## Two: Dues\nDues are ten coins.\n")
+}
+
+test "a roll call that lacked a quorum is minuted with the wording that was put at the time" {
+  plan = agenda_of([
+    "A; amends: One; strike: two years; insert: one year",
+    "B; amends: A; strike: one year; insert: life",
+  ])
+  var held = Proceedings.new(Frozen.of(plan))
+  for step in [opening(), :received(["A"]), vote("A", "yy---"), :adjourned] { held.add(step) }
+  for step in [opening(), :received(["B"]), vote("B"), vote("A")] { held.add(step) }
+  expect minutes(held).lines().filter(line => line.contains("In One")) == [
+    "    Question: In One, strike “two years” and insert “one year”.",
+    "    Question: In One, strike “two years” and insert “life”. (As amended.)",
+  ]
 }
