@@ -16,6 +16,7 @@ type Move =
   | adopt
   | adopt_too
   | reject
+  | walk_out
   | postpone(u8)
   | withdraw(u8)
   | hand_in(Idea)
@@ -112,6 +113,12 @@ fn Game.meet_again(edit self) {
   }
 }
 
+// The roll call loses its quorum, and then everyone comes back.
+fn Game.walk_out(edit self, index: Size) {
+  @held.add(vote(@clerk.sheets[index].name, "yy---"))
+  @held.add(:attendance(List.filled(5, true)))
+}
+
 // The choice counts on from the question that's up. An article's sheet stands for the whole
 // charter.
 fn Game.choose(self, choice: u8) -> (Size, Text) {
@@ -168,12 +175,13 @@ fn Game.undo(edit self) {
 
   @clerk = earlier
   @held = @held.undone()
-  if @held.meeting() is none { @held = @held.undone() }
+  if @held.meeting()?.has_quorum() != true { @held = @held.undone() }
   @held.receive_new()
 }
 
 fn Game.play(edit self, move: Move) {
   (clerk_before, action_before) = (copy @clerk, @held.last_action())
+  minuted = documents.minutes(@held)
   match move {
     :adopt | :adopt_too | :reject if @held.business.question() is none => @meet_again()
     :adopt | :adopt_too => if @question() is some(index) { @adopt(index) }
@@ -181,12 +189,16 @@ fn Game.play(edit self, move: Move) {
       @held.add(vote(@clerk.sheets[index].name, "yynnn"))
       @clerk.sheets[index].status = :rejected
     }
+    :walk_out => if @question() is some(index) { @walk_out(index) }
     :postpone(choice) => @postpone(choice)
     :withdraw(choice) => @withdraw(choice)
     :hand_in(idea) => @hand_in(idea)
     :adjourn => @meet_again()
     :undo => @undo()
   }
+
+  // What's been minuted never changes, unless it's undone.
+  expect move is :undo or documents.minutes(@held).starts_with(minuted)
 
   if move is not :undo and @held.last_action() != action_before { @past.push(clerk_before) }
   @clerk.tidy()
@@ -222,7 +234,7 @@ fn random_idea(edit rng: random.Rng) -> Idea {
 }
 
 fn random_move(edit rng: random.Rng) -> Move {
-  match rng.below(16) {
+  match rng.below(18) {
     0..=2 => :postpone(0)
     3 => :postpone(u8(rng.below(16)))
     4 => :withdraw(u8(rng.below(16)))
@@ -230,6 +242,7 @@ fn random_move(edit rng: random.Rng) -> Move {
     6..=8 => :hand_in(random_idea(edit rng))
     9 => :adjourn
     10 => :undo
+    11 | 12 => :walk_out
     else => :adopt
   }
 }
