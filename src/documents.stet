@@ -1,6 +1,6 @@
 // The text of the charter, the working draft and the minutes.
 import ./agenda { Agenda }
-import ./business { Business }
+import ./business { Business, Standing }
 import ./phrases
 import ./proceedings { Entry, Meeting, Proceedings }
 import ./reading { Passage }
@@ -26,19 +26,19 @@ fn articles(plan: Agenda, passages: [Passage]) -> Text {
   text
 }
 
+// Each step is told as things stood just after it, since a question may be amended later.
 pub fn minutes(proceedings: Proceedings) -> Text {
-  var text = "# Minutes: {proceedings.business.agenda.draft.title}\n"
+  plan = proceedings.business.agenda
+  var text = "# Minutes: {plan.draft.title}\n", standings = Business.new(plan).standings
   for entry in proceedings.entries {
+    for (at, standing) in entry.affected { standings[at] = standing }
     if entry.step is :opened(_) {
       text.add("\n## Meeting {entry.meeting.number}, {entry.meeting.date}\n")
     }
 
     // A withdrawn proposal's amendments fall first, and a vote comes before what it makes moot.
-    own = item(
-      phrases.summary(proceedings.business.agenda, entry),
-      details(proceedings.business, entry),
-    )
-    fallen = set_aside(proceedings.business, entry)
+    own = item(phrases.summary(plan, entry), details(plan, standings, entry))
+    fallen = set_aside(plan, standings, entry)
     text.add(if entry.step is :withdrawn(_) { fallen + own } else { own + fallen })
   }
 
@@ -49,8 +49,7 @@ fn item(summary: Str, lines: [Text]) -> Text {
   "\n{summary}\n" + lines.map(line => "    {line.replace("\n\n", "\n\n    ")}\n").join("")
 }
 
-fn details(business: Business, entry: Entry) -> List<Text> {
-  plan = business.agenda
+fn details(plan: Agenda, standings: [Standing], entry: Entry) -> List<Text> {
   rules = entry.meeting.rules
   still_open = entry.affected.filter(((_, standing)) => standing.is_open()).map(((at, _)) => at)
   match entry.step {
@@ -64,7 +63,7 @@ fn details(business: Business, entry: Entry) -> List<Text> {
     :received(_) => []
     :attendance(_) => roster(entry.meeting)
     :voted(call) => {
-      var lines = motion_lines(business, plan.position(call.id))
+      var lines = motion_lines(plan, standings, plan.position(call.id))
       for (label, vote) in vote_labels {
         lines.append(listed(label, names(entry.meeting, member => call.votes[member] == vote)))
       }
@@ -75,7 +74,7 @@ fn details(business: Business, entry: Entry) -> List<Text> {
       "Postponed with it",
       phrases.ids(plan, still_open.filter(at => at != plan.position(id))),
     )
-    :withdrawn(id) => motion_lines(business, plan.position(id))
+    :withdrawn(id) => motion_lines(plan, standings, plan.position(id))
     :adjourned => listed("Carried to the next meeting", phrases.ids(plan, still_open))
   }
 }
@@ -87,22 +86,22 @@ const vote_labels: [(Str, Vote)] = [
   ("Absent", :absent),
 ]
 
-// A settled motion's wording can't change, so it still reads as it did when it was settled.
-fn motion_lines(business: Business, at: Size) -> List<Text> {
-  var lines: List<Text> = ["Question: {phrases.motion(business, at)}"]
-  if business.agenda.motions[at].proposal is some(proposal) and proposal.mover is some(mover) {
+fn motion_lines(plan: Agenda, standings: [Standing], at: Size) -> List<Text> {
+  var lines: List<Text> = ["Question: {phrases.motion(plan, standings, at)}"]
+  if plan.motions[at].proposal is some(proposal) and proposal.mover is some(mover) {
     lines.push("Moved by: {mover}")
   }
 
   lines
 }
 
-fn set_aside(business: Business, entry: Entry) -> Text {
+fn set_aside(plan: Agenda, standings: [Standing], entry: Entry) -> Text {
   var text = ""
   for (at, standing) in entry.affected {
     :set_aside(cause) = standing else continue
-    summary = "{phrases.name(business.agenda, at)} was set aside, since {phrases.mootness(business, at, cause)}."
-    text.add(item(summary, motion_lines(business, at)))
+    reason = phrases.mootness(plan, standings, at, cause)
+    summary = "{phrases.name(plan, at)} was set aside, since {reason}."
+    text.add(item(summary, motion_lines(plan, standings, at)))
   }
 
   text

@@ -55,7 +55,8 @@ fn print_questions(path: Path) -> u8 {
   business = folder.load(path).held.business
   for at, standing in business.standings {
     if standing.is_settled() { continue }
-    Console.print("{phrases.name(business.agenda, at)}: {phrases.motion(business, at)}")
+    wording = phrases.motion(business.agenda, business.standings, at)
+    Console.print("{phrases.name(business.agenda, at)}: {wording}")
   }
 
   0

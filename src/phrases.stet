@@ -1,6 +1,6 @@
 // The sentences that the screen and the minutes share.
 import ./agenda { Agenda }
-import ./business { Business }
+import ./business { Standing }
 import ./proceedings { Entry, Meeting }
 import ./proposals { Rewording }
 import ./reading
@@ -13,10 +13,10 @@ pub fn name(plan: Agenda, at: Size) -> Text {
 }
 
 // What the motion asks for, with its own amendments so far.
-pub fn motion(business: Business, at: Size) -> Text {
-  proposal = business.agenda.motions[at].proposal
+pub fn motion(plan: Agenda, standings: [Standing], at: Size) -> Text {
+  proposal = plan.motions[at].proposal
     else return "Adopt the draft, with the amendments made to it, as the charter."
-  text = reading.new_words(business, at)
+  text = reading.new_words(plan, standings, at)
   quoted = if text.is_empty() { "nothing" } else { "“{text}”" }
   sentence = match proposal.request {
     :reword(target, rewording) => "In {target}, {reword(rewording, text)}."
@@ -45,10 +45,10 @@ fn reword(rewording: Rewording, inserted: Str) -> Text {
 }
 
 // Why the motion was set aside, to follow "since".
-pub fn mootness(business: Business, at: Size, cause: Size) -> Text {
-  rival = business.agenda.motions[cause]
-  if business.agenda.motions[at].amends == cause {
-    fate = if business.standings[cause] is :withdrawn { "withdrawn" } else { "moot" }
+pub fn mootness(plan: Agenda, standings: [Standing], at: Size, cause: Size) -> Text {
+  rival = plan.motions[cause]
+  if plan.motions[at].amends == cause {
+    fate = if standings[cause] is :withdrawn { "withdrawn" } else { "moot" }
     return "it amends {rival.id}, which is {fate}"
   }
 

@@ -49,7 +49,7 @@ fn contents(business: Business, at: Size, is_question: Bool) {
     ui.text(status(business, at), style: Style { color: :yellow })
   }
 
-  ui.text(phrases.motion(business, at))
+  ui.text(phrases.motion(plan, business.standings, at))
   if at == plan.last() {
     whole_charter(business)
   } else if has_target(business, at) {
@@ -80,7 +80,8 @@ fn status(business: Business, at: Size) -> Text {
     :adopted(roll) => "Adopted: {phrases.tally(roll)}."
     :rejected(roll) => "Rejected: {phrases.tally(roll)}."
     :withdrawn => "Withdrawn."
-    :set_aside(cause) => "Set aside, since {phrases.mootness(business, at, cause)}."
+    :set_aside(cause) =>
+      "Set aside, since {phrases.mootness(business.agenda, business.standings, at, cause)}."
   }
 }
 

@@ -1,8 +1,8 @@
 // How the charter reads. It's worked out afresh from the draft and the motions that were adopted,
 // and a preview is the same reading with one more motion supposed adopted.
-import ./agenda
+import ./agenda { Agenda }
 import ./amending { Piece, amended, is_adopted_wording }
-import ./business { Business, adopted_in, adoptions, is_vote_on }
+import ./business { Business, Standing, adopted_in, adoptions, is_vote_on }
 import ./markup { Markup }
 import ./words { paragraph_break }
 
@@ -55,10 +55,8 @@ pub fn working_draft(business: Business) -> List<Passage> {
 }
 
 // The words that a proposal would put in, with its own amendments so far.
-pub fn new_words(business: Business, at: Size) -> Text {
-  text(
-    amended(business.agenda, adoptions(business.standings), at, business.agenda.motions[at].article)
-  )
+pub fn new_words(plan: Agenda, standings: [Standing], at: Size) -> Text {
+  text(amended(plan, adoptions(standings), at, plan.motions[at].article))
 }
 
 // For an amendment to a proposal, both readings suppose that the proposal is adopted in its turn.

@@ -46,7 +46,8 @@ test "words that an earlier amendment put in aren't mistaken for the target" {
 test "an adopted amendment to a rejected proposal leaves no trace" {
   var business = business_of([terms, terms_amended])
   put(edit business, "B")
-  expect new_words(business, business.agenda.position("A")) == "six months"
+  expect new_words(business.agenda, business.standings, business.agenda.position("A"))
+    == "six months"
   put(edit business, "A", "nnnnn")
   expect texts(working_draft(business))[0] == drafted
 }
