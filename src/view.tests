@@ -385,3 +385,16 @@ test "a meeting opens after an edit that changes no rule or wording" {
   edit_paper("draft.txt", "five members", "five\nmembers")
   expect chair.press(open).contains("Meeting 2 was called to order")
 }
+
+const late_and_moot = "## A14: Late\namends: Article 2\nstrike: years\n"
+
+test "a proposal that's received at a restart is saved and minuted before it's announced" {
+  var chair = Chair()
+  _ = chair.press(open + carried.repeat(3))
+  io.append_lines("papers/proposals.txt", late_and_moot)
+
+  chair = restarted()
+  expect chair.app.notice.text == "Received 1 proposal.\nSet aside as moot: A14."
+  expect saved_minutes().contains("A14 (Late) was set aside")
+  expect folder.load("papers").held == chair.app.held
+}
