@@ -28,10 +28,7 @@ pub type App {
   pub mode: Mode = :floor,
 }
   // The proceedings on the screen change only to ones that have been saved.
-  claim every method {
-    identical(@held, old @held)
-      or any folder.save_record(_, saved) returned _ { identical(saved, @held) }
-  }
+  claim every method { identical(@held, old @held) or was_saved(@held) }
   // A meeting opens only on the rules, the draft and the proposals that the folder has just then.
   claim every method except [perform] {
     before App.perform(_, step) {
@@ -43,12 +40,19 @@ pub type App {
     }
   }
 
+spec fn was_saved(held: Proceedings) -> Bool {
+  any folder.save_record(_, saved) returned _ { identical(saved, held) }
+}
+
 pub fn Register.mark(edit self, is_present: Bool) {
   @present[@cursor] = is_present
   if @cursor + 1 < @present.size { @cursor += 1 }
 }
 
 pub fn App.new(path: Path, papers: folder.Papers, today: Date) -> App {
+  // The first screen, too, shows only what's in the record.
+  claim if succeeds { identical(result.held, papers.held) or was_saved(result.held) }
+
   var app = App { path, rules: Frozen.of(papers.rules), held: with_new_proposals(papers.held) }
   app.show_question()
   app.notice = Notice { text: news(app.held, papers.held.entries.size) }
