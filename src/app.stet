@@ -49,11 +49,17 @@ pub fn Register.mark(edit self, is_present: Bool) {
   if @cursor + 1 < @present.size { @cursor += 1 }
 }
 
+// A meeting that's in session receives any new proposals, and the documents are brought up to date.
 pub fn App.new(path: Path, papers: folder.Papers, today: Date) -> App {
   // The first screen, too, shows only what's in the record.
-  claim if succeeds { identical(result.held, papers.held) or was_saved(result.held) }
+  claim if succeeds {
+    identical(result.held, papers.held) or was_saved(result.held)
+  }
 
-  var app = App { path, rules: Frozen.of(papers.rules), held: with_new_proposals(papers.held) }
+  held = with_new_proposals(papers.held)
+  if held != papers.held { folder.save_record(path, held) }
+
+  var app = App { path, rules: Frozen.of(papers.rules), held }
   app.show_question()
   app.notice = Notice { text: news(app.held, papers.held.entries.size) }
   if app.held.meeting() is some(meeting) {
@@ -68,6 +74,7 @@ pub fn App.new(path: Path, papers: folder.Papers, today: Date) -> App {
     }
   }
 
+  app.write_documents()
   app
 }
 
@@ -141,8 +148,12 @@ fn App.commit(edit self, next: Proceedings, announcement: Text) {
   @mode = :floor
   @notice = Notice { text: announcement }
   @show_question()
+  @write_documents()
+}
+
+fn App.write_documents(edit self) {
   folder.write_documents(@path, @held) catch problem {
-    @warn("That's recorded, but the output folder is out of date: {problem.message}")
+    @warn("Everything is recorded, but the output folder is out of date: {problem.message}")
   }
 }
 

@@ -42,7 +42,6 @@ fn run_on_screen(edit app: App, calendar: Calendar) -> ui.Ending {
 fn chair(path: Path) -> u8 {
   _lock = folder.lock(path)
   papers = folder.load(path)
-  folder.write_documents(path, papers.held)
   calendar = Calendar.new() catch e { fail folder.Problem { message: "can't tell the date: {e}" } }
   var app = App.new(path, papers, calendar.today())
   match run_on_screen(edit app, calendar) {

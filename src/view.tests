@@ -162,6 +162,7 @@ test "a vote stands even if the minutes can't be written" {
   _ = chair.press("\ryyyyyyyyy\r")
   expect chair.app.notice.text.contains("was adopted")
     and chair.app.notice.text.contains("out of date")
+  expect restarted().app.notice.text.contains("out of date")
   expect restarted().app.held == chair.app.held
 }
 
@@ -246,12 +247,14 @@ test "whatever keys are pressed on any screen, a restart finds what was on it" (
   expect restarted().app.held == chair.app.held
 }
 
+const late_and_moot = "## A14: Late\namends: Article 2\nstrike: years\n"
+
 test "between meetings, a new proposal isn't previewed against words that may be gone" {
   var chair = Chair()
   expect chair.wording("").contains("Put last, once every proposal is settled.")
   expect chair.wording(up).contains("would read")
   _ = chair.press(open + carried.repeat(3) + "jy")
-  io.append_lines("papers/proposals.txt", "## A14: Late\namends: Article 2\nstrike: years\n")
+  io.append_lines("papers/proposals.txt", late_and_moot)
 
   chair = restarted()
   shown = chair.wording(up)
@@ -386,8 +389,6 @@ test "a meeting opens after an edit that changes no rule or wording" {
   expect chair.press(open).contains("Meeting 2 was called to order")
 }
 
-const late_and_moot = "## A14: Late\namends: Article 2\nstrike: years\n"
-
 test "a proposal that's received at a restart is saved and minuted before it's announced" {
   var chair = Chair()
   _ = chair.press(open + carried.repeat(3))
@@ -397,4 +398,14 @@ test "a proposal that's received at a restart is saved and minuted before it's a
   expect chair.app.notice.text == "Received 1 proposal.\nSet aside as moot: A14."
   expect saved_minutes().contains("A14 (Late) was set aside")
   expect folder.load("papers").held == chair.app.held
+}
+
+test "a meeting doesn't go on without a new proposal that it can't save" {
+  var chair = Chair()
+  _ = chair.press(open)
+  io.append_lines("papers/proposals.txt", late_and_moot)
+  papers = folder.load("papers")
+  Fs.denied = ["papers/record.json"]
+  expect App.new("papers", papers, today) fails folder.Problem { .. }
+  expect not saved_minutes().contains("A14")
 }
