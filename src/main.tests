@@ -130,3 +130,19 @@ test "whatever fails, a vote that was announced is kept, and the minutes catch u
     expect minutes.contains("was adopted") == is_kept
   })
 }
+
+fn adopt_charter() {
+  program = start_showing("Not in session")
+  program.type_text(open_meeting + carried.repeat(11) + "q")
+  expect program.wait_for_exit(5s) == 0
+}
+
+test "a start without the record doesn't wipe the charter" with scenarios {
+  with_papers(() => {
+    adopt_charter()
+    scenarios.remove_file("papers/record.json")
+    ended = run_command("papers")
+    expect scenarios.read_file("papers/output/charter.txt")?.starts_with("# Charter of") == true
+    expect ended.exit_code == 1 and ended.stderr.contains("record.json is missing")
+  })
+}
