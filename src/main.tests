@@ -146,3 +146,25 @@ test "a start without the record doesn't wipe the charter" with scenarios {
     expect ended.exit_code == 1 and ended.stderr.contains("record.json is missing")
   })
 }
+
+const decided: [Str] = ["record.json", "output/minutes.txt", "output/charter.txt"]
+
+test "whichever files are lost, a start leaves what the rest say of our decisions" with scenarios {
+  with_papers(() => {
+    adopt_charter()
+    var kept = Map<Text, Text?>()
+    for name in decided {
+      path = "papers/{name}"
+      if each(true, false) {
+        kept[path] = scenarios.read_file(path)
+      } else {
+        scenarios.remove_file(path)
+      }
+    }
+
+    // It gets as far as the terminal if it has the record, or there's nothing to lose.
+    has_loaded = run_command("papers").stderr.contains("can't use the terminal")
+    for path, contents in kept { expect scenarios.read_file(path) == contents }
+    expect has_loaded == (kept.is_empty() or kept.has("papers/record.json"))
+  })
+}
