@@ -51,4 +51,6 @@
   blank line, or a line that begins with "- ", starts a paragraph.
 - Articles are never renumbered, and headings can't be amended. An article with no words left is
   dropped.
+- If record.json is missing, and output/ has a meeting's minutes or a charter, the folder is refused.
+  To start afresh, remove both.
 - Only one copy of the program can chair a folder at a time.

@@ -6,9 +6,12 @@ import ./proceedings { Entry, Meeting, Proceedings }
 import ./reading { Passage }
 import ./voting { Vote }
 
+pub const no_charter = "No charter has been adopted.\n"
+pub const meeting_heading = "\n## Meeting "
+
 // Until the charter is adopted, this has none of the draft's wording.
 pub fn charter(business: Business) -> Text {
-  passages = reading.charter(business) else return "No charter has been adopted.\n"
+  passages = reading.charter(business) else return no_charter
   articles(business.agenda, passages)
 }
 
@@ -33,7 +36,7 @@ pub fn minutes(proceedings: Proceedings) -> Text {
   for entry in proceedings.entries {
     for (at, standing) in entry.affected { standings[at] = standing }
     if entry.step is :opened(_) {
-      text.add("\n## Meeting {entry.meeting.number}, {entry.meeting.date}\n")
+      text.add("{meeting_heading}{entry.meeting.number}, {entry.meeting.date}\n")
     }
 
     // A withdrawn proposal's amendments fall first, and a vote comes before what it makes moot.

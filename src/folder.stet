@@ -47,13 +47,30 @@ pub fn load(folder: Path) -> Papers {
 }
 
 fn read_record(folder: Path) -> Record? {
-  contents = io.read("{folder}/record.json") catch e {
-    if e.reason is :missing { return none }
-    fail file_problem(e)
+  contents = read_if_there("{folder}/record.json") else {
+    if not has_met(folder) { return none }
+    fail Problem {
+      message: "record.json is missing, but output/ tells of a meeting. Put it back, or move output/ away to start afresh",
+    }
   }
 
   json.decode_saved<Record>(contents) catch e {
     fail Problem { message: "record.json is damaged: {e}" }
+  }
+}
+
+// Whether the documents have anything that a fresh start would wipe.
+fn has_met(folder: Path) -> Bool {
+  minutes = read_if_there("{folder}/output/minutes.txt")
+  charter = read_if_there("{folder}/output/charter.txt")
+  minutes?.contains(documents.meeting_heading) == true
+    or (charter is some(text) and text != documents.no_charter.bytes)
+}
+
+fn read_if_there(file: Path) -> List<u8>? {
+  io.read(file) catch e {
+    if e.reason is :missing { return none }
+    fail file_problem(e)
   }
 }
 
@@ -66,8 +83,7 @@ pub fn save_record(folder: Path, held: Proceedings) {
   }
 }
 
-// These follow from the record and are never read. If a crash leaves them behind it, the next start
-// writes them again.
+// These follow from the record. If a crash leaves them behind it, the next start writes them again.
 pub fn write_documents(folder: Path, held: Proceedings) {
   {
     io.make_folders("{folder}/output")

@@ -80,3 +80,10 @@ test "a record that's damaged or breaks the rules is refused" {
   expect problem()
     == "record.json: step 5 is out of order. Final isn't the question before the meeting."
 }
+
+test "a folder that has documents but has never met needs no record" {
+  _ = saved_meeting()
+  io.remove("papers/record.json")
+  write_documents("papers", load("papers").held)
+  expect load("papers").held.entries.is_empty()
+}
