@@ -131,6 +131,12 @@ test "an answer can be taken back, and a member who is skipped is called again" 
   expect saved_minutes().contains("Aye: Bashir\n") and saved_minutes().contains("Abstaining: Ada\n")
 }
 
+test "Backspace takes back the answer just given, though it was out of turn" {
+  var chair = Chair()
+  _ = chair.press(open + "\r" + down + "yyyyyyyy" + "y\x7fn\r")
+  expect saved_minutes().contains("No: Ada\n")
+}
+
 test "a roll call that's canceled leaves nothing behind" {
   var chair = Chair()
   expect chair.press(open + "\ryyyyyyyyy" + escape).contains("▶ A12")
