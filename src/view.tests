@@ -339,15 +339,19 @@ test "each key is saved as the vote of the member who was highlighted" (
   present = List.filled_by(9, member => not absentees.any(absentee => absentee % 12 == member))
   var votes: List<Vote?> = present.map(is_present => if is_present { none } else { :absent })
   _ = chair.press("\r{present.map(is_present => if is_present { "y" } else { "n" }).join("")}\r\r")
+  var answered = List<Size>()
   for key in keys.first_items(20) + [RollKey.go_up] + List.filled(9, RollKey.no) {
     called = chair.called()
     _ = chair.press(key.keys)
     if key.vote is not none and called is some(member) {
       expect present[member]
       votes[member] = key.vote
+      answered = answered.filter(other => other != member) + [member]
     }
 
-    if key is :take_back and chair.called() is some(member) and member != called {
+    // Whoever answered last is called again.
+    if key is :take_back and answered.pop() is some(member) {
+      expect chair.called() == member
       votes[member] = none
     }
   }
