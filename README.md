@@ -15,7 +15,7 @@ roll, `y` for each member, and Enter to record the result.
 | When | Keys |
 |-|-|
 | Between questions | Enter calls the roll. Up and Down show other motions, and `p` postpones or `w` withdraws the one on show. `t` takes attendance, `j` adjourns, `u` undoes the last step and `q` quits. |
-| In a roll call | `y` aye, `n` no, `a` abstain, `x` has left. Backspace takes back an answer, Enter records and Esc cancels. |
+| In a roll call | `y` aye, `n` no, `a` abstain, `x` has left. Backspace takes back the latest answer, Enter records and Esc cancels. |
 | In attendance | `y` present, `n` absent, `e` everyone. Enter records and Esc cancels. |
 | For a long text | Page Up and Page Down |
 

@@ -6,11 +6,12 @@ import ./voting { Roll, Vote }
 pub data Answer { member: Size, vote: Vote? = none }
 
 // The cursor is past the last answer when everyone has been called, so that a key too many changes
-// nobody's vote.
+// nobody's vote. `given` has the positions of the answers so far, with the latest last.
 pub type Ballot {
   pub readonly meeting: Meeting,
   pub readonly answers: List<Answer>,
   pub cursor: Size = 0,
+  given: List<Size> = [],
 }
   // Just the members who are present are called, each once and in order.
   claim every answer in @answers { @meeting.present.get(answer.member) == true }
@@ -41,6 +42,12 @@ pub fn Ballot.cast(edit self, vote: Vote) {
   // It's the vote of the member who was called, and of nobody else.
   claim has_one_new_answer(old @answers, @answers, old @cursor, vote)
   claim if old @cursor < @answers.size {
+    @given.last() == old @cursor
+  } else {
+    @given == old @given
+  }
+
+  claim if old @cursor < @answers.size {
     if @answers.get(@cursor) is some(called) {
       called.vote is none
     } else {
@@ -50,17 +57,20 @@ pub fn Ballot.cast(edit self, vote: Vote) {
 
   edit answer = @answers.get(@cursor) else return
   answer.vote = vote
+  @given = @given.filter(row => row != @cursor) + [@cursor]
   later = @answers[@cursor..].find_where(next => next.vote is none).map(offset => @cursor + offset)
   @cursor = later else @answers.find_where(skipped => skipped.vote is none) else @answers.size
 }
 
-// Takes back the answer above the cursor.
+// Takes back the latest answer, and calls that member again.
 pub fn Ballot.back(edit self) {
-  claim has_one_new_answer(old @answers, @answers, old @cursor - 1, none)
-  claim @cursor == max(old @cursor - 1, 0)
+  claim if (old @given).last() is some(row) {
+    has_one_new_answer(old @answers, @answers, row, none) and @cursor == row
+  } else {
+    @answers == old @answers
+  }
 
-  if @cursor == 0 { return }
-  @cursor -= 1
+  @cursor = @given.pop() else return
   @answers[@cursor].vote = none
 }
 
