@@ -62,3 +62,9 @@ test "a name means one thing" {
   expect refusal(["A; removes: One", "{name}; removes: Two"])
     == "{name}: that name is already in use"
 }
+
+test "a word is found beside a dash or a no-break space" {
+  aside = "A; amends: Two; append: We—not the founder—pay for two\u{a0}years. The founder asks."
+  expect refusal([aside, "B; amends: A; strike: founder"]).contains("more than once")
+  expect refusal([aside, "B; amends: A; strike: {each("We", "two years")}"]) == ""
+}
