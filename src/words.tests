@@ -31,3 +31,17 @@ test "a quotation matches whole words only" {
   expect occurrences(text, split("ember")).is_empty()
   expect occurrences(split("a"), text).is_empty()
 }
+
+const separators: [Str] = [" ", "\u{a0}", "\u{202f}", "\n\n", "—", " — ", "— ", "——"]
+const wrappers: [(Str, Str)] = [("", ""), ("", ","), ("(", ")"), ("“", ".”"), ("\"", "\"")]
+
+test "a word is found as often as it's written, however it's set off" (choices: [(Bool, u8, u8)]) {
+  var text = "So"
+  for (is_wanted, separator, wrapper) in choices {
+    (left, right) = wrappers[wrapper % wrappers.size]
+    word = if is_wanted { "founder" } else { "co-founder" }
+    text.add("{separators[separator % separators.size]}{left}{word}{right}")
+  }
+
+  expect occurrences(split(text), split("founder")).size == choices.count(choice => choice.0)
+}
