@@ -47,8 +47,9 @@
 - Quitting doesn't adjourn. A roll call that hasn't been recorded is dropped.
 - Undo is for slips at the keyboard. It can go back any number of steps, and leaves no trace in the
   minutes.
-- Quotations match whole words, with their case. Line breaks and extra spaces don't count, but a
-  blank line, or a line that begins with "- ", starts a paragraph.
+- Quotations match whole words, with their case. A dash (—) separates words, and a hyphen or a slash
+  doesn't. Line breaks and extra spaces don't count, and a no-break space becomes a plain one. Within
+  a text, a blank line, or a line that begins with "- ", starts a paragraph.
 - Articles are never renumbered, and headings can't be amended. An article with no words left is
   dropped.
 - If record.json is missing, and output/ has a meeting's minutes or a charter, the folder is refused.

@@ -127,3 +127,9 @@ test "a roll call that lacked a quorum is minuted with the wording that was put 
     "    Question: In One, strike “two years” and insert “life”. (As amended.)",
   ]
 }
+
+test "a no-break space doesn't make a proposal count as amended" {
+  var held = in_session(["A; amends: Two; append: See\u{a0}One"])
+  held.add(vote("A"))
+  expect minutes(held).contains("add “See One”.\n")
+}

@@ -5,6 +5,7 @@ import ./proceedings { Entry, Meeting }
 import ./proposals { Rewording }
 import ./reading
 import ./voting { Roll, Rules, Share, Stake }
+import ./words
 
 // Such as "A1 (Shorter terms)".
 pub fn name(plan: Agenda, at: Size) -> Text {
@@ -27,7 +28,7 @@ pub fn motion(plan: Agenda, standings: [Standing], at: Size) -> Text {
     :add(article) => "Add “{article.heading}”, reading {quoted}."
   }
 
-  if text == proposal.request.new_text() { sentence } else { "{sentence} (As amended.)" }
+  if text == words.join(plan.motions[at].words) { sentence } else { "{sentence} (As amended.)" }
 }
 
 fn reword(rewording: Rewording, inserted: Str) -> Text {

@@ -1,11 +1,13 @@
 // Wording as a list of words, so that an amendment never strikes half of one. A punctuation mark at
-// either end of a word is a word of its own, and so is the break between paragraphs.
+// either end of a word is a word of its own, and so are a dash and the break between paragraphs.
+import unicode
 
 // `joins_left` and `joins_right` say that no space goes on that side.
 pub data Word { text: Text, joins_left: Bool = false, joins_right: Bool = false }
 
 const openers = "([\"'“‘«¿¡"
 const closers = ")]\"'”’».,;:!?"
+const dash = "—"
 
 pub const paragraph_break = Word { text: "\n\n", joins_left: true, joins_right: true }
 
@@ -14,15 +16,17 @@ pub fn split(text: Str) -> List<Word> {
   var words = List<Word>()
   for paragraph in text.split_text("\n\n") {
     if not words.is_empty() { words.push(paragraph_break) }
-    for chunk in paragraph.words() { words.append(peel(chunk)) }
+    for chunk in unicode.words(paragraph) { words.append(peel(chunk)) }
   }
 
-  // Inserted wording such as ", unless" has to close up to the words around it.
-  if edit words.first() is some(first) and not first.joins_right and is_mark(first, closers) {
+  // Inserted wording such as ", unless" or "—if any—" has to close up to the words around it.
+  if edit words.first() is some(first)
+      and is_mark(first, if first.joins_right { dash } else { closers }) {
     first.joins_left = true
   }
 
-  if edit words.last() is some(last) and not last.joins_left and is_mark(last, openers) {
+  if edit words.last() is some(last)
+      and is_mark(last, if last.joins_left { dash } else { openers }) {
     last.joins_right = true
   }
 
@@ -35,6 +39,7 @@ fn is_mark(word: Word, marks: Str) -> Bool {
 
 // Separates the punctuation at either end of some text that has no spaces.
 fn peel(chunk: Str) -> List<Word> {
+  if chunk.is_empty() { return [] }
   chars = chunk.char_list()
   var start = 0, end = chars.size
   while end - start > 1 and closers.chars.has(chars[end - 1]) { end -= 1 }
@@ -43,8 +48,14 @@ fn peel(chunk: Str) -> List<Word> {
   var middle = ""
   for char in chars[start..end] { middle.push_char(char) }
   var words = chars[..start].map(mark => Word { text: "{mark}", joins_right: true })
-  words.push(Word { text: middle })
+  words.append(split_at_dashes(middle))
   words + chars[end..].map(mark => Word { text: "{mark}", joins_left: true })
+}
+
+fn split_at_dashes(chunk: Str) -> List<Word> {
+  (left, some(right)) = chunk.cut_text(dash) else return [Word { text: chunk }]
+  mark = Word { text: dash, joins_left: not left.is_empty(), joins_right: not right.is_empty() }
+  peel(left) + [mark] + peel(right)
 }
 
 // Returns the text of each word, with any space that goes before it. A break that doesn't separate

@@ -6,7 +6,7 @@ test "punctuation is apart from the word that it touches" {
 }
 
 test "splitting and joining changes no text" (choices: [u8]) {
-  pieces: [Str] = ["a", "é", " ", " ", "\n\n", "(", ")", "\"", "'", ".", ",", "-", "“"]
+  pieces: [Str] = ["a", "é", " ", " ", "\n\n", "(", ")", "\"", "'", ".", ",", "-", "—", "“"]
   text = paper.prose(paper.lines(choices.map(choice => pieces[choice % pieces.size]).join("")))
   expect join(split(text)) == text
 }
@@ -16,6 +16,9 @@ test "joined wording is spaced as a typist would space it" {
     == "two years, unless recalled."
   expect join(split("vote (") + split("in secret") + split(") now")) == "vote (in secret) now"
   expect join(split("the") + split("\"council\"") + split("meets")) == "the \"council\" meets"
+  expect join(split("we") + split("—not he—") + split("vote")) == "we—not he—vote"
+  expect join(split("we") + split("— not he —") + split("vote")) == "we — not he — vote"
+  expect join(split("\"wait—\"") + split("then")) == "\"wait—\" then"
 }
 
 test "a paragraph that's empty leaves no gap" {
