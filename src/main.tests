@@ -131,11 +131,13 @@ test "whatever fails, a vote that was announced is kept, and the minutes catch u
   })
 }
 
-fn adopt_charter() {
-  program = start_showing("Not in session")
-  program.type_text(open_meeting + carried.repeat(11) + "q")
+fn chair_and_quit(keys: Str) {
+  program = start_showing("Driftwood")
+  program.type_text(keys + "q")
   expect program.wait_for_exit(5s) == 0
 }
+
+fn adopt_charter() { chair_and_quit(open_meeting + carried.repeat(11)) }
 
 test "a start without the record doesn't wipe the charter" with scenarios {
   with_papers(() => {
@@ -166,5 +168,19 @@ test "whichever files are lost, a start leaves what the rest say of our decision
     has_loaded = run_command("papers").stderr.contains("can't use the terminal")
     for path, contents in kept { expect scenarios.read_file(path) == contents }
     expect has_loaded == (kept.is_empty() or kept.has("papers/record.json"))
+  })
+}
+
+fn hand_in(proposal: Str) {
+  earlier = scenarios.read_file("papers/proposals.txt") else panic("there are proposals")
+  scenarios.write_file("papers/proposals.txt", earlier + proposal)
+}
+
+test "--check doesn't list a late proposal that's already moot" with scenarios {
+  with_papers(() => {
+    chair_and_quit(open_meeting + carried.repeat(3))
+    hand_in("## A14: Late\namends: Article 2\nstrike: years\n")
+    printed = run_command("--check papers").stdout
+    expect printed.starts_with("A6") and not printed.contains("A14")
   })
 }
