@@ -1,7 +1,7 @@
 // These tests run the real main on a simulated machine, where waiting takes no time.
 import extra/tui
 import server/scenarios { CommandResult, HostProcess, becomes_true, run_command, start_command }
-import ./fixtures { example }
+import ./fixtures { example, proposals_text }
 
 // Runs a scene on a machine that has the example's papers in the folder "papers".
 fn with_papers(scene: fn()) { scenarios.run(main, autostart: false, files: example, scene) }
@@ -182,5 +182,26 @@ test "--check doesn't list a late proposal that's already moot" with scenarios {
     hand_in("## A14: Late\namends: Article 2\nstrike: years\n")
     printed = run_command("--check papers").stdout
     expect printed.starts_with("A6") and not printed.contains("A14")
+  })
+}
+
+test "--check lists just the questions that are then put, if each is rejected" with scenarios {
+  with_papers(() => {
+    (leaving, returning) = each(("", ""), ("pjy", open_meeting))
+    chair_and_quit(open_meeting + carried.repeat(each(0, 3, 7)) + leaving)
+    hand_in(proposals_text([
+      "B; amends: Article 2; strike: years; insert: terms",
+      "C; amends: B; append: in all",
+      "D; amends: Article 3; append: Always.",
+      "E; amends: Article 5; strike: majority",
+      "F; removes: Article 5",
+    ]))
+
+    listed = run_command("--check papers").stdout.lines().map(line => Text(line.cut(':').0))
+    chair_and_quit(returning + "\rnnnnnnnnn\r".repeat(listed.size))
+    minutes = scenarios.read_file("papers/output/minutes.txt") else panic("there are minutes")
+    put = minutes.lines()
+      .filter_map(line => line.strip_suffix(" was rejected: 0 aye, 9 no, 0 abstaining."))
+    expect put.join("\n") == listed.join("\n") and put.last() == "The charter as a whole"
   })
 }
