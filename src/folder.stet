@@ -2,6 +2,7 @@
 import io
 import json
 import ./agenda { Agenda }
+import ./business { Business }
 import ./documents
 import ./draft { Draft }
 import ./paper { Mistake }
@@ -15,8 +16,8 @@ import ./voting { Rules }
 pub data Problem { message: Text }
 
 // `rules` are for the next meeting that opens. `held` is as it was saved, so it hasn't received any
-// new proposals yet.
-pub data Papers { rules: Rules, held: Proceedings }
+// new proposals yet. `outlook` is where the motions will stand once it has.
+pub data Papers { rules: Rules, held: Proceedings, outlook: Business }
 
 // Keeps out a second copy of the program, whose saves would overwrite this one's.
 pub fn lock(folder: Path) -> io.Lock {
@@ -40,10 +41,11 @@ pub fn load(folder: Path) -> Papers {
   })
 
   held = blaming("record.json", () => saved.replay(plan))
+  outlook = held.outlook() catch refusal {
+    fail Problem { message: "proposals.txt: {refusal.message}" }
+  }
 
-  var trial = copy held
-  trial.receive_new() catch refusal { fail Problem { message: "proposals.txt: {refusal.message}" } }
-  Papers { rules, held }
+  Papers { rules, held, outlook }
 }
 
 fn read_record(folder: Path) -> Record? {

@@ -51,7 +51,7 @@ fn chair(path: Path) -> u8 {
 }
 
 fn print_questions(path: Path) -> u8 {
-  business = folder.load(path).held.business
+  business = folder.load(path).outlook
   for at, standing in business.standings {
     if standing.is_settled() { continue }
     wording = phrases.motion(business.agenda, business.standings, at)

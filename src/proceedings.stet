@@ -230,18 +230,26 @@ fn open_motion(current: Business, id: Str) -> Size {
   fail Refusal { message: "{id} isn't open." }
 }
 
-// Takes a step that receives whatever is new in the papers. Between meetings, it only checks that
-// the next one will be able to.
+// Takes a step that receives whatever is new in the papers, if a meeting is in session.
 pub fn Proceedings.receive_new(edit self) {
+  ids = @unfiled()
+  if @meeting() is not none and not ids.is_empty() { @add(:received(ids)) }
+}
+
+// Where the motions will stand once a meeting has received whatever is new in the papers.
+pub fn Proceedings.outlook(self) -> Business {
+  var after = copy @business
+  receive(edit after, @unfiled())
+  after
+}
+
+fn Proceedings.unfiled(self) -> List<Text> {
   var ids = List<Text>()
   for at, motion in @business.agenda.motions {
     if @business.standings[at] is :unfiled { ids.push(motion.id) }
   }
 
-  if ids.is_empty() { return }
-  if @meeting() is not none { return @add(:received(ids)) }
-  var trial = copy @business
-  receive(edit trial, ids)
+  ids
 }
 
 // The position of the last step that the chair took. The program receives proposals by itself.
