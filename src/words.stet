@@ -16,7 +16,7 @@ pub fn split(text: Str) -> List<Word> {
   var words = List<Word>()
   for paragraph in text.split_text("\n\n") {
     if not words.is_empty() { words.push(paragraph_break) }
-    for chunk in unicode.words(paragraph) { words.append(peel(chunk)) }
+    for chunk in unicode.words(paragraph) { words.append(split_chunk(chunk)) }
   }
 
   // Inserted wording such as ", unless" or "—if any—" has to close up to the words around it.
@@ -37,9 +37,29 @@ fn is_mark(word: Word, marks: Str) -> Bool {
   word.text.char_count() == 1 and marks.contains(word.text)
 }
 
-// Separates the punctuation at either end of some text that has no spaces.
-fn peel(chunk: Str) -> List<Word> {
-  if chunk.is_empty() { return [] }
+// Splits some text that has no spaces.
+fn split_chunk(chunk: Str) -> List<Word> {
+  (opening, middle, closing) = peel(chunk)
+  parts = middle.split_text(dash).list()
+  var words = List<Word>()
+  for at, part in parts {
+    if at > 0 {
+      words.push(Word {
+        text: dash,
+        joins_left: not words.is_empty(),
+        joins_right: not part.is_empty(),
+      })
+    }
+
+    (left, text, right) = peel(part)
+    if not text.is_empty() { words.append(left + [Word { text }] + right) }
+  }
+
+  opening + words + closing
+}
+
+// Separates the punctuation at either end from what's between.
+fn peel(chunk: Str) -> (List<Word>, Text, List<Word>) {
   chars = chunk.char_list()
   var start = 0, end = chars.size
   while end - start > 1 and closers.chars.has(chars[end - 1]) { end -= 1 }
@@ -47,15 +67,11 @@ fn peel(chunk: Str) -> List<Word> {
 
   var middle = ""
   for char in chars[start..end] { middle.push_char(char) }
-  var words = chars[..start].map(mark => Word { text: "{mark}", joins_right: true })
-  words.append(split_at_dashes(middle))
-  words + chars[end..].map(mark => Word { text: "{mark}", joins_left: true })
-}
-
-fn split_at_dashes(chunk: Str) -> List<Word> {
-  (left, some(right)) = chunk.cut_text(dash) else return [Word { text: chunk }]
-  mark = Word { text: dash, joins_left: not left.is_empty(), joins_right: not right.is_empty() }
-  peel(left) + [mark] + peel(right)
+  (
+    chars[..start].map(mark => Word { text: "{mark}", joins_right: true }),
+    middle,
+    chars[end..].map(mark => Word { text: "{mark}", joins_left: true }),
+  )
 }
 
 // Returns the text of each word, with any space that goes before it. A break that doesn't separate
