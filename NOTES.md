@@ -11,7 +11,21 @@
   was first written. A substitute for the whole article can replace such words, unless it was a
   substitute or a new article that brought them.
 - **Has an article vanished if all its words were struck?** Not as a target. It's left out of the
-  text, but a proposal to add to it, substitute for it or remove it is still put.
+  text, but a proposal to add to it, substitute for it or remove it is still put. An addition then
+  becomes the whole article. A new article that's adopted with no words still displaces its rivals.
+  The alternative is to count striking every word as a removal.
+- **Is an insertion moot once the phrase that it quotes is gone?** Not if the one word or mark next
+  to it stands. One that goes after "ten coins." is still put when just the full stop is left. The
+  alternative is to need the whole quotation, which would set more aside.
+- **How far back should undo go?** It can go back any number of steps, even to an earlier meeting or
+  past the charter's adoption, and leaves no trace in the minutes. That's the one exception to rule 7.
+  It could stop at an adjournment, or be minuted.
+- **Can a list item or a paragraph be inserted in the middle of an article?** Only by striking the
+  word before it, and inserting that word again with the item below. Inserted or appended wording
+  runs on from its neighbour, even if it begins with "- ". There could be an `insert paragraph:`.
+- **Must a record outlast a change to the program?** A record is replayed by today's rules on what's
+  moot and what a word is. So one from an earlier build can be refused, or have a proposal open that
+  was set aside. The alternative is to save those outcomes with the steps.
 
 ## Rules that must always hold
 1. An amendment is settled before the proposal that it amends.
@@ -45,8 +59,9 @@
 - A meeting keeps the rules that it opened with. Changes to rules.txt apply from the next one. If
   the papers have changed since the program started, it has to be started again to open a meeting.
 - Quitting doesn't adjourn. A roll call that hasn't been recorded is dropped.
-- Undo is for slips at the keyboard. It can go back any number of steps, and leaves no trace in the
-  minutes.
+- In the list of members, a comma or a line break always ends a name.
+- Only "##" in the first column begins an article. Below the title, a line like "# Part II" is part of
+  the article above it.
 - Quotations match whole words, with their case. A dash (—) separates words, and a hyphen or a slash
   doesn't. Line breaks and extra spaces don't count, and a no-break space becomes a plain one. Within
   a text, a blank line, or a line that begins with "- ", starts a paragraph.

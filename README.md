@@ -67,11 +67,13 @@ of the members. A majority is a share of the votes that count, unless it says `o
 words that it would put in. In rules.txt and proposals.txt, a value goes on over indented lines, and
 a line that starts with `//` in the first column is a comment.
 
-To take a new proposal, even during a meeting, quit, add it to the file and start again. The draft,
-and any proposal that a meeting has received, can no longer be edited, so use `--check` first.
+To take a new proposal, even during a meeting, quit, add it to the file and start again. A meeting
+that's in session receives it at once. The draft, and any proposal that a meeting has received, can no
+longer be edited, so use `--check` first.
 
 ## What's proved
-The numbers are those of the rules in NOTES.md. Each says where its proof stops.
+The numbers are those of the rules in NOTES.md. Each says where its proof stops. They're about the
+proposals that a meeting has received. That it receives all of them is only tested.
 
 1. No proposal is settled while an amendment to it is left open, and a settled one never changes.
    Unless something is postponed, there's a question to put until all are settled. Undo starts again
@@ -80,16 +82,17 @@ The numbers are those of the rules in NOTES.md. Each says where its proof stops.
    in exact arithmetic, by the rules that its own meeting opened with. Whatever is adopted has such a
    roll call among the steps, in which only those present voted. With a quorum, a proper roll call is
    never refused as out of order. Just the members who are present are called. A vote is cast only for
-   its own key, changes only the answer at the cursor, and is recorded as that member's. Reading
-   rules.txt, the keys for attendance, and that the screen highlights the member at the cursor and
-   keeps the ballot from key to key, are only tested.
+   its own key, changes only the answer at the cursor, and is recorded as that member's. A meeting
+   opens only on the papers as they've just been loaded again. Reading rules.txt, the keys for
+   attendance, and that the screen highlights the member at the cursor and keeps the ballot from key
+   to key, are only tested.
 3. There's a charter just if the vote on the whole was carried. It has each article that has any words
    left, once and in the agenda's order. An article has the words of the draft, and of each proposal
    that was adopted along with all that it amends, less those that were struck, replaced or removed.
    Each is there once and in order, an amendment's words are at the place that it names, and there
    are no others. Looking up a quotation gives a place that has just those words. Reading the papers,
-   the rest of linking a proposal to its target, where a new article goes, the headings, the spacing
-   and writing the file are only tested.
+   dividing text into words, the rest of linking a proposal to its target, where a new article goes,
+   the headings, the spacing and writing the file are only tested.
 4. A vote on an amendment to the draft leaves its article as the preview had it for that outcome, and
    the reading "as it stands" was true. A vote on an amendment to a proposal does the same for that
    proposal's preview. No other article changes, and no step but a vote adopts anything. The charter
@@ -102,7 +105,7 @@ The numbers are those of the rules in NOTES.md. Each says where its proof stops.
    goes next to is only tested.
 6. Opening a meeting makes all that's postponed pending again. No other step does, or votes on it. A
    meeting can always be adjourned, and the next one opened, until the charter has had its vote.
-7. The chair's actions change the proceedings on the screen only once they've been saved. The record
+7. The proceedings on the screen are those that were loaded, or have been saved since. The record
    has every step, and replaying it takes them all or fails. Its checks refuse a changed draft, and
    keep the received proposals as they were. That loading makes those checks, that the file reads
    back, that a late proposal changes no earlier decision, and that an announced vote survives a
@@ -115,9 +118,13 @@ target's words. The proofs rely on that check.
 Generated meetings are compared with a plain model after every move, for where each proposal stands,
 both readings of each open one, and the whole text with its headings. They have every kind of
 proposal, repeated words, punctuation, late proposals, adjournments and undo, and they postpone or
-withdraw any motion. On the example's papers, the readings on the screen are compared with the files
-after each vote, and generated keys with the saved roll call. The minutes and the rest of the screen
-are tested by examples, and so is a meeting of 40 members on 300 proposals.
+withdraw any motion. Some of their roll calls lack a quorum. No move but undo may change what's
+already in the minutes.
+
+On the example's papers, the readings on the screen are compared with the files after each vote,
+generated keys with the saved roll call, and `--check` with the questions that are then put. The
+minutes' wording and the rest of the screen are tested by examples, and so is a meeting of 40 members
+on 300 proposals.
 
 ## The code
 | In src/ | |
