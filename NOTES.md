@@ -1,31 +1,7 @@
 # Notes
 
 ## Open questions about the spec
-- **Is the draft's own wording adopted?** Only by a last vote on the whole charter, as amended.
-  Articles get no votes of their own. If that vote fails, there is no charter and no more business.
-- **Does it take a vote to postpone or withdraw?** No. The chair records either one, and needs only
-  a quorum.
-- **In what order do rival amendments come?** The one that goes furthest comes first, since it may
-  make the others moot. Some rule books perfect the text first.
-- **Can a proposal amend words that an adopted amendment put in?** No. It quotes its target as that
-  was first written. A substitute for the whole article can replace such words, unless it was a
-  substitute or a new article that brought them.
-- **Has an article vanished if all its words were struck?** Not as a target. It's left out of the
-  text, but a proposal to add to it, substitute for it or remove it is still put. An addition then
-  becomes the whole article. A new article that's adopted with no words still displaces its rivals.
-  The alternative is to count striking every word as a removal.
-- **Is an insertion moot once the phrase that it quotes is gone?** Not if the one word or mark next
-  to it stands. One that goes after "ten coins." is still put when just the full stop is left. The
-  alternative is to need the whole quotation, which would set more aside.
-- **How far back should undo go?** It can go back any number of steps, even to an earlier meeting or
-  past the charter's adoption, and leaves no trace in the minutes. That's the one exception to rule 7.
-  It could stop at an adjournment, or be minuted.
-- **Can a list item or a paragraph be inserted in the middle of an article?** Only by striking the
-  word before it, and inserting that word again with the item below. Inserted or appended wording
-  runs on from its neighbour, even if it begins with "- ". There could be an `insert paragraph:`.
-- **Must a record outlast a change to the program?** A record is replayed by today's rules on what's
-  moot and what a word is. So one from an earlier build can be refused, or have a proposal open that
-  was set aside. The alternative is to save those outcomes with the steps.
+None.
 
 ## Rules that must always hold
 1. An amendment is settled before the proposal that it amends.
@@ -36,10 +12,30 @@
 5. We never vote on a proposal whose target has vanished, and no other proposal is set aside.
 6. A postponed proposal comes back at the next meeting, and not before.
 7. A decision that the screen has announced is never lost, and editing our papers can't change it.
+8. Starting the program never destroys the only copy of a decision.
+9. Nothing that the chair does changes the minutes of an adjourned meeting.
+10. A folder that the program of 2027-01-07, or a later one, has met in still opens, with the same
+    charter and minutes. Nothing is owed to earlier builds.
 
 ## Other rules
-- Business goes through the charter from the top. For one target the order is removals, substitutes,
-  changes of words (in reading order, the widest first) and new paragraphs. Ties go as handed in.
+- The draft's own wording is adopted only by a last vote on the whole charter, as amended. Articles
+  get no votes of their own. If that vote fails, there is no charter and no more business.
+- It takes no vote to postpone or withdraw. The chair records either one, and needs only a quorum.
+- Undo stops at an adjournment. Short of that, it goes back any number of steps, even past the
+  charter's adoption or the meeting's opening, and leaves no trace in the minutes. That's the one
+  exception to rule 7.
+- A proposal quotes its target as that was first written, so it can't amend words that an adopted
+  amendment put in. A substitute for the whole article can replace such words, unless it was a
+  substitute or a new article that brought them.
+- An article whose words have all been struck is still a target. A proposal to add to it, substitute
+  for it or remove it is put, and an addition then becomes the whole article. A new article that's
+  adopted with no words still displaces its rivals.
+- An insertion isn't moot while the one word or mark next to it stands. One that goes after "ten
+  coins." is still put when just the full stop is left.
+- Wording from `insert:` or `append:` runs on from its neighbour, even if it begins with "- ".
+- Business goes through the charter from the top. For one target, the proposal that goes furthest
+  comes first, since it may make the others moot: removals, substitutes, changes of words (in reading
+  order, the widest first) and then new paragraphs. Ties go as handed in.
 - A removal displaces every other amendment to its article, and a substitute all but a removal. A
   change of words displaces those that strike, or insert next to, a word that it struck, and those
   whose words it has split. An insertion that's amended down to nothing splits none. Other words
