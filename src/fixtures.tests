@@ -18,6 +18,10 @@ pub const example: [(Str, [u8])] = [
   ("papers/proposals.txt", example_proposals),
 ]
 
+// The program of 2027-01-07 held two meetings in this folder, and adopted its charter. Every later
+// build has to open it, so its files are never to be edited or made again.
+pub const old_folder: [(Str, [u8])] = embed "../test/old_folder/"
+
 pub const short_draft = """
   # Ours
   ## One: Terms

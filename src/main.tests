@@ -1,7 +1,7 @@
 // These tests run the real main on a simulated machine, where waiting takes no time.
 import extra/tui
 import server/scenarios { CommandResult, HostProcess, becomes_true, run_command, start_command }
-import ./fixtures { example, proposals_text }
+import ./fixtures { example, old_folder, proposals_text }
 
 // Runs a scene on a machine that has the example's papers in the folder "papers".
 fn with_papers(scene: fn()) { scenarios.run(main, autostart: false, files: example, scene) }
@@ -203,5 +203,21 @@ test "--check lists just the questions that are then put, if each is rejected" w
     put = minutes.lines()
       .filter_map(line => line.strip_suffix(" was rejected: 0 aye, 9 no, 0 abstaining."))
     expect put.join("\n") == listed.join("\n") and put.last() == "The charter as a whole"
+  })
+}
+
+test "a folder that an earlier build met in opens, with the same documents" with scenarios {
+  scenarios.run(main, autostart: false, () => {
+    for (name, contents) in old_folder { scenarios.write_file("papers/{name}", contents) }
+    program = start_showing("Meeting 2")
+    expect not screen(program).contains("out of date")
+    expect scenarios.read_file("papers/output/kept-1/minutes.txt") is none
+    for (name, contents) in old_folder {
+      expect scenarios.read_file_bytes("papers/{name}") == copy contents
+    }
+
+    expect scenarios.read_file("papers/output/charter.txt")?.contains(
+      "Article 1\nThe council shall: 1. keep the accounts and publish releases. # Part II\n"
+    ) == true
   })
 }
