@@ -1,7 +1,7 @@
 // These tests run the real main on a simulated machine, where waiting takes no time.
 import extra/tui
 import server/scenarios { CommandResult, HostProcess, becomes_true, run_command, start_command }
-import ./fixtures { example, old_folder, proposals_text }
+import ./fixtures { example, old_folder, proposals_text, short_rules }
 
 // Runs a scene on a machine that has the example's papers in the folder "papers".
 fn with_papers(scene: fn()) { scenarios.run(main, autostart: false, files: example, scene) }
@@ -131,11 +131,16 @@ test "whatever fails, a vote that was announced is kept, and the minutes catch u
   })
 }
 
-fn chair_and_quit(keys: Str) {
-  program = start_showing("Driftwood")
+// Starts the program, types the keys and quits.
+fn first_screen(keys: Str = "") -> Text {
+  program = start_showing("quit")
+  first = screen(program)
   program.type_text(keys + "q")
   expect program.wait_for_exit(5s) == 0
+  first
 }
+
+fn chair_and_quit(keys: Str) { _ = first_screen(keys) }
 
 fn adopt_charter() { chair_and_quit(open_meeting + carried.repeat(11)) }
 
@@ -219,5 +224,68 @@ test "a folder that an earlier build met in opens, with the same documents" with
     expect scenarios.read_file("papers/output/charter.txt")?.contains(
       "Article 1\nThe council shall: 1. keep the accounts and publish releases. # Part II\n"
     ) == true
+  })
+}
+
+// The papers of three members, with this text for Article 1.
+fn with_article(text: Str, proposals: Str, scene: fn()) {
+  scenarios.run(main, autostart: false, () => {
+    scenarios.write_file("papers/draft.txt", "# T\n## Article 1\n{text}\n")
+    scenarios.write_file("papers/proposals.txt", proposals)
+    scenarios.write_file(
+      "papers/rules.txt",
+      short_rules.replace("Ada, Bo, Cy, Dee, Eve", "A, B, C"),
+    )
+    scene()
+  })
+}
+
+fn with_terms(scene: fn()) {
+  shorter = proposals_text(["A1; amends: Article 1; strike: two years; insert: one year"])
+  with_article("Members serve two years.", shorter, scene)
+}
+
+const all_aye = "\ryyy\r"
+const document_names: [Str] = ["charter.txt", "working-draft.txt", "minutes.txt"]
+
+fn saved(name: Str) -> Text { scenarios.read_file("papers/{name}") else "" }
+
+fn documents_in(folder: Str) -> List<Text> { document_names.map(name => saved("{folder}/{name}")) }
+
+fn put_back_documents(texts: [Text]) {
+  for at, name in document_names { scenarios.write_file("papers/output/{name}", texts[at]) }
+}
+
+test "an older record doesn't wipe the charter" with scenarios {
+  with_terms(() => {
+    chair_and_quit(open_meeting)
+    older = saved("record.json")
+    chair_and_quit(all_aye.repeat(2))
+    adopted = documents_in("output")
+    scenarios.write_file("papers/record.json", older)
+
+    first = first_screen()
+    expect documents_in("output/kept-1") == adopted
+    expect saved("output/kept-1/charter.txt").contains("Members serve one year.")
+    expect first.contains("output/kept-1") and first.contains("record may be out of date")
+    expect first.contains("▶ A1")
+
+    expect not first_screen().contains("out of date")
+    expect documents_in("output/kept-2") == ["", "", ""]
+  })
+}
+
+test "documents that are behind the record, or follow an undo, aren't kept" with scenarios {
+  with_terms(() => {
+    chair_and_quit(open_meeting)
+    before = documents_in("output")
+    chair_and_quit(all_aye)
+    after = documents_in("output")
+    put_back_documents(before)
+
+    expect not first_screen().contains("out of date") and documents_in("output") == after
+    chair_and_quit("uy")
+    expect not first_screen().contains("out of date") and documents_in("output") == before
+    expect documents_in("output/kept-1") == ["", "", ""]
   })
 }
