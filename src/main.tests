@@ -256,14 +256,18 @@ fn put_back_documents(texts: [Text]) {
   for at, name in document_names { scenarios.write_file("papers/output/{name}", texts[at]) }
 }
 
+// Returns the documents, which have two votes that the record lacks.
+fn adopt_and_put_back_record() -> List<Text> {
+  chair_and_quit(open_meeting)
+  older = saved("record.json")
+  chair_and_quit(all_aye.repeat(2))
+  scenarios.write_file("papers/record.json", older)
+  documents_in("output")
+}
+
 test "an older record doesn't wipe the charter" with scenarios {
   with_terms(() => {
-    chair_and_quit(open_meeting)
-    older = saved("record.json")
-    chair_and_quit(all_aye.repeat(2))
-    adopted = documents_in("output")
-    scenarios.write_file("papers/record.json", older)
-
+    adopted = adopt_and_put_back_record()
     first = first_screen()
     expect documents_in("output/kept-1") == adopted
     expect saved("output/kept-1/charter.txt").contains("Members serve one year.")
@@ -287,5 +291,19 @@ test "documents that are behind the record, or follow an undo, aren't kept" with
     chair_and_quit("uy")
     expect not first_screen().contains("out of date") and documents_in("output") == before
     expect documents_in("output/kept-1") == ["", "", ""]
+  })
+}
+
+test "whatever fails as it starts on an older record, the documents survive" with scenarios {
+  with_terms(() => {
+    adopted = adopt_and_put_back_record()
+    simulate(() => {
+      _ = start_command("papers", has_terminal: true)
+      scenarios.wait(1s)
+    })
+
+    scenarios.power_loss()
+    chair_and_quit("")
+    expect documents_in("output/kept-1") == adopted or documents_in("output/kept-2") == adopted
   })
 }

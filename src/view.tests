@@ -419,3 +419,53 @@ test "a meeting doesn't go on without a new proposal that it can't save" {
   expect App.new("papers", papers, today) fails folder.Problem { .. }
   expect not saved_minutes().contains("A14")
 }
+
+const document_names: [Str] = ["charter.txt", "minutes.txt", "working-draft.txt"]
+
+fn documents_in(name: Str) -> List<List<u8>?> {
+  document_names.map(document => Fs.files.get("papers/{name}/{document}").map(bytes => copy bytes))
+}
+
+// A copy of the folder, as some step left it.
+data Backup { record: List<u8>, documents: List<List<u8>?> }
+
+// Adopts the charter, undoes that and the last amendment, and adopts a different charter.
+fn backups() -> List<Backup> {
+  var chair = Chair(), taken = List<Backup>()
+  for keys in [open, carried.repeat(9), carried, carried, "uyuy\rnnnnnnnnn\r", carried, "jy"] {
+    _ = chair.press(keys)
+    taken.push(Backup { record: io.read("papers/record.json"), documents: documents_in("output") })
+  }
+
+  taken
+}
+
+// Each age picks a backup. A document may also be missing.
+data Restoration { record: u8, documents: [u8; 3] }
+
+test "whatever is put back, a start keeps the documents just if they'd lose a decision" (
+  restorations: [Restoration],
+) {
+  taken = backups()
+  var kept = List<List<List<u8>?>>()
+  for ages in restorations.first_items(4) {
+    due = taken[ages.record % taken.size]
+    found = List.filled_by(3, at => (try taken.get(ages.documents[at] % 8)).documents[at])
+    io.save("papers/record.json", due.record)
+    for at, name in document_names {
+      path: Path = "papers/output/{name}"
+      if found[at] is some(bytes) { io.save(path, bytes) } else { io.remove(path) }
+    }
+
+    loses_charter =
+      found[0] is some(charter) and charter.contains("##") and charter != due.documents[0]
+    loses_minutes = found[1] is some(minutes) and due.documents[1]?.starts_with(minutes) != true
+    notice = restarted().app.notice.text
+    expect notice.contains("output/kept-{kept.size + 1}") == (loses_charter or loses_minutes)
+    if loses_charter or loses_minutes { kept.push(found) }
+
+    expect documents_in("output") == due.documents
+    for at, documents in kept { expect documents_in("output/kept-{at + 1}") == documents }
+    expect not io.exists("papers/output/kept-{kept.size + 1}")
+  }
+}
