@@ -65,4 +65,6 @@ None.
   dropped.
 - If record.json is missing, and output/ has a meeting's minutes or a charter, the folder is refused.
   To start afresh, remove both.
+- If minutes.txt or charter.txt can't be read, the program warns and goes on, but writes no document
+  until it can check them. A new title before the first meeting keeps no copy of the empty minutes.
 - Only one copy of the program can chair a folder at a time.

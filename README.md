@@ -23,6 +23,10 @@ Each step is saved in the folder's `record.json`, so you can quit and carry on l
 `output/` has `charter.txt`, `working-draft.txt` and `minutes.txt`, which are rewritten at each step.
 `charter.txt` has no wording until the last question, on the whole charter, is adopted.
 
+If a start finds minutes or a charter that the record doesn't give, as when an older `record.json`
+has been put back, it first copies the documents into the first unused one of `output/kept-1`,
+`output/kept-2` and so on, and says so. If the copy fails, it doesn't start.
+
 ## The papers
 The secretary puts three text files in a folder, as in [example/](example).
 

@@ -21,6 +21,7 @@ pub data Notice { text: Text = "", is_warning: Bool = false }
 // `rules` are for the next meeting that opens, and `selected` is the motion on show.
 pub type App {
   path: Path,
+  may_overwrite: Bool = false,  // The documents hold nothing that isn't recorded or kept.
   pub readonly rules: Frozen<Rules>,
   pub readonly held: Proceedings,
   pub readonly notice: Notice = Notice {},
@@ -29,6 +30,13 @@ pub type App {
 }
   // The proceedings on the screen change only to ones that have been saved.
   claim every method { identical(@held, old @held) or was_saved(@held) }
+  // No document is overwritten until what the record lacks has been kept.
+  claim every method {
+    before folder.write_documents(_, _) { old @may_overwrite or folder.keep_unrecorded returned _ }
+  }
+  claim every method {
+    if @may_overwrite { old @may_overwrite or folder.keep_unrecorded returned _ }
+  }
   // A meeting opens only on the rules, the draft and the proposals that the folder has just then.
   claim every method except [perform] {
     before App.perform(_, step) {
@@ -56,10 +64,10 @@ pub fn App.new(path: Path, papers: folder.Papers, today: Date) -> App {
     identical(result.held, papers.held) or was_saved(result.held)
   }
 
-  held = with_new_proposals(papers.held)
-  if held != papers.held { folder.save_record(path, held) }
+  claim before folder.write_documents(_, _) { folder.keep_unrecorded returned _ }
+  claim if succeeds and result.may_overwrite { folder.keep_unrecorded returned _ }
 
-  var app = App { path, rules: Frozen.of(papers.rules), held }
+  var app = App { path, rules: Frozen.of(papers.rules), held: with_new_proposals(papers.held) }
   app.show_question()
   app.notice = Notice { text: news(app.held, papers.held.entries.size) }
   if app.held.meeting() is some(meeting) {
@@ -74,6 +82,9 @@ pub fn App.new(path: Path, papers: folder.Papers, today: Date) -> App {
     }
   }
 
+  // Documents that can't be read are left alone, and tried again at each step.
+  app.keep_unrecorded(papers.held) catch folder.Unreadable(_) {}
+  if app.held != papers.held { folder.save_record(path, app.held) }
   app.write_documents()
   app
 }
@@ -151,9 +162,25 @@ fn App.commit(edit self, next: Proceedings, announcement: Text) {
   @write_documents()
 }
 
+fn App.keep_unrecorded(edit self, recorded: Proceedings) {
+  if folder.keep_unrecorded(@path, recorded) is some(kept) {
+    @warn("The record may be out of date. The documents are kept in {kept}.")
+  }
+
+  @may_overwrite = true
+}
+
 fn App.write_documents(edit self) {
-  folder.write_documents(@path, @held) catch problem {
-    @warn("Everything is recorded, but the output folder is out of date: {problem.message}")
+  {
+    if not @may_overwrite { @keep_unrecorded(@held) }
+    folder.write_documents(@path, @held)
+  } catch e {
+    reason = match e {
+      folder.Problem(problem) => problem.message
+      folder.Unreadable(unread) => unread.message
+    }
+
+    @warn("Everything is recorded, but the output folder is out of date: {reason}")
   }
 }
 

@@ -7,6 +7,7 @@ import ./reading { Passage }
 import ./voting { Vote }
 
 pub const no_charter = "No charter has been adopted.\n"
+const minutes_title = "# Minutes: "
 pub const meeting_heading = "\n## Meeting "
 
 // Until the charter is adopted, this has none of the draft's wording.
@@ -32,7 +33,7 @@ fn articles(plan: Agenda, passages: [Passage]) -> Text {
 // Each step is told as things stood just after it, since a question may be amended later.
 pub fn minutes(proceedings: Proceedings) -> Text {
   plan = proceedings.business.agenda
-  var text = "# Minutes: {plan.draft.title}\n", standings = Business.new(plan).standings
+  var text = "{minutes_title}{plan.draft.title}\n", standings = Business.new(plan).standings
   for entry in proceedings.entries {
     for (at, standing) in entry.affected { standings[at] = standing }
     if entry.step is :opened(_) {
@@ -46,6 +47,18 @@ pub fn minutes(proceedings: Proceedings) -> Text {
   }
 
   text
+}
+
+// Whether documents that were found say anything that these proceedings don't. One that's missing
+// is given as empty.
+pub fn are_unrecorded(held: Proceedings, found_minutes: [u8], found_charter: [u8]) -> Bool {
+  has_charter = not found_charter.is_empty() and found_charter != no_charter.bytes
+  if has_charter and found_charter != charter(held.business).bytes { return true }
+
+  // Until a meeting opens, the draft's title can change, and the minutes have nothing else.
+  is_just_title = found_minutes.starts_with(minutes_title) and not found_minutes.trim().has('\n')
+  if held.entries.is_empty() and is_just_title { return false }
+  not minutes(held).bytes.starts_with(found_minutes)
 }
 
 fn item(summary: Str, lines: [Text]) -> Text {

@@ -15,6 +15,9 @@ import ./voting { Rules }
 // Why the folder can't be used, in words for the secretary.
 pub data Problem { message: Text }
 
+// A document is there but can't be read, so there's no telling what it holds.
+pub data Unreadable { message: Text }
+
 // `rules` are for the next meeting that opens. `held` is as it was saved, so it hasn't received any
 // new proposals yet. `outlook` is where the motions will stand once it has.
 pub data Papers { rules: Rules, held: Proceedings, outlook: Business }
@@ -83,6 +86,49 @@ pub fn save_record(folder: Path, held: Proceedings) {
   io.save("{folder}/record.json", json.pretty(json.encode(record.of(held)))) catch e {
     fail file_problem(e)
   }
+}
+
+// Copies the documents if writing them again would lose anything, and returns where they went.
+pub fn keep_unrecorded(folder: Path, held: Proceedings) -> Text? {
+  var trouble: Problem? = none
+  minutes = read_if_there("{folder}/output/minutes.txt") catch problem {
+    trouble = problem
+    none
+  }
+
+  charter = read_if_there("{folder}/output/charter.txt") catch problem {
+    trouble = problem
+    none
+  }
+
+  if documents.are_unrecorded(held, minutes else [], charter else []) {
+    return copy_documents(folder) catch e {
+      fail Problem {
+        message: "record.json may be out of date, and the documents can't be copied: {e.unquoted()}",
+      }
+    }
+  }
+
+  if trouble is some(problem) { fail Unreadable { message: problem.message } }
+  none
+}
+
+fn copy_documents(folder: Path) -> Text {
+  var number = 1
+  while io.exists("{folder}/output/kept-{number}") { number += 1 }
+  kept: Path = "{folder}/output/kept-{number}"
+  {
+    io.make_folders(kept)
+    for name in ["charter.txt", "working-draft.txt", "minutes.txt"] {
+      document: Path = "{folder}/output/{name}"
+      if io.exists(document) { io.copy_file(document, "{kept}/{name}") }
+    }
+  } catch e {
+    io.remove_tree(kept) catch _ {}  // Part of a copy could be taken for the whole.
+    fail e
+  }
+
+  "output/kept-{number}"
 }
 
 // These follow from the record. If a crash leaves them behind it, the next start writes them again.

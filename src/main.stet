@@ -31,6 +31,8 @@ fn run_on_screen(edit app: App, calendar: Calendar) -> ui.Ending {
       view.show(edit draft, calendar.today())
     })
   }) catch e {
+    // The first screen may have had to say where the documents were kept.
+    if app.notice.is_warning { io.print_error(app.notice.text) }
     fail folder.Problem { message: "can't use the terminal: {e}" }
   }
 

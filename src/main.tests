@@ -307,3 +307,21 @@ test "whatever fails as it starts on an older record, the documents survive" wit
     expect documents_in("output/kept-1") == adopted or documents_in("output/kept-2") == adopted
   })
 }
+
+test "it doesn't start if the documents can't be kept, and --check keeps none" with scenarios {
+  with_terms(() => {
+    adopted = adopt_and_put_back_record()
+    expect run_command("--check papers").exit_code == 0
+    scenarios.main_host().edit_disk(disk => disk.denied = ["papers/output/kept-1/minutes.txt"])
+    ended = run_command("papers", has_terminal: true)
+    expect ended.exit_code == 1 and ended.stderr.contains("can't be copied")
+    expect documents_in("output") == adopted and documents_in("output/kept-1") == ["", "", ""]
+  })
+}
+
+test "it says where the documents were kept, even if there's no terminal" with scenarios {
+  with_terms(() => {
+    _ = adopt_and_put_back_record()
+    expect run_command("papers").stderr.contains("output/kept-1")
+  })
+}

@@ -469,3 +469,25 @@ test "whatever is put back, a start keeps the documents just if they'd lose a de
     expect not io.exists("papers/output/kept-{kept.size + 1}")
   }
 }
+
+test "documents that can't be read aren't overwritten, and are kept once they can be" {
+  taken = backups()
+  io.save("papers/record.json", taken[0].record)
+  Fs.denied = ["papers/output/minutes.txt"]
+  expect App.new("papers", folder.load("papers"), today) fails folder.Problem { .. }
+
+  Fs.denied = ["papers/output/minutes.txt", "papers/output/charter.txt"]
+  var chair = restarted()
+  expect chair.app.notice.text.contains("output folder is out of date")
+  expect documents_in("output") == taken.last()?.documents
+
+  Fs.denied = []
+  expect chair.press(carried).contains("output/kept-1")
+  expect documents_in("output/kept-1") == taken.last()?.documents
+}
+
+test "a new title before the first meeting is no cause for a warning" {
+  _ = Chair()
+  edit_paper("draft.txt", "Driftwood", "Flotsam")
+  expect restarted().app.notice.text == "" and saved_minutes().contains("Flotsam")
+}
