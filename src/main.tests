@@ -325,3 +325,30 @@ test "it says where the documents were kept, even if there's no terminal" with s
     expect run_command("papers").stderr.contains("output/kept-1")
   })
 }
+
+// Puts every question, all voting aye, and returns the paragraphs of Article 1 in the charter.
+fn adopted_paragraphs(questions: Size) -> List<Text> {
+  chair_and_quit(open_meeting + all_aye.repeat(questions))
+  text = saved("output/charter.txt").cut_text("## Article 1\n").1 else panic("it was adopted")
+  text.trim().split_text("\n\n").map(paragraph => Text(paragraph))
+}
+
+test "numbered clauses are paragraphs of the charter" with scenarios {
+  clauses = """
+    The council shall:
+    1. keep the accounts begun in
+    2019. They are published
+    (a) in full;
+    (ii) yearly;
+    2. publish releases.
+    """
+  with_article(clauses, "", () => {
+    expect adopted_paragraphs(1) == [
+      "The council shall:",
+      "1. keep the accounts begun in 2019. They are published",
+      "(a) in full;",
+      "(ii) yearly;",
+      "2. publish releases.",
+    ]
+  })
+}
