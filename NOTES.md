@@ -59,8 +59,11 @@ None.
 - Only "##" in the first column begins an article. Below the title, a line like "# Part II" is part of
   the article above it.
 - Quotations match whole words, with their case. A dash (—) separates words, and a hyphen or a slash
-  doesn't. Line breaks and extra spaces don't count, and a no-break space becomes a plain one. Within
-  a text, a blank line, or a line that begins with "- ", starts a paragraph.
+  doesn't. Line breaks and extra spaces don't count, and a no-break space becomes a plain one.
+- A draft or a proposal that a meeting has received keeps the reading that it had. In one that the
+  program of 2027-01-07 received, only a blank line or "- " starts a paragraph. A new proposal's
+  quotations are read as its target was, and its own wording by today's rules. Undoing a meeting's
+  opening frees what it received to be read afresh, which may take a restart.
 - Articles are never renumbered, and headings can't be amended. An article with no words left is
   dropped.
 - If record.json is missing, and output/ has a meeting's minutes or a charter, the folder is refused.

@@ -33,6 +33,19 @@ The secretary puts three text files in a folder, as in [example/](example).
 **draft.txt** has a `# Title`, and then articles, each under a heading like `## Article 2: The Council`.
 Proposals name an article by what comes before the colon.
 
+In the draft and in proposals, lines are joined into paragraphs. A blank line ends a paragraph. A line
+starts one if, after any indent, it begins with one of these, a space and more words:
+
+- `-` or `*`
+- one or two digits and a full stop, as in `2.`
+- round brackets holding one or two digits, one letter, or a numeral made of i, v and x, as in `(12)`,
+  `(b)` or `(iv)`
+
+The rule goes only by how a line begins. So `100.`, `a.`, `1)`, `1.2` and `(IV)` start no paragraph,
+unless you put a blank line above them. And a sentence that's wrapped just before `12.` or `(a)` is
+split there, so wrap it somewhere else. A quotation that crosses paragraphs has to break at the same
+places.
+
 **rules.txt** needs all five of these lines:
 
     members: Ada, Bashir, Chen, Dara, Emeka

@@ -1,16 +1,16 @@
 // The draft charter, and how draft.txt is read.
-import ./paper { Mistake }
+import ./paper { Edition, Mistake }
 
-pub data Draft { title: Text, articles: List<Article> }
+pub data Draft { title: Text, articles: List<Article>, edition: Edition = :first }
 pub data Article { heading: Text, text: Text }
 
-pub fn parse(contents: Str) -> Draft {
+pub fn parse(contents: Str, edition: Edition = paper.latest) -> Draft {
   outline = paper.outline(contents)
   title = parse_title(outline.opening)
   var articles = List<Article>(), labels = Set<Text>()
   for section in outline.sections {
     label = paper.label(section.heading)
-    text = paper.prose(section.body)
+    text = paper.prose(section.body, edition)
     if labels.has(label) {
       fail section.mistake("there's already an article named {label}")
     }
@@ -24,7 +24,7 @@ pub fn parse(contents: Str) -> Draft {
     fail Mistake { message: `there are no articles. Begin each like "## Article 1: Name"` }
   }
 
-  Draft { title, articles }
+  Draft { title, articles, edition }
 }
 
 fn parse_title(opening: [paper.Line]) -> Text {

@@ -35,11 +35,13 @@ pub fn lock(folder: Path) -> io.Lock {
 
 pub fn load(folder: Path) -> Papers {
   rules = blaming("rules.txt", () => rules_paper.parse(io.read_text("{folder}/rules.txt")))
-  drafted = blaming("draft.txt", () => draft.parse(io.read_text("{folder}/draft.txt")))
-  saved = read_record(folder) else Record { draft: drafted, proposals: [], steps: [] }
+  found = read_record(folder)
+  edition = found?.draft_edition() else paper.latest
+  drafted = blaming("draft.txt", () => draft.parse(io.read_text("{folder}/draft.txt"), edition))
+  saved = found else Record { draft: drafted, proposals: [], steps: [] }
   blaming("draft.txt", () => saved.check_draft(drafted))
   plan = blaming("proposals.txt", () => {
-    written = proposals.parse(io.read_text("{folder}/proposals.txt"))
+    written = proposals.parse(io.read_text("{folder}/proposals.txt"), saved.editions())
     Agenda.new(drafted, saved.with_new_proposals(written))
   })
 

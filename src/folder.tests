@@ -1,5 +1,5 @@
 import system { FakeDisk }
-import ./fixtures { opening, proposals_text, short_draft, short_rules, vote }
+import ./fixtures { old_folder, opening, proposals_text, short_draft, short_rules, vote }
 
 with Fs, Disk, FileInfo, FileControl = FakeDisk.new()
 
@@ -86,4 +86,63 @@ test "a folder that has documents but has never met needs no record" {
   io.remove("papers/record.json")
   write_documents("papers", load("papers").held)
   expect load("papers").held.entries.is_empty()
+}
+
+fn rewrite(name: Str, written: Str, corrected: Str) {
+  write(name, io.read_text("papers/{name}").replace(written, corrected))
+}
+
+// The folder that an earlier build met in, with its vote on the charter undone.
+fn old_meeting() -> Proceedings {
+  for (name, contents) in old_folder { Fs.files["papers/{name}"] = copy contents }
+  held = load("papers").held.undone()
+  save_record("papers", held)
+  held
+}
+
+test "an earlier build's papers can still be rewrapped, and not edited" {
+  held = old_meeting()
+  rewrite("draft.txt", "accounts;\n2.", "accounts; 2.")
+  rewrite("proposals.txt", "accounts; 2.", "accounts;\n  2.")
+  expect load("papers").held == held
+  rewrite("proposals.txt", "\n  2. to charity", "\n\n  2. to charity")
+  expect problem().starts_with("proposals.txt: A10 has been changed")
+  rewrite("draft.txt", "\n1.", "\n\n1.")
+  expect problem().starts_with("draft.txt: Article 1 has changed")
+}
+
+test "a new proposal there has clauses of its own, and quotes the draft as it was read" {
+  _ = old_meeting()
+  io.append_lines(
+    "papers/proposals.txt",
+    "## B: New\namends: Article 1\nstrike: shall:\n  1.\ninsert: shall:\n  (a) meet;\n  (b)\n",
+  )
+  var held = load("papers").held
+  held.receive_new()
+  held.add(vote("B", "yyy"))
+  save_record("papers", held)
+  expect load("papers").held == held
+  expect documents.working_draft(held.business).contains("shall:\n\n(a) meet; (b) keep the")
+}
+
+test "a line break that would make a clause is an edit, once a meeting has read it as none" {
+  _ = saved_meeting()
+  write("draft.txt", short_draft.replace("ten", "10. Not"))
+  var held =
+    Proceedings.new(Frozen.of(Agenda.new(draft.parse(io.read_text("papers/draft.txt")), [])))
+  held.add(opening())
+  save_record("papers", held)
+  expect problem() == ""
+  rewrite("draft.txt", "are 10.", "are\n10.")
+  expect problem().starts_with("draft.txt: Two has changed")
+}
+
+test "an earlier build's draft is read afresh if no meeting has received it" {
+  _ = old_meeting()
+  var unmet = json.decode_saved<Record>(io.read("papers/record.json"))
+  (unmet.steps, unmet.proposals) = ([], [])
+  write("record.json", json.encode(unmet))
+  write("draft.txt", "# T\n## One\nWe shall:\n1. meet.")
+  write("proposals.txt", "")
+  expect load("papers").held.business.agenda.draft.articles[0].text == "We shall:\n\n1. meet."
 }

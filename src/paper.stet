@@ -1,4 +1,12 @@
 // What the secretary's text files have in common: lines, headed sections and paragraphs.
+import unicode
+
+// The rules by which a paper's lines are read as wording. What a meeting has received keeps its
+// edition, so a change to those rules needs a new one. Records that name none are of the first, in
+// which only "- " began a clause.
+pub type Edition = first | second
+
+pub const latest = Edition.second
 
 // A mistake in a paper. `line` is none if no one line is at fault.
 pub data Mistake { line: Int? = none, message: Text }
@@ -55,13 +63,13 @@ expect label("Article 3: Council") == "Article 3" and label("Preamble") == "Prea
 pub fn single_spaced(text: Str) -> Text { text.words().list().join(" ") }
 
 // Joins lines into paragraphs, so that it doesn't matter where they were wrapped. A blank line ends
-// a paragraph, and "- " starts one.
-pub fn prose(body: [Line]) -> Text {
+// a paragraph, and a clause starts one.
+pub fn prose(body: [Line], edition: Edition = latest) -> Text {
   var text = "", follows_blank = false
   for line in body {
     words = single_spaced(line.text)
     if not text.is_empty() and not words.is_empty() {
-      text.add(if follows_blank or words.starts_with("- ") { "\n\n" } else { " " })
+      text.add(if follows_blank or begins_clause(words, edition) { "\n\n" } else { " " })
     }
 
     text.add(words)
@@ -69,6 +77,26 @@ pub fn prose(body: [Line]) -> Text {
   }
 
   text
+}
+
+fn begins_clause(line: Str, edition: Edition) -> Bool {
+  line.starts_with("- ")
+    or (edition is not :first and unicode.words(line) is [first, _, ..] and is_clause_mark(first))
+}
+
+// Such as "*", "12.", "(3)", "(b)" or "(iv)".
+fn is_clause_mark(word: Str) -> Bool {
+  if word is "-" | "*" { return true }
+  if word.strip_suffix(".") is some(number) { return is_clause_number(number) }
+  inside = word.strip_prefix("(")?.strip_suffix(")") else return false
+  is_clause_number(inside)
+    or (inside.char_list() is [only] and unicode.is_letter(only))
+    or (not inside.is_empty() and inside.chars.all(char => char is 'i' | 'v' | 'x'))
+}
+
+// A longer number is likelier to be a year or an amount that ends a sentence.
+fn is_clause_number(text: Str) -> Bool {
+  1 <= text.size <= 2 and text.bytes.all(byte => byte.is_digit())
 }
 
 expect prose(lines("\n a  b\r\nc\n\n\nd\n- e\n\tf\n\n")) == "a b c\n\nd\n\n- e f"

@@ -1,8 +1,14 @@
 // The proposals as their movers wrote them, and how proposals.txt is read.
 import ./fields { Fields }
-import ./paper { Section }
+import ./paper { Edition, Section }
 
-pub data Proposal { id: Text, title: Text, mover: Text?, request: Request }
+pub data Proposal {
+  id: Text,
+  title: Text,
+  mover: Text?,
+  request: Request,
+  edition: Edition = :first,
+}
 
 // A target is an article's label or another proposal's id.
 pub type Request =
@@ -43,7 +49,8 @@ const field_names: [Str] = [
   "removes", "adds", "follows", "text",
 ]
 
-pub fn parse(contents: Str) -> List<Proposal> {
+// `received` has the edition of each article and proposal that a meeting has received, by its name.
+pub fn parse(contents: Str, received: Map<Text, Edition> = Map()) -> List<Proposal> {
   outline = paper.outline(contents)
   if outline.opening.first_where(
     line => not line.text.is_blank() and not line.text.starts_with("//")
@@ -51,59 +58,71 @@ pub fn parse(contents: Str) -> List<Proposal> {
     fail stray.mistake(`begin each proposal with a line like "## A1: Shorter terms"`)
   }
 
-  outline.sections.map(section => parse_proposal(section))
+  outline.sections.map(section => parse_proposal(section, received))
 }
 
-fn parse_proposal(section: Section) -> Proposal {
+fn parse_proposal(section: Section, received: Map<Text, Edition>) -> Proposal {
+  id = paper.label(section.heading)
   given = fields.parse(section.body, field_names)
   title = (section.heading.cut(':').1 else "").trim()
   if title.is_empty() {
     fail section.mistake(`give it a title, like "## A1: Shorter terms"`)
   }
 
-  (request, used) = parse_request(section, given)
+  editions = Editions {
+    own: received.get(id) else paper.latest,
+    target: received.get(one_line(given, "amends") else "") else paper.latest,
+  }
+
+  (request, used) = parse_request(section, given, editions)
   for field in given.all {
     if field.name != "by" and not used.any(name => name == field.name) {
       fail field.mistake("\"{field.name}:\" doesn't go with this proposal's other fields")
     }
   }
 
-  Proposal { id: paper.label(section.heading), title, mover: one_line(given, "by"), request }
+  Proposal { id, title, mover: one_line(given, "by"), request, edition: editions.own }
 }
 
+// A quotation is read as its target was, so that lines which are copied from there still match.
+data Editions { own: Edition, target: Edition }
+
 // Also returns the names of the fields that this kind of request may have.
-fn parse_request(section: Section, given: Fields) -> (Request, List<Text>) {
+fn parse_request(section: Section, given: Fields, editions: Editions) -> (Request, List<Text>) {
   if one_line(given, "removes") is some(target) { return (:remove(target), ["removes"]) }
   if one_line(given, "adds") is some(heading) {
     if paper.label(heading).is_empty() { fail section.mistake("the new article has no name") }
-    text = wording(given, "text") else fail section.mistake(`a new article needs "text:"`)
+    text = wording(given, "text", editions) else fail section.mistake(`a new article needs "text:"`)
     article = NewArticle { heading, follows: one_line(given, "follows"), text }
     return (:add(article), ["adds", "follows", "text"])
   }
 
   target = one_line(given, "amends")
     else fail section.mistake(`a proposal needs "amends:", "removes:" or "adds:"`)
-  if wording(given, "substitute") is some(text) {
+  if wording(given, "substitute", editions) is some(text) {
     return (:substitute(target, text), ["amends", "substitute"])
   }
 
-  if wording(given, "append") is some(text) { return (:append(target, text), ["amends", "append"]) }
-  if wording(given, "append paragraph") is some(text) {
+  if wording(given, "append", editions) is some(text) {
+    return (:append(target, text), ["amends", "append"])
+  }
+
+  if wording(given, "append paragraph", editions) is some(text) {
     return (:append_paragraph(target, text), ["amends", "append paragraph"])
   }
 
   (
-    :reword(target, parse_rewording(section, given)),
+    :reword(target, parse_rewording(section, given, editions)),
     ["amends", "after", "strike", "before", "insert"],
   )
 }
 
-fn parse_rewording(section: Section, given: Fields) -> Rewording {
+fn parse_rewording(section: Section, given: Fields, editions: Editions) -> Rewording {
   rewording = Rewording {
-    after: wording(given, "after") else "",
-    strike: wording(given, "strike") else "",
-    before: wording(given, "before") else "",
-    insert: wording(given, "insert") else "",
+    after: quotation(given, "after", editions),
+    strike: quotation(given, "strike", editions),
+    before: quotation(given, "before", editions),
+    insert: wording(given, "insert", editions) else "",
   }
 
   if rewording.strike.is_empty() {
@@ -119,6 +138,14 @@ fn parse_rewording(section: Section, given: Fields) -> Rewording {
   rewording
 }
 
-fn wording(given: Fields, name: Str) -> Text? { given.get(name).map(field => field.text()) }
+fn wording(given: Fields, name: Str, editions: Editions) -> Text? {
+  paper.prose((try given.get(name)).body, editions.own)
+}
 
-fn one_line(given: Fields, name: Str) -> Text? { paper.single_spaced(try wording(given, name)) }
+// It's empty if it isn't given.
+fn quotation(given: Fields, name: Str, editions: Editions) -> Text {
+  field = given.get(name) else return ""
+  paper.prose(field.body, editions.target)
+}
+
+fn one_line(given: Fields, name: Str) -> Text? { paper.single_spaced((try given.get(name)).text()) }

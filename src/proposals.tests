@@ -1,12 +1,18 @@
-import ./paper { Mistake }
+import ./paper { Mistake, latest }
 
 fn request(body: Str) -> Request { parse("## A1: Title\n{body}")[0].request }
 
 test "a proposal has an id, a title and perhaps a mover" {
   expect parse("// A note.\n\n## A1: Go: now\nby: Ada\nremoves: Article 1\n## A2: B\nremoves: X")
     == [
-      Proposal { id: "A1", title: "Go: now", mover: "Ada", request: :remove("Article 1") },
-      Proposal { id: "A2", title: "B", mover: none, request: :remove("X") },
+      Proposal {
+        id: "A1",
+        title: "Go: now",
+        mover: "Ada",
+        request: :remove("Article 1"),
+        edition: latest,
+      },
+      Proposal { id: "A2", title: "B", mover: none, request: :remove("X"), edition: latest },
     ]
   expect parse("").is_empty()
 }

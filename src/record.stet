@@ -2,7 +2,7 @@
 import json { Json }
 import ./agenda { Agenda }
 import ./draft { Draft }
-import ./paper { Mistake }
+import ./paper { Edition, Mistake }
 import ./proceedings { Proceedings, Step }
 import ./proposals { Proposal }
 
@@ -25,6 +25,19 @@ pub fn of(held: Proceedings) -> Record {
     proposals: plan.proposals.filter(proposal => received.has(proposal.id)),
     steps: held.entries.map(entry => entry.step),
   }
+}
+
+// Once a meeting has opened on the draft, it's always read in the same way.
+pub fn Record.draft_edition(self) -> Edition {
+  if @steps.is_empty() { paper.latest } else { @draft.edition }
+}
+
+// How each article and proposal that's been received was read, by its name.
+pub fn Record.editions(self) -> Map<Text, Edition> {
+  var editions = Map.of(@proposals, proposal => (proposal.id, proposal.edition))
+  if @steps.is_empty() { return editions }
+  for article in @draft.articles { editions[paper.label(article.heading)] = @draft.edition }
+  editions
 }
 
 // The draft is fixed once a meeting has opened on it.
