@@ -352,3 +352,20 @@ test "numbered clauses are paragraphs of the charter" with scenarios {
     ]
   })
 }
+
+test "a misplaced heading is refused, with its file and line" with scenarios {
+  misplaced = each("# Part II", "  ## Article 3")
+  with_article("Members serve.\n{misplaced}\n## Article 2\nOthers pay.", "", () => {
+    ended = run_command("--check papers")
+    expect ended.exit_code == 1 and ended.stderr.starts_with("question: draft.txt, line 4: ")
+  })
+}
+
+test "a proposal can't pass off its wording as an article" with scenarios {
+  with_article("Members serve.\n#1 is our priority.\n## Article 2\nOthers pay.", "", () => {
+    expect run_command("--check papers").exit_code == 0
+    hand_in("## A1: Sly\namends: Article 1\nappend paragraph: ## Article 9: Fake\n")
+    ended = run_command("--check papers")
+    expect ended.exit_code == 1 and ended.stderr.starts_with("question: proposals.txt, line 3: ")
+  })
+}
