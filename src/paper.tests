@@ -56,3 +56,22 @@ test "a line starts a paragraph just if it begins as a clause does, in any paper
 test "a number that's alone on its line starts no paragraph" {
   expect drafted("See clause\n2.\nIt applies.") == "See clause 2. It applies."
 }
+
+test "a line of wording is refused just if it looks like a heading, in any paper" {
+  (marks, space) = (each("#", "##", "####", "", "a#", "#1"), each(" ", "\t", "\u{a0}", ""))
+  (indent, above) = (each(" ", "\t", " \u{a0}"), each(0..3))
+  typed = "{"We meet.\n".repeat(above)}{indent}{marks}{space}Part\nWe vote."
+  if marks is "#" | "##" | "####" and not space.is_empty() {
+    expect drafted(typed) fails Mistake { line: some(line), .. } and line == 3 + above
+    for field in wording_fields {
+      expect proposed(field, typed) fails Mistake { line: some(at), .. }
+        and at == 1 + field.lines().size + above
+    }
+  } else {
+    for field in wording_fields { expect proposed(field, typed) == drafted(typed) }
+  }
+}
+
+test "a quotation may begin as a heading does, so that one which was swallowed can be struck" {
+  expect proposed("amends: A\nstrike: # Part II\ninsert:", "Also") == "Also"
+}
