@@ -56,14 +56,14 @@ None.
   the papers have changed since the program started, it has to be started again to open a meeting.
 - Quitting doesn't adjourn. A roll call that hasn't been recorded is dropped.
 - In the list of members, a comma or a line break always ends a name.
-- Only "##" in the first column begins an article. Below the title, a line like "# Part II" is part of
-  the article above it.
+- Only "##" in the first column begins an article. A quotation may begin as a heading does.
 - Quotations match whole words, with their case. A dash (—) separates words, and a hyphen or a slash
   doesn't. Line breaks and extra spaces don't count, and a no-break space becomes a plain one.
 - A draft or a proposal that a meeting has received keeps the reading that it had. In one that the
-  program of 2027-01-07 received, only a blank line or "- " starts a paragraph. A new proposal's
-  quotations are read as its target was, and its own wording by today's rules. Undoing a meeting's
-  opening frees what it received to be read afresh, which may take a restart.
+  program of 2027-01-07 received, only a blank line or "- " starts a paragraph, and a line like
+  "# Part II" is wording. A new proposal's quotations are read as its target was, and its own wording
+  by today's rules. Undoing a meeting's opening frees what it received to be read afresh, which may
+  take a restart.
 - Articles are never renumbered, and headings can't be amended. An article with no words left is
   dropped.
 - If record.json is missing, and output/ has a meeting's minutes or a charter, the folder is refused.

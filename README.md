@@ -46,6 +46,9 @@ unless you put a blank line above them. And a sentence that's wrapped just befor
 split there, so wrap it somewhere else. A quotation that crosses paragraphs has to break at the same
 places.
 
+A line of an article's text, or of the wording that a proposal puts in, is refused if it begins, after
+any indent, with one or more `#` and a space.
+
 **rules.txt** needs all five of these lines:
 
     members: Ada, Bashir, Chen, Dara, Emeka

@@ -125,6 +125,14 @@ test "a new proposal there has clauses of its own, and quotes the draft as it wa
   expect documents.working_draft(held.business).contains("shall:\n\n(a) meet; (b) keep the")
 }
 
+test "a new proposal there can strike a heading that was swallowed, and can't add one" {
+  _ = old_meeting()
+  io.append_lines("papers/proposals.txt", "## B: Tidy\namends: Article 1\nstrike: # Part II\n")
+  expect problem() == ""
+  io.append_lines("papers/proposals.txt", "insert: # Part 2\n")
+  expect problem().contains("looks like a heading")
+}
+
 test "a line break that would make a clause is an edit, once a meeting has read it as none" {
   _ = saved_meeting()
   write("draft.txt", short_draft.replace("ten", "10. Not"))

@@ -3,7 +3,7 @@ import unicode
 
 // The rules by which a paper's lines are read as wording. What a meeting has received keeps its
 // edition, so a change to those rules needs a new one. Records that name none are of the first, in
-// which only "- " began a clause.
+// which only "- " began a clause, and wording could hold a heading.
 pub type Edition = first | second
 
 pub const latest = Edition.second
@@ -77,6 +77,21 @@ pub fn prose(body: [Line], edition: Edition = latest) -> Text {
   }
 
   text
+}
+
+// Prose that may go into the charter.
+pub fn wording(body: [Line], edition: Edition) -> Text {
+  if edition is not :first and body.first_where(line => is_like_heading(line.text)) is some(line) {
+    fail line.mistake("this looks like a heading, which can't be part of the wording")
+  }
+
+  prose(body, edition)
+}
+
+fn is_like_heading(line: Str) -> Bool {
+  unindented = unicode.split_prefix_where(line, char => char.is_space()).1
+  (marks, rest) = unicode.split_prefix_where(unindented, char => char == '#')
+  not marks.is_empty() and rest.chars.first()?.is_space() == true
 }
 
 fn begins_clause(line: Str, edition: Edition) -> Bool {

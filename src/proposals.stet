@@ -139,7 +139,7 @@ fn parse_rewording(section: Section, given: Fields, editions: Editions) -> Rewor
 }
 
 fn wording(given: Fields, name: Str, editions: Editions) -> Text? {
-  paper.prose((try given.get(name)).body, editions.own)
+  paper.wording((try given.get(name)).body, editions.own)
 }
 
 // It's empty if it isn't given.
