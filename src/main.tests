@@ -369,3 +369,40 @@ test "a proposal can't pass off its wording as an article" with scenarios {
     expect ended.exit_code == 1 and ended.stderr.starts_with("question: proposals.txt, line 3: ")
   })
 }
+
+const duties = "The council shall:\n- keep the accounts;\n- publish releases."
+
+fn elections(after: Str) -> Text {
+  "## A1: Elections\namends: Article 1\nafter: {after}\ninsert paragraph: - hold elections;\n"
+}
+
+test "a list gains an item in the middle" with scenarios {
+  audit = "## A2: Audit\namends: Article 1\nafter: accounts;\ninsert: and audit them;\n"
+  with_article(duties, elections("accounts;") + audit, () => {
+    expect run_command("--check papers").stdout.lines().first_items(2) == [
+      "A2 (Audit): In Article 1, after “accounts;”, insert “and audit them;”.",
+      "A1 (Elections): In Article 1, after “accounts;”, add “- hold elections;” as a new paragraph.",
+    ]
+    expect adopted_paragraphs(3) == [
+      "The council shall:",
+      "- keep the accounts; and audit them;",
+      "- hold elections;",
+      "- publish releases.",
+    ]
+  })
+}
+
+test "a new item is set aside once the one that it follows is struck" with scenarios {
+  fewer = "## A2: Fewer\namends: Article 1\nstrike: - keep the accounts;\n"
+  with_article(duties, elections("accounts;") + fewer, () => {
+    expect adopted_paragraphs(2) == ["The council shall:", "- publish releases."]
+    expect saved("output/minutes.txt").contains("A1 (Elections) was set aside")
+  })
+}
+
+test "a new paragraph can't go in the middle of another" with scenarios {
+  with_article(duties, elections(each("keep", "accounts")), () => {
+    ended = run_command("--check papers")
+    expect ended.exit_code == 1 and ended.stderr.starts_with("question: proposals.txt: A1: ")
+  })
+}
