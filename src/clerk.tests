@@ -7,6 +7,7 @@ pub type Kind =
   | insert_after
   | insert_before
   | insert_between
+  | insert_paragraph
   | append
   | append_paragraph
   | substitute
@@ -80,7 +81,7 @@ fn field(name: Str, words: [Text]) -> Text {
 }
 
 // Returns the proposal, unless no paper could say it, and whether it has to be refused, because its
-// quotation is in doubt or it amends a removal.
+// quotation is in doubt, it amends a removal or it would put a paragraph inside another.
 pub fn Clerk.write_up(self, idea: Idea) -> (Sheet, Bool)? {
   name = "P{@sheets.size}"
   kind = idea.kind
@@ -113,13 +114,18 @@ fn quote(take sheet: Sheet, idea: Idea, original: [Text]) -> (Sheet, Bool)? {
   if original.is_empty() { return none }
   (left, right) = (Int(idea.context % 2), Int(idea.context / 2 % 2))
   (after_size, strike_size, before_size) = match idea.kind {
-    :insert_after => (left + 1, 0, 0)
+    :insert_after | :insert_paragraph => (left + 1, 0, 0)
     :insert_before => (0, 0, right + 1)
     :insert_between => (left + 1, 0, right + 1)
     else => (left, Int(idea.length % 3) + 1, right)
   }
 
-  start = Int(idea.first) % original.size
+  var start = Int(idea.first) % original.size
+  if idea.kind is :insert_paragraph and idea.length % 3 > 0 {
+    // Most of them look for the end of a paragraph.
+    while not ends_paragraph(original, start + after_size) { start += 1 }
+  }
+
   after = original[start..].first_items(after_size)
   sheet.from = start + after.size
   strike = original[sheet.from..].first_items(strike_size)
@@ -136,14 +142,18 @@ fn quote(take sheet: Sheet, idea: Idea, original: [Text]) -> (Sheet, Bool)? {
   }
 
   sheet.brief += field("after", after) + field("strike", strike) + field("before", before)
-  sheet.brief += field("insert", sheet.words)
+  is_paragraph = idea.kind is :insert_paragraph
+  sheet.brief += field(if is_paragraph { "insert paragraph" } else { "insert" }, sheet.words)
   quoted = after + strike + before
   is_in_doubt = any other in 0..original.size {
     other != start and original[other..].first_items(quoted.size) == quoted
   }
 
-  (sheet, is_in_doubt)
+  is_inside = is_paragraph and not ends_paragraph(original, sheet.to)
+  (sheet, is_in_doubt or is_inside)
 }
+
+fn ends_paragraph(words: [Text], gap: Int) -> Bool { gap >= words.size or words[gap] == new_paragraph }
 
 pub fn Sheet.is_open(self) -> Bool { @status is :pending | :postponed }
 
@@ -173,7 +183,7 @@ fn Sheet.reading(self) -> List<Text> {
 table closeness(kind: Kind) -> Int {
   :replace or :strike              => 0
   :insert_after or :insert_between => 1
-  :append_paragraph                => 3
+  :append_paragraph or :insert_paragraph => 3
   else                             => 2
 }
 
@@ -188,6 +198,11 @@ pub fn Clerk.pencil_in(edit self, index: Size) {
       for at in sheet.from..sheet.to { target.crossed_out.add(at) }
       var insertion = Insertion { rank: (closeness(kind), index), words: sheet.reading() }
       if kind is :append_paragraph { insertion.words.insert(0, new_paragraph) }
+      if kind is :insert_paragraph and not insertion.words.is_empty() {
+        insertion.words.insert(0, new_paragraph)
+        insertion.words.push(new_paragraph)
+      }
+
       target.gaps.get_or_insert(sheet.to, []).push(insertion)
     }
   }
@@ -209,7 +224,7 @@ fn Clerk.has_target(self, sheet: Sheet) -> Bool {
   if not target.is_open() or target.is_removed { return false }
   if sheet.kind == :remove { return true }
   target.substitute is none and match sheet.kind {
-    some(:insert_after) => target.still_has(sheet.from - 1, sheet.to)
+    some(:insert_after | :insert_paragraph) => target.still_has(sheet.from - 1, sheet.to)
     some(:insert_before) => target.still_has(sheet.from, sheet.to + 1)
     some(:insert_between) => target.still_has(sheet.from - 1, sheet.to + 1)
     else => target.still_has(sheet.from, sheet.to)
