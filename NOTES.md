@@ -32,7 +32,10 @@ None.
   adopted with no words still displaces its rivals.
 - An insertion isn't moot while the one word or mark next to it stands. One that goes after "ten
   coins." is still put when just the full stop is left.
-- Wording from `insert:` or `append:` runs on from its neighbour, even if it begins with "- ".
+- Wording from `insert:` or `append:` runs on from its neighbour, even if it begins as a clause does.
+- An inserted paragraph is moot when an insertion after the same words would be. If it ends a proposal
+  that goes in mid-paragraph, the words after that proposal start another paragraph. One that's
+  amended down to nothing leaves no break.
 - Business goes through the charter from the top. For one target, the proposal that goes furthest
   comes first, since it may make the others moot: removals, substitutes, changes of words (in reading
   order, the widest first) and then new paragraphs. Ties go as handed in.

@@ -78,6 +78,7 @@ of the members. A majority is a share of the votes that count, unless it says `o
 |-|-|
 | replace or delete words | `amends:`, `strike:` and perhaps `insert:`. If the words occur twice, add `after:` or `before:` |
 | insert words | `amends:`, `insert:`, and `after:` or `before:` |
+| insert a paragraph | `amends:`, `insert paragraph:`, and `after:` with words that end a paragraph |
 | add to the end | `amends:`, and `append:` or `append paragraph:` |
 | replace a whole text | `amends:` and `substitute:` |
 | remove an article | `removes: Article 3` |

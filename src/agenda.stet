@@ -3,7 +3,7 @@ import ./draft { Draft }
 import ./motions { Change, Motion, Span, Splice, is_in_order }
 import ./paper { Mistake }
 import ./proposals { Proposal, Request, Rewording }
-import ./words { Word }
+import ./words { Word, paragraph_break }
 
 // The id of the question on the whole charter.
 pub const final_id = "Final"
@@ -194,7 +194,9 @@ fn link(proposal: Proposal, targets: Targets, articles: [Article], proposals: [P
     :remove(_) => :remove
     :substitute(_, _) => :substitute
     :append(_, _) => :splice(Splice { struck: end, needed: end })
-    :append_paragraph(_, _) => :splice(Splice { struck: end, needed: end, opens_paragraph: true })
+    :append_paragraph(_, _) =>
+      :splice(Splice { struck: end, needed: end, layout: :appended_paragraph })
+    :insert_paragraph(_, after, _) => :splice(locate_paragraph(proposal, after, name, target_words))
     :reword(_, rewording) => :splice(locate(proposal, rewording, name, target_words))
     :add(_) => panic("a new article was linked above")
   }
@@ -230,6 +232,22 @@ fn locate(proposal: Proposal, rewording: Rewording, name: Str, target_words: [Wo
   }
 
   Splice { struck, needed }
+}
+
+fn locate_paragraph(proposal: Proposal, after: Text, name: Str, target_words: [Word]) -> Splice {
+  // It goes just after the words that the mover quoted, strikes none and splits no paragraph.
+  claim if succeeds {
+    is_placed_as_asked(Rewording { after }, target_words, result.struck)
+      and (result.struck.to == target_words.size
+        or target_words[result.struck.to] == paragraph_break)
+  }
+
+  splice = locate(proposal, Rewording { after }, name, target_words)
+  if target_words.get(splice.struck.to) is some(next) and next != paragraph_break {
+    fail mistake(proposal, "“{after}” doesn't end a paragraph of {name}")
+  }
+
+  Splice { ..splice, layout: :inserted_paragraph }
 }
 
 spec fn is_placed_as_asked(rewording: Rewording, target_words: [Word], struck: Span) -> Bool {
@@ -276,7 +294,7 @@ fn precedence(link: Link) -> (Int, Int, Int, Int) {
   match link.change {
     :remove => (article, 0, 0, 0)
     :substitute | :add(_) | :ratify => (article, 1, 0, 0)
-    :splice(splice) if splice.opens_paragraph => (article, 3, 0, 0)
+    :splice(splice) if splice.layout is not :run_on => (article, 3, 0, 0)
     :splice(splice) => (article, 2, splice.needed.from, splice.struck.from - splice.struck.to)
   }
 }

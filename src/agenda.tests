@@ -68,3 +68,13 @@ test "a word is found beside a dash or a no-break space" {
   expect refusal([aside, "B; amends: A; strike: founder"]).contains("more than once")
   expect refusal([aside, "B; amends: A; strike: {each("We", "two years")}"]) == ""
 }
+
+test "new paragraphs come last, as handed in, wherever they go" {
+  expect order([
+    "P; amends: Two; substitute: One.\n\n Two.",
+    "End; amends: P; append paragraph: a",
+    "Late; amends: P; after: Two.; insert paragraph: b",
+    "Early; amends: P; after: One.; insert paragraph: c",
+    "Words; amends: P; append: d",
+  ]) == "Words End Late Early P Final"
+}

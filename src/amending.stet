@@ -5,7 +5,7 @@ import ./motions { Motion, Splice }
 import ./words { Word, paragraph_break }
 
 // A word, the motion that supplied it and its position there. The draft's own words come from the
-// question on the whole charter. A break that opens an appended paragraph has no position.
+// question on the whole charter. A break that sets off a new paragraph has no position.
 pub data Piece { source: Size, at: Size?, word: Word }
 
 // Applies the adopted amendments to a proposal's words, or to an article's if `owner` is the last
@@ -56,11 +56,12 @@ pub fn amended(plan: Agenda, adopted: [Bool], owner: Size, article: Size) -> Lis
 
       prove marked.change(at, owner) == :splice(splice)
       if splice.struck.to != position { continue }
-      if splice.opens_paragraph {
-        pieces.push(Piece { source: at, at: none, word: paragraph_break })
-      }
-
-      pieces.append(amended(plan, adopted, at, article))
+      wording = amended(plan, adopted, at, article)
+      gap = Piece { source: at, at: none, word: paragraph_break }
+      is_set_off = splice.layout is :inserted_paragraph and not wording.is_empty()
+      if is_set_off or splice.layout is :appended_paragraph { pieces.push(gap) }
+      pieces.append(wording)
+      if is_set_off { pieces.push(gap) }
     }
 
     is_struck = splices.any(((_, splice)) => splice.struck.from <= position < splice.struck.to)

@@ -153,7 +153,9 @@ fn quote(take sheet: Sheet, idea: Idea, original: [Text]) -> (Sheet, Bool)? {
   (sheet, is_in_doubt or is_inside)
 }
 
-fn ends_paragraph(words: [Text], gap: Int) -> Bool { gap >= words.size or words[gap] == new_paragraph }
+fn ends_paragraph(words: [Text], gap: Int) -> Bool {
+  gap >= words.size or words[gap] == new_paragraph
+}
 
 pub fn Sheet.is_open(self) -> Bool { @status is :pending | :postponed }
 
@@ -181,10 +183,10 @@ fn Sheet.reading(self) -> List<Text> {
 
 // At one place, words stay nearest to what they replace or were quoted beside.
 table closeness(kind: Kind) -> Int {
-  :replace or :strike              => 0
-  :insert_after or :insert_between => 1
+  :replace or :strike                    => 0
+  :insert_after or :insert_between       => 1
   :append_paragraph or :insert_paragraph => 3
-  else                             => 2
+  else                                   => 2
 }
 
 pub fn Clerk.pencil_in(edit self, index: Size) {

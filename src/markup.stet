@@ -45,8 +45,12 @@ pub spec fn Markup.inserted_by(self, at: Size, owner: Size, place: Int) -> [Piec
 
   some(:splice(splice)) = @change(at, owner) else return []
   if splice.struck.to != place { return [] }
-  if not splice.opens_paragraph { return @wording(at) }
-  [Piece { source: at, at: none, word: paragraph_break }] + @wording(at)
+  gap = Piece { source: at, at: none, word: paragraph_break }
+  match splice.layout {
+    :run_on => @wording(at)
+    :appended_paragraph => [gap] + @wording(at)
+    :inserted_paragraph => if @wording(at).size == 0 { [] } else { [gap] + @wording(at) + [gap] }
+  }
 }
 
 // The word that was first written at this place, unless it's struck.

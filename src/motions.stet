@@ -8,16 +8,19 @@ import ./words { Word }
 // so a motion can't come to mean some other words that happen to read the same.
 pub data Span { from: Size, to: Size }
 
+// The breaks around the words that are put in. An appended paragraph has one before it, even if
+// it's amended down to nothing. An inserted one has one on each side, unless it has no words.
+pub type Layout = run_on | appended_paragraph | inserted_paragraph
+
 // The motion's words go in place of `struck`, which is empty for an insertion. `needed` has the
 // words that must still stand: those that it strikes, or else those that it goes next to.
-pub data Splice { struck: Span, needed: Span, opens_paragraph: Bool = false }
+pub data Splice { struck: Span, needed: Span, layout: Layout = :run_on }
   where struck.from == struck.to or needed == struck
 
-// Whether it's within a text of this many words. Only what's appended can need none of them, or
-// open a paragraph.
+// Whether it's within a text of this many words. Only what's appended can need none of them.
 pub fn Splice.fits(self, size: Size) -> Bool {
   @needed.from <= @struck.from <= @struck.to <= @needed.to <= size
-    and (@needed.from == size or (@needed.from < @needed.to and not @opens_paragraph))
+    and (@needed.from == size or (@needed.from < @needed.to and @layout is not :appended_paragraph))
 }
 
 pub type Change = remove | substitute | splice(Splice) | add(label: Text) | ratify

@@ -28,6 +28,7 @@ const lookalikes: [Str] = [
 // Each way that a proposal can give wording, up to where that begins.
 const wording_fields: [Str] = [
   "amends: A\nstrike: x\ninsert:",
+  "amends: A\nafter: x\ninsert paragraph:",
   "amends: A\nappend:",
   "amends: A\nappend paragraph:",
   "amends: A\nsubstitute:",

@@ -23,6 +23,8 @@ pub fn motion(plan: Agenda, standings: [Standing], at: Size) -> Text {
     :reword(target, rewording) => "In {target}, {reword(rewording, text)}."
     :append(target, _) => "At the end of {target}, add {quoted}."
     :append_paragraph(target, _) => "At the end of {target}, add {quoted} as a new paragraph."
+    :insert_paragraph(target, after, _) =>
+      "In {target}, after “{after}”, add {quoted} as a new paragraph."
     :substitute(target, _) => "For the whole text of {target}, substitute {quoted}."
     :remove(target) => "Remove {target}."
     :add(article) => "Add “{article.heading}”, reading {quoted}."

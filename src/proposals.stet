@@ -15,6 +15,7 @@ pub type Request =
   | reword(target: Text, rewording: Rewording)
   | append(target: Text, text: Text)
   | append_paragraph(target: Text, text: Text)
+  | insert_paragraph(target: Text, after: Text, text: Text)
   | substitute(target: Text, text: Text)
   | remove(target: Text)
   | add(NewArticle)
@@ -29,7 +30,7 @@ pub data NewArticle { heading: Text, follows: Text?, text: Text }
 pub fn Request.target(self) -> Text? {
   match self {
     :reword(target, _) | :substitute(target, _) | :remove(target) => target
-    :append(target, _) | :append_paragraph(target, _) => target
+    :append(target, _) | :append_paragraph(target, _) | :insert_paragraph(target, _, _) => target
     :add(_) => none
   }
 }
@@ -39,14 +40,15 @@ pub fn Request.new_text(self) -> Text {
   match self {
     :reword(_, rewording) => rewording.insert
     :append(_, text) | :append_paragraph(_, text) | :substitute(_, text) => text
+    :insert_paragraph(_, _, text) => text
     :remove(_) => ""
     :add(article) => article.text
   }
 }
 
 const field_names: [Str] = [
-  "by", "amends", "after", "strike", "before", "insert", "append", "append paragraph", "substitute",
-  "removes", "adds", "follows", "text",
+  "by", "amends", "after", "strike", "before", "insert", "insert paragraph", "append",
+  "append paragraph", "substitute", "removes", "adds", "follows", "text",
 ]
 
 // `received` has the edition of each article and proposal that a meeting has received, by its name.
@@ -109,6 +111,15 @@ fn parse_request(section: Section, given: Fields, editions: Editions) -> (Reques
 
   if wording(given, "append paragraph", editions) is some(text) {
     return (:append_paragraph(target, text), ["amends", "append paragraph"])
+  }
+
+  if wording(given, "insert paragraph", editions) is some(text) {
+    after = quotation(given, "after", editions)
+    if after.is_empty() {
+      fail section.mistake(`say where the paragraph goes, with "after:"`)
+    }
+
+    return (:insert_paragraph(target, after, text), ["amends", "after", "insert paragraph"])
   }
 
   (

@@ -24,6 +24,7 @@ test "each kind of request is read" {
     == :reword("X", Rewording { after: "a", before: "b", insert: "c" })
   expect request("amends: X\nappend: a") == :append("X", "a")
   expect request("amends: X\nappend paragraph: a") == :append_paragraph("X", "a")
+  expect request("amends: X\nafter: a\ninsert paragraph: b") == :insert_paragraph("X", "a", "b")
   expect request("amends: X\nsubstitute:\n  a\n\n  b\n") == :substitute("X", "a\n\nb")
   expect request("adds: Y: New\nfollows: X\ntext: a")
     == :add(NewArticle { heading: "Y: New", follows: "X", text: "a" })
@@ -36,6 +37,8 @@ test "a proposal that's incomplete is refused" {
     "amends: X",
     "amends: X\ninsert: a",
     "amends: X\nafter: a",
+    "amends: X\ninsert paragraph: a",
+    "amends: X\nbefore: a\ninsert paragraph: b",
     "adds: Y",
     "adds: :\ntext: a",
   )
@@ -45,6 +48,9 @@ test "a proposal that's incomplete is refused" {
 
 test "no field is silently left out" {
   expect request("amends: X\nstrike: a\nsubstitute: b") fails Mistake { line: 3, .. }
+  expect request(
+    "amends: X\n{each("strike", "before", "insert")}: a\nafter: b\ninsert paragraph: c"
+  ) fails Mistake { line: 3, .. }
   expect request("removes: X\namends: X") fails Mistake { line: 3, .. }
   expect request("amends: X\ntext: b\nstrike: a") fails Mistake { line: 3, .. }
 }

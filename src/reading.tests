@@ -75,3 +75,26 @@ test "a substitute that comes back from postponement replaces what was adopted m
   put(edit business, "S")
   expect texts(working_draft(business))[0] == "New."
 }
+
+test "an inserted paragraph stands alone, even in a proposal whose words others follow" {
+  expect all_adopted([
+    "A; amends: Two; before: Dues; insert: We pay.",
+    "B; amends: A; after: pay.; insert paragraph: Yearly.",
+    "C; amends: B; strike: Yearly; insert: Monthly",
+  ])[1] == "We pay.\n\nMonthly.\n\nDues are ten coins."
+}
+
+test "an inserted paragraph keeps two others apart, unless it's amended down to nothing" {
+  (amendment, expected) = each(("Mid", "One.\n\n.\n\nTwo."), ("Mid.", "One and Two."))
+  var business = business_of([
+    "P; amends: Two; substitute: One.\n\n Two.",
+    "Join; amends: P; strike: .\n\n Two; insert: and Two",
+    "A; amends: P; after: One.; insert paragraph: Mid.",
+    "B; amends: A; strike: {amendment}",
+  ])
+  business.postpone(business.agenda.position("Join"))
+  for id in ["B", "A"] { put(edit business, id) }
+  business.resume()
+  while business.question() is some(at) { put(edit business, business.agenda.motions[at].id) }
+  expect texts(working_draft(business))[1] == expected
+}
