@@ -78,3 +78,20 @@ test "new paragraphs come last, as handed in, wherever they go" {
     "Words; amends: P; append: d",
   ]) == "Words End Late Early P Final"
 }
+
+// These are written out apart from the program's own lists, so that a mark can't be lost from both.
+const opening_marks: [Str] = ["(", "[", "\"", "'", "“", "‘", "«", "¿", "¡"]
+const closing_marks: [Str] = [")", "]", "\"", "'", "”", "’", "»", ".", ",", ";", ":", "!", "?"]
+
+test "no mark hides a word from a quotation" {
+  marked = if each(true, false) {
+    "{each(opening_marks)}council"
+  } else {
+    "council{each(closing_marks)}"
+  }
+
+  quoting = "B; amends: A; strike: council"
+  expect refusal(["A; amends: Two; append: Pay the {marked}\n now.", quoting]) == ""
+  expect refusal(["A; amends: Two; append: Pay the {marked}\n the council waits.", quoting])
+    .contains("“council” is in A more than once")
+}

@@ -406,3 +406,12 @@ test "a new paragraph can't go in the middle of another" with scenarios {
     expect ended.exit_code == 1 and ended.stderr.starts_with("question: proposals.txt: A1: ")
   })
 }
+
+test "a word that's there twice is refused, though a semicolon follows one" with scenarios {
+  treasurer = proposals_text(["A1; amends: Article 1; strike: council; insert: treasurer"])
+  with_article("Fees go to the council; the council keeps them.", treasurer, () => {
+    ended = run_command("--check papers")
+    expect ended.exit_code == 1
+      and ended.stderr.contains("“council” is in Article 1 more than once")
+  })
+}
