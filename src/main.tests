@@ -415,3 +415,25 @@ test "a word that's there twice is refused, though a semicolon follows one" with
       and ended.stderr.contains("“council” is in Article 1 more than once")
   })
 }
+
+test "undo stops at an adjournment" with scenarios {
+  with_terms(() => {
+    first = start_showing("Not in session")
+    press(first, open_meeting + all_aye + "j", "Adjourn?")
+    prompt = screen(first)
+    press(first, "y", "Meeting 1 was adjourned.")
+    adjourned = (saved("record.json"), documents_in("output"))
+    press(first, "u", "can't be undone")
+    first.type_text("yq")
+    expect first.wait_for_exit(5s) == 0 and prompt.contains("can't be undone")
+
+    second = start_showing("Not in session")
+    press(second, "u", "can't be undone")
+    expect (saved("record.json"), documents_in("output")) == adjourned
+    press(second, open_meeting + all_aye + "uy", "Undone: The charter as a whole was adopted")
+    press(second, "uy", "Undone: Meeting 2 was called to order")
+    press(second, "u", "can't be undone")
+    expect screen(second).contains("✓ A1")
+    expect (saved("record.json"), documents_in("output")) == adjourned
+  })
+}
