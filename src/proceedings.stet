@@ -259,6 +259,9 @@ pub fn Proceedings.last_action(self) -> Size? {
 
 // The proceedings as they were before the chair's last step.
 pub fn Proceedings.undone(self) -> Proceedings {
+  // It takes back nothing up to an adjournment.
+  claim if succeeds { keeps_adjourned_meetings(self, result) }
+
   end = @last_action() else fail Refusal { message: "There's nothing to undo." }
   var earlier = Proceedings.new(@business.agenda)
   for entry in @entries[..end] { earlier.add(entry.step) }
@@ -302,6 +305,16 @@ spec fn is_roll_call(earlier: [Frozen<Entry>], step: Step, id: Str, roll: Roll) 
     and call.votes == roll.votes
     and roll.rules == meeting.rules
     and meeting.admits(roll.votes)
+}
+
+// Each meeting that was adjourned still has just the steps that it had.
+pub spec fn keeps_adjourned_meetings(before: Proceedings, after: Proceedings) -> Bool {
+  every end, entry in before.entries {
+    if entry.step is :adjourned {
+      end < after.entries.size
+        and every at in 0..=end { after.entries[at].step == before.entries[at].step }
+    }
+  }
 }
 
 spec fn stays_postponed(before: Business, after: Business) -> Bool {

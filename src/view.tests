@@ -253,6 +253,17 @@ test "whatever keys are pressed on any screen, a restart finds what was on it" (
   expect restarted().app.held == chair.app.held
 }
 
+test "whatever keys are pressed, an adjourned meeting's minutes stay" (choices: [u8]) {
+  var chair = Chair(), closed = ""
+  _ = chair.press(open + carried)
+  keys: [Str] = [open, carried, "p", "wy", "jy", "uy", "uy", "uy"]
+  for choice in choices.first_items(25) {
+    _ = chair.press(keys[choice % keys.size])
+    expect saved_minutes().starts_with(closed)
+    if chair.app.held.meeting() is none { closed = saved_minutes() }
+  }
+}
+
 const late_and_moot = "## A14: Late\namends: Article 2\nstrike: years\n"
 
 test "between meetings, a new proposal isn't previewed against words that may be gone" {
