@@ -19,6 +19,8 @@ roll, `y` for each member, and Enter to record the result.
 | In attendance | `y` present, `n` absent, `e` everyone. Enter records and Esc cancels. |
 | For a long text | Page Up and Page Down |
 
+An adjournment can't be undone, so undo never reaches an earlier meeting.
+
 Each step is saved in the folder's `record.json`, so you can quit and carry on later. The folder's
 `output/` has `charter.txt`, `working-draft.txt` and `minutes.txt`, which are rewritten at each step.
 `charter.txt` has no wording until the last question, on the whole charter, is adopted.

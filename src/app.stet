@@ -3,10 +3,11 @@ import time { Date }
 import ./ballot { Ballot }
 import ./folder
 import ./phrases
-import ./proceedings { Opening, Proceedings, RollCall, Step }
+import ./proceedings { Opening, Proceedings, RollCall, Step, keeps_adjourned_meetings }
 import ./voting { Rules }
 
 const nothing_to_put = "No more questions can be put at this meeting."
+const undo_warning = "This can't be undone, and nor can any step before it."
 
 // Attendance that's being taken.
 pub data Register { members: List<Text>, present: List<Bool>, cursor: Size = 0 }
@@ -30,6 +31,8 @@ pub type App {
 }
   // The proceedings on the screen change only to ones that have been saved.
   claim every method { identical(@held, old @held) or was_saved(@held) }
+  // Nothing that the chair does changes the steps of an adjourned meeting.
+  claim every method except [commit] { keeps_adjourned_meetings(old @held, @held) }
   // No document is overwritten until what the record lacks has been kept.
   claim every method {
     before folder.write_documents(_, _) { old @may_overwrite or folder.keep_unrecorded returned _ }
@@ -256,7 +259,7 @@ pub fn App.prompt(self, action: Action) -> Text {
   plan = @held.business.agenda
   match action {
     :withdraw => "Withdraw {phrases.name(plan, @selected)}? Any open amendments to it fall too."
-    :adjourn => "Adjourn? Whatever is still open is carried to the next meeting."
+    :adjourn => "Adjourn? Whatever is still open is carried to the next meeting.\n\n{undo_warning}"
     :undo => "Strike this from the record?\n\n{@last_summary()}"
   }
 }

@@ -23,8 +23,9 @@ type Move =
   | adjourn
   | undo
 
-// `past` has the clerk as it was before each move that can be undone.
-data Game { clerk: Clerk, held: Proceedings, past: List<Clerk> = [] }
+// `past` has the clerk as it was before each move of this meeting, and `closed` has the minutes of
+// the meetings before it.
+data Game { clerk: Clerk, held: Proceedings, past: List<Clerk> = [], closed: Text = "" }
 
 fn parsed(briefs: [Text]) -> List<Proposal> {
   proposals.parse(proposals_text(briefs.map(brief => brief[..])))
@@ -106,6 +107,7 @@ fn Game.adopt(edit self, index: Size) {
 
 fn Game.meet_again(edit self) {
   @held.add(:adjourned)
+  (@past, @closed) = ([], documents.minutes(@held))
   @compare()
   @held.add(opening())
   for edit sheet in @clerk.sheets {
@@ -168,7 +170,7 @@ fn Game.hand_in(edit self, idea: Idea) {
 
 // Proposals that were handed in since that step stay in the papers.
 fn Game.undo(edit self) {
-  var earlier = @past.pop() else return
+  var earlier = @past.pop() else return @undo_opening()
   for sheet in @clerk.sheets[earlier.sheets.size..] {
     earlier.sheets.push(Sheet { ..sheet, status: :pending })
   }
@@ -179,8 +181,17 @@ fn Game.undo(edit self) {
   @held.receive_new()
 }
 
+// Undo goes no further back than the opening, so the meeting is opened again.
+fn Game.undo_opening(edit self) {
+  @held = @held.undone()
+  expect @held.undone() fails Refusal { .. }
+  @held.add(opening())
+  @held.receive_new()
+}
+
 fn Game.play(edit self, move: Move) {
   (clerk_before, action_before) = (copy @clerk, @held.last_action())
+  meeting = @held.meetings_held()
   minuted = documents.minutes(@held)
   match move {
     :adopt | :adopt_too | :reject if @held.business.question() is none => @meet_again()
@@ -197,10 +208,15 @@ fn Game.play(edit self, move: Move) {
     :undo => @undo()
   }
 
-  // What's been minuted never changes, unless it's undone.
-  expect move is :undo or documents.minutes(@held).starts_with(minuted)
+  // What's been minuted never changes, unless it's undone in its own meeting.
+  expect documents.minutes(@held).starts_with(if move is :undo { @closed } else { minuted })
 
-  if move is not :undo and @held.last_action() != action_before { @past.push(clerk_before) }
+  if move is not :undo
+      and @held.last_action() != action_before
+      and @held.meetings_held() == meeting {
+    @past.push(clerk_before)
+  }
+
   @clerk.tidy()
   @compare()
 }

@@ -263,6 +263,11 @@ pub fn Proceedings.undone(self) -> Proceedings {
   claim if succeeds { keeps_adjourned_meetings(self, result) }
 
   end = @last_action() else fail Refusal { message: "There's nothing to undo." }
+  if @entries[end].step is :adjourned {
+    number = @entries[end].meeting.number
+    fail Refusal { message: "Meeting {number} was adjourned, and that can't be undone." }
+  }
+
   var earlier = Proceedings.new(@business.agenda)
   for entry in @entries[..end] { earlier.add(entry.step) }
   earlier

@@ -83,8 +83,17 @@ test "the charter can't be withdrawn, and its vote ends the business" {
 test "undoing a step also brings back what it set aside" {
   before = in_session(["R; removes: One", papers[0], papers[1]])
   var after = copy before
-  after.add(each(vote("R"), :withdrawn("A"), :postponed("Final"), :adjourned))
+  after.add(each(vote("R"), :withdrawn("A"), :postponed("Final")))
   expect after.undone() == before
   expect before.undone().entries.is_empty()
   expect before.undone().undone() fails Refusal { .. }
+}
+
+test "an adjournment can't be undone, and the next opening can" {
+  var adjourned = in_session(papers)
+  adjourned.add(:adjourned)
+  var reopened = copy adjourned
+  reopened.add(opening())
+  expect reopened.undone() == adjourned
+  expect adjourned.undone() fails Refusal { .. }
 }
