@@ -49,18 +49,6 @@ pub fn minutes(proceedings: Proceedings) -> Text {
   text
 }
 
-// Whether documents that were found say anything that these proceedings don't. One that's missing
-// is given as empty.
-pub fn are_unrecorded(held: Proceedings, found_minutes: [u8], found_charter: [u8]) -> Bool {
-  has_charter = not found_charter.is_empty() and found_charter != no_charter.bytes
-  if has_charter and found_charter != charter(held.business).bytes { return true }
-
-  // Until a meeting opens, the draft's title can change, and the minutes have nothing else.
-  is_just_title = found_minutes.starts_with(minutes_title) and not found_minutes.trim().has('\n')
-  if held.entries.is_empty() and is_just_title { return false }
-  not minutes(held).bytes.starts_with(found_minutes)
-}
-
 fn item(summary: Str, lines: [Text]) -> Text {
   "\n{summary}\n" + lines.map(line => "    {line.replace("\n\n", "\n\n    ")}\n").join("")
 }
@@ -140,4 +128,32 @@ fn names(meeting: Meeting, is_wanted: fn(Size) -> Bool) -> Text {
 // A line, unless it would list nothing.
 fn listed(label: Str, items: Str) -> List<Text> {
   if items.is_empty() { [] } else { ["{label}: {items}"] }
+}
+
+// The documents that a start finds. One that's missing is empty.
+pub data Found { charter: List<u8>, working_draft: List<u8>, minutes: List<u8> }
+
+pub fn Found.says_more_than(self, held: Proceedings) -> Bool {
+  has_charter = not @charter.is_empty() and @charter != no_charter.bytes
+  if has_charter and @charter != charter(held.business).bytes { return true }
+
+  // With the minutes lost, the working draft may be all that's left of a vote.
+  if @minutes.is_empty() {
+    return not @working_draft.is_empty() and not was_working_draft(held, @working_draft)
+  }
+
+  // Until a meeting opens, the draft's title can change, and the minutes have nothing else.
+  is_just_title = @minutes.starts_with(minutes_title) and not @minutes.trim().has('\n')
+  if held.entries.is_empty() and is_just_title { return false }
+  not minutes(held).bytes.starts_with(@minutes)
+}
+
+fn was_working_draft(held: Proceedings, text: [u8]) -> Bool {
+  var earlier = Proceedings.new(held.business.agenda)
+  for entry in held.entries {
+    if text == working_draft(earlier.business).bytes { return true }
+    earlier.add(entry.step) catch refusal { panic("this step was taken before: {refusal.message}") }
+  }
+
+  text == working_draft(earlier.business).bytes
 }

@@ -93,17 +93,13 @@ pub fn save_record(folder: Path, held: Proceedings) {
 // Copies the documents if writing them again would lose anything, and returns where they went.
 pub fn keep_unrecorded(folder: Path, held: Proceedings) -> Text? {
   var trouble: Problem? = none
-  minutes = read_if_there("{folder}/output/minutes.txt") catch problem {
-    trouble = problem
-    none
+  found = documents.Found {
+    charter: read_document("{folder}/output/charter.txt", edit trouble),
+    working_draft: read_document("{folder}/output/working-draft.txt", edit trouble),
+    minutes: read_document("{folder}/output/minutes.txt", edit trouble),
   }
 
-  charter = read_if_there("{folder}/output/charter.txt") catch problem {
-    trouble = problem
-    none
-  }
-
-  if documents.are_unrecorded(held, minutes else [], charter else []) {
+  if found.says_more_than(held) {
     return copy_documents(folder) catch e {
       fail Problem {
         message: "record.json may be out of date, and the documents can't be copied: {e.unquoted()}",
@@ -113,6 +109,16 @@ pub fn keep_unrecorded(folder: Path, held: Proceedings) -> Text? {
 
   if trouble is some(problem) { fail Unreadable { message: problem.message } }
   none
+}
+
+// One that can't be read is taken as empty, since the others may still have to be kept.
+fn read_document(file: Path, edit trouble: Problem?) -> List<u8> {
+  contents = read_if_there(file) catch problem {
+    trouble = problem
+    none
+  }
+
+  contents else []
 }
 
 fn copy_documents(folder: Path) -> Text {

@@ -437,3 +437,13 @@ test "undo stops at an adjournment" with scenarios {
     expect (saved("record.json"), documents_in("output")) == adjourned
   })
 }
+
+test "with the minutes lost too, a working draft that has a vote's last trace is kept"
+    with scenarios {
+  with_terms(() => {
+    _ = adopt_and_put_back_record()
+    for name in ["minutes.txt", "charter.txt"] { scenarios.remove_file("papers/output/{name}") }
+    expect first_screen().contains("output/kept-1")
+    expect saved("output/kept-1/working-draft.txt").contains("Members serve one year.")
+  })
+}

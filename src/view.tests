@@ -437,15 +437,18 @@ fn documents_in(name: Str) -> List<List<u8>?> {
   document_names.map(document => Fs.files.get("papers/{name}/{document}").map(bytes => copy bytes))
 }
 
-// A copy of the folder, as some step left it.
-data Backup { record: List<u8>, documents: List<List<u8>?> }
+// A copy of the folder, as some step left it. `drafts` has the working drafts that led up to it.
+data Backup { record: List<u8>, documents: List<List<u8>?>, drafts: List<List<u8>?> }
 
 // Adopts the charter, undoes that and the last amendment, and adopts a different charter.
 fn backups() -> List<Backup> {
-  var chair = Chair(), taken = List<Backup>()
+  var chair = Chair(), taken = List<Backup>(), drafts = List<List<u8>?>()
   for keys in [open, carried.repeat(9), carried, carried, "uyuy\rnnnnnnnnn\r", carried, "jy"] {
     _ = chair.press(keys)
-    taken.push(Backup { record: io.read("papers/record.json"), documents: documents_in("output") })
+    if keys.starts_with("uy") { drafts.truncate(2) }
+    documents = documents_in("output")
+    drafts.push(documents[2])
+    taken.push(Backup { record: io.read("papers/record.json"), documents, drafts })
   }
 
   taken
@@ -471,9 +474,10 @@ test "whatever is put back, a start keeps the documents just if they'd lose a de
     loses_charter =
       found[0] is some(charter) and charter.contains("##") and charter != due.documents[0]
     loses_minutes = found[1] is some(minutes) and due.documents[1]?.starts_with(minutes) != true
-    notice = restarted().app.notice.text
-    expect notice.contains("output/kept-{kept.size + 1}") == (loses_charter or loses_minutes)
-    if loses_charter or loses_minutes { kept.push(found) }
+    loses_last_trace = found[1] is none and found[2] is not none and not due.drafts.has(found[2])
+    is_kept = loses_charter or loses_minutes or loses_last_trace
+    expect restarted().app.notice.text.contains("output/kept-{kept.size + 1}") == is_kept
+    if is_kept { kept.push(found) }
 
     expect documents_in("output") == due.documents
     for at, documents in kept { expect documents_in("output/kept-{at + 1}") == documents }
@@ -484,10 +488,12 @@ test "whatever is put back, a start keeps the documents just if they'd lose a de
 test "documents that can't be read aren't overwritten, and are kept once they can be" {
   taken = backups()
   io.save("papers/record.json", taken[0].record)
-  Fs.denied = ["papers/output/minutes.txt"]
-  expect App.new("papers", folder.load("papers"), today) fails folder.Problem { .. }
+  for name in ["minutes.txt", "charter.txt"] {
+    Fs.denied.push("papers/output/{name}")
+    expect App.new("papers", folder.load("papers"), today) fails folder.Problem { .. }
+  }
 
-  Fs.denied = ["papers/output/minutes.txt", "papers/output/charter.txt"]
+  Fs.denied.push("papers/output/working-draft.txt")
   var chair = restarted()
   expect chair.app.notice.text.contains("output folder is out of date")
   expect documents_in("output") == taken.last()?.documents
