@@ -100,7 +100,7 @@ proposals that a meeting has received. That it receives all of them is only test
 
 1. No proposal is settled while an amendment to it is left open, and a settled one never changes.
    Unless something is postponed, there's a question to put until all are settled. Undo starts again
-   from the earlier steps, and which step it takes back is only tested, as is the order of rivals.
+   from the earlier steps. That it takes back just the last is only tested, as is the order of rivals.
 2. A question is adopted exactly when its roll call has the quorum, the majority and at least one aye,
    in exact arithmetic, by the rules that its own meeting opened with. Whatever is adopted has such a
    roll call among the steps, in which only those present voted. With a quorum, a proper roll call is
@@ -113,9 +113,11 @@ proposals that a meeting has received. That it receives all of them is only test
    left, once and in the agenda's order. An article has the words of the draft, and of each proposal
    that was adopted along with all that it amends, less those that were struck, replaced or removed.
    Each is there once and in order, an amendment's words are at the place that it names, and there
-   are no others. Looking up a quotation gives a place that has just those words. Reading the papers,
-   dividing text into words, the rest of linking a proposal to its target, where a new article goes,
-   the headings, the spacing and writing the file are only tested.
+   are no others. Looking up a quotation gives a place that has just those words, and for an
+   inserted paragraph, one at the end of a paragraph. Reading the papers, dividing text into
+   paragraphs and words, refusing a quotation that occurs twice, the rest of linking a proposal to
+   its target, where a new article goes, the headings, the spacing and writing the file are only
+   tested.
 4. A vote on an amendment to the draft leaves its article as the preview had it for that outcome, and
    the reading "as it stands" was true. A vote on an amendment to a proposal does the same for that
    proposal's preview. No other article changes, and no step but a vote adopts anything. The charter
@@ -133,6 +135,12 @@ proposals that a meeting has received. That it receives all of them is only test
    keep the received proposals as they were. That loading makes those checks, that the file reads
    back, that a late proposal changes no earlier decision, and that an announced vote survives a
    crash, a power cut or a full disk, are only tested.
+8. No document is written until the check for what the record lacks has run to its end. That the
+   check keeps the right documents, whole, whatever fails, is only tested.
+9. No key changes or takes back the steps of a meeting that was adjourned. That the same steps give
+   the same minutes is only tested.
+
+Rule 10 is only tested, on [a folder](test/old_folder) that the program of 2027-01-07 met in.
 
 ## What's only tested, or checked as it runs
 The agenda is checked as it's made, to have each amendment ahead of its target and within that
@@ -142,7 +150,11 @@ Generated meetings are compared with a plain model after every move, for where e
 both readings of each open one, and the whole text with its headings. They have every kind of
 proposal, repeated words, punctuation, late proposals, adjournments and undo, and they postpone or
 withdraw any motion. Some of their roll calls lack a quorum. No move but undo may change what's
-already in the minutes.
+already in the minutes, and undo only within its own meeting.
+
+Starts are tried on generated mixes of older, newer and missing files. Each kind of clause and of
+misplaced heading is tried in the draft and in each kind of wording, and each opening and closing mark
+beside a quoted word.
 
 On the example's papers, the readings on the screen are compared with the files after each vote,
 generated keys with the saved roll call, and `--check` with the questions that are then put. The
