@@ -16,20 +16,34 @@ None.
 9. Nothing that the chair does changes the minutes of an adjourned meeting.
 10. A folder that the program of 2027-01-07, or a later one, has met in still opens, with the same
     charter and minutes. Nothing is owed to earlier builds.
+11. A reading starts from exactly the text that the one before it left: the same headings, words and
+    paragraphs, in the same order.
+12. No proposal is put in any reading but its own.
+13. No proposal or vote of a later reading changes an earlier reading's decisions, or their minutes.
 
 ## Other rules
 - The draft's own wording is adopted only by a last vote on the whole charter, as amended. Articles
-  get no votes of their own. If that vote fails, there is no charter and no more business.
+  get no votes of their own. If that vote fails, there is no charter, and the only business left, at
+  that meeting or a later one, is the motion for a further reading.
+- That motion needs the quorum and an amendment's majority, and may be moved again if it fails. It's
+  refused while anything of this reading is postponed or a proposal is pending, once the charter is
+  adopted, and if a proposal for the next reading doesn't fit the working draft.
+- It's also refused if the proposals have changed since the program started, even during its roll
+  call, which is then dropped. Comments, rewrapped lines and the other papers don't count.
+- A proposal for a later reading waits, and can be edited or deleted. A start checks only its form, and
+  that its id isn't "Final" or another proposal's. An id that's an article's name is refused only when
+  the proposal is tried on its own reading's draft, since the name may be free by then.
+- A further reading can begin with no proposals, and even with no articles.
 - It takes no vote to postpone or withdraw. The chair records either one, and needs only a quorum.
 - Undo stops at an adjournment. Short of that, it goes back any number of steps, even past the
   charter's adoption or the meeting's opening, and leaves no trace in the minutes. That's the one
   exception to rule 7.
-- A proposal quotes its target as that was first written, so it can't amend words that an adopted
-  amendment put in. A substitute for the whole article can replace such words, unless it was a
-  substitute or a new article that brought them.
-- An article whose words have all been struck is still a target. A proposal to add to it, substitute
-  for it or remove it is put, and an addition then becomes the whole article. A new article that's
-  adopted with no words still displaces its rivals.
+- A proposal quotes another as that was first written, and an article as the reading began. So it
+  can't amend words that an amendment put in during the same reading. A substitute for the whole
+  article can replace such words, unless it was a substitute or a new article that brought them.
+- An article whose words have all been struck is still a target, until the reading ends. A proposal to
+  add to it, substitute for it or remove it is put, and an addition then becomes the whole article. A
+  new article that's adopted with no words still displaces its rivals.
 - An insertion isn't moot while the one word or mark next to it stands. One that goes after "ten
   coins." is still put when just the full stop is left.
 - Wording from `insert:` or `append:` runs on from its neighbour, even if it begins as a clause does.
@@ -51,7 +65,8 @@ None.
   overrides the changes already made to its target.
 - A proposal's open amendments are postponed with it, and set aside if it's withdrawn or moot. A
   postponed amendment holds up what it amends, and so the vote on the charter.
-- A new amendment to a proposal that's already settled is refused when the papers are loaded.
+- A new amendment to a proposal that's already settled is refused when the papers are loaded. So is a
+  new proposal for an earlier reading, or for one whose vote on the charter has been taken.
 - Without a quorum, the chair can only take attendance, adjourn or undo. A roll call that turns out
   to lack one is minuted, and its question stays open.
 - The chair has no casting vote, so a tie fails "more than 1/2".
@@ -62,11 +77,12 @@ None.
 - Only "##" in the first column begins an article. A quotation may begin as a heading does.
 - Quotations match whole words, with their case. A dash (—) separates words, and a hyphen or a slash
   doesn't. Line breaks and extra spaces don't count, and a no-break space becomes a plain one.
-- A draft or a proposal that a meeting has received keeps the reading that it had. In one that the
+- A draft or a proposal that a meeting has received is always read as it was then. In one that the
   program of 2027-01-07 received, only a blank line or "- " starts a paragraph, and a line like
   "# Part II" is wording. A new proposal's quotations are read as its target was, and its own wording
-  by today's rules. Undoing a meeting's opening frees what it received to be read afresh, which may
-  take a restart.
+  by today's rules. From reading 2 on, quotations go by today's rules too, and the paragraphs stay as
+  they were. Undoing a meeting's opening, or the motion for a reading, frees what it received to be
+  read afresh, which may take a restart.
 - Articles are never renumbered, and headings can't be amended. An article with no words left is
   dropped.
 - If record.json is missing, and output/ has a meeting's minutes or a charter, the folder is refused.
