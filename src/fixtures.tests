@@ -22,6 +22,10 @@ pub const example: [(Str, [u8])] = [
 // build has to open it, so its files are never to be edited or made again.
 pub const old_folder: [(Str, [u8])] = embed "../test/old_folder/"
 
+// The last program without further readings met here. It adopted "Members serve tree years.",
+// failed the charter and adjourned. These files are never to be edited or made again either.
+pub const failed_folder: [(Str, [u8])] = embed "../test/failed_folder/"
+
 pub const short_draft = """
   # Ours
   ## One: Terms

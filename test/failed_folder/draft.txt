@@ -1,0 +1,3 @@
+# T
+## Article 1
+Members serve two years.

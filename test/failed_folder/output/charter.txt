@@ -1,0 +1,1 @@
+No charter has been adopted.

@@ -1,0 +1,3 @@
+## A1: Longer terms
+amends: Article 1
+substitute: Members serve tree years.
