@@ -1,8 +1,8 @@
-// Links each proposal to its target, and puts them all in the order of business.
+// Links each proposal of one reading to its target, and puts them all in the order of business.
 import ./draft { Draft }
 import ./motions { Change, Motion, Span, Splice, is_in_order }
 import ./paper { Mistake }
-import ./proposals { Proposal, Request, Rewording }
+import ./proposals { Proposal, Reading, Request, Rewording }
 import ./words { Word, paragraph_break }
 
 // The id of the question on the whole charter.
@@ -11,7 +11,10 @@ pub const final_id = "Final"
 // An article that's only proposed has no words of its own, since its motion supplies them.
 pub data Article { heading: Text, words: List<Word> }
 
+// `draft` is the text as this reading began. `proposals` has those of every reading, with the
+// earliest reading's first.
 pub type Agenda {
+  pub readonly reading: Reading,
   pub readonly draft: Draft,
   pub readonly proposals: List<Proposal>,
   pub readonly articles: List<Article>,
@@ -83,8 +86,15 @@ type Target = article(Size) | proposal(Size)
 // A proposal that has no place on the agenda yet.
 data Link { target: Target, change: Change }
 
-pub fn Agenda.new(draft: Draft, proposals: [Proposal]) -> Agenda {
-  (articles, targets) = lay_out(draft, proposals)
+// Of the other readings' proposals, only the ids are checked.
+pub fn Agenda.new(draft: Draft, all: [Proposal], reading: Reading = 1) -> Agenda {
+  check_ids(all)
+  proposals = all.filter(proposal => proposal.reading == reading)
+  var (articles, targets) = lay_out(draft, proposals)
+  for proposal in all {
+    if proposal.reading != reading { targets.elsewhere[proposal.id] = proposal.reading }
+  }
+
   links = proposals.map(proposal => link(proposal, targets, articles, proposals))
   order = order_of_business(links)
 
@@ -116,15 +126,42 @@ pub fn Agenda.new(draft: Draft, proposals: [Proposal]) -> Agenda {
     words: [],
   })
 
-  Agenda { draft, proposals, articles, motions }
+  Agenda {
+    reading,
+    draft,
+    proposals: all.sorted_by(proposal => proposal.reading),
+    articles,
+    motions,
+  }
 }
+
+fn check_ids(proposals: [Proposal]) {
+  var used = Set<Text>()
+  for proposal in proposals {
+    if used.has(proposal.id) or proposal.id == final_id { fail name_in_use(proposal) }
+    used.add(proposal.id)
+  }
+}
+
+fn name_in_use(proposal: Proposal) -> Mistake { mistake(proposal, "that name is already in use") }
 
 fn mistake(proposal: Proposal, message: Str) -> Mistake {
   Mistake { message: "{proposal.id}: {message}" }
 }
 
 // What labels and ids refer to. `added` has the place of each new article, by its proposal's id.
-data Targets { named: Map<Text, Target> = Map(), added: Map<Text, Size> = Map() }
+// `elsewhere` has the reading of each proposal that isn't for this one.
+data Targets {
+  named: Map<Text, Target> = Map(),
+  added: Map<Text, Size> = Map(),
+  elsewhere: Map<Text, Reading> = Map(),
+}
+
+fn Targets.why_not_found(self, name: Str) -> Text {
+  other =
+    @elsewhere.get(name) else return "no proposal, and no article of the draft, is named {name}"
+  "{name} is for reading {other}, and can't be amended in any other"
+}
 
 // Returns the drafted and the proposed articles, in the order that the charter would have them.
 fn lay_out(draft: Draft, proposals: [Proposal]) -> (List<Article>, Targets) {
@@ -138,10 +175,7 @@ fn lay_out(draft: Draft, proposals: [Proposal]) -> (List<Article>, Targets) {
 
   make_room(edit articles, edit targets.added, proposals, none)
   for index, proposal in proposals {
-    if targets.named.has(proposal.id) or proposal.id == final_id {
-      fail mistake(proposal, "that name is already in use")
-    }
-
+    if targets.named.has(proposal.id) { fail name_in_use(proposal) }
     targets.named[proposal.id] = :proposal(index)
   }
 
@@ -175,8 +209,7 @@ fn link(proposal: Proposal, targets: Targets, articles: [Article], proposals: [P
   }
 
   name = proposal.request.target() else panic("only a new article has no target")
-  target = targets.named.get(name)
-    else fail mistake(proposal, "no proposal, and no article of the draft, is named {name}")
+  target = targets.named.get(name) else fail mistake(proposal, targets.why_not_found(name))
   target_words = match target {
     :article(place) => articles[place].words
     :proposal(index) => {

@@ -95,3 +95,19 @@ test "no mark hides a word from a quotation" {
   expect refusal(["A; amends: Two; append: Pay the {marked}\n the council waits.", quoting])
     .contains("“council” is in A more than once")
 }
+
+test "only the id of a later reading's proposal is checked" {
+  expect order(["B; reading: 2; removes: Nine", "A; removes: One", "Two; reading: 3; removes: B"])
+    == "A Final"
+  name = each("A", "B", "Final")
+  expect refusal([
+    "A; removes: One",
+    "B; reading: 3; removes: One",
+    "{name}; reading: 2; removes: Two",
+  ]) == "{name}: that name is already in use"
+}
+
+test "a proposal can't amend one of another reading" {
+  expect refusal(["A; amends: B; append: a", "B; reading: 2; amends: One; append: b"])
+    == "A: B is for reading 2, and can't be amended in any other"
+}

@@ -7,7 +7,7 @@ import ./documents
 import ./draft { Draft }
 import ./paper { Mistake }
 import ./proceedings { Proceedings }
-import ./proposals
+import ./proposals { Proposal }
 import ./record { Record }
 import ./rules_paper
 import ./voting { Rules }
@@ -19,8 +19,9 @@ pub data Problem { message: Text }
 pub data Unreadable { message: Text }
 
 // `rules` are for the next meeting that opens. `held` is as it was saved, so it hasn't received any
-// new proposals yet. `outlook` is where the motions will stand once it has.
-pub data Papers { rules: Rules, held: Proceedings, outlook: Business }
+// new proposals yet. `outlook` is where the motions will stand once it has. `written` has the
+// proposals in the file's order.
+pub data Papers { rules: Rules, written: List<Proposal>, held: Proceedings, outlook: Business }
 
 // Keeps out a second copy of the program, whose saves would overwrite this one's.
 pub fn lock(folder: Path) -> io.Lock {
@@ -40,17 +41,20 @@ pub fn load(folder: Path) -> Papers {
   drafted = blaming("draft.txt", () => draft.parse(io.read_text("{folder}/draft.txt"), edition))
   saved = found else Record { draft: drafted, proposals: [], steps: [] }
   blaming("draft.txt", () => saved.check_draft(drafted))
-  plan = blaming("proposals.txt", () => {
-    written = proposals.parse(io.read_text("{folder}/proposals.txt"), saved.editions())
-    Agenda.new(drafted, saved.with_new_proposals(written))
-  })
-
+  written = read_proposals(folder, saved)
+  plan = blaming("proposals.txt", () => Agenda.new(drafted, saved.with_new_proposals(written)))
   held = blaming("record.json", () => saved.replay(plan))
   outlook = held.outlook() catch refusal {
     fail Problem { message: "proposals.txt: {refusal.message}" }
   }
 
-  Papers { rules, held, outlook }
+  Papers { rules, written, held, outlook }
+}
+
+fn read_proposals(folder: Path, saved: Record) -> List<Proposal> {
+  blaming("proposals.txt", () => {
+    proposals.parse(io.read_text("{folder}/proposals.txt"), saved.editions())
+  })
 }
 
 fn read_record(folder: Path) -> Record? {

@@ -53,11 +53,18 @@ fn chair(path: Path) -> u8 {
 }
 
 fn print_questions(path: Path) -> u8 {
-  business = folder.load(path).outlook
+  papers = folder.load(path)
+  business = papers.outlook
   for at, standing in business.standings {
     if standing.is_settled() { continue }
     wording = phrases.motion(business.agenda, business.standings, at)
     Console.print("{phrases.name(business.agenda, at)}: {wording}")
+  }
+
+  for proposal in papers.written {
+    if proposal.reading > business.agenda.reading {
+      Console.print("{proposal.id}: waiting for reading {proposal.reading}")
+    }
   }
 
   0

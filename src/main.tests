@@ -458,3 +458,42 @@ test "an earlier build's folder whose charter failed opens, with the same docume
     }
   })
 }
+
+const three_members = """
+  members: A, B, C
+  quorum: at least 2
+  amendments: more than 1/2
+  charter: at least 3/4
+  abstentions: ignored
+  """
+
+const misprint = "A1; amends: Article 1; substitute: Members serve tree years."
+const correction = "B1; reading: 2; amends: Article 1; strike: tree; insert: three"
+
+fn with_readings(text: Str, brief: [Str], scene: fn()) {
+  with_article(text, proposals_text(brief), () => {
+    scenarios.write_file("papers/rules.txt", three_members)
+    scene()
+  })
+}
+
+fn with_misprint(scene: fn()) {
+  with_readings("Members serve two years.", [misprint, correction], scene)
+}
+
+test "--check lists what's waiting after the questions, in the file's order" with scenarios {
+  with_misprint(() => {
+    hand_in(proposals_text(["Z; reading: 3; removes: Nine", "C1; reading: 2; removes: Nine"]))
+    expect run_command("--check papers") == CommandResult {
+      exit_code: 0,
+      stdout: """
+        A1 (Title): For the whole text of Article 1, substitute “Members serve tree years.”.
+        The charter as a whole: Adopt the draft, with the amendments made to it, as the charter.
+        B1: waiting for reading 2
+        Z: waiting for reading 3
+        C1: waiting for reading 2
+
+        """,
+    }
+  })
+}

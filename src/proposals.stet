@@ -2,12 +2,16 @@
 import ./fields { Fields }
 import ./paper { Edition, Section }
 
+// The draft goes through reading 1, and then through as many more as the meetings take it to.
+pub type Reading = Int where it >= 1
+
 pub data Proposal {
   id: Text,
   title: Text,
   mover: Text?,
   request: Request,
   edition: Edition = :first,
+  reading: Reading = 1,
 }
 
 // A target is an article's label or another proposal's id.
@@ -48,11 +52,14 @@ pub fn Request.new_text(self) -> Text {
 
 const field_names: [Str] = [
   "by", "amends", "after", "strike", "before", "insert", "insert paragraph", "append",
-  "append paragraph", "substitute", "removes", "adds", "follows", "text",
+  "append paragraph", "substitute", "removes", "adds", "follows", "text", "reading",
 ]
 
-// `received` has the edition of each article and proposal that a meeting has received, by its name.
-pub fn parse(contents: Str, received: Map<Text, Edition> = Map()) -> List<Proposal> {
+// The edition of each proposal that a meeting has received, and of each article of draft.txt, by
+// its reading and its name.
+pub type Received = Map<(Reading, Text), Edition>
+
+pub fn parse(contents: Str, received: Received = Map()) -> List<Proposal> {
   outline = paper.outline(contents)
   if outline.opening.first_where(
     line => not line.text.is_blank() and not line.text.starts_with("//")
@@ -63,7 +70,7 @@ pub fn parse(contents: Str, received: Map<Text, Edition> = Map()) -> List<Propos
   outline.sections.map(section => parse_proposal(section, received))
 }
 
-fn parse_proposal(section: Section, received: Map<Text, Edition>) -> Proposal {
+fn parse_proposal(section: Section, received: Received) -> Proposal {
   id = paper.label(section.heading)
   given = fields.parse(section.body, field_names)
   title = (section.heading.cut(':').1 else "").trim()
@@ -71,19 +78,25 @@ fn parse_proposal(section: Section, received: Map<Text, Edition>) -> Proposal {
     fail section.mistake(`give it a title, like "## A1: Shorter terms"`)
   }
 
-  editions = Editions {
-    own: received.get(id) else paper.latest,
-    target: received.get(one_line(given, "amends") else "") else paper.latest,
-  }
+  reading = parse_reading(given)
+  own = received.get((reading, id)) else paper.latest
+  target = received.get((reading, one_line(given, "amends") else "")) else own
+  editions = Editions { own, target }
 
   (request, used) = parse_request(section, given, editions)
   for field in given.all {
-    if field.name != "by" and not used.any(name => name == field.name) {
+    if field.name is not "by" | "reading" and not used.any(name => name == field.name) {
       fail field.mistake("\"{field.name}:\" doesn't go with this proposal's other fields")
     }
   }
 
-  Proposal { id, title, mover: one_line(given, "by"), request, edition: editions.own }
+  Proposal { id, title, mover: one_line(given, "by"), request, edition: own, reading }
+}
+
+fn parse_reading(given: Fields) -> Reading {
+  field = given.get("reading") else return 1
+  if field.text().parse_digits(10) is some(number) and number >= 1 { return number }
+  fail field.mistake(`give the reading as a whole number from 1, like "reading: 2"`)
 }
 
 // A quotation is read as its target was, so that lines which are copied from there still match.

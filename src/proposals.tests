@@ -54,3 +54,10 @@ test "no field is silently left out" {
   expect request("removes: X\namends: X") fails Mistake { line: 3, .. }
   expect request("amends: X\ntext: b\nstrike: a") fails Mistake { line: 3, .. }
 }
+
+test "a proposal is for reading 1, unless it names another by a whole number" {
+  (line, reading) = each(("", 1), ("reading: 1", 1), ("Reading:  12 ", 12))
+  expect parse("## A1: Title\n{line}\nremoves: X")[0].reading == reading
+  wrong = each("0", "two", "-1", "+2", "2.0", "2 3", "", "9".repeat(20))
+  expect request("removes: X\nreading: {wrong}") fails Mistake { line: 3, .. }
+}

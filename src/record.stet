@@ -4,7 +4,7 @@ import ./agenda { Agenda }
 import ./draft { Draft }
 import ./paper { Edition, Mistake }
 import ./proceedings { Proceedings, Step }
-import ./proposals { Proposal }
+import ./proposals { Proposal, Received }
 
 // `proposals` has just those that a meeting has received.
 pub data Record { draft: Draft, proposals: List<Proposal>, steps: List<Step> }
@@ -32,11 +32,11 @@ pub fn Record.draft_edition(self) -> Edition {
   if @steps.is_empty() { paper.latest } else { @draft.edition }
 }
 
-// How each article and proposal that's been received was read, by its name.
-pub fn Record.editions(self) -> Map<Text, Edition> {
-  var editions = Map.of(@proposals, proposal => (proposal.id, proposal.edition))
+// How each article and proposal that's been received was read.
+pub fn Record.editions(self) -> Received {
+  var editions = Map.of(@proposals, proposal => ((proposal.reading, proposal.id), proposal.edition))
   if @steps.is_empty() { return editions }
-  for article in @draft.articles { editions[paper.label(article.heading)] = @draft.edition }
+  for article in @draft.articles { editions[(1, paper.label(article.heading))] = @draft.edition }
   editions
 }
 

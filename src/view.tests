@@ -508,3 +508,13 @@ test "a new title before the first meeting is no cause for a warning" {
   edit_paper("draft.txt", "Driftwood", "Flotsam")
   expect restarted().app.notice.text == "" and saved_minutes().contains("Flotsam")
 }
+
+test "a later reading's proposal isn't received, and stops no meeting from opening" {
+  _ = Chair()
+  edit_paper("proposals.txt", "## A1:", "## B1: Later\nreading: 2\nremoves: Nine\n## A1:")
+  var chair = restarted()
+  expect chair.press(open).contains("Received 13 proposals.")
+  expect chair.press("jy" + open).contains("Meeting 2 was called to order")
+  expect not saved_minutes().contains("B1")
+    and not io.read_text("papers/record.json").contains("B1")
+}
