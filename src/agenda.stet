@@ -249,7 +249,7 @@ fn locate(proposal: Proposal, rewording: Rewording, name: Str, target_words: [Wo
     [only] => only
     [] => fail mistake(
       proposal,
-      "“{words.join(quoted)}” isn't in {name}, as that was first written",
+      "“{words.join(quoted)}” isn't in {name}, as {quoted_version(proposal)}",
     )
     else => fail mistake(
       proposal,
@@ -265,6 +265,11 @@ fn locate(proposal: Proposal, rewording: Rewording, name: Str, target_words: [Wo
   }
 
   Splice { struck, needed }
+}
+
+fn quoted_version(proposal: Proposal) -> Text {
+  if proposal.reading == 1 { return "that was first written" }
+  "that stands at the start of reading {proposal.reading}"
 }
 
 fn locate_paragraph(proposal: Proposal, after: Text, name: Str, target_words: [Word]) -> Splice {

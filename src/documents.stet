@@ -32,7 +32,7 @@ fn articles(plan: Agenda, passages: [Passage]) -> Text {
 
 // Each step is told as things stood just after it, since a question may be amended later.
 pub fn minutes(proceedings: Proceedings) -> Text {
-  plan = proceedings.business.agenda
+  var plan = proceedings.agenda_of(1)
   var text = "{minutes_title}{plan.draft.title}\n", standings = Business.new(plan).standings
   for entry in proceedings.entries {
     for (at, standing) in entry.affected { standings[at] = standing }
@@ -44,8 +44,20 @@ pub fn minutes(proceedings: Proceedings) -> Text {
     own = item(phrases.summary(plan, entry), details(plan, standings, entry))
     fallen = set_aside(plan, standings, entry)
     text.add(if entry.step is :withdrawn(_) { fallen + own } else { own + fallen })
+    if entry.reading != plan.reading {
+      plan = proceedings.agenda_of(entry.reading)
+      standings = Business.new(plan).standings
+      text.add(start_of_reading(plan))
+    }
   }
 
+  text
+}
+
+// It's indented, so that an article's heading isn't taken for one of the minutes' own.
+fn start_of_reading(plan: Agenda) -> Text {
+  var text = item("Reading {plan.reading} began, with this text:", ["# {plan.draft.title}"])
+  for article in plan.draft.articles { text.add(item("    ## {article.heading}", [article.text])) }
   text
 }
 
@@ -66,14 +78,10 @@ fn details(plan: Agenda, standings: [Standing], entry: Entry) -> List<Text> {
       + listed("Brought back from postponement", phrases.ids(plan, still_open))
     :received(_) => []
     :attendance(_) => roster(entry.meeting)
-    :voted(call) => {
-      var lines = motion_lines(plan, standings, plan.position(call.id))
-      for (label, vote) in vote_labels {
-        lines.append(listed(label, names(entry.meeting, member => call.votes[member] == vote)))
-      }
-
-      lines
-    }
+    :voted(call) =>
+      motion_lines(plan, standings, plan.position(call.id)) + vote_lines(entry.meeting, call.votes)
+    :voted_on_reading(call) =>
+      ["Question: {phrases.reading_motion(call.reading)}."] + vote_lines(entry.meeting, call.votes)
     :postponed(id) => listed(
       "Postponed with it",
       phrases.ids(plan, still_open.filter(at => at != plan.position(id))),
@@ -89,6 +97,15 @@ const vote_labels: [(Str, Vote)] = [
   ("Abstaining", :abstain),
   ("Absent", :absent),
 ]
+
+fn vote_lines(meeting: Meeting, votes: [Vote]) -> List<Text> {
+  var lines = List<Text>()
+  for (label, vote) in vote_labels {
+    lines.append(listed(label, names(meeting, member => votes[member] == vote)))
+  }
+
+  lines
+}
 
 fn motion_lines(plan: Agenda, standings: [Standing], at: Size) -> List<Text> {
   var lines: List<Text> = ["Question: {phrases.motion(plan, standings, at)}"]
@@ -149,7 +166,7 @@ pub fn Found.says_more_than(self, held: Proceedings) -> Bool {
 }
 
 fn was_working_draft(held: Proceedings, text: [u8]) -> Bool {
-  var earlier = Proceedings.new(held.business.agenda)
+  var earlier = Proceedings.new(held.agenda_of(1))
   for entry in held.entries {
     if text == working_draft(earlier.business).bytes { return true }
     earlier.add(entry.step) catch refusal { panic("this step was taken before: {refusal.message}") }

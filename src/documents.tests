@@ -1,4 +1,4 @@
-import ./fixtures { agenda_of, in_session, opening, short_rules, vote }
+import ./fixtures { agenda_of, in_session, opening, short_rules, vote, vote_for_reading }
 import ./proceedings { Step }
 
 test "the minutes tell two meetings, and the charter has what they adopted" {
@@ -132,4 +132,49 @@ test "a no-break space doesn't make a proposal count as amended" {
   var held = in_session(["A; amends: Two; append: See\u{a0}One"])
   held.add(vote("A"))
   expect minutes(held).contains("add “See One”.\n")
+}
+
+test "the minutes give each motion for a reading, and the text that the reading began with" {
+  var held = in_session([
+    "A; amends: Two; append paragraph: Pay now.",
+    "B; reading: 2; amends: Two; strike: now; insert: later",
+  ])
+  held.add(vote("A"))
+  before = minutes(held)
+  for letters in ["yynna", "yyyn-"] { held.add(vote_for_reading(2, letters)) }
+  held.receive_new()
+  held.add(vote("B", "yyyy-"))
+  expect minutes(held) == before + """
+
+    The motion for reading 2 was rejected: 2 aye, 2 no, 1 abstaining.
+        Question: Take the draft to reading 2.
+        Aye: Ada, Bo
+        No: Cy, Dee
+        Abstaining: Eve
+
+    The motion for reading 2 was adopted: 3 aye, 1 no, 0 abstaining.
+        Question: Take the draft to reading 2.
+        Aye: Ada, Bo, Cy
+        No: Dee
+        Absent: Eve
+
+    Reading 2 began, with this text:
+        # Ours
+
+        ## One: Terms
+        Officers serve for two years, and officers meet in private.
+
+        ## Two: Dues
+        Dues are ten coins.
+
+        Pay now.
+
+    Received: B.
+
+    B (Title) was adopted: 4 aye, 0 no, 0 abstaining.
+        Question: In Two, strike “now” and insert “later”.
+        Aye: Ada, Bo, Cy, Dee
+        Absent: Eve
+
+    """
 }

@@ -3,8 +3,8 @@ import time { Date }
 import ./agenda { Agenda }
 import ./business { Business }
 import ./draft
-import ./proceedings { Opening, Proceedings, RollCall, Step }
-import ./proposals
+import ./proceedings { Opening, Proceedings, ReadingCall, RollCall, Step }
+import ./proposals { Reading }
 import ./rules_paper
 import ./voting { Roll, Vote }
 
@@ -94,6 +94,10 @@ pub fn opening(attendance: Str = "yyyyy", rules: Str = short_rules) -> Step {
 
 pub fn vote(id: Str, letters: Str = "yyyyy") -> Step {
   :voted(RollCall { id, votes: votes_of(letters) })
+}
+
+pub fn vote_for_reading(reading: Reading, letters: Str = "yyyyy") -> Step {
+  :voted_on_reading(ReadingCall { reading, votes: votes_of(letters) })
 }
 
 // The first meeting has opened and received the proposals.

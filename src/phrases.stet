@@ -2,9 +2,9 @@
 import ./agenda { Agenda }
 import ./business { Standing }
 import ./proceedings { Entry, Meeting }
-import ./proposals { Rewording }
+import ./proposals { Reading, Rewording }
 import ./reading
-import ./voting { Roll, Rules, Share, Stake }
+import ./voting { Roll, Rules, Share, Stake, Verdict }
 import ./words
 
 // Such as "A1 (Shorter terms)".
@@ -32,6 +32,8 @@ pub fn motion(plan: Agenda, standings: [Standing], at: Size) -> Text {
 
   if text == words.join(plan.motions[at].words) { sentence } else { "{sentence} (As amended.)" }
 }
+
+pub fn reading_motion(number: Reading) -> Text { "Take the draft to reading {number}" }
 
 fn reword(rewording: Rewording, inserted: Str) -> Text {
   var place = List<Text>(), deeds = List<Text>()
@@ -102,7 +104,13 @@ pub fn tally(roll: Roll) -> Text {
   "{roll.count(:aye)} aye, {roll.count(:no)} no, {roll.count(:abstain)} abstaining"
 }
 
-// What happened, in a line.
+table outcome(verdict: Verdict) -> Str {
+  :adopted   => "was adopted"
+  :rejected  => "was rejected"
+  :no_quorum => "was not decided, for want of a quorum"
+}
+
+// What happened, in a line. `plan` is the agenda of the entry's reading.
 pub fn summary(plan: Agenda, entry: Entry) -> Text {
   match entry.step {
     :opened(_) => "Meeting {entry.meeting.number} was called to order: {attendance(entry.meeting)}."
@@ -111,13 +119,12 @@ pub fn summary(plan: Agenda, entry: Entry) -> Text {
     :voted(call) => {
       at = plan.position(call.id)
       roll = Roll { rules: entry.meeting.rules, votes: call.votes }
-      outcome = match roll.verdict(business.stake_of(plan.motions[at])) {
-        :adopted => "was adopted"
-        :rejected => "was rejected"
-        :no_quorum => "was not decided, for want of a quorum"
-      }
-
-      "{name(plan, at)} {outcome}: {tally(roll)}."
+      verdict = roll.verdict(business.stake_of(plan.motions[at]))
+      "{name(plan, at)} {outcome(verdict)}: {tally(roll)}."
+    }
+    :voted_on_reading(call) => {
+      roll = Roll { rules: entry.meeting.rules, votes: call.votes }
+      "The motion for reading {call.reading} {outcome(roll.verdict(:amendment))}: {tally(roll)}."
     }
     :postponed(id) => "{name(plan, plan.position(id))} was postponed to the next meeting."
     :withdrawn(id) => "{name(plan, plan.position(id))} was withdrawn."

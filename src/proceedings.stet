@@ -3,12 +3,17 @@
 import time { Date }
 import ./agenda { Agenda }
 import ./business { Business, Standing, adopted_in, is_vote_on, stake_of }
+import ./proposals { Reading }
+import ./reading { next_draft }
 import ./voting { Roll, Rules, Vote, passes }
 
 // A meeting keeps the rules that it opened with. `present` has an item for each member.
 pub data Opening { date: Date, rules: Rules, present: List<Bool> }
 
 pub data RollCall { id: Text, votes: List<Vote> }
+
+// A roll call on taking the draft to this reading.
+pub data ReadingCall { reading: Reading, votes: List<Vote> }
 
 pub type Step =
   | opened(Opening)
@@ -18,6 +23,7 @@ pub type Step =
   | postponed(id: Text)
   | withdrawn(id: Text)
   | adjourned
+  | voted_on_reading(ReadingCall)
 
 pub data Meeting { number: Size, date: Date, rules: Frozen<Rules>, present: List<Bool> }
 
@@ -25,15 +31,17 @@ pub fn Meeting.attendance(self) -> Size { @present.count(is_present => is_presen
 
 pub fn Meeting.has_quorum(self) -> Bool { @rules.has_quorum(@attendance()) }
 
-// A step, and the meeting as it left it. `affected` has the motions whose standing it changed, or
-// for an adjournment, those that are left open.
-pub data Entry { step: Step, meeting: Meeting, affected: List<(Size, Standing)> }
+// A step, and the meeting and the reading as it left them. `affected` has the motions whose
+// standing it changed, or for an adjournment, those that are left open.
+pub data Entry { step: Step, meeting: Meeting, reading: Reading, affected: List<(Size, Standing)> }
 
 // Why a step can't be taken, in words for the chair.
 pub data Refusal { message: Text }
 
+// `business` is the current reading's, and `earlier` has the agenda of each reading before it.
 pub type Proceedings {
   pub readonly business: Business,
+  earlier: List<Frozen<Agenda>> = [],
   pub readonly entries: List<Frozen<Entry>> = [],
 }
   // The meeting has the rules that it opened with, and the attendance that its steps have left it.
@@ -52,7 +60,16 @@ pub type Proceedings {
   claim every method except [add] { stays_postponed(old @business, @business) }
 
 pub fn Proceedings.new(agenda: Frozen<Agenda>) -> Proceedings {
+  require agenda.reading == 1
+
   Proceedings { business: Business.new(agenda) }
+}
+
+pub fn Proceedings.reading(self) -> Reading { @business.agenda.reading }
+
+// For a reading that has begun.
+pub fn Proceedings.agenda_of(self, number: Reading) -> Frozen<Agenda> {
+  if number == @reading() { @business.agenda } else { @earlier[number - 1] }
 }
 
 // The meeting that's in session.
@@ -84,6 +101,30 @@ pub fn Proceedings.quorate_meeting(self) -> Meeting {
 }
 
 fn not_in_session() -> Refusal { Refusal { message: "No meeting is in session." } }
+
+// The meeting, if it has nothing left to settle before a further reading.
+pub fn Proceedings.meeting_for_further_reading(self) -> Meeting {
+  plan = @business.agenda
+  if @business.standings[plan.last()] is :adopted(_) {
+    fail Refusal { message: "The charter is adopted, so there can be no further reading." }
+  }
+
+  meeting = @quorate_meeting()
+  for at, standing in @business.standings {
+    if standing is :postponed or (standing is :pending and at != plan.last()) {
+      what = if at == plan.last() { "The vote on the charter" } else { plan.motions[at].id }
+      state = if standing is :postponed { "postponed" } else { "still pending" }
+      fail Refusal { message: "{what} is {state}, so there can't be a further reading yet." }
+    }
+  }
+
+  meeting
+}
+
+// The agenda that a further reading would have. It fails if one of its proposals doesn't fit.
+pub fn next_agenda(current: Business) -> Agenda {
+  Agenda.new(next_draft(current), current.agenda.proposals, current.agenda.reading + 1)
+}
 
 // A step that's refused changes nothing.
 pub fn Proceedings.add(edit self, step: Step) {
@@ -136,16 +177,23 @@ pub fn Proceedings.add(edit self, step: Step) {
     }
   }
 
+  begins_reading = after.agenda.reading != @reading()
+  affected = if begins_reading { [] } else { affected_by(step, @business, after) }
+  if begins_reading { @earlier.push(@business.agenda) }
+  @entries.push(Frozen.of(Entry { step, meeting, reading: after.agenda.reading, affected }))
+  @business = after
+  prove identical(@entries[..@entries.size - 1], old @entries)
+}
+
+fn affected_by(step: Step, before: Business, after: Business) -> List<(Size, Standing)> {
   var affected = List<(Size, Standing)>()
   for at, now in after.standings {
-    was = @business.standings[at]
+    was = before.standings[at]
     if was.is_settled() { continue }
     if now != was or (step is :adjourned and now.is_open()) { affected.push((at, now)) }
   }
 
-  @business = after
-  @entries.push(Frozen.of(Entry { step, meeting, affected }))
-  prove identical(@entries[..@entries.size - 1], old @entries)
+  affected
 }
 
 // Returns the meeting as the step leaves it.
@@ -174,6 +222,8 @@ fn Proceedings.carry_out(self, step: Step, edit after: Business) -> Meeting {
       @quorate_meeting()
     }
     :adjourned => @meeting() else fail not_in_session()
+    :voted_on_reading(call) =>
+      call_roll_on_reading(edit after, @meeting_for_further_reading(), call)
   }
 }
 
@@ -206,21 +256,43 @@ fn receive(edit after: Business, ids: [Text]) {
   }
 }
 
-// A member who doesn't answer has left the meeting.
 fn call_roll(edit after: Business, meeting: Meeting, call: RollCall) -> Meeting {
   at = open_motion(after, call.id)
   if after.question() != at {
     fail Refusal { message: "{call.id} isn't the question before the meeting." }
   }
 
-  remaining = with_attendance(meeting, call.votes.map(vote => vote is not :absent))
+  remaining = after_roll_call(meeting, call.votes)
+  _ = after.decide(at, Roll { rules: meeting.rules, votes: call.votes })
+  remaining
+}
+
+// The next reading's proposals are only looked at if the motion carries, since they can still be
+// edited after one that fails, and that has to stay in the record.
+fn call_roll_on_reading(edit after: Business, meeting: Meeting, call: ReadingCall) -> Meeting {
+  if call.reading - 1 != after.agenda.reading {
+    fail Refusal { message: "Reading {call.reading} isn't the next." }
+  }
+
+  remaining = after_roll_call(meeting, call.votes)
+  roll = Roll { rules: meeting.rules, votes: call.votes }
+  if roll.verdict(:amendment) is :adopted {
+    plan = next_agenda(after) catch misfit { fail Refusal { message: misfit.message } }
+    after = Business.new(Frozen.of(plan))
+  }
+
+  remaining
+}
+
+// A member who doesn't answer has left the meeting.
+fn after_roll_call(meeting: Meeting, votes: [Vote]) -> Meeting {
+  remaining = with_attendance(meeting, votes.map(vote => vote is not :absent))
   for member, has_voted in remaining.present {
     if has_voted and not meeting.present[member] {
       fail Refusal { message: "{meeting.rules.members[member]} is absent, and can't vote." }
     }
   }
 
-  _ = after.decide(at, Roll { rules: meeting.rules, votes: call.votes })
   remaining
 }
 
@@ -268,7 +340,7 @@ pub fn Proceedings.undone(self) -> Proceedings {
     fail Refusal { message: "Meeting {number} was adjourned, and that can't be undone." }
   }
 
-  var earlier = Proceedings.new(@business.agenda)
+  var earlier = Proceedings.new(@agenda_of(1))
   for entry in @entries[..end] { earlier.add(entry.step) }
   earlier
 }
@@ -288,6 +360,10 @@ spec fn session(entries: [Frozen<Entry>]) -> Session? {
   match latest.step {
     :attendance(present) => Session { ..earlier, present }
     :voted(call) => Session { ..earlier, present: call.votes.map(vote => vote is not :absent) }
+    :voted_on_reading(call) => Session {
+      ..earlier,
+      present: call.votes.map(vote => vote is not :absent),
+    }
     :adjourned => none
     else => earlier
   }

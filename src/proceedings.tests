@@ -1,4 +1,5 @@
-import ./fixtures { in_session, opening, short_rules, vote }
+import ./documents
+import ./fixtures { in_session, opening, short_rules, vote, vote_for_reading }
 
 const papers: [Str] = [
   "A; amends: One; strike: two; insert: three",
@@ -96,4 +97,59 @@ test "an adjournment can't be undone, and the next opening can" {
   reopened.add(opening())
   expect reopened.undone() == adjourned
   expect adjourned.undone() fails Refusal { .. }
+}
+
+const two_readings: [Str] = [
+  "A; amends: One; strike: two; insert: tree",
+  "B; reading: 2; amends: One; strike: tree; insert: three",
+]
+
+test "a further reading needs the quorum and an amendment's majority" {
+  var proceedings = in_session(two_readings)
+  proceedings.add(vote("A"))
+  (letters, number) = each(("yyynn", 2), ("yaa--", 2), ("yynna", 1), ("aaaaa", 1), ("yy---", 1))
+  before = copy proceedings
+  proceedings.add(vote_for_reading(2, letters))
+  proceedings.receive_new()
+  expect proceedings.reading() == number
+  expect question(proceedings) == if number == 2 { "B" } else { "Final" }
+  expect proceedings.meeting()?.attendance() == 5 - letters.count("-")
+  expect proceedings.undone() == before
+}
+
+test "a further reading is refused, with the reason" {
+  (steps, reason): (List<Step>, Str) = each(
+    ([], "A is still pending"),
+    ([:postponed("A")], "A is postponed"),
+    ([vote("A"), :postponed("Final")], "The vote on the charter is postponed"),
+    ([vote("A"), vote("Final")], "The charter is adopted"),
+    ([vote("A"), :adjourned], "No meeting is in session"),
+    ([vote("A"), vote("Final", "yy---")], "There's no quorum"),
+    ([vote("A", "yyyy-")], "Eve is absent"),
+    ([vote("A"), vote_for_reading(2)], "Reading 2 isn't the next"),
+    ([:withdrawn("A")], "B: “tree” isn't in One, as that stands at the start of reading 2"),
+  )
+  var proceedings = in_session(two_readings)
+  for step in steps { proceedings.add(step) }
+  expect refusal(edit proceedings, vote_for_reading(2)).starts_with(reason)
+}
+
+test "a proposal can't be put in another reading" {
+  var proceedings = in_session(two_readings)
+  proceedings.add(vote("A"))
+  expect refusal(edit proceedings, vote("B")) == "B isn't open."
+  proceedings.add(vote_for_reading(2))
+  expect refusal(edit proceedings, vote("A")) == "A isn't open."
+}
+
+test "an emptied article is gone from the next reading, even if it was the last" {
+  var proceedings = in_session([
+    "A; removes: One",
+    "B; amends: Two; strike: Dues are ten coins.",
+    "One; reading: 2; adds: Two: Again; text: No dues.",
+  ])
+  for step in [vote("A"), vote("B"), vote_for_reading(2)] { proceedings.add(step) }
+  proceedings.receive_new()
+  for id in ["One", "Final"] { proceedings.add(vote(id)) }
+  expect documents.charter(proceedings.business) == "# Ours\n\n## Two: Again\nNo dues.\n"
 }

@@ -3,7 +3,9 @@
 import ./agenda { Agenda }
 import ./amending { Piece, amended, is_adopted_wording }
 import ./business { Business, Standing, adopted_in, adoptions, is_vote_on }
+import ./draft { Draft }
 import ./markup { Markup }
+import ./paper
 import ./words { paragraph_break }
 
 // `article` is a position in the agenda's articles.
@@ -52,6 +54,18 @@ pub fn working_draft(business: Business) -> List<Passage> {
   }
 
   passages
+}
+
+// The working draft, as the draft of a further reading. It's taken as text, so that a quotation is
+// looked up in just what the minutes show, however the amendments had pieced it together.
+pub fn next_draft(business: Business) -> Draft {
+  plan = business.agenda
+  articles = working_draft(business).map(passage => draft.Article {
+    heading: plan.articles[passage.article].heading,
+    text: text(passage.pieces),
+  })
+
+  Draft { title: plan.draft.title, articles, edition: paper.latest }
 }
 
 // The words that a proposal would put in, with its own amendments so far.

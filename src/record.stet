@@ -6,7 +6,7 @@ import ./paper { Edition, Mistake }
 import ./proceedings { Proceedings, Step }
 import ./proposals { Proposal, Received }
 
-// `proposals` has just those that a meeting has received.
+// `draft` is that of reading 1, and `proposals` has just those that a meeting has received.
 pub data Record { draft: Draft, proposals: List<Proposal>, steps: List<Step> }
 
 pub Record is Json { is_saved = true }
@@ -14,10 +14,10 @@ pub Record is Json { is_saved = true }
 pub fn of(held: Proceedings) -> Record {
   claim result.steps == held.entries.map(entry => entry.step)
 
-  plan = held.business.agenda
+  plan = held.agenda_of(1)
   var received = Set<Text>()
-  for at, motion in plan.motions {
-    if held.business.standings[at] is not :unfiled { received.add(motion.id) }
+  for entry in held.entries {
+    if entry.step is :received(ids) { received.extend(ids) }
   }
 
   Record {
