@@ -42,8 +42,11 @@ pub fn load(folder: Path) -> Papers {
   saved = found else Record { draft: drafted, proposals: [], steps: [] }
   blaming("draft.txt", () => saved.check_draft(drafted))
   written = read_proposals(folder, saved)
-  plan = blaming("proposals.txt", () => Agenda.new(drafted, saved.with_new_proposals(written)))
-  held = blaming("record.json", () => saved.replay(plan))
+  proposed = blaming("proposals.txt", () => saved.with_new_proposals(written))
+
+  // What a new proposal has to fit depends on the reading, so the record is replayed without them.
+  recorded = blaming("record.json", () => saved.replay(Agenda.new(drafted, saved.proposals)))
+  held = blaming("proposals.txt", () => recorded.with_proposals(proposed[saved.proposals.size..]))
   outlook = held.outlook() catch refusal {
     fail Problem { message: "proposals.txt: {refusal.message}" }
   }

@@ -1,5 +1,7 @@
 import system { FakeDisk }
-import ./fixtures { old_folder, opening, proposals_text, short_draft, short_rules, vote }
+import ./fixtures {
+  old_folder, opening, proposals_text, short_draft, short_rules, vote, vote_for_reading,
+}
 
 with Fs, Disk, FileInfo, FileControl = FakeDisk.new()
 
@@ -153,4 +155,73 @@ test "an earlier build's draft is read afresh if no meeting has received it" {
   write("draft.txt", "# T\n## One\nWe shall:\n1. meet.")
   write("proposals.txt", "")
   expect load("papers").held.business.agenda.draft.articles[0].text == "We shall:\n\n1. meet."
+}
+
+const later = "D; reading: 2; amends: Two; strike: First"
+
+// Settles C, and saves a roll call on going to reading 2, for which D has been handed in.
+fn saved_motion(letters: Str) -> Proceedings {
+  _ = saved_meeting()
+  write("proposals.txt", proposals_text([later, first, second, undecided]))
+  var held = load("papers").held
+  for step in [vote("C"), vote_for_reading(2, letters)] { held.add(step) }
+  held.receive_new()
+  save_record("papers", held)
+  held
+}
+
+test "a second reading carries on from its record, and what either received can't be edited" {
+  held = saved_motion("yyyyy")
+  expect load("papers").held == held and held.reading() == 2
+  (written, corrected, id) = each(
+    ("reading: 2", "reading: 3", "D"),
+    ("strike: First", "strike: Second", "D"),
+    ("append: First.", "append: First.\nreading: 2", "A"),
+  )
+  rewrite("proposals.txt", written, corrected)
+  expect problem().starts_with("proposals.txt: {id} has been changed")
+}
+
+test "after a motion that failed, new and edited proposals leave the record good" {
+  held = saved_motion("nnnnn")
+  changed = each("D; reading: 2; removes: Nine", "Z; removes: One")
+  write("proposals.txt", proposals_text([first, second, undecided, changed]))
+  expect documents.minutes(load("papers").held) == documents.minutes(held)
+}
+
+test "a new proposal has to be for the current reading and fit it, or else for a later one" {
+  _ = saved_motion("yyyyy")
+  too_late = "proposals.txt: Z is for reading 1, which is over. The draft is now in reading 2"
+  (brief, expected): (Str, Str) = each(
+    ("Z; removes: One", too_late),
+    ("Z; amends: Two; strike: Third", too_late),
+    ("Z; reading: 2; amends: Two; strike: Third", ""),
+    ("Z; reading: 3; amends: Two; strike: Fourth", ""),
+    (
+      "Z; reading: 2; amends: Two; strike: Fourth",
+      "proposals.txt: Z: “Fourth” isn't in Two, as that stands at the start of reading 2",
+    ),
+    (
+      "Z; reading: 2; amends: A; append: z",
+      "proposals.txt: Z: A is for reading 1, and can't be amended in any other",
+    ),
+    ("A; reading: 3; removes: One", "proposals.txt: A: that name is already in use"),
+  )
+  io.append_lines("papers/proposals.txt", proposals_text([brief]))
+  expect problem() == expected
+}
+
+test "an earlier build's draft goes to reading 2 as it was read, and is then quoted by today's rules" {
+  var held = old_meeting()
+  before = documents.working_draft(held.business)
+  held.add(vote_for_reading(2, "yyy"))
+  save_record("papers", held)
+  expect documents.working_draft(load("papers").held.business) == before
+  io.append_lines(
+    "papers/proposals.txt",
+    "## B: New\nreading: 2\namends: Article 1\nstrike: shall: 1. keep\n",
+  )
+  expect problem() == ""
+  rewrite("proposals.txt", "strike: shall: 1.", "strike: shall:\n  1.")
+  expect problem().contains("isn't in Article 1")
 }

@@ -3,7 +3,8 @@
 import time { Date }
 import ./agenda { Agenda }
 import ./business { Business, Standing, adopted_in, is_vote_on, stake_of }
-import ./proposals { Reading }
+import ./paper { Mistake }
+import ./proposals { Proposal, Reading }
 import ./reading { next_draft }
 import ./voting { Roll, Rules, Vote, passes }
 
@@ -300,6 +301,29 @@ fn open_motion(current: Business, id: Str) -> Size {
   if current.agenda.find(id) is some(at) and current.standings[at].is_open() { return at }
 
   fail Refusal { message: "{id} isn't open." }
+}
+
+// The same steps, on papers that also have these new proposals. None of them is received yet.
+pub fn Proceedings.with_proposals(self, new: [Proposal]) -> Proceedings {
+  claim if succeeds {
+    result.entries.map(entry => entry.step) == @entries.map(entry => entry.step)
+  }
+
+  if new.is_empty() { return self }
+  if new.first_where(proposal => proposal.reading < @reading()) is some(late) {
+    fail Mistake {
+      message: "{late.id} is for reading {late.reading}, which is over. The draft is now in reading {@reading()}",
+    }
+  }
+
+  first = @agenda_of(1)
+  var again = Proceedings.new(Frozen.of(Agenda.new(first.draft, first.proposals + new)))
+  for entry in @entries {
+    // Only a new proposal that doesn't fit its reading can stop a step that was taken before.
+    again.add(entry.step) catch misfit { fail Mistake { message: misfit.message } }
+  }
+
+  again
 }
 
 // Takes a step that receives whatever is new in the papers, if a meeting is in session.
