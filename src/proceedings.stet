@@ -86,9 +86,9 @@ pub fn Proceedings.meeting(self) -> Meeting? {
 
 pub fn Proceedings.meetings_held(self) -> Size { @entries.last()?.meeting.number else 0 }
 
-// Whether the vote on the whole charter has been taken.
+// Whether the charter is adopted. If it fails its vote, a further reading can still be moved.
 pub fn Proceedings.is_concluded(self) -> Bool {
-  @business.standings[@business.agenda.last()].is_settled()
+  @business.standings[@business.agenda.last()] is :adopted(_)
 }
 
 // The meeting, if it's able to do business.
@@ -105,12 +105,11 @@ fn not_in_session() -> Refusal { Refusal { message: "No meeting is in session." 
 
 // The meeting, if it has nothing left to settle before a further reading.
 pub fn Proceedings.meeting_for_further_reading(self) -> Meeting {
-  plan = @business.agenda
-  if @business.standings[plan.last()] is :adopted(_) {
+  if @is_concluded() {
     fail Refusal { message: "The charter is adopted, so there can be no further reading." }
   }
 
-  meeting = @quorate_meeting()
+  (meeting, plan) = (@quorate_meeting(), @business.agenda)
   for at, standing in @business.standings {
     if standing is :postponed or (standing is :pending and at != plan.last()) {
       what = if at == plan.last() { "The vote on the charter" } else { plan.motions[at].id }

@@ -73,12 +73,21 @@ test "each meeting votes by its own rules" {
   expect proceedings.business.standings[..2] is [:adopted(_), :rejected(_)]
 }
 
-test "the charter can't be withdrawn, and its vote ends the business" {
+test "the charter can't be withdrawn, and its adoption ends the business" {
   var proceedings = in_session([])
   expect refusal(edit proceedings, :withdrawn("Final")) == "The charter can't be withdrawn."
-  proceedings.add(vote("Final", each("yyyyy", "nnnnn")))
+  proceedings.add(vote("Final"))
   proceedings.add(:adjourned)
   expect refusal(edit proceedings, opening()) == "There's no business left."
+}
+
+test "after the charter fails, a meeting can open, just to move a further reading" {
+  var proceedings = in_session([])
+  for step in [vote("Final", "nnnnn"), Step.adjourned, opening()] { proceedings.add(step) }
+  expect question(proceedings) is none
+  expect refusal(edit proceedings, each(vote("Final"), :postponed("Final"))) == "Final isn't open."
+  proceedings.add(vote_for_reading(2))
+  expect question(proceedings) == "Final"
 }
 
 test "undoing a step also brings back what it set aside" {
