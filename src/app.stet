@@ -3,10 +3,19 @@ import time { Date }
 import ./ballot { Ballot }
 import ./folder
 import ./phrases
-import ./proceedings { Opening, Proceedings, RollCall, Step, keeps_adjourned_meetings }
+import ./proceedings {
+  Meeting, Opening, Proceedings, ReadingCall, Refusal, RollCall, Step, keeps_adjourned_meetings,
+}
+import ./proposals { Proposal }
+import ./record
 import ./voting { Rules }
 
 const nothing_to_put = "No more questions can be put at this meeting."
+const not_all_answered = "Not everyone has answered."
+
+const proposals_changed =
+  "The proposals have changed. Quit and start again, to move the reading on them."
+
 const undo_warning = "This can't be undone, and nor can any step before it."
 
 // Attendance that's being taken.
@@ -15,13 +24,19 @@ pub data Register { members: List<Text>, present: List<Bool>, cursor: Size = 0 }
 // What the chair is asked to confirm.
 pub type Action = withdraw | adjourn | undo
 
-pub type Mode = floor | attendance(Register) | roll_call(Ballot) | confirming(Action)
+pub type Mode =
+  | floor
+  | attendance(Register)
+  | roll_call(Ballot)     // on the motion that's selected
+  | reading_call(Ballot)  // on taking the draft to the next reading
+  | confirming(Action)
 
 pub data Notice { text: Text = "", is_warning: Bool = false }
 
 // `rules` are for the next meeting that opens, and `selected` is the motion on show.
 pub type App {
   path: Path,
+  written: List<Proposal>,      // What proposals.txt had when the program started.
   may_overwrite: Bool = false,  // The documents hold nothing that isn't recorded or kept.
   pub readonly rules: Frozen<Rules>,
   pub readonly held: Proceedings,
@@ -70,7 +85,13 @@ pub fn App.new(path: Path, papers: folder.Papers, today: Date) -> App {
   claim before folder.write_documents(_, _) { folder.keep_unrecorded returned _ }
   claim if succeeds and result.may_overwrite { folder.keep_unrecorded returned _ }
 
-  var app = App { path, rules: Frozen.of(papers.rules), held: with_new_proposals(papers.held) }
+  var app = App {
+    path,
+    written: papers.written,
+    rules: Frozen.of(papers.rules),
+    held: with_new_proposals(papers.held),
+  }
+
   app.show_question()
   app.notice = Notice { text: news(app.held, papers.held.entries.size) }
   if app.held.meeting() is some(meeting) {
@@ -99,9 +120,9 @@ fn with_new_proposals(take held: Proceedings) -> Proceedings {
 
 // Tells what has happened from this entry on.
 fn news(held: Proceedings, first: Size) -> Text {
-  plan = held.business.agenda
   var sentences = List<Text>()
   for entry in held.entries[first..] {
+    plan = held.agenda_of(entry.reading)
     sentences.push(
       if entry.step is :received(ids) {
         "Received {ids.size.with_noun("proposal", "proposals")}."
@@ -121,9 +142,7 @@ fn news(held: Proceedings, first: Size) -> Text {
     sentences.push(nothing_to_put)
   }
 
-  if held.business.standings[plan.last()] is :adopted(_) {
-    sentences.push("The charter is in output/charter.txt.")
-  }
+  if held.is_concluded() { sentences.push("The charter is in output/charter.txt.") }
 
   sentences.join("\n")
 }
@@ -243,8 +262,42 @@ pub fn App.record_roll_call(edit self, ballot: Ballot) {
     step is :voted(call) and ballot.is_told_by(call.votes) and shown?.id == call.id
   }
 
-  roll = ballot.roll() else return @refuse("Not everyone has answered.")
+  roll = ballot.roll() else return @refuse(not_all_answered)
   @perform(:voted(RollCall { id: @selected_id(), votes: roll.votes }))
+}
+
+pub fn App.begin_reading_call(edit self) {
+  meeting = @meeting_for_further_reading() catch refusal { return @refuse(refusal.message) }
+  (@mode, @notice) = (:reading_call(Ballot.new(meeting)), Notice {})
+}
+
+pub fn App.record_reading_call(edit self, ballot: Ballot) {
+  roll = ballot.roll() else return @refuse(not_all_answered)
+  _ = @meeting_for_further_reading() catch refusal {
+    @mode = :floor
+    return @refuse(refusal.message)
+  }
+
+  @perform(:voted_on_reading(ReadingCall { reading: @held.reading() + 1, votes: roll.votes }))
+}
+
+// The next reading receives the proposals as they were loaded. If the secretary had edited one
+// since, the next start would refuse that edit.
+fn App.meeting_for_further_reading(self) -> Meeting {
+  meeting = @held.meeting_for_further_reading()
+  written = folder.read_proposals(@path, record.of(@held)) catch problem {
+    fail Refusal { message: "{proposals_changed}\n{problem.message}" }
+  }
+
+  if written != @written { fail Refusal { message: proposals_changed } }
+  _ = proceedings.next_agenda(@held.business) catch misfit {
+    number = @held.reading() + 1
+    fail Refusal {
+      message: "A proposal for reading {number} doesn't fit the working draft.\n{misfit.message}",
+    }
+  }
+
+  meeting
 }
 
 pub fn App.postpone(edit self) { @perform(:postponed(@selected_id())) }
@@ -282,7 +335,8 @@ fn App.after(self, action: Action) -> Proceedings {
 
 fn App.last_summary(self) -> Text {
   last = @held.last_action() else panic("there's a step to undo")
-  phrases.summary(@held.business.agenda, @held.entries[last])
+  entry = @held.entries[last]
+  phrases.summary(@held.agenda_of(entry.reading), entry)
 }
 
 fn App.selected_id(self) -> Text { @held.business.agenda.motions[@selected].id }

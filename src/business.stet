@@ -164,6 +164,13 @@ pub fn Business.question(self) -> Size? {
   none
 }
 
+// Whether the draft could go to a further reading, once any postponed vote on the charter is back:
+// every proposal is settled, and the charter isn't adopted.
+pub fn Business.may_be_read_again(self) -> Bool {
+  last = @agenda.last()
+  @standings[..last].all(standing => standing.is_settled()) and @standings[last] is not :adopted(_)
+}
+
 // The open motions that adopting this one would set aside.
 pub fn Business.casualties(self, at: Size) -> List<Size> {
   motions = @agenda.motions

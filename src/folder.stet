@@ -54,7 +54,7 @@ pub fn load(folder: Path) -> Papers {
   Papers { rules, written, held, outlook }
 }
 
-fn read_proposals(folder: Path, saved: Record) -> List<Proposal> {
+pub fn read_proposals(folder: Path, saved: Record) -> List<Proposal> {
   blaming("proposals.txt", () => {
     proposals.parse(io.read_text("{folder}/proposals.txt"), saved.editions())
   })

@@ -497,3 +497,37 @@ test "--check lists what's waiting after the questions, in the file's order" wit
     }
   })
 }
+
+const next_reading = "ryyy\r"
+
+test "a second reading mends a misprint" with scenarios {
+  with_misprint(() => {
+    program = start_showing("Not in session")
+    press(program, open_meeting, "Received 1 proposal.")
+    press(program, "r", "A1 is still pending")
+    expect not screen(program).contains("Reading")
+    press(program, all_aye + "r", "Take the draft to reading 2")
+    press(program, "yyn\r", "▶ B1")
+    expect screen(program).contains("Reading 2") and not screen(program).contains("A1")
+    expect saved("output/minutes.txt").contains("\nReceived: A1.\n")
+    expect saved("output/minutes.txt").ends_with("""
+      The motion for reading 2 was adopted: 2 aye, 1 no, 0 abstaining.
+          Question: Take the draft to reading 2.
+          Aye: A, B
+          No: C
+
+      Reading 2 began, with this text:
+          # T
+
+          ## Article 1
+          Members serve tree years.
+
+      Received: B1.
+
+      """)
+
+    press(program, all_aye.repeat(2) + "r", "there can be no further reading")
+    expect saved("output/charter.txt") == "# T\n\n## Article 1\nMembers serve three years.\n"
+    expect saved("draft.txt") == "# T\n## Article 1\nMembers serve two years.\n"
+  })
+}

@@ -8,16 +8,30 @@ import ./phrases
 import ./reading
 import ./words
 
+const question_title = "The question before us"
 const caption = Style { color: :cyan, bold: true }
 const inserted = Style { color: :green, underline: true, bold: true }
 const struck = Style { color: :red, strike: true }
 
 pub fn show(business: Business, at: Size, is_question: Bool) {
-  title = if is_question { "The question before us" } else { "On the agenda" }
+  title = if is_question { question_title } else { "On the agenda" }
+  paged_panel(title, business.agenda.motions[at].id, () => contents(business, at, is_question))
+}
+
+pub fn show_reading_motion(business: Business) {
+  motion = phrases.reading_motion(business.agenda.reading + 1)
+  paged_panel(question_title, motion, () => {
+    ui.text(motion, style: Style { bold: true })
+    ui.text("This text becomes the draft, and all of it is open to amendment again.")
+    whole_charter(business)
+  })
+}
+
+fn paged_panel(title: Str, motion: Str, children: fn()) {
   ui.panel("{title} (PgUp, PgDn)", width: :fill, padding: (1, 0), () => ui.with_size((_, rows) => {
     // Each motion is its own component, so that it's shown from the top.
-    ui.component(business.agenda.motions[at].id, () => {
-      ui.scroll("wording", takes_focus: false, () => contents(business, at, is_question))
+    ui.component(motion, () => {
+      ui.scroll("wording", takes_focus: false, children)
       page_keys(max(rows - 2, 1))
     })
   }))

@@ -19,10 +19,14 @@ pub fn show(edit app: App, today: Date) {
     match app.mode {
       :floor | :confirming(_) => queue(edit app, question)
       :attendance(_) => attendance_sheet(edit app, today)
-      :roll_call(_) => roll_call(edit app)
+      :roll_call(_) | :reading_call(_) => roll_call(edit app)
     }
 
-    question_view.show(app.held.business, app.selected, question == app.selected)
+    if app.mode is :reading_call(_) {
+      question_view.show_reading_motion(app.held.business)
+    } else {
+      question_view.show(app.held.business, app.selected, question == app.selected)
+    }
   })
 
   if not app.notice.text.is_empty() {
@@ -48,6 +52,7 @@ fn confirmation(edit app: App, action: Action) {
 fn header(app: App) {
   ui.row(gap: 2, padding: (1, 0), style: Style { reverse: true }, () => {
     ui.label(app.held.business.agenda.draft.title, style: Style { bold: true }, width: :fill)
+    if app.held.reading() > 1 { ui.label("Reading {app.held.reading()}") }
     ui.label(
       if app.held.meeting() is some(meeting) {
         "Meeting {meeting.number}: {phrases.attendance(meeting)}"
@@ -59,10 +64,20 @@ fn header(app: App) {
 }
 
 fn floor_keys(edit app: App) {
-  if app.held.meeting() is not none {
+  // The help fits on one line, since it offers a further reading only when there's nothing left to
+  // withdraw. Both keys always work, if only to say why they're refused.
+  is_in_session = app.held.meeting() is not none
+  (withdraw_help, reading_help): (Text, Text) = if is_in_session
+      and app.held.business.may_be_read_again() {
+    ("", "reading {app.held.reading() + 1}")
+  } else {
+    ("withdraw", "")
+  }
+
+  if is_in_session {
     if ui.is_pressed(:enter, help: "vote") { app.begin_roll_call() }
     if ui.is_pressed(:char('p'), help: "postpone") { app.postpone() }
-    if ui.is_pressed(:char('w'), help: "withdraw") { app.ask(:withdraw) }
+    if ui.is_pressed(:char('w'), help: withdraw_help) { app.ask(:withdraw) }
     if ui.is_pressed(:char('t'), help: "attendance") { app.begin_attendance() }
     if ui.is_pressed(:char('j'), help: "adjourn") { app.ask(:adjourn) }
   } else if not app.held.is_concluded() {
@@ -70,6 +85,7 @@ fn floor_keys(edit app: App) {
     if ui.is_pressed(:enter, help: help) { app.begin_attendance() }
   }
 
+  if ui.is_pressed(:char('r'), help: reading_help) { app.begin_reading_call() }
   if ui.is_pressed(:char('u'), help: "undo") { app.ask(:undo) }
   if ui.is_pressed(:char('q'), help: "quit") { ui.quit() }
 }
@@ -155,9 +171,13 @@ fn roll_call(edit app: App) {
         | (:char('x'), :absent)
   }
 
-  :roll_call(shown) = app.mode else return
+  (shown, stake): (Ballot, Stake) = match app.mode {
+    :roll_call(begun) => (begun, stake_of(app.held.business.agenda.motions[app.selected]))
+    :reading_call(begun) => (begun, :amendment)
+    else => return
+  }
+
   var ballot = copy shown
-  stake = stake_of(app.held.business.agenda.motions[app.selected])
   ui.panel("Roll call", width: side_width, () => {
     cursor = ui.list("roll", ballot.answers.size + 1, ballot.cursor, row => {
       answer = ballot.answers.get(row)
@@ -180,8 +200,12 @@ fn roll_call(edit app: App) {
   }
 
   if ui.is_pressed(:backspace, help: "back") { ballot.back() }
-  app.mode = :roll_call(ballot)
-  if ui.is_pressed(:enter, help: "record") { app.record_roll_call(ballot) }
+  is_on_reading = app.mode is :reading_call(_)
+  app.mode = if is_on_reading { :reading_call(ballot) } else { :roll_call(ballot) }
+  if ui.is_pressed(:enter, help: "record") {
+    if is_on_reading { app.record_reading_call(ballot) } else { app.record_roll_call(ballot) }
+  }
+
   if ui.is_pressed(:escape, help: "cancel") { app.cancel() }
 }
 

@@ -518,3 +518,68 @@ test "a later reading's proposal isn't received, and stops no meeting from openi
   expect not saved_minutes().contains("B1")
     and not io.read_text("papers/record.json").contains("B1")
 }
+
+const later = "## B1: Later\nreading: 2\namends: Article 2\nstrike: eighteen\ninsert: six\n"
+
+// Every proposal of reading 1 is settled, and B1 waits for reading 2.
+fn ready_for_reading(size: (Int, Int) = (80, 24)) -> Chair {
+  _ = Chair()
+  io.append_lines("papers/proposals.txt", later)
+  var chair = restarted(today, size)
+  _ = chair.press(open + carried.repeat(10))
+  chair
+}
+
+test "a further reading is offered once it's in order, and the keys still take one line" {
+  var chair = Chair()
+  expect chair.press("r").contains("No meeting is in session.")
+  expect chair.press(open).lines().last()?.starts_with("enter vote  p postpone  w withdraw") == true
+  expect chair.press(carried.repeat(10)).lines().last()
+    == "enter vote  p postpone  t attendance  j adjourn  r reading 2  u undo  q quit"
+}
+
+test "the text on show for the motion is the next reading's, whatever was selected" {
+  var chair = ready_for_reading((120, 50))
+  shown = chair.wording(up + "r")
+  expect shown.starts_with("Take the draft to reading 2")
+  expect chair.press("yyyyynnnn").contains("The ayes have it.")
+  _ = chair.press("\r")
+  minuted = saved_minutes().cut_text("with this text:").1?.cut_text("Received").0 else ""
+  expect shown.cut_text("amendment again. ").1 == paper.single_spaced(minuted.replace("#", ""))
+}
+
+test "the motion's text can be paged, and its roll call has to be finished or canceled" {
+  var chair = ready_for_reading()
+  before = saved_minutes()
+  expect not chair.wording("r").contains("Article 6")
+  expect chair.wording(page_down.repeat(4)).contains("Article 6")
+  expect chair.press("yy\r").contains("Not everyone has answered.")
+  expect chair.press(escape).contains("▶ Final") and saved_minutes() == before
+}
+
+test "an edit to the proposals stops the motion, even during its roll call" {
+  (first_keys, last_keys) = each(("", "r"), ("ryyyyyyyyy", "\r"))
+  (written, corrected) = each(("six", "ten"), (later, ""), ("reading: 2", "reading: two"))
+  var chair = ready_for_reading()
+  before = saved_minutes()
+  _ = chair.press(first_keys)
+  edit_paper("proposals.txt", written, corrected)
+  expect chair.press(last_keys).contains("The proposals have changed.")
+  expect chair.app.mode is :floor and saved_minutes() == before
+}
+
+test "an edit that changes no proposal doesn't stop the motion" {
+  var chair = ready_for_reading()
+  edit_paper("proposals.txt", "insert: six", "// A note.\ninsert:\n  six")
+  edit_paper("rules.txt", "quorum:", "quorom:")
+  expect chair.press("ryyyyyyyyy\r").contains("▶ B1")
+}
+
+test "a reading that can't be saved doesn't begin" {
+  var chair = ready_for_reading()
+  Fs.free_bytes = 0
+  screen = chair.press("ryyyyyyyyy\r")
+  expect screen.contains("Not recorded") and not screen.contains("Reading 2")
+  Fs.free_bytes = 1 << 30
+  expect chair.press("\r").contains("Reading 2") and restarted().app.held == chair.app.held
+}
