@@ -138,7 +138,7 @@ fn news(held: Proceedings, first: Size) -> Text {
     }
   }
 
-  if held.meeting() is not none and held.business.question() is none {
+  if held.meeting() is not none and held.business.question() is none and not held.has_failed() {
     sentences.push(nothing_to_put)
   }
 
@@ -244,6 +244,10 @@ pub fn App.begin_roll_call(edit self) {
   }
 
   meeting = @held.quorate_meeting() catch refusal { return @refuse(refusal.message) }
+  if @held.has_failed() {
+    return @refuse("Press r to call the roll on a further reading.")
+  }
+
   question = @held.business.question() else return @refuse(nothing_to_put)
   if @selected != question {
     @selected = question

@@ -531,3 +531,33 @@ test "a second reading mends a misprint" with scenarios {
     expect saved("draft.txt") == "# T\n## Article 1\nMembers serve two years.\n"
   })
 }
+
+const only_business = "The only business left is “Take the draft to reading 2”."
+
+test "after the charter fails, a later meeting takes it to reading 2" with scenarios {
+  with_misprint(() => {
+    if each(true, false) {
+      chair_and_quit(open_meeting + all_aye + "\ryyn\rjy")
+    } else {
+      for (name, contents) in failed_folder { scenarios.write_file("papers/{name}", contents) }
+      hand_in(proposals_text([correction]))
+    }
+
+    first_meeting = saved("output/minutes.txt")
+    program = start_showing(only_business)
+    press(program, open_meeting, "Meeting 2 was called to order")
+    expect screen(program).contains(only_business) and not screen(program).contains("No more")
+    press(program, "\r", "Press r")
+    press(program, "ryna\r", "The motion for reading 2 was rejected")
+    expect saved("output/minutes.txt")
+      .contains("reading 2 was rejected: 1 aye, 1 no, 1 abstaining.")
+    expect run_command("--check papers").stdout == "B1: waiting for reading 2\n"
+
+    press(program, next_reading + all_aye, "B1 (Title) was adopted")
+    expect saved("output/charter.txt") == "No charter has been adopted.\n"
+    expect not screen(program).contains("only business")
+    press(program, all_aye, "The charter is in output/charter.txt.")
+    expect saved("output/charter.txt").ends_with("\nMembers serve three years.\n")
+    expect saved("output/minutes.txt").starts_with(first_meeting + "\n## Meeting 2")
+  })
+}

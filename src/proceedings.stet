@@ -91,6 +91,11 @@ pub fn Proceedings.is_concluded(self) -> Bool {
   @business.standings[@business.agenda.last()] is :adopted(_)
 }
 
+// Whether the charter has failed its vote in this reading.
+pub fn Proceedings.has_failed(self) -> Bool {
+  @business.standings[@business.agenda.last()] is :rejected(_)
+}
+
 // The meeting, if it's able to do business.
 pub fn Proceedings.quorate_meeting(self) -> Meeting {
   meeting = @meeting() else fail not_in_session()

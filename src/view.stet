@@ -36,8 +36,16 @@ pub fn show(edit app: App, today: Date) {
     })
   }
 
+  if app.held.has_failed() and app.mode is :floor { only_business(app) }
   if app.mode is :floor { floor_keys(edit app) }
   if app.mode is :confirming(action) { confirmation(edit app, action) } else { ui.key_help() }
+}
+
+fn only_business(app: App) {
+  motion = phrases.reading_motion(app.held.reading() + 1)
+  ui.text("The charter failed. The only business left is “{motion}”.", style: Style {
+    color: :yellow,
+  })
 }
 
 fn confirmation(edit app: App, action: Action) {
