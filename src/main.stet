@@ -11,6 +11,7 @@ import ./app { App }
 import ./calendar { Calendar }
 import ./folder
 import ./phrases
+import ./proceedings
 import ./view
 
 // Puts amendments to a charter in order, and takes a roll call on each.
@@ -64,6 +65,12 @@ fn print_questions(path: Path) -> u8 {
   for proposal in papers.written {
     if proposal.reading > business.agenda.reading {
       Console.print("{proposal.id}: waiting for reading {proposal.reading}")
+    }
+  }
+
+  if business.may_be_read_again() {
+    _ = proceedings.next_agenda(business) catch misfit {
+      fail folder.Problem { message: "proposals.txt: {misfit.message}" }
     }
   }
 

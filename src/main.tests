@@ -561,3 +561,45 @@ test "after the charter fails, a later meeting takes it to reading 2" with scena
     expect saved("output/minutes.txt").starts_with(first_meeting + "\n## Meeting 2")
   })
 }
+
+test "a proposal that doesn't fit stops the motion and --check, until it's mended" with scenarios {
+  with_misprint(() => {
+    chair_and_quit(open_meeting + "\rnnn\r")
+    checked = run_command("--check papers")
+    expect checked.exit_code == 1 and checked.stdout.ends_with("B1: waiting for reading 2\n")
+    expect checked.stderr.starts_with("question: proposals.txt: B1: “tree” isn't in Article 1")
+
+    before = documents_in("output")
+    program = start_showing("▶ Final")
+    press(program, "r", "B1: “tree” isn't in Article 1")
+    scenarios.write_file(
+      "papers/proposals.txt",
+      saved("proposals.txt").replace("strike: tree", "strike: two"),
+    )
+    press(program, "r", "Quit and start again")
+    program.type_text("q")
+    expect program.wait_for_exit(5s) == 0 and documents_in("output") == before
+
+    expect run_command("--check papers").exit_code == 0
+    chair_and_quit(next_reading + all_aye)
+    expect saved("output/working-draft.txt").ends_with("\nMembers serve three years.\n")
+  })
+}
+
+test "--check tries just the next reading, once all is settled and unless the charter is adopted"
+    with scenarios {
+  with_misprint(() => {
+    (keys, exit_code) = each(
+      ("", 0),
+      ("pjy", 0),
+      ("wy", 1),
+      ("wypjy", 1),
+      ("wy\rnnn\rjy", 1),
+      ("wy" + all_aye, 0),
+      (all_aye, 0),
+    )
+    hand_in(proposals_text(["C1; reading: 3; removes: Nine"]))
+    chair_and_quit(open_meeting + keys)
+    expect run_command("--check papers").exit_code == exit_code
+  })
+}
