@@ -603,3 +603,134 @@ test "--check tries just the next reading, once all is settled and unless the ch
     expect run_command("--check papers").exit_code == exit_code
   })
 }
+
+test "in reading 2, an added article can be amended and a removed one's name is free"
+    with scenarios {
+  brief: [Str] = [
+    "A1; removes: Article 2",
+    "A2; adds: Article 3: Fees; text: Fees are:\n 1. ten coins;\n 2. paid yearly.",
+    "B1; reading: 2; amends: Article 3; strike: ten; insert: five",
+    "B2; reading: 2; amends: B1; strike: five; insert: six",
+    "B3; reading: 2; adds: Article 2: Council; follows: Article 1; text: A council rules.",
+  ]
+  with_readings("Members serve.\n## Article 2\nThe founder rules.", brief, () => {
+    chair_and_quit(open_meeting + all_aye.repeat(2) + next_reading)
+    expect questions_to_come() == "B3 B2 B1 The"
+    chair_and_quit(all_aye.repeat(4))
+    expect saved("output/charter.txt") == """
+      # T
+
+      ## Article 1
+      Members serve.
+
+      ## Article 2: Council
+      A council rules.
+
+      ## Article 3: Fees
+      Fees are:
+
+      1. six coins;
+
+      2. paid yearly.
+
+      """
+  })
+}
+
+// The first word of each line that --check prints.
+fn questions_to_come() -> Text {
+  run_command("--check papers").stdout.lines().map(line => Text(line.cut(' ').0)).join(" ")
+}
+
+test "the motion waits for what's postponed, and for a quorum" with scenarios {
+  with_misprint(() => {
+    program = start_showing("Not in session")
+    press(program, open_meeting + "pr", "A1 is postponed")
+    press(program, "jy" + open_meeting + all_aye + "pr", "The vote on the charter is postponed")
+    press(program, "jy" + open_meeting + "ryxx\r", "1 of 3 present")
+    expect saved("output/minutes.txt").contains("reading 2 was not decided, for want of a quorum")
+    press(program, "r", "There's no quorum")
+    expect screen(program).contains("✓ A1") and not screen(program).contains("Reading 2")
+    press(program, "te\r" + next_reading, "▶ B1")
+  })
+}
+
+test "undo takes back the motion after a restart, and its proposals wait again" with scenarios {
+  with_misprint(() => {
+    chair_and_quit(open_meeting + all_aye)
+    before = (saved("record.json"), documents_in("output"))
+    chair_and_quit(next_reading)
+    program = start_showing("▶ B1")
+    press(program, "uy", "▶ Final")
+    expect screen(program).contains("✓ A1") and not screen(program).contains("Reading 2")
+    program.type_text("q")
+    expect program.wait_for_exit(5s) == 0
+    expect (saved("record.json"), documents_in("output")) == before
+
+    scenarios.write_file("papers/proposals.txt", proposals_text([misprint]))
+    expect not first_screen().contains("out of date")
+    expect documents_in("output/kept-1") == ["", "", ""]
+  })
+}
+
+test "in reading 2, a new proposal has to say so, and amend that reading's text" with scenarios {
+  with_misprint(() => {
+    chair_and_quit(open_meeting + all_aye + next_reading)
+    (fields, complaint) = each(
+      ("amends: Article 1", ": C1 is for reading 1, which is over. The draft is now in reading 2"),
+      ("reading: 0; amends: Article 1", ", line 10: "),
+      ("reading: two; amends: Article 1", ", line 10: "),
+      ("reading: 2; amends: A1", ": C1: A1 is for reading 1"),
+    )
+    hand_in(proposals_text(["C1; {fields}; append: They are unpaid."]))
+    ended = run_command("--check papers")
+    expect ended.exit_code == 1 and ended.stderr.starts_with("question: proposals.txt{complaint}")
+  })
+}
+
+test "in reading 2, a start receives a new proposal for it" with scenarios {
+  with_misprint(() => {
+    chair_and_quit(open_meeting + all_aye + next_reading)
+    hand_in(proposals_text(["C1; reading: 2; amends: Article 1; append: They are unpaid."]))
+    program = start_showing("Received 1 proposal.")
+    expect screen(program).contains("▶ B1")
+    press(program, all_aye, "▶ C1")
+  })
+}
+
+test "each reading quotes the one before, and one may have no proposals" with scenarios {
+  brief: [Str] = [
+    "A1; amends: Article 1; strike: two years; insert: one year",
+    "B1; reading: 2; amends: Article 1; strike: one year; insert: four years",
+    "C1; reading: 3; amends: Article 1; strike: four; insert: five",
+  ]
+  with_readings("Members serve two years.", brief, () => {
+    chair_and_quit(open_meeting + (all_aye + next_reading).repeat(3))
+    first = first_screen(all_aye)
+    expect first.contains("Reading 4") and first.contains("▶ Final")
+    expect first.contains("Members serve five years.")
+    expect saved("output/charter.txt").ends_with("\nMembers serve five years.\n")
+  })
+}
+
+test "a record from before a reading doesn't wipe its minutes" with scenarios {
+  with_misprint(() => {
+    chair_and_quit(open_meeting + all_aye)
+    older = saved("record.json")
+    chair_and_quit(next_reading + all_aye)
+    newer = documents_in("output")
+    scenarios.write_file("papers/record.json", older)
+    expect first_screen().contains("output/kept-1") and documents_in("output/kept-1") == newer
+  })
+}
+
+test "with the minutes lost, the working draft of an earlier reading isn't kept" with scenarios {
+  with_misprint(() => {
+    chair_and_quit(open_meeting)
+    earlier = saved("output/working-draft.txt")
+    chair_and_quit(all_aye + next_reading + all_aye)
+    scenarios.write_file("papers/output/working-draft.txt", earlier)
+    scenarios.remove_file("papers/output/minutes.txt")
+    expect not first_screen().contains("out of date")
+  })
+}
