@@ -40,8 +40,14 @@ pub data Sheet {
   is_removed: Bool = false,
 }
 
-// The first two sheets are the draft's articles, and the rest are proposals, as handed in.
-pub data Clerk { sheets: List<Sheet> }
+// The first `articles` sheets are the draft's, and the rest are this reading's proposals, as handed
+// in. `filed_away` has the briefs of the earlier readings' proposals.
+pub data Clerk {
+  sheets: List<Sheet>,
+  articles: Size = 2,
+  reading: Size = 1,
+  filed_away: List<Text> = [],
+}
 
 const new_paragraph = "\n\n"
 
@@ -71,7 +77,10 @@ pub fn Clerk.new() -> Clerk {
 
 pub fn typed(words: [Text]) -> Text {
   paragraphs = words.join(" ").split_text(new_paragraph).map(part => Text(part.trim()))
-  var text = paragraphs.filter(part => not part.is_empty()).join(new_paragraph)
+  closed_up(paragraphs.filter(part => not part.is_empty()).join(new_paragraph))
+}
+
+pub fn closed_up(take text: Text) -> Text {
   for mark in [",", ".", ")"] { text = text.replace(" {mark}", mark) }
   text.replace("( ", "(")
 }
@@ -81,27 +90,31 @@ fn field(name: Str, words: [Text]) -> Text {
 }
 
 // Returns the proposal, unless no paper could say it, and whether it has to be refused, because its
-// quotation is in doubt, it amends a removal or it would put a paragraph inside another.
+// quotation is in doubt, it amends a removal, it would put a paragraph inside another or it adds an
+// article that's already there.
 pub fn Clerk.write_up(self, idea: Idea) -> (Sheet, Bool)? {
-  name = "P{@sheets.size}"
+  name = "P{@reading}x{@sheets.size}"
+  opening = "{name}; reading: {@reading}"
   kind = idea.kind
   pattern = if kind is :strike | :remove { "" } else { patterns[idea.wording % patterns.size] }
   var sheet = Sheet { name, kind, words: words_of(pattern, name) }
   if kind is :add {
-    sheet.heading = "New {idea.first % 2}: By {name}"
-    sheet.brief = "{name}; adds: {sheet.heading}{field("text", sheet.words)}"
-    if idea.target % 3 < 2 {
-      sheet.target = Int(idea.target % 3)
-      sheet.brief += "; follows: {@sheets[idea.target % 3].name}"
+    label = "New {idea.first % 2}"
+    sheet.heading = "{label}: By {name}"
+    sheet.brief = "{opening}; adds: {sheet.heading}{field("text", sheet.words)}"
+    place = Int(idea.target) % (@articles + 1)
+    if place < @articles {
+      sheet.target = place
+      sheet.brief += "; follows: {@sheets[place].name}"
     }
 
-    return (sheet, false)
+    return (sheet, @sheets.any(other => other.name == label))
   }
 
-  index = Int(idea.target) % if kind is :remove { 2 } else { @sheets.size }
+  index = Int(idea.target) % if kind is :remove { @articles } else { @sheets.size }
   target = @sheets[index]
   (sheet.target, sheet.from, sheet.to) = (index, target.words.size, target.words.size)
-  sheet.brief = "{name}; {if kind is :remove { "removes" } else { "amends" }}: {target.name}"
+  sheet.brief = "{opening}; {if kind is :remove { "removes" } else { "amends" }}: {target.name}"
   if kind is :append | :append_paragraph | :substitute | :remove {
     sheet.brief += field(kind.name.replace("_", " "), sheet.words)
     return (sheet, target.kind == :remove)
@@ -235,7 +248,7 @@ fn Clerk.has_target(self, sheet: Sheet) -> Bool {
 
 // Sets aside what's moot, and postpones the amendments to what's postponed.
 pub fn Clerk.tidy(edit self) {
-  for index in 2..@sheets.size {
+  for index in @articles..@sheets.size {
     if not @sheets[index].is_open() { continue }
     if not @has_target(@sheets[index]) {
       @sheets[index].status = :set_aside
@@ -256,18 +269,51 @@ pub fn Clerk.if_rejected(self, index: Size) -> Text {
   @if_adopted(@sheets[index].amends() else return "")
 }
 
-// The whole text with its headings, as draft.txt and charter.txt have it.
-pub fn Clerk.fair_copy(self) -> Text {
-  var text = "# T\n"
-  places: [Size?] = [0, 1, none]
+// A clean sheet for each article that has any words, in the charter's order.
+fn Clerk.clean_sheets(self) -> List<Sheet> {
+  var clean = List<Sheet>()
+  places = List.filled_by(@articles, at => Size.of(at)) + [none]
   for place in places {
     for index, sheet in @sheets {
       is_added_here = sheet.kind == :add and sheet.status is :adopted and sheet.target == place
       if index != place and not is_added_here { continue }
-      body = typed(sheet.reading())
-      if not body.is_empty() { text += "\n## {sheet.heading}\n{body}\n" }
+      words = without_empty_paragraphs(sheet.reading())
+      if words.is_empty() { continue }
+      clean.push(Sheet { name: sheet.heading.cut(':').0, heading: sheet.heading, words })
     }
   }
 
-  text
+  clean
+}
+
+fn without_empty_paragraphs(words: [Text]) -> List<Text> {
+  var kept = List<Text>()
+  for word in words {
+    if word != new_paragraph or (kept.last() is some(last) and last != new_paragraph) {
+      kept.push(word)
+    }
+  }
+
+  if kept.last() == new_paragraph { _ = kept.pop() }
+  kept
+}
+
+// The whole text with its headings, as draft.txt and charter.txt have it.
+pub fn Clerk.fair_copy(self) -> Text { typed_up(@clean_sheets()) }
+
+// The whole text as this reading began.
+pub fn Clerk.draft(self) -> Text { typed_up(@sheets[..@articles]) }
+
+fn typed_up(articles: [Sheet]) -> Text {
+  "# T\n" + articles.map(sheet => "\n## {sheet.heading}\n{typed(sheet.words)}\n").join("")
+}
+
+pub fn Clerk.briefs(self) -> List<Text> {
+  @filed_away + @sheets[@articles..].map(sheet => sheet.brief)
+}
+
+// The clerk files this reading's sheets away, and starts again from a clean copy.
+pub fn Clerk.next_reading(self) -> Clerk {
+  sheets = @clean_sheets()
+  Clerk { articles: sheets.size, sheets, reading: @reading + 1, filed_away: @briefs() }
 }

@@ -2,10 +2,10 @@
 import random
 import ./agenda { Agenda, final_id }
 import ./business { Standing }
-import ./clerk { Clerk, Idea, Kind, Sheet, Status }
+import ./clerk { Clerk, Idea, Kind, Sheet, Status, closed_up }
 import ./documents
 import ./draft
-import ./fixtures { opening, proposals_text, vote }
+import ./fixtures { opening, proposals_text, vote, vote_for_reading }
 import ./paper { Mistake }
 import ./proceedings { Proceedings, Refusal }
 import ./proposals { Proposal }
@@ -22,6 +22,8 @@ type Move =
   | hand_in(Idea)
   | adjourn
   | undo
+  | read_again(List<Idea>)
+  | fail_to_read_again
 
 // `past` has the clerk as it was before each move of this meeting, and `closed` has the minutes of
 // the meetings before it.
@@ -31,8 +33,6 @@ fn parsed(briefs: [Text]) -> List<Proposal> {
   proposals.parse(proposals_text(briefs.map(brief => brief[..])))
 }
 
-fn filed(clerk: Clerk) -> List<Text> { clerk.sheets[2..].map(sheet => sheet.brief) }
-
 fn agenda_for(proposed: [Proposal]) -> Agenda {
   Agenda.new(draft.parse(Clerk().fair_copy()), proposed)
 }
@@ -41,8 +41,8 @@ fn agenda_for(proposed: [Proposal]) -> Agenda {
 fn file(edit clerk: Clerk, idea: Idea) -> Bool {
   (sheet, is_unsound) = clerk.write_up(idea) else return false
   if is_unsound {
-    proposed = parsed(filed(clerk) + [sheet.brief])
-    expect agenda_for(proposed) fails Mistake { .. }
+    proposed = parsed(clerk.briefs() + [sheet.brief])
+    expect Agenda.new(draft.parse(clerk.draft()), proposed, clerk.reading) fails Mistake { .. }
     return false
   }
 
@@ -53,7 +53,7 @@ fn file(edit clerk: Clerk, idea: Idea) -> Bool {
 fn Game.new(ideas: [Idea]) -> Game {
   var clerk = Clerk()
   for idea in ideas { _ = file(edit clerk, idea) }
-  var held = Proceedings.new(Frozen.of(agenda_for(parsed(filed(clerk)))))
+  var held = Proceedings.new(Frozen.of(agenda_for(parsed(clerk.briefs()))))
   held.add(opening())
   held.receive_new()
   Game { clerk, held }
@@ -72,18 +72,33 @@ table status_of(standing: Standing) -> Status? {
 // Compares where each proposal stands, both readings of each open one, and the working draft.
 fn Game.compare(self) {
   business = @held.business
-  for index in 2..@clerk.sheets.size {
+  expect @held.reading() == @clerk.reading
+  expect business.agenda.last() == @clerk.sheets.size - @clerk.articles
+  for index in @clerk.articles..@clerk.sheets.size {
     sheet = @clerk.sheets[index]
     at = business.agenda.position(sheet.name)
     expect status_of(business.standings[at]) == sheet.status
     if not sheet.is_open() { continue }
     shown = reading.preview(business, at)
-    expect reading.text(shown.if_adopted) == @clerk.if_adopted(index)
-    expect reading.text(shown.if_rejected) == @clerk.if_rejected(index)
+    expect @as_typed(reading.text(shown.if_adopted)) == @clerk.if_adopted(index)
+    expect @as_typed(reading.text(shown.if_rejected)) == @clerk.if_rejected(index)
   }
 
-  expect documents.working_draft(business).cut_text("\n\n").1 == @clerk.fair_copy()
+  expect @as_typed(@working_draft()) == @clerk.fair_copy()
 }
+
+fn Game.working_draft(self) -> Text {
+  documents.working_draft(@held.business).cut_text("\n\n").1 else ""
+}
+
+// A reading can leave a stray mark, such as a comma that begins a paragraph. The next takes that as
+// a word, as it would in draft.txt, and sets new words off from it where the clerk closes them up.
+fn Game.as_typed(self, text: Text) -> Text {
+  has_stray_mark = @clerk.draft().words().any(chunk => chunk.trim_chars(marks).is_empty())
+  if has_stray_mark { closed_up(text) } else { text }
+}
+
+const marks = ascii_set(",.()")
 
 // The sheet of the question before the meeting, unless there's none or it's the charter.
 fn Game.question(self) -> Size? {
@@ -125,7 +140,7 @@ fn Game.walk_out(edit self, index: Size) {
 // charter.
 fn Game.choose(self, choice: u8) -> (Size, Text) {
   index = ((@question() else 0) + choice) % @clerk.sheets.size
-  (index, if index < 2 { final_id } else { @clerk.sheets[index].name })
+  (index, if index < @clerk.articles { final_id } else { @clerk.sheets[index].name })
 }
 
 fn Game.postpone(edit self, choice: u8) {
@@ -137,13 +152,13 @@ fn Game.postpone(edit self, choice: u8) {
 
   @held.add(:postponed(id))
   for other, edit sheet in @clerk.sheets {
-    if other == index or max(other, index) < 2 { sheet.status = :postponed }
+    if other == index or max(other, index) < @clerk.articles { sheet.status = :postponed }
   }
 }
 
 fn Game.withdraw(edit self, choice: u8) {
   (index, id) = @choose(choice)
-  if index < 2 or not @clerk.sheets[index].is_open() {
+  if index < @clerk.articles or not @clerk.sheets[index].is_open() {
     expect @held.add(:withdrawn(id)) fails Refusal { .. }
     return
   }
@@ -152,12 +167,17 @@ fn Game.withdraw(edit self, choice: u8) {
   @clerk.sheets[index].status = :withdrawn
 }
 
-// Starts again from the record, with the new proposal in a file that's been turned upside down.
+// Starts again from the record, with the proposals in a file that has these briefs.
+fn Game.restarted(self, briefs: [Text]) -> Proceedings {
+  saved = record.of(@held)
+  new = saved.with_new_proposals(parsed(briefs))[saved.proposals.size..]
+  saved.replay(agenda_for(saved.proposals)).with_proposals(new)
+}
+
+// The file is also turned upside down.
 fn Game.hand_in(edit self, idea: Idea) {
   if not file(edit @clerk, idea) { return }
-  saved = record.of(@held)
-  var restarted =
-    saved.replay(agenda_for(saved.with_new_proposals(parsed(filed(@clerk).reversed()))))
+  var restarted = @restarted(@clerk.briefs().reversed())
   if @clerk.sheets.last()?.amends() is some(target) and not @clerk.sheets[target].is_open() {
     expect restarted.receive_new() fails Refusal { .. }
     _ = @clerk.sheets.pop()
@@ -168,9 +188,41 @@ fn Game.hand_in(edit self, idea: Idea) {
   @held = restarted
 }
 
-// Proposals that were handed in since that step stay in the papers.
+// Hands in the next reading's proposals, and calls the roll on going there.
+fn Game.read_again(edit self, ideas: [Idea], is_carried: Bool) {
+  var next = @clerk.next_reading()
+  motion = vote_for_reading(next.reading, if is_carried { "yyynn" } else { "yynnn" })
+  if @clerk.sheets.any(
+    sheet => sheet.status is :postponed or (sheet.kind is not none and sheet.is_open())
+  ) {
+    expect @held.add(motion) fails Refusal { .. }
+    return
+  }
+
+  if not is_carried { return @held.add(motion) }
+
+  // The clerk needs an article's sheet to stand for the charter.
+  if next.articles == 0 { return }
+  for idea in ideas { _ = file(edit next, idea) }
+  left = @working_draft()
+  @held = @restarted(next.briefs())
+  @held.receive_new()
+  @compare()
+  @held.add(motion)
+  @held.receive_new()
+  expect @working_draft() == left
+  @clerk = next
+}
+
+// Proposals that were handed in since that step stay in the papers, unless their reading is undone.
 fn Game.undo(edit self) {
   var earlier = @past.pop() else return @undo_opening()
+  if earlier.reading != @clerk.reading {
+    (@clerk, @held) = (earlier, @held.undone())
+    @held = @restarted(@clerk.briefs())
+    return
+  }
+
   for sheet in @clerk.sheets[earlier.sheets.size..] {
     earlier.sheets.push(Sheet { ..sheet, status: :pending })
   }
@@ -206,6 +258,8 @@ fn Game.play(edit self, move: Move) {
     :hand_in(idea) => @hand_in(idea)
     :adjourn => @meet_again()
     :undo => @undo()
+    :read_again(ideas) => @read_again(ideas.first_items(8), true)
+    :fail_to_read_again => @read_again([], false)
   }
 
   // What's been minuted never changes, unless it's undone in its own meeting.
@@ -221,17 +275,24 @@ fn Game.play(edit self, move: Move) {
   @compare()
 }
 
-// Makes the moves, and then adopts whatever is left, and the charter.
+// Makes the moves, and then adopts whatever is left.
+fn Game.settle(edit self, moves: [Move]) {
+  @compare()
+  for move in moves { @play(move) }
+  @meet_again()
+  while @question() is not none { @play(:adopt) }
+  expect not @clerk.sheets[@clerk.articles..].any(sheet => sheet.is_open())
+}
+
+fn Game.adopt_charter(edit self) {
+  @held.add(vote(final_id))
+  expect @as_typed(documents.charter(@held.business)) == @clerk.fair_copy()
+}
+
 fn play_out(ideas: [Idea], moves: [Move]) {
   var game = Game(ideas)
-  game.compare()
-  for move in moves { game.play(move) }
-  game.meet_again()
-  while game.question() is not none { game.play(:adopt) }
-
-  expect not game.clerk.sheets[2..].any(sheet => sheet.is_open())
-  game.held.add(vote(final_id))
-  expect documents.charter(game.held.business) == game.clerk.fair_copy()
+  game.settle(moves)
+  game.adopt_charter()
 }
 
 test "meetings go as they would for a clerk with a pencil" (ideas: [Idea], moves: [Move]) {
@@ -269,4 +330,15 @@ test "crowded meetings go as they would for the clerk" (seed: u64) {
   var rng = random.new(seed)
   ideas = List.filled_by(14, _ => random_idea(edit rng))
   play_out(ideas, List.filled_by(30, _ => random_move(edit rng)))
+}
+
+test "one reading after another goes as it would for the clerk" (seed: u64) {
+  var rng = random.new(seed), game = Game([])
+  for _ in 0..4 {
+    if rng.below(3) == 0 { game.play(:fail_to_read_again) }
+    game.play(:read_again(List.filled_by(8, _ => random_idea(edit rng))))
+    game.settle(List.filled_by(6, _ => random_move(edit rng)))
+  }
+
+  game.adopt_charter()
 }

@@ -2,7 +2,7 @@
 import io
 import system { FakeDisk }
 import extra/tui
-import ./fixtures { example }
+import ./fixtures { example, proposals_text }
 import ./folder
 import ./paper
 
@@ -582,4 +582,35 @@ test "a reading that can't be saved doesn't begin" {
   expect screen.contains("Not recorded") and not screen.contains("Reading 2")
   Fs.free_bytes = 1 << 30
   expect chair.press("\r").contains("Reading 2") and restarted().app.held == chair.app.held
+}
+
+test "whatever keys are pressed around a further reading, a restart finds the same" (
+  choices: [u8],
+) {
+  _ = Chair()
+  io.save("papers/proposals.txt", proposals_text([
+    "C; reading: 3; amends: Article 2; strike: six; insert: ten",
+    "B; reading: 2; amends: Article 2; strike: one; insert: six",
+    "A; amends: Article 2; strike: two; insert: one",
+  ]))
+
+  var chair = restarted(), closed = ""
+  _ = chair.press(open)
+  keys: [Str] = ["ryyyyyyyyy\r", "ryyyyyyyyy\r", "rnnnnnnnnn\r", "rxxxxxyyyy\r", "r", "uy"]
+  for choice in choices.first_items(20) {
+    _ = chair.press(
+      if choice % 2 == 0 {
+        keys[choice / 2 % keys.size]
+      } else {
+        phrasebook[choice / 2 % phrasebook.size]
+      }
+    )
+    expect saved_minutes().starts_with(closed)
+      and not chair.app.notice.text.contains("have changed")
+    if chair.app.held.meeting() is none { closed = saved_minutes() }
+  }
+
+  minuted = saved_minutes()
+  again = restarted().app
+  expect again.held == chair.app.held and not again.notice.is_warning and saved_minutes() == minuted
 }

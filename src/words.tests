@@ -11,6 +11,39 @@ test "splitting and joining changes no text" (choices: [u8]) {
   expect join(split(text)) == text
 }
 
+test "text that amendments pieced together is the same once it's split and joined again" (
+  parts: [[u8]],
+  struck: Set<u8>,
+) {
+  pieces: [Str] = [
+    "a",
+    "1",
+    " ",
+    "\u{a0}",
+    "\n\n",
+    "(",
+    ")",
+    "\"",
+    "'",
+    ".",
+    ",",
+    "-",
+    "—",
+    "“",
+    "#",
+  ]
+  var kept = List<Word>(), count = 0
+  for part in parts {
+    typed = part.map(choice => pieces[choice % pieces.size]).join("")
+    for word in split(paper.prose(paper.lines(typed))) {
+      if not struck.has(u8(count % 16)) { kept.push(word) }
+      count += 1
+    }
+  }
+
+  expect join(split(join(kept))) == join(kept)
+}
+
 test "joined wording is spaced as a typist would space it" {
   expect join(split("two years") + split(", unless recalled") + split("."))
     == "two years, unless recalled."
