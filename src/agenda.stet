@@ -20,6 +20,12 @@ pub type Agenda {
   pub readonly articles: List<Article>,
   pub readonly motions: List<Motion>,
 } where motions.size > 0 and is_in_order(motions) and is_linked(articles, motions)
+  // No proposal can be put in any reading but its own.
+  claim every motion in @motions {
+    if motion.proposal is some(proposal) {
+      proposal.reading == @reading and proposal.id == motion.id
+    }
+  }
 
 // Each motion but the last has a target, of a kind and a size that its change can apply to.
 fn is_linked(articles: [Article], motions: [Motion]) -> Bool {
@@ -88,6 +94,8 @@ data Link { target: Target, change: Change }
 
 // Of the other readings' proposals, only the ids are checked.
 pub fn Agenda.new(draft: Draft, all: [Proposal], reading: Reading = 1) -> Agenda {
+  claim if succeeds { result.reading == reading and result.draft == draft }
+
   check_ids(all)
   proposals = all.filter(proposal => proposal.reading == reading)
   var (articles, targets) = lay_out(draft, proposals)

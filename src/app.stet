@@ -65,6 +65,14 @@ pub type App {
       }
     }
   }
+  // A further reading is recorded only if the folder still has the proposals that it started with.
+  claim every method except [perform] {
+    before App.perform(_, step) {
+      if step is :voted_on_reading(_) {
+        last folder.read_proposals(_, _) returned found and found == old @written
+      }
+    }
+  }
 
 spec fn was_saved(held: Proceedings) -> Bool {
   any folder.save_record(_, saved) returned _ { identical(saved, held) }
@@ -271,11 +279,19 @@ pub fn App.record_roll_call(edit self, ballot: Ballot) {
 }
 
 pub fn App.begin_reading_call(edit self) {
+  claim if old @mode is :floor and @mode is :reading_call(begun) {
+    @held.meeting() == begun.meeting
+  }
+
   meeting = @meeting_for_further_reading() catch refusal { return @refuse(refusal.message) }
   (@mode, @notice) = (:reading_call(Ballot.new(meeting)), Notice {})
 }
 
 pub fn App.record_reading_call(edit self, ballot: Ballot) {
+  claim before App.perform(_, step) {
+    step is :voted_on_reading(call) and ballot.is_told_by(call.votes)
+  }
+
   roll = ballot.roll() else return @refuse(not_all_answered)
   _ = @meeting_for_further_reading() catch refusal {
     @mode = :floor

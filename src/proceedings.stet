@@ -139,20 +139,51 @@ pub fn Proceedings.add(edit self, step: Step) {
     @entries.map(entry => entry.step) == before.entries.map(entry => entry.step) + [step]
   }
 
-  // A roll call is counted by its meeting's rules, and no other step adopts anything.
+  // A roll call is counted by its meeting's rules, and no other step adopts anything. A new reading
+  // starts with nothing decided.
   claim if succeeds and step is :voted(call) {
     before.meeting() is some(current)
       and is_counted(before.business, @business, call, current.rules)
+  } else if @reading() != before.reading() {
+    every standing in @business.standings { not standing.is_settled() }
   } else {
     adopted_in(@business.standings) == adopted_in(before.business.standings)
   }
 
+  // The next reading begins just if a roll call carries it, with the majority for an amendment.
+  claim if succeeds and step is :voted_on_reading(call) {
+    before.meeting() is some(current)
+      and leaves_nothing_behind(before.business)
+      and call.votes.size == current.rules.members.size
+      and @reading()
+        == if passes(Roll { rules: current.rules, votes: call.votes }, :amendment) {
+          before.reading() + 1
+        } else {
+          before.reading()
+        }
+  } else {
+    @reading() == before.reading()
+  }
+
+  // It starts from the working draft. All that the minutes tell of earlier steps is left as it was.
+  claim if @reading() != before.reading() {
+    identical(@earlier, before.earlier + [before.business.agenda])
+      and if next_draft(before.business) returns left { @business.agenda.draft == left }
+  } else {
+    identical(@earlier, before.earlier) and identical(@business.agenda, before.business.agenda)
+  }
+
+  claim if succeeds { identical(@entries[..before.entries.size], before.entries) }
+
   // No business is done without a quorum, and with one, a proper roll call is never refused.
-  claim if succeeds and step is :voted(_) | :postponed(_) | :withdrawn(_) {
+  claim if succeeds and step is :voted(_) | :voted_on_reading(_) | :postponed(_) | :withdrawn(_) {
     before.meeting() is some(current) and current.has_quorum()
   }
 
   claim if step is :voted(call) and before.is_proper(call) { succeeds }
+  claim if step is :voted_on_reading(call) and before.is_proper_motion(call) {
+    if next_agenda(before.business) returns _ { succeeds }
+  }
 
   // What's postponed returns just when a meeting opens, and the next one always can.
   claim if succeeds and step is :postponed(id) {
@@ -454,4 +485,19 @@ spec fn Proceedings.is_proper(self, call: RollCall) -> Bool {
   (some(meeting), some(current)) = (@meeting(), session(@entries)) else return false
   at = @business.question() else return false
   meeting.has_quorum() and @business.agenda.find(call.id) == at and current.admits(call.votes)
+}
+
+// No proposal is open, and the charter is neither postponed nor adopted.
+spec fn leaves_nothing_behind(current: Business) -> Bool {
+  last = current.agenda.last()
+  current.standings[last] is not :postponed | :adopted(_)
+    and every at in 0..last { not current.standings[at].is_open() }
+}
+
+spec fn Proceedings.is_proper_motion(self, call: ReadingCall) -> Bool {
+  (some(meeting), some(current)) = (@meeting(), session(@entries)) else return false
+  meeting.has_quorum()
+    and leaves_nothing_behind(@business)
+    and call.reading == @reading() + 1
+    and current.admits(call.votes)
 }

@@ -59,6 +59,14 @@ pub fn working_draft(business: Business) -> List<Passage> {
 // The working draft, as the draft of a further reading. It's taken as text, so that a quotation is
 // looked up in just what the minutes show, however the amendments had pieced it together.
 pub fn next_draft(business: Business) -> Draft {
+  claim result.title == business.agenda.draft.title
+  claim if working_draft(business) returns passages {
+    result.articles.size == passages.size and every at, passage in passages {
+      result.articles[at].heading == business.agenda.articles[passage.article].heading
+        and result.articles[at].text == text(passage.pieces)
+    }
+  }
+
   plan = business.agenda
   articles = working_draft(business).map(passage => draft.Article {
     heading: plan.articles[passage.article].heading,
