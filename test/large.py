@@ -3,6 +3,7 @@
 import fcntl
 import os
 import pty
+import shutil
 import struct
 import subprocess
 import termios
@@ -73,3 +74,32 @@ with open("papers/output/minutes.txt") as file:
     minutes = file.read()
 assert minutes.count("was adopted") == 2 * ARTICLES * CLAUSES + 1
 assert minutes.count("was set aside") == ARTICLES * CLAUSES
+
+# The same papers start afresh, with as many proposals again for reading 2. This time the charter
+# fails its first vote.
+with open("papers/proposals.txt") as file:
+    first_reading = file.read()
+os.remove("papers/record.json")
+shutil.rmtree("papers/output")
+write("proposals.txt", "".join(
+    f"## D{a}.{c}: Change\nreading: 2\namends: Article {a}\n"
+    f"after: Officer {c} serves for\nstrike: a full year\ninsert: two years\n"
+    f"## E{a}.{c}: Refine\nreading: 2\namends: D{a}.{c}\nstrike: two\ninsert: three\n"
+    f"## F{a}.{c}: Rival\nreading: 2\namends: Article {a}\n"
+    f"after: Officer {c} serves for a\nstrike: full\n"
+    for a in range(ARTICLES) for c in range(CLAUSES)) + first_reading)
+
+failed = "\r" + "n" * MEMBERS + "\r"
+further = "r" + "y" * 21 + "n" * (MEMBERS - 21) + "\r"
+started = time.monotonic()
+chair("\re\r" + carried * (2 * ARTICLES * CLAUSES) + failed + "jyq")
+chair("\re\r" + further + "uy" + further + carried * (ARTICLES * CLAUSES) + "q")
+chair(carried * (ARTICLES * CLAUSES) + further + carried + "jyq")
+print(f"{time.monotonic() - started:.1f} s with further readings")
+
+with open("papers/output/charter.txt") as file:
+    assert file.read() == charter(lambda c: "three years")
+with open("papers/output/minutes.txt") as file:
+    minutes = file.read()
+assert minutes.count("began, with this text") == 2
+assert minutes.count("was set aside") == 2 * ARTICLES * CLAUSES
