@@ -36,8 +36,8 @@ pub data Notice { text: Text = "", is_warning: Bool = false }
 // `rules` are for the next meeting that opens, and `selected` is the motion on show.
 pub type App {
   path: Path,
-  written: List<Proposal>,      // What proposals.txt had when the program started.
-  may_overwrite: Bool = false,  // The documents hold nothing that isn't recorded or kept.
+  written: Frozen<List<Proposal>>,  // What proposals.txt had when the program started.
+  may_overwrite: Bool = false,      // The documents hold nothing that isn't recorded or kept.
   pub readonly rules: Frozen<Rules>,
   pub readonly held: Proceedings,
   pub readonly notice: Notice = Notice {},
@@ -95,7 +95,7 @@ pub fn App.new(path: Path, papers: folder.Papers, today: Date) -> App {
 
   var app = App {
     path,
-    written: papers.written,
+    written: Frozen.of(papers.written),
     rules: Frozen.of(papers.rules),
     held: with_new_proposals(papers.held),
   }
@@ -309,7 +309,7 @@ fn App.meeting_for_further_reading(self) -> Meeting {
     fail Refusal { message: "{proposals_changed}\n{problem.message}" }
   }
 
-  if written != @written { fail Refusal { message: proposals_changed } }
+  if Frozen.of(written) != @written { fail Refusal { message: proposals_changed } }
   _ = proceedings.next_agenda(@held.business) catch misfit {
     number = @held.reading() + 1
     fail Refusal {
