@@ -110,6 +110,8 @@ fn not_in_session() -> Refusal { Refusal { message: "No meeting is in session." 
 
 // The meeting, if it has nothing left to settle before a further reading.
 pub fn Proceedings.meeting_for_further_reading(self) -> Meeting {
+  claim if succeeds { leaves_nothing_behind(@business) }
+
   if @is_concluded() {
     fail Refusal { message: "The charter is adopted, so there can be no further reading." }
   }
@@ -154,6 +156,8 @@ pub fn Proceedings.add(edit self, step: Step) {
   claim if succeeds and step is :voted_on_reading(call) {
     before.meeting() is some(current)
       and leaves_nothing_behind(before.business)
+      and session(before.entries) is some(told)
+      and told.admits(call.votes)
       and call.votes.size == current.rules.members.size
       and @reading()
         == if passes(Roll { rules: current.rules, votes: call.votes }, :amendment) {
@@ -202,7 +206,8 @@ pub fn Proceedings.add(edit self, step: Step) {
 
   claim if step is :adjourned { succeeds == (before.meeting() is not none) }
   claim if step is :opened(opening) and opening.present.size == opening.rules.members.size {
-    succeeds == (before.meeting() is none and not before.is_concluded())
+    charter = before.business.standings[before.business.agenda.last()]
+    succeeds == (before.meeting() is none and charter is not :adopted(_))
   }
 
   var after = copy @business
