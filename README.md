@@ -14,7 +14,7 @@ roll, `y` for each member, and Enter to record the result.
 
 | When | Keys |
 |-|-|
-| Between questions | Enter calls the roll. Up and Down show other motions, and `p` postpones or `w` withdraws the one on show. `t` takes attendance, `j` adjourns, `u` undoes the last step and `q` quits. |
+| Between questions | Enter calls the roll. Up and Down show other motions, and `p` postpones or `w` withdraws the one on show. `r` moves a further reading, `t` takes attendance, `j` adjourns, `u` undoes the last step and `q` quits. |
 | In a roll call | `y` aye, `n` no, `a` abstain, `x` has left. Backspace takes back the latest answer, Enter records and Esc cancels. |
 | In attendance | `y` present, `n` absent, `e` everyone. Enter records and Esc cancels. |
 | For a long text | Page Up and Page Down |
@@ -94,9 +94,38 @@ To take a new proposal, even during a meeting, quit, add it to the file and star
 that's in session receives it at once. The draft, and any proposal that a meeting has received, can no
 longer be edited, so use `--check` first.
 
+## Holding a second reading
+Business starts in reading 1. A further reading makes the amended text the draft, so all of it is open
+again, including words that amendments put in.
+
+1. Settle every proposal, and don't adopt or postpone the charter. If it has failed its vote, a further
+   reading is the only business left, at this meeting or a later one.
+2. Write the proposals for reading 2 in proposals.txt, below the old ones and with new ids. They quote
+   the articles as `output/working-draft.txt` then has them. Leave draft.txt as it is.
+
+       ## B1: Two years after all
+       reading: 2
+       amends: Article 2
+       strike: eighteen months
+       insert: two years
+
+3. Run `--check`. It lists `B1: waiting for reading 2` after the questions. Once reading 1's proposals
+   are all settled, it also tries B1 on the working draft, and exits with 1 if it doesn't fit.
+4. Start the program again. In a meeting with a quorum, press `r` to call the roll on "Take the draft
+   to reading 2". That needs an amendment's majority, and may be moved again if it fails.
+
+If it carries, the reading begins at once. The minutes give its text in full, and B1 is received. Added
+articles are now like any other, and the names of removed or emptied ones are free. Each reading ends
+with its own vote on the charter, or with `r` for the next. Undo takes back the motion like any vote.
+
+A proposal with no `reading:` line is for reading 1, and it can only amend its own reading's articles
+and proposals. One for a later reading can be handed in at any time, and edited or deleted while it
+waits. A new one for an earlier reading is refused.
+
 ## What's proved
 The numbers are those of the rules in NOTES.md. Each says where its proof stops. They're about the
-proposals that a meeting has received. That it receives all of them is only tested.
+proposals that a meeting has received. That it receives all of its reading's is only tested. In 1 to 6,
+the draft, the proposals and the vote on the charter are those of the current reading.
 
 1. No proposal is settled while an amendment to it is left open, and a settled one never changes.
    Unless something is postponed, there's a question to put until all are settled. Undo starts again
@@ -109,6 +138,12 @@ proposals that a meeting has received. That it receives all of them is only test
    opens only on the papers as they've just been loaded again. Reading rules.txt, the keys for
    attendance, and that the screen highlights the member at the cursor and keeps the ballot from key
    to key, are only tested.
+
+   A further reading begins exactly when a roll call on it is recorded that has the quorum and an
+   amendment's majority. Only those present vote in it. None is recorded while a proposal is open, or
+   the charter is postponed or adopted, or until the proposals have been read again and found
+   unchanged. Whether the next reading's proposals fit, and the text on show for that vote, are only
+   tested.
 3. There's a charter just if the vote on the whole was carried. It has each article that has any words
    left, once and in the agenda's order. An article has the words of the draft, and of each proposal
    that was adopted along with all that it amends, less those that were struck, replaced or removed.
@@ -119,9 +154,9 @@ proposals that a meeting has received. That it receives all of them is only test
    its target, where a new article goes, the headings, the spacing and writing the file are only
    tested.
 4. A vote on an amendment to the draft leaves its article as the preview had it for that outcome, and
-   the reading "as it stands" was true. A vote on an amendment to a proposal does the same for that
+   the text "as it stands" was true. A vote on an amendment to a proposal does the same for that
    proposal's preview. No other article changes, and no step but a vote adopts anything. The charter
-   is the working draft that was put as the last question. Drawing those readings on the screen, and
+   is the working draft that was put as the last question. Drawing those texts on the screen, and
    the warning of what a vote would set aside, are only tested.
 5. Every open proposal's target stands: its text hasn't been removed or replaced, and the words that
    it strikes or goes next to are still there, side by side. (A removal only needs its article not to
@@ -129,7 +164,7 @@ proposals that a meeting has received. That it receives all of them is only test
    set aside only if what it amends was withdrawn or set aside. Working out which words an insertion
    goes next to is only tested.
 6. Opening a meeting makes all that's postponed pending again. No other step does, or votes on it. A
-   meeting can always be adjourned, and the next one opened, until the charter has had its vote.
+   meeting can always be adjourned, and the next one opened, until the charter is adopted.
 7. The proceedings on the screen are those that were loaded, or have been saved since. The record
    has every step, and replaying it takes them all or fails. Its checks refuse a changed draft, and
    keep the received proposals as they were. That loading makes those checks, that the file reads
@@ -139,35 +174,43 @@ proposals that a meeting has received. That it receives all of them is only test
    check keeps the right documents, whole, whatever fails, is only tested.
 9. No key changes or takes back the steps of a meeting that was adjourned. That the same steps give
    the same minutes is only tested.
-
-Rule 10 is only tested, on [a folder](test/old_folder) that the program of 2027-01-07 met in.
+10. This is only tested, on [a folder](test/old_folder) that the program of 2027-01-07 met in, and on
+    [one whose charter failed](test/failed_folder) before there were further readings.
+11. A new reading's draft has the working draft's title, and each of its articles' heading and text, in
+    order, and no others. That this text reads the same once it's divided into words again is only
+    tested.
+12. A reading's agenda has only proposals for that reading, and a vote on a proposal is always on the
+    current agenda. Reading the `reading:` line is only tested.
+13. Taking a step changes no earlier step, nor what it decided, nor an earlier reading's agenda. That
+    those give the same minutes, and that handing in a later reading's proposals changes none of them,
+    are only tested.
 
 ## What's only tested, or checked as it runs
 The agenda is checked as it's made, to have each amendment ahead of its target and within that
 target's words. The proofs rely on that check.
 
 Generated meetings are compared with a plain model after every move, for where each proposal stands,
-both readings of each open one, and the whole text with its headings. They have every kind of
-proposal, repeated words, punctuation, late proposals, adjournments and undo, and they postpone or
-withdraw any motion. Some of their roll calls lack a quorum. No move but undo may change what's
-already in the minutes, and undo only within its own meeting.
+both previews of each open one, and the whole text with its headings. They have every kind of
+proposal, repeated words, punctuation, late proposals, adjournments, further readings and undo, and
+they postpone or withdraw any motion. Some of their roll calls lack a quorum. No move but undo may
+change what's already in the minutes, and undo only within its own meeting.
 
 Starts are tried on generated mixes of older, newer and missing files. Each kind of clause and of
 misplaced heading is tried in the draft and in each kind of wording, and each opening and closing mark
 beside a quoted word.
 
-On the example's papers, the readings on the screen are compared with the files after each vote,
+On the example's papers, the previews on the screen are compared with the files after each vote,
 generated keys with the saved roll call, and `--check` with the questions that are then put. The
 minutes' wording and the rest of the screen are tested by examples, and so is a meeting of 40 members
-on 300 proposals.
+on 300 proposals, and on as many again in a second reading.
 
 ## The code
 | In src/ | |
 |-|-|
 | paper, fields, draft, rules_paper, proposals, words | Reading the papers |
-| agenda, motions | The order of business, and which motions conflict |
+| agenda, motions | A reading's order of business, and which motions conflict |
 | voting, business, amending, reading | Thresholds, where each motion stands, and how the text reads |
 | markup, targets, proofs/ | For claims only: what amending means, when a target stands, and lemmas |
-| proceedings, record, folder | Meetings as a list of steps, and saving them |
+| proceedings, record, folder | Meetings and readings as a list of steps, and saving them |
 | phrases, documents | The sentences, the charter and the minutes |
 | app, ballot, view, question_view, calendar, main | The screen and its keys |
