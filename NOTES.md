@@ -20,8 +20,17 @@ None.
     paragraphs, in the same order.
 12. No proposal is put in any reading but its own.
 13. No proposal or vote of a later reading changes an earlier reading's decisions, or their minutes.
+14. A question adopted by consent changes the text, and sets proposals aside, just as if a roll call
+    had adopted it.
+15. The minutes never show a roll call that wasn't taken, and never show one that was taken as consent.
 
 ## Other rules
+- Unanimous consent counts as a vote wherever these rules speak of one, except on the motion for a
+  further reading. By rule 2, it's refused unless the question would pass with an aye from everyone
+  present. So with a majority "of all members", a quorum may not be enough.
+- If the chair is looking at another motion, `c` goes back to the question and asks about that. The
+  question stays on show until the chair answers.
+- The minutes of a consent list any who are absent, as those of a roll call do.
 - The draft's own wording is adopted only by a last vote on the whole charter, as amended. Articles
   get no votes of their own. If that vote fails, there is no charter, and the only business left, at
   that meeting or a later one, is the motion for a further reading.
