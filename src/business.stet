@@ -4,13 +4,15 @@ import ./agenda { Agenda }
 import ./amending { displaces, is_displaced, is_displaced_by }
 import ./motions { Motion, replace_same_text, strike_same_word }
 import ./targets { target_stands }
-import ./voting { Roll, Stake, Verdict, passes }
+import ./voting { Consent, Roll, Stake, Verdict, passes, suffices }
+
+pub type Adoption = by_roll_call(Roll) | by_consent(Consent)
 
 pub type Standing =
   | unfiled  // It's in the papers, but no meeting has received it yet.
   | pending
   | postponed  // It waits for the next meeting.
-  | adopted(Roll)
+  | adopted(Adoption)
   | rejected(Roll)
   | withdrawn
   | set_aside(cause: Size)  // It was displaced by `cause`, or amends `cause` and fell with it.
@@ -26,9 +28,7 @@ pub type Business { pub readonly agenda: Frozen<Agenda>, pub readonly standings:
     if @standings[at].is_open() and motion.amends is some(parent) { @standings[parent].is_open() }
   }
   // Whatever was adopted had its quorum and its majority.
-  claim every at, motion in @agenda.motions {
-    if @standings[at] is :adopted(roll) { passes(roll, stake_of(motion)) }
-  }
+  claim every at, motion in @agenda.motions { has_its_majority(@standings[at], motion) }
   // No question stays open once its target has vanished.
   claim every at, motion in @agenda.motions {
     if @standings[at].is_open() { not is_displaced(@agenda, adopted_in(@standings), motion) }
@@ -54,14 +54,24 @@ pub type Business { pub readonly agenda: Frozen<Agenda>, pub readonly standings:
       if was.is_settled() { @standings[at] == was }
     }
   }
-  // Only a vote adopts anything.
-  claim every method except [decide] { adopted_in(@standings) == adopted_in(old @standings) }
+  // Only a vote or a consent adopts anything.
+  claim every method except [decide, adopt_by_consent, settle] {
+    adopted_in(@standings) == adopted_in(old @standings)
+  }
   // What's postponed isn't voted on, or made pending, until business is resumed.
   claim every method except [resume] {
     every at, was in old @standings {
       if was is :postponed { @standings[at] is :postponed | :withdrawn | :set_aside(_) }
     }
   }
+
+spec fn has_its_majority(standing: Standing, motion: Motion) -> Bool {
+  match standing {
+    :adopted(:by_roll_call(roll)) => passes(roll, stake_of(motion))
+    :adopted(:by_consent(consent)) => suffices(consent, stake_of(motion))
+    else => true
+  }
+}
 
 spec fn has_good_cause(plan: Agenda, adopted: [Bool], standings: [Standing], at: Int) -> Bool {
   some(:set_aside(cause)) = standings.get(at) else return true
@@ -104,6 +114,9 @@ pub spec fn adopted_in(standings: [Standing]) -> [Bool] {
 
 // A proposal came in after the one that it amends was settled.
 pub data TooLate { at: Size }
+
+// Those who are present aren't the majority that the question needs.
+pub data TooFew {}
 
 pub fn stake_of(motion: Motion) -> Stake {
   claim (result is :charter) == (motion.amends is none)
@@ -190,17 +203,43 @@ pub fn Business.casualties(self, at: Size) -> List<Size> {
 pub fn Business.decide(edit self, at: Size, roll: Roll) -> Verdict {
   require @question() == at
   claim (@standings[at] is :adopted(_)) == passes(roll, stake_of(@agenda.motions[at]))
-  claim if @standings[at] is :adopted(counted) | :rejected(counted) { counted == roll }
+  claim if @standings[at].is_settled() {
+    @standings[at] is :adopted(:by_roll_call(counted)) | :rejected(counted) and counted == roll
+  }
+
   claim @standings[at].is_settled() == (result is not :no_quorum)
   claim is_vote_on(old self, self, at)
   claim if result is :no_quorum { @standings == old @standings }
 
   verdict = roll.verdict(stake_of(@agenda.motions[at]))
   match verdict {
-    :adopted => @standings[at] = :adopted(roll)
-    :rejected => @standings[at] = :rejected(roll)
-    :no_quorum => return verdict
+    :adopted => @settle(at, :adopted(:by_roll_call(roll)))
+    :rejected => @settle(at, :rejected(roll))
+    :no_quorum => {}
   }
+
+  verdict
+}
+
+// Adopts the question before the meeting, unless too few are present to carry it.
+pub fn Business.adopt_by_consent(edit self, at: Size, consent: Consent) {
+  require @question() == at
+  claim succeeds == suffices(consent, stake_of(@agenda.motions[at]))
+  claim if succeeds { @standings[at] == :adopted(:by_consent(consent)) }
+  claim if fails { identical(self, old self) }
+  claim is_vote_on(old self, self, at)
+
+  if not consent.is_enough(stake_of(@agenda.motions[at])) { fail TooFew {} }
+  @settle(at, :adopted(:by_consent(consent)))
+}
+
+// What follows from an adoption is the same, however it came about.
+fn Business.settle(edit self, at: Size, outcome: Standing) {
+  proved require @question() == at and outcome is :adopted(_) | :rejected(_)
+  proved require has_its_majority(outcome, @agenda.motions[at])
+  claim @standings[at] == outcome and is_vote_on(old self, self, at)
+
+  @standings[at] = outcome
 
   // What was displaced stays so, since an adopted motion's wording can't change.
   spec (before, after) = (adopted_in(old @standings), adopted_in(@standings))
@@ -211,7 +250,6 @@ pub fn Business.decide(edit self, at: Size, roll: Roll) -> Verdict {
   }
 
   sweep(@agenda, edit @standings)
-  verdict
 }
 
 // The motion was pending, and no other has been adopted or has ceased to be.

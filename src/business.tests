@@ -12,8 +12,11 @@ test "questions are put from the inside out, and the charter last" {
   put(edit business, "B", "ynnnn")
   put(edit business, "A", "yyynn")
   put(edit business, "Final", "yyyyn")
-  expect business.standings
-    == [:rejected(roll_of("ynnnn")), :adopted(roll_of("yyynn")), :adopted(roll_of("yyyyn"))]
+  expect business.standings == [
+    :rejected(roll_of("ynnnn")),
+    :adopted(:by_roll_call(roll_of("yyynn"))),
+    :adopted(:by_roll_call(roll_of("yyyyn"))),
+  ]
   expect business.question() is none
 }
 
@@ -28,6 +31,18 @@ test "a roll call with no quorum leaves the question where it was" {
   put(edit business, "A", "yy---")
   put(edit business, "A", "yya--")
   expect standing(business, "A") is :adopted(_)
+}
+
+test "consent adopts the question and sets its rivals aside, unless too few are present" {
+  var business = business_of([terms, "X; amends: One; strike: two"])
+  (at, before, rules) = (business.agenda.position("A"), copy business, roll_of("yyyyy").rules)
+  expect business.adopt_by_consent(at, Consent { rules, present: 2 }) fails TooFew {}
+  expect business == before
+
+  consent = Consent { rules, present: 3 }
+  business.adopt_by_consent(at, consent)
+  expect standing(business, "A") == :adopted(:by_consent(consent))
+  expect set_aside(business) == "X by A"
 }
 
 test "an amendment can come late, but not after its target is settled" {

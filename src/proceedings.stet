@@ -55,7 +55,9 @@ pub type Proceedings {
   // Whatever is adopted had a roll call in the record, by its own meeting's rules, in which only
   // those present voted.
   claim every at, motion in @business.agenda.motions {
-    if @business.standings[at] is :adopted(roll) { has_roll_call(@entries, motion.id, roll) }
+    if @business.standings[at] is :adopted(:by_roll_call(roll)) {
+      has_roll_call(@entries, motion.id, roll)
+    }
   }
   // Only `add` can open a meeting, and so bring back what's postponed.
   claim every method except [add] { stays_postponed(old @business, @business) }
@@ -213,7 +215,8 @@ pub fn Proceedings.add(edit self, step: Step) {
   var after = copy @business
   meeting = @carry_out(step, edit after)
   prove every at, motion in after.agenda.motions {
-    if after.standings[at] is :adopted(roll) and @business.standings[at] is not :adopted(_) {
+    if after.standings[at] is :adopted(:by_roll_call(roll))
+        and @business.standings[at] is not :adopted(_) {
       is_roll_call(@entries, step, motion.id, roll)
     }
   }

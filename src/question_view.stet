@@ -91,7 +91,8 @@ fn status(business: Business, at: Size) -> Text {
     :pending if business.is_ready(at) => "Waiting for its turn."
     :pending => "Waiting until its amendments are settled."
     :postponed => "Postponed to the next meeting."
-    :adopted(roll) => "Adopted: {phrases.tally(roll)}."
+    :adopted(:by_roll_call(roll)) => "Adopted: {phrases.tally(roll)}."
+    :adopted(:by_consent(_)) => "Adopted by unanimous consent."
     :rejected(roll) => "Rejected: {phrases.tally(roll)}."
     :withdrawn => "Withdrawn."
     :set_aside(cause) =>

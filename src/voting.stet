@@ -1,4 +1,5 @@
-// The group's thresholds, and whether a roll call meets them. Nothing here divides or rounds.
+// The group's thresholds, and whether a roll call or a consent meets them. Nothing here divides or
+// rounds.
 
 pub type Positive = Int where it >= 1
 pub type Comparison = at_least | more_than
@@ -30,6 +31,9 @@ pub type Vote = aye | no | abstain | absent
 
 // A vote for each member, in the order of `rules.members`.
 pub data Roll { rules: Frozen<Rules>, votes: List<Vote> } where votes.size == rules.members.size
+
+// Nobody objected, of this many who were present.
+pub data Consent { rules: Frozen<Rules>, present: Size }
 
 // Each kind of question has its own majority.
 pub type Stake = amendment | charter
@@ -87,6 +91,15 @@ pub fn Roll.verdict(self, stake: Stake) -> Verdict {
   if ayes > 0 and majority.share.is_reached(ayes, whole) { :adopted } else { :rejected }
 }
 
+// Those who consent have to be the quorum and the majority, which may be a share of all members.
+pub fn Consent.is_enough(self, stake: Stake) -> Bool {
+  claim result == suffices(self, stake)
+
+  majority = @rules.majority(stake)
+  whole = if majority.is_of_all_members { @rules.members.size } else { @present }
+  @rules.has_quorum(@present) and @present > 0 and majority.share.is_reached(@present, whole)
+}
+
 // The rest of this file says what the thresholds mean, in exact arithmetic, for claims.
 
 pub spec fn passes(roll: Roll, stake: Stake) -> Bool {
@@ -95,6 +108,13 @@ pub spec fn passes(roll: Roll, stake: Stake) -> Bool {
   against = cast(roll, :no) + if roll.rules.abstentions is :no { cast(roll, :abstain) } else { 0 }
   whole = if majority.is_of_all_members { roll.rules.members.size } else { ayes + against }
   is_quorum(roll.rules, attending(roll)) and ayes > 0 and reaches(majority.share, ayes, whole)
+}
+
+pub spec fn suffices(consent: Consent, stake: Stake) -> Bool {
+  (rules, present) = (consent.rules, consent.present)
+  majority = if stake is :charter { rules.charter } else { rules.amendments }
+  whole = if majority.is_of_all_members { rules.members.size } else { present }
+  is_quorum(rules, present) and present > 0 and reaches(majority.share, present, whole)
 }
 
 spec fn cast(roll: Roll, vote: Vote) -> Int { roll.votes.count(each_vote => each_vote == vote) }

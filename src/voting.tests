@@ -73,3 +73,18 @@ test "changing a vote to aye never sinks a question" (
     expect verdict(others + "y", share, abstentions, quorum, is_of_all_members) == :adopted
   }
 }
+
+test "consent is enough just when an aye from everyone present would be" (
+  attendance: [Bool],
+  amendments: Majority,
+  charter: Majority,
+  abstentions: Abstentions,
+  quorum: Quorum,
+  stake: Stake,
+) {
+  members = List.filled_by(attendance.size, index => "Member {index}")
+  rules = Frozen.of(Rules { members, quorum, amendments, charter, abstentions })
+  votes: List<Vote> = attendance.map(is_present => if is_present { :aye } else { :absent })
+  consent = Consent { rules, present: attendance.count(is_present => is_present) }
+  expect consent.is_enough(stake) == (Roll { rules, votes }.verdict(stake) is :adopted)
+}
