@@ -82,6 +82,7 @@ fn details(plan: Agenda, standings: [Standing], entry: Entry) -> List<Text> {
       motion_lines(plan, standings, plan.position(call.id)) + vote_lines(entry.meeting, call.votes)
     :voted_on_reading(call) =>
       ["Question: {phrases.reading_motion(call.reading)}."] + vote_lines(entry.meeting, call.votes)
+    :consented(id) => motion_lines(plan, standings, plan.position(id)) + roster(entry.meeting)
     :postponed(id) => listed(
       "Postponed with it",
       phrases.ids(plan, still_open.filter(at => at != plan.position(id))),

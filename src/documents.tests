@@ -178,3 +178,45 @@ test "the minutes give each motion for a reading, and the text that the reading 
 
     """
 }
+
+test "the minutes give a consent with those then present, and a unanimous roll call as a roll call" {
+  var held = in_session([
+    "A; by: Ada; amends: One; strike: two years; insert: one year",
+    "B; amends: A; strike: one; insert: a",
+    "C; amends: One; strike: two",
+  ])
+  before = minutes(held)
+  for step in [
+    vote("B", "yyyy-"),
+    :consented("A"),
+    :attendance(List.filled(5, true)),
+    :consented("Final"),
+  ] {
+    held.add(step)
+  }
+
+  expect minutes(held) == before + """
+
+    B (Title) was adopted: 4 aye, 0 no, 0 abstaining.
+        Question: In A, strike “one” and insert “a”.
+        Aye: Ada, Bo, Cy, Dee
+        Absent: Eve
+
+    A (Title) was adopted by unanimous consent: 4 present.
+        Question: In One, strike “two years” and insert “a year”. (As amended.)
+        Moved by: Ada
+        Present: Ada, Bo, Cy, Dee
+        Absent: Eve
+
+    C (Title) was set aside, since A changed the words that it quotes.
+        Question: In One, strike “two”.
+
+    Attendance was taken: 5 of 5 present, quorum met.
+        Present: Ada, Bo, Cy, Dee, Eve
+
+    The charter as a whole was adopted by unanimous consent: 5 present.
+        Question: Adopt the draft, with the amendments made to it, as the charter.
+        Present: Ada, Bo, Cy, Dee, Eve
+
+    """
+}

@@ -126,6 +126,10 @@ pub fn summary(plan: Agenda, entry: Entry) -> Text {
       roll = Roll { rules: entry.meeting.rules, votes: call.votes }
       "The motion for reading {call.reading} {outcome(roll.verdict(:amendment))}: {tally(roll)}."
     }
+    :consented(id) => {
+      present = entry.meeting.attendance()
+      "{name(plan, plan.position(id))} was adopted by unanimous consent: {present} present."
+    }
     :postponed(id) => "{name(plan, plan.position(id))} was postponed to the next meeting."
     :withdrawn(id) => "{name(plan, plan.position(id))} was withdrawn."
     :adjourned => "Meeting {entry.meeting.number} was adjourned."

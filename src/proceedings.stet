@@ -4,9 +4,10 @@ import time { Date }
 import ./agenda { Agenda }
 import ./business { Business, Standing, adopted_in, is_vote_on, stake_of }
 import ./paper { Mistake }
+import ./phrases
 import ./proposals { Proposal, Reading }
 import ./reading { next_draft }
-import ./voting { Roll, Rules, Vote, passes }
+import ./voting { Consent, Roll, Rules, Vote, passes }
 
 // A meeting keeps the rules that it opened with. `present` has an item for each member.
 pub data Opening { date: Date, rules: Rules, present: List<Bool> }
@@ -25,6 +26,7 @@ pub type Step =
   | withdrawn(id: Text)
   | adjourned
   | voted_on_reading(ReadingCall)
+  | consented(id: Text)
 
 pub data Meeting { number: Size, date: Date, rules: Frozen<Rules>, present: List<Bool> }
 
@@ -268,6 +270,7 @@ fn Proceedings.carry_out(self, step: Step, edit after: Business) -> Meeting {
     :adjourned => @meeting() else fail not_in_session()
     :voted_on_reading(call) =>
       call_roll_on_reading(edit after, @meeting_for_further_reading(), call)
+    :consented(id) => take_consent(edit after, @quorate_meeting(), id)
   }
 }
 
@@ -301,14 +304,22 @@ fn receive(edit after: Business, ids: [Text]) {
 }
 
 fn call_roll(edit after: Business, meeting: Meeting, call: RollCall) -> Meeting {
-  at = open_motion(after, call.id)
-  if after.question() != at {
-    fail Refusal { message: "{call.id} isn't the question before the meeting." }
-  }
-
+  at = question_named(after, call.id)
   remaining = after_roll_call(meeting, call.votes)
   _ = after.decide(at, Roll { rules: meeting.rules, votes: call.votes })
   remaining
+}
+
+fn take_consent(edit after: Business, meeting: Meeting, id: Str) -> Meeting {
+  (at, present) = (question_named(after, id), meeting.attendance())
+  after.adopt_by_consent(at, Consent { rules: meeting.rules, present }) catch _ {
+    needed = phrases.majority(meeting.rules, stake_of(after.agenda.motions[at]))
+    fail Refusal {
+      message: "Consent can't adopt this with {present} present, since its majority is {needed}.",
+    }
+  }
+
+  meeting
 }
 
 // The next reading's proposals are only looked at if the motion carries, since they can still be
@@ -338,6 +349,15 @@ fn after_roll_call(meeting: Meeting, votes: [Vote]) -> Meeting {
   }
 
   remaining
+}
+
+fn question_named(current: Business, id: Str) -> Size {
+  at = open_motion(current, id)
+  if current.question() != at {
+    fail Refusal { message: "{id} isn't the question before the meeting." }
+  }
+
+  at
 }
 
 fn open_motion(current: Business, id: Str) -> Size {

@@ -1,5 +1,5 @@
 import ./documents
-import ./fixtures { in_session, opening, short_rules, vote, vote_for_reading }
+import ./fixtures { agenda_of, in_session, opening, short_rules, vote, vote_for_reading }
 
 const papers: [Str] = [
   "A; amends: One; strike: two; insert: three",
@@ -25,14 +25,15 @@ fn refusal(edit proceedings: Proceedings, step: Step) -> Text {
 test "only the question before the meeting can be voted on" {
   var proceedings = in_session(papers)
   id = each("A", "C", "Final")
-  expect refusal(edit proceedings, vote(id)) == "{id} isn't the question before the meeting."
+  expect refusal(edit proceedings, each(vote(id), :consented(id)))
+    == "{id} isn't the question before the meeting."
   proceedings.add(vote("B"))
-  expect refusal(edit proceedings, vote("B")) == "B isn't open."
+  expect refusal(edit proceedings, each(vote("B"), :consented("B"))) == "B isn't open."
 }
 
 test "no business is done without a quorum, or between meetings" {
   var proceedings = in_session(papers, "yy---")
-  step: Step = each(vote("B", "yy---"), :postponed("B"), :withdrawn("B"))
+  step: Step = each(vote("B", "yy---"), :consented("B"), :postponed("B"), :withdrawn("B"))
   expect refusal(edit proceedings, step).contains("no quorum")
   proceedings.add(:attendance([true, true, true, false, false]))
   var adjourned = copy proceedings
@@ -73,6 +74,20 @@ test "each meeting votes by its own rules" {
   expect proceedings.business.standings[..2] is [:adopted(_), :rejected(_)]
 }
 
+test "consent needs the question's own majority, where that's of all members" {
+  rules = short_rules.replace("1/2", "1/2 of all members").replace("2/3", "4/5 of all members")
+  var proceedings = Proceedings.new(Frozen.of(agenda_of([papers[0]])))
+  proceedings.add(opening("yyy--", rules))
+  proceedings.receive_new()
+  proceedings.add(:consented("A"))
+  expect refusal(edit proceedings, :consented("Final"))
+    == "Consent can't adopt this with 3 present, since its majority is at least 4/5 of all 5 members."
+
+  proceedings.add(:attendance([true, true, true, true, false]))
+  proceedings.add(:consented("Final"))
+  expect proceedings.is_concluded()
+}
+
 test "the charter can't be withdrawn, and its adoption ends the business" {
   var proceedings = in_session([])
   expect refusal(edit proceedings, :withdrawn("Final")) == "The charter can't be withdrawn."
@@ -93,7 +108,7 @@ test "after the charter fails, a meeting can open, just to move a further readin
 test "undoing a step also brings back what it set aside" {
   before = in_session(["R; removes: One", papers[0], papers[1]])
   var after = copy before
-  after.add(each(vote("R"), :withdrawn("A"), :postponed("Final")))
+  after.add(each(vote("R"), :consented("R"), :withdrawn("A"), :postponed("Final")))
   expect after.undone() == before
   expect before.undone().entries.is_empty()
   expect before.undone().undone() fails Refusal { .. }
@@ -146,7 +161,7 @@ test "a further reading is refused, with the reason" {
 test "a proposal can't be put in another reading" {
   var proceedings = in_session(two_readings)
   proceedings.add(vote("A"))
-  expect refusal(edit proceedings, vote("B")) == "B isn't open."
+  expect refusal(edit proceedings, each(vote("B"), :consented("B"))) == "B isn't open."
   proceedings.add(vote_for_reading(2))
   expect refusal(edit proceedings, vote("A")) == "A isn't open."
 }
