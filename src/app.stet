@@ -11,6 +11,7 @@ import ./record
 import ./voting { Rules }
 
 const nothing_to_put = "No more questions can be put at this meeting."
+const only_a_reading = "Press r to call the roll on a further reading."
 const not_all_answered = "Not everyone has answered."
 
 const proposals_changed =
@@ -22,7 +23,7 @@ const undo_warning = "This can't be undone, and nor can any step before it."
 pub data Register { members: List<Text>, present: List<Bool>, cursor: Size = 0 }
 
 // What the chair is asked to confirm.
-pub type Action = withdraw | adjourn | undo
+pub type Action = consent | withdraw | adjourn | undo
 
 pub type Mode =
   | floor
@@ -252,10 +253,7 @@ pub fn App.begin_roll_call(edit self) {
   }
 
   meeting = @held.quorate_meeting() catch refusal { return @refuse(refusal.message) }
-  if @held.has_failed() {
-    return @refuse("Press r to call the roll on a further reading.")
-  }
-
+  if @held.has_failed() { return @refuse(only_a_reading) }
   question = @held.business.question() else return @refuse(nothing_to_put)
   if @selected != question {
     @selected = question
@@ -320,6 +318,18 @@ fn App.meeting_for_further_reading(self) -> Meeting {
   meeting
 }
 
+// If the chair has been looking at another motion, the question comes back on show with the prompt.
+pub fn App.ask_for_consent(edit self) {
+  claim if old @mode is :floor and @mode is :confirming(_) {
+    @held.business.question() == @selected
+  }
+
+  _ = @held.quorate_meeting() catch refusal { return @refuse(refusal.message) }
+  if @held.has_failed() { return @refuse(only_a_reading) }
+  @selected = @held.business.question() else return @refuse(nothing_to_put)
+  @ask(:consent)
+}
+
 pub fn App.postpone(edit self) { @perform(:postponed(@selected_id())) }
 
 // Refuses at once what would be refused after it was confirmed.
@@ -331,6 +341,8 @@ pub fn App.ask(edit self, action: Action) {
 pub fn App.prompt(self, action: Action) -> Text {
   plan = @held.business.agenda
   match action {
+    :consent if @selected == plan.last() => "Adopt the charter as a whole by unanimous consent?"
+    :consent => "Adopt {phrases.name(plan, @selected)} by unanimous consent?"
     :withdraw => "Withdraw {phrases.name(plan, @selected)}? Any open amendments to it fall too."
     :adjourn => "Adjourn? Whatever is still open is carried to the next meeting.\n\n{undo_warning}"
     :undo => "Strike this from the record?\n\n{@last_summary()}"
@@ -347,6 +359,7 @@ pub fn App.confirm(edit self, action: Action) {
 
 fn App.after(self, action: Action) -> Proceedings {
   match action {
+    :consent => @with_step(:consented(@selected_id()))
     :withdraw => @with_step(:withdrawn(@selected_id()))
     :adjourn => @with_step(:adjourned)
     :undo => with_new_proposals(@held.undone())

@@ -49,12 +49,19 @@ fn only_business(app: App) {
 }
 
 fn confirmation(edit app: App, action: Action) {
-  ui.dialog("confirm", "Confirm", gap: 1, () => {
-    ui.text(app.prompt(action))
-    if ui.is_pressed(:char('y'), help: action.name) { app.confirm(action) }
-    if ui.is_pressed(:char('n'), help: "cancel") or ui.is_pressed(:escape) { app.cancel() }
-    ui.key_help()
-  })
+  // A dialog would cover the wording that the members are asked to consent to.
+  if action is :consent {
+    prompt(edit app, action, Style { bold: true, color: :yellow })
+  } else {
+    ui.dialog("confirm", "Confirm", gap: 1, () => prompt(edit app, action, Style {}))
+  }
+}
+
+fn prompt(edit app: App, action: Action, style: Style) {
+  ui.text(app.prompt(action), style: style)
+  if ui.is_pressed(:char('y'), help: action.name) { app.confirm(action) }
+  if ui.is_pressed(:char('n'), help: "cancel") or ui.is_pressed(:escape) { app.cancel() }
+  ui.key_help()
 }
 
 fn header(app: App) {
@@ -72,14 +79,20 @@ fn header(app: App) {
 }
 
 fn floor_keys(edit app: App) {
-  // The help fits on one line, since it offers a further reading only when there's nothing left to
-  // withdraw. Both keys always work, if only to say why they're refused.
+  // The help offers consent only when there's a question, and a further reading only when there's
+  // nothing left to withdraw. Those keys always work, if only to say why they're refused.
   is_in_session = app.held.meeting() is not none
   (withdraw_help, reading_help): (Text, Text) = if is_in_session
       and app.held.business.may_be_read_again() {
     ("", "reading {app.held.reading() + 1}")
   } else {
     ("withdraw", "")
+  }
+
+  consent_help = if is_in_session and app.held.business.question() is not none {
+    "consent"
+  } else {
+    ""
   }
 
   if is_in_session {
@@ -93,6 +106,7 @@ fn floor_keys(edit app: App) {
     if ui.is_pressed(:enter, help: help) { app.begin_attendance() }
   }
 
+  if ui.is_pressed(:char('c'), help: consent_help) { app.ask_for_consent() }
   if ui.is_pressed(:char('r'), help: reading_help) { app.begin_reading_call() }
   if ui.is_pressed(:char('u'), help: "undo") { app.ask(:undo) }
   if ui.is_pressed(:char('q'), help: "quit") { ui.quit() }
@@ -110,7 +124,8 @@ fn queue(edit app: App, question: Size?) {
     )
   })
 
-  app.selected = selected
+  // The motion that a prompt asks about stays on show.
+  if app.mode is :floor { app.selected = selected }
 }
 
 fn queue_line(business: Business, at: Size, is_question: Bool) {

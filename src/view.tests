@@ -11,6 +11,7 @@ with Fs, Disk, FileInfo, FileControl = FakeDisk.new()
 const today = Date { year: 2027, month: 1, day: 7 }
 const up = "\x1b[A"
 const down = "\x1b[B"
+const page_up = "\x1b[5~"
 const page_down = "\x1b[6~"
 const escape = "\x1b"
 
@@ -224,6 +225,8 @@ const phrasebook: [Str] = [
   carried,
   "\rnnnnnnnnn\r",
   "\rxxxxxyyyy\r",
+  "cy",
+  "c",
   "p",
   "wy",
   "jy",
@@ -245,7 +248,7 @@ test "whatever keys are pressed on any screen, a restart finds what was on it" (
   var chair = Chair((Int(columns % 120), Int(rows % 40)))
   for choice in choices.first_items(25) {
     _ = chair.press(phrasebook[choice % phrasebook.size])
-    if chair.app.mode is :roll_call(_) {
+    if chair.app.mode is :roll_call(_) | :confirming(:consent) {
       expect chair.app.held.business.question() == chair.app.selected
     }
   }
@@ -256,7 +259,7 @@ test "whatever keys are pressed on any screen, a restart finds what was on it" (
 test "whatever keys are pressed, an adjourned meeting's minutes stay" (choices: [u8]) {
   var chair = Chair(), closed = ""
   _ = chair.press(open + carried)
-  keys: [Str] = [open, carried, "p", "wy", "jy", "uy", "uy", "uy"]
+  keys: [Str] = [open, carried, "cy", "p", "wy", "jy", "uy", "uy", "uy"]
   for choice in choices.first_items(25) {
     _ = chair.press(keys[choice % keys.size])
     expect saved_minutes().starts_with(closed)
@@ -530,11 +533,20 @@ fn ready_for_reading(size: (Int, Int) = (80, 24)) -> Chair {
   chair
 }
 
-test "a further reading is offered once it's in order, and the keys still take one line" {
+// The lines below the panels and the notice.
+fn Chair.help(edit self, keys: Str) -> Text {
+  "enter " + (@press(keys).cut_text("\nenter ").1 else panic("the help begins with Enter"))
+}
+
+test "a further reading is offered once it's in order, and consent whenever there's a question" {
   var chair = Chair()
   expect chair.press("r").contains("No meeting is in session.")
-  expect chair.press(open).lines().last()?.starts_with("enter vote  p postpone  w withdraw") == true
-  expect chair.press(carried.repeat(10)).lines().last()
+  expect chair.help("") == "enter open meeting 1  u undo  q quit"
+  expect chair.help(open)
+    == "enter vote  p postpone  w withdraw  t attendance  j adjourn  c consent  u undo\nq quit"
+  expect chair.help(carried.repeat(10))
+    == "enter vote  p postpone  t attendance  j adjourn  c consent  r reading 2  u undo\nq quit"
+  expect chair.help("\rnnnnnnnnn\r")
     == "enter vote  p postpone  t attendance  j adjourn  r reading 2  u undo  q quit"
 }
 
@@ -613,4 +625,56 @@ test "whatever keys are pressed around a further reading, a restart finds the sa
   minuted = saved_minutes()
   again = restarted().app
   expect again.held == chair.app.held and not again.notice.is_warning and saved_minutes() == minuted
+}
+
+test "consent is asked on the question, whatever was on show, and no key moves off it" {
+  var chair = Chair()
+  asked = chair.press(open + down.repeat(2) + "c")
+  expect asked.ends_with(
+    "Adopt A12 (Count more than code) by unanimous consent?\ny consent  n cancel"
+  )
+  expect chair.wording("").starts_with("A12")
+  expect chair.press(each(down, "\x1b[F", "\t", "\r", "c", "p", "w", "r", "t", "j", "u")) == asked
+  expect chair.press("y").contains("A12 (Count more than code) was adopted by unanimous consent")
+}
+
+test "the charter can be paged while consent is asked" {
+  var chair = Chair()
+  expect chair.press(open + "cy".repeat(10) + "c")
+    .contains("Adopt the charter as a whole by unanimous consent?")
+  top = chair.wording("")
+  expect not top.contains("Article 6") and chair.wording(page_down.repeat(4)).contains("Article 6")
+  expect chair.wording(page_up.repeat(4)) == top
+  expect chair.press("y").contains("The charter is in output/charter.txt.")
+}
+
+test "consent is refused with the reason, and a y after it does nothing" {
+  (keys, reason) = each(
+    ("", "No meeting is in session."),
+    (open + "jy", "No meeting is in session."),
+    ("\ryyyy\r", "There's no quorum"),
+    (open + "\rxxxxxyyyy\r", "There's no quorum"),
+    ("\ryyyyy\r", "Consent can't adopt this with 5 present"),
+    (open + carried.repeat(10) + "p", "No more questions can be put"),
+    (open + carried.repeat(11), "No more questions can be put"),
+    (open + carried.repeat(10) + "\rnnnnnnnnn\r", "Press r to call the roll"),
+  )
+  _ = Chair()
+  edit_paper("rules.txt", "amendments: more than 1/2", "amendments: at least 2/3 of all members")
+  var chair = restarted()
+  _ = chair.press(keys)
+  before = (copy chair.app.held, documents_in("output"))
+  expect chair.press("cy").contains(reason) and chair.app.notice.is_warning
+  expect (restarted().app.held, documents_in("output")) == before
+}
+
+test "a consent that can't be saved isn't announced, and can be recorded later" {
+  var chair = Chair()
+  _ = chair.press(open + "c")
+  Fs.free_bytes = 0
+  screen = chair.press("y")
+  expect screen.contains("Not recorded") and not screen.contains("was adopted")
+  Fs.free_bytes = 1 << 30
+  expect chair.press("y").contains("was adopted by unanimous consent: 9 present.")
+  expect restarted().app.held == chair.app.held
 }
