@@ -115,9 +115,11 @@ test "a meeting that's killed carries on, and adopts the charter" with scenarios
 test "whatever fails, a vote that was announced is kept, and the minutes catch up" with scenarios {
   with_papers(() => {
     first = start_showing("Not in session")
-    press(first, open_meeting + "\ryyyyyyyyy", "The ayes have it.")
+    (keys, prompt, last_key) =
+      each(("\ryyyyyyyyy", "The ayes have it.", "\r"), ("c", "unanimous consent?", "y"))
+    press(first, open_meeting + keys, prompt)
     simulate(() => {
-      first.type_text("\r")
+      first.type_text(last_key)
       scenarios.wait(1s)
     })
 
@@ -732,5 +734,153 @@ test "with the minutes lost, the working draft of an earlier reading isn't kept"
     scenarios.write_file("papers/output/working-draft.txt", earlier)
     scenarios.remove_file("papers/output/minutes.txt")
     expect not first_screen().contains("out of date")
+  })
+}
+
+const shorter_and_longer = """
+  ## A1: Shorter terms
+  by: B
+  amends: Article 1
+  strike: two years
+  insert: one year
+  ## A2: Longer terms
+  amends: Article 1
+  strike: two
+  insert: three
+
+  """
+
+fn with_rival_terms(scene: fn()) {
+  with_readings("Members serve two years.", [], () => {
+    hand_in(shorter_and_longer)
+    scene()
+  })
+}
+
+const consent = "cy"
+
+test "a proposal and then the charter are adopted by consent" with scenarios {
+  with_rival_terms(() => {
+    program = start_showing("Not in session")
+    press(
+      program,
+      open_meeting + consent,
+      "A1 (Shorter terms) was adopted by unanimous consent: 3 present.",
+    )
+    expect screen(program).contains("Set aside as moot: A2.")
+    press(program, consent, "The charter as a whole was adopted by unanimous consent: 3 present.")
+    program.type_text("c")
+    expect becomes_true(5s, () => not screen(program).contains("was adopted"))
+    expect screen(program).contains("No more questions can be put")
+    expect saved("output/charter.txt") == "# T\n\n## Article 1\nMembers serve one year.\n"
+    expect saved("output/minutes.txt").ends_with("""
+      Received: A1, A2.
+
+      A1 (Shorter terms) was adopted by unanimous consent: 3 present.
+          Question: In Article 1, strike “two years” and insert “one year”.
+          Moved by: B
+          Present: A, B, C
+
+      A2 (Longer terms) was set aside, since A1 changed the words that it quotes.
+          Question: In Article 1, strike “two” and insert “three”.
+
+      The charter as a whole was adopted by unanimous consent: 3 present.
+          Question: Adopt the draft, with the amendments made to it, as the charter.
+          Present: A, B, C
+
+      """)
+  })
+}
+
+test "an objection minutes nothing, and the roll can then be called" with scenarios {
+  with_rival_terms(() => {
+    program = start_showing("Not in session")
+    press(program, open_meeting, "▶ A1")
+    before = (saved("record.json"), documents_in("output"))
+    for objection in ["n", "\x1b"] {
+      press(program, "c", "Adopt A1 (Shorter terms) by unanimous consent?")
+      expect screen(program).contains("Members serve one year.")
+      press(program, objection, "enter vote")
+      expect screen(program).contains("▶ A1") and not screen(program).contains("unanimous")
+      expect (saved("record.json"), documents_in("output")) == before
+    }
+
+    press(program, "\rynn\r", "A1 (Shorter terms) was rejected: 1 aye, 2 no, 0 abstaining.")
+    expect screen(program).contains("▶ A2")
+  })
+}
+
+test "consent to an amendment leaves its target to a roll call" with scenarios {
+  with_rival_terms(() => {
+    hand_in(proposals_text(["A3; amends: A1; strike: one year; insert: eighteen months"]))
+    program = start_showing("Not in session")
+    press(program, open_meeting + consent, "A3 (Title) was adopted by unanimous consent")
+    expect screen(program).contains("▶ A1")
+    expect saved("output/working-draft.txt").ends_with("\nMembers serve two years.\n")
+    press(program, all_aye, "▶ Final")
+    expect saved("output/minutes.txt").contains("""
+      A1 (Shorter terms) was adopted: 3 aye, 0 no, 0 abstaining.
+          Question: In Article 1, strike “two years” and insert “eighteen months”. (As amended.)
+          Moved by: B
+          Aye: A, B, C
+
+      """)
+    expect saved("output/working-draft.txt").ends_with("\nMembers serve eighteen months.\n")
+  })
+}
+
+test "consent needs a meeting with a quorum, and is of those still present" with scenarios {
+  with_rival_terms(() => {
+    program = start_showing("Not in session")
+    press(program, "c", "No meeting is in session.")
+    press(program, "\ry\r", "1 of 3 present")
+    before = documents_in("output")
+    press(program, "c", "There's no quorum")
+    expect documents_in("output") == before
+
+    press(program, "te\r\rnnx\r", "A1 (Shorter terms) was rejected")
+    press(program, consent, "A2 (Longer terms) was adopted by unanimous consent: 2 present.")
+    expect saved("output/minutes.txt").ends_with("""
+      A2 (Longer terms) was adopted by unanimous consent: 2 present.
+          Question: In Article 1, strike “two” and insert “three”.
+          Present: A, B
+          Absent: C
+
+      """)
+  })
+}
+
+test "a consent is there after a restart, and can then be undone" with scenarios {
+  with_rival_terms(() => {
+    chair_and_quit(open_meeting)
+    before = (saved("record.json"), documents_in("output"))
+    chair_and_quit(consent)
+    after = documents_in("output")
+
+    program = start_showing("▶ Final")
+    expect documents_in("output") == after and documents_in("output/kept-1") == ["", "", ""]
+    press(program, "\x1b[A\x1b[A", "Adopted by unanimous consent.")
+    expect not screen(program).contains("aye")
+    press(program, "uy", "Undone: A1 (Shorter terms) was adopted by unanimous consent")
+    expect screen(program).contains("▶ A1") and screen(program).contains("│  A2 Longer terms")
+    expect (saved("record.json"), documents_in("output")) == before
+  })
+}
+
+test "a further reading takes a roll call, and its questions can have consent" with scenarios {
+  with_rival_terms(() => {
+    hand_in(proposals_text([
+      "B1; reading: 2; amends: Article 1; strike: one year; insert: four years",
+    ]))
+    program = start_showing("Not in session")
+    press(program, open_meeting + consent + "\ryyn\r", only_business)
+    before = documents_in("output")
+    press(program, consent, "Press r to call the roll")
+    expect documents_in("output") == before
+
+    press(program, "rc", "3 still to answer")
+    press(program, "yyy\r" + consent.repeat(2), "The charter is in output/charter.txt.")
+    expect saved("output/minutes.txt").contains("reading 2 was adopted: 3 aye, 0 no, 0 abstaining.")
+    expect saved("output/charter.txt").ends_with("\nMembers serve four years.\n")
   })
 }
