@@ -15,6 +15,7 @@ import ./record
 type Move =
   | adopt
   | adopt_too
+  | consent
   | reject
   | walk_out
   | postpone(u8)
@@ -108,10 +109,11 @@ fn Game.question(self) -> Size? {
   index
 }
 
-fn Game.adopt(edit self, index: Size) {
+// The clerk does the same for a consent as for a roll call.
+fn Game.adopt(edit self, index: Size, is_by_consent: Bool) {
   (id, before) = (copy @clerk.sheets[index].name, copy @held.business)
   warned = before.casualties(before.agenda.position(id))
-  @held.add(vote(id, "yyynn"))
+  @held.add(if is_by_consent { :consented(id) } else { vote(id, "yyynn") })
   for other, was in before.standings {
     expect warned.has(other) == (was.is_open() and @held.business.standings[other] is :set_aside(_))
   }
@@ -246,8 +248,10 @@ fn Game.play(edit self, move: Move) {
   meeting = @held.meetings_held()
   minuted = documents.minutes(@held)
   match move {
-    :adopt | :adopt_too | :reject if @held.business.question() is none => @meet_again()
-    :adopt | :adopt_too => if @question() is some(index) { @adopt(index) }
+    :adopt | :adopt_too | :consent | :reject if @held.business.question() is none => @meet_again()
+    :adopt | :adopt_too | :consent => if @question() is some(index) {
+      @adopt(index, move is :consent)
+    }
     :reject => if @question() is some(index) {
       @held.add(vote(@clerk.sheets[index].name, "yynnn"))
       @clerk.sheets[index].status = :rejected
@@ -320,6 +324,7 @@ fn random_move(edit rng: random.Rng) -> Move {
     9 => :adjourn
     10 => :undo
     11 | 12 => :walk_out
+    13 | 14 => :consent
     else => :adopt
   }
 }

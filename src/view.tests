@@ -2,7 +2,8 @@
 import io
 import system { FakeDisk }
 import extra/tui
-import ./fixtures { example, proposals_text }
+import ./documents
+import ./fixtures { example, proposals_text, vote }
 import ./folder
 import ./paper
 
@@ -677,4 +678,52 @@ test "a consent that can't be saved isn't announced, and can be recorded later" 
   Fs.free_bytes = 1 << 30
   expect chair.press("y").contains("was adopted by unanimous consent: 9 present.")
   expect restarted().app.held == chair.app.held
+}
+
+type Putting = consent | canceled_roll_then_consent | all_aye | objection_then_all_aye | all_no
+
+test "consent does what a roll call would, and the minutes tell which each was" (
+  puttings: [Putting; 14],
+) {
+  var chair = Chair(), told = List<Text>()
+  _ = chair.press(open)
+  var by_roll_calls = copy chair.app.held
+  for putting in puttings {
+    plan = by_roll_calls.business.agenda
+    at = by_roll_calls.business.question() else break
+    if putting is :canceled_roll_then_consent { _ = chair.press("\ryyyyyyyyy" + escape) }
+    (keys, outcome, label) = match putting {
+      :consent | :canceled_roll_then_consent =>
+        ("cy", "adopted by unanimous consent: 9 present", "Present")
+      :all_aye => (carried, "adopted: 9 aye, 0 no, 0 abstaining", "Aye")
+      :objection_then_all_aye => ("cn\ryyyyyyyyy\r", "adopted: 9 aye, 0 no, 0 abstaining", "Aye")
+      :all_no => ("\rnnnnnnnnn\r", "rejected: 0 aye, 9 no, 0 abstaining", "No")
+    }
+
+    _ = chair.press(keys)
+    told.push("{phrases.name(plan, at)} was {outcome}.")
+    told.push("    {label}: {chair.app.rules.members.join(", ")}")
+    by_roll_calls.add(
+      vote(plan.motions[at].id, if putting is :all_no { "nnnnnnnnn" } else { "yyyyyyyyy" })
+    )
+    for other, standing in chair.app.held.business.standings {
+      due = by_roll_calls.business.standings[other]
+      expect standing == due or (standing, due) is (:adopted(:by_consent(_)), :adopted(_))
+    }
+
+    expect io.read_text("papers/output/working-draft.txt")
+      == documents.working_draft(by_roll_calls.business)
+  }
+
+  expect saved_charter() == documents.charter(by_roll_calls.business)
+  expect restarted().app.held == chair.app.held
+  business = saved_minutes().cut_text("Received: ").1 else panic("there are proposals")
+  expect business.lines()
+      .filter(
+        line => ["was adopted", "was rejected", "Present:", "Aye:", "No:"].any(
+          mark => line.contains(mark)
+        )
+      )
+      .join("\n")
+    == told.join("\n")
 }

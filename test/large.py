@@ -75,6 +75,21 @@ with open("papers/output/minutes.txt") as file:
 assert minutes.count("was adopted") == 2 * ARTICLES * CLAUSES + 1
 assert minutes.count("was set aside") == ARTICLES * CLAUSES
 
+# The same papers start afresh, and everything is adopted by consent.
+os.remove("papers/record.json")
+shutil.rmtree("papers/output")
+started = time.monotonic()
+chair("\re\r" + "cy" * (ARTICLES * CLAUSES) + "jyq")
+chair("\re\r" + "cy" * (ARTICLES * CLAUSES + 1) + "uy" + "cy" + "jyq")
+print(f"{time.monotonic() - started:.1f} s by consent")
+
+with open("papers/output/charter.txt") as file:
+    assert file.read() == charter(lambda c: "a full year")
+with open("papers/output/minutes.txt") as file:
+    minutes = file.read()
+assert minutes.count(f"by unanimous consent: {MEMBERS} present.") == 2 * ARTICLES * CLAUSES + 1
+assert minutes.count("was set aside") == ARTICLES * CLAUSES and "Aye:" not in minutes
+
 # The same papers start afresh, with as many proposals again for reading 2. This time the charter
 # fails its first vote.
 with open("papers/proposals.txt") as file:
