@@ -350,6 +350,13 @@ pub fn App.prompt(self, action: Action) -> Text {
 }
 
 pub fn App.confirm(edit self, action: Action) {
+  // Consent is recorded only if that's what was asked, and on the motion that's on show.
+  claim before App.with_step(_, step) {
+    if step is :consented(id) {
+      action is :consent and (old @held).business.agenda.motions.get(old @selected)?.id == id
+    }
+  }
+
   next = @after(action) catch refusal { return @refuse(refusal.message) }
   @commit(
     next,

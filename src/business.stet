@@ -209,6 +209,7 @@ pub fn Business.decide(edit self, at: Size, roll: Roll) -> Verdict {
 
   claim @standings[at].is_settled() == (result is not :no_quorum)
   claim is_vote_on(old self, self, at)
+  claim if result is :adopted { is_adoption_of(old self, self, at) }
   claim if result is :no_quorum { @standings == old @standings }
 
   verdict = roll.verdict(stake_of(@agenda.motions[at]))
@@ -225,9 +226,11 @@ pub fn Business.decide(edit self, at: Size, roll: Roll) -> Verdict {
 pub fn Business.adopt_by_consent(edit self, at: Size, consent: Consent) {
   require @question() == at
   claim succeeds == suffices(consent, stake_of(@agenda.motions[at]))
-  claim if succeeds { @standings[at] == :adopted(:by_consent(consent)) }
-  claim if fails { identical(self, old self) }
-  claim is_vote_on(old self, self, at)
+  claim if succeeds {
+    @standings[at] == :adopted(:by_consent(consent)) and is_adoption_of(old self, self, at)
+  } else {
+    identical(self, old self)
+  }
 
   if not consent.is_enough(stake_of(@agenda.motions[at])) { fail TooFew {} }
   @settle(at, :adopted(:by_consent(consent)))
@@ -238,6 +241,7 @@ fn Business.settle(edit self, at: Size, outcome: Standing) {
   proved require @question() == at and outcome is :adopted(_) | :rejected(_)
   proved require has_its_majority(outcome, @agenda.motions[at])
   claim @standings[at] == outcome and is_vote_on(old self, self, at)
+  claim if outcome is :adopted(_) { is_adoption_of(old self, self, at) }
 
   @standings[at] = outcome
 
@@ -259,6 +263,51 @@ pub spec fn is_vote_on(before: Business, after: Business, at: Size) -> Bool {
     and every other, was in before.standings {
       other == at or (after.standings[other] is :adopted(_)) == (was is :adopted(_))
     }
+}
+
+// The motion is adopted, by either means, and any other that was open is still so or is set aside.
+pub spec fn is_adoption_of(before: Business, after: Business, at: Size) -> Bool {
+  is_vote_on(before, after, at)
+    and after.standings[at] is :adopted(_)
+    and every other, was in before.standings {
+      now = after.standings[other]
+      other == at or if was.is_open() { now.is_open() or now is :set_aside(_) } else { now == was }
+    }
+}
+
+// However a question is adopted, the same motions are then in the text, and the same are set aside.
+pub proof fn adoptions_agree(before: Business, one: Business, another: Business, at: Size) {
+  require is_adoption_of(before, one, at), is_adoption_of(before, another, at)
+
+  claim adopted_in(one.standings) == adopted_in(another.standings)
+  claim every other in 0..before.standings.size {
+    (one.standings[other] is :set_aside(_)) == (another.standings[other] is :set_aside(_))
+  } by {
+    is_set_aside_in_both(before, one, another, at, other)
+    is_set_aside_in_both(before, another, one, at, other)
+  }
+}
+
+// A motion falls by what's adopted, or with what it amends, which is later on the agenda.
+proof fn is_set_aside_in_both(
+  before: Business,
+  one: Business,
+  another: Business,
+  at: Size,
+  other: Size,
+) {
+  require is_adoption_of(before, one, at), is_adoption_of(before, another, at)
+  require other < before.standings.size
+  decreases before.standings.size - other
+
+  claim if one.standings[other] is :set_aside(_) { another.standings[other] is :set_aside(_) }
+
+  prove adopted_in(one.standings) == adopted_in(another.standings)
+  prove agenda.fits_target(before.agenda.articles, before.agenda.motions, other)
+
+  if before.agenda.motions[other].amends is some(parent) {
+    is_set_aside_in_both(before, one, another, at, parent)
+  }
 }
 
 // Its open amendments are set aside with it.

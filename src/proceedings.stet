@@ -2,12 +2,12 @@
 // step is checked in the same way whether the chair has just taken it or it's read from the record.
 import time { Date }
 import ./agenda { Agenda }
-import ./business { Business, Standing, adopted_in, is_vote_on, stake_of }
+import ./business { Business, Standing, adopted_in, is_adoption_of, is_vote_on, stake_of }
 import ./paper { Mistake }
 import ./phrases
 import ./proposals { Proposal, Reading }
 import ./reading { next_draft }
-import ./voting { Consent, Roll, Rules, Vote, passes }
+import ./voting { Consent, Roll, Rules, Vote, passes, suffices }
 
 // A meeting keeps the rules that it opened with. `present` has an item for each member.
 pub data Opening { date: Date, rules: Rules, present: List<Bool> }
@@ -54,11 +54,17 @@ pub type Proceedings {
       and latest.meeting.present == opening.present
       and opening.present.size == opening.rules.members.size
   }
-  // Whatever is adopted had a roll call in the record, by its own meeting's rules, in which only
-  // those present voted.
+  // Whatever is adopted by roll call had one in the record, by its own meeting's rules, in which
+  // only those present voted.
   claim every at, motion in @business.agenda.motions {
     if @business.standings[at] is :adopted(:by_roll_call(roll)) {
       has_roll_call(@entries, motion.id, roll)
+    }
+  }
+  // Whatever is adopted by consent has that in the record, of just those who were then present.
+  claim every at, motion in @business.agenda.motions {
+    if @business.standings[at] is :adopted(:by_consent(consent)) {
+      has_consent(@entries, motion.id, consent)
     }
   }
   // Only `add` can open a meeting, and so bring back what's postponed.
@@ -145,11 +151,16 @@ pub fn Proceedings.add(edit self, step: Step) {
     @entries.map(entry => entry.step) == before.entries.map(entry => entry.step) + [step]
   }
 
-  // A roll call is counted by its meeting's rules, and no other step adopts anything. A new reading
-  // starts with nothing decided.
+  // A roll call is counted by its meeting's rules, a consent adopts the question, and no other step
+  // adopts anything. A new reading starts with nothing decided.
   claim if succeeds and step is :voted(call) {
     before.meeting() is some(current)
       and is_counted(before.business, @business, call, current.rules)
+  } else if succeeds and step is :consented(id) {
+    before.business.question() is some(at)
+      and @business.agenda.motions[at].id == id
+      and is_adoption_of(before.business, @business, at)
+      and @business.standings[at] is :adopted(:by_consent(_))
   } else if @reading() != before.reading() {
     every standing in @business.standings { not standing.is_settled() }
   } else {
@@ -184,13 +195,23 @@ pub fn Proceedings.add(edit self, step: Step) {
   claim if succeeds { identical(@entries[..before.entries.size], before.entries) }
 
   // No business is done without a quorum, and with one, a proper roll call is never refused.
-  claim if succeeds and step is :voted(_) | :voted_on_reading(_) | :postponed(_) | :withdrawn(_) {
+  claim if succeeds
+      and step is :voted(_) | :consented(_) | :voted_on_reading(_) | :postponed(_) | :withdrawn(_) {
     before.meeting() is some(current) and current.has_quorum()
   }
 
   claim if step is :voted(call) and before.is_proper(call) { succeeds }
   claim if step is :voted_on_reading(call) and before.is_proper_motion(call) {
     if next_agenda(before.business) returns _ { succeeds }
+  }
+
+  // Consent is refused just if those present are too few for the quorum or the majority.
+  claim if step is :consented(id)
+      and before.meeting() is some(current)
+      and before.business.question() is some(at)
+      and before.business.agenda.find(id) == at {
+    consent = Consent { rules: current.rules, present: current.attendance() }
+    succeeds == suffices(consent, stake_of(before.business.agenda.motions[at]))
   }
 
   // What's postponed returns just when a meeting opens, and the next one always can.
@@ -220,6 +241,13 @@ pub fn Proceedings.add(edit self, step: Step) {
     if after.standings[at] is :adopted(:by_roll_call(roll))
         and @business.standings[at] is not :adopted(_) {
       is_roll_call(@entries, step, motion.id, roll)
+    }
+  }
+
+  prove every at, motion in after.agenda.motions {
+    if after.standings[at] is :adopted(:by_consent(consent))
+        and @business.standings[at] is not :adopted(_) {
+      is_consent(@entries, step, motion.id, consent)
     }
   }
 
@@ -475,6 +503,19 @@ spec fn is_roll_call(earlier: [Frozen<Entry>], step: Step, id: Str, roll: Roll) 
     and meeting.admits(roll.votes)
 }
 
+spec fn has_consent(entries: [Frozen<Entry>], id: Str, consent: Consent) -> Bool {
+  latest = entries.last() else return false
+  earlier = entries[..entries.size - 1]
+  has_consent(earlier, id, consent) or is_consent(earlier, latest.step, id, consent)
+}
+
+spec fn is_consent(earlier: [Frozen<Entry>], step: Step, id: Str, consent: Consent) -> Bool {
+  (:consented(asked), some(meeting)) = (step, session(earlier)) else return false
+  asked == id
+    and consent.rules == meeting.rules
+    and consent.present == meeting.present.count(is_present => is_present)
+}
+
 // Each meeting that was adjourned still has just the steps that it had.
 pub spec fn keeps_adjourned_meetings(before: Proceedings, after: Proceedings) -> Bool {
   every end, entry in before.entries {
@@ -507,6 +548,9 @@ spec fn is_counted(
     and call.votes.size == rules.members.size
     and (after.standings[at] is :adopted(_))
       == passes(Roll { rules, votes: call.votes }, stake_of(motion))
+    and if after.standings[at] is :adopted(how) {
+      how is :by_roll_call(_) and is_adoption_of(before, after, at)
+    }
 }
 
 spec fn Proceedings.is_proper(self, call: RollCall) -> Bool {
