@@ -303,7 +303,6 @@ proof fn is_set_aside_in_both(
   claim if one.standings[other] is :set_aside(_) { another.standings[other] is :set_aside(_) }
 
   prove adopted_in(one.standings) == adopted_in(another.standings)
-  prove agenda.fits_target(before.agenda.articles, before.agenda.motions, other)
 
   if before.agenda.motions[other].amends is some(parent) {
     is_set_aside_in_both(before, one, another, at, parent)
