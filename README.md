@@ -12,10 +12,16 @@ and the minutes.
 Press Enter, `e` and Enter to open a meeting with everyone present. Then press Enter to call the
 roll, `y` for each member, and Enter to record the result.
 
+If nobody opposes the question, press `c` and `y` to adopt it by unanimous consent. That works for any
+proposal and for the charter, but not for a further reading. The minutes say that it was consent, and
+list who was present. It's refused if an aye from all of them wouldn't carry the question, as can
+happen with a majority `of all members`.
+
 | When | Keys |
 |-|-|
-| Between questions | Enter calls the roll. Up and Down show other motions, and `p` postpones or `w` withdraws the one on show. `r` moves a further reading, `t` takes attendance, `j` adjourns, `u` undoes the last step and `q` quits. |
+| Between questions | Enter calls the roll, and `c` asks for unanimous consent. Up and Down show other motions, and `p` postpones or `w` withdraws the one on show. `r` moves a further reading, `t` takes attendance, `j` adjourns, `u` undoes the last step and `q` quits. |
 | In a roll call | `y` aye, `n` no, `a` abstain, `x` has left. Backspace takes back the latest answer, Enter records and Esc cancels. |
+| When asking for consent | `y` adopts the question. If anyone objects, `n` or Esc goes back to it. |
 | In attendance | `y` present, `n` absent, `e` everyone. Enter records and Esc cancels. |
 | For a long text | Page Up and Page Down |
 
@@ -125,19 +131,25 @@ waits. A new one for an earlier reading is refused.
 ## What's proved
 The numbers are those of the rules in NOTES.md. Each says where its proof stops. They're about the
 proposals that a meeting has received. That it receives all of its reading's is only tested. In 1 to 6,
-the draft, the proposals and the vote on the charter are those of the current reading.
+the draft, the proposals and the vote on the charter are those of the current reading. In 3 to 7, a
+vote may be a roll call or a consent.
 
 1. No proposal is settled while an amendment to it is left open, and a settled one never changes.
    Unless something is postponed, there's a question to put until all are settled. Undo starts again
    from the earlier steps. That it takes back just the last is only tested, as is the order of rivals.
-2. A question is adopted exactly when its roll call has the quorum, the majority and at least one aye,
-   in exact arithmetic, by the rules that its own meeting opened with. Whatever is adopted has such a
-   roll call among the steps, in which only those present voted. With a quorum, a proper roll call is
-   never refused as out of order. Just the members who are present are called. A vote is cast only for
-   its own key, changes only the answer at the cursor, and is recorded as that member's. A meeting
-   opens only on the papers as they've just been loaded again. Reading rules.txt, the keys for
-   attendance, and that the screen highlights the member at the cursor and keeps the ballot from key
-   to key, are only tested.
+2. A roll call adopts its question exactly when it has the quorum, the majority and at least one aye,
+   in exact arithmetic, by the rules that its own meeting opened with. Whatever is adopted has a
+   consent among the steps, or such a roll call, in which only those present voted. With a quorum, a
+   proper roll call is never refused as out of order. Just the members who are present are called. A
+   vote is cast only for its own key, changes only the answer at the cursor, and is recorded as that
+   member's. A meeting opens only on the papers as they've just been loaded again. Reading rules.txt,
+   the keys for attendance, and that the screen highlights the member at the cursor and keeps the
+   ballot from key to key, are only tested.
+
+   A consent to the question is accepted exactly when those present are both the quorum and its
+   majority, and one to any other motion is refused. The prompt opens on the question, and only `y`
+   confirms it, for the motion on show. That `c` brings up the prompt whenever it should, and that the
+   wording stays in view, are only tested.
 
    A further reading begins exactly when a roll call on it is recorded that has the quorum and an
    amendment's majority. Only those present vote in it. None is recorded while a proposal is open, or
@@ -184,6 +196,11 @@ the draft, the proposals and the vote on the charter are those of the current re
 13. Taking a step changes no earlier step, nor what it decided, nor an earlier reading's agenda. That
     those give the same minutes, and that handing in a later reading's proposals changes none of them,
     are only tested.
+14. Whether a consent or a roll call adopts the question, the same motions are then adopted, and so
+    make up the text as in 3, and the same are set aside. That the same reasons are given for setting
+    them aside, and that the same are left postponed, are only tested.
+15. A motion stands as adopted by roll call only if the steps have that roll call, and by consent only
+    if they have that consent. Writing the minutes from those steps is only tested.
 
 ## What's only tested, or checked as it runs
 The agenda is checked as it's made, to have each amendment ahead of its target and within that
@@ -191,18 +208,19 @@ target's words. The proofs rely on that check.
 
 Generated meetings are compared with a plain model after every move, for where each proposal stands,
 both previews of each open one, and the whole text with its headings. They have every kind of
-proposal, repeated words, punctuation, late proposals, adjournments, further readings and undo, and
-they postpone or withdraw any motion. Some of their roll calls lack a quorum. No move but undo may
-change what's already in the minutes, and undo only within its own meeting.
+proposal, repeated words, punctuation, late proposals, consent, adjournments, further readings and
+undo, and they postpone or withdraw any motion. Some of their roll calls lack a quorum. No move but
+undo may change what's already in the minutes, and undo only within its own meeting.
 
 Starts are tried on generated mixes of older, newer and missing files. Each kind of clause and of
 misplaced heading is tried in the draft and in each kind of wording, and each opening and closing mark
 beside a quoted word.
 
 On the example's papers, the previews on the screen are compared with the files after each vote,
-generated keys with the saved roll call, and `--check` with the questions that are then put. The
-minutes' wording and the rest of the screen are tested by examples, and so is a meeting of 40 members
-on 300 proposals, and on as many again in a second reading.
+generated keys with the saved roll call, generated mixes of consents and roll calls with the minutes,
+and `--check` with the questions that are then put. The minutes' wording and the rest of the screen
+are tested by examples, and so is a meeting of 40 members on 300 proposals, by roll call and by
+consent, and on as many again in a second reading.
 
 ## The code
 | In src/ | |
