@@ -13,6 +13,9 @@ import ./voting { Stake, Vote }
 const side_width: ui.Length = :percent(40)
 
 pub fn show(edit app: App, today: Date) {
+  // Nothing is confirmed by any key but y.
+  claim before App.confirm(_, _) { last ui.is_pressed(key) returned true and key is :char('y') }
+
   header(app)
   question = if app.held.meeting() is not none { app.held.business.question() } else { none }
   ui.row(height: :fill, () => {
@@ -58,9 +61,6 @@ fn confirmation(edit app: App, action: Action) {
 }
 
 fn prompt(edit app: App, action: Action, style: Style) {
-  // Nothing is confirmed by any key but y.
-  claim before App.confirm(_, _) { last ui.is_pressed(key) returned true and key is :char('y') }
-
   ui.text(app.prompt(action), style: style)
   if ui.is_pressed(:char('y'), help: action.name) { app.confirm(action) }
   if ui.is_pressed(:char('n'), help: "cancel") or ui.is_pressed(:escape) { app.cancel() }
