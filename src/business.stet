@@ -201,7 +201,7 @@ pub fn Business.casualties(self, at: Size) -> List<Size> {
 
 // Settles the question before the meeting, unless the roll call had no quorum.
 pub fn Business.decide(edit self, at: Size, roll: Roll) -> Verdict {
-  require @question() == at
+  proved require @question() == at
   claim (@standings[at] is :adopted(_)) == passes(roll, stake_of(@agenda.motions[at]))
   claim if @standings[at].is_settled() {
     @standings[at] is :adopted(:by_roll_call(counted)) | :rejected(counted) and counted == roll
@@ -224,7 +224,7 @@ pub fn Business.decide(edit self, at: Size, roll: Roll) -> Verdict {
 
 // Adopts the question before the meeting, unless too few are present to carry it.
 pub fn Business.adopt_by_consent(edit self, at: Size, consent: Consent) {
-  require @question() == at
+  proved require @question() == at
   claim succeeds == suffices(consent, stake_of(@agenda.motions[at]))
   claim if succeeds {
     @standings[at] == :adopted(:by_consent(consent)) and is_adoption_of(old self, self, at)
