@@ -129,78 +129,80 @@ and proposals. One for a later reading can be handed in at any time, and edited 
 waits. A new one for an earlier reading is refused.
 
 ## What's proved
-The numbers are those of the rules in NOTES.md. Each says where its proof stops. They're about the
-proposals that a meeting has received. That it receives all of its reading's is only tested. In 1 to 6,
-the draft, the proposals and the vote on the charter are those of the current reading. In 3 to 7, a
-vote may be a roll call or a consent.
+The numbers are those of the rules in NOTES.md. A vote is a roll call or a consent. A step is anything
+that's minuted, such as a vote, a postponement or an adjournment. Rules 1 to 6 are about the current
+reading, and the proposals that a meeting has received.
 
-1. No proposal is settled while an amendment to it is left open, and a settled one never changes.
-   Unless something is postponed, there's a question to put until all are settled. Undo starts again
-   from the earlier steps. That it takes back just the last is only tested, as is the order of rivals.
-2. A roll call adopts its question exactly when it has the quorum, the majority and at least one aye,
-   in exact arithmetic, by the rules that its own meeting opened with. Whatever is adopted has a
-   consent among the steps, or such a roll call, in which only those present voted. With a quorum, a
-   proper roll call is never refused as out of order. Just the members who are present are called. A
-   vote is cast only for its own key, changes only the answer at the cursor, and is recorded as that
-   member's. A meeting opens only on the papers as they've just been loaded again. Reading rules.txt,
-   the keys for attendance, and that the screen highlights the member at the cursor and keeps the
-   ballot from key to key, are only tested.
+The proofs cover how the meeting decides. These jobs around it are only tested, for every rule:
 
-   A consent to the question is accepted exactly when those present are both the quorum and its
-   majority, and one to any other motion is refused. The prompt opens on the question, and only `y`
-   confirms it, for the motion on show. That `c` brings up the prompt whenever it should, and that the
-   wording stays in view, are only tested.
+- Reading the papers, dividing them into paragraphs and words, linking each proposal to its target and
+  its own wording, and having a meeting receive all of its reading's proposals.
+- What the screen shows and announces, and what each key does, except as 2 and 9 say.
+- Writing the charter, the working draft and the minutes from what was decided, with their headings
+  and spacing.
+- That undo takes back just the last step. Undo is the exception wherever a rule below says that
+  something stays as it was, apart from 9.
 
-   A further reading begins exactly when a roll call on it is recorded that has the quorum and an
-   amendment's majority. Only those present vote in it. None is recorded while a proposal is open, or
-   the charter is postponed or adopted, or until the proposals have been read again and found
-   unchanged. Whether the next reading's proposals fit, and the text on show for that vote, are only
+1. **Amendments come first.** No proposal is settled while an amendment to it is open, and once
+   settled it stays so. Unless something is postponed, there's a question to put until all are
+   settled. The order of rival proposals is only tested.
+2. **Nothing passes without the quorum and the majority.** They're compared exactly, by the rules that
+   the meeting opened with. A meeting opens only if the papers haven't changed since they were loaded.
+   - A roll call adopts the question just when it has the quorum, the majority and at least one aye.
+     With a quorum, a roll call of those present on the question is never refused as out of order.
+   - Just the members who are present are called. Each answer comes from its own key, and is recorded
+     for the member at the cursor. That the screen highlights that member, and keeps the answers from
+     one key to the next, is only tested.
+   - Consent adopts the question just when those present are both the quorum and its majority, and it
+     adopts no other motion. The prompt opens on the question, and only `y` confirms it.
+   - A further reading begins just when a roll call of those present gives it the quorum and an
+     amendment's majority. That roll call is refused while a proposal is open, if the charter is
+     postponed or adopted, or if the proposals have changed since they were loaded. Checking that the
+     next reading's proposals fit is only tested.
+3. **The charter has only adopted wording.** There's a charter just if the vote on the whole was
+   carried. It has each article that has any words left, once. An article has the draft's words and
+   those of its adopted amendments, less what was struck, replaced or removed, and no others. An
+   amendment to a proposal counts only if that was adopted too. No word is lost, repeated or moved.
+   Looking up a quotation gives a place that has just those words, and a new paragraph is inserted only
+   where another ends. Refusing a quotation that occurs twice, and where a new article goes, are only
    tested.
-3. There's a charter just if the vote on the whole was carried. It has each article that has any words
-   left, once and in the agenda's order. An article has the words of the draft, and of each proposal
-   that was adopted along with all that it amends, less those that were struck, replaced or removed.
-   Each is there once and in order, an amendment's words are at the place that it names, and there
-   are no others. Looking up a quotation gives a place that has just those words, and for an
-   inserted paragraph, one at the end of a paragraph. Reading the papers, dividing text into
-   paragraphs and words, refusing a quotation that occurs twice, the rest of linking a proposal to
-   its target, where a new article goes, the headings, the spacing and writing the file are only
-   tested.
-4. A vote on an amendment to the draft leaves its article as the preview had it for that outcome, and
-   the text "as it stands" was true. A vote on an amendment to a proposal does the same for that
-   proposal's preview. No other article changes, and no step but a vote adopts anything. The charter
-   is the working draft that was put as the last question. Drawing those texts on the screen, and
-   the warning of what a vote would set aside, are only tested.
-5. Every open proposal's target stands: its text hasn't been removed or replaced, and the words that
-   it strikes or goes next to are still there, side by side. (A removal only needs its article not to
-   have been removed, and a new article needs its name to be free.) A proposal whose target stands is
-   set aside only if what it amends was withdrawn or set aside. Working out which words an insertion
-   goes next to is only tested.
-6. Opening a meeting makes all that's postponed pending again. No other step does, or votes on it. A
-   meeting can always be adjourned, and the next one opened, until the charter is adopted.
-7. The proceedings on the screen are those that were loaded, or have been saved since. The record
-   has every step, and replaying it takes them all or fails. Its checks refuse a changed draft, and
-   keep the received proposals as they were. That loading makes those checks, that the file reads
-   back, that a late proposal changes no earlier decision, and that an announced vote survives a
-   crash, a power cut or a full disk, are only tested.
-8. No document is written until the check for what the record lacks has run to its end. That the
-   check keeps the right documents, whole, whatever fails, is only tested.
-9. No key changes or takes back the steps of a meeting that was adjourned. That the same steps give
-   the same minutes is only tested.
-10. This is only tested, on [a folder](test/old_folder) that the program of 2027-01-07 met in, and on
-    [one whose charter failed](test/failed_folder) before there were further readings.
-11. A new reading's draft has the working draft's title, and each of its articles' heading and text, in
-    order, and no others. That this text reads the same once it's divided into words again is only
-    tested.
-12. A reading's agenda has only proposals for that reading, and a vote on a proposal is always on the
-    current agenda. Reading the `reading:` line is only tested.
-13. Taking a step changes no earlier step, nor what it decided, nor an earlier reading's agenda. That
-    those give the same minutes, and that handing in a later reading's proposals changes none of them,
-    are only tested.
-14. Whether a consent or a roll call adopts the question, the same motions are then adopted, and so
-    make up the text as in 3, and the same are set aside. That the same reasons are given for setting
-    them aside, and that the same are left postponed, are only tested.
-15. A motion stands as adopted by roll call only if the steps have that roll call, and by consent only
-    if they have that consent. Writing the minutes from those steps is only tested.
+4. **We get the text in the preview.** A vote on an amendment to the draft leaves its article as the
+   preview had it, whether it's adopted or rejected, and the text "as it stands" was true. A vote on an
+   amendment to a proposal does the same for that proposal's preview. No other article changes, and
+   only a vote adopts anything. The charter is the working draft that was put as the last question.
+   The warning of what a vote would set aside is only tested.
+5. **Just what's moot is set aside.** A proposal stays open only while its target stands: the text
+   hasn't been removed or replaced, and the words that it strikes or goes next to are still there, side
+   by side. (A removal only needs its article not to have been removed, and a new article needs its
+   name to be free.) One whose target stands is set aside only if what it amends was withdrawn or set
+   aside. Working out which words an insertion goes next to is only tested.
+6. **What's postponed comes back at the next meeting.** Opening a meeting brings it all back. No other
+   step does, or votes on it. It's always in order to adjourn, and to open the next meeting until the
+   charter is adopted.
+7. **A step counts only once it's saved.** If the save fails, the business stays where it was. Every
+   step is put in the record, and replaying a record takes all its steps or fails.
+   The rest is only tested: that record.json reads back, with the draft and the received proposals,
+   that a start refuses edits to those, that a late proposal changes no earlier decision, and that a
+   vote survives a crash, a power cut or a full disk.
+8. **A start checks the documents before it rewrites them.** That it keeps the right ones, whole, is
+   only tested. It can miss a newer working draft, and the check isn't repeated, so quit before you put
+   back or sync any files. [REVIEWS.md](REVIEWS.md) shows how each of these can lose a decision.
+9. **An adjourned meeting is closed.** No key changes or takes back its steps, in the record that the
+   program loaded.
+10. **Older folders still open.** This is only tested, on [a folder](test/old_folder) that the program
+    of 2027-01-07 met in, and on [one whose charter failed](test/failed_folder) before there were
+    further readings.
+11. **A reading starts from the working draft.** It has the same title, headings and text, in order, and
+    no other articles.
+12. **A proposal is put only in its own reading.**
+13. **Later business leaves the past alone.** A new step changes no earlier step, nor what it decided,
+    nor an earlier reading's agenda. That handing in a later reading's proposals changes none of them
+    is only tested.
+14. **Consent does what a roll call would.** Either way, the same motions are then adopted, and the same
+    are set aside. That the same reasons are given, and the same are left postponed, is only tested.
+15. **Consent and roll calls aren't mixed up.** A motion stands as adopted by roll call only if the
+    steps have that roll call, in which only those present voted. It stands as adopted by consent only
+    if they have that consent.
 
 ## What's only tested, or checked as it runs
 The agenda is checked as it's made, to have each amendment ahead of its target and within that
