@@ -65,3 +65,80 @@ I saw each of these. They follow the written rules, or no rule covers them.
 - Two messages could puzzle a secretary. A refused quotation shows its paragraph break as
   `\x0a\x0a`. A proposals.txt or output/ that's a link out of the folder is refused with advice to edit
   package.stet.
+
+## 2027-01-08, a second review, of 7d19267
+The code is the same, so the three bugs above are still open. I read the program, and looked where that
+review didn't: the mouse, pasted text, Alt and Ctrl keys, paging, long URLs and Chinese text, signals
+in a roll call, pipes, other encodings, invisible characters, joined files, linked documents, and a
+charter that's fed back in as a draft. I found no wrong count, lost vote or panic.
+
+For rule 10, I built 09a1e06 and 45013b2, had them chair random folders, and opened each in today's
+program after every sitting. Of 1,507 starts, all but three gave the same documents and no kept
+folder. In those three the first opening had been undone, so the draft was read afresh, as NOTES.md says.
+
+With 30,000 words, 300 proposals and 21 readings, a start or an undo takes about a second. So does a
+start with minutes.txt lost, after 200 more meetings.
+
+### Bugs, worst first
+The members are A, B and C, with a quorum of 2, and everything is adopted by consent.
+
+**1. An invisible character before a heading makes that article part of the one above, and it can be
+lost with it.**
+- Input: join two files that each begin with a byte order mark (U+FEFF), as some Windows editors save
+  them. The program accepts that mark at the top of a paper.
+
+      printf '\xef\xbb\xbf# C\n## Article 1\nMembers serve two years.\n' > one.txt
+      printf '\xef\xbb\xbf## Article 2\nDues are ten coins.\n' > two.txt
+      cat one.txt two.txt > draft.txt
+
+  A1 has `amends: Article 1` and `substitute: Members serve one year.` Adopt it and the charter.
+- Right: the charter has Article 2, or draft.txt is refused at line 4. In an editor that line looks like
+  any other heading, and README.md says that a heading is refused as wording, after any indent. The owner
+  called a swallowed heading a fault in the ticket of a931458 (fault 4).
+- Seen: `--check` exits with 0. The charter has only Article 1, and the minutes never mention the dues.
+  The one sign before the vote is the stray "## Article 2" under "As it stands". If A1 just changes
+  "two years" to "one year", the charter reads "Members serve one year. ## Article 2 Dues are ten coins."
+  Once a meeting has been adjourned, deleting the mark is refused as an edit.
+- A zero-width space (U+200B), a word joiner (U+2060) or a soft hyphen before the "##" does the same.
+
+**2. A proposal can still pass off its wording as an article, by wrapping the line after "##".**
+- Input: with Articles 1 and 2 as above, but no marks, adopt this and the charter:
+
+      ## A1: Sly
+      amends: Article 1
+      append paragraph: ##
+        Article 9: Fake
+
+        The founder may veto.
+
+- Right: it's refused, as the same words on one line are. The owner named this very result in fault 4:
+  "`append paragraph: ## Article 9: Fake` looked like an article in the charter."
+- Seen: `--check` exits with 0, and charter.txt has the line "## Article 9: Fake" between Articles 1 and
+  2. Used as another folder's draft, that charter has an Article 9, which was never moved as an article.
+- The same line gets in by `append paragraph: See ## Article 9: Fake` and an amendment that strikes
+  "See". `append paragraph: ##Article 9: Fake` is accepted too, though a draft takes that for a heading.
+- Each of these keeps to the letter of README.md's rule, and the question does show the "##". It's
+  unlikely to happen by accident.
+
+### For the owner to decide
+I saw each of these. They follow the written rules, or no rule covers them.
+- The charter can be adopted over proposals that nobody was told of. One that's added to the file while
+  the program is open is listed by `--check` as a question to come, but the chair goes on to the charter
+  with no warning, though opening a meeting and `r` both look for such changes. After the adjournment,
+  the folder is refused until that proposal is deleted.
+- Nor does the vote on the charter warn that proposals are waiting for reading 2. They never reach the
+  screen or the minutes, and `--check` still says "waiting for reading 2" once the charter is adopted.
+- Where a new article goes (`follows:`) isn't in the question, its preview, `--check` or its minutes. The
+  members first see its place in the whole text.
+- Comments can change wording and membership. Putting `//` before just the first line of a field hands its
+  other lines to the field above. An indented `// note` is wording. In a list of members, an indented
+  `// Chen, resigned` is two members.
+- In attendance, a key too many changes the last member's answer: `y`, `y`, `n`, `y` opens the meeting
+  with all three present. A roll call guards against this.
+- The same insertion, handed in twice, is put twice, and can give "Members never never serve".
+- If an article's last paragraph is struck, an `append:` becomes a paragraph of its own, though NOTES.md
+  says that it runs on from its neighbour.
+- Text that reads alike can count as different. `adds: article 2` is accepted beside Article 2. With
+  "café" in an article twice, once with a combining accent, `strike: café` silently takes one.
+- If the documents are symbolic links to files elsewhere in the folder, meetings work. But a start that has
+  to keep them is refused with "access is denied". Nothing is lost.
