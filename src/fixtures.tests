@@ -26,6 +26,10 @@ pub const old_folder: [(Str, [u8])] = embed "../test/old_folder/"
 // failed the charter and adjourned. These files are never to be edited or made again either.
 pub const failed_folder: [(Str, [u8])] = embed "../test/failed_folder/"
 
+// The last program to read papers by the second edition adopted a charter here. The papers have
+// no-break spaces and swallowed headings. These files are never to be edited or made again either.
+pub const pasted_folder: [(Str, [u8])] = embed "../test/pasted_folder/"
+
 pub const short_draft = """
   # Ours
   ## One: Terms

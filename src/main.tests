@@ -1,7 +1,7 @@
 // These tests run the real main on a simulated machine, where waiting takes no time.
 import extra/tui
 import server/scenarios { CommandResult, HostProcess, becomes_true, run_command, start_command }
-import ./fixtures { example, failed_folder, old_folder, proposals_text, short_rules }
+import ./fixtures { example, failed_folder, old_folder, pasted_folder, proposals_text, short_rules }
 
 // Runs a scene on a machine that has the example's papers in the folder "papers".
 fn with_papers(scene: fn()) { scenarios.run(main, autostart: false, files: example, scene) }
@@ -456,6 +456,17 @@ test "an earlier build's folder whose charter failed opens, with the same docume
     for (name, contents) in failed_folder { scenarios.write_file("papers/{name}", contents) }
     expect not first_screen().contains("out of date")
     for (name, contents) in failed_folder {
+      expect scenarios.read_file_bytes("papers/{name}") == copy contents
+    }
+  })
+}
+
+test "a folder that met on pasted and joined papers opens, with the same documents" with scenarios {
+  scenarios.run(main, autostart: false, () => {
+    for (name, contents) in pasted_folder { scenarios.write_file("papers/{name}", contents) }
+    expect not first_screen().contains("out of date")
+    expect documents_in("output/kept-1") == ["", "", ""]
+    for (name, contents) in pasted_folder {
       expect scenarios.read_file_bytes("papers/{name}") == copy contents
     }
   })
