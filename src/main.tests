@@ -895,3 +895,27 @@ test "a further reading takes a roll call, and its questions can have consent" w
     expect saved("output/charter.txt").ends_with("\nMembers serve four years.\n")
   })
 }
+
+test "a working draft that has a vote's last trace is kept, though the minutes are old or cut short"
+    with scenarios {
+  with_terms(() => {
+    chair_and_quit(open_meeting)
+    (record, minutes) = (saved("record.json"), saved("output/minutes.txt"))
+    chair_and_quit(all_aye)
+    scenarios.write_file("papers/record.json", record)
+    scenarios.write_file("papers/output/minutes.txt", minutes.first_bytes(each(minutes.size, 40)))
+    expect first_screen().contains("output/kept-1")
+    expect saved("output/kept-1/working-draft.txt").contains("Members serve one year.")
+    expect not first_screen().contains("kept") and documents_in("output/kept-2") == ["", "", ""]
+  })
+}
+
+test "editing the draft before the first meeting keeps nothing" with scenarios {
+  with_terms(() => {
+    chair_and_quit(each("", open_meeting + "uy"))
+    edited = "# {each("T", "Ours")}\n## Article 1\nOfficers serve two years.\n"
+    scenarios.write_file("papers/draft.txt", edited)
+    expect not first_screen().contains("kept") and documents_in("output/kept-1") == ["", "", ""]
+    expect saved("output/working-draft.txt").contains("Officers")
+  })
+}
