@@ -458,8 +458,8 @@ fn backups() -> List<Backup> {
   taken
 }
 
-// Each age picks a backup. A document may also be missing.
-data Restoration { record: u8, documents: [u8; 3] }
+// Each age picks a backup. A document may also be missing, and the minutes cut short.
+data Restoration { record: u8, documents: [u8; 3], minutes_size: u8? }
 
 test "whatever is put back, a start keeps the documents just if they'd lose a decision" (
   restorations: [Restoration],
@@ -468,7 +468,8 @@ test "whatever is put back, a start keeps the documents just if they'd lose a de
   var kept = List<List<List<u8>?>>()
   for ages in restorations.first_items(4) {
     due = taken[ages.record % taken.size]
-    found = List.filled_by(3, at => (try taken.get(ages.documents[at] % 8)).documents[at])
+    var found = List.filled_by(3, at => (try taken.get(ages.documents[at] % 8)).documents[at])
+    if edit found[1] is some(minutes) and ages.minutes_size is some(size) { minutes.truncate(size) }
     io.save("papers/record.json", due.record)
     for at, name in document_names {
       path: Path = "papers/output/{name}"
@@ -478,7 +479,7 @@ test "whatever is put back, a start keeps the documents just if they'd lose a de
     loses_charter =
       found[0] is some(charter) and charter.contains("##") and charter != due.documents[0]
     loses_minutes = found[1] is some(minutes) and due.documents[1]?.starts_with(minutes) != true
-    loses_last_trace = found[1] is none and found[2] is not none and not due.drafts.has(found[2])
+    loses_last_trace = found[2] is not none and not due.drafts.has(found[2])
     is_kept = loses_charter or loses_minutes or loses_last_trace
     expect restarted().app.notice.text.contains("output/kept-{kept.size + 1}") == is_kept
     if is_kept { kept.push(found) }
@@ -487,6 +488,18 @@ test "whatever is put back, a start keeps the documents just if they'd lose a de
     for at, documents in kept { expect documents_in("output/kept-{at + 1}") == documents }
     expect not io.exists("papers/output/kept-{kept.size + 1}")
   }
+}
+
+test "with no meeting in the record, only minutes from before the first excuse a working draft" {
+  var chair = Chair()
+  unmet = saved_minutes()
+  _ = chair.press(open + carried)
+  (minutes, amended) = (saved_minutes().first_bytes(each(0..56)), documents_in("output")[2])
+  if each(true, false) { io.remove("papers/record.json") } else { _ = chair.press("uyuy") }
+  io.save("papers/output/minutes.txt", minutes)
+  io.save("papers/output/working-draft.txt", amended else panic("it was written"))
+  _ = restarted()
+  expect (documents_in("output/kept-1")[2] == amended) == (minutes != unmet)
 }
 
 test "documents that can't be read aren't overwritten, and are kept once they can be" {
