@@ -96,8 +96,6 @@ None.
   dropped.
 - If record.json is missing, and output/ has a meeting's minutes or a charter, the folder is refused.
   To start afresh, remove both.
-- If minutes.txt is missing, a start also keeps a working draft that the record never gave. It keeps
-  no copy just because the draft has a new title before the first meeting.
 - If a document can't be read, the program warns and goes on, but writes none until it can check
   them. If another shows that they have to be kept, it refuses to start.
 - Only one copy of the program can chair a folder at a time.

@@ -31,9 +31,18 @@ Each step is saved in the folder's `record.json`, so you can quit and carry on l
 `output/` has `charter.txt`, `working-draft.txt` and `minutes.txt`, which are rewritten at each step.
 `charter.txt` has no wording until the last question, on the whole charter, is adopted.
 
-If a start finds minutes or a charter that the record doesn't give, as when an older `record.json`
-has been put back, it first copies the documents into the first unused one of `output/kept-1`,
-`output/kept-2` and so on, and says so. If the copy fails, it doesn't start.
+If a start finds minutes or a charter that the record doesn't give, or a working draft that it never
+gave, as when an older `record.json` has been put back, it first copies the documents into the first
+unused one of `output/kept-1`, `output/kept-2` and so on, and says so. If the copy fails, it doesn't
+start.
+
+Editing the draft before the first meeting keeps nothing. The files can't always tell such an edit
+from a vote, so if the record is missing or has no meeting, a start goes by the minutes:
+
+- If they're exactly as they were before the first meeting, with just the working draft's title, that
+  draft is taken to be from before an edit, and isn't kept. So a vote's last trace is lost if both the
+  record and the minutes go back that far.
+- If they're missing or in any other state, it's kept, even if it was only from before an edit.
 
 ## The papers
 The secretary puts three text files in a folder, as in [example/](example).
@@ -185,8 +194,7 @@ The proofs cover how the meeting decides. These jobs around it are only tested, 
    that a start refuses edits to those, that a late proposal changes no earlier decision, and that a
    vote survives a crash, a power cut or a full disk.
 8. **A start checks the documents before it rewrites them.** That it keeps the right ones, whole, is
-   only tested. It can miss a newer working draft, and the check isn't repeated, so quit before you put
-   back or sync any files. [REVIEWS.md](REVIEWS.md) shows how each of these can lose a decision.
+   only tested. The check isn't repeated, so quit before you put back or sync any files.
 9. **An adjourned meeting is closed.** No key changes or takes back its steps, in the record that the
    program loaded.
 10. **Older folders still open.** This is only tested, on [a folder](test/old_folder) that the program

@@ -152,26 +152,39 @@ fn listed(label: Str, items: Str) -> List<Text> {
 pub data Found { charter: List<u8>, working_draft: List<u8>, minutes: List<u8> }
 
 pub fn Found.says_more_than(self, held: Proceedings) -> Bool {
-  has_charter = not @charter.is_empty() and @charter != no_charter.bytes
-  if has_charter and @charter != charter(held.business).bytes { return true }
+  @has_other_charter(held) or @has_other_minutes(held) or @has_other_working_draft(held)
+}
 
-  // With the minutes lost, the working draft may be all that's left of a vote.
-  if @minutes.is_empty() {
-    return not @working_draft.is_empty() and not was_working_draft(held, @working_draft)
-  }
+fn Found.has_other_charter(self, held: Proceedings) -> Bool {
+  not @charter.is_empty()
+    and @charter != no_charter.bytes
+    and @charter != charter(held.business).bytes
+}
 
+fn Found.has_other_minutes(self, held: Proceedings) -> Bool {
   // Until a meeting opens, the draft's title can change, and the minutes have nothing else.
   is_just_title = @minutes.starts_with(minutes_title) and not @minutes.trim().has('\n')
   if held.entries.is_empty() and is_just_title { return false }
   not minutes(held).bytes.starts_with(@minutes)
 }
 
+// The working draft may be all that's left of a vote. But until a meeting opens, the draft can be
+// edited, so one that's beside its own empty minutes is taken to be from before an edit.
+fn Found.has_other_working_draft(self, held: Proceedings) -> Bool {
+  title = @working_draft.cut_bytes("\n# ").1?.cut('\n').0
+  has_empty_minutes = title is some(text) and @minutes == concat([minutes_title, text, "\n"])
+  if held.entries.is_empty() and has_empty_minutes { return false }
+  not @working_draft.is_empty() and not was_working_draft(held, @working_draft)
+}
+
 fn was_working_draft(held: Proceedings, text: [u8]) -> Bool {
+  // It's nearly always the latest, which takes no replay.
+  if text == working_draft(held.business).bytes { return true }
   var earlier = Proceedings.new(held.agenda_of(1))
   for entry in held.entries {
     if text == working_draft(earlier.business).bytes { return true }
     earlier.add(entry.step) catch refusal { panic("this step was taken before: {refusal.message}") }
   }
 
-  text == working_draft(earlier.business).bytes
+  false
 }
