@@ -919,3 +919,70 @@ test "editing the draft before the first meeting keeps nothing" with scenarios {
     expect saved("output/working-draft.txt").contains("Officers")
   })
 }
+
+const start_again = "Quit and start again"
+
+fn quit(program: HostProcess) {
+  program.type_text("q")
+  expect program.wait_for_exit(5s) == 0
+}
+
+// Opens a meeting, and returns the record and the documents of a copy of the folder that went on to
+// adopt the charter and adjourn.
+fn finished_elsewhere() -> (Text, List<Text>) {
+  chair_and_quit(open_meeting)
+  (record, documents) = (saved("record.json"), documents_in("output"))
+  chair_and_quit(all_aye.repeat(2) + "jy")
+  finished = (saved("record.json"), documents_in("output"))
+  scenarios.write_file("papers/record.json", record)
+  put_back_documents(documents)
+  finished
+}
+
+test "a record that arrives while the program is open stops every step, and undo" with scenarios {
+  with_terms(() => {
+    (record, documents) = finished_elsewhere()
+    program = start_showing("▶ A1")
+    scenarios.write_file("papers/record.json", record)
+    put_back_documents(documents)
+    press(program, each("t\r", all_aye, consent, "p", "wy", "jy", "uy"), start_again)
+    expect not screen(program).contains(" was ") and screen(program).contains("▶ A1")
+    quit(program)
+    expect (saved("record.json"), documents_in("output")) == (record, documents)
+
+    expect not first_screen().contains("kept") and documents_in("output/kept-1") == ["", "", ""]
+    expect saved("output/charter.txt").ends_with("\nMembers serve one year.\n")
+  })
+}
+
+test "documents that arrive while the program is open stop a step, until a start keeps them"
+    with scenarios {
+  with_terms(() => {
+    (_, documents) = finished_elsewhere()
+    (program, record) = (start_showing("▶ A1"), saved("record.json"))
+    put_back_documents(documents)
+    press(program, "t\r", start_again)
+    quit(program)
+    expect saved("record.json") == record and documents_in("output/kept-1") == ["", "", ""]
+    expect first_screen().contains("output/kept-1") and documents_in("output/kept-1") == documents
+  })
+}
+
+test "a record that's older, missing or rewritten while the program is open is saved over"
+    with scenarios {
+  with_terms(() => {
+    program = start_showing("Not in session")
+    press(program, open_meeting, "▶ A1")
+    older = saved("record.json")
+    press(program, all_aye, "was adopted")
+    match each("older", "missing", "rewritten") {
+      "older" => scenarios.write_file("papers/record.json", older)
+      "missing" => scenarios.remove_file("papers/record.json")
+      else => scenarios.write_file("papers/record.json", saved("record.json"))
+    }
+
+    press(program, "t\r", "Attendance was taken")
+    quit(program)
+    expect first_screen().contains("✓ A1") and documents_in("output/kept-1") == ["", "", ""]
+  })
+}

@@ -520,6 +520,16 @@ test "documents that can't be read aren't overwritten, and are kept once they ca
   expect documents_in("output/kept-1") == taken.last()?.documents
 }
 
+// The lock is on the folder, so it doesn't keep out a copy that's started after that was replaced.
+test "one copy of the program doesn't erase another's vote" {
+  var first = Chair()
+  _ = first.press(open)
+  var second = restarted()
+  _ = second.press(carried)
+  expect first.press("t\r").contains("Quit and start again")
+  expect folder.load("papers").held == second.app.held and saved_minutes().contains("was adopted")
+}
+
 test "a new title before the first meeting is no cause for a warning" {
   _ = Chair()
   edit_paper("draft.txt", "Driftwood", "Flotsam")
