@@ -530,6 +530,59 @@ test "one copy of the program doesn't erase another's vote" {
   expect folder.load("papers").held == second.app.held and saved_minutes().contains("was adopted")
 }
 
+const steps: [Str] = ["t\r", "jy", "uy"]
+
+// Each of `ages` picks the backup that a file comes from, or loses the file, or leaves it alone.
+test "whatever arrives in a meeting, a step is refused just if it would lose a decision" (
+  stage: u8,
+  ages: [u8; 4],
+  step: u8,
+) {
+  taken = backups()
+  own = taken[stage % 6]
+  io.save("papers/record.json", own.record)
+  io.remove_tree("papers/output")
+  var chair = restarted(), would_lose = false
+  for at, name in document_names.map(name => "output/{name}") + ["record.json"] {
+    if ages[at] % 12 == taken.size { _ = Fs.files.swap_remove("papers/{name}") }
+    other = taken.get(ages[at] % 12) else continue
+    contents = if at == 3 { other.record } else { other.documents[at] else panic("it was written") }
+    Fs.files["papers/{name}"] = contents
+    would_lose = would_lose or match at {
+      0 => contents.contains("##") and contents != own.documents[0]
+      2 => not own.drafts.has(contents)
+      else => other.documents[1] is some(told) and own.documents[1]?.starts_with(told) != true
+    }
+  }
+
+  (files, held) = (copy Fs.files, copy chair.app.held)
+  expect chair.press(steps[step % steps.size]).contains("Quit and start again") == would_lose
+  expect chair.app.mode is :floor and (chair.app.held == held) == would_lose
+  if would_lose {
+    expect Fs.files == files
+  } else {
+    expect restarted().app.held == chair.app.held and not io.exists("papers/output/kept-1")
+  }
+}
+
+test "however two copies take turns, all that either has announced stays in the record" (
+  turns: [(Bool, u8)],
+) {
+  var first = Chair()
+  _ = first.press(open)
+  var chairs: List<Chair> = [first, restarted()]
+  keys: [Str] = [open, carried, "\rnnnnnnnnn\r", "cy", "p", "wy", "t\r", "jy"]
+  for (is_second, choice) in turns.first_items(15) {
+    edit chair = chairs[if is_second { 1 } else { 0 }]
+    if keys.get(choice % 10) is some(typed) { _ = chair.press(typed) } else { chair = restarted() }
+    recorded = documents.minutes(folder.load("papers").held)
+    expect saved_minutes() == recorded
+    for either in chairs {
+      expect recorded.starts_with(documents.minutes(either.app.held))
+    }
+  }
+}
+
 test "a new title before the first meeting is no cause for a warning" {
   _ = Chair()
   edit_paper("draft.txt", "Driftwood", "Flotsam")
