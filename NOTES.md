@@ -12,7 +12,8 @@ None.
 5. We never vote on a proposal whose target has vanished, and no other proposal is set aside.
 6. A postponed proposal comes back at the next meeting, and not before.
 7. A decision that the screen has announced is never lost, and editing our papers can't change it.
-8. Starting the program never destroys the only copy of a decision.
+8. Neither starting the program nor anything that the chair does, undo apart, destroys the only copy
+   of a decision.
 9. Nothing that the chair does changes the minutes of an adjourned meeting.
 10. A folder that the program of 2027-01-07, or a later one, has met in still opens, with the same
     charter and minutes. Nothing is owed to earlier builds.
@@ -80,7 +81,7 @@ None.
   to lack one is minuted, and its question stays open.
 - The chair has no casting vote, so a tie fails "more than 1/2".
 - A meeting keeps the rules that it opened with. Changes to rules.txt apply from the next one. If
-  the papers have changed since the program started, it has to be started again to open a meeting.
+  the papers or the record have changed under the program, it has to be started again to open a meeting.
 - Quitting doesn't adjourn. A roll call that hasn't been recorded is dropped.
 - In the list of members, a comma or a line break always ends a name.
 - Only "##" in the first column begins an article. A quotation may begin as a heading does.
@@ -97,5 +98,9 @@ None.
 - If record.json is missing, and output/ has a meeting's minutes or a charter, the folder is refused.
   To start afresh, remove both.
 - If a document can't be read, the program warns and goes on, but writes none until it can check
-  them. If another shows that they have to be kept, it refuses to start.
-- Only one copy of the program can chair a folder at a time.
+  them, and then keeps them if a start would. If another shows that they have to be kept, it refuses
+  to start.
+- Only one copy of the program can start on a folder, unless the whole folder is replaced. Then a step
+  in either copy stops the other.
+- A record that arrives is an earlier stage of ours only if ours still has all of its steps, on the
+  same papers. So one that's damaged, or has a step that we've undone, stops the next step.

@@ -44,6 +44,10 @@ from a vote, so if the record is missing or has no meeting, a start goes by the 
   record and the minutes go back that far.
 - If they're missing or in any other state, it's kept, even if it was only from before an edit.
 
+If `record.json` changes while the program is open, or documents arrive that a start would keep, every
+step and undo is refused and nothing is written. Quit and start again. In a meeting, a record that's
+missing, or is just an earlier stage of the program's own, is saved over.
+
 ## The papers
 The secretary puts three text files in a folder, as in [example/](example).
 

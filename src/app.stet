@@ -1,6 +1,7 @@
 // The state of the interface, and what the chair can do to it.
 import time { Date }
 import ./ballot { Ballot }
+import ./documents { Found }
 import ./folder
 import ./phrases
 import ./proceedings {
@@ -16,6 +17,9 @@ const not_all_answered = "Not everyone has answered."
 
 const proposals_changed =
   "The proposals have changed. Quit and start again, to move the reading on them."
+
+const record_changed = "Not recorded, since record.json has changed. Quit and start again."
+const documents_changed = "Not recorded, since the documents have changed. Quit and start again."
 
 const undo_warning = "This can't be undone, and nor can any step before it."
 
@@ -39,6 +43,7 @@ pub type App {
   path: Path,
   written: Frozen<List<Proposal>>,  // What proposals.txt had when the program started.
   may_overwrite: Bool = false,      // The documents hold nothing that isn't recorded or kept.
+  known: Frozen<Found>,             // The documents as this copy last wrote or checked them.
   pub readonly rules: Frozen<Rules>,
   pub readonly held: Proceedings,
   pub readonly notice: Notice = Notice {},
@@ -76,7 +81,7 @@ pub type App {
   }
 
 spec fn was_saved(held: Proceedings) -> Bool {
-  any folder.save_record(_, saved) returned _ { identical(saved, held) }
+  any folder.save_record(_, _, saved) returned _ { identical(saved, held) }
 }
 
 pub fn Register.mark(edit self, is_present: Bool) {
@@ -97,6 +102,7 @@ pub fn App.new(path: Path, papers: folder.Papers, today: Date) -> App {
   var app = App {
     path,
     written: Frozen.of(papers.written),
+    known: Frozen.of(Found {}),
     rules: Frozen.of(papers.rules),
     held: with_new_proposals(papers.held),
   }
@@ -117,7 +123,12 @@ pub fn App.new(path: Path, papers: folder.Papers, today: Date) -> App {
 
   // Documents that can't be read are left alone, and tried again at each step.
   app.keep_unrecorded(papers.held) catch folder.Unreadable(_) {}
-  if app.held != papers.held { folder.save_record(path, app.held) }
+  if app.held != papers.held {
+    folder.save_record(path, papers.held, app.held) catch folder.Overtaken(_) {
+      fail folder.Problem { message: "record.json changed as the program started. Start it again" }
+    }
+  }
+
   app.write_documents()
   app
 }
@@ -163,6 +174,12 @@ fn App.warn(edit self, text: Str) {
 
 fn App.refuse(edit self, text: Str) { @notice = Notice { text, is_warning: true } }
 
+// Drops the roll call, the attendance or the prompt, since trying it again wouldn't help.
+fn App.abandon(edit self, reason: Str) {
+  @mode = :floor
+  @refuse(reason)
+}
+
 fn App.show_question(edit self) {
   business = @held.business
   @selected = business.question() else business.agenda.last()
@@ -182,8 +199,14 @@ fn App.perform(edit self, step: Step) {
 // Nothing is announced until it's saved. If the save fails, the screen stays as it is, so that the
 // chair can try again without calling the roll again.
 fn App.commit(edit self, next: Proceedings, announcement: Text) {
-  folder.save_record(@path, next) catch problem {
-    return @refuse("Not recorded, so try again: {problem.message}")
+  found = folder.read_documents(@path)
+  if found.has_news_since(@known, @held) { return @abandon(documents_changed) }
+  if found.trouble is not none { @may_overwrite = false }
+  folder.save_record(@path, @held, next) catch e {
+    return match e {
+      folder.Overtaken(_) => @abandon(record_changed)
+      folder.Problem(problem) => @refuse("Not recorded, so try again: {problem.message}")
+    }
   }
 
   @held = next
@@ -194,6 +217,7 @@ fn App.commit(edit self, next: Proceedings, announcement: Text) {
 }
 
 fn App.keep_unrecorded(edit self, recorded: Proceedings) {
+  @known = Frozen.of(folder.read_documents(@path))
   if folder.keep_unrecorded(@path, recorded) is some(kept) {
     @warn("The record may be out of date. The documents are kept in {kept}.")
   }
@@ -204,7 +228,7 @@ fn App.keep_unrecorded(edit self, recorded: Proceedings) {
 fn App.write_documents(edit self) {
   {
     if not @may_overwrite { @keep_unrecorded(@held) }
-    folder.write_documents(@path, @held)
+    @known = Frozen.of(folder.write_documents(@path, @held))
   } catch e {
     reason = match e {
       folder.Problem(problem) => problem.message
@@ -230,11 +254,7 @@ pub fn App.begin_attendance(edit self) {
 
 pub fn App.record_attendance(edit self, present: [Bool], today: Date) {
   if @held.meeting() is not none { return @perform(:attendance(present)) }
-  if @why_not_open() is some(reason) {
-    @mode = :floor
-    return @refuse(reason)
-  }
-
+  if @why_not_open() is some(reason) { return @abandon(reason) }
   @perform(:opened(Opening { date: today, rules: @rules, present }))
 }
 
@@ -291,11 +311,7 @@ pub fn App.record_reading_call(edit self, ballot: Ballot) {
   }
 
   roll = ballot.roll() else return @refuse(not_all_answered)
-  _ = @meeting_for_further_reading() catch refusal {
-    @mode = :floor
-    return @refuse(refusal.message)
-  }
-
+  _ = @meeting_for_further_reading() catch refusal { return @abandon(refusal.message) }
   @perform(:voted_on_reading(ReadingCall { reading: @held.reading() + 1, votes: roll.votes }))
 }
 
@@ -332,7 +348,7 @@ pub fn App.ask_for_consent(edit self) {
 
 pub fn App.postpone(edit self) { @perform(:postponed(@selected_id())) }
 
-// Refuses at once what would be refused after it was confirmed.
+// Refuses at once what would be out of order after it was confirmed.
 pub fn App.ask(edit self, action: Action) {
   _ = @after(action) catch refusal { return @refuse(refusal.message) }
   (@mode, @notice) = (:confirming(action), Notice {})

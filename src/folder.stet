@@ -1,9 +1,10 @@
 // The folder that holds a group's papers. No other module touches files.
+import file_changes
 import io
 import json
 import ./agenda { Agenda }
 import ./business { Business }
-import ./documents
+import ./documents { Found }
 import ./draft { Draft }
 import ./paper { Mistake }
 import ./proceedings { Proceedings }
@@ -18,12 +19,15 @@ pub data Problem { message: Text }
 // A document is there but can't be read, so there's no telling what it holds.
 pub data Unreadable { message: Text }
 
+// The record has been changed to one that this copy of the program would erase.
+pub data Overtaken {}
+
 // `rules` are for the next meeting that opens. `held` is as it was saved, so it hasn't received any
 // new proposals yet. `outlook` is where the motions will stand once it has. `written` has the
 // proposals in the file's order.
 pub data Papers { rules: Rules, written: List<Proposal>, held: Proceedings, outlook: Business }
 
-// Keeps out a second copy of the program, whose saves would overwrite this one's.
+// Keeps out a second copy of the program, unless the whole folder is replaced.
 pub fn lock(folder: Path) -> io.Lock {
   io.lock("{folder}/", 0s) catch e {
     if e.reason is :busy {
@@ -89,23 +93,26 @@ fn read_if_there(file: Path) -> List<u8>? {
 }
 
 // One atomic write, so that a crash leaves the record as it was before the step or after it.
-pub fn save_record(folder: Path, held: Proceedings) {
-  claim if succeeds { io.save(durable: true) returned _ }
+// `held` is from before the step, so that an undo can save over the step that it takes back.
+pub fn save_record(folder: Path, held: Proceedings, next: Proceedings) {
+  claim if succeeds { file_changes.Snapshot.replace_if_unchanged returned _ }
 
-  io.save("{folder}/record.json", json.pretty(json.encode(record.of(held)))) catch e {
+  file: Path = "{folder}/record.json"
+  seen = file_changes.snapshot(file) catch e { fail file_problem(e) }
+  if seen.bytes is some(contents) {
+    found = json.decode_saved<Record>(contents) catch _ { fail Overtaken {} }
+    if not found.is_stage_of(held) { fail Overtaken {} }
+  }
+
+  seen.replace_if_unchanged(file, json.pretty(json.encode(record.of(next)))) catch e {
+    if e.reason is :changed { fail Overtaken {} }
     fail file_problem(e)
   }
 }
 
 // Copies the documents if writing them again would lose anything, and returns where they went.
 pub fn keep_unrecorded(folder: Path, held: Proceedings) -> Text? {
-  var trouble: Problem? = none
-  found = documents.Found {
-    charter: read_document("{folder}/output/charter.txt", edit trouble),
-    working_draft: read_document("{folder}/output/working-draft.txt", edit trouble),
-    minutes: read_document("{folder}/output/minutes.txt", edit trouble),
-  }
-
+  found = read_documents(folder)
   if found.says_more_than(held) {
     return copy_documents(folder) catch e {
       fail Problem {
@@ -114,15 +121,23 @@ pub fn keep_unrecorded(folder: Path, held: Proceedings) -> Text? {
     }
   }
 
-  if trouble is some(problem) { fail Unreadable { message: problem.message } }
+  if found.trouble is some(message) { fail Unreadable { message } }
   none
 }
 
-// One that can't be read is taken as empty, since the others may still have to be kept.
-fn read_document(file: Path, edit trouble: Problem?) -> List<u8> {
+// It goes on past one that can't be read, since the others may still have to be kept.
+pub fn read_documents(folder: Path) -> Found {
+  var trouble: Text? = none
+  charter = read_document("{folder}/output/charter.txt", edit trouble)
+  working_draft = read_document("{folder}/output/working-draft.txt", edit trouble)
+  minutes = read_document("{folder}/output/minutes.txt", edit trouble)
+  Found { charter, working_draft, minutes, trouble }
+}
+
+fn read_document(file: Path, edit trouble: Text?) -> List<u8>? {
   contents = read_if_there(file) catch problem {
-    trouble = problem
-    none
+    trouble = problem.message
+    return none
   }
 
   contents else []
@@ -147,15 +162,20 @@ fn copy_documents(folder: Path) -> Text {
 }
 
 // These follow from the record. If a crash leaves them behind it, the next start writes them again.
-pub fn write_documents(folder: Path, held: Proceedings) {
+pub fn write_documents(folder: Path, held: Proceedings) -> Found {
+  charter = documents.charter(held.business).into_bytes()
+  working_draft = documents.working_draft(held.business).into_bytes()
+  minutes = documents.minutes(held).into_bytes()
   {
     io.make_folders("{folder}/output")
-    io.save("{folder}/output/charter.txt", documents.charter(held.business))
-    io.save("{folder}/output/working-draft.txt", documents.working_draft(held.business))
-    io.save("{folder}/output/minutes.txt", documents.minutes(held))
+    io.save("{folder}/output/charter.txt", charter)
+    io.save("{folder}/output/working-draft.txt", working_draft)
+    io.save("{folder}/output/minutes.txt", minutes)
   } catch e {
     fail file_problem(e)
   }
+
+  Found { charter, working_draft, minutes }
 }
 
 // Reports a mistake as being in this file.

@@ -1,4 +1,5 @@
 import system { FakeDisk }
+import tasks
 import ./fixtures {
   old_folder, opening, proposals_text, short_draft, short_rules, vote, vote_for_reading,
 }
@@ -11,6 +12,11 @@ const undecided = "C; amends: Two; append paragraph: Third."
 
 fn write(name: Str, text: Str) { io.save("papers/{name}", text) }
 
+fn save(held: Proceedings) {
+  io.remove("papers/record.json")
+  save_record("papers", held, held)
+}
+
 // Saves a meeting that has adopted A and B, and that's still in session.
 fn saved_meeting() -> Proceedings {
   io.make_folders("papers")
@@ -21,7 +27,7 @@ fn saved_meeting() -> Proceedings {
   held.add(opening())
   held.receive_new()
   for id in ["A", "B"] { held.add(vote(id, "yyynn")) }
-  save_record("papers", held)
+  save(held)
   held
 }
 
@@ -83,10 +89,33 @@ test "a record that's damaged or breaks the rules is refused" {
     == "record.json: step 5 is out of order. Final isn't the question before the meeting."
 }
 
+test "a record isn't saved over if it's damaged, or its steps were taken on other papers" {
+  held = saved_meeting()
+  (written, other) = each(("First.", "Other."), ("ten coins", "nine coins"), ("steps", "st"))
+  rewrite("record.json", written, other)
+  arrived = io.read("papers/record.json")
+  expect save_record("papers", held, held) fails Overtaken {}
+  expect io.read("papers/record.json") == arrived
+}
+
+test "of several copies that save at once, just one succeeds, and its step is in the record" {
+  held = saved_meeting()
+  steps: List<proceedings.Step> = [vote("C"), :withdrawn("C"), :adjourned]
+  outcomes = simulate(only: [], () => tasks.map(steps, step => {
+    var next = copy held
+    next.add(step)
+    save_record("papers", held, next) catch Overtaken(_) { return false }
+    true
+  }))
+
+  recorded = load("papers").held.entries.last()?.step
+  expect outcomes == steps.map(step => step == recorded) and outcomes.has(true)
+}
+
 test "a folder that has documents but has never met needs no record" {
   _ = saved_meeting()
   io.remove("papers/record.json")
-  write_documents("papers", load("papers").held)
+  _ = write_documents("papers", load("papers").held)
   expect load("papers").held.entries.is_empty()
 }
 
@@ -98,7 +127,7 @@ fn rewrite(name: Str, written: Str, corrected: Str) {
 fn old_meeting() -> Proceedings {
   for (name, contents) in old_folder { Fs.files["papers/{name}"] = copy contents }
   held = load("papers").held.undone()
-  save_record("papers", held)
+  save(held)
   held
 }
 
@@ -122,7 +151,7 @@ test "a new proposal there has clauses of its own, and quotes the draft as it wa
   var held = load("papers").held
   held.receive_new()
   held.add(vote("B", "yyy"))
-  save_record("papers", held)
+  save(held)
   expect load("papers").held == held
   expect documents.working_draft(held.business).contains("shall:\n\n(a) meet; (b) keep the")
 }
@@ -141,7 +170,7 @@ test "a line break that would make a clause is an edit, once a meeting has read 
   var held =
     Proceedings.new(Frozen.of(Agenda.new(draft.parse(io.read_text("papers/draft.txt")), [])))
   held.add(opening())
-  save_record("papers", held)
+  save(held)
   expect problem() == ""
   rewrite("draft.txt", "are 10.", "are\n10.")
   expect problem().starts_with("draft.txt: Two has changed")
@@ -166,7 +195,7 @@ fn saved_motion(letters: Str) -> Proceedings {
   var held = load("papers").held
   for step in [vote("C"), vote_for_reading(2, letters)] { held.add(step) }
   held.receive_new()
-  save_record("papers", held)
+  save(held)
   held
 }
 
@@ -215,7 +244,7 @@ test "an earlier build's draft goes to reading 2 as it was read, and is then quo
   var held = old_meeting()
   before = documents.working_draft(held.business)
   held.add(vote_for_reading(2, "yyy"))
-  save_record("papers", held)
+  save(held)
   expect documents.working_draft(load("papers").held.business) == before
   io.append_lines(
     "papers/proposals.txt",

@@ -530,6 +530,25 @@ test "one copy of the program doesn't erase another's vote" {
   expect folder.load("papers").held == second.app.held and saved_minutes().contains("was adopted")
 }
 
+test "documents that an undo couldn't rewrite stop no later step, and aren't kept" {
+  var chair = Chair()
+  _ = chair.press(open + carried)
+  Fs.failing_changes = [each(0..30)]
+  _ = chair.press("uy" + escape)
+  Fs.failing_changes = []
+  expect chair.press("t\r").contains("Attendance was taken")
+    and not io.exists("papers/output/kept-1")
+}
+
+test "a document that arrives and can't be read isn't overwritten" {
+  var chair = Chair()
+  _ = chair.press(open)
+  io.save("papers/output/charter.txt", "# Theirs")
+  Fs.read.answer_next(:failed(:denied))
+  _ = chair.press("t\r")
+  expect documents_in("output/kept-1")[0] == "# Theirs".bytes
+}
+
 const steps: [Str] = ["t\r", "jy", "uy"]
 
 // Each of `ages` picks the backup that a file comes from, or loses the file, or leaves it alone.
