@@ -986,3 +986,37 @@ test "a record that's older, missing or rewritten while the program is open is s
     expect first_screen().contains("✓ A1") and documents_in("output/kept-1") == ["", "", ""]
   })
 }
+
+const resigning = "## A2: T\namends: Article 1\nappend: They may resign.\n"
+
+test "the charter isn't adopted over a proposal that was added while the program was open"
+    with scenarios {
+  with_terms(() => {
+    (first_keys, shown, last_keys) = each(
+      ("", "▶ Final", "\r"),
+      ("", "▶ Final", "c"),
+      ("\ryyy", "The ayes have it.", "\r"),
+      ("c", "unanimous consent?", "y"),
+    )
+    program = start_showing("Not in session")
+    press(program, open_meeting + all_aye, "▶ Final")
+    press(program, first_keys, shown)
+    before = (saved("record.json"), documents_in("output"))
+    hand_in(resigning)
+    press(program, last_keys, start_again)
+    quit(program)
+    expect (saved("record.json"), documents_in("output")) == before
+
+    expect first_screen(all_aye.repeat(2)).contains("▶ A2")
+    expect saved("output/charter.txt").ends_with("\nMembers serve one year. They may resign.\n")
+  })
+}
+
+test "a new comment among the proposals doesn't stop the charter" with scenarios {
+  with_terms(() => {
+    program = start_showing("Not in session")
+    press(program, open_meeting + all_aye, "▶ Final")
+    hand_in("// A note.\n")
+    press(program, each(all_aye, consent), "The charter is in output/charter.txt.")
+  })
+}
