@@ -1,5 +1,6 @@
 // The state of the interface, and what the chair can do to it.
 import time { Date }
+import ./agenda { final_id }
 import ./ballot { Ballot }
 import ./documents { Found }
 import ./folder
@@ -79,6 +80,18 @@ pub type App {
       }
     }
   }
+  // So is a vote on the charter.
+  claim every method except [perform, with_step] {
+    before App.with_step(_, step) {
+      if is_on_charter(step) {
+        last folder.read_proposals(_, _) returned found and found == old @written
+      }
+    }
+  }
+
+spec fn is_on_charter(step: Step) -> Bool {
+  (step is :voted(call) and call.id == final_id) or (step is :consented(id) and id == final_id)
+}
 
 spec fn was_saved(held: Proceedings) -> Bool {
   any folder.save_record(_, _, saved) returned _ { identical(saved, held) }

@@ -683,6 +683,59 @@ test "an edit that changes no proposal doesn't stop the motion" {
   expect chair.press("ryyyyyyyyy\r").contains("▶ B1")
 }
 
+type Event =
+  | roll_call
+  | consent
+  | begin_roll_call
+  | ask
+  | answer
+  | undo
+  | next_meeting
+  | next_reading
+  | restart
+  | hand_in
+
+test "whenever proposals are handed in, a charter is adopted only once it has met them all" (
+  events: [Event],
+) {
+  _ = Chair()
+  io.save("papers/proposals.txt", "")
+  var chair = restarted(), ids = List<Text>(), has_changed = false
+  _ = chair.press(open)
+  for event in events.first_items(25) {
+    (before, was_on_floor) = (copy chair.app.held, chair.app.mode is :floor)
+    match event {
+      :roll_call => _ = chair.press(carried)
+      :consent => _ = chair.press("cy")
+      :begin_roll_call => _ = chair.press("\ryyyyyyyyy")
+      :ask => _ = chair.press("c")
+      :answer => _ = chair.press("y\r")
+      :undo => _ = chair.press("uy")
+      :next_meeting => _ = chair.press("jy" + open)
+      :next_reading => _ = chair.press("ryyyyyyyyy\r")
+      :restart => (chair, has_changed) = (restarted(), false)
+      :hand_in => {
+        ids.push("P{ids.size}")
+        brief = "P{ids.size - 1}; reading: {before.reading()}; amends: Preamble; append: More."
+        io.append_lines("papers/proposals.txt", proposals_text([brief]))
+        has_changed = true
+      }
+    }
+
+    // Nothing else is held up.
+    if event is :roll_call | :consent and was_on_floor and before.meeting() is not none {
+      is_last = before.business.question() == before.business.agenda.last()
+      expect (chair.app.held == before) == (is_last and has_changed)
+    }
+
+    if chair.app.held.is_concluded() {
+      expect ids.all(id => saved_minutes().contains("{id} (Title) was adopted"))
+      expect restarted().app.held == chair.app.held
+      return
+    }
+  }
+}
+
 test "a reading that can't be saved doesn't begin" {
   var chair = ready_for_reading()
   Fs.free_bytes = 0
