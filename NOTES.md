@@ -24,6 +24,8 @@ None.
 14. A question adopted by consent changes the text, and sets proposals aside, just as if a roll call
     had adopted it.
 15. The minutes never show a roll call that wasn't taken, and never show one that was taken as consent.
+16. The charter is never adopted while the file has a proposal for this reading that the meeting hasn't
+    received.
 
 ## Other rules
 - Unanimous consent counts as a vote wherever these rules speak of one, except on the motion for a
@@ -39,7 +41,8 @@ None.
   refused while anything of this reading is postponed or a proposal is pending, once the charter is
   adopted, and if a proposal for the next reading doesn't fit the working draft.
 - It's also refused if the proposals have changed since the program started, even during its roll
-  call, which is then dropped. Comments, rewrapped lines and the other papers don't count.
+  call, which is then dropped. So is a vote on the charter, even if the change is to a later reading's
+  proposals. Comments, rewrapped lines and the other papers don't count.
 - A proposal for a later reading waits, and can be edited or deleted. A start checks only its form, and
   that its id isn't "Final" or another proposal's. An id that's an article's name is refused only when
   the proposal is tried on its own reading's draft, since the name may be free by then.

@@ -110,8 +110,9 @@ words that it would put in. In rules.txt and proposals.txt, a value goes on over
 a line that starts with `//` in the first column is a comment.
 
 To take a new proposal, even during a meeting, quit, add it to the file and start again. A meeting
-that's in session receives it at once. The draft, and any proposal that a meeting has received, can no
-longer be edited, so use `--check` first.
+that's in session receives it at once. If the proposals change while the program is open, other business
+goes on, but the charter can't be put until you start again. The draft, and any proposal that a meeting
+has received, can no longer be edited, so use `--check` first.
 
 ## Holding a second reading
 Business starts in reading 1. A further reading makes the amended text the draft, so all of it is open

@@ -15,10 +15,6 @@ import ./voting { Rules }
 const nothing_to_put = "No more questions can be put at this meeting."
 const only_a_reading = "Press r to call the roll on a further reading."
 const not_all_answered = "Not everyone has answered."
-
-const proposals_changed =
-  "The proposals have changed. Quit and start again, to move the reading on them."
-
 const record_changed = "Not recorded, since record.json has changed. Quit and start again."
 const documents_changed = "Not recorded, since the documents have changed. Quit and start again."
 
@@ -294,6 +290,7 @@ pub fn App.begin_roll_call(edit self) {
     return
   }
 
+  @check_question() catch refusal { return @refuse(refusal.message) }
   @notice = Notice {}
   @mode = :roll_call(Ballot.new(meeting))
 }
@@ -306,7 +303,22 @@ pub fn App.record_roll_call(edit self, ballot: Ballot) {
   }
 
   roll = ballot.roll() else return @refuse(not_all_answered)
+  @check_question() catch refusal { return @abandon(refusal.message) }
   @perform(:voted(RollCall { id: @selected_id(), votes: roll.votes }))
+}
+
+// The charter isn't put over a proposal that the meeting hasn't seen.
+fn App.check_question(self) {
+  if @selected_id() == final_id { @check_proposals("put the charter") }
+}
+
+fn App.check_proposals(self, purpose: Str) {
+  message = "The proposals have changed. Quit and start again, to {purpose}."
+  written = folder.read_proposals(@path, record.of(@held)) catch problem {
+    fail Refusal { message: "{message}\n{problem.message}" }
+  }
+
+  if Frozen.of(written) != @written { fail Refusal { message } }
 }
 
 pub fn App.begin_reading_call(edit self) {
@@ -332,11 +344,7 @@ pub fn App.record_reading_call(edit self, ballot: Ballot) {
 // since, the next start would refuse that edit.
 fn App.meeting_for_further_reading(self) -> Meeting {
   meeting = @held.meeting_for_further_reading()
-  written = folder.read_proposals(@path, record.of(@held)) catch problem {
-    fail Refusal { message: "{proposals_changed}\n{problem.message}" }
-  }
-
-  if Frozen.of(written) != @written { fail Refusal { message: proposals_changed } }
+  @check_proposals("move the reading on them")
   _ = proceedings.next_agenda(@held.business) catch misfit {
     number = @held.reading() + 1
     fail Refusal {
@@ -386,7 +394,7 @@ pub fn App.confirm(edit self, action: Action) {
     }
   }
 
-  next = @after(action) catch refusal { return @refuse(refusal.message) }
+  next = @after(action) catch refusal { return @abandon(refusal.message) }
   @commit(
     next,
     if action is :undo { "Undone: {@last_summary()}" } else { news(next, @held.entries.size) },
@@ -395,7 +403,10 @@ pub fn App.confirm(edit self, action: Action) {
 
 fn App.after(self, action: Action) -> Proceedings {
   match action {
-    :consent => @with_step(:consented(@selected_id()))
+    :consent => {
+      @check_question()
+      @with_step(:consented(@selected_id()))
+    }
     :withdraw => @with_step(:withdrawn(@selected_id()))
     :adjourn => @with_step(:adjourned)
     :undo => with_new_proposals(@held.undone())
