@@ -1020,3 +1020,31 @@ test "a new comment among the proposals doesn't stop the charter" with scenarios
     press(program, each(all_aye, consent), "The charter is in output/charter.txt.")
   })
 }
+
+test "a heading behind an invisible character is refused, with its file and line" with scenarios {
+  with_terms(() => {
+    heading = each("## Article 2", "##Article 2")
+    for mark in ["", "\u{feff}", "\u{200b}", "\u{200c}", "\u{200d}", "\u{2060}", "\u{ad}"] {
+      scenarios.write_file(
+        "papers/draft.txt",
+        "\u{feff}# C\n## Article 1\nMembers serve two years.\n{mark}{heading}\nDues are ten coins.\n",
+      )
+      ended = run_command("--check papers")
+      expect ended.exit_code == if mark.is_empty() { 0 } else { 1 }
+      expect mark.is_empty() or ended.stderr.starts_with("question: draft.txt, line 4: ")
+    }
+  })
+}
+
+test "an indented proposal doesn't become part of a mover's name" with scenarios {
+  with_terms(() => {
+    if each(true, false) {
+      hand_in("by: B\n  and C\n")
+      expect run_command("--check papers").exit_code == 0
+    } else {
+      hand_in("by: B\n  ## A2: T\n  amends: Article 1\n  append: More.\n")
+      ended = run_command("--check papers")
+      expect ended.exit_code == 1 and ended.stderr.starts_with("question: proposals.txt, line 6: ")
+    }
+  })
+}
