@@ -1,4 +1,6 @@
+import ./agenda { Agenda }
 import ./draft
+import ./fixtures { short_draft }
 import ./proposals
 
 // Ways for a line to begin.
@@ -70,6 +72,71 @@ test "a line of wording is refused just if it looks like a heading, in any paper
     }
   } else {
     for field in wording_fields { expect proposed(field, typed) == drafted(typed) }
+  }
+}
+
+const unseen: [Str] = [
+  "\u{feff}",
+  "\u{200b}",
+  "\u{200c}",
+  "\u{200d}",
+  "\u{2060}",
+  "\u{ad}",
+  "\u{ad}\u{feff}",
+]
+
+const openings: [Str] = ["## B", "##B", "##", "# B", "### B", "###B", "#1 B", "#", "a ## B", "B"]
+
+fn hiding(line: Str, at: Int) -> Text { "{line[..at]}{each(unseen)}{line[at..]}" }
+
+test "wherever invisible characters are, a line is wording just if it would be without them" {
+  plain = "{each("", " ")}{each(openings)}"
+  hidden = hiding(plain, each(0..=plain.size))
+  is_wording = (drafted("We meet.\n{plain}\nWe vote.") != "We meet.") catch _ { false }
+  if is_wording {
+    expect drafted("We meet.\n{hidden}") == "We meet. {single_spaced(hidden)}"
+  } else if not hidden.starts_with("##") {
+    expect drafted("We meet.\n{hidden}") fails Mistake { line: 4, .. }
+  }
+
+  for field in wording_fields {
+    for above in ["", " We meet.\n "] {
+      before = "## P: Title\n{field}{above}"
+      expect line_at_fault(before + hidden) == line_at_fault(before + plain)
+    }
+  }
+}
+
+fn line_at_fault(paper: Str) -> Int? {
+  _ = proposals.parse(paper) catch mistake { return mistake.line }
+  none
+}
+
+test "a mover or a new article's name can't go on with a line that begins as a heading does" {
+  (field, plain) = (each("removes: A\nby: B", "text: x\nadds: B"), each(openings))
+  line = each(Text(plain), hiding(plain, each(0, 1)))
+  is_heading = plain is not "#1 B" | "#" | "a ## B" | "B"
+  for indent in [" ", "\t\u{a0}"] {
+    expect line_at_fault("## P: Title\n{field}\n\n{indent}{line}")
+      == if is_heading { 5 } else { none }
+  }
+}
+
+test "a proposal that's indented or hidden is refused, whatever field is above it" {
+  given = each(
+    "by: B; reading: 1; amends: Two; after: are; strike: ten; before: coins; insert: two",
+    "adds: Three; follows: One; text: More.",
+    "removes: One",
+  )
+    .split_text("; ")
+    .list()
+  for last in given {
+    above = "## P: Title\n{given.filter(field => field != last).join("\n")}\n{last}\n"
+    expect Agenda.new(draft.parse(short_draft), proposals.parse(above)) succeeds
+    for mark in [" ", "\u{feff}", " \u{200b}", "\u{a0}"] {
+      both = "{above}{mark}## Q: Title\n removes: Two"
+      expect Agenda.new(draft.parse(short_draft), proposals.parse(both)) fails Mistake { .. }
+    }
   }
 }
 
