@@ -90,6 +90,8 @@ None.
 - Only "##" in the first column begins an article. A quotation may begin as a heading does.
 - Quotations match whole words, with their case. A dash (—) separates words, and a hyphen or a slash
   doesn't. Line breaks and extra spaces don't count, and a no-break space becomes a plain one.
+- What no meeting has received, such as a proposal that waits for a later reading, is read by today's
+  rules, even in an older folder. It has to be mended if they refuse it.
 - A draft or a proposal that a meeting has received is always read as it was then. In one that the
   program of 2027-01-07 received, only a blank line or "- " starts a paragraph, and a line like
   "# Part II" is wording. A new proposal's quotations are read as its target was, and its own wording

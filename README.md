@@ -68,7 +68,13 @@ split there, so wrap it somewhere else. A quotation that crosses paragraphs has 
 places.
 
 A line of an article's text, or of the wording that a proposal puts in, is refused if it begins, after
-any indent, with one or more `#` and a space.
+any indent, with one or more `#` and a space. So is a line that continues `by:` or `adds:`, if it begins
+like that or with `##`.
+
+An invisible character can't hide a heading in any of those lines. One is refused if it would be a
+heading, or be refused as one, without U+FEFF (the byte order mark), U+200B to U+200D, U+2060 and U+00AD
+(the soft hyphen). That list is the limit, so any other invisible character can still hide one. A byte
+order mark at the very top of a paper is accepted.
 
 **rules.txt** needs all five of these lines:
 

@@ -10,7 +10,7 @@ pub fn parse(contents: Str, edition: Edition = paper.latest) -> Draft {
   var articles = List<Article>(), labels = Set<Text>()
   for section in outline.sections {
     label = paper.label(section.heading)
-    text = paper.wording(section.body, edition)
+    text = section.wording(edition)
     if labels.has(label) {
       fail section.mistake("there's already an article named {label}")
     }

@@ -3,10 +3,14 @@ import unicode
 
 // The rules by which a paper's lines are read as wording. What a meeting has received keeps its
 // edition, so a change to those rules needs a new one. Records that name none are of the first, in
-// which only "- " began a clause, and wording could hold a heading.
-pub type Edition = first | second
+// which only "- " began a clause, and wording could hold a heading. Until the third, an invisible
+// character could hide one, and so could a mover's or a new article's name.
+pub type Edition = first | second | third
 
-pub const latest = Edition.second
+pub const latest = Edition.third
+
+// The byte order mark, the zero-width space and joiners, and the soft hyphen.
+const invisible: [Char] = ['\u{feff}', '\u{200b}', '\u{200c}', '\u{200d}', '\u{2060}', '\u{ad}']
 
 // A mistake in a paper. `line` is none if no one line is at fault.
 pub data Mistake { line: Int? = none, message: Text }
@@ -81,11 +85,41 @@ pub fn prose(body: [Line], edition: Edition = latest) -> Text {
 
 // Prose that may go into the charter.
 pub fn wording(body: [Line], edition: Edition) -> Text {
-  if edition is not :first and body.first_where(line => is_like_heading(line.text)) is some(line) {
+  if edition is not :first
+      and body.first_where(line => is_like_heading(line.as_seen(edition))) is some(line) {
     fail line.mistake("this looks like a heading, which can't be part of the wording")
   }
 
   prose(body, edition)
+}
+
+pub fn Section.wording(self, edition: Edition) -> Text {
+  if @body.first_where(line => line.as_seen(edition).starts_with("##")) is some(line) {
+    fail line.mistake("this heading is hidden by an invisible character. Type its line again")
+  }
+
+  wording(@body, edition)
+}
+
+// For the lines that continue a name.
+pub fn refuse_headings(continued: [Line], edition: Edition) {
+  if edition is :first | :second { return }
+  for line in continued {
+    seen = line.as_seen(edition)
+    if is_like_heading(seen) or unicode.trim(seen).starts_with("##") {
+      fail line.mistake("this looks like a heading, which can't be indented")
+    }
+  }
+}
+
+fn Line.as_seen(self, edition: Edition) -> Text {
+  if edition is :first | :second { return @text }
+  var seen = ""
+  for char in @text.chars {
+    if not invisible.has(char) { seen.push_char(char) }
+  }
+
+  seen
 }
 
 fn is_like_heading(line: Str) -> Bool {

@@ -122,6 +122,8 @@ test "a mover or a new article's name can't go on with a line that begins as a h
   }
 }
 
+fn loaded(paper: Str) -> Agenda { Agenda.new(draft.parse(short_draft), proposals.parse(paper)) }
+
 test "a proposal that's indented or hidden is refused, whatever field is above it" {
   given = each(
     "by: B; reading: 1; amends: Two; after: are; strike: ten; before: coins; insert: two",
@@ -132,10 +134,10 @@ test "a proposal that's indented or hidden is refused, whatever field is above i
     .list()
   for last in given {
     above = "## P: Title\n{given.filter(field => field != last).join("\n")}\n{last}\n"
-    expect Agenda.new(draft.parse(short_draft), proposals.parse(above)) succeeds
+    expect loaded(above) succeeds
     for mark in [" ", "\u{feff}", " \u{200b}", "\u{a0}"] {
       both = "{above}{mark}## Q: Title\n removes: Two"
-      expect Agenda.new(draft.parse(short_draft), proposals.parse(both)) fails Mistake { .. }
+      expect loaded(both) fails Mistake { .. }
     }
   }
 }

@@ -88,6 +88,8 @@ fn parse_proposal(section: Section, received: Received) -> Proposal {
     if field.name is not "by" | "reading" and not used.any(name => name == field.name) {
       fail field.mistake("\"{field.name}:\" doesn't go with this proposal's other fields")
     }
+
+    if field.name is "by" | "adds" { paper.refuse_headings(field.body[1..], own) }
   }
 
   Proposal { id, title, mover: one_line(given, "by"), request, edition: own, reading }
