@@ -1048,3 +1048,29 @@ test "an indented proposal doesn't become part of a mover's name" with scenarios
     }
   })
 }
+
+test "a no-break space is a plain one in a blank line, a heading and a name" with scenarios {
+  space = each("\u{a0}", "\u{202f}")
+  pasted = "Members serve two years.\n{space}\nThe council meets monthly."
+  with_terms(() => {
+    scenarios.write_file("papers/draft.txt", "# T\n## Article{space}1\n{pasted}\n")
+    if each(true, false) {
+      expect run_command("--check papers").exit_code == 0
+      expect adopted_paragraphs(2) == ["Members serve one year.", "The council meets monthly."]
+    } else {
+      scenarios.write_file("papers/proposals.txt", proposals_text(["A1; adds: Article 1; text: x"]))
+      expect run_command("--check papers") == CommandResult {
+        exit_code: 1,
+        stderr: "question: proposals.txt: A1: the draft already has Article 1\n",
+      }
+    }
+  })
+}
+
+test "a line with just a no-break space ends a paragraph of a proposal" with scenarios {
+  blank = "{each("", "  ")}{each("\u{a0}", "\u{202f}")}"
+  pasted = "Members serve two years.\n{blank}\n  The council meets monthly."
+  with_article("Old.", proposals_text(["A1; amends: Article 1; substitute: {pasted}"]), () => {
+    expect adopted_paragraphs(2) == ["Members serve two years.", "The council meets monthly."]
+  })
+}
