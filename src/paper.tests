@@ -2,6 +2,7 @@ import ./agenda { Agenda }
 import ./draft
 import ./fixtures { short_draft }
 import ./proposals
+import ./words
 
 // Ways for a line to begin.
 const clauses: [Str] = [
@@ -144,4 +145,60 @@ test "a proposal that's indented or hidden is refused, whatever field is above i
 
 test "a quotation may begin as a heading does, so that one which was swallowed can be struck" {
   expect proposed("amends: A\nstrike: # Part II\ninsert:", "Also") == "Also"
+}
+
+// All those that a paper can hold, and that separate words in its text.
+fn spaces() -> List<Text> {
+  var found = List<Text>()
+  for code in 0..=0xffff {
+    if Char.of(u32(code)) is some(char) and char.is_space() and not char.is_unsafe_to_print() {
+      expect words.split("a{char}b").size == 2
+      found.push("{char}")
+    }
+  }
+
+  found
+}
+
+// Each _ stands for a space that's in a blank line, a heading or a name.
+const spaced_drafts: [Str] = [
+  "_\n#_Our__Charter_\n##_Article_1_:_The_Council_\n_\nWe meet.\n _\t_\nWe vote.\n_",
+  "#_\n## A\nx",
+  "# T\n##_\nx",
+  "# T\n##_: Name\nx",
+  "# T\n## A\n_",
+  "# T\n## Article 1\nx\n## Article_1\ny",
+]
+
+const spaced_proposals: [Str] = [
+  "_\n##_P_1_:_A_title_\n_\namends:_Article_\n _1_\n_\nstrike: a\n _\n b\ninsert: c\n_\n d\n_",
+  "## P: T\nadds:_Article__3_:_Our_Fees\nfollows:_Article_1_\ntext:_\n a\n _\n b",
+  "## P: T\nremoves:_Article_1",
+  "## P: T\nadds:_: Fees\ntext: a",
+  "## P: T\namends: A\nappend:_",
+  "## P:_\nremoves: A",
+  "##_: T\nremoves: A",
+]
+
+fn read_as_draft(paper: Str) -> Text {
+  parsed = draft.parse(paper) catch mistake { return "{mistake}" }
+  "{parsed}"
+}
+
+fn read_as_proposals(paper: Str) -> Text {
+  parsed = proposals.parse(paper) catch mistake { return "{mistake}" }
+  "{parsed}"
+}
+
+test "with any space in its blank lines, headings and names, a paper reads as with plain ones" {
+  for space in spaces() {
+    for paper in spaced_drafts {
+      expect read_as_draft(paper.replace("_", space)) == read_as_draft(paper.replace("_", " "))
+    }
+
+    for paper in spaced_proposals {
+      expect read_as_proposals(paper.replace("_", space))
+        == read_as_proposals(paper.replace("_", " "))
+    }
+  }
 }
