@@ -67,6 +67,9 @@ unless you put a blank line above them. And a sentence that's wrapped just befor
 split there, so wrap it somewhere else. A quotation that crosses paragraphs has to break at the same
 places.
 
+Any space that separates words, such as a no-break space (U+00A0), U+202F, U+2003 or U+3000, counts as a
+plain one in a blank line, a heading and an article's name, in the draft and in proposals.
+
 A line of an article's text, or of the wording that a proposal puts in, is refused if it begins, after
 any indent, with one or more `#` and a space. So is a line that continues `by:` or `adds:`, if it begins
 like that or with `##`.

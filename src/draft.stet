@@ -6,10 +6,11 @@ pub data Article { heading: Text, text: Text }
 
 pub fn parse(contents: Str, edition: Edition = paper.latest) -> Draft {
   outline = paper.outline(contents)
-  title = parse_title(outline.opening)
+  title = parse_title(outline.opening, edition)
   var articles = List<Article>(), labels = Set<Text>()
   for section in outline.sections {
-    label = paper.label(section.heading)
+    heading = section.heading(edition)
+    label = paper.label(heading)
     text = section.wording(edition)
     if labels.has(label) {
       fail section.mistake("there's already an article named {label}")
@@ -17,7 +18,7 @@ pub fn parse(contents: Str, edition: Edition = paper.latest) -> Draft {
 
     if text.is_empty() { fail section.mistake("{label} has no text") }
     labels.add(label)
-    articles.push(Article { heading: section.heading, text })
+    articles.push(Article { heading, text })
   }
 
   if articles.is_empty() {
@@ -27,10 +28,10 @@ pub fn parse(contents: Str, edition: Edition = paper.latest) -> Draft {
   Draft { title, articles, edition }
 }
 
-fn parse_title(opening: [paper.Line]) -> Text {
+fn parse_title(opening: [paper.Line], edition: Edition) -> Text {
   written = opening.filter(line => not line.text.is_blank())
   first = written.first() else fail no_title()
-  title = paper.single_spaced(first.text.strip_prefix("#") else fail no_title())
+  title = paper.plain_spaced(first.text.strip_prefix("#") else fail no_title(), edition)
   if title.is_empty() { fail no_title() }
   if written.get(1) is some(stray) {
     fail stray.mistake(`this is outside any article. Give it a heading, like "## Preamble"`)

@@ -4,7 +4,8 @@ import unicode
 // The rules by which a paper's lines are read as wording. What a meeting has received keeps its
 // edition, so a change to those rules needs a new one. Records that name none are of the first, in
 // which only "- " began a clause, and wording could hold a heading. Until the third, an invisible
-// character could hide one, and so could a mover's or a new article's name.
+// character could hide one, and so could a mover's or a new article's name. And only ASCII's spaces
+// counted in a blank line, a heading or a name.
 pub type Edition = first | second | third
 
 pub const latest = Edition.third
@@ -18,7 +19,7 @@ pub data Mistake { line: Int? = none, message: Text }
 pub data Line { number: Int, text: Text }
 
 // A line such as "## Article 3: Council", and the lines below it.
-pub data Section { line: Int, heading: Text, body: List<Line> = [] }
+pub data Section { line: Int, typed_heading: Text, body: List<Line> = [] }
 
 // `opening` has the lines above the first section.
 pub data Outline { opening: List<Line> = [], sections: List<Section> = [] }
@@ -46,9 +47,8 @@ pub fn outline(contents: Str) -> Outline {
   var found = Outline {}
   for line in lines(contents) {
     if line.text.strip_prefix("##") is some(heading) {
-      if label(heading).is_empty() { fail line.mistake("this heading has no name") }
       if heading.starts_with("#") { fail line.mistake("a heading begins with just ##") }
-      found.sections.push(Section { line: line.number, heading: single_spaced(heading) })
+      found.sections.push(Section { line: line.number, typed_heading: heading })
     } else if edit found.sections.last() is some(section) {
       section.body.push(line)
     } else {
@@ -59,6 +59,12 @@ pub fn outline(contents: Str) -> Outline {
   found
 }
 
+pub fn Section.heading(self, edition: Edition) -> Text {
+  text = plain_spaced(@typed_heading, edition)
+  if label(text).is_empty() { fail @mistake("this heading has no name") }
+  text
+}
+
 // The part of a heading before any colon, by which other papers refer to it.
 pub fn label(heading: Str) -> Str { heading.cut(':').0.trim() }
 
@@ -66,12 +72,21 @@ expect label("Article 3: Council") == "Article 3" and label("Preamble") == "Prea
 
 pub fn single_spaced(text: Str) -> Text { text.words().list().join(" ") }
 
+// For a heading or a name.
+pub fn plain_spaced(text: Str, edition: Edition = latest) -> Text {
+  if edition is :first | :second { single_spaced(text) } else { unicode.words(text).join(" ") }
+}
+
+pub fn Line.is_blank(self, edition: Edition) -> Bool {
+  (if edition is :first | :second { @text.trim() } else { unicode.trim(@text) }).is_empty()
+}
+
 // Joins lines into paragraphs, so that it doesn't matter where they were wrapped. A blank line ends
 // a paragraph, and a clause starts one.
 pub fn prose(body: [Line], edition: Edition = latest) -> Text {
   var text = "", follows_blank = false
   for line in body {
-    words = single_spaced(line.text)
+    words = if line.is_blank(edition) { "" } else { single_spaced(line.text) }
     if not text.is_empty() and not words.is_empty() {
       text.add(if follows_blank or begins_clause(words, edition) { "\n\n" } else { " " })
     }

@@ -202,3 +202,20 @@ test "with any space in its blank lines, headings and names, a paper reads as wi
     }
   }
 }
+
+test "a proposal that an earlier edition read keeps its spaces, even in its id" {
+  edition = each(Edition.first, :second)
+  typed =
+    "## P_1: A_title\nadds: B_2\nfollows: A_1\ntext: a\n _\n b\nby:_\n_".replace("_", "\u{a0}")
+  received = proposals.Received { proposals: Map.of_pairs([("P\u{a0}1", edition)]) }
+  article = proposals.NewArticle { heading: "B\u{a0}2", follows: "A\u{a0}1", text: "a \u{a0} b" }
+  expect proposals.parse(typed, received) == [
+    proposals.Proposal {
+      id: "P\u{a0}1",
+      title: "A\u{a0}title",
+      mover: "\u{a0}",
+      request: :add(article),
+      edition,
+    },
+  ]
+}

@@ -1,6 +1,6 @@
 // The proposals as their movers wrote them, and how proposals.txt is read.
 import ./fields { Fields }
-import ./paper { Edition, Section }
+import ./paper { Edition, Line, Section }
 
 // The draft goes through reading 1, and then through as many more as the meetings take it to.
 pub type Reading = Int where it >= 1
@@ -55,11 +55,24 @@ const field_names: [Str] = [
   "append paragraph", "substitute", "removes", "adds", "follows", "text", "reading",
 ]
 
-// The edition of each proposal that a meeting has received, and of each article of draft.txt, by
-// its reading and its name.
-pub type Received = Map<(Reading, Text), Edition>
+// The edition of each proposal that a meeting has received, by its id. `targets` has those and the
+// articles of draft.txt, by reading and name.
+pub data Received {
+  proposals: Map<Text, Edition> = Map(),
+  targets: Map<(Reading, Text), Edition> = Map(),
+}
 
-pub fn parse(contents: Str, received: Received = Map()) -> List<Proposal> {
+// The id itself may read differently in each edition.
+fn Received.edition_of(self, section: Section) -> Edition {
+  for edition in Edition.all {
+    heading = paper.plain_spaced(section.typed_heading, edition)
+    if @proposals.get(paper.label(heading)) == edition { return edition }
+  }
+
+  paper.latest
+}
+
+pub fn parse(contents: Str, received: Received = Received {}) -> List<Proposal> {
   outline = paper.outline(contents)
   if outline.opening.first_where(
     line => not line.text.is_blank() and not line.text.starts_with("//")
@@ -71,16 +84,17 @@ pub fn parse(contents: Str, received: Received = Map()) -> List<Proposal> {
 }
 
 fn parse_proposal(section: Section, received: Received) -> Proposal {
-  id = paper.label(section.heading)
-  given = fields.parse(section.body, field_names)
-  title = (section.heading.cut(':').1 else "").trim()
+  own = received.edition_of(section)
+  heading = section.heading(own)
+  id = paper.label(heading)
+  given = fields.parse(section.body.map(line => emptied_if_blank(line)), field_names, own)
+  title = (heading.cut(':').1 else "").trim()
   if title.is_empty() {
     fail section.mistake(`give it a title, like "## A1: Shorter terms"`)
   }
 
   reading = parse_reading(given)
-  own = received.get((reading, id)) else paper.latest
-  target = received.get((reading, one_line(given, "amends") else "")) else own
+  target = received.targets.get((reading, name_in(given, "amends") else "")) else own
   editions = Editions { own, target }
 
   (request, used) = parse_request(section, given, editions)
@@ -92,7 +106,15 @@ fn parse_proposal(section: Section, received: Received) -> Proposal {
     if field.name is "by" | "adds" { paper.refuse_headings(field.body[1..], own) }
   }
 
-  Proposal { id, title, mover: one_line(given, "by"), request, edition: own, reading }
+  mover = given.get("by").map(field => paper.single_spaced(field.text()))
+  Proposal { id, title, mover, request, edition: own, reading }
+}
+
+// A line of spaces that isn't indented is blank in any edition, since the earlier ones refused it.
+// So one can be pasted below a proposal that's been received.
+fn emptied_if_blank(line: Line) -> Line {
+  is_indented = line.text.trim_start() != line.text
+  if line.is_blank(paper.latest) and not is_indented { Line { ..line, text: "" } } else { line }
 }
 
 fn parse_reading(given: Fields) -> Reading {
@@ -106,15 +128,15 @@ data Editions { own: Edition, target: Edition }
 
 // Also returns the names of the fields that this kind of request may have.
 fn parse_request(section: Section, given: Fields, editions: Editions) -> (Request, List<Text>) {
-  if one_line(given, "removes") is some(target) { return (:remove(target), ["removes"]) }
-  if one_line(given, "adds") is some(heading) {
+  if name_in(given, "removes") is some(target) { return (:remove(target), ["removes"]) }
+  if name_in(given, "adds") is some(heading) {
     if paper.label(heading).is_empty() { fail section.mistake("the new article has no name") }
     text = wording(given, "text", editions) else fail section.mistake(`a new article needs "text:"`)
-    article = NewArticle { heading, follows: one_line(given, "follows"), text }
+    article = NewArticle { heading, follows: name_in(given, "follows"), text }
     return (:add(article), ["adds", "follows", "text"])
   }
 
-  target = one_line(given, "amends")
+  target = name_in(given, "amends")
     else fail section.mistake(`a proposal needs "amends:", "removes:" or "adds:"`)
   if wording(given, "substitute", editions) is some(text) {
     return (:substitute(target, text), ["amends", "substitute"])
@@ -174,4 +196,7 @@ fn quotation(given: Fields, name: Str, editions: Editions) -> Text {
   paper.prose(field.body, editions.target)
 }
 
-fn one_line(given: Fields, name: Str) -> Text? { paper.single_spaced((try given.get(name)).text()) }
+fn name_in(given: Fields, name: Str) -> Text? {
+  field = try given.get(name)
+  paper.plain_spaced(field.text(), field.edition)
+}

@@ -44,10 +44,18 @@ pub fn Record.draft_edition(self) -> Edition {
 
 // How each article and proposal that's been received was read.
 pub fn Record.editions(self) -> Received {
-  var editions = Map.of(@proposals, proposal => ((proposal.reading, proposal.id), proposal.edition))
-  if @steps.is_empty() { return editions }
-  for article in @draft.articles { editions[(1, paper.label(article.heading))] = @draft.edition }
-  editions
+  var received = Received {}
+  for proposal in @proposals {
+    received.proposals[proposal.id] = proposal.edition
+    received.targets[(proposal.reading, proposal.id)] = proposal.edition
+  }
+
+  if @steps.is_empty() { return received }
+  for article in @draft.articles {
+    received.targets[(1, paper.label(article.heading))] = @draft.edition
+  }
+
+  received
 }
 
 // The draft is fixed once a meeting has opened on it.

@@ -7,7 +7,8 @@ import ./voting { Abstentions, Comparison, Majority, Positive, Quorum, Rules, Sh
 const field_names: [Str] = ["members", "quorum", "amendments", "charter", "abstentions"]
 
 pub fn parse(contents: Str) -> Rules {
-  given = fields.parse(paper.lines(contents), field_names)
+  // The third edition is only about the draft and the proposals.
+  given = fields.parse(paper.lines(contents), field_names, :second)
   members = parse_members(required(given, "members"))
   Rules {
     members,

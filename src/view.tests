@@ -287,7 +287,7 @@ test "between meetings, a new proposal isn't previewed against words that may be
 // The article as the working draft's file has it, on one line.
 fn saved_article(label: Str) -> Text {
   saved = paper.outline(io.read_text("papers/output/working-draft.txt"))
-  section = saved.sections.first_where(section => paper.label(section.heading) == label)
+  section = saved.sections.first_where(section => paper.label(section.typed_heading) == label)
     else return "(There is no such article.)"
   paper.single_spaced(paper.prose(section.body))
 }
