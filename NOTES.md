@@ -98,6 +98,9 @@ None.
   by today's rules. From reading 2 on, quotations go by today's rules too, and the paragraphs stay as
   they were. Undoing a meeting's opening, or the motion for a reading, frees what it received to be
   read afresh, which may take a restart.
+- A name that an older build received keeps any no-break space, but a new proposal can name it, or
+  rival it, with any space. If two such names differ only in their spaces, it means the one that it
+  spells exactly, or else the plain one, or else the first.
 - Articles are never renumbered, and headings can't be amended. An article with no words left is
   dropped.
 - If record.json is missing, and output/ has a meeting's minutes or a charter, the folder is refused.

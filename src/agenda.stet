@@ -1,7 +1,7 @@
 // Links each proposal of one reading to its target, and puts them all in the order of business.
 import ./draft { Draft }
 import ./motions { Change, Motion, Span, Splice, is_in_order }
-import ./paper { Mistake }
+import ./paper { Edition, Mistake, Names }
 import ./proposals { Proposal, Reading, Request, Rewording }
 import ./words { Word, paragraph_break }
 
@@ -144,9 +144,12 @@ pub fn Agenda.new(draft: Draft, all: [Proposal], reading: Reading = 1) -> Agenda
 }
 
 fn check_ids(proposals: [Proposal]) {
-  var used = Set<Text>()
+  var used = Names()
   for proposal in proposals {
-    if used.has(proposal.id) or proposal.id == final_id { fail name_in_use(proposal) }
+    if used.find(proposal.id, proposal.edition) is not none or proposal.id == final_id {
+      fail name_in_use(proposal)
+    }
+
     used.add(proposal.id)
   }
 }
@@ -160,9 +163,15 @@ fn mistake(proposal: Proposal, message: Str) -> Mistake {
 // What labels and ids refer to. `added` has the place of each new article, by its proposal's id.
 // `elsewhere` has the reading of each proposal that isn't for this one.
 data Targets {
+  names: Names = Names(),
   named: Map<Text, Target> = Map(),
   added: Map<Text, Size> = Map(),
+  new_labels: Map<Text, Text>,
   elsewhere: Map<Text, Reading> = Map(),
+}
+
+fn Targets.find(self, name: Str, edition: Edition) -> Target? {
+  @named.get(try @names.find(name, edition))
 }
 
 fn Targets.why_not_found(self, name: Str) -> Text {
@@ -173,32 +182,51 @@ fn Targets.why_not_found(self, name: Str) -> Text {
 
 // Returns the drafted and the proposed articles, in the order that the charter would have them.
 fn lay_out(draft: Draft, proposals: [Proposal]) -> (List<Article>, Targets) {
-  var articles = List<Article>(), targets = Targets {}
+  var articles = List<Article>(), targets = Targets { new_labels: new_labels(proposals) }
+  for article in draft.articles { targets.names.add(paper.label(article.heading)) }
   for article in draft.articles {
     label = paper.label(article.heading)
     targets.named[label] = :article(articles.size)
     articles.push(Article { heading: article.heading, words: words.split(article.text) })
-    make_room(edit articles, edit targets.added, proposals, label)
+    make_room(edit articles, edit targets, proposals, label)
   }
 
-  make_room(edit articles, edit targets.added, proposals, none)
+  make_room(edit articles, edit targets, proposals, none)
   for index, proposal in proposals {
-    if targets.named.has(proposal.id) { fail name_in_use(proposal) }
+    if targets.find(proposal.id, proposal.edition) is not none { fail name_in_use(proposal) }
+    targets.names.add(proposal.id)
     targets.named[proposal.id] = :proposal(index)
   }
 
   (articles, targets)
 }
 
+// The label of each new article, by its proposal's id. Rivals get the same one, whatever their
+// spaces.
+fn new_labels(proposals: [Proposal]) -> Map<Text, Text> {
+  var earlier = Names(), labels = Map<Text, Text>()
+  for proposal in proposals {
+    :add(article) = proposal.request else continue
+    own = paper.label(article.heading)
+    label = earlier.find(own, proposal.edition) else own
+    earlier.add(label)
+    labels[proposal.id] = label
+  }
+
+  labels
+}
+
 fn make_room(
   edit articles: List<Article>,
-  edit added: Map<Text, Size>,
+  edit targets: Targets,
   proposals: [Proposal],
   follows: Text?,
 ) {
   for proposal in proposals {
-    if proposal.request is :add(article) and article.follows == follows {
-      added[proposal.id] = articles.size
+    :add(article) = proposal.request else continue
+    if article.follows.map(name => targets.names.find(name, proposal.edition) else name)
+        == follows {
+      targets.added[proposal.id] = articles.size
       articles.push(Article { heading: article.heading, words: [] })
     }
   }
@@ -207,17 +235,18 @@ fn make_room(
 fn link(proposal: Proposal, targets: Targets, articles: [Article], proposals: [Proposal]) -> Link {
   if proposal.request is :add(article) {
     label = paper.label(article.heading)
-    if targets.named.get(label) is some(:article(_)) {
+    if targets.find(label, proposal.edition) is some(:article(_)) {
       fail mistake(proposal, "the draft already has {label}")
     }
 
     place = targets.added.get(proposal.id)
       else fail mistake(proposal, "\"follows:\" has to name an article of the draft")
-    return Link { target: :article(place), change: :add(label) }
+    return Link { target: :article(place), change: :add(targets.new_labels[proposal.id]) }
   }
 
   name = proposal.request.target() else panic("only a new article has no target")
-  target = targets.named.get(name) else fail mistake(proposal, targets.why_not_found(name))
+  target =
+    targets.find(name, proposal.edition) else fail mistake(proposal, targets.why_not_found(name))
   target_words = match target {
     :article(place) => articles[place].words
     :proposal(index) => {

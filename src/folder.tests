@@ -1,7 +1,8 @@
 import system { FakeDisk }
 import tasks
 import ./fixtures {
-  old_folder, opening, proposals_text, short_draft, short_rules, vote, vote_for_reading,
+  old_folder, opening, pasted_folder, proposals_text, short_draft, short_rules, vote,
+  vote_for_reading,
 }
 
 with Fs, Disk, FileInfo, FileControl = FakeDisk.new()
@@ -253,4 +254,69 @@ test "an earlier build's draft goes to reading 2 as it was read, and is then quo
   expect problem() == ""
   rewrite("proposals.txt", "strike: shall: 1.", "strike: shall:\n  1.")
   expect problem().contains("isn't in Article 1")
+}
+
+// The folder that met on pasted papers, as its first steps left it. Its draft has "Article_1",
+// where _ is a no-break space, and the third step adds an "Article 1".
+fn pasted_meeting(steps: Size) {
+  for (name, contents) in pasted_folder { Fs.files["papers/{name}"] = copy contents }
+  var earlier = json.decode_saved<Record>(io.read("papers/record.json"))
+  earlier.steps.truncate(steps)
+  write("record.json", json.encode(earlier))
+}
+
+fn hand_in(brief: Str) {
+  io.append_lines("papers/proposals.txt", proposals_text([brief]).replace("_", "\u{a0}"))
+}
+
+// Takes the steps, checks that a restart finds the same, and returns the working draft's articles.
+fn articles_after(steps: [proceedings.Step]) -> List<Text> {
+  var held = load("papers").held
+  for step in steps {
+    held.receive_new()
+    held.add(step)
+  }
+
+  save(held)
+  expect load("papers").held == held
+  text = documents.working_draft(held.business).replace("\u{a0}", "_")
+  text.split_text("\n## ").list()[1..].map(article => Text(article.trim()))
+}
+
+test "a new proposal finds an older article whatever its spaces, and quotes it as it was read" {
+  pasted_meeting(2)
+  name = each("Article 1", "Article_1", "Article\u{202f}1")
+  hand_in("B; amends: {name}; strike: years.\n _\n The; insert: terms. Our")
+  hand_in("C; adds: Article_3; follows: {name}; text: Third.")
+  articles = articles_after([vote("B", "yyy"), vote("C", "yyy"), vote("A1", "yyy")])
+  expect articles[0].starts_with("Article_1\nMembers serve two terms. Our council")
+  expect articles[1..] == ["Article 3\nThird.", "Article 1\nOther."]
+}
+
+test "a new proposal can't take an older article's name by spacing it differently" {
+  pasted_meeting(2)
+  name = each("Article 1", "Article_1", "Article\u{202f}1")
+  (brief, complaint) = each(
+    ("B; adds: {name}; text: More.", "the draft already has Article 1"),
+    ("{name}; amends: A1; append: More.", "that name is already in use"),
+  )
+  hand_in(brief)
+  expect problem().ends_with(complaint)
+}
+
+test "of older articles whose names differ only in spaces, a proposal means the one that it spells" {
+  pasted_meeting(3)
+  (removed, left) = each(("Article 1", "Article_1"), ("Article_1", "Article 1"))
+  hand_in("B; reading: 2; removes: {removed}")
+  articles = articles_after([vote_for_reading(2, "yyy"), vote("B", "yyy")])
+  expect articles is [only] and only.starts_with(left)
+}
+
+test "a new article displaces an older rival, however that spaced its name" {
+  pasted_meeting(2)
+  rewrite("proposals.txt", "adds: Article 1", "adds: Article\u{a0}3")
+  rewrite("record.json", `"Article 1"`, "\"Article\u{a0}3\"")
+  hand_in("B; adds: Article 3; text: Third.")
+  _ = articles_after([:postponed("A1"), vote("B", "yyy")])
+  expect documents.minutes(load("papers").held).contains("A1 (T) was set aside")
 }

@@ -207,15 +207,16 @@ test "a proposal that an earlier edition read keeps its spaces, even in its id" 
   edition = each(Edition.first, :second)
   typed =
     "## P_1: A_title\nadds: B_2\nfollows: A_1\ntext: a\n _\n b\nby:_\n_".replace("_", "\u{a0}")
-  received = proposals.Received { proposals: Map.of_pairs([("P\u{a0}1", edition)]) }
   article = proposals.NewArticle { heading: "B\u{a0}2", follows: "A\u{a0}1", text: "a \u{a0} b" }
-  expect proposals.parse(typed, received) == [
-    proposals.Proposal {
-      id: "P\u{a0}1",
-      title: "A\u{a0}title",
-      mover: "\u{a0}",
-      request: :add(article),
-      edition,
-    },
-  ]
+  older = proposals.Proposal {
+    id: "P\u{a0}1",
+    title: "A\u{a0}title",
+    mover: "\u{a0}",
+    request: :add(article),
+    edition,
+  }
+
+  var received = proposals.Received()
+  received.add_proposal(older)
+  expect proposals.parse(typed, received) == [older]
 }

@@ -55,11 +55,25 @@ const field_names: [Str] = [
   "append paragraph", "substitute", "removes", "adds", "follows", "text", "reading",
 ]
 
-// The edition of each proposal that a meeting has received, by its id. `targets` has those and the
-// articles of draft.txt, by reading and name.
-pub data Received {
-  proposals: Map<Text, Edition> = Map(),
-  targets: Map<(Reading, Text), Edition> = Map(),
+// How the articles of draft.txt and the proposals that a meeting has received were read.
+pub type Received {
+  proposals: Map<Text, Edition> = Map(),           // by id
+  targets: Map<(Reading, Text), Edition> = Map(),  // by name, as it's spelled and with plain spaces
+  spellings: Set<Text> = Set(),                    // of those names, and of new articles'
+}
+
+pub fn Received.new() -> Received { Received {} }
+
+pub fn Received.add_proposal(edit self, proposal: Proposal) {
+  @proposals[proposal.id] = proposal.edition
+  @add_target(proposal.reading, proposal.id, proposal.edition)
+  if proposal.request is :add(article) { @spellings.add(paper.label(article.heading)) }
+}
+
+pub fn Received.add_target(edit self, reading: Reading, name: Str, edition: Edition) {
+  _ = @targets.get_or_insert((reading, paper.plain_spaced(name)), edition)
+  @targets[(reading, name)] = edition
+  @spellings.add(name)
 }
 
 // The id itself may read differently in each edition.
@@ -72,7 +86,7 @@ fn Received.edition_of(self, section: Section) -> Edition {
   paper.latest
 }
 
-pub fn parse(contents: Str, received: Received = Received {}) -> List<Proposal> {
+pub fn parse(contents: Str, received: Received = Received()) -> List<Proposal> {
   outline = paper.outline(contents)
   if outline.opening.first_where(
     line => not line.text.is_blank() and not line.text.starts_with("//")
@@ -94,10 +108,10 @@ fn parse_proposal(section: Section, received: Received) -> Proposal {
   }
 
   reading = parse_reading(given)
-  target = received.targets.get((reading, name_in(given, "amends") else "")) else own
+  target = received.targets.get((reading, reference(given, "amends", received) else "")) else own
   editions = Editions { own, target }
 
-  (request, used) = parse_request(section, given, editions)
+  (request, used) = parse_request(section, given, editions, received)
   for field in given.all {
     if field.name is not "by" | "reading" and not used.any(name => name == field.name) {
       fail field.mistake("\"{field.name}:\" doesn't go with this proposal's other fields")
@@ -127,16 +141,22 @@ fn parse_reading(given: Fields) -> Reading {
 data Editions { own: Edition, target: Edition }
 
 // Also returns the names of the fields that this kind of request may have.
-fn parse_request(section: Section, given: Fields, editions: Editions) -> (Request, List<Text>) {
-  if name_in(given, "removes") is some(target) { return (:remove(target), ["removes"]) }
-  if name_in(given, "adds") is some(heading) {
+fn parse_request(
+  section: Section,
+  given: Fields,
+  editions: Editions,
+  received: Received,
+) -> (Request, List<Text>) {
+  if reference(given, "removes", received) is some(target) { return (:remove(target), ["removes"]) }
+  if given.get("adds") is some(field) {
+    heading = paper.plain_spaced(field.text(), editions.own)
     if paper.label(heading).is_empty() { fail section.mistake("the new article has no name") }
     text = wording(given, "text", editions) else fail section.mistake(`a new article needs "text:"`)
-    article = NewArticle { heading, follows: name_in(given, "follows"), text }
+    article = NewArticle { heading, follows: reference(given, "follows", received), text }
     return (:add(article), ["adds", "follows", "text"])
   }
 
-  target = name_in(given, "amends")
+  target = reference(given, "amends", received)
     else fail section.mistake(`a proposal needs "amends:", "removes:" or "adds:"`)
   if wording(given, "substitute", editions) is some(text) {
     return (:substitute(target, text), ["amends", "substitute"])
@@ -196,7 +216,10 @@ fn quotation(given: Fields, name: Str, editions: Editions) -> Text {
   paper.prose(field.body, editions.target)
 }
 
-fn name_in(given: Fields, name: Str) -> Text? {
+// A name that's copied from an earlier edition keeps its spaces, which may be all that tell it from
+// another.
+fn reference(given: Fields, name: Str, received: Received) -> Text? {
   field = try given.get(name)
-  paper.plain_spaced(field.text(), field.edition)
+  typed = paper.single_spaced(field.text())
+  if received.spellings.has(typed) { typed } else { paper.plain_spaced(typed, field.edition) }
 }

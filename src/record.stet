@@ -44,15 +44,11 @@ pub fn Record.draft_edition(self) -> Edition {
 
 // How each article and proposal that's been received was read.
 pub fn Record.editions(self) -> Received {
-  var received = Received {}
-  for proposal in @proposals {
-    received.proposals[proposal.id] = proposal.edition
-    received.targets[(proposal.reading, proposal.id)] = proposal.edition
-  }
-
+  var received = Received()
+  for proposal in @proposals { received.add_proposal(proposal) }
   if @steps.is_empty() { return received }
   for article in @draft.articles {
-    received.targets[(1, paper.label(article.heading))] = @draft.edition
+    received.add_target(1, paper.label(article.heading), @draft.edition)
   }
 
   received
