@@ -15,9 +15,7 @@ import ./voting { Rules }
 const nothing_to_put = "No more questions can be put at this meeting."
 const only_a_reading = "Press r to call the roll on a further reading."
 const not_all_answered = "Not everyone has answered."
-const record_changed = "Not recorded, since record.json has changed. Quit and start again."
-const documents_changed = "Not recorded, since the documents have changed. Quit and start again."
-
+const overtaken = "Not recorded: record.json or the documents have changed. Quit and start again."
 const undo_warning = "This can't be undone, and nor can any step before it."
 
 // Attendance that's being taken.
@@ -209,11 +207,11 @@ fn App.perform(edit self, step: Step) {
 // chair can try again without calling the roll again.
 fn App.commit(edit self, next: Proceedings, announcement: Text) {
   found = folder.read_documents(@path)
-  if found.has_news_since(@known, @held) { return @abandon(documents_changed) }
+  if found.has_news_since(@known, @held) { return @abandon(overtaken) }
   if found.trouble is not none { @may_overwrite = false }
   folder.save_record(@path, @held, next) catch e {
     return match e {
-      folder.Overtaken(_) => @abandon(record_changed)
+      folder.Overtaken(_) => @abandon(overtaken)
       folder.Problem(problem) => @refuse("Not recorded, so try again: {problem.message}")
     }
   }
