@@ -20,6 +20,7 @@ pub type Agenda {
   pub readonly articles: List<Article>,
   pub readonly motions: List<Motion>,
 } where motions.size > 0 and is_in_order(motions) and is_linked(articles, motions)
+  claim @motions.last()?.id == final_id
   // No proposal can be put in any reading but its own.
   claim every motion in @motions {
     if motion.proposal is some(proposal) {

@@ -56,6 +56,14 @@ pub type App {
   claim every method {
     if @may_overwrite { old @may_overwrite or folder.keep_unrecorded returned _ }
   }
+  // Nothing is saved until the folder has been compared with the proceedings on the screen.
+  claim every method {
+    before folder.save_record(_, shown, _) {
+      identical(shown, old @held)
+        and last folder.read_documents(_) returned found
+        and last Found.has_news_since(found, _, shown) returned false
+    }
+  }
   // A meeting opens only on the rules, the draft and the proposals that the folder has just then.
   claim every method except [perform] {
     before App.perform(_, step) {

@@ -97,6 +97,14 @@ fn read_if_there(file: Path) -> List<u8>? {
 pub fn save_record(folder: Path, held: Proceedings, next: Proceedings) {
   claim if succeeds { file_changes.Snapshot.replace_if_unchanged returned _ }
 
+  // It erases no step that this copy doesn't know of.
+  claim before file_changes.Snapshot.replace_if_unchanged(replaced, _, _, _) {
+    if replaced.bytes is some(text) {
+      last json.decode_saved<Record>(text) returned erased
+        and erased.steps.is_prefix_of(held.entries.map(entry => entry.step))
+    }
+  }
+
   file: Path = "{folder}/record.json"
   seen = file_changes.snapshot(file) catch e { fail file_problem(e) }
   if seen.bytes is some(contents) {
