@@ -1,7 +1,9 @@
 # Notes
 
 ## Open questions about the spec
-None.
+- Is one gap in rule 8 acceptable? If the record and the minutes are both from before the first meeting,
+  a working draft with a vote in it looks like one from before an edit of the draft, and isn't kept.
+  Keeping it would mean a kept folder for every such edit.
 
 ## Rules that must always hold
 1. An amendment is settled before the proposal that it amends.
@@ -84,7 +86,8 @@ None.
   to lack one is minuted, and its question stays open.
 - The chair has no casting vote, so a tie fails "more than 1/2".
 - A meeting keeps the rules that it opened with. Changes to rules.txt apply from the next one. If
-  the papers or the record have changed under the program, it has to be started again to open a meeting.
+  the papers or the record have changed under the program, it has to be started again to open a
+  meeting, even if the record is only missing or older.
 - Quitting doesn't adjourn. A roll call that hasn't been recorded is dropped.
 - In the list of members, a comma or a line break always ends a name.
 - Only "##" in the first column begins an article. A quotation may begin as a heading does.

@@ -207,13 +207,16 @@ The proofs cover how the meeting decides. These jobs around it are only tested, 
    The rest is only tested: that record.json reads back, with the draft and the received proposals,
    that a start refuses edits to those, that a late proposal changes no earlier decision, and that a
    vote survives a crash, a power cut or a full disk.
-8. **A start checks the documents before it rewrites them.** That it keeps the right ones, whole, is
-   only tested. The check isn't repeated, so quit before you put back or sync any files.
+8. **The folder is checked before it's rewritten.** A step or an undo saves over a record only if the
+   program already has all the steps that it has just read there. The documents are checked at a start,
+   and before each step or undo. That the right ones are then kept, whole, or stop the step, is only
+   tested, and so is comparing the record's papers. A file that a sync tool writes in the instant
+   between the check and the save can still be lost.
 9. **An adjourned meeting is closed.** No key changes or takes back its steps, in the record that the
    program loaded.
 10. **Older folders still open.** This is only tested, on [a folder](test/old_folder) that the program
-    of 2027-01-07 met in, and on [one whose charter failed](test/failed_folder) before there were
-    further readings.
+    of 2027-01-07 met in, on [one whose charter failed](test/failed_folder) before there were further
+    readings, and on [one with no-break spaces and swallowed headings](test/pasted_folder).
 11. **A reading starts from the working draft.** It has the same title, headings and text, in order, and
     no other articles.
 12. **A proposal is put only in its own reading.**
@@ -225,6 +228,8 @@ The proofs cover how the meeting decides. These jobs around it are only tested, 
 15. **Consent and roll calls aren't mixed up.** A motion stands as adopted by roll call only if the
     steps have that roll call, in which only those present voted. It stands as adopted by consent only
     if they have that consent.
+16. **The charter is put only on the proposals that the program started with.** The file is read again
+    as the roll call or the consent is recorded. That other business goes on is only tested.
 
 ## What's only tested, or checked as it runs
 The agenda is checked as it's made, to have each amendment ahead of its target and within that
@@ -236,9 +241,10 @@ proposal, repeated words, punctuation, late proposals, consent, adjournments, fu
 undo, and they postpone or withdraw any motion. Some of their roll calls lack a quorum. No move but
 undo may change what's already in the minutes, and undo only within its own meeting.
 
-Starts are tried on generated mixes of older, newer and missing files. Each kind of clause and of
-misplaced heading is tried in the draft and in each kind of wording, and each opening and closing mark
-beside a quoted word.
+Starts, and steps in a meeting, are tried on generated mixes of older, newer and missing files. So are
+two copies that take turns on one folder, and proposals that are handed in at any moment. Each kind of
+clause and of misplaced or hidden heading is tried in the draft and in each kind of wording, each kind
+of space in blank lines, headings and names, and each opening and closing mark beside a quoted word.
 
 On the example's papers, the previews on the screen are compared with the files after each vote,
 generated keys with the saved roll call, generated mixes of consents and roll calls with the minutes,
