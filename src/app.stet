@@ -275,9 +275,10 @@ pub fn App.record_attendance(edit self, present: [Bool], today: Date) {
 
 // The secretary may have edited the papers since they were loaded.
 fn App.why_not_open(self) -> Text? {
-  papers = folder.load(@path) catch problem { return problem.message }
+  message = "The papers have changed. Quit and start again, to open the meeting on them."
+  papers = folder.load(@path) catch problem { return "{message}\n{problem.message}" }
   if Frozen.of(papers.rules) == @rules and papers.held == @held { return none }
-  "The papers have changed. Quit and start again, to open the meeting on them."
+  message
 }
 
 // If the chair has been looking at another motion, this only goes back to the question, so that a

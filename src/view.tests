@@ -406,6 +406,16 @@ test "an edit while attendance is being taken stops the meeting from opening" {
   expect screen.contains("Not in session") and screen.contains(notice) and screen.contains("quit")
 }
 
+test "a record that arrives between meetings needs a restart, even if it can't be loaded" {
+  var chair = Chair()
+  _ = chair.press(open + "jy")
+  var other = restarted()
+  _ = other.press(open)
+  if each(true, false) { edit_paper("record.json", "eighteen", "twenty") }
+  files = copy Fs.files
+  expect chair.press(open).contains("Quit and start again") and Fs.files == files
+}
+
 test "a meeting opens after an edit that changes no rule or wording" {
   var chair = Chair()
   _ = chair.press(open + carried + "jy")
