@@ -733,9 +733,9 @@ test "whenever proposals are handed in, a charter is adopted only once it has me
     }
 
     // Nothing else is held up.
-    if event is :roll_call | :consent and was_on_floor and before.meeting() is not none {
+    if event is :roll_call | :consent and was_on_floor and before.meeting() is some(meeting) {
       is_last = before.business.question() == before.business.agenda.last()
-      expect (chair.app.held == before) == (is_last and has_changed)
+      expect (chair.app.held == before) == ((is_last and has_changed) or not meeting.has_quorum())
     }
 
     if chair.app.held.is_concluded() {
