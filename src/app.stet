@@ -350,6 +350,8 @@ pub fn App.record_reading_call(edit self, ballot: Ballot) {
 // The next reading receives the proposals as they were loaded. If the secretary had edited one
 // since, the next start would refuse that edit.
 fn App.meeting_for_further_reading(self) -> Meeting {
+  claim if succeeds { @held.meeting() == result }
+
   meeting = @held.meeting_for_further_reading()
   @check_proposals("move the reading on them")
   _ = proceedings.next_agenda(@held.business) catch misfit {

@@ -120,7 +120,7 @@ fn not_in_session() -> Refusal { Refusal { message: "No meeting is in session." 
 
 // The meeting, if it has nothing left to settle before a further reading.
 pub fn Proceedings.meeting_for_further_reading(self) -> Meeting {
-  claim if succeeds { leaves_nothing_behind(@business) }
+  claim if succeeds { @meeting() == result and leaves_nothing_behind(@business) }
 
   if @is_concluded() {
     fail Refusal { message: "The charter is adopted, so there can be no further reading." }
