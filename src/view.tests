@@ -705,12 +705,12 @@ type Event =
   | restart
   | hand_in
 
-test "whenever proposals are handed in, a charter is adopted only once it has met them all" (
+test "whenever proposals are handed in, a charter is adopted only after all that are due" (
   events: [Event],
 ) {
   _ = Chair()
   io.save("papers/proposals.txt", "")
-  var chair = restarted(), ids = List<Text>(), has_changed = false
+  var chair = restarted(), readings = List<Int>(), has_changed = false
   _ = chair.press(open)
   for event in events.first_items(25) {
     (before, was_on_floor) = (copy chair.app.held, chair.app.mode is :floor)
@@ -725,8 +725,8 @@ test "whenever proposals are handed in, a charter is adopted only once it has me
       :next_reading => _ = chair.press("ryyyyyyyyy\r")
       :restart => (chair, has_changed) = (restarted(), false)
       :hand_in => {
-        ids.push("P{ids.size}")
-        brief = "P{ids.size - 1}; reading: {before.reading()}; amends: Preamble; append: More."
+        brief = "P{readings.size}; reading: {before.reading()}; amends: Preamble; append: More."
+        readings.push(before.reading())
         io.append_lines("papers/proposals.txt", proposals_text([brief]))
         has_changed = true
       }
@@ -739,7 +739,11 @@ test "whenever proposals are handed in, a charter is adopted only once it has me
     }
 
     if chair.app.held.is_concluded() {
-      expect ids.all(id => saved_minutes().contains("{id} (Title) was adopted"))
+      for number, reading in readings {
+        is_due = reading <= chair.app.held.reading()
+        expect saved_minutes().contains("P{number} (Title) was adopted") == is_due
+      }
+
       expect restarted().app.held == chair.app.held
       return
     }
