@@ -13,9 +13,9 @@ const example_rules: [u8] = embed "../example/rules.txt"
 const example_proposals: [u8] = embed "../example/proposals.txt"
 
 pub const example: [(Str, [u8])] = [
-  ("papers/draft.txt", example_draft),
-  ("papers/rules.txt", example_rules),
-  ("papers/proposals.txt", example_proposals),
+  ("draft.txt", example_draft),
+  ("rules.txt", example_rules),
+  ("proposals.txt", example_proposals),
 ]
 
 // The program of 2027-01-07 held two meetings in this folder, and adopted its charter. Every later

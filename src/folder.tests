@@ -1,22 +1,15 @@
-import system { FakeDisk }
 import tasks
 import ./fixtures {
   old_folder, opening, pasted_folder, proposals_text, short_draft, short_rules, vote,
   vote_for_reading,
 }
+import ./tests/helpers/files { edit_file, hand_in, problem, saved, write, write_record }
 
-with Fs, Disk, FileInfo, FileControl = FakeDisk.new()
+with folder
 
 const first = "A; amends: Two; append: First."
 const second = "B; amends: Two; append: Second."
 const undecided = "C; amends: Two; append paragraph: Third."
-
-fn write(name: Str, text: Str) { io.save("papers/{name}", text) }
-
-fn save(held: Proceedings) {
-  io.remove("papers/record.json")
-  save_record("papers", held, held)
-}
 
 // Saves a meeting that has adopted A and B, and that's still in session.
 fn saved_meeting() -> Proceedings {
@@ -28,13 +21,8 @@ fn saved_meeting() -> Proceedings {
   held.add(opening())
   held.receive_new()
   for id in ["A", "B"] { held.add(vote(id, "yyynn")) }
-  save(held)
+  write_record(held)
   held
-}
-
-fn problem() -> Text {
-  _ = load("papers") catch found { return found.message }
-  ""
 }
 
 test "a meeting carries on from its record" {
@@ -79,11 +67,11 @@ test "a new proposal is received when it comes, unless its target is settled" {
 
 test "a record that's damaged or breaks the rules is refused" {
   _ = saved_meeting()
-  saved = io.read_text("papers/record.json")
-  write("record.json", saved.first_bytes(200))
+  recorded = saved("record.json")
+  write("record.json", recorded.first_bytes(200))
   expect problem().starts_with("record.json is damaged")
 
-  var tampered = json.decode_saved<Record>(saved)
+  var tampered = json.decode_saved<Record>(recorded)
   tampered.steps.push(vote("Final"))
   write("record.json", json.encode(tampered))
   expect problem()
@@ -93,10 +81,10 @@ test "a record that's damaged or breaks the rules is refused" {
 test "a record isn't saved over if it's damaged, or its steps were taken on other papers" {
   held = saved_meeting()
   (written, other) = each(("First.", "Other."), ("ten coins", "nine coins"), ("steps", "st"))
-  rewrite("record.json", written, other)
-  arrived = io.read("papers/record.json")
+  edit_file("record.json", written, other)
+  arrived = saved("record.json")
   expect save_record("papers", held, held) fails Overtaken {}
-  expect io.read("papers/record.json") == arrived
+  expect saved("record.json") == arrived
 }
 
 test "of several copies that save at once, just one succeeds, and its step is in the record" {
@@ -120,66 +108,60 @@ test "a folder that has documents but has never met needs no record" {
   expect load("papers").held.entries.is_empty()
 }
 
-fn rewrite(name: Str, written: Str, corrected: Str) {
-  write(name, io.read_text("papers/{name}").replace(written, corrected))
-}
-
 // The folder that an earlier build met in, with its vote on the charter undone.
 fn old_meeting() -> Proceedings {
   for (name, contents) in old_folder { Fs.files["papers/{name}"] = copy contents }
   held = load("papers").held.undone()
-  save(held)
+  write_record(held)
   held
 }
 
 test "an earlier build's papers can still be rewrapped, and not edited" {
   held = old_meeting()
-  rewrite("draft.txt", "accounts;\n2.", "accounts; 2.")
-  rewrite("proposals.txt", "accounts; 2.", "accounts;\n  2.")
+  edit_file("draft.txt", "accounts;\n2.", "accounts; 2.")
+  edit_file("proposals.txt", "accounts; 2.", "accounts;\n  2.")
   expect load("papers").held == held
-  rewrite("proposals.txt", "\n  2. to charity", "\n\n  2. to charity")
+  edit_file("proposals.txt", "\n  2. to charity", "\n\n  2. to charity")
   expect problem().starts_with("proposals.txt: A10 has been changed")
-  rewrite("draft.txt", "\n1.", "\n\n1.")
+  edit_file("draft.txt", "\n1.", "\n\n1.")
   expect problem().starts_with("draft.txt: Article 1 has changed")
 }
 
 test "a new proposal there has clauses of its own, and quotes the draft as it was read" {
   _ = old_meeting()
-  io.append_lines(
-    "papers/proposals.txt",
-    "## B: New\namends: Article 1\nstrike: shall:\n  1.\ninsert: shall:\n  (a) meet;\n  (b)\n",
+  hand_in(
+    "## B: New\namends: Article 1\nstrike: shall:\n  1.\ninsert: shall:\n  (a) meet;\n  (b)\n"
   )
   var held = load("papers").held
   held.receive_new()
   held.add(vote("B", "yyy"))
-  save(held)
+  write_record(held)
   expect load("papers").held == held
   expect documents.working_draft(held.business).contains("shall:\n\n(a) meet; (b) keep the")
 }
 
 test "a new proposal there can strike a heading that was swallowed, and can't add one" {
   _ = old_meeting()
-  io.append_lines("papers/proposals.txt", "## B: Tidy\namends: Article 1\nstrike: # Part II\n")
+  hand_in("## B: Tidy\namends: Article 1\nstrike: # Part II\n")
   expect problem() == ""
-  io.append_lines("papers/proposals.txt", "insert: # Part 2\n")
+  hand_in("insert: # Part 2\n")
   expect problem().contains("looks like a heading")
 }
 
 test "a line break that would make a clause is an edit, once a meeting has read it as none" {
   _ = saved_meeting()
   write("draft.txt", short_draft.replace("ten", "10. Not"))
-  var held =
-    Proceedings.new(Frozen.of(Agenda.new(draft.parse(io.read_text("papers/draft.txt")), [])))
+  var held = Proceedings.new(Frozen.of(Agenda.new(draft.parse(saved("draft.txt")), [])))
   held.add(opening())
-  save(held)
+  write_record(held)
   expect problem() == ""
-  rewrite("draft.txt", "are 10.", "are\n10.")
+  edit_file("draft.txt", "are 10.", "are\n10.")
   expect problem().starts_with("draft.txt: Two has changed")
 }
 
 test "an earlier build's draft is read afresh if no meeting has received it" {
   _ = old_meeting()
-  var unmet = json.decode_saved<Record>(io.read("papers/record.json"))
+  var unmet = json.decode_saved<Record>(saved("record.json"))
   (unmet.steps, unmet.proposals) = ([], [])
   write("record.json", json.encode(unmet))
   write("draft.txt", "# T\n## One\nWe shall:\n1. meet.")
@@ -196,7 +178,7 @@ fn saved_motion(letters: Str) -> Proceedings {
   var held = load("papers").held
   for step in [vote("C"), vote_for_reading(2, letters)] { held.add(step) }
   held.receive_new()
-  save(held)
+  write_record(held)
   held
 }
 
@@ -208,7 +190,7 @@ test "a second reading carries on from its record, and what either received can'
     ("strike: First", "strike: Second", "D"),
     ("append: First.", "append: First.\nreading: 2", "A"),
   )
-  rewrite("proposals.txt", written, corrected)
+  edit_file("proposals.txt", written, corrected)
   expect problem().starts_with("proposals.txt: {id} has been changed")
 }
 
@@ -237,7 +219,7 @@ test "a new proposal has to be for the current reading and fit it, or else for a
     ),
     ("A; reading: 3; removes: One", "proposals.txt: A: that name is already in use"),
   )
-  io.append_lines("papers/proposals.txt", proposals_text([brief]))
+  hand_in(proposals_text([brief]))
   expect problem() == expected
 }
 
@@ -245,14 +227,11 @@ test "an earlier build's draft goes to reading 2 as it was read, and is then quo
   var held = old_meeting()
   before = documents.working_draft(held.business)
   held.add(vote_for_reading(2, "yyy"))
-  save(held)
+  write_record(held)
   expect documents.working_draft(load("papers").held.business) == before
-  io.append_lines(
-    "papers/proposals.txt",
-    "## B: New\nreading: 2\namends: Article 1\nstrike: shall: 1. keep\n",
-  )
+  hand_in("## B: New\nreading: 2\namends: Article 1\nstrike: shall: 1. keep\n")
   expect problem() == ""
-  rewrite("proposals.txt", "strike: shall: 1.", "strike: shall:\n  1.")
+  edit_file("proposals.txt", "strike: shall: 1.", "strike: shall:\n  1.")
   expect problem().contains("isn't in Article 1")
 }
 
@@ -260,13 +239,9 @@ test "an earlier build's draft goes to reading 2 as it was read, and is then quo
 // where _ is a no-break space, and the third step adds an "Article 1".
 fn pasted_meeting(steps: Size) {
   for (name, contents) in pasted_folder { Fs.files["papers/{name}"] = copy contents }
-  var earlier = json.decode_saved<Record>(io.read("papers/record.json"))
+  var earlier = json.decode_saved<Record>(saved("record.json"))
   earlier.steps.truncate(steps)
   write("record.json", json.encode(earlier))
-}
-
-fn hand_in(brief: Str) {
-  io.append_lines("papers/proposals.txt", proposals_text([brief]).replace("_", "\u{a0}"))
 }
 
 // Takes the steps, checks that a restart finds the same, and returns the working draft's articles.
@@ -277,7 +252,7 @@ fn articles_after(steps: [proceedings.Step]) -> List<Text> {
     held.add(step)
   }
 
-  save(held)
+  write_record(held)
   expect load("papers").held == held
   text = documents.working_draft(held.business).replace("\u{a0}", "_")
   text.split_text("\n## ").list()[1..].map(article => Text(article.trim()))
@@ -285,9 +260,9 @@ fn articles_after(steps: [proceedings.Step]) -> List<Text> {
 
 test "a new proposal finds an older article whatever its spaces, and quotes it as it was read" {
   pasted_meeting(2)
-  name = each("Article 1", "Article_1", "Article\u{202f}1")
-  hand_in("B; amends: {name}; strike: years.\n _\n The; insert: terms. Our")
-  hand_in("C; adds: Article_3; follows: {name}; text: Third.")
+  name = each("Article 1", "Article\u{a0}1", "Article\u{202f}1")
+  hand_in(proposals_text(["B; amends: {name}; strike: years.\n \u{a0}\n The; insert: terms. Our"]))
+  hand_in(proposals_text(["C; adds: Article\u{a0}3; follows: {name}; text: Third."]))
   articles = articles_after([vote("B", "yyy"), vote("C", "yyy"), vote("A1", "yyy")])
   expect articles[0].starts_with("Article_1\nMembers serve two terms. Our council")
   expect articles[1..] == ["Article 3\nThird.", "Article 1\nOther."]
@@ -295,28 +270,28 @@ test "a new proposal finds an older article whatever its spaces, and quotes it a
 
 test "a new proposal can't take an older article's name by spacing it differently" {
   pasted_meeting(2)
-  name = each("Article 1", "Article_1", "Article\u{202f}1")
+  name = each("Article 1", "Article\u{a0}1", "Article\u{202f}1")
   (brief, complaint) = each(
     ("B; adds: {name}; text: More.", "the draft already has Article 1"),
     ("{name}; amends: A1; append: More.", "that name is already in use"),
   )
-  hand_in(brief)
+  hand_in(proposals_text([brief]))
   expect problem().ends_with(complaint)
 }
 
 test "of older articles whose names differ only in spaces, a proposal means the one that it spells" {
   pasted_meeting(3)
-  (removed, left) = each(("Article 1", "Article_1"), ("Article_1", "Article 1"))
-  hand_in("B; reading: 2; removes: {removed}")
+  (removed, left) = each(("Article 1", "Article_1"), ("Article\u{a0}1", "Article 1"))
+  hand_in(proposals_text(["B; reading: 2; removes: {removed}"]))
   articles = articles_after([vote_for_reading(2, "yyy"), vote("B", "yyy")])
   expect articles is [only] and only.starts_with(left)
 }
 
 test "a new article displaces an older rival, however that spaced its name" {
   pasted_meeting(2)
-  rewrite("proposals.txt", "adds: Article 1", "adds: Article\u{a0}3")
-  rewrite("record.json", `"Article 1"`, "\"Article\u{a0}3\"")
-  hand_in("B; adds: Article 3; text: Third.")
+  edit_file("proposals.txt", "adds: Article 1", "adds: Article\u{a0}3")
+  edit_file("record.json", `"Article 1"`, "\"Article\u{a0}3\"")
+  hand_in(proposals_text(["B; adds: Article 3; text: Third."]))
   _ = articles_after([:postponed("A1"), vote("B", "yyy")])
   expect documents.minutes(load("papers").held).contains("A1 (T) was set aside")
 }

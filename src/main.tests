@@ -1,10 +1,22 @@
 // These tests run the real main on a simulated machine, where waiting takes no time.
 import extra/tui
 import server/scenarios { CommandResult, HostProcess, becomes_true, run_command, start_command }
-import ./fixtures { example, failed_folder, old_folder, pasted_folder, proposals_text, short_rules }
+import ./fixtures {
+  example, failed_folder, old_folder, pasted_folder, proposals_text, put, short_rules,
+}
+import ./tests/helpers/files {
+  Documents, documents_in, edit_file, exists, hand_in, lay_out, put_back, record_and_documents,
+  remove, saved, saved_charter, saved_minutes, saved_working_draft, write,
+}
+import ./tests/helpers/keys { all_aye, carried, consent, escape, next_reading, open_meeting, up }
 
-// Runs a scene on a machine that has the example's papers in the folder "papers".
-fn with_papers(scene: fn()) { scenarios.run(main, autostart: false, files: example, scene) }
+// Runs a scene on a machine that has these files in the folder "papers".
+pub fn on_machine(files: [(Str, [u8])], scene: fn()) {
+  scenarios.run(main, autostart: false, () => {
+    lay_out(files)
+    scene()
+  })
+}
 
 fn screen(program: HostProcess) -> Text {
   var pane = tui.Pane.new(80, 24, 0)
@@ -26,7 +38,7 @@ fn start_showing(expected: Str) -> HostProcess {
 }
 
 test "q quits, and Ctrl-C isn't a success" with scenarios {
-  with_papers(() => {
+  on_machine(example, () => {
     (key, exit_code) = each(("q", 0), ("\x03", 130))
     program = start_showing("Charter of the Driftwood Community")
     program.type_text(key)
@@ -35,15 +47,15 @@ test "q quits, and Ctrl-C isn't a success" with scenarios {
 }
 
 test "it says so if there's no terminal" with scenarios {
-  with_papers(() => {
+  on_machine(example, () => {
     ended = run_command("papers")
     expect ended.exit_code == 1 and ended.stderr.contains("can't use the terminal")
   })
 }
 
 test "a mistake in a paper is reported with its file and line" with scenarios {
-  with_papers(() => {
-    scenarios.write_file("papers/draft.txt", "# Ours\n## Article 1\n")
+  on_machine(example, () => {
+    write("draft.txt", "# Ours\n## Article 1\n")
     expect run_command("papers") == CommandResult {
       exit_code: 1,
       stderr: "question: draft.txt, line 2: Article 1 has no text\n",
@@ -52,30 +64,27 @@ test "a mistake in a paper is reported with its file and line" with scenarios {
 }
 
 test "--check prints the order of business, and writes nothing" with scenarios {
-  with_papers(() => {
+  on_machine(example, () => {
     printed = run_command("--check papers").stdout
     lines = printed.lines()
     expect lines.map(line => line.cut(' ').0).join(" ")
       == "A12 A4 A1 A5 A6 A2 A7 A3 A8 A13 A11 A10 A9 The"
     expect lines[1]
       == "A4 (Meet halfway on terms): In A1, strike “one year” and insert “eighteen months”."
-    expect scenarios.read_file("papers/output/minutes.txt") is none
+    expect not exists("output/minutes.txt")
   })
 }
 
 test "two copies can't chair one folder" with scenarios {
-  with_papers(() => {
+  on_machine(example, () => {
     _ = start_showing("Driftwood")
     second = run_command("papers", has_terminal: true)
     expect second.exit_code == 1 and second.stderr.contains("another copy")
   })
 }
 
-const open_meeting = "\re\r"
-const carried = "\ryyyyyyyyy\r"
-
 test "a meeting that's killed carries on, and adopts the charter" with scenarios {
-  with_papers(() => {
+  on_machine(example, () => {
     first = start_showing("Not in session")
     press(first, open_meeting + carried.repeat(3), "Set aside as moot: A5.")
     first.signal(each(:kill, :term, :hup))
@@ -83,7 +92,7 @@ test "a meeting that's killed carries on, and adopts the charter" with scenarios
 
     second = start_showing("▶ A6")
     press(second, "\rnnnnnyyyy\r" + carried.repeat(6) + "\ryyyyyynnn\rjy", "Not in session")
-    expect scenarios.read_file("papers/output/charter.txt") == """
+    expect saved_charter() == """
       # Charter of the Driftwood Community
 
       ## Preamble
@@ -113,7 +122,7 @@ test "a meeting that's killed carries on, and adopts the charter" with scenarios
 }
 
 test "whatever fails, a vote that was announced is kept, and the minutes catch up" with scenarios {
-  with_papers(() => {
+  on_machine(example, () => {
     first = start_showing("Not in session")
     (keys, prompt, last_key) =
       each(("\ryyyyyyyyy", "The ayes have it.", "\r"), ("c", "unanimous consent?", "y"))
@@ -127,7 +136,7 @@ test "whatever fails, a vote that was announced is kept, and the minutes catch u
     scenarios.power_loss()
 
     is_kept = screen(start_showing("Meeting 1")).contains("✓ A12")
-    minutes = scenarios.read_file("papers/output/minutes.txt") else panic("there are minutes")
+    minutes = saved_minutes()
     expect is_kept or not was_announced
     expect minutes.contains("was adopted") == is_kept
   })
@@ -147,11 +156,11 @@ fn chair_and_quit(keys: Str) { _ = first_screen(keys) }
 fn adopt_charter() { chair_and_quit(open_meeting + carried.repeat(11)) }
 
 test "a start without the record doesn't wipe the charter" with scenarios {
-  with_papers(() => {
+  on_machine(example, () => {
     adopt_charter()
-    scenarios.remove_file("papers/record.json")
+    remove("record.json")
     ended = run_command("papers")
-    expect scenarios.read_file("papers/output/charter.txt")?.starts_with("# Charter of") == true
+    expect saved_charter().starts_with("# Charter of")
     expect ended.exit_code == 1 and ended.stderr.contains("record.json is missing")
   })
 }
@@ -159,32 +168,22 @@ test "a start without the record doesn't wipe the charter" with scenarios {
 const decided: [Str] = ["record.json", "output/minutes.txt", "output/charter.txt"]
 
 test "whichever files are lost, a start leaves what the rest say of our decisions" with scenarios {
-  with_papers(() => {
+  on_machine(example, () => {
     adopt_charter()
-    var kept = Map<Text, Text?>()
+    var kept = Map<Text, Text>()
     for name in decided {
-      path = "papers/{name}"
-      if each(true, false) {
-        kept[path] = scenarios.read_file(path)
-      } else {
-        scenarios.remove_file(path)
-      }
+      if each(true, false) { kept[name] = saved(name) } else { remove(name) }
     }
 
     // It gets as far as the terminal if it has the record, or there's nothing to lose.
     has_loaded = run_command("papers").stderr.contains("can't use the terminal")
-    for path, contents in kept { expect scenarios.read_file(path) == contents }
-    expect has_loaded == (kept.is_empty() or kept.has("papers/record.json"))
+    for name, contents in kept { expect saved(name) == contents }
+    expect has_loaded == (kept.is_empty() or kept.has("record.json"))
   })
 }
 
-fn hand_in(proposal: Str) {
-  earlier = scenarios.read_file("papers/proposals.txt") else panic("there are proposals")
-  scenarios.write_file("papers/proposals.txt", earlier + proposal)
-}
-
 test "--check doesn't list a late proposal that's already moot" with scenarios {
-  with_papers(() => {
+  on_machine(example, () => {
     chair_and_quit(open_meeting + carried.repeat(3))
     hand_in("## A14: Late\namends: Article 2\nstrike: years\n")
     printed = run_command("--check papers").stdout
@@ -193,7 +192,7 @@ test "--check doesn't list a late proposal that's already moot" with scenarios {
 }
 
 test "--check lists just the questions that are then put, if each is rejected" with scenarios {
-  with_papers(() => {
+  on_machine(example, () => {
     (leaving, returning) = each(("", ""), ("pjy", open_meeting))
     chair_and_quit(open_meeting + carried.repeat(each(0, 3, 7)) + leaving)
     hand_in(proposals_text([
@@ -206,7 +205,7 @@ test "--check lists just the questions that are then put, if each is rejected" w
 
     listed = run_command("--check papers").stdout.lines().map(line => Text(line.cut(':').0))
     chair_and_quit(returning + "\rnnnnnnnnn\r".repeat(listed.size))
-    minutes = scenarios.read_file("papers/output/minutes.txt") else panic("there are minutes")
+    minutes = saved_minutes()
     put = minutes.lines()
       .filter_map(line => line.strip_suffix(" was rejected: 0 aye, 9 no, 0 abstaining."))
     expect put.join("\n") == listed.join("\n") and put.last() == "The charter as a whole"
@@ -215,29 +214,24 @@ test "--check lists just the questions that are then put, if each is rejected" w
 
 test "a folder that an earlier build met in opens, with the same documents" with scenarios {
   scenarios.run(main, autostart: false, () => {
-    for (name, contents) in old_folder { scenarios.write_file("papers/{name}", contents) }
+    lay_out(old_folder)
     program = start_showing("Meeting 2")
     expect not screen(program).contains("out of date")
-    expect scenarios.read_file("papers/output/kept-1/minutes.txt") is none
-    for (name, contents) in old_folder {
-      expect scenarios.read_file_bytes("papers/{name}") == copy contents
-    }
+    expect not exists("output/kept-1/minutes.txt")
+    for (name, contents) in old_folder { expect saved(name).bytes == contents }
 
-    expect scenarios.read_file("papers/output/charter.txt")?.contains(
+    expect saved_charter().contains(
       "Article 1\nThe council shall: 1. keep the accounts and publish releases. # Part II\n"
-    ) == true
+    )
   })
 }
 
 // The papers of three members, with this text for Article 1.
 fn with_article(text: Str, proposals: Str, scene: fn()) {
-  scenarios.run(main, autostart: false, () => {
-    scenarios.write_file("papers/draft.txt", "# T\n## Article 1\n{text}\n")
-    scenarios.write_file("papers/proposals.txt", proposals)
-    scenarios.write_file(
-      "papers/rules.txt",
-      short_rules.replace("Ada, Bo, Cy, Dee, Eve", "A, B, C"),
-    )
+  on_machine([], () => {
+    write("draft.txt", "# T\n## Article 1\n{text}\n")
+    write("proposals.txt", proposals)
+    write("rules.txt", short_rules.replace("Ada, Bo, Cy, Dee, Eve", "A, B, C"))
     scene()
   })
 }
@@ -247,23 +241,12 @@ fn with_terms(scene: fn()) {
   with_article("Members serve two years.", shorter, scene)
 }
 
-const all_aye = "\ryyy\r"
-const document_names: [Str] = ["charter.txt", "working-draft.txt", "minutes.txt"]
-
-fn saved(name: Str) -> Text { scenarios.read_file("papers/{name}") else "" }
-
-fn documents_in(folder: Str) -> List<Text> { document_names.map(name => saved("{folder}/{name}")) }
-
-fn put_back_documents(texts: [Text]) {
-  for at, name in document_names { scenarios.write_file("papers/output/{name}", texts[at]) }
-}
-
 // Returns the documents, which have two votes that the record lacks.
-fn adopt_and_put_back_record() -> List<Text> {
+fn adopt_and_put_back_record() -> Documents {
   chair_and_quit(open_meeting)
   older = saved("record.json")
   chair_and_quit(all_aye.repeat(2))
-  scenarios.write_file("papers/record.json", older)
+  write("record.json", older)
   documents_in("output")
 }
 
@@ -277,7 +260,7 @@ test "an older record doesn't wipe the charter" with scenarios {
     expect first.contains("▶ A1")
 
     expect not first_screen().contains("out of date")
-    expect documents_in("output/kept-2") == ["", "", ""]
+    expect documents_in("output/kept-2").is_empty()
   })
 }
 
@@ -287,12 +270,12 @@ test "documents that are behind the record, or follow an undo, aren't kept" with
     before = documents_in("output")
     chair_and_quit(all_aye)
     after = documents_in("output")
-    put_back_documents(before)
+    put_back(before)
 
     expect not first_screen().contains("out of date") and documents_in("output") == after
     chair_and_quit("uy")
     expect not first_screen().contains("out of date") and documents_in("output") == before
-    expect documents_in("output/kept-1") == ["", "", ""]
+    expect documents_in("output/kept-1").is_empty()
   })
 }
 
@@ -317,7 +300,7 @@ test "it doesn't start if the documents can't be kept, and --check keeps none" w
     scenarios.main_host().edit_disk(disk => disk.denied = ["papers/output/kept-1/minutes.txt"])
     ended = run_command("papers", has_terminal: true)
     expect ended.exit_code == 1 and ended.stderr.contains("can't be copied")
-    expect documents_in("output") == adopted and documents_in("output/kept-1") == ["", "", ""]
+    expect documents_in("output") == adopted and documents_in("output/kept-1").is_empty()
   })
 }
 
@@ -331,7 +314,7 @@ test "it says where the documents were kept, even if there's no terminal" with s
 // Puts every question, all voting aye, and returns the paragraphs of Article 1 in the charter.
 fn adopted_paragraphs(questions: Size) -> List<Text> {
   chair_and_quit(open_meeting + all_aye.repeat(questions))
-  text = saved("output/charter.txt").cut_text("## Article 1\n").1 else panic("it was adopted")
+  text = saved_charter().cut_text("## Article 1\n").1 else panic("it was adopted")
   text.trim().split_text("\n\n").map(paragraph => Text(paragraph))
 }
 
@@ -398,7 +381,7 @@ test "a new item is set aside once the one that it follows is struck" with scena
   fewer = "## A2: Fewer\namends: Article 1\nstrike: - keep the accounts;\n"
   with_article(duties, elections("accounts;") + fewer, () => {
     expect adopted_paragraphs(2) == ["The council shall:", "- publish releases."]
-    expect saved("output/minutes.txt").contains("A1 (Elections) was set aside")
+    expect saved_minutes().contains("A1 (Elections) was set aside")
   })
 }
 
@@ -424,19 +407,19 @@ test "undo stops at an adjournment" with scenarios {
     press(first, open_meeting + all_aye + "j", "Adjourn?")
     prompt = screen(first)
     press(first, "y", "Meeting 1 was adjourned.")
-    adjourned = (saved("record.json"), documents_in("output"))
+    adjourned = record_and_documents()
     press(first, "u", "can't be undone")
     first.type_text("yq")
     expect first.wait_for_exit(5s) == 0 and prompt.contains("can't be undone")
 
     second = start_showing("Not in session")
     press(second, "u", "can't be undone")
-    expect (saved("record.json"), documents_in("output")) == adjourned
+    expect record_and_documents() == adjourned
     press(second, open_meeting + all_aye + "uy", "Undone: The charter as a whole was adopted")
     press(second, "uy", "Undone: Meeting 2 was called to order")
     press(second, "u", "can't be undone")
     expect screen(second).contains("✓ A1")
-    expect (saved("record.json"), documents_in("output")) == adjourned
+    expect record_and_documents() == adjourned
   })
 }
 
@@ -444,7 +427,7 @@ test "with the minutes lost too, a working draft that has a vote's last trace is
     with scenarios {
   with_terms(() => {
     _ = adopt_and_put_back_record()
-    for name in ["minutes.txt", "charter.txt"] { scenarios.remove_file("papers/output/{name}") }
+    for name in ["minutes.txt", "charter.txt"] { remove("output/{name}") }
     expect first_screen().contains("output/kept-1")
     expect saved("output/kept-1/working-draft.txt").contains("Members serve one year.")
   })
@@ -453,22 +436,18 @@ test "with the minutes lost too, a working draft that has a vote's last trace is
 test "an earlier build's folder whose charter failed opens, with the same documents"
     with scenarios {
   scenarios.run(main, autostart: false, () => {
-    for (name, contents) in failed_folder { scenarios.write_file("papers/{name}", contents) }
+    lay_out(failed_folder)
     expect not first_screen().contains("out of date")
-    for (name, contents) in failed_folder {
-      expect scenarios.read_file_bytes("papers/{name}") == copy contents
-    }
+    for (name, contents) in failed_folder { expect saved(name).bytes == contents }
   })
 }
 
 test "a folder that met on pasted and joined papers opens, with the same documents" with scenarios {
   scenarios.run(main, autostart: false, () => {
-    for (name, contents) in pasted_folder { scenarios.write_file("papers/{name}", contents) }
+    lay_out(pasted_folder)
     expect not first_screen().contains("out of date")
-    expect documents_in("output/kept-1") == ["", "", ""]
-    for (name, contents) in pasted_folder {
-      expect scenarios.read_file_bytes("papers/{name}") == copy contents
-    }
+    expect documents_in("output/kept-1").is_empty()
+    for (name, contents) in pasted_folder { expect saved(name).bytes == contents }
   })
 }
 
@@ -485,7 +464,7 @@ const correction = "B1; reading: 2; amends: Article 1; strike: tree; insert: thr
 
 fn with_readings(text: Str, brief: [Str], scene: fn()) {
   with_article(text, proposals_text(brief), () => {
-    scenarios.write_file("papers/rules.txt", three_members)
+    write("rules.txt", three_members)
     scene()
   })
 }
@@ -511,8 +490,6 @@ test "--check lists what's waiting after the questions, in the file's order" wit
   })
 }
 
-const next_reading = "ryyy\r"
-
 test "a second reading mends a misprint" with scenarios {
   with_misprint(() => {
     program = start_showing("Not in session")
@@ -522,8 +499,8 @@ test "a second reading mends a misprint" with scenarios {
     press(program, all_aye + "r", "Take the draft to reading 2")
     press(program, "yyn\r", "▶ B1")
     expect screen(program).contains("Reading 2") and not screen(program).contains("A1")
-    expect saved("output/minutes.txt").contains("\nReceived: A1.\n")
-    expect saved("output/minutes.txt").ends_with("""
+    expect saved_minutes().contains("\nReceived: A1.\n")
+    expect saved_minutes().ends_with("""
       The motion for reading 2 was adopted: 2 aye, 1 no, 0 abstaining.
           Question: Take the draft to reading 2.
           Aye: A, B
@@ -540,7 +517,7 @@ test "a second reading mends a misprint" with scenarios {
       """)
 
     press(program, all_aye.repeat(2) + "r", "there can be no further reading")
-    expect saved("output/charter.txt") == "# T\n\n## Article 1\nMembers serve three years.\n"
+    expect saved_charter() == "# T\n\n## Article 1\nMembers serve three years.\n"
     expect saved("draft.txt") == "# T\n## Article 1\nMembers serve two years.\n"
   })
 }
@@ -552,26 +529,25 @@ test "after the charter fails, a later meeting takes it to reading 2" with scena
     if each(true, false) {
       chair_and_quit(open_meeting + all_aye + "\ryyn\rjy")
     } else {
-      for (name, contents) in failed_folder { scenarios.write_file("papers/{name}", contents) }
+      lay_out(failed_folder)
       hand_in(proposals_text([correction]))
     }
 
-    first_meeting = saved("output/minutes.txt")
+    first_meeting = saved_minutes()
     program = start_showing(only_business)
     press(program, open_meeting, "Meeting 2 was called to order")
     expect screen(program).contains(only_business) and not screen(program).contains("No more")
     press(program, "\r", "Press r")
     press(program, "ryna\r", "The motion for reading 2 was rejected")
-    expect saved("output/minutes.txt")
-      .contains("reading 2 was rejected: 1 aye, 1 no, 1 abstaining.")
+    expect saved_minutes().contains("reading 2 was rejected: 1 aye, 1 no, 1 abstaining.")
     expect run_command("--check papers").stdout == "B1: waiting for reading 2\n"
 
     press(program, next_reading + all_aye, "B1 (Title) was adopted")
-    expect saved("output/charter.txt") == "No charter has been adopted.\n"
+    expect saved_charter() == "No charter has been adopted.\n"
     expect not screen(program).contains("only business")
     press(program, all_aye, "The charter is in output/charter.txt.")
-    expect saved("output/charter.txt").ends_with("\nMembers serve three years.\n")
-    expect saved("output/minutes.txt").starts_with(first_meeting + "\n## Meeting 2")
+    expect saved_charter().ends_with("\nMembers serve three years.\n")
+    expect saved_minutes().starts_with(first_meeting + "\n## Meeting 2")
   })
 }
 
@@ -585,17 +561,14 @@ test "a proposal that doesn't fit stops the motion and --check, until it's mende
     before = documents_in("output")
     program = start_showing("▶ Final")
     press(program, "r", "B1: “tree” isn't in Article 1")
-    scenarios.write_file(
-      "papers/proposals.txt",
-      saved("proposals.txt").replace("strike: tree", "strike: two"),
-    )
+    edit_file("proposals.txt", "strike: tree", "strike: two")
     press(program, "r", "Quit and start again")
     program.type_text("q")
     expect program.wait_for_exit(5s) == 0 and documents_in("output") == before
 
     expect run_command("--check papers").exit_code == 0
     chair_and_quit(next_reading + all_aye)
-    expect saved("output/working-draft.txt").ends_with("\nMembers serve three years.\n")
+    expect saved_working_draft().ends_with("\nMembers serve three years.\n")
   })
 }
 
@@ -630,7 +603,7 @@ test "in reading 2, an added article can be amended and a removed one's name is 
     chair_and_quit(open_meeting + all_aye.repeat(2) + next_reading)
     expect questions_to_come() == "B3 B2 B1 The"
     chair_and_quit(all_aye.repeat(4))
-    expect saved("output/charter.txt") == """
+    expect saved_charter() == """
       # T
 
       ## Article 1
@@ -661,7 +634,7 @@ test "the motion waits for what's postponed, and for a quorum" with scenarios {
     press(program, open_meeting + "pr", "A1 is postponed")
     press(program, "jy" + open_meeting + all_aye + "pr", "The vote on the charter is postponed")
     press(program, "jy" + open_meeting + "ryxx\r", "1 of 3 present")
-    expect saved("output/minutes.txt").contains("reading 2 was not decided, for want of a quorum")
+    expect saved_minutes().contains("reading 2 was not decided, for want of a quorum")
     press(program, "r", "There's no quorum")
     expect screen(program).contains("✓ A1") and not screen(program).contains("Reading 2")
     press(program, "te\r" + next_reading, "▶ B1")
@@ -671,18 +644,18 @@ test "the motion waits for what's postponed, and for a quorum" with scenarios {
 test "undo takes back the motion after a restart, and its proposals wait again" with scenarios {
   with_misprint(() => {
     chair_and_quit(open_meeting + all_aye)
-    before = (saved("record.json"), documents_in("output"))
+    before = record_and_documents()
     chair_and_quit(next_reading)
     program = start_showing("▶ B1")
     press(program, "uy", "▶ Final")
     expect screen(program).contains("✓ A1") and not screen(program).contains("Reading 2")
     program.type_text("q")
     expect program.wait_for_exit(5s) == 0
-    expect (saved("record.json"), documents_in("output")) == before
+    expect record_and_documents() == before
 
-    scenarios.write_file("papers/proposals.txt", proposals_text([misprint]))
+    write("proposals.txt", proposals_text([misprint]))
     expect not first_screen().contains("out of date")
-    expect documents_in("output/kept-1") == ["", "", ""]
+    expect documents_in("output/kept-1").is_empty()
   })
 }
 
@@ -722,7 +695,7 @@ test "each reading quotes the one before, and one may have no proposals" with sc
     first = first_screen(all_aye)
     expect first.contains("Reading 4") and first.contains("▶ Final")
     expect first.contains("Members serve five years.")
-    expect saved("output/charter.txt").ends_with("\nMembers serve five years.\n")
+    expect saved_charter().ends_with("\nMembers serve five years.\n")
   })
 }
 
@@ -732,7 +705,7 @@ test "a record from before a reading doesn't wipe its minutes" with scenarios {
     older = saved("record.json")
     chair_and_quit(next_reading + all_aye)
     newer = documents_in("output")
-    scenarios.write_file("papers/record.json", older)
+    write("record.json", older)
     expect first_screen().contains("output/kept-1") and documents_in("output/kept-1") == newer
   })
 }
@@ -740,10 +713,10 @@ test "a record from before a reading doesn't wipe its minutes" with scenarios {
 test "with the minutes lost, the working draft of an earlier reading isn't kept" with scenarios {
   with_misprint(() => {
     chair_and_quit(open_meeting)
-    earlier = saved("output/working-draft.txt")
+    earlier = saved_working_draft()
     chair_and_quit(all_aye + next_reading + all_aye)
-    scenarios.write_file("papers/output/working-draft.txt", earlier)
-    scenarios.remove_file("papers/output/minutes.txt")
+    write("output/working-draft.txt", earlier)
+    remove("output/minutes.txt")
     expect not first_screen().contains("out of date")
   })
 }
@@ -768,8 +741,6 @@ fn with_rival_terms(scene: fn()) {
   })
 }
 
-const consent = "cy"
-
 test "a proposal and then the charter are adopted by consent" with scenarios {
   with_rival_terms(() => {
     program = start_showing("Not in session")
@@ -783,8 +754,8 @@ test "a proposal and then the charter are adopted by consent" with scenarios {
     program.type_text("c")
     expect becomes_true(5s, () => not screen(program).contains("was adopted"))
     expect screen(program).contains("No more questions can be put")
-    expect saved("output/charter.txt") == "# T\n\n## Article 1\nMembers serve one year.\n"
-    expect saved("output/minutes.txt").ends_with("""
+    expect saved_charter() == "# T\n\n## Article 1\nMembers serve one year.\n"
+    expect saved_minutes().ends_with("""
       Received: A1, A2.
 
       A1 (Shorter terms) was adopted by unanimous consent: 3 present.
@@ -807,13 +778,13 @@ test "an objection minutes nothing, and the roll can then be called" with scenar
   with_rival_terms(() => {
     program = start_showing("Not in session")
     press(program, open_meeting, "▶ A1")
-    before = (saved("record.json"), documents_in("output"))
-    for objection in ["n", "\x1b"] {
+    before = record_and_documents()
+    for objection in ["n", escape] {
       press(program, "c", "Adopt A1 (Shorter terms) by unanimous consent?")
       expect screen(program).contains("Members serve one year.")
       press(program, objection, "enter vote")
       expect screen(program).contains("▶ A1") and not screen(program).contains("unanimous")
-      expect (saved("record.json"), documents_in("output")) == before
+      expect record_and_documents() == before
     }
 
     press(program, "\rynn\r", "A1 (Shorter terms) was rejected: 1 aye, 2 no, 0 abstaining.")
@@ -827,16 +798,16 @@ test "consent to an amendment leaves its target to a roll call" with scenarios {
     program = start_showing("Not in session")
     press(program, open_meeting + consent, "A3 (Title) was adopted by unanimous consent")
     expect screen(program).contains("▶ A1")
-    expect saved("output/working-draft.txt").ends_with("\nMembers serve two years.\n")
+    expect saved_working_draft().ends_with("\nMembers serve two years.\n")
     press(program, all_aye, "▶ Final")
-    expect saved("output/minutes.txt").contains("""
+    expect saved_minutes().contains("""
       A1 (Shorter terms) was adopted: 3 aye, 0 no, 0 abstaining.
           Question: In Article 1, strike “two years” and insert “eighteen months”. (As amended.)
           Moved by: B
           Aye: A, B, C
 
       """)
-    expect saved("output/working-draft.txt").ends_with("\nMembers serve eighteen months.\n")
+    expect saved_working_draft().ends_with("\nMembers serve eighteen months.\n")
   })
 }
 
@@ -851,7 +822,7 @@ test "consent needs a meeting with a quorum, and is of those still present" with
 
     press(program, "te\r\rnnx\r", "A1 (Shorter terms) was rejected")
     press(program, consent, "A2 (Longer terms) was adopted by unanimous consent: 2 present.")
-    expect saved("output/minutes.txt").ends_with("""
+    expect saved_minutes().ends_with("""
       A2 (Longer terms) was adopted by unanimous consent: 2 present.
           Question: In Article 1, strike “two” and insert “three”.
           Present: A, B
@@ -864,17 +835,17 @@ test "consent needs a meeting with a quorum, and is of those still present" with
 test "a consent is there after a restart, and can then be undone" with scenarios {
   with_rival_terms(() => {
     chair_and_quit(open_meeting)
-    before = (saved("record.json"), documents_in("output"))
+    before = record_and_documents()
     chair_and_quit(consent)
     after = documents_in("output")
 
     program = start_showing("▶ Final")
-    expect documents_in("output") == after and documents_in("output/kept-1") == ["", "", ""]
-    press(program, "\x1b[A\x1b[A", "Adopted by unanimous consent.")
+    expect documents_in("output") == after and documents_in("output/kept-1").is_empty()
+    press(program, up.repeat(2), "Adopted by unanimous consent.")
     expect not screen(program).contains("aye")
     press(program, "uy", "Undone: A1 (Shorter terms) was adopted by unanimous consent")
     expect screen(program).contains("▶ A1") and screen(program).contains("│  A2 Longer terms")
-    expect (saved("record.json"), documents_in("output")) == before
+    expect record_and_documents() == before
   })
 }
 
@@ -891,8 +862,8 @@ test "a further reading takes a roll call, and its questions can have consent" w
 
     press(program, "rc", "3 still to answer")
     press(program, "yyy\r" + consent.repeat(2), "The charter is in output/charter.txt.")
-    expect saved("output/minutes.txt").contains("reading 2 was adopted: 3 aye, 0 no, 0 abstaining.")
-    expect saved("output/charter.txt").ends_with("\nMembers serve four years.\n")
+    expect saved_minutes().contains("reading 2 was adopted: 3 aye, 0 no, 0 abstaining.")
+    expect saved_charter().ends_with("\nMembers serve four years.\n")
   })
 }
 
@@ -900,13 +871,13 @@ test "a working draft that has a vote's last trace is kept, though the minutes a
     with scenarios {
   with_terms(() => {
     chair_and_quit(open_meeting)
-    (record, minutes) = (saved("record.json"), saved("output/minutes.txt"))
+    (record, minutes) = (saved("record.json"), saved_minutes())
     chair_and_quit(all_aye)
-    scenarios.write_file("papers/record.json", record)
-    scenarios.write_file("papers/output/minutes.txt", minutes.first_bytes(each(minutes.size, 40)))
+    write("record.json", record)
+    write("output/minutes.txt", minutes.first_bytes(each(minutes.size, 40)))
     expect first_screen().contains("output/kept-1")
     expect saved("output/kept-1/working-draft.txt").contains("Members serve one year.")
-    expect not first_screen().contains("kept") and documents_in("output/kept-2") == ["", "", ""]
+    expect not first_screen().contains("kept") and documents_in("output/kept-2").is_empty()
   })
 }
 
@@ -914,9 +885,9 @@ test "editing the draft before the first meeting keeps nothing" with scenarios {
   with_terms(() => {
     chair_and_quit(each("", open_meeting + "uy"))
     edited = "# {each("T", "Ours")}\n## Article 1\nOfficers serve two years.\n"
-    scenarios.write_file("papers/draft.txt", edited)
-    expect not first_screen().contains("kept") and documents_in("output/kept-1") == ["", "", ""]
-    expect saved("output/working-draft.txt").contains("Officers")
+    write("draft.txt", edited)
+    expect not first_screen().contains("kept") and documents_in("output/kept-1").is_empty()
+    expect saved_working_draft().contains("Officers")
   })
 }
 
@@ -929,13 +900,13 @@ fn quit(program: HostProcess) {
 
 // Opens a meeting, and returns the record and the documents of a copy of the folder that went on to
 // adopt the charter and adjourn.
-fn finished_elsewhere() -> (Text, List<Text>) {
+fn finished_elsewhere() -> (Text, Documents) {
   chair_and_quit(open_meeting)
-  (record, documents) = (saved("record.json"), documents_in("output"))
+  (record, documents) = record_and_documents()
   chair_and_quit(all_aye.repeat(2) + "jy")
-  finished = (saved("record.json"), documents_in("output"))
-  scenarios.write_file("papers/record.json", record)
-  put_back_documents(documents)
+  finished = record_and_documents()
+  write("record.json", record)
+  put_back(documents)
   finished
 }
 
@@ -943,15 +914,15 @@ test "a record that arrives while the program is open stops every step, and undo
   with_terms(() => {
     (record, documents) = finished_elsewhere()
     program = start_showing("▶ A1")
-    scenarios.write_file("papers/record.json", record)
-    put_back_documents(documents)
+    write("record.json", record)
+    put_back(documents)
     press(program, each("t\r", all_aye, consent, "p", "wy", "jy", "uy"), start_again)
     expect not screen(program).contains(" was ") and screen(program).contains("▶ A1")
     quit(program)
-    expect (saved("record.json"), documents_in("output")) == (record, documents)
+    expect record_and_documents() == (record, documents)
 
-    expect not first_screen().contains("kept") and documents_in("output/kept-1") == ["", "", ""]
-    expect saved("output/charter.txt").ends_with("\nMembers serve one year.\n")
+    expect not first_screen().contains("kept") and documents_in("output/kept-1").is_empty()
+    expect saved_charter().ends_with("\nMembers serve one year.\n")
   })
 }
 
@@ -960,10 +931,10 @@ test "documents that arrive while the program is open stop a step, until a start
   with_terms(() => {
     (_, documents) = finished_elsewhere()
     (program, record) = (start_showing("▶ A1"), saved("record.json"))
-    put_back_documents(documents)
+    put_back(documents)
     press(program, "t\r", start_again)
     quit(program)
-    expect saved("record.json") == record and documents_in("output/kept-1") == ["", "", ""]
+    expect saved("record.json") == record and documents_in("output/kept-1").is_empty()
     expect first_screen().contains("output/kept-1") and documents_in("output/kept-1") == documents
   })
 }
@@ -976,14 +947,14 @@ test "a record that's older, missing or rewritten while the program is open is s
     older = saved("record.json")
     press(program, all_aye, "was adopted")
     match each("older", "missing", "rewritten") {
-      "older" => scenarios.write_file("papers/record.json", older)
-      "missing" => scenarios.remove_file("papers/record.json")
-      else => scenarios.write_file("papers/record.json", saved("record.json"))
+      "older" => write("record.json", older)
+      "missing" => remove("record.json")
+      else => write("record.json", saved("record.json"))
     }
 
     press(program, "t\r", "Attendance was taken")
     quit(program)
-    expect first_screen().contains("✓ A1") and documents_in("output/kept-1") == ["", "", ""]
+    expect first_screen().contains("✓ A1") and documents_in("output/kept-1").is_empty()
   })
 }
 
@@ -1001,14 +972,14 @@ test "the charter isn't adopted over a proposal that was added while the program
     program = start_showing("Not in session")
     press(program, open_meeting + all_aye, "▶ Final")
     press(program, first_keys, shown)
-    before = (saved("record.json"), documents_in("output"))
+    before = record_and_documents()
     hand_in(resigning)
     press(program, last_keys, start_again)
     quit(program)
-    expect (saved("record.json"), documents_in("output")) == before
+    expect record_and_documents() == before
 
     expect first_screen(all_aye.repeat(2)).contains("▶ A2")
-    expect saved("output/charter.txt").ends_with("\nMembers serve one year. They may resign.\n")
+    expect saved_charter().ends_with("\nMembers serve one year. They may resign.\n")
   })
 }
 
@@ -1025,8 +996,8 @@ test "a heading behind an invisible character is refused, with its file and line
   with_terms(() => {
     heading = each("## Article 2", "##Article 2")
     for mark in ["", "\u{feff}", "\u{200b}", "\u{200c}", "\u{200d}", "\u{2060}", "\u{ad}"] {
-      scenarios.write_file(
-        "papers/draft.txt",
+      write(
+        "draft.txt",
         "\u{feff}# C\n## Article 1\nMembers serve two years.\n{mark}{heading}\nDues are ten coins.\n",
       )
       ended = run_command("--check papers")
@@ -1053,12 +1024,12 @@ test "a no-break space is a plain one in a blank line, a heading and a name" wit
   space = each("\u{a0}", "\u{202f}")
   pasted = "Members serve two years.\n{space}\nThe council meets monthly."
   with_terms(() => {
-    scenarios.write_file("papers/draft.txt", "# T\n## Article{space}1\n{pasted}\n")
+    write("draft.txt", "# T\n## Article{space}1\n{pasted}\n")
     if each(true, false) {
       expect run_command("--check papers").exit_code == 0
       expect adopted_paragraphs(2) == ["Members serve one year.", "The council meets monthly."]
     } else {
-      scenarios.write_file("papers/proposals.txt", proposals_text(["A1; adds: Article 1; text: x"]))
+      write("proposals.txt", proposals_text(["A1; adds: Article 1; text: x"]))
       expect run_command("--check papers") == CommandResult {
         exit_code: 1,
         stderr: "question: proposals.txt: A1: the draft already has Article 1\n",

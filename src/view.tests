@@ -1,29 +1,25 @@
 // A Session runs the view with no terminal, on the example's papers.
 import io
-import system { FakeDisk }
-import extra/tui
 import ./documents
 import ./fixtures { example, proposals_text, vote }
 import ./folder
 import ./paper
+import ./tests/helpers/files {
+  Document, Documents, documents_in, edit_file, exists, hand_in, lay_out, put_back, remove, saved,
+  saved_charter, saved_minutes, saved_working_draft, write,
+}
+import ./tests/helpers/keys {
+  all_aye, carried, consent, down, escape, next_reading, open_meeting, page_down, page_up, up,
+}
 
-with Fs, Disk, FileInfo, FileControl = FakeDisk.new()
+with folder
 
 const today = Date { year: 2027, month: 1, day: 7 }
-const up = "\x1b[A"
-const down = "\x1b[B"
-const page_up = "\x1b[5~"
-const page_down = "\x1b[6~"
-const escape = "\x1b"
-
-// Opens a meeting with everyone present.
-const open = "\re\r"
 
 type Chair { app: App, session: ui.Session }
 
 fn Chair.new(size: (Int, Int) = (80, 24)) -> Chair {
-  io.make_folders("papers")
-  for (name, contents) in example { Fs.files[name] = copy contents }
+  lay_out(example)
   restarted(today, size)
 }
 
@@ -65,23 +61,23 @@ test "a meeting opens with those who answer" {
 
 test "the queue marks the question, and sets amendments above their targets" {
   var chair = Chair()
-  screen = chair.press(open)
+  screen = chair.press(open_meeting)
   expect screen.contains("▶ A12 Count more than code") and screen.contains("┌ ┌ A11")
   expect chair.app.notice.text.ends_with("quorum met.\nReceived 13 proposals.")
 }
 
 test "a restart warns of a meeting left open, and of new rules" {
   var chair = Chair()
-  _ = chair.press(open)
+  _ = chair.press(open_meeting)
   expect restarted().app.notice.text == ""
   expect restarted(Date { ..today, day: 8 }).app.notice.text.contains("never adjourned")
-  io.save("papers/rules.txt", io.read_text("papers/rules.txt").replace("Ines", "Ines, Jo"))
+  edit_file("rules.txt", "Ines", "Ines, Jo")
   expect restarted().app.notice.text == "The changes to rules.txt apply from the next meeting."
 }
 
 test "a motion is shown with the text as it would read, and as it stands" {
   var chair = Chair((100, 30))
-  shown = chair.wording(open + down.repeat(2))
+  shown = chair.wording(open_meeting + down.repeat(2))
   expect shown.contains(
     "In Article 2, strike “two years” and insert “one year”. Adopting this sets aside A5."
   )
@@ -95,7 +91,7 @@ test "a motion is shown with the text as it would read, and as it stands" {
 
 test "an amendment to an amendment is shown in its article" {
   var chair = Chair()
-  expect chair.wording(open + down.repeat(10)).ends_with(paper.single_spaced("""
+  expect chair.wording(open_meeting + down.repeat(10)).ends_with(paper.single_spaced("""
     With this and A10, A9, Article 6 would read:
     If the community dissolves, its assets pass to a charity chosen by a secret ballot of the members.
     With A10, A9 but not this:
@@ -105,12 +101,10 @@ test "an amendment to an amendment is shown in its article" {
 
 test "a long text can be paged to its end, and the next motion starts at the top" {
   var chair = Chair()
-  expect not chair.wording(open + down.repeat(13)).contains("Article 5")
+  expect not chair.wording(open_meeting + down.repeat(13)).contains("Article 5")
   expect chair.wording(page_down.repeat(3)).contains("Article 5: Changes")
   expect chair.wording(up).starts_with("A9")
 }
-
-fn saved_minutes() -> Text { io.read_text("papers/output/minutes.txt") }
 
 test "a roll call takes a key for each member who is present" {
   var chair = Chair()
@@ -126,7 +120,7 @@ test "a roll call takes a key for each member who is present" {
 
 test "an answer can be taken back, and a member who is skipped is called again" {
   var chair = Chair()
-  _ = chair.press(open + "\r" + down + "yy\x7fnnnnnnn")
+  _ = chair.press(open_meeting + "\r" + down + "yy\x7fnnnnnnn")
   expect ui.highlighted_text(chair.frame_after("")).trim().ends_with("quorum met\nAda")
   expect chair.press("a").contains("The question fails.")
   _ = chair.press("\r")
@@ -135,13 +129,13 @@ test "an answer can be taken back, and a member who is skipped is called again" 
 
 test "Backspace takes back the answer just given, though it was out of turn" {
   var chair = Chair()
-  _ = chair.press(open + "\r" + down + "yyyyyyyy" + "y\x7fn\r")
+  _ = chair.press(open_meeting + "\r" + down + "yyyyyyyy" + "y\x7fn\r")
   expect saved_minutes().contains("No: Ada\n")
 }
 
 test "a roll call that's canceled leaves nothing behind" {
   var chair = Chair()
-  expect chair.press(open + "\ryyyyyyyyy" + escape).contains("▶ A12")
+  expect chair.press(open_meeting + "\ryyyyyyyyy" + escape).contains("▶ A12")
   expect chair.press("\r").contains("9 still to answer")
 }
 
@@ -154,7 +148,7 @@ test "no roll is called without a quorum, or on a motion that's out of turn" {
 
 test "a vote that can't be saved isn't announced, and can be recorded later" {
   var chair = Chair()
-  _ = chair.press(open + "\ryyyyyyyyy")
+  _ = chair.press(open_meeting + "\ryyyyyyyyy")
   Fs.free_bytes = 0
   screen = chair.press("\r")
   expect screen.contains("Not recorded") and not screen.contains("was adopted")
@@ -165,7 +159,7 @@ test "a vote that can't be saved isn't announced, and can be recorded later" {
 
 test "a vote stands even if the minutes can't be written" {
   var chair = Chair()
-  _ = chair.press(open)
+  _ = chair.press(open_meeting)
   Fs.denied = ["papers/output/minutes.txt"]
   _ = chair.press("\ryyyyyyyyy\r")
   expect chair.app.notice.text.contains("was adopted")
@@ -174,19 +168,15 @@ test "a vote stands even if the minutes can't be written" {
   expect restarted().app.held == chair.app.held
 }
 
-const carried = "\ryyyyyyyyy\r"
-
-fn saved_charter() -> Text { io.read_text("papers/output/charter.txt") }
-
 test "a postponed proposal is carried to the next meeting, across a restart" {
   var chair = Chair()
-  expect chair.press(open + "p").contains("» A12")
+  expect chair.press(open_meeting + "p").contains("» A12")
   _ = chair.press(carried.repeat(9))
   expect chair.app.notice.text.ends_with("No more questions can be put at this meeting.")
   expect chair.press("jy").contains("Not in session")
 
   chair = restarted()
-  screen = chair.press(open)
+  screen = chair.press(open_meeting)
   expect screen.contains("Meeting 2") and screen.contains("▶ A12")
   expect saved_charter() == "No charter has been adopted.\n"
   _ = chair.press(carried.repeat(2))
@@ -195,7 +185,7 @@ test "a postponed proposal is carried to the next meeting, across a restart" {
 
 test "a withdrawal has to be confirmed" {
   var chair = Chair()
-  expect chair.press(open + down.repeat(2) + "w").contains("Withdraw A1 (Shorter terms)?")
+  expect chair.press(open_meeting + down.repeat(2) + "w").contains("Withdraw A1 (Shorter terms)?")
   _ = chair.press("n")
   expect not saved_minutes().contains("withdrawn")
   expect chair.press("wy").contains("A1 (Shorter terms) was withdrawn.\nSet aside as moot: A4.")
@@ -205,7 +195,7 @@ test "a withdrawal has to be confirmed" {
 test "undoing the last vote takes back the charter" {
   var chair = Chair()
   expect chair.press("u").contains("There's nothing to undo.")
-  _ = chair.press(open + carried.repeat(10))
+  _ = chair.press(open_meeting + carried.repeat(10))
   before = saved_minutes()
   _ = chair.press(carried)
   expect saved_charter().starts_with("# Charter of")
@@ -215,13 +205,13 @@ test "undoing the last vote takes back the charter" {
 
 test "the keys fit on a screen of 80 columns" {
   var chair = Chair()
-  expect chair.press(open).contains("quit") and chair.press("\r").contains("cancel")
+  expect chair.press(open_meeting).contains("quit") and chair.press("\r").contains("cancel")
 }
 
 // Whole phrases of keys, since single ones would rarely finish a roll call.
 const phrasebook: [Str] = [
-  open,
-  open,
+  open_meeting,
+  open_meeting,
   carried,
   carried,
   "\rnnnnnnnnn\r",
@@ -259,8 +249,8 @@ test "whatever keys are pressed on any screen, a restart finds what was on it" (
 
 test "whatever keys are pressed, an adjourned meeting's minutes stay" (choices: [u8]) {
   var chair = Chair(), closed = ""
-  _ = chair.press(open + carried)
-  keys: [Str] = [open, carried, "cy", "p", "wy", "jy", "uy", "uy", "uy"]
+  _ = chair.press(open_meeting + carried)
+  keys: [Str] = [open_meeting, carried, "cy", "p", "wy", "jy", "uy", "uy", "uy"]
   for choice in choices.first_items(25) {
     _ = chair.press(keys[choice % keys.size])
     expect saved_minutes().starts_with(closed)
@@ -274,19 +264,19 @@ test "between meetings, a new proposal isn't previewed against words that may be
   var chair = Chair()
   expect chair.wording("").contains("Put last, once every proposal is settled.")
   expect chair.wording(up).contains("would read")
-  _ = chair.press(open + carried.repeat(3) + "jy")
-  io.append_lines("papers/proposals.txt", late_and_moot)
+  _ = chair.press(open_meeting + carried.repeat(3) + "jy")
+  hand_in(late_and_moot)
 
   chair = restarted()
   shown = chair.wording(up)
   expect shown.starts_with("A14") and not shown.contains("would read")
-  _ = chair.press(open)
+  _ = chair.press(open_meeting)
   expect chair.app.notice.text.ends_with("Received 1 proposal.\nSet aside as moot: A14.")
 }
 
 // The article as the working draft's file has it, on one line.
 fn saved_article(label: Str) -> Text {
-  saved = paper.outline(io.read_text("papers/output/working-draft.txt"))
+  saved = paper.outline(saved_working_draft())
   section = saved.sections.first_where(section => paper.label(section.typed_heading) == label)
     else return "(There is no such article.)"
   paper.single_spaced(paper.prose(section.body))
@@ -306,7 +296,7 @@ fn Chair.vote_on_readings(edit self, is_adopted: Bool) -> (Text, Text) {
 
 test "however the votes go, the files get the text that was on the screen" (outcomes: [Bool; 13]) {
   var chair = Chair((120, 50))
-  _ = chair.press(open)
+  _ = chair.press(open_meeting)
   plan = copy chair.app.held.business.agenda
   while chair.app.selected != plan.last() {
     (motion, is_adopted) = (plan.motions[chair.app.selected], outcomes[chair.app.selected])
@@ -376,20 +366,16 @@ test "each key is saved as the vote of the member who was highlighted" (
   expect call.id == "A12" and call.votes == votes.filter_map(vote => vote)
 }
 
-fn edit_paper(name: Str, written: Str, corrected: Str) {
-  io.save("papers/{name}", io.read_text("papers/{name}").replace(written, corrected))
-}
-
 test "a meeting doesn't open on rules that have been changed since the program started" {
   var chair = Chair()
-  _ = chair.press(open + "jy")
-  edit_paper("rules.txt", "amendments: more than 1/2", "amendments: at least 2/3")
-  _ = chair.press(open + "\ryyyyynnnn\r")
+  _ = chair.press(open_meeting + "jy")
+  edit_file("rules.txt", "amendments: more than 1/2", "amendments: at least 2/3")
+  _ = chair.press(open_meeting + "\ryyyyynnnn\r")
   expect not saved_minutes().contains("was adopted")
   expect chair.press("").contains("The papers have changed.") and chair.app.mode is :floor
 
   chair = restarted()
-  expect chair.press(open + "\ryyyyynnnn\r").contains("was rejected: 5 aye, 4 no")
+  expect chair.press(open_meeting + "\ryyyyynnnn\r").contains("was rejected: 5 aye, 4 no")
 }
 
 test "an edit while attendance is being taken stops the meeting from opening" {
@@ -401,33 +387,33 @@ test "an edit while attendance is being taken stops the meeting from opening" {
   )
   var chair = Chair()
   _ = chair.press("\re")
-  edit_paper(name, written, corrected)
+  edit_file(name, written, corrected)
   screen = chair.press("\r")
   expect screen.contains("Not in session") and screen.contains(notice) and screen.contains("quit")
 }
 
 test "a record that arrives between meetings needs a restart, even if it can't be loaded" {
   var chair = Chair()
-  _ = chair.press(open + "jy")
+  _ = chair.press(open_meeting + "jy")
   var other = restarted()
-  _ = other.press(open)
-  if each(true, false) { edit_paper("record.json", "eighteen", "twenty") }
+  _ = other.press(open_meeting)
+  if each(true, false) { edit_file("record.json", "eighteen", "twenty") }
   files = copy Fs.files
-  expect chair.press(open).contains("Quit and start again") and Fs.files == files
+  expect chair.press(open_meeting).contains("Quit and start again") and Fs.files == files
 }
 
 test "a meeting opens after an edit that changes no rule or wording" {
   var chair = Chair()
-  _ = chair.press(open + carried + "jy")
-  edit_paper("rules.txt", "// This can also be", "// Or")
-  edit_paper("draft.txt", "five members", "five\nmembers")
-  expect chair.press(open).contains("Meeting 2 was called to order")
+  _ = chair.press(open_meeting + carried + "jy")
+  edit_file("rules.txt", "// This can also be", "// Or")
+  edit_file("draft.txt", "five members", "five\nmembers")
+  expect chair.press(open_meeting).contains("Meeting 2 was called to order")
 }
 
 test "a proposal that's received at a restart is saved and minuted before it's announced" {
   var chair = Chair()
-  _ = chair.press(open + carried.repeat(3))
-  io.append_lines("papers/proposals.txt", late_and_moot)
+  _ = chair.press(open_meeting + carried.repeat(3))
+  hand_in(late_and_moot)
 
   chair = restarted()
   expect chair.app.notice.text == "Received 1 proposal.\nSet aside as moot: A14."
@@ -437,32 +423,33 @@ test "a proposal that's received at a restart is saved and minuted before it's a
 
 test "a meeting doesn't go on without a new proposal that it can't save" {
   var chair = Chair()
-  _ = chair.press(open)
-  io.append_lines("papers/proposals.txt", late_and_moot)
+  _ = chair.press(open_meeting)
+  hand_in(late_and_moot)
   papers = folder.load("papers")
   Fs.denied = ["papers/record.json"]
   expect App.new("papers", papers, today) fails folder.Problem { .. }
   expect not saved_minutes().contains("A14")
 }
 
-const document_names: [Str] = ["charter.txt", "minutes.txt", "working-draft.txt"]
-
-fn documents_in(name: Str) -> List<List<u8>?> {
-  document_names.map(document => Fs.files.get("papers/{name}/{document}").map(bytes => copy bytes))
-}
-
 // A copy of the folder, as some step left it. `drafts` has the working drafts that led up to it.
-data Backup { record: List<u8>, documents: List<List<u8>?>, drafts: List<List<u8>?> }
+data Backup { record: Text, documents: Documents, drafts: List<Text> }
 
 // Adopts the charter, undoes that and the last amendment, and adopts a different charter.
 fn backups() -> List<Backup> {
-  var chair = Chair(), taken = List<Backup>(), drafts = List<List<u8>?>()
-  for keys in [open, carried.repeat(9), carried, carried, "uyuy\rnnnnnnnnn\r", carried, "jy"] {
+  var chair = Chair(), taken = List<Backup>(), drafts = List<Text>()
+  for keys in [
+    open_meeting,
+    carried.repeat(9),
+    carried,
+    carried,
+    "uyuy\rnnnnnnnnn\r",
+    carried,
+    "jy",
+  ] {
     _ = chair.press(keys)
     if keys.starts_with("uy") { drafts.truncate(2) }
-    documents = documents_in("output")
-    drafts.push(documents[2])
-    taken.push(Backup { record: io.read("papers/record.json"), documents, drafts })
+    drafts.push(saved_working_draft())
+    taken.push(Backup { record: saved("record.json"), documents: documents_in("output"), drafts })
   }
 
   taken
@@ -475,46 +462,53 @@ test "whatever is put back, a start keeps the documents just if they'd lose a de
   restorations: [Restoration],
 ) {
   taken = backups()
-  var kept = List<List<List<u8>?>>()
+  var kept = List<Documents>()
   for ages in restorations.first_items(4) {
     due = taken[ages.record % taken.size]
-    var found = List.filled_by(3, at => (try taken.get(ages.documents[at] % 8)).documents[at])
-    if edit found[1] is some(minutes) and ages.minutes_size is some(size) { minutes.truncate(size) }
-    io.save("papers/record.json", due.record)
-    for at, name in document_names {
-      path: Path = "papers/output/{name}"
-      if found[at] is some(bytes) { io.save(path, bytes) } else { io.remove(path) }
+    var found = Map<Document, Text>()
+    for document in Document.all {
+      backup = taken.get(ages.documents[Int(document)] % 8) else continue
+      found[document] = backup.documents[document]
     }
 
-    loses_charter =
-      found[0] is some(charter) and charter.contains("##") and charter != due.documents[0]
-    loses_minutes = found[1] is some(minutes) and due.documents[1]?.starts_with(minutes) != true
-    loses_last_trace = found[2] is not none and not due.drafts.has(found[2])
+    if edit found.get(:minutes) is some(minutes) and ages.minutes_size is some(size) {
+      minutes.truncate(size)
+    }
+
+    write("record.json", due.record)
+    put_back(found)
+
+    loses_charter = found.get(:charter) is some(charter)
+      and charter.contains("##")
+      and charter != due.documents[:charter]
+    loses_minutes =
+      found.get(:minutes) is some(minutes) and not due.documents[:minutes].starts_with(minutes)
+    loses_last_trace = found.get(:working_draft) is some(text) and not due.drafts.has(text)
     is_kept = loses_charter or loses_minutes or loses_last_trace
     expect restarted().app.notice.text.contains("output/kept-{kept.size + 1}") == is_kept
     if is_kept { kept.push(found) }
 
     expect documents_in("output") == due.documents
     for at, documents in kept { expect documents_in("output/kept-{at + 1}") == documents }
-    expect not io.exists("papers/output/kept-{kept.size + 1}")
+    expect not exists("output/kept-{kept.size + 1}")
   }
 }
 
 test "with no meeting in the record, only minutes from before the first excuse a working draft" {
   var chair = Chair()
   unmet = saved_minutes()
-  _ = chair.press(open + carried)
-  (minutes, amended) = (saved_minutes().first_bytes(each(0..56)), documents_in("output")[2])
-  if each(true, false) { io.remove("papers/record.json") } else { _ = chair.press("uyuy") }
-  io.save("papers/output/minutes.txt", minutes)
-  io.save("papers/output/working-draft.txt", amended else panic("it was written"))
+  _ = chair.press(open_meeting + carried)
+  (minutes, amended) = (saved_minutes().first_bytes(each(0..56)), saved_working_draft())
+  if each(true, false) { remove("record.json") } else { _ = chair.press("uyuy") }
+  write("output/minutes.txt", minutes)
+  write("output/working-draft.txt", amended)
   _ = restarted()
-  expect (documents_in("output/kept-1")[2] == amended) == (minutes != unmet)
+  expect (documents_in("output/kept-1").get(:working_draft) == amended) == (minutes != unmet)
 }
 
 test "documents that can't be read aren't overwritten, and are kept once they can be" {
   taken = backups()
-  io.save("papers/record.json", taken[0].record)
+  write("record.json", taken[0].record)
   for name in ["minutes.txt", "charter.txt"] {
     Fs.denied.push("papers/output/{name}")
     expect App.new("papers", folder.load("papers"), today) fails folder.Problem { .. }
@@ -523,9 +517,9 @@ test "documents that can't be read aren't overwritten, and are kept once they ca
   Fs.denied.push("papers/output/working-draft.txt")
   var chair = restarted()
   expect chair.app.notice.text.contains("output folder is out of date")
-  expect documents_in("output") == taken.last()?.documents
 
   Fs.denied = []
+  expect documents_in("output") == taken.last()?.documents
   expect chair.press(carried).contains("output/kept-1")
   expect documents_in("output/kept-1") == taken.last()?.documents
 }
@@ -533,7 +527,7 @@ test "documents that can't be read aren't overwritten, and are kept once they ca
 // The lock is on the folder, so it doesn't keep out a copy that's started after that was replaced.
 test "one copy of the program doesn't erase another's vote" {
   var first = Chair()
-  _ = first.press(open)
+  _ = first.press(open_meeting)
   var second = restarted()
   _ = second.press(carried)
   expect first.press("t\r").contains("Quit and start again")
@@ -542,46 +536,56 @@ test "one copy of the program doesn't erase another's vote" {
 
 test "documents that an undo couldn't rewrite stop no later step, and aren't kept" {
   var chair = Chair()
-  _ = chair.press(open + carried)
+  _ = chair.press(open_meeting + carried)
   Fs.failing_changes = [each(0..30)]
   _ = chair.press("uy" + escape)
   Fs.failing_changes = []
-  expect chair.press("t\r").contains("Attendance was taken")
-    and not io.exists("papers/output/kept-1")
+  expect chair.press("t\r").contains("Attendance was taken") and not exists("output/kept-1")
 }
 
 test "a document that arrives and can't be read isn't overwritten" {
   var chair = Chair()
-  _ = chair.press(open)
-  io.save("papers/output/charter.txt", "# Theirs")
+  _ = chair.press(open_meeting)
+  write("output/charter.txt", "# Theirs")
   Fs.read.answer_next(:failed(:denied))
   _ = chair.press("t\r")
-  expect documents_in("output/kept-1")[0] == "# Theirs".bytes
+  expect saved("output/kept-1/charter.txt") == "# Theirs"
 }
 
 const steps: [Str] = ["t\r", "jy", "uy"]
 
-// Each of `ages` picks the backup that a file comes from, or loses the file, or leaves it alone.
+// The age picks the backup that a file is to come from, or loses the file, or leaves it alone.
+fn backup_or_loss(taken: [Backup], age: u8, name: Str) -> Backup? {
+  if age % 12 == taken.size { remove(name) }
+  taken.get(age % 12)
+}
+
 test "whatever arrives in a meeting, a step is refused just if it would lose a decision" (
   stage: u8,
-  ages: [u8; 4],
+  document_ages: [u8; 3],
+  record_age: u8,
   step: u8,
 ) {
   taken = backups()
   own = taken[stage % 6]
-  io.save("papers/record.json", own.record)
+  write("record.json", own.record)
   io.remove_tree("papers/output")
   var chair = restarted(), would_lose = false
-  for at, name in document_names.map(name => "output/{name}") + ["record.json"] {
-    if ages[at] % 12 == taken.size { _ = Fs.files.swap_remove("papers/{name}") }
-    other = taken.get(ages[at] % 12) else continue
-    contents = if at == 3 { other.record } else { other.documents[at] else panic("it was written") }
-    Fs.files["papers/{name}"] = contents
-    would_lose = would_lose or match at {
-      0 => contents.contains("##") and contents != own.documents[0]
-      2 => not own.drafts.has(contents)
-      else => other.documents[1] is some(told) and own.documents[1]?.starts_with(told) != true
+  for document in Document.all {
+    name = "output/{document.file}"
+    other = backup_or_loss(taken, document_ages[Int(document)], name) else continue
+    text = other.documents[document]
+    write(name, text)
+    would_lose = would_lose or match document {
+      :charter => text.contains("##") and text != own.documents[:charter]
+      :working_draft => not own.drafts.has(text)
+      :minutes => not own.documents[:minutes].starts_with(text)
     }
+  }
+
+  if backup_or_loss(taken, record_age, "record.json") is some(other) {
+    write("record.json", other.record)
+    would_lose = would_lose or not own.documents[:minutes].starts_with(other.documents[:minutes])
   }
 
   (files, held) = (copy Fs.files, copy chair.app.held)
@@ -590,7 +594,7 @@ test "whatever arrives in a meeting, a step is refused just if it would lose a d
   if would_lose {
     expect Fs.files == files
   } else {
-    expect restarted().app.held == chair.app.held and not io.exists("papers/output/kept-1")
+    expect restarted().app.held == chair.app.held and not exists("output/kept-1")
   }
 }
 
@@ -598,9 +602,9 @@ test "however two copies take turns, all that either has announced stays in the 
   turns: [(Bool, u8)],
 ) {
   var first = Chair()
-  _ = first.press(open)
+  _ = first.press(open_meeting)
   var chairs: List<Chair> = [first, restarted()]
-  keys: [Str] = [open, carried, "\rnnnnnnnnn\r", "cy", "p", "wy", "t\r", "jy"]
+  keys: [Str] = [open_meeting, carried, "\rnnnnnnnnn\r", "cy", "p", "wy", "t\r", "jy"]
   for (is_second, choice) in turns.first_items(15) {
     edit chair = chairs[if is_second { 1 } else { 0 }]
     if keys.get(choice % 10) is some(typed) { _ = chair.press(typed) } else { chair = restarted() }
@@ -614,18 +618,17 @@ test "however two copies take turns, all that either has announced stays in the 
 
 test "a new title before the first meeting is no cause for a warning" {
   _ = Chair()
-  edit_paper("draft.txt", "Driftwood", "Flotsam")
+  edit_file("draft.txt", "Driftwood", "Flotsam")
   expect restarted().app.notice.text == "" and saved_minutes().contains("Flotsam")
 }
 
 test "a later reading's proposal isn't received, and stops no meeting from opening" {
   _ = Chair()
-  edit_paper("proposals.txt", "## A1:", "## B1: Later\nreading: 2\nremoves: Nine\n## A1:")
+  edit_file("proposals.txt", "## A1:", "## B1: Later\nreading: 2\nremoves: Nine\n## A1:")
   var chair = restarted()
-  expect chair.press(open).contains("Received 13 proposals.")
-  expect chair.press("jy" + open).contains("Meeting 2 was called to order")
-  expect not saved_minutes().contains("B1")
-    and not io.read_text("papers/record.json").contains("B1")
+  expect chair.press(open_meeting).contains("Received 13 proposals.")
+  expect chair.press("jy" + open_meeting).contains("Meeting 2 was called to order")
+  expect not saved_minutes().contains("B1") and not saved("record.json").contains("B1")
 }
 
 const later = "## B1: Later\nreading: 2\namends: Article 2\nstrike: eighteen\ninsert: six\n"
@@ -633,9 +636,9 @@ const later = "## B1: Later\nreading: 2\namends: Article 2\nstrike: eighteen\nin
 // Every proposal of reading 1 is settled, and B1 waits for reading 2.
 fn ready_for_reading(size: (Int, Int) = (80, 24)) -> Chair {
   _ = Chair()
-  io.append_lines("papers/proposals.txt", later)
+  hand_in(later)
   var chair = restarted(today, size)
-  _ = chair.press(open + carried.repeat(10))
+  _ = chair.press(open_meeting + carried.repeat(10))
   chair
 }
 
@@ -648,7 +651,7 @@ test "a further reading is offered once it's in order, and consent whenever ther
   var chair = Chair()
   expect chair.press("r").contains("No meeting is in session.")
   expect chair.help("") == "enter open meeting 1  u undo  q quit"
-  expect chair.help(open)
+  expect chair.help(open_meeting)
     == "enter vote  p postpone  w withdraw  t attendance  j adjourn  c consent  u undo\nq quit"
   expect chair.help(carried.repeat(10))
     == "enter vote  p postpone  t attendance  j adjourn  c consent  r reading 2  u undo\nq quit"
@@ -681,15 +684,15 @@ test "an edit to the proposals stops the motion, even during its roll call" {
   var chair = ready_for_reading()
   before = saved_minutes()
   _ = chair.press(first_keys)
-  edit_paper("proposals.txt", written, corrected)
+  edit_file("proposals.txt", written, corrected)
   expect chair.press(last_keys).contains("The proposals have changed.")
   expect chair.app.mode is :floor and saved_minutes() == before
 }
 
 test "an edit that changes no proposal doesn't stop the motion" {
   var chair = ready_for_reading()
-  edit_paper("proposals.txt", "insert: six", "// A note.\ninsert:\n  six")
-  edit_paper("rules.txt", "quorum:", "quorom:")
+  edit_file("proposals.txt", "insert: six", "// A note.\ninsert:\n  six")
+  edit_file("rules.txt", "quorum:", "quorom:")
   expect chair.press("ryyyyyyyyy\r").contains("▶ B1")
 }
 
@@ -709,9 +712,9 @@ test "whenever proposals are handed in, a charter is adopted only after all that
   events: [Event],
 ) {
   _ = Chair()
-  io.save("papers/proposals.txt", "")
+  write("proposals.txt", "")
   var chair = restarted(), readings = List<Int>(), has_changed = false
-  _ = chair.press(open)
+  _ = chair.press(open_meeting)
   for event in events.first_items(25) {
     (before, was_on_floor) = (copy chair.app.held, chair.app.mode is :floor)
     match event {
@@ -721,13 +724,13 @@ test "whenever proposals are handed in, a charter is adopted only after all that
       :ask => _ = chair.press("c")
       :answer => _ = chair.press("y\r")
       :undo => _ = chair.press("uy")
-      :next_meeting => _ = chair.press("jy" + open)
+      :next_meeting => _ = chair.press("jy" + open_meeting)
       :next_reading => _ = chair.press("ryyyyyyyyy\r")
       :restart => (chair, has_changed) = (restarted(), false)
       :hand_in => {
         brief = "P{readings.size}; reading: {before.reading()}; amends: Preamble; append: More."
         readings.push(before.reading())
-        io.append_lines("papers/proposals.txt", proposals_text([brief]))
+        hand_in(proposals_text([brief]))
         has_changed = true
       }
     }
@@ -763,14 +766,14 @@ test "whatever keys are pressed around a further reading, a restart finds the sa
   choices: [u8],
 ) {
   _ = Chair()
-  io.save("papers/proposals.txt", proposals_text([
+  write("proposals.txt", proposals_text([
     "C; reading: 3; amends: Article 2; strike: six; insert: ten",
     "B; reading: 2; amends: Article 2; strike: one; insert: six",
     "A; amends: Article 2; strike: two; insert: one",
   ]))
 
   var chair = restarted(), closed = ""
-  _ = chair.press(open)
+  _ = chair.press(open_meeting)
   keys: [Str] = ["ryyyyyyyyy\r", "ryyyyyyyyy\r", "rnnnnnnnnn\r", "rxxxxxyyyy\r", "r", "uy"]
   for choice in choices.first_items(20) {
     _ = chair.press(
@@ -792,7 +795,7 @@ test "whatever keys are pressed around a further reading, a restart finds the sa
 
 test "consent is asked on the question, whatever was on show, and no key moves off it" {
   var chair = Chair()
-  asked = chair.press(open + down.repeat(2) + "c")
+  asked = chair.press(open_meeting + down.repeat(2) + "c")
   expect asked.ends_with(
     "Adopt A12 (Count more than code) by unanimous consent?\ny consent  n cancel"
   )
@@ -803,7 +806,7 @@ test "consent is asked on the question, whatever was on show, and no key moves o
 
 test "the charter can be paged while consent is asked" {
   var chair = Chair()
-  expect chair.press(open + "cy".repeat(10) + "c")
+  expect chair.press(open_meeting + "cy".repeat(10) + "c")
     .contains("Adopt the charter as a whole by unanimous consent?")
   top = chair.wording("")
   expect not top.contains("Article 6") and chair.wording(page_down.repeat(4)).contains("Article 6")
@@ -814,16 +817,16 @@ test "the charter can be paged while consent is asked" {
 test "consent is refused with the reason, and a y after it does nothing" {
   (keys, reason) = each(
     ("", "No meeting is in session."),
-    (open + "jy", "No meeting is in session."),
+    (open_meeting + "jy", "No meeting is in session."),
     ("\ryyyy\r", "There's no quorum"),
-    (open + "\rxxxxxyyyy\r", "There's no quorum"),
+    (open_meeting + "\rxxxxxyyyy\r", "There's no quorum"),
     ("\ryyyyy\r", "Consent can't adopt this with 5 present"),
-    (open + carried.repeat(10) + "p", "No more questions can be put"),
-    (open + carried.repeat(11), "No more questions can be put"),
-    (open + carried.repeat(10) + "\rnnnnnnnnn\r", "Press r to call the roll"),
+    (open_meeting + carried.repeat(10) + "p", "No more questions can be put"),
+    (open_meeting + carried.repeat(11), "No more questions can be put"),
+    (open_meeting + carried.repeat(10) + "\rnnnnnnnnn\r", "Press r to call the roll"),
   )
   _ = Chair()
-  edit_paper("rules.txt", "amendments: more than 1/2", "amendments: at least 2/3 of all members")
+  edit_file("rules.txt", "amendments: more than 1/2", "amendments: at least 2/3 of all members")
   var chair = restarted()
   _ = chair.press(keys)
   before = (copy chair.app.held, documents_in("output"))
@@ -833,7 +836,7 @@ test "consent is refused with the reason, and a y after it does nothing" {
 
 test "a consent that can't be saved isn't announced, and can be recorded later" {
   var chair = Chair()
-  _ = chair.press(open + "c")
+  _ = chair.press(open_meeting + "c")
   Fs.free_bytes = 0
   screen = chair.press("y")
   expect screen.contains("Not recorded") and not screen.contains("was adopted")
@@ -848,7 +851,7 @@ test "consent does what a roll call would, and the minutes tell which each was" 
   puttings: [Putting; 14],
 ) {
   var chair = Chair(), told = List<Text>()
-  _ = chair.press(open)
+  _ = chair.press(open_meeting)
   var by_roll_calls = copy chair.app.held
   for putting in puttings {
     plan = by_roll_calls.business.agenda
@@ -873,8 +876,7 @@ test "consent does what a roll call would, and the minutes tell which each was" 
       expect standing == due or (standing, due) is (:adopted(:by_consent(_)), :adopted(_))
     }
 
-    expect io.read_text("papers/output/working-draft.txt")
-      == documents.working_draft(by_roll_calls.business)
+    expect saved_working_draft() == documents.working_draft(by_roll_calls.business)
   }
 
   expect saved_charter() == documents.charter(by_roll_calls.business)
