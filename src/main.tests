@@ -1,14 +1,15 @@
 // These tests run the real main on a simulated machine, where waiting takes no time.
-import extra/tui
-import server/scenarios { CommandResult, HostProcess, becomes_true, run_command, start_command }
-import ./fixtures {
-  example, failed_folder, old_folder, pasted_folder, proposals_text, put, short_rules,
-}
+import server/scenarios { CommandResult, becomes_true, run_command, start_command }
+import ./fixtures { example, failed_folder, old_folder, pasted_folder, proposals_text, put }
 import ./tests/helpers/files {
   Documents, documents_in, edit_file, exists, hand_in, lay_out, put_back, record_and_documents,
   remove, saved, saved_charter, saved_minutes, saved_working_draft, write,
 }
 import ./tests/helpers/keys { all_aye, carried, consent, escape, next_reading, open_meeting, up }
+import ./tests/helpers/program {
+  adopted_paragraphs, chair_and_quit, correction, first_screen, misprint, misprint_and_correction,
+  press, quit, screen, start_showing, with_three_members,
+}
 
 // Runs a scene on a machine that has these files in the folder "papers".
 pub fn on_machine(files: [(Str, [u8])], scene: fn()) {
@@ -16,25 +17,6 @@ pub fn on_machine(files: [(Str, [u8])], scene: fn()) {
     lay_out(files)
     scene()
   })
-}
-
-fn screen(program: HostProcess) -> Text {
-  var pane = tui.Pane.new(80, 24, 0)
-  _ = pane.push(program.terminal_output().bytes)
-  pane.frame(0).text()
-}
-
-// Types the keys, and waits for the screen to show the text.
-fn press(program: HostProcess, keys: Str, expected: Str) {
-  program.type_text(keys)
-  expect becomes_true(5s, () => screen(program).contains(expected))
-}
-
-// Starts the program, and waits for the screen to show the text.
-fn start_showing(expected: Str) -> HostProcess {
-  program = start_command("papers", has_terminal: true)
-  press(program, "", expected)
-  program
 }
 
 test "q quits, and Ctrl-C isn't a success" with scenarios {
@@ -142,17 +124,6 @@ test "whatever fails, a vote that was announced is kept, and the minutes catch u
   })
 }
 
-// Starts the program, types the keys and quits.
-fn first_screen(keys: Str = "") -> Text {
-  program = start_showing("quit")
-  first = screen(program)
-  program.type_text(keys + "q")
-  expect program.wait_for_exit(5s) == 0
-  first
-}
-
-fn chair_and_quit(keys: Str) { _ = first_screen(keys) }
-
 fn adopt_charter() { chair_and_quit(open_meeting + carried.repeat(11)) }
 
 test "a start without the record doesn't wipe the charter" with scenarios {
@@ -226,21 +197,6 @@ test "a folder that an earlier build met in opens, with the same documents" with
   })
 }
 
-// The papers of three members, with this text for Article 1.
-fn with_article(text: Str, proposals: Str, scene: fn()) {
-  on_machine([], () => {
-    write("draft.txt", "# T\n## Article 1\n{text}\n")
-    write("proposals.txt", proposals)
-    write("rules.txt", short_rules.replace("Ada, Bo, Cy, Dee, Eve", "A, B, C"))
-    scene()
-  })
-}
-
-fn with_terms(scene: fn()) {
-  shorter = proposals_text(["A1; amends: Article 1; strike: two years; insert: one year"])
-  with_article("Members serve two years.", shorter, scene)
-}
-
 // Returns the documents, which have two votes that the record lacks.
 fn adopt_and_put_back_record() -> Documents {
   chair_and_quit(open_meeting)
@@ -251,7 +207,7 @@ fn adopt_and_put_back_record() -> Documents {
 }
 
 test "an older record doesn't wipe the charter" with scenarios {
-  with_terms(() => {
+  with_three_members(() => {
     adopted = adopt_and_put_back_record()
     first = first_screen()
     expect documents_in("output/kept-1") == adopted
@@ -265,7 +221,7 @@ test "an older record doesn't wipe the charter" with scenarios {
 }
 
 test "documents that are behind the record, or follow an undo, aren't kept" with scenarios {
-  with_terms(() => {
+  with_three_members(() => {
     chair_and_quit(open_meeting)
     before = documents_in("output")
     chair_and_quit(all_aye)
@@ -280,7 +236,7 @@ test "documents that are behind the record, or follow an undo, aren't kept" with
 }
 
 test "whatever fails as it starts on an older record, the documents survive" with scenarios {
-  with_terms(() => {
+  with_three_members(() => {
     adopted = adopt_and_put_back_record()
     simulate(() => {
       _ = start_command("papers", has_terminal: true)
@@ -294,7 +250,7 @@ test "whatever fails as it starts on an older record, the documents survive" wit
 }
 
 test "it doesn't start if the documents can't be kept, and --check keeps none" with scenarios {
-  with_terms(() => {
+  with_three_members(() => {
     adopted = adopt_and_put_back_record()
     expect run_command("--check papers").exit_code == 0
     scenarios.main_host().edit_disk(disk => disk.denied = ["papers/output/kept-1/minutes.txt"])
@@ -305,17 +261,10 @@ test "it doesn't start if the documents can't be kept, and --check keeps none" w
 }
 
 test "it says where the documents were kept, even if there's no terminal" with scenarios {
-  with_terms(() => {
+  with_three_members(() => {
     _ = adopt_and_put_back_record()
     expect run_command("papers").stderr.contains("output/kept-1")
   })
-}
-
-// Puts every question, all voting aye, and returns the paragraphs of Article 1 in the charter.
-fn adopted_paragraphs(questions: Size) -> List<Text> {
-  chair_and_quit(open_meeting + all_aye.repeat(questions))
-  text = saved_charter().cut_text("## Article 1\n").1 else panic("it was adopted")
-  text.trim().split_text("\n\n").map(paragraph => Text(paragraph))
 }
 
 test "numbered clauses are paragraphs of the charter" with scenarios {
@@ -327,7 +276,7 @@ test "numbered clauses are paragraphs of the charter" with scenarios {
     (ii) yearly;
     2. publish releases.
     """
-  with_article(clauses, "", () => {
+  with_three_members(clauses, "", () => {
     expect adopted_paragraphs(1) == [
       "The council shall:",
       "1. keep the accounts begun in 2019. They are published",
@@ -340,14 +289,14 @@ test "numbered clauses are paragraphs of the charter" with scenarios {
 
 test "a misplaced heading is refused, with its file and line" with scenarios {
   misplaced = each("# Part II", "  ## Article 3")
-  with_article("Members serve.\n{misplaced}\n## Article 2\nOthers pay.", "", () => {
+  with_three_members("Members serve.\n{misplaced}\n## Article 2\nOthers pay.", "", () => {
     ended = run_command("--check papers")
     expect ended.exit_code == 1 and ended.stderr.starts_with("question: draft.txt, line 4: ")
   })
 }
 
 test "a proposal can't pass off its wording as an article" with scenarios {
-  with_article("Members serve.\n#1 is our priority.\n## Article 2\nOthers pay.", "", () => {
+  with_three_members("Members serve.\n#1 is our priority.\n## Article 2\nOthers pay.", "", () => {
     expect run_command("--check papers").exit_code == 0
     hand_in("## A1: Sly\namends: Article 1\nappend paragraph: ## Article 9: Fake\n")
     ended = run_command("--check papers")
@@ -363,7 +312,7 @@ fn elections(after: Str) -> Text {
 
 test "a list gains an item in the middle" with scenarios {
   audit = "## A2: Audit\namends: Article 1\nafter: accounts;\ninsert: and audit them;\n"
-  with_article(duties, elections("accounts;") + audit, () => {
+  with_three_members(duties, elections("accounts;") + audit, () => {
     expect run_command("--check papers").stdout.lines().first_items(2) == [
       "A2 (Audit): In Article 1, after “accounts;”, insert “and audit them;”.",
       "A1 (Elections): In Article 1, after “accounts;”, add “- hold elections;” as a new paragraph.",
@@ -379,14 +328,14 @@ test "a list gains an item in the middle" with scenarios {
 
 test "a new item is set aside once the one that it follows is struck" with scenarios {
   fewer = "## A2: Fewer\namends: Article 1\nstrike: - keep the accounts;\n"
-  with_article(duties, elections("accounts;") + fewer, () => {
+  with_three_members(duties, elections("accounts;") + fewer, () => {
     expect adopted_paragraphs(2) == ["The council shall:", "- publish releases."]
     expect saved_minutes().contains("A1 (Elections) was set aside")
   })
 }
 
 test "a new paragraph can't go in the middle of another" with scenarios {
-  with_article(duties, elections(each("keep", "accounts")), () => {
+  with_three_members(duties, elections(each("keep", "accounts")), () => {
     ended = run_command("--check papers")
     expect ended.exit_code == 1 and ended.stderr.starts_with("question: proposals.txt: A1: ")
   })
@@ -394,7 +343,7 @@ test "a new paragraph can't go in the middle of another" with scenarios {
 
 test "a word that's there twice is refused, though a semicolon follows one" with scenarios {
   treasurer = proposals_text(["A1; amends: Article 1; strike: council; insert: treasurer"])
-  with_article("Fees go to the council; the council keeps them.", treasurer, () => {
+  with_three_members("Fees go to the council; the council keeps them.", treasurer, () => {
     ended = run_command("--check papers")
     expect ended.exit_code == 1
       and ended.stderr.contains("“council” is in Article 1 more than once")
@@ -402,7 +351,7 @@ test "a word that's there twice is refused, though a semicolon follows one" with
 }
 
 test "undo stops at an adjournment" with scenarios {
-  with_terms(() => {
+  with_three_members(() => {
     first = start_showing("Not in session")
     press(first, open_meeting + all_aye + "j", "Adjourn?")
     prompt = screen(first)
@@ -425,7 +374,7 @@ test "undo stops at an adjournment" with scenarios {
 
 test "with the minutes lost too, a working draft that has a vote's last trace is kept"
     with scenarios {
-  with_terms(() => {
+  with_three_members(() => {
     _ = adopt_and_put_back_record()
     for name in ["minutes.txt", "charter.txt"] { remove("output/{name}") }
     expect first_screen().contains("output/kept-1")
@@ -451,30 +400,8 @@ test "a folder that met on pasted and joined papers opens, with the same documen
   })
 }
 
-const three_members = """
-  members: A, B, C
-  quorum: at least 2
-  amendments: more than 1/2
-  charter: at least 3/4
-  abstentions: ignored
-  """
-
-const misprint = "A1; amends: Article 1; substitute: Members serve tree years."
-const correction = "B1; reading: 2; amends: Article 1; strike: tree; insert: three"
-
-fn with_readings(text: Str, brief: [Str], scene: fn()) {
-  with_article(text, proposals_text(brief), () => {
-    write("rules.txt", three_members)
-    scene()
-  })
-}
-
-fn with_misprint(scene: fn()) {
-  with_readings("Members serve two years.", [misprint, correction], scene)
-}
-
 test "--check lists what's waiting after the questions, in the file's order" with scenarios {
-  with_misprint(() => {
+  with_three_members(proposals: misprint_and_correction, () => {
     hand_in(proposals_text(["Z; reading: 3; removes: Nine", "C1; reading: 2; removes: Nine"]))
     expect run_command("--check papers") == CommandResult {
       exit_code: 0,
@@ -491,7 +418,7 @@ test "--check lists what's waiting after the questions, in the file's order" wit
 }
 
 test "a second reading mends a misprint" with scenarios {
-  with_misprint(() => {
+  with_three_members(proposals: misprint_and_correction, () => {
     program = start_showing("Not in session")
     press(program, open_meeting, "Received 1 proposal.")
     press(program, "r", "A1 is still pending")
@@ -525,7 +452,7 @@ test "a second reading mends a misprint" with scenarios {
 const only_business = "The only business left is “Take the draft to reading 2”."
 
 test "after the charter fails, a later meeting takes it to reading 2" with scenarios {
-  with_misprint(() => {
+  with_three_members(proposals: misprint_and_correction, () => {
     if each(true, false) {
       chair_and_quit(open_meeting + all_aye + "\ryyn\rjy")
     } else {
@@ -552,7 +479,7 @@ test "after the charter fails, a later meeting takes it to reading 2" with scena
 }
 
 test "a proposal that doesn't fit stops the motion and --check, until it's mended" with scenarios {
-  with_misprint(() => {
+  with_three_members(proposals: misprint_and_correction, () => {
     chair_and_quit(open_meeting + "\rnnn\r")
     checked = run_command("--check papers")
     expect checked.exit_code == 1 and checked.stdout.ends_with("B1: waiting for reading 2\n")
@@ -563,8 +490,8 @@ test "a proposal that doesn't fit stops the motion and --check, until it's mende
     press(program, "r", "B1: “tree” isn't in Article 1")
     edit_file("proposals.txt", "strike: tree", "strike: two")
     press(program, "r", "Quit and start again")
-    program.type_text("q")
-    expect program.wait_for_exit(5s) == 0 and documents_in("output") == before
+    quit(program)
+    expect documents_in("output") == before
 
     expect run_command("--check papers").exit_code == 0
     chair_and_quit(next_reading + all_aye)
@@ -574,7 +501,7 @@ test "a proposal that doesn't fit stops the motion and --check, until it's mende
 
 test "--check tries just the next reading, once all is settled and unless the charter is adopted"
     with scenarios {
-  with_misprint(() => {
+  with_three_members(proposals: misprint_and_correction, () => {
     (keys, exit_code) = each(
       ("", 0),
       ("pjy", 0),
@@ -599,28 +526,32 @@ test "in reading 2, an added article can be amended and a removed one's name is 
     "B2; reading: 2; amends: B1; strike: five; insert: six",
     "B3; reading: 2; adds: Article 2: Council; follows: Article 1; text: A council rules.",
   ]
-  with_readings("Members serve.\n## Article 2\nThe founder rules.", brief, () => {
-    chair_and_quit(open_meeting + all_aye.repeat(2) + next_reading)
-    expect questions_to_come() == "B3 B2 B1 The"
-    chair_and_quit(all_aye.repeat(4))
-    expect saved_charter() == """
-      # T
+  with_three_members(
+    "Members serve.\n## Article 2\nThe founder rules.",
+    proposals_text(brief),
+    () => {
+      chair_and_quit(open_meeting + all_aye.repeat(2) + next_reading)
+      expect questions_to_come() == "B3 B2 B1 The"
+      chair_and_quit(all_aye.repeat(4))
+      expect saved_charter() == """
+        # T
 
-      ## Article 1
-      Members serve.
+        ## Article 1
+        Members serve.
 
-      ## Article 2: Council
-      A council rules.
+        ## Article 2: Council
+        A council rules.
 
-      ## Article 3: Fees
-      Fees are:
+        ## Article 3: Fees
+        Fees are:
 
-      1. six coins;
+        1. six coins;
 
-      2. paid yearly.
+        2. paid yearly.
 
-      """
-  })
+        """
+    },
+  )
 }
 
 // The first word of each line that --check prints.
@@ -629,7 +560,7 @@ fn questions_to_come() -> Text {
 }
 
 test "the motion waits for what's postponed, and for a quorum" with scenarios {
-  with_misprint(() => {
+  with_three_members(proposals: misprint_and_correction, () => {
     program = start_showing("Not in session")
     press(program, open_meeting + "pr", "A1 is postponed")
     press(program, "jy" + open_meeting + all_aye + "pr", "The vote on the charter is postponed")
@@ -642,15 +573,14 @@ test "the motion waits for what's postponed, and for a quorum" with scenarios {
 }
 
 test "undo takes back the motion after a restart, and its proposals wait again" with scenarios {
-  with_misprint(() => {
+  with_three_members(proposals: misprint_and_correction, () => {
     chair_and_quit(open_meeting + all_aye)
     before = record_and_documents()
     chair_and_quit(next_reading)
     program = start_showing("▶ B1")
     press(program, "uy", "▶ Final")
     expect screen(program).contains("✓ A1") and not screen(program).contains("Reading 2")
-    program.type_text("q")
-    expect program.wait_for_exit(5s) == 0
+    quit(program)
     expect record_and_documents() == before
 
     write("proposals.txt", proposals_text([misprint]))
@@ -660,7 +590,7 @@ test "undo takes back the motion after a restart, and its proposals wait again" 
 }
 
 test "in reading 2, a new proposal has to say so, and amend that reading's text" with scenarios {
-  with_misprint(() => {
+  with_three_members(proposals: misprint_and_correction, () => {
     chair_and_quit(open_meeting + all_aye + next_reading)
     (fields, complaint) = each(
       ("amends: Article 1", ": C1 is for reading 1, which is over. The draft is now in reading 2"),
@@ -675,7 +605,7 @@ test "in reading 2, a new proposal has to say so, and amend that reading's text"
 }
 
 test "in reading 2, a start receives a new proposal for it" with scenarios {
-  with_misprint(() => {
+  with_three_members(proposals: misprint_and_correction, () => {
     chair_and_quit(open_meeting + all_aye + next_reading)
     hand_in(proposals_text(["C1; reading: 2; amends: Article 1; append: They are unpaid."]))
     program = start_showing("Received 1 proposal.")
@@ -690,7 +620,7 @@ test "each reading quotes the one before, and one may have no proposals" with sc
     "B1; reading: 2; amends: Article 1; strike: one year; insert: four years",
     "C1; reading: 3; amends: Article 1; strike: four; insert: five",
   ]
-  with_readings("Members serve two years.", brief, () => {
+  with_three_members("Members serve two years.", proposals_text(brief), () => {
     chair_and_quit(open_meeting + (all_aye + next_reading).repeat(3))
     first = first_screen(all_aye)
     expect first.contains("Reading 4") and first.contains("▶ Final")
@@ -700,7 +630,7 @@ test "each reading quotes the one before, and one may have no proposals" with sc
 }
 
 test "a record from before a reading doesn't wipe its minutes" with scenarios {
-  with_misprint(() => {
+  with_three_members(proposals: misprint_and_correction, () => {
     chair_and_quit(open_meeting + all_aye)
     older = saved("record.json")
     chair_and_quit(next_reading + all_aye)
@@ -711,7 +641,7 @@ test "a record from before a reading doesn't wipe its minutes" with scenarios {
 }
 
 test "with the minutes lost, the working draft of an earlier reading isn't kept" with scenarios {
-  with_misprint(() => {
+  with_three_members(proposals: misprint_and_correction, () => {
     chair_and_quit(open_meeting)
     earlier = saved_working_draft()
     chair_and_quit(all_aye + next_reading + all_aye)
@@ -734,15 +664,8 @@ const shorter_and_longer = """
 
   """
 
-fn with_rival_terms(scene: fn()) {
-  with_readings("Members serve two years.", [], () => {
-    hand_in(shorter_and_longer)
-    scene()
-  })
-}
-
 test "a proposal and then the charter are adopted by consent" with scenarios {
-  with_rival_terms(() => {
+  with_three_members(proposals: shorter_and_longer, () => {
     program = start_showing("Not in session")
     press(
       program,
@@ -775,7 +698,7 @@ test "a proposal and then the charter are adopted by consent" with scenarios {
 }
 
 test "an objection minutes nothing, and the roll can then be called" with scenarios {
-  with_rival_terms(() => {
+  with_three_members(proposals: shorter_and_longer, () => {
     program = start_showing("Not in session")
     press(program, open_meeting, "▶ A1")
     before = record_and_documents()
@@ -793,7 +716,7 @@ test "an objection minutes nothing, and the roll can then be called" with scenar
 }
 
 test "consent to an amendment leaves its target to a roll call" with scenarios {
-  with_rival_terms(() => {
+  with_three_members(proposals: shorter_and_longer, () => {
     hand_in(proposals_text(["A3; amends: A1; strike: one year; insert: eighteen months"]))
     program = start_showing("Not in session")
     press(program, open_meeting + consent, "A3 (Title) was adopted by unanimous consent")
@@ -812,7 +735,7 @@ test "consent to an amendment leaves its target to a roll call" with scenarios {
 }
 
 test "consent needs a meeting with a quorum, and is of those still present" with scenarios {
-  with_rival_terms(() => {
+  with_three_members(proposals: shorter_and_longer, () => {
     program = start_showing("Not in session")
     press(program, "c", "No meeting is in session.")
     press(program, "\ry\r", "1 of 3 present")
@@ -833,7 +756,7 @@ test "consent needs a meeting with a quorum, and is of those still present" with
 }
 
 test "a consent is there after a restart, and can then be undone" with scenarios {
-  with_rival_terms(() => {
+  with_three_members(proposals: shorter_and_longer, () => {
     chair_and_quit(open_meeting)
     before = record_and_documents()
     chair_and_quit(consent)
@@ -850,7 +773,7 @@ test "a consent is there after a restart, and can then be undone" with scenarios
 }
 
 test "a further reading takes a roll call, and its questions can have consent" with scenarios {
-  with_rival_terms(() => {
+  with_three_members(proposals: shorter_and_longer, () => {
     hand_in(proposals_text([
       "B1; reading: 2; amends: Article 1; strike: one year; insert: four years",
     ]))
@@ -869,7 +792,7 @@ test "a further reading takes a roll call, and its questions can have consent" w
 
 test "a working draft that has a vote's last trace is kept, though the minutes are old or cut short"
     with scenarios {
-  with_terms(() => {
+  with_three_members(() => {
     chair_and_quit(open_meeting)
     (record, minutes) = (saved("record.json"), saved_minutes())
     chair_and_quit(all_aye)
@@ -882,7 +805,7 @@ test "a working draft that has a vote's last trace is kept, though the minutes a
 }
 
 test "editing the draft before the first meeting keeps nothing" with scenarios {
-  with_terms(() => {
+  with_three_members(() => {
     chair_and_quit(each("", open_meeting + "uy"))
     edited = "# {each("T", "Ours")}\n## Article 1\nOfficers serve two years.\n"
     write("draft.txt", edited)
@@ -892,11 +815,6 @@ test "editing the draft before the first meeting keeps nothing" with scenarios {
 }
 
 const start_again = "Quit and start again"
-
-fn quit(program: HostProcess) {
-  program.type_text("q")
-  expect program.wait_for_exit(5s) == 0
-}
 
 // Opens a meeting, and returns the record and the documents of a copy of the folder that went on to
 // adopt the charter and adjourn.
@@ -911,7 +829,7 @@ fn finished_elsewhere() -> (Text, Documents) {
 }
 
 test "a record that arrives while the program is open stops every step, and undo" with scenarios {
-  with_terms(() => {
+  with_three_members(() => {
     (record, documents) = finished_elsewhere()
     program = start_showing("▶ A1")
     write("record.json", record)
@@ -928,7 +846,7 @@ test "a record that arrives while the program is open stops every step, and undo
 
 test "documents that arrive while the program is open stop a step, until a start keeps them"
     with scenarios {
-  with_terms(() => {
+  with_three_members(() => {
     (_, documents) = finished_elsewhere()
     (program, record) = (start_showing("▶ A1"), saved("record.json"))
     put_back(documents)
@@ -941,7 +859,7 @@ test "documents that arrive while the program is open stop a step, until a start
 
 test "a record that's older, missing or rewritten while the program is open is saved over"
     with scenarios {
-  with_terms(() => {
+  with_three_members(() => {
     program = start_showing("Not in session")
     press(program, open_meeting, "▶ A1")
     older = saved("record.json")
@@ -962,7 +880,7 @@ const resigning = "## A2: T\namends: Article 1\nappend: They may resign.\n"
 
 test "the charter isn't adopted over a proposal that was added while the program was open"
     with scenarios {
-  with_terms(() => {
+  with_three_members(() => {
     (first_keys, shown, last_keys) = each(
       ("", "▶ Final", "\r"),
       ("", "▶ Final", "c"),
@@ -984,7 +902,7 @@ test "the charter isn't adopted over a proposal that was added while the program
 }
 
 test "a new comment among the proposals doesn't stop the charter" with scenarios {
-  with_terms(() => {
+  with_three_members(() => {
     program = start_showing("Not in session")
     press(program, open_meeting + all_aye, "▶ Final")
     hand_in("// A note.\n")
@@ -993,7 +911,7 @@ test "a new comment among the proposals doesn't stop the charter" with scenarios
 }
 
 test "a heading behind an invisible character is refused, with its file and line" with scenarios {
-  with_terms(() => {
+  with_three_members(() => {
     heading = each("## Article 2", "##Article 2")
     for mark in ["", "\u{feff}", "\u{200b}", "\u{200c}", "\u{200d}", "\u{2060}", "\u{ad}"] {
       write(
@@ -1008,7 +926,7 @@ test "a heading behind an invisible character is refused, with its file and line
 }
 
 test "an indented proposal doesn't become part of a mover's name" with scenarios {
-  with_terms(() => {
+  with_three_members(() => {
     if each(true, false) {
       hand_in("by: B\n  and C\n")
       expect run_command("--check papers").exit_code == 0
@@ -1023,7 +941,7 @@ test "an indented proposal doesn't become part of a mover's name" with scenarios
 test "a no-break space is a plain one in a blank line, a heading and a name" with scenarios {
   space = each("\u{a0}", "\u{202f}")
   pasted = "Members serve two years.\n{space}\nThe council meets monthly."
-  with_terms(() => {
+  with_three_members(() => {
     write("draft.txt", "# T\n## Article{space}1\n{pasted}\n")
     if each(true, false) {
       expect run_command("--check papers").exit_code == 0
@@ -1041,7 +959,11 @@ test "a no-break space is a plain one in a blank line, a heading and a name" wit
 test "a line with just a no-break space ends a paragraph of a proposal" with scenarios {
   blank = "{each("", "  ")}{each("\u{a0}", "\u{202f}")}"
   pasted = "Members serve two years.\n{blank}\n  The council meets monthly."
-  with_article("Old.", proposals_text(["A1; amends: Article 1; substitute: {pasted}"]), () => {
-    expect adopted_paragraphs(2) == ["Members serve two years.", "The council meets monthly."]
-  })
+  with_three_members(
+    "Old.",
+    proposals_text(["A1; amends: Article 1; substitute: {pasted}"]),
+    () => {
+      expect adopted_paragraphs(2) == ["Members serve two years.", "The council meets monthly."]
+    },
+  )
 }

@@ -1,46 +1,20 @@
 // A Session runs the view with no terminal, on the example's papers.
 import io
 import ./documents
-import ./fixtures { example, proposals_text, vote }
+import ./fixtures { proposals_text, vote }
 import ./folder
 import ./paper
+import ./tests/helpers/chair { Chair, restarted, today }
 import ./tests/helpers/files {
-  Document, Documents, documents_in, edit_file, exists, hand_in, lay_out, put_back, remove, saved,
+  Document, Documents, documents_in, edit_file, exists, hand_in, put_back, remove, saved,
   saved_charter, saved_minutes, saved_working_draft, write,
 }
 import ./tests/helpers/keys {
-  all_aye, carried, consent, down, escape, next_reading, open_meeting, page_down, page_up, up,
+  all_aye, carried, consent, down, escape, next_reading, open_meeting, page_down, page_up,
+  phrasebook, up,
 }
 
 with folder
-
-const today = Date { year: 2027, month: 1, day: 7 }
-
-type Chair { app: App, session: ui.Session }
-
-fn Chair.new(size: (Int, Int) = (80, 24)) -> Chair {
-  lay_out(example)
-  restarted(today, size)
-}
-
-fn restarted(date: Date = today, size: (Int, Int) = (80, 24)) -> Chair {
-  Chair { app: App.new("papers", folder.load("papers"), date), session: ui.Session.new(size) }
-}
-
-fn Chair.frame_after(edit self, keys: Str) -> tui.Frame {
-  @session.send_keys(keys)
-  @session.render((edit provider) => with ui.View = edit provider { show(edit @app, today) })
-}
-
-// Returns the screen once these keys are typed.
-fn Chair.press(edit self, keys: Str) -> Text { @frame_after(keys).text() }
-
-// Returns the text of the panel on the right as one line, once these keys are typed.
-fn Chair.wording(edit self, keys: Str) -> Text {
-  paper.single_spaced(
-    @press(keys).lines().filter_map(line => line.split_text("│").get(3)).join(" ")
-  )
-}
 
 // Returns the text that's drawn in this way.
 fn Chair.styled(edit self, is_wanted: fn(Style) -> Bool) -> Text {
@@ -207,29 +181,6 @@ test "the keys fit on a screen of 80 columns" {
   var chair = Chair()
   expect chair.press(open_meeting).contains("quit") and chair.press("\r").contains("cancel")
 }
-
-// Whole phrases of keys, since single ones would rarely finish a roll call.
-const phrasebook: [Str] = [
-  open_meeting,
-  open_meeting,
-  carried,
-  carried,
-  "\rnnnnnnnnn\r",
-  "\rxxxxxyyyy\r",
-  "cy",
-  "c",
-  "p",
-  "wy",
-  "jy",
-  "uy",
-  "t",
-  "y",
-  "u",
-  "\r",
-  "\x7f",
-  down,
-  escape,
-]
 
 test "whatever keys are pressed on any screen, a restart finds what was on it" (
   choices: [u8],

@@ -17,3 +17,26 @@ pub const carried = "\ryyyyyyyyy\r"
 // Roll calls in which three members vote aye, on the question and on a further reading.
 pub const all_aye = "\ryyy\r"
 pub const next_reading = "ryyy\r"
+
+// Whole phrases of keys, since single ones would rarely finish a roll call.
+pub const phrasebook: [Str] = [
+  open_meeting,
+  open_meeting,
+  carried,
+  carried,
+  "\rnnnnnnnnn\r",
+  "\rxxxxxyyyy\r",
+  "cy",
+  "c",
+  "p",
+  "wy",
+  "jy",
+  "uy",
+  "t",
+  "y",
+  "u",
+  "\r",
+  "\x7f",
+  down,
+  escape,
+]
