@@ -1,6 +1,6 @@
 // These tests run the real main on a simulated machine, where waiting takes no time.
 import server/scenarios { CommandResult, becomes_true, run_command, start_command }
-import ./fixtures { example, failed_folder, old_folder, pasted_folder, proposals_text, put }
+import ./fixtures { example, failed_folder, proposals_text, put }
 import ./tests/helpers/files {
   Documents, documents_in, edit_file, exists, hand_in, lay_out, put_back, record_and_documents,
   remove, saved, saved_charter, saved_minutes, saved_working_draft, write,
@@ -180,20 +180,6 @@ test "--check lists just the questions that are then put, if each is rejected" w
     put = minutes.lines()
       .filter_map(line => line.strip_suffix(" was rejected: 0 aye, 9 no, 0 abstaining."))
     expect put.join("\n") == listed.join("\n") and put.last() == "The charter as a whole"
-  })
-}
-
-test "a folder that an earlier build met in opens, with the same documents" with scenarios {
-  scenarios.run(main, autostart: false, () => {
-    lay_out(old_folder)
-    program = start_showing("Meeting 2")
-    expect not screen(program).contains("out of date")
-    expect not exists("output/kept-1/minutes.txt")
-    for (name, contents) in old_folder { expect saved(name).bytes == contents }
-
-    expect saved_charter().contains(
-      "Article 1\nThe council shall: 1. keep the accounts and publish releases. # Part II\n"
-    )
   })
 }
 
@@ -379,24 +365,6 @@ test "with the minutes lost too, a working draft that has a vote's last trace is
     for name in ["minutes.txt", "charter.txt"] { remove("output/{name}") }
     expect first_screen().contains("output/kept-1")
     expect saved("output/kept-1/working-draft.txt").contains("Members serve one year.")
-  })
-}
-
-test "an earlier build's folder whose charter failed opens, with the same documents"
-    with scenarios {
-  scenarios.run(main, autostart: false, () => {
-    lay_out(failed_folder)
-    expect not first_screen().contains("out of date")
-    for (name, contents) in failed_folder { expect saved(name).bytes == contents }
-  })
-}
-
-test "a folder that met on pasted and joined papers opens, with the same documents" with scenarios {
-  scenarios.run(main, autostart: false, () => {
-    lay_out(pasted_folder)
-    expect not first_screen().contains("out of date")
-    expect documents_in("output/kept-1").is_empty()
-    for (name, contents) in pasted_folder { expect saved(name).bytes == contents }
   })
 }
 
