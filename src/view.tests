@@ -13,6 +13,7 @@ import ./tests/helpers/keys {
   all_aye, carried, consent, down, escape, next_reading, open_meeting, page_down, page_up,
   phrasebook, up,
 }
+import ./tests/further_readings { later, ready_for_reading }
 
 with folder
 
@@ -573,26 +574,6 @@ test "a new title before the first meeting is no cause for a warning" {
   expect restarted().app.notice.text == "" and saved_minutes().contains("Flotsam")
 }
 
-test "a later reading's proposal isn't received, and stops no meeting from opening" {
-  _ = Chair()
-  edit_file("proposals.txt", "## A1:", "## B1: Later\nreading: 2\nremoves: Nine\n## A1:")
-  var chair = restarted()
-  expect chair.press(open_meeting).contains("Received 13 proposals.")
-  expect chair.press("jy" + open_meeting).contains("Meeting 2 was called to order")
-  expect not saved_minutes().contains("B1") and not saved("record.json").contains("B1")
-}
-
-const later = "## B1: Later\nreading: 2\namends: Article 2\nstrike: eighteen\ninsert: six\n"
-
-// Every proposal of reading 1 is settled, and B1 waits for reading 2.
-fn ready_for_reading(size: (Int, Int) = (80, 24)) -> Chair {
-  _ = Chair()
-  hand_in(later)
-  var chair = restarted(today, size)
-  _ = chair.press(open_meeting + carried.repeat(10))
-  chair
-}
-
 // The lines below the panels and the notice.
 fn Chair.help(edit self, keys: Str) -> Text {
   "enter " + (@press(keys).cut_text("\nenter ").1 else panic("the help begins with Enter"))
@@ -608,25 +589,6 @@ test "a further reading is offered once it's in order, and consent whenever ther
     == "enter vote  p postpone  t attendance  j adjourn  c consent  r reading 2  u undo\nq quit"
   expect chair.help("\rnnnnnnnnn\r")
     == "enter vote  p postpone  t attendance  j adjourn  r reading 2  u undo  q quit"
-}
-
-test "the text on show for the motion is the next reading's, whatever was selected" {
-  var chair = ready_for_reading((120, 50))
-  shown = chair.wording(up + "r")
-  expect shown.starts_with("Take the draft to reading 2")
-  expect chair.press("yyyyynnnn").contains("The ayes have it.")
-  _ = chair.press("\r")
-  minuted = saved_minutes().cut_text("with this text:").1?.cut_text("Received").0 else ""
-  expect shown.cut_text("amendment again. ").1 == paper.single_spaced(minuted.replace("#", ""))
-}
-
-test "the motion's text can be paged, and its roll call has to be finished or canceled" {
-  var chair = ready_for_reading()
-  before = saved_minutes()
-  expect not chair.wording("r").contains("Article 6")
-  expect chair.wording(page_down.repeat(4)).contains("Article 6")
-  expect chair.press("yy\r").contains("Not everyone has answered.")
-  expect chair.press(escape).contains("▶ Final") and saved_minutes() == before
 }
 
 test "an edit to the proposals stops the motion, even during its roll call" {
@@ -711,37 +673,6 @@ test "a reading that can't be saved doesn't begin" {
   expect screen.contains("Not recorded") and not screen.contains("Reading 2")
   Fs.free_bytes = 1 << 30
   expect chair.press("\r").contains("Reading 2") and restarted().app.held == chair.app.held
-}
-
-test "whatever keys are pressed around a further reading, a restart finds the same" (
-  choices: [u8],
-) {
-  _ = Chair()
-  write("proposals.txt", proposals_text([
-    "C; reading: 3; amends: Article 2; strike: six; insert: ten",
-    "B; reading: 2; amends: Article 2; strike: one; insert: six",
-    "A; amends: Article 2; strike: two; insert: one",
-  ]))
-
-  var chair = restarted(), closed = ""
-  _ = chair.press(open_meeting)
-  keys: [Str] = ["ryyyyyyyyy\r", "ryyyyyyyyy\r", "rnnnnnnnnn\r", "rxxxxxyyyy\r", "r", "uy"]
-  for choice in choices.first_items(20) {
-    _ = chair.press(
-      if choice % 2 == 0 {
-        keys[choice / 2 % keys.size]
-      } else {
-        phrasebook[choice / 2 % phrasebook.size]
-      }
-    )
-    expect saved_minutes().starts_with(closed)
-      and not chair.app.notice.text.contains("have changed")
-    if chair.app.held.meeting() is none { closed = saved_minutes() }
-  }
-
-  minuted = saved_minutes()
-  again = restarted().app
-  expect again.held == chair.app.held and not again.notice.is_warning and saved_minutes() == minuted
 }
 
 test "consent is asked on the question, whatever was on show, and no key moves off it" {

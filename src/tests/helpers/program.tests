@@ -72,3 +72,5 @@ pub fn adopted_paragraphs(questions: Size) -> List<Text> {
   text = saved_charter().cut_text("## Article 1\n").1 else panic("it was adopted")
   text.trim().split_text("\n\n").map(paragraph => Text(paragraph))
 }
+
+pub const only_business = "The only business left is “Take the draft to reading 2”."
