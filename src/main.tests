@@ -1,14 +1,14 @@
 // These tests run the real main on a simulated machine, where waiting takes no time.
-import server/scenarios { CommandResult, becomes_true, run_command, start_command }
+import server/scenarios { CommandResult, becomes_true, run_command }
 import ./fixtures { example, proposals_text, put }
 import ./tests/helpers/files {
   Documents, documents_in, exists, hand_in, lay_out, put_back, record_and_documents, remove, saved,
   saved_charter, saved_minutes, saved_working_draft, write,
 }
-import ./tests/helpers/keys { all_aye, carried, consent, escape, next_reading, open_meeting, up }
+import ./tests/helpers/keys { all_aye, carried, consent, escape, open_meeting, up }
 import ./tests/helpers/program {
   adopted_paragraphs, chair_and_quit, first_screen, misprint_and_correction, only_business, press,
-  quit, screen, start_showing, with_three_members,
+  quit, screen, start_again, start_showing, with_three_members,
 }
 
 // Runs a scene on a machine that has these files in the folder "papers".
@@ -124,35 +124,6 @@ test "whatever fails, a vote that was announced is kept, and the minutes catch u
   })
 }
 
-fn adopt_charter() { chair_and_quit(open_meeting + carried.repeat(11)) }
-
-test "a start without the record doesn't wipe the charter" with scenarios {
-  on_machine(example, () => {
-    adopt_charter()
-    remove("record.json")
-    ended = run_command("papers")
-    expect saved_charter().starts_with("# Charter of")
-    expect ended.exit_code == 1 and ended.stderr.contains("record.json is missing")
-  })
-}
-
-const decided: [Str] = ["record.json", "output/minutes.txt", "output/charter.txt"]
-
-test "whichever files are lost, a start leaves what the rest say of our decisions" with scenarios {
-  on_machine(example, () => {
-    adopt_charter()
-    var kept = Map<Text, Text>()
-    for name in decided {
-      if each(true, false) { kept[name] = saved(name) } else { remove(name) }
-    }
-
-    // It gets as far as the terminal if it has the record, or there's nothing to lose.
-    has_loaded = run_command("papers").stderr.contains("can't use the terminal")
-    for name, contents in kept { expect saved(name) == contents }
-    expect has_loaded == (kept.is_empty() or kept.has("record.json"))
-  })
-}
-
 test "--check doesn't list a late proposal that's already moot" with scenarios {
   on_machine(example, () => {
     chair_and_quit(open_meeting + carried.repeat(3))
@@ -180,76 +151,6 @@ test "--check lists just the questions that are then put, if each is rejected" w
     put = minutes.lines()
       .filter_map(line => line.strip_suffix(" was rejected: 0 aye, 9 no, 0 abstaining."))
     expect put.join("\n") == listed.join("\n") and put.last() == "The charter as a whole"
-  })
-}
-
-// Returns the documents, which have two votes that the record lacks.
-fn adopt_and_put_back_record() -> Documents {
-  chair_and_quit(open_meeting)
-  older = saved("record.json")
-  chair_and_quit(all_aye.repeat(2))
-  write("record.json", older)
-  documents_in("output")
-}
-
-test "an older record doesn't wipe the charter" with scenarios {
-  with_three_members(() => {
-    adopted = adopt_and_put_back_record()
-    first = first_screen()
-    expect documents_in("output/kept-1") == adopted
-    expect saved("output/kept-1/charter.txt").contains("Members serve one year.")
-    expect first.contains("output/kept-1") and first.contains("record may be out of date")
-    expect first.contains("▶ A1")
-
-    expect not first_screen().contains("out of date")
-    expect documents_in("output/kept-2").is_empty()
-  })
-}
-
-test "documents that are behind the record, or follow an undo, aren't kept" with scenarios {
-  with_three_members(() => {
-    chair_and_quit(open_meeting)
-    before = documents_in("output")
-    chair_and_quit(all_aye)
-    after = documents_in("output")
-    put_back(before)
-
-    expect not first_screen().contains("out of date") and documents_in("output") == after
-    chair_and_quit("uy")
-    expect not first_screen().contains("out of date") and documents_in("output") == before
-    expect documents_in("output/kept-1").is_empty()
-  })
-}
-
-test "whatever fails as it starts on an older record, the documents survive" with scenarios {
-  with_three_members(() => {
-    adopted = adopt_and_put_back_record()
-    simulate(() => {
-      _ = start_command("papers", has_terminal: true)
-      scenarios.wait(1s)
-    })
-
-    scenarios.power_loss()
-    chair_and_quit("")
-    expect documents_in("output/kept-1") == adopted or documents_in("output/kept-2") == adopted
-  })
-}
-
-test "it doesn't start if the documents can't be kept, and --check keeps none" with scenarios {
-  with_three_members(() => {
-    adopted = adopt_and_put_back_record()
-    expect run_command("--check papers").exit_code == 0
-    scenarios.main_host().edit_disk(disk => disk.denied = ["papers/output/kept-1/minutes.txt"])
-    ended = run_command("papers", has_terminal: true)
-    expect ended.exit_code == 1 and ended.stderr.contains("can't be copied")
-    expect documents_in("output") == adopted and documents_in("output/kept-1").is_empty()
-  })
-}
-
-test "it says where the documents were kept, even if there's no terminal" with scenarios {
-  with_three_members(() => {
-    _ = adopt_and_put_back_record()
-    expect run_command("papers").stderr.contains("output/kept-1")
   })
 }
 
@@ -358,16 +259,6 @@ test "undo stops at an adjournment" with scenarios {
   })
 }
 
-test "with the minutes lost too, a working draft that has a vote's last trace is kept"
-    with scenarios {
-  with_three_members(() => {
-    _ = adopt_and_put_back_record()
-    for name in ["minutes.txt", "charter.txt"] { remove("output/{name}") }
-    expect first_screen().contains("output/kept-1")
-    expect saved("output/kept-1/working-draft.txt").contains("Members serve one year.")
-  })
-}
-
 test "--check lists what's waiting after the questions, in the file's order" with scenarios {
   with_three_members(proposals: misprint_and_correction, () => {
     hand_in(proposals_text(["Z; reading: 3; removes: Nine", "C1; reading: 2; removes: Nine"]))
@@ -400,28 +291,6 @@ test "--check tries just the next reading, once all is settled and unless the ch
     hand_in(proposals_text(["C1; reading: 3; removes: Nine"]))
     chair_and_quit(open_meeting + keys)
     expect run_command("--check papers").exit_code == exit_code
-  })
-}
-
-test "a record from before a reading doesn't wipe its minutes" with scenarios {
-  with_three_members(proposals: misprint_and_correction, () => {
-    chair_and_quit(open_meeting + all_aye)
-    older = saved("record.json")
-    chair_and_quit(next_reading + all_aye)
-    newer = documents_in("output")
-    write("record.json", older)
-    expect first_screen().contains("output/kept-1") and documents_in("output/kept-1") == newer
-  })
-}
-
-test "with the minutes lost, the working draft of an earlier reading isn't kept" with scenarios {
-  with_three_members(proposals: misprint_and_correction, () => {
-    chair_and_quit(open_meeting)
-    earlier = saved_working_draft()
-    chair_and_quit(all_aye + next_reading + all_aye)
-    write("output/working-draft.txt", earlier)
-    remove("output/minutes.txt")
-    expect not first_screen().contains("out of date")
   })
 }
 
@@ -563,32 +432,6 @@ test "a further reading takes a roll call, and its questions can have consent" w
     expect saved_charter().ends_with("\nMembers serve four years.\n")
   })
 }
-
-test "a working draft that has a vote's last trace is kept, though the minutes are old or cut short"
-    with scenarios {
-  with_three_members(() => {
-    chair_and_quit(open_meeting)
-    (record, minutes) = (saved("record.json"), saved_minutes())
-    chair_and_quit(all_aye)
-    write("record.json", record)
-    write("output/minutes.txt", minutes.first_bytes(each(minutes.size, 40)))
-    expect first_screen().contains("output/kept-1")
-    expect saved("output/kept-1/working-draft.txt").contains("Members serve one year.")
-    expect not first_screen().contains("kept") and documents_in("output/kept-2").is_empty()
-  })
-}
-
-test "editing the draft before the first meeting keeps nothing" with scenarios {
-  with_three_members(() => {
-    chair_and_quit(each("", open_meeting + "uy"))
-    edited = "# {each("T", "Ours")}\n## Article 1\nOfficers serve two years.\n"
-    write("draft.txt", edited)
-    expect not first_screen().contains("kept") and documents_in("output/kept-1").is_empty()
-    expect saved_working_draft().contains("Officers")
-  })
-}
-
-const start_again = "Quit and start again"
 
 // Opens a meeting, and returns the record and the documents of a copy of the folder that went on to
 // adopt the charter and adjourn.

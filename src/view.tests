@@ -6,13 +6,14 @@ import ./folder
 import ./paper
 import ./tests/helpers/chair { Chair, restarted, today }
 import ./tests/helpers/files {
-  Document, Documents, documents_in, edit_file, exists, hand_in, put_back, remove, saved,
-  saved_charter, saved_minutes, saved_working_draft, write,
+  Document, documents_in, edit_file, exists, hand_in, remove, saved, saved_charter, saved_minutes,
+  saved_working_draft, write,
 }
 import ./tests/helpers/keys {
   all_aye, carried, consent, down, escape, next_reading, open_meeting, page_down, page_up,
   phrasebook, up,
 }
+import ./tests/kept_documents { Backup, backups }
 import ./tests/further_readings { later, ready_for_reading }
 
 with folder
@@ -383,99 +384,6 @@ test "a meeting doesn't go on without a new proposal that it can't save" {
   expect not saved_minutes().contains("A14")
 }
 
-// A copy of the folder, as some step left it. `drafts` has the working drafts that led up to it.
-data Backup { record: Text, documents: Documents, drafts: List<Text> }
-
-// Adopts the charter, undoes that and the last amendment, and adopts a different charter.
-fn backups() -> List<Backup> {
-  var chair = Chair(), taken = List<Backup>(), drafts = List<Text>()
-  for keys in [
-    open_meeting,
-    carried.repeat(9),
-    carried,
-    carried,
-    "uyuy\rnnnnnnnnn\r",
-    carried,
-    "jy",
-  ] {
-    _ = chair.press(keys)
-    if keys.starts_with("uy") { drafts.truncate(2) }
-    drafts.push(saved_working_draft())
-    taken.push(Backup { record: saved("record.json"), documents: documents_in("output"), drafts })
-  }
-
-  taken
-}
-
-// Each age picks a backup. A document may also be missing, and the minutes cut short.
-data Restoration { record: u8, documents: [u8; 3], minutes_size: u8? }
-
-test "whatever is put back, a start keeps the documents just if they'd lose a decision" (
-  restorations: [Restoration],
-) {
-  taken = backups()
-  var kept = List<Documents>()
-  for ages in restorations.first_items(4) {
-    due = taken[ages.record % taken.size]
-    var found = Map<Document, Text>()
-    for document in Document.all {
-      backup = taken.get(ages.documents[Int(document)] % 8) else continue
-      found[document] = backup.documents[document]
-    }
-
-    if edit found.get(:minutes) is some(minutes) and ages.minutes_size is some(size) {
-      minutes.truncate(size)
-    }
-
-    write("record.json", due.record)
-    put_back(found)
-
-    loses_charter = found.get(:charter) is some(charter)
-      and charter.contains("##")
-      and charter != due.documents[:charter]
-    loses_minutes =
-      found.get(:minutes) is some(minutes) and not due.documents[:minutes].starts_with(minutes)
-    loses_last_trace = found.get(:working_draft) is some(text) and not due.drafts.has(text)
-    is_kept = loses_charter or loses_minutes or loses_last_trace
-    expect restarted().app.notice.text.contains("output/kept-{kept.size + 1}") == is_kept
-    if is_kept { kept.push(found) }
-
-    expect documents_in("output") == due.documents
-    for at, documents in kept { expect documents_in("output/kept-{at + 1}") == documents }
-    expect not exists("output/kept-{kept.size + 1}")
-  }
-}
-
-test "with no meeting in the record, only minutes from before the first excuse a working draft" {
-  var chair = Chair()
-  unmet = saved_minutes()
-  _ = chair.press(open_meeting + carried)
-  (minutes, amended) = (saved_minutes().first_bytes(each(0..56)), saved_working_draft())
-  if each(true, false) { remove("record.json") } else { _ = chair.press("uyuy") }
-  write("output/minutes.txt", minutes)
-  write("output/working-draft.txt", amended)
-  _ = restarted()
-  expect (documents_in("output/kept-1").get(:working_draft) == amended) == (minutes != unmet)
-}
-
-test "documents that can't be read aren't overwritten, and are kept once they can be" {
-  taken = backups()
-  write("record.json", taken[0].record)
-  for name in ["minutes.txt", "charter.txt"] {
-    Fs.denied.push("papers/output/{name}")
-    expect App.new("papers", folder.load("papers"), today) fails folder.Problem { .. }
-  }
-
-  Fs.denied.push("papers/output/working-draft.txt")
-  var chair = restarted()
-  expect chair.app.notice.text.contains("output folder is out of date")
-
-  Fs.denied = []
-  expect documents_in("output") == taken.last()?.documents
-  expect chair.press(carried).contains("output/kept-1")
-  expect documents_in("output/kept-1") == taken.last()?.documents
-}
-
 // The lock is on the folder, so it doesn't keep out a copy that's started after that was replaced.
 test "one copy of the program doesn't erase another's vote" {
   var first = Chair()
@@ -566,12 +474,6 @@ test "however two copies take turns, all that either has announced stays in the 
       expect recorded.starts_with(documents.minutes(either.app.held))
     }
   }
-}
-
-test "a new title before the first meeting is no cause for a warning" {
-  _ = Chair()
-  edit_file("draft.txt", "Driftwood", "Flotsam")
-  expect restarted().app.notice.text == "" and saved_minutes().contains("Flotsam")
 }
 
 // The lines below the panels and the notice.

@@ -74,3 +74,5 @@ pub fn adopted_paragraphs(questions: Size) -> List<Text> {
 }
 
 pub const only_business = "The only business left is “Take the draft to reading 2”."
+
+pub const start_again = "Quit and start again"
