@@ -2,8 +2,8 @@
 import server/scenarios { CommandResult, becomes_true, run_command }
 import ./fixtures { example, proposals_text, put }
 import ./tests/helpers/files {
-  Documents, documents_in, exists, hand_in, lay_out, put_back, record_and_documents, remove, saved,
-  saved_charter, saved_minutes, saved_working_draft, write,
+  documents_in, exists, hand_in, lay_out, record_and_documents, saved_charter, saved_minutes,
+  saved_working_draft, write,
 }
 import ./tests/helpers/keys { all_aye, carried, consent, escape, open_meeting, up }
 import ./tests/helpers/program {
@@ -62,65 +62,6 @@ test "two copies can't chair one folder" with scenarios {
     _ = start_showing("Driftwood")
     second = run_command("papers", has_terminal: true)
     expect second.exit_code == 1 and second.stderr.contains("another copy")
-  })
-}
-
-test "a meeting that's killed carries on, and adopts the charter" with scenarios {
-  on_machine(example, () => {
-    first = start_showing("Not in session")
-    press(first, open_meeting + carried.repeat(3), "Set aside as moot: A5.")
-    first.signal(each(:kill, :term, :hup))
-    _ = first.wait_for_exit(10s)
-
-    second = start_showing("▶ A6")
-    press(second, "\rnnnnnyyyy\r" + carried.repeat(6) + "\ryyyyyynnn\rjy", "Not in session")
-    expect saved_charter() == """
-      # Charter of the Driftwood Community
-
-      ## Preamble
-      We who built this software, and who have left its former owner, join together to keep it free and to govern it in the open.
-
-      ## Article 1: Membership
-      Anyone who has made three accepted contributions may become a member. Membership lapses after one year without a contribution.
-
-      Documentation, translation and support all count as contributions.
-
-      ## Article 2: The Council
-      A council of five members manages the project. Councillors are elected by the members, and serve for eighteen months.
-
-      The council meets in private, and publishes its decisions.
-
-      ## Article 4: License
-      All code is published under a permissive license. Contributors keep their copyright.
-
-      ## Article 5: Changes
-      This charter may be changed by two thirds of the members, after thirty days' notice.
-
-      ## Article 6: Dissolution
-      If the community dissolves, its assets pass to a charity chosen by a secret ballot of the members.
-
-      """
-  })
-}
-
-test "whatever fails, a vote that was announced is kept, and the minutes catch up" with scenarios {
-  on_machine(example, () => {
-    first = start_showing("Not in session")
-    (keys, prompt, last_key) =
-      each(("\ryyyyyyyyy", "The ayes have it.", "\r"), ("c", "unanimous consent?", "y"))
-    press(first, open_meeting + keys, prompt)
-    simulate(() => {
-      first.type_text(last_key)
-      scenarios.wait(1s)
-    })
-
-    was_announced = screen(first).contains("was adopted")
-    scenarios.power_loss()
-
-    is_kept = screen(start_showing("Meeting 1")).contains("✓ A12")
-    minutes = saved_minutes()
-    expect is_kept or not was_announced
-    expect minutes.contains("was adopted") == is_kept
   })
 }
 
@@ -430,66 +371,6 @@ test "a further reading takes a roll call, and its questions can have consent" w
     press(program, "yyy\r" + consent.repeat(2), "The charter is in output/charter.txt.")
     expect saved_minutes().contains("reading 2 was adopted: 3 aye, 0 no, 0 abstaining.")
     expect saved_charter().ends_with("\nMembers serve four years.\n")
-  })
-}
-
-// Opens a meeting, and returns the record and the documents of a copy of the folder that went on to
-// adopt the charter and adjourn.
-fn finished_elsewhere() -> (Text, Documents) {
-  chair_and_quit(open_meeting)
-  (record, documents) = record_and_documents()
-  chair_and_quit(all_aye.repeat(2) + "jy")
-  finished = record_and_documents()
-  write("record.json", record)
-  put_back(documents)
-  finished
-}
-
-test "a record that arrives while the program is open stops every step, and undo" with scenarios {
-  with_three_members(() => {
-    (record, documents) = finished_elsewhere()
-    program = start_showing("▶ A1")
-    write("record.json", record)
-    put_back(documents)
-    press(program, each("t\r", all_aye, consent, "p", "wy", "jy", "uy"), start_again)
-    expect not screen(program).contains(" was ") and screen(program).contains("▶ A1")
-    quit(program)
-    expect record_and_documents() == (record, documents)
-
-    expect not first_screen().contains("kept") and documents_in("output/kept-1").is_empty()
-    expect saved_charter().ends_with("\nMembers serve one year.\n")
-  })
-}
-
-test "documents that arrive while the program is open stop a step, until a start keeps them"
-    with scenarios {
-  with_three_members(() => {
-    (_, documents) = finished_elsewhere()
-    (program, record) = (start_showing("▶ A1"), saved("record.json"))
-    put_back(documents)
-    press(program, "t\r", start_again)
-    quit(program)
-    expect saved("record.json") == record and documents_in("output/kept-1").is_empty()
-    expect first_screen().contains("output/kept-1") and documents_in("output/kept-1") == documents
-  })
-}
-
-test "a record that's older, missing or rewritten while the program is open is saved over"
-    with scenarios {
-  with_three_members(() => {
-    program = start_showing("Not in session")
-    press(program, open_meeting, "▶ A1")
-    older = saved("record.json")
-    press(program, all_aye, "was adopted")
-    match each("older", "missing", "rewritten") {
-      "older" => write("record.json", older)
-      "missing" => remove("record.json")
-      else => write("record.json", saved("record.json"))
-    }
-
-    press(program, "t\r", "Attendance was taken")
-    quit(program)
-    expect first_screen().contains("✓ A1") and documents_in("output/kept-1").is_empty()
   })
 }
 

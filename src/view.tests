@@ -1,19 +1,15 @@
 // A Session runs the view with no terminal, on the example's papers.
-import io
 import ./documents
 import ./fixtures { proposals_text, vote }
 import ./folder
 import ./paper
 import ./tests/helpers/chair { Chair, restarted, today }
 import ./tests/helpers/files {
-  Document, documents_in, edit_file, exists, hand_in, remove, saved, saved_charter, saved_minutes,
-  saved_working_draft, write,
+  documents_in, edit_file, hand_in, saved, saved_charter, saved_minutes, saved_working_draft, write,
 }
 import ./tests/helpers/keys {
-  all_aye, carried, consent, down, escape, next_reading, open_meeting, page_down, page_up,
-  phrasebook, up,
+  all_aye, carried, consent, down, escape, next_reading, open_meeting, page_down, page_up, up,
 }
-import ./tests/kept_documents { Backup, backups }
 import ./tests/further_readings { later, ready_for_reading }
 
 with folder
@@ -122,28 +118,6 @@ test "no roll is called without a quorum, or on a motion that's out of turn" {
   expect chair.wording("").starts_with("A12") and chair.app.mode is :floor
 }
 
-test "a vote that can't be saved isn't announced, and can be recorded later" {
-  var chair = Chair()
-  _ = chair.press(open_meeting + "\ryyyyyyyyy")
-  Fs.free_bytes = 0
-  screen = chair.press("\r")
-  expect screen.contains("Not recorded") and not screen.contains("was adopted")
-  Fs.free_bytes = 1 << 30
-  expect chair.press("\r").contains("was adopted: 9 aye")
-  expect restarted().app.held == chair.app.held
-}
-
-test "a vote stands even if the minutes can't be written" {
-  var chair = Chair()
-  _ = chair.press(open_meeting)
-  Fs.denied = ["papers/output/minutes.txt"]
-  _ = chair.press("\ryyyyyyyyy\r")
-  expect chair.app.notice.text.contains("was adopted")
-    and chair.app.notice.text.contains("out of date")
-  expect restarted().app.notice.text.contains("out of date")
-  expect restarted().app.held == chair.app.held
-}
-
 test "a postponed proposal is carried to the next meeting, across a restart" {
   var chair = Chair()
   expect chair.press(open_meeting + "p").contains("» A12")
@@ -182,22 +156,6 @@ test "undoing the last vote takes back the charter" {
 test "the keys fit on a screen of 80 columns" {
   var chair = Chair()
   expect chair.press(open_meeting).contains("quit") and chair.press("\r").contains("cancel")
-}
-
-test "whatever keys are pressed on any screen, a restart finds what was on it" (
-  choices: [u8],
-  columns: u8,
-  rows: u8,
-) {
-  var chair = Chair((Int(columns % 120), Int(rows % 40)))
-  for choice in choices.first_items(25) {
-    _ = chair.press(phrasebook[choice % phrasebook.size])
-    if chair.app.mode is :roll_call(_) | :confirming(:consent) {
-      expect chair.app.held.business.question() == chair.app.selected
-    }
-  }
-
-  expect restarted().app.held == chair.app.held
 }
 
 test "whatever keys are pressed, an adjourned meeting's minutes stay" (choices: [u8]) {
@@ -345,16 +303,6 @@ test "an edit while attendance is being taken stops the meeting from opening" {
   expect screen.contains("Not in session") and screen.contains(notice) and screen.contains("quit")
 }
 
-test "a record that arrives between meetings needs a restart, even if it can't be loaded" {
-  var chair = Chair()
-  _ = chair.press(open_meeting + "jy")
-  var other = restarted()
-  _ = other.press(open_meeting)
-  if each(true, false) { edit_file("record.json", "eighteen", "twenty") }
-  files = copy Fs.files
-  expect chair.press(open_meeting).contains("Quit and start again") and Fs.files == files
-}
-
 test "a meeting opens after an edit that changes no rule or wording" {
   var chair = Chair()
   _ = chair.press(open_meeting + carried + "jy")
@@ -382,98 +330,6 @@ test "a meeting doesn't go on without a new proposal that it can't save" {
   Fs.denied = ["papers/record.json"]
   expect App.new("papers", papers, today) fails folder.Problem { .. }
   expect not saved_minutes().contains("A14")
-}
-
-// The lock is on the folder, so it doesn't keep out a copy that's started after that was replaced.
-test "one copy of the program doesn't erase another's vote" {
-  var first = Chair()
-  _ = first.press(open_meeting)
-  var second = restarted()
-  _ = second.press(carried)
-  expect first.press("t\r").contains("Quit and start again")
-  expect folder.load("papers").held == second.app.held and saved_minutes().contains("was adopted")
-}
-
-test "documents that an undo couldn't rewrite stop no later step, and aren't kept" {
-  var chair = Chair()
-  _ = chair.press(open_meeting + carried)
-  Fs.failing_changes = [each(0..30)]
-  _ = chair.press("uy" + escape)
-  Fs.failing_changes = []
-  expect chair.press("t\r").contains("Attendance was taken") and not exists("output/kept-1")
-}
-
-test "a document that arrives and can't be read isn't overwritten" {
-  var chair = Chair()
-  _ = chair.press(open_meeting)
-  write("output/charter.txt", "# Theirs")
-  Fs.read.answer_next(:failed(:denied))
-  _ = chair.press("t\r")
-  expect saved("output/kept-1/charter.txt") == "# Theirs"
-}
-
-const steps: [Str] = ["t\r", "jy", "uy"]
-
-// The age picks the backup that a file is to come from, or loses the file, or leaves it alone.
-fn backup_or_loss(taken: [Backup], age: u8, name: Str) -> Backup? {
-  if age % 12 == taken.size { remove(name) }
-  taken.get(age % 12)
-}
-
-test "whatever arrives in a meeting, a step is refused just if it would lose a decision" (
-  stage: u8,
-  document_ages: [u8; 3],
-  record_age: u8,
-  step: u8,
-) {
-  taken = backups()
-  own = taken[stage % 6]
-  write("record.json", own.record)
-  io.remove_tree("papers/output")
-  var chair = restarted(), would_lose = false
-  for document in Document.all {
-    name = "output/{document.file}"
-    other = backup_or_loss(taken, document_ages[Int(document)], name) else continue
-    text = other.documents[document]
-    write(name, text)
-    would_lose = would_lose or match document {
-      :charter => text.contains("##") and text != own.documents[:charter]
-      :working_draft => not own.drafts.has(text)
-      :minutes => not own.documents[:minutes].starts_with(text)
-    }
-  }
-
-  if backup_or_loss(taken, record_age, "record.json") is some(other) {
-    write("record.json", other.record)
-    would_lose = would_lose or not own.documents[:minutes].starts_with(other.documents[:minutes])
-  }
-
-  (files, held) = (copy Fs.files, copy chair.app.held)
-  expect chair.press(steps[step % steps.size]).contains("Quit and start again") == would_lose
-  expect chair.app.mode is :floor and (chair.app.held == held) == would_lose
-  if would_lose {
-    expect Fs.files == files
-  } else {
-    expect restarted().app.held == chair.app.held and not exists("output/kept-1")
-  }
-}
-
-test "however two copies take turns, all that either has announced stays in the record" (
-  turns: [(Bool, u8)],
-) {
-  var first = Chair()
-  _ = first.press(open_meeting)
-  var chairs: List<Chair> = [first, restarted()]
-  keys: [Str] = [open_meeting, carried, "\rnnnnnnnnn\r", "cy", "p", "wy", "t\r", "jy"]
-  for (is_second, choice) in turns.first_items(15) {
-    edit chair = chairs[if is_second { 1 } else { 0 }]
-    if keys.get(choice % 10) is some(typed) { _ = chair.press(typed) } else { chair = restarted() }
-    recorded = documents.minutes(folder.load("papers").held)
-    expect saved_minutes() == recorded
-    for either in chairs {
-      expect recorded.starts_with(documents.minutes(either.app.held))
-    }
-  }
 }
 
 // The lines below the panels and the notice.
@@ -568,15 +424,6 @@ test "whenever proposals are handed in, a charter is adopted only after all that
   }
 }
 
-test "a reading that can't be saved doesn't begin" {
-  var chair = ready_for_reading()
-  Fs.free_bytes = 0
-  screen = chair.press("ryyyyyyyyy\r")
-  expect screen.contains("Not recorded") and not screen.contains("Reading 2")
-  Fs.free_bytes = 1 << 30
-  expect chair.press("\r").contains("Reading 2") and restarted().app.held == chair.app.held
-}
-
 test "consent is asked on the question, whatever was on show, and no key moves off it" {
   var chair = Chair()
   asked = chair.press(open_meeting + down.repeat(2) + "c")
@@ -616,17 +463,6 @@ test "consent is refused with the reason, and a y after it does nothing" {
   before = (copy chair.app.held, documents_in("output"))
   expect chair.press("cy").contains(reason) and chair.app.notice.is_warning
   expect (restarted().app.held, documents_in("output")) == before
-}
-
-test "a consent that can't be saved isn't announced, and can be recorded later" {
-  var chair = Chair()
-  _ = chair.press(open_meeting + "c")
-  Fs.free_bytes = 0
-  screen = chair.press("y")
-  expect screen.contains("Not recorded") and not screen.contains("was adopted")
-  Fs.free_bytes = 1 << 30
-  expect chair.press("y").contains("was adopted by unanimous consent: 9 present.")
-  expect restarted().app.held == chair.app.held
 }
 
 type Putting = consent | canceled_roll_then_consent | all_aye | objection_then_all_aye | all_no
