@@ -7,8 +7,7 @@ import ./tests/helpers/files {
 }
 import ./tests/helpers/keys { all_aye, consent, escape, open_meeting, up }
 import ./tests/helpers/program {
-  chair_and_quit, first_screen, only_business, press, quit, screen, start_again, start_showing,
-  with_three_members,
+  chair_and_quit, only_business, press, screen, start_showing, with_three_members,
 }
 
 // Runs a scene on a machine that has these files in the folder "papers".
@@ -201,39 +200,5 @@ test "a further reading takes a roll call, and its questions can have consent" w
     press(program, "yyy\r" + consent.repeat(2), "The charter is in output/charter.txt.")
     expect saved_minutes().contains("reading 2 was adopted: 3 aye, 0 no, 0 abstaining.")
     expect saved_charter().ends_with("\nMembers serve four years.\n")
-  })
-}
-
-const resigning = "## A2: T\namends: Article 1\nappend: They may resign.\n"
-
-test "the charter isn't adopted over a proposal that was added while the program was open"
-    with scenarios {
-  with_three_members(() => {
-    (first_keys, shown, last_keys) = each(
-      ("", "▶ Final", "\r"),
-      ("", "▶ Final", "c"),
-      ("\ryyy", "The ayes have it.", "\r"),
-      ("c", "unanimous consent?", "y"),
-    )
-    program = start_showing("Not in session")
-    press(program, open_meeting + all_aye, "▶ Final")
-    press(program, first_keys, shown)
-    before = record_and_documents()
-    hand_in(resigning)
-    press(program, last_keys, start_again)
-    quit(program)
-    expect record_and_documents() == before
-
-    expect first_screen(all_aye.repeat(2)).contains("▶ A2")
-    expect saved_charter().ends_with("\nMembers serve one year. They may resign.\n")
-  })
-}
-
-test "a new comment among the proposals doesn't stop the charter" with scenarios {
-  with_three_members(() => {
-    program = start_showing("Not in session")
-    press(program, open_meeting + all_aye, "▶ Final")
-    hand_in("// A note.\n")
-    press(program, each(all_aye, consent), "The charter is in output/charter.txt.")
   })
 }

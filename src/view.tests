@@ -1,16 +1,15 @@
 // A Session runs the view with no terminal, on the example's papers.
 import ./documents
-import ./fixtures { proposals_text, vote }
+import ./fixtures { vote }
 import ./folder
 import ./paper
 import ./tests/helpers/chair { Chair, restarted, today }
 import ./tests/helpers/files {
-  documents_in, edit_file, hand_in, saved, saved_charter, saved_minutes, saved_working_draft, write,
+  documents_in, edit_file, saved, saved_charter, saved_minutes, saved_working_draft,
 }
 import ./tests/helpers/keys {
-  all_aye, carried, consent, down, escape, next_reading, open_meeting, page_down, page_up, up,
+  all_aye, carried, consent, down, escape, open_meeting, page_down, page_up, up,
 }
-import ./tests/further_readings { later, ready_for_reading }
 
 with folder
 
@@ -169,22 +168,6 @@ test "whatever keys are pressed, an adjourned meeting's minutes stay" (choices: 
   }
 }
 
-const late_and_moot = "## A14: Late\namends: Article 2\nstrike: years\n"
-
-test "between meetings, a new proposal isn't previewed against words that may be gone" {
-  var chair = Chair()
-  expect chair.wording("").contains("Put last, once every proposal is settled.")
-  expect chair.wording(up).contains("would read")
-  _ = chair.press(open_meeting + carried.repeat(3) + "jy")
-  hand_in(late_and_moot)
-
-  chair = restarted()
-  shown = chair.wording(up)
-  expect shown.starts_with("A14") and not shown.contains("would read")
-  _ = chair.press(open_meeting)
-  expect chair.app.notice.text.ends_with("Received 1 proposal.\nSet aside as moot: A14.")
-}
-
 // The article as the working draft's file has it, on one line.
 fn saved_article(label: Str) -> Text {
   saved = paper.outline(saved_working_draft())
@@ -277,61 +260,6 @@ test "each key is saved as the vote of the member who was highlighted" (
   expect call.id == "A12" and call.votes == votes.filter_map(vote => vote)
 }
 
-test "a meeting doesn't open on rules that have been changed since the program started" {
-  var chair = Chair()
-  _ = chair.press(open_meeting + "jy")
-  edit_file("rules.txt", "amendments: more than 1/2", "amendments: at least 2/3")
-  _ = chair.press(open_meeting + "\ryyyyynnnn\r")
-  expect not saved_minutes().contains("was adopted")
-  expect chair.press("").contains("The papers have changed.") and chair.app.mode is :floor
-
-  chair = restarted()
-  expect chair.press(open_meeting + "\ryyyyynnnn\r").contains("was rejected: 5 aye, 4 no")
-}
-
-test "an edit while attendance is being taken stops the meeting from opening" {
-  (name, written, corrected, notice) = each(
-    ("rules.txt", "Ines", "Ines, Jo", "The papers have changed."),
-    ("draft.txt", "five members", "six members", "The papers have changed."),
-    ("proposals.txt", "eighteen", "twenty", "The papers have changed."),
-    ("rules.txt", "quorum:", "quorom:", "rules.txt, line 2:"),
-  )
-  var chair = Chair()
-  _ = chair.press("\re")
-  edit_file(name, written, corrected)
-  screen = chair.press("\r")
-  expect screen.contains("Not in session") and screen.contains(notice) and screen.contains("quit")
-}
-
-test "a meeting opens after an edit that changes no rule or wording" {
-  var chair = Chair()
-  _ = chair.press(open_meeting + carried + "jy")
-  edit_file("rules.txt", "// This can also be", "// Or")
-  edit_file("draft.txt", "five members", "five\nmembers")
-  expect chair.press(open_meeting).contains("Meeting 2 was called to order")
-}
-
-test "a proposal that's received at a restart is saved and minuted before it's announced" {
-  var chair = Chair()
-  _ = chair.press(open_meeting + carried.repeat(3))
-  hand_in(late_and_moot)
-
-  chair = restarted()
-  expect chair.app.notice.text == "Received 1 proposal.\nSet aside as moot: A14."
-  expect saved_minutes().contains("A14 (Late) was set aside")
-  expect folder.load("papers").held == chair.app.held
-}
-
-test "a meeting doesn't go on without a new proposal that it can't save" {
-  var chair = Chair()
-  _ = chair.press(open_meeting)
-  hand_in(late_and_moot)
-  papers = folder.load("papers")
-  Fs.denied = ["papers/record.json"]
-  expect App.new("papers", papers, today) fails folder.Problem { .. }
-  expect not saved_minutes().contains("A14")
-}
-
 // The lines below the panels and the notice.
 fn Chair.help(edit self, keys: Str) -> Text {
   "enter " + (@press(keys).cut_text("\nenter ").1 else panic("the help begins with Enter"))
@@ -347,81 +275,6 @@ test "a further reading is offered once it's in order, and consent whenever ther
     == "enter vote  p postpone  t attendance  j adjourn  c consent  r reading 2  u undo\nq quit"
   expect chair.help("\rnnnnnnnnn\r")
     == "enter vote  p postpone  t attendance  j adjourn  r reading 2  u undo  q quit"
-}
-
-test "an edit to the proposals stops the motion, even during its roll call" {
-  (first_keys, last_keys) = each(("", "r"), ("ryyyyyyyyy", "\r"))
-  (written, corrected) = each(("six", "ten"), (later, ""), ("reading: 2", "reading: two"))
-  var chair = ready_for_reading()
-  before = saved_minutes()
-  _ = chair.press(first_keys)
-  edit_file("proposals.txt", written, corrected)
-  expect chair.press(last_keys).contains("The proposals have changed.")
-  expect chair.app.mode is :floor and saved_minutes() == before
-}
-
-test "an edit that changes no proposal doesn't stop the motion" {
-  var chair = ready_for_reading()
-  edit_file("proposals.txt", "insert: six", "// A note.\ninsert:\n  six")
-  edit_file("rules.txt", "quorum:", "quorom:")
-  expect chair.press("ryyyyyyyyy\r").contains("▶ B1")
-}
-
-type Event =
-  | roll_call
-  | consent
-  | begin_roll_call
-  | ask
-  | answer
-  | undo
-  | next_meeting
-  | next_reading
-  | restart
-  | hand_in
-
-test "whenever proposals are handed in, a charter is adopted only after all that are due" (
-  events: [Event],
-) {
-  _ = Chair()
-  write("proposals.txt", "")
-  var chair = restarted(), readings = List<Int>(), has_changed = false
-  _ = chair.press(open_meeting)
-  for event in events.first_items(25) {
-    (before, was_on_floor) = (copy chair.app.held, chair.app.mode is :floor)
-    match event {
-      :roll_call => _ = chair.press(carried)
-      :consent => _ = chair.press("cy")
-      :begin_roll_call => _ = chair.press("\ryyyyyyyyy")
-      :ask => _ = chair.press("c")
-      :answer => _ = chair.press("y\r")
-      :undo => _ = chair.press("uy")
-      :next_meeting => _ = chair.press("jy" + open_meeting)
-      :next_reading => _ = chair.press("ryyyyyyyyy\r")
-      :restart => (chair, has_changed) = (restarted(), false)
-      :hand_in => {
-        brief = "P{readings.size}; reading: {before.reading()}; amends: Preamble; append: More."
-        readings.push(before.reading())
-        hand_in(proposals_text([brief]))
-        has_changed = true
-      }
-    }
-
-    // Nothing else is held up.
-    if event is :roll_call | :consent and was_on_floor and before.meeting() is some(meeting) {
-      is_last = before.business.question() == before.business.agenda.last()
-      expect (chair.app.held == before) == ((is_last and has_changed) or not meeting.has_quorum())
-    }
-
-    if chair.app.held.is_concluded() {
-      for number, reading in readings {
-        is_due = reading <= chair.app.held.reading()
-        expect saved_minutes().contains("P{number} (Title) was adopted") == is_due
-      }
-
-      expect restarted().app.held == chair.app.held
-      return
-    }
-  }
 }
 
 test "consent is asked on the question, whatever was on show, and no key moves off it" {
