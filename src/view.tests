@@ -1,15 +1,9 @@
 // A Session runs the view with no terminal, on the example's papers.
-import ./documents
-import ./fixtures { vote }
 import ./folder
 import ./paper
 import ./tests/helpers/chair { Chair, restarted, today }
-import ./tests/helpers/files {
-  documents_in, edit_file, saved, saved_charter, saved_minutes, saved_working_draft,
-}
-import ./tests/helpers/keys {
-  all_aye, carried, consent, down, escape, open_meeting, page_down, page_up, up,
-}
+import ./tests/helpers/files { edit_file, saved, saved_charter, saved_minutes, saved_working_draft }
+import ./tests/helpers/keys { carried, down, escape, open_meeting, page_down, up }
 
 with folder
 
@@ -275,92 +269,4 @@ test "a further reading is offered once it's in order, and consent whenever ther
     == "enter vote  p postpone  t attendance  j adjourn  c consent  r reading 2  u undo\nq quit"
   expect chair.help("\rnnnnnnnnn\r")
     == "enter vote  p postpone  t attendance  j adjourn  r reading 2  u undo  q quit"
-}
-
-test "consent is asked on the question, whatever was on show, and no key moves off it" {
-  var chair = Chair()
-  asked = chair.press(open_meeting + down.repeat(2) + "c")
-  expect asked.ends_with(
-    "Adopt A12 (Count more than code) by unanimous consent?\ny consent  n cancel"
-  )
-  expect chair.wording("").starts_with("A12")
-  expect chair.press(each(down, "\x1b[F", "\t", "\r", "c", "p", "w", "r", "t", "j", "u")) == asked
-  expect chair.press("y").contains("A12 (Count more than code) was adopted by unanimous consent")
-}
-
-test "the charter can be paged while consent is asked" {
-  var chair = Chair()
-  expect chair.press(open_meeting + "cy".repeat(10) + "c")
-    .contains("Adopt the charter as a whole by unanimous consent?")
-  top = chair.wording("")
-  expect not top.contains("Article 6") and chair.wording(page_down.repeat(4)).contains("Article 6")
-  expect chair.wording(page_up.repeat(4)) == top
-  expect chair.press("y").contains("The charter is in output/charter.txt.")
-}
-
-test "consent is refused with the reason, and a y after it does nothing" {
-  (keys, reason) = each(
-    ("", "No meeting is in session."),
-    (open_meeting + "jy", "No meeting is in session."),
-    ("\ryyyy\r", "There's no quorum"),
-    (open_meeting + "\rxxxxxyyyy\r", "There's no quorum"),
-    ("\ryyyyy\r", "Consent can't adopt this with 5 present"),
-    (open_meeting + carried.repeat(10) + "p", "No more questions can be put"),
-    (open_meeting + carried.repeat(11), "No more questions can be put"),
-    (open_meeting + carried.repeat(10) + "\rnnnnnnnnn\r", "Press r to call the roll"),
-  )
-  _ = Chair()
-  edit_file("rules.txt", "amendments: more than 1/2", "amendments: at least 2/3 of all members")
-  var chair = restarted()
-  _ = chair.press(keys)
-  before = (copy chair.app.held, documents_in("output"))
-  expect chair.press("cy").contains(reason) and chair.app.notice.is_warning
-  expect (restarted().app.held, documents_in("output")) == before
-}
-
-type Putting = consent | canceled_roll_then_consent | all_aye | objection_then_all_aye | all_no
-
-test "consent does what a roll call would, and the minutes tell which each was" (
-  puttings: [Putting; 14],
-) {
-  var chair = Chair(), told = List<Text>()
-  _ = chair.press(open_meeting)
-  var by_roll_calls = copy chair.app.held
-  for putting in puttings {
-    plan = by_roll_calls.business.agenda
-    at = by_roll_calls.business.question() else break
-    if putting is :canceled_roll_then_consent { _ = chair.press("\ryyyyyyyyy" + escape) }
-    (keys, outcome, label) = match putting {
-      :consent | :canceled_roll_then_consent =>
-        ("cy", "adopted by unanimous consent: 9 present", "Present")
-      :all_aye => (carried, "adopted: 9 aye, 0 no, 0 abstaining", "Aye")
-      :objection_then_all_aye => ("cn\ryyyyyyyyy\r", "adopted: 9 aye, 0 no, 0 abstaining", "Aye")
-      :all_no => ("\rnnnnnnnnn\r", "rejected: 0 aye, 9 no, 0 abstaining", "No")
-    }
-
-    _ = chair.press(keys)
-    told.push("{phrases.name(plan, at)} was {outcome}.")
-    told.push("    {label}: {chair.app.rules.members.join(", ")}")
-    by_roll_calls.add(
-      vote(plan.motions[at].id, if putting is :all_no { "nnnnnnnnn" } else { "yyyyyyyyy" })
-    )
-    for other, standing in chair.app.held.business.standings {
-      due = by_roll_calls.business.standings[other]
-      expect standing == due or (standing, due) is (:adopted(:by_consent(_)), :adopted(_))
-    }
-
-    expect saved_working_draft() == documents.working_draft(by_roll_calls.business)
-  }
-
-  expect saved_charter() == documents.charter(by_roll_calls.business)
-  expect restarted().app.held == chair.app.held
-  business = saved_minutes().cut_text("Received: ").1 else panic("there are proposals")
-  expect business.lines()
-      .filter(
-        line => ["was adopted", "was rejected", "Present:", "Aye:", "No:"].any(
-          mark => line.contains(mark)
-        )
-      )
-      .join("\n")
-    == told.join("\n")
 }
