@@ -11,11 +11,22 @@ import threading
 import time
 
 ARTICLES, CLAUSES, MEMBERS = 20, 5, 40
+TERMS = ARTICLES * CLAUSES
+
+OPEN = "\re\r"
+CARRIED = "\r" + "y" * 27 + "n" * (MEMBERS - 27) + "\r"
+FAILED = "\r" + "n" * MEMBERS + "\r"
+FURTHER = "r" + "y" * 21 + "n" * (MEMBERS - 21) + "\r"
 
 
 def write(name, text):
     with open(f"papers/{name}", "w") as file:
         file.write(text)
+
+
+def read(name):
+    with open(f"papers/{name}") as file:
+        return file.read()
 
 
 def charter(term):
@@ -46,6 +57,28 @@ def chair(keys):
     assert program.wait() == 0
 
 
+def adopt(how, sittings, term):
+    """Starts once for each sitting's keys, and expects a charter in which everyone serves `term`.
+
+    Returns the minutes, and leaves the papers ready to start afresh.
+    """
+    started = time.monotonic()
+    for keys in sittings:
+        chair(keys)
+    print(f"{time.monotonic() - started:.1f} s {how}")
+
+    assert read("output/charter.txt") == charter(lambda c: term)
+    minutes = read("output/minutes.txt")
+    os.remove("papers/record.json")
+    shutil.rmtree("papers/output")
+    return minutes
+
+
+def two_meetings(vote):
+    """The keys that adopt everything by this vote, and undo and repeat the one on the charter."""
+    return [OPEN + vote * TERMS + "jyq", OPEN + vote * (TERMS + 1) + "uy" + vote + "jyq"]
+
+
 os.mkdir("papers")
 write("draft.txt", charter(lambda c: f"term{c}"))
 write("rules.txt", f"""members: {", ".join(f"Member {m}" for m in range(MEMBERS))}
@@ -62,59 +95,27 @@ write("proposals.txt", "".join(
     f"## C{a}.{c}: Rival\namends: Article {a}\nstrike: term{c}\ninsert: life\n"
     for a in range(ARTICLES) for c in range(CLAUSES)))
 
-carried = "\r" + "y" * 27 + "n" * (MEMBERS - 27) + "\r"
-started = time.monotonic()
-chair("\re\r" + carried * (ARTICLES * CLAUSES) + "jyq")
-chair("\re\r" + carried * (ARTICLES * CLAUSES + 1) + "uy" + carried + "jyq")
-print(f"{time.monotonic() - started:.1f} s")
+minutes = adopt("by roll call", two_meetings(CARRIED), "a full year")
+assert minutes.count("was adopted") == 2 * TERMS + 1
+assert minutes.count("was set aside") == TERMS
 
-with open("papers/output/charter.txt") as file:
-    assert file.read() == charter(lambda c: "a full year")
-with open("papers/output/minutes.txt") as file:
-    minutes = file.read()
-assert minutes.count("was adopted") == 2 * ARTICLES * CLAUSES + 1
-assert minutes.count("was set aside") == ARTICLES * CLAUSES
+minutes = adopt("by consent", two_meetings("cy"), "a full year")
+assert minutes.count(f"by unanimous consent: {MEMBERS} present.") == 2 * TERMS + 1
+assert minutes.count("was set aside") == TERMS and "Aye:" not in minutes
 
-# The same papers start afresh, and everything is adopted by consent.
-os.remove("papers/record.json")
-shutil.rmtree("papers/output")
-started = time.monotonic()
-chair("\re\r" + "cy" * (ARTICLES * CLAUSES) + "jyq")
-chair("\re\r" + "cy" * (ARTICLES * CLAUSES + 1) + "uy" + "cy" + "jyq")
-print(f"{time.monotonic() - started:.1f} s by consent")
-
-with open("papers/output/charter.txt") as file:
-    assert file.read() == charter(lambda c: "a full year")
-with open("papers/output/minutes.txt") as file:
-    minutes = file.read()
-assert minutes.count(f"by unanimous consent: {MEMBERS} present.") == 2 * ARTICLES * CLAUSES + 1
-assert minutes.count("was set aside") == ARTICLES * CLAUSES and "Aye:" not in minutes
-
-# The same papers start afresh, with as many proposals again for reading 2. This time the charter
-# fails its first vote.
-with open("papers/proposals.txt") as file:
-    first_reading = file.read()
-os.remove("papers/record.json")
-shutil.rmtree("papers/output")
+# There are as many proposals again for reading 2, and the charter fails its first vote.
 write("proposals.txt", "".join(
     f"## D{a}.{c}: Change\nreading: 2\namends: Article {a}\n"
     f"after: Officer {c} serves for\nstrike: a full year\ninsert: two years\n"
     f"## E{a}.{c}: Refine\nreading: 2\namends: D{a}.{c}\nstrike: two\ninsert: three\n"
     f"## F{a}.{c}: Rival\nreading: 2\namends: Article {a}\n"
     f"after: Officer {c} serves for a\nstrike: full\n"
-    for a in range(ARTICLES) for c in range(CLAUSES)) + first_reading)
+    for a in range(ARTICLES) for c in range(CLAUSES)) + read("proposals.txt"))
 
-failed = "\r" + "n" * MEMBERS + "\r"
-further = "r" + "y" * 21 + "n" * (MEMBERS - 21) + "\r"
-started = time.monotonic()
-chair("\re\r" + carried * (2 * ARTICLES * CLAUSES) + failed + "jyq")
-chair("\re\r" + further + "uy" + further + carried * (ARTICLES * CLAUSES) + "q")
-chair(carried * (ARTICLES * CLAUSES) + further + carried + "jyq")
-print(f"{time.monotonic() - started:.1f} s with further readings")
-
-with open("papers/output/charter.txt") as file:
-    assert file.read() == charter(lambda c: "three years")
-with open("papers/output/minutes.txt") as file:
-    minutes = file.read()
+minutes = adopt("with further readings", [
+    OPEN + CARRIED * (2 * TERMS) + FAILED + "jyq",
+    OPEN + FURTHER + "uy" + FURTHER + CARRIED * TERMS + "q",
+    CARRIED * TERMS + FURTHER + CARRIED + "jyq",
+], "three years")
 assert minutes.count("began, with this text") == 2
-assert minutes.count("was set aside") == 2 * ARTICLES * CLAUSES
+assert minutes.count("was set aside") == 2 * TERMS
