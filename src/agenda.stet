@@ -2,7 +2,7 @@
 import ./draft { Draft }
 import ./motions { Change, Motion, Span, Splice, is_in_order }
 import ./paper { Edition, Mistake, Names }
-import ./proposals { Proposal, Reading, Request, Rewording }
+import ./proposals { Proposal, Reading, Rewording }
 import ./words { Word, paragraph_break }
 
 // The id of the question on the whole charter.

@@ -5,7 +5,7 @@ import json
 import ./agenda { Agenda }
 import ./business { Business }
 import ./documents { Found }
-import ./draft { Draft }
+import ./draft
 import ./paper { Mistake }
 import ./proceedings { Proceedings }
 import ./proposals { Proposal }

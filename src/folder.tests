@@ -1,8 +1,5 @@
 import tasks
-import ./fixtures {
-  old_folder, opening, pasted_folder, proposals_text, short_draft, short_rules, vote,
-  vote_for_reading,
-}
+import ./fixtures { opening, proposals_text, short_draft, short_rules, vote, vote_for_reading }
 import ./tests/helpers/files { edit_file, hand_in, problem, saved, write, write_record }
 
 with folder

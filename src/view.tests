@@ -2,7 +2,7 @@
 import ./folder
 import ./paper
 import ./tests/helpers/chair { Chair }
-import ./tests/helpers/files { saved, saved_charter, saved_working_draft }
+import ./tests/helpers/files { saved_charter, saved_working_draft }
 import ./tests/helpers/keys { carried, down, open_meeting, page_down, up }
 
 with folder

@@ -9,7 +9,7 @@ import ./helpers/files {
 }
 import ./helpers/keys { all_aye, carried, consent, next_reading, open_meeting, up }
 import ./helpers/program {
-  first_screen, press, quit, screen, start_again, start_showing, with_three_members,
+  first_screen, press, quit, start_again, start_showing, with_three_members,
 }
 import ./further_readings { later, ready_for_reading }
 

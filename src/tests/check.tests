@@ -1,6 +1,6 @@
 // What --check prints, and how it exits.
 import server/scenarios { CommandResult, run_command }
-import ../fixtures { example, proposals_text, put }
+import ../fixtures { example, proposals_text }
 import ../main { on_machine }
 import ./helpers/files { exists, hand_in, saved_minutes }
 import ./helpers/keys { all_aye, carried, open_meeting }
