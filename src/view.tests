@@ -1,9 +1,10 @@
 // What the screen shows. The tests of what its keys do are in tests/, by subject.
 import ./folder
 import ./paper
-import ./tests/helpers/chair { Chair }
+import ./tests/helpers/chair { Chair, restarted }
 import ./tests/helpers/files { saved_charter, saved_working_draft }
 import ./tests/helpers/keys { carried, down, open_meeting, page_down, up }
+import ./tests/helpers/three_members { lay_out_three_members }
 
 with folder
 
@@ -20,6 +21,19 @@ test "the queue marks the question, and sets amendments above their targets" {
   screen = chair.press(open_meeting)
   expect screen.contains("▶ A12 Count more than code") and screen.contains("┌ ┌ A11")
   expect chair.app.notice.text.ends_with("quorum met.\nReceived 13 proposals.")
+}
+
+test "a motion's panel says where it stands" {
+  appended = List.filled_by(5, at => "## A{at + 1}: T\namends: Article 1\nappend: Rule {at + 1}.\n")
+  lay_out_three_members(proposals: appended.join(""))
+  var chair = restarted()
+  expect chair.wording(up).starts_with("A5 (T) To be received at the next meeting.")
+
+  _ = chair.press(open_meeting + "\ryyn\r" + "\ryna\r" + "wy")
+  expect chair.wording(up.repeat(3)).starts_with("A1 (T) Adopted: 2 aye, 1 no, 0 abstaining.")
+  expect chair.wording(down).starts_with("A2 (T) Rejected: 1 aye, 1 no, 1 abstaining.")
+  expect chair.wording(down).starts_with("A3 (T) Withdrawn.")
+  expect chair.wording(down.repeat(2)).starts_with("A5 (T) Waiting for its turn.")
 }
 
 test "a motion is shown with the text as it would read, and as it stands" {

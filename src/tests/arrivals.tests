@@ -10,8 +10,9 @@ import ./helpers/files {
 }
 import ./helpers/keys { all_aye, carried, consent, escape, open_meeting }
 import ./helpers/program {
-  chair_and_quit, first_screen, press, quit, screen, start_again, start_showing, with_three_members,
+  chair_and_quit, first_screen, press, quit, screen, start_again, start_showing,
 }
+import ./helpers/three_members { with_three_members }
 import ./kept_documents { Backup, backups }
 
 // Opens a meeting, and returns the record and the documents of a copy of the folder that went on to

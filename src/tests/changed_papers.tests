@@ -5,12 +5,11 @@ import ../fixtures { proposals_text }
 import ../folder
 import ./helpers/chair { Chair, restarted, today }
 import ./helpers/files {
-  edit_file, hand_in, record_and_documents, saved_charter, saved_minutes, write,
+  edit_file, hand_in, record_and_documents, saved, saved_charter, saved_minutes, write,
 }
 import ./helpers/keys { all_aye, carried, consent, next_reading, open_meeting, up }
-import ./helpers/program {
-  first_screen, press, quit, start_again, start_showing, with_three_members,
-}
+import ./helpers/program { first_screen, press, quit, start_again, start_showing }
+import ./helpers/three_members { lay_out_three_members, one_year, with_three_members }
 import ./further_readings { later, ready_for_reading }
 
 test "a meeting doesn't open on rules that have been changed since the program started"
@@ -136,6 +135,29 @@ test "a new comment among the proposals doesn't stop the charter" with scenarios
     hand_in("// A note.\n")
     press(program, each(all_aye, consent), "The charter is in output/charter.txt.")
   })
+}
+
+test "once a change to the proposals or the record is taken back, no restart is needed"
+    with folder {
+  lay_out_three_members()
+  var chair = restarted(size: (100, 24))
+  _ = chair.press(open_meeting + all_aye)
+  hand_in(resigning)
+  changed = "The proposals have changed. Quit and start again"
+  expect chair.press("c").contains("{changed}, to put the charter.")
+  expect chair.press("r").contains("{changed}, to move the reading on them.")
+
+  write("proposals.txt", one_year)
+  whole = saved("record.json")
+  write("record.json", whole.first_bytes(100))
+  files = copy Fs.files
+  expect chair.press(consent)
+    .contains("Not recorded: record.json or the documents have changed. Quit and start again.")
+  expect Fs.files == files
+
+  write("record.json", whole)
+  expect chair.press(consent).contains("The charter is in output/charter.txt.")
+  expect saved_charter().ends_with("\nMembers serve one year.\n")
 }
 
 type Event =

@@ -4,7 +4,8 @@ import ../fixtures { example, proposals_text }
 import ../main { on_machine }
 import ./helpers/files { exists, hand_in, saved_minutes }
 import ./helpers/keys { all_aye, carried, open_meeting }
-import ./helpers/program { chair_and_quit, misprint_and_correction, with_three_members }
+import ./helpers/program { chair_and_quit }
+import ./helpers/three_members { misprint_and_correction, with_three_members }
 
 test "--check prints the order of business, and writes nothing" with scenarios {
   on_machine(example, () => {

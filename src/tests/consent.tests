@@ -12,9 +12,8 @@ import ./helpers/files {
 import ./helpers/keys {
   all_aye, carried, consent, down, escape, open_meeting, page_down, page_up, up,
 }
-import ./helpers/program {
-  chair_and_quit, only_business, press, screen, start_showing, with_three_members,
-}
+import ./helpers/program { chair_and_quit, only_business, press, screen, start_showing }
+import ./helpers/three_members { with_three_members }
 
 const shorter_and_longer = """
   ## A1: Shorter terms

@@ -12,9 +12,9 @@ import ./helpers/keys {
   all_aye, carried, escape, next_reading, open_meeting, page_down, phrasebook, up,
 }
 import ./helpers/program {
-  chair_and_quit, correction, first_screen, misprint, misprint_and_correction, only_business, press,
-  quit, screen, start_showing, with_three_members,
+  chair_and_quit, first_screen, only_business, press, quit, screen, start_showing,
 }
+import ./helpers/three_members { correction, misprint, misprint_and_correction, with_three_members }
 
 test "a second reading mends a misprint" with scenarios {
   with_three_members(proposals: misprint_and_correction, () => {

@@ -10,9 +10,8 @@ import ./helpers/files {
   saved_minutes, saved_working_draft, write,
 }
 import ./helpers/keys { all_aye, carried, next_reading, open_meeting }
-import ./helpers/program {
-  chair_and_quit, first_screen, misprint_and_correction, with_three_members,
-}
+import ./helpers/program { chair_and_quit, first_screen }
+import ./helpers/three_members { misprint_and_correction, with_three_members }
 
 fn adopt_charter() { chair_and_quit(open_meeting + carried.repeat(11)) }
 

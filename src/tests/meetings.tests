@@ -1,11 +1,12 @@
-// Attendance, postponing, withdrawing, adjourning and undo.
+// Attendance, postponing, withdrawing, adjourning, undo and what's set aside.
 import time { Date }
 import server/scenarios
 import ../folder
 import ./helpers/chair { Chair, restarted, today }
 import ./helpers/files { edit_file, record_and_documents, saved_charter, saved_minutes }
-import ./helpers/keys { all_aye, carried, down, escape, open_meeting }
-import ./helpers/program { press, screen, start_showing, with_three_members }
+import ./helpers/keys { all_aye, carried, down, escape, open_meeting, up }
+import ./helpers/program { chair_and_quit, press, screen, start_showing }
+import ./helpers/three_members { one_year, with_three_members }
 
 test "a meeting opens with those who answer" with folder {
   var chair = Chair()
@@ -38,6 +39,21 @@ test "a postponed proposal is carried to the next meeting, across a restart" wit
   expect saved_charter() == "No charter has been adopted.\n"
   _ = chair.press(carried.repeat(2))
   expect saved_charter().contains("Documentation") and not saved_charter().contains("veto")
+}
+
+test "an amendment is postponed with its target, and both are brought back" with scenarios {
+  amendment = "## A2: T\namends: A1\nstrike: one\ninsert: a\n"
+  with_three_members(proposals: one_year + amendment, () => {
+    program = start_showing("Not in session")
+    press(program, open_meeting + down + "p", "A1 (T) was postponed")
+    press(program, up, "Postponed to the next meeting.")
+    expect screen(program).contains("│ A1 (T)")
+    expect saved_minutes()
+      .ends_with("A1 (T) was postponed to the next meeting.\n    Postponed with it: A2\n")
+
+    press(program, "jy" + open_meeting, "Meeting 2 was called to order")
+    expect saved_minutes().ends_with("\n    Brought back from postponement: A2, A1\n")
+  })
 }
 
 test "a withdrawal has to be confirmed" with folder {
@@ -91,4 +107,26 @@ test "whatever keys are pressed, an adjourned meeting's minutes stay" (choices: 
     expect saved_minutes().starts_with(closed)
     if chair.app.held.meeting() is none { closed = saved_minutes() }
   }
+}
+
+test "the minutes say that a substitute or a new article set its rival aside" with scenarios {
+  rivals = """
+    ## S: T
+    amends: Article 1
+    substitute: Members serve for life.
+    ## N1: T
+    adds: Article 2: Dues
+    text: Ten coins.
+    ## N2: T
+    adds: Article 2: Fees
+    text: Five coins.
+    """
+  with_three_members(proposals: one_year + rivals, () => {
+    chair_and_quit(open_meeting + all_aye.repeat(3))
+    expect saved_charter()
+      == "# T\n\n## Article 1\nMembers serve for life.\n\n## Article 2: Dues\nTen coins.\n"
+    minutes = saved_minutes()
+    expect minutes.contains("A1 (T) was set aside, since S replaced the text that it amends.")
+    expect minutes.contains("N2 (T) was set aside, since N1 has already added Article 2.")
+  })
 }

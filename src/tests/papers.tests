@@ -2,8 +2,10 @@
 import server/scenarios { CommandResult, run_command }
 import ../fixtures { example, proposals_text }
 import ../main { on_machine }
-import ./helpers/files { hand_in, saved_minutes, write }
-import ./helpers/program { adopted_paragraphs, with_three_members }
+import ./helpers/files { edit_file, exists, hand_in, saved_charter, saved_minutes, write }
+import ./helpers/keys { all_aye, open_meeting }
+import ./helpers/program { adopted_paragraphs, chair_and_quit }
+import ./helpers/three_members { with_three_members }
 
 test "a mistake in a paper is reported with its file and line" with scenarios {
   on_machine(example, () => {
@@ -63,6 +65,24 @@ test "a line with just a no-break space ends a paragraph of a proposal" with sce
       expect adopted_paragraphs(2) == ["Members serve two years.", "The council meets monthly."]
     },
   )
+}
+
+test "a line with just a no-break space is blank in a proposal, and refused in the rules"
+    with scenarios {
+  with_three_members(() => {
+    edit_file("proposals.txt", "amends: Article 1\n", "amends: Article 1\n\u{a0}\n")
+    expect run_command("--check papers").exit_code == 0
+    edit_file("rules.txt", "A, B, C\n", "A, B, C\n\u{a0}\n")
+    ended = run_command("--check papers")
+    expect ended.exit_code == 1 and ended.stderr.starts_with("question: rules.txt, line 2: ")
+  })
+}
+
+test "in the rules, a no-break space isn't blank even if it's indented" with scenarios {
+  with_three_members(() => {
+    edit_file("rules.txt", "at least 2\n", "at least 2\n \u{a0}\n")
+    expect run_command("--check papers").stderr.contains("rules.txt, line 2: write a quorum like")
+  })
 }
 
 test "a misplaced heading is refused, with its file and line" with scenarios {
@@ -153,5 +173,29 @@ test "a new paragraph can't go in the middle of another" with scenarios {
   with_three_members(duties, elections(each("keep", "accounts")), () => {
     ended = run_command("--check papers")
     expect ended.exit_code == 1 and ended.stderr.starts_with("question: proposals.txt: A1: ")
+  })
+}
+
+const two_paragraphs = "Members serve two years.\n\nDues are low."
+
+test "what's appended after a last paragraph that's struck is a paragraph in its place"
+    with scenarios {
+  proposed = proposals_text([
+    "A1; amends: Article 1; strike: Dues are low.",
+    "A2; amends: Article 1; append: They may resign.",
+  ])
+  with_three_members(two_paragraphs, proposed, () => {
+    expect adopted_paragraphs(3) == ["Members serve two years.", "They may resign."]
+  })
+}
+
+test "changing the papers' line endings to CR LF is no edit" with scenarios {
+  with_three_members(two_paragraphs, () => {
+    chair_and_quit(open_meeting + all_aye)
+    for name in ["draft.txt", "proposals.txt", "rules.txt"] { edit_file(name, "\n", "\r\n") }
+    expect run_command("--check papers").exit_code == 0
+    chair_and_quit(all_aye)
+    expect not exists("output/kept-1")
+    expect saved_charter() == "# T\n\n## Article 1\nMembers serve one year.\n\nDues are low.\n"
   })
 }

@@ -1,10 +1,13 @@
 // Calling the roll, a key at a time.
 import extra/term_ui as ui
+import server/scenarios
 import ../folder
 import ../voting { Vote }
 import ./helpers/chair { Chair, restarted }
-import ./helpers/files { saved_minutes }
+import ./helpers/files { edit_file, saved_minutes }
 import ./helpers/keys { down, escape, open_meeting, up }
+import ./helpers/program { chair_and_quit }
+import ./helpers/three_members { with_three_members }
 
 test "a roll call takes a key for each member who is present" with folder {
   var chair = Chair()
@@ -44,6 +47,24 @@ test "no roll is called without a quorum, or on a motion that's out of turn" wit
   expect chair.press("\ryy\r\r").contains("There's no quorum")
   expect chair.press("te\r" + down + "\r").contains("This question comes first.")
   expect chair.wording("").starts_with("A12") and chair.app.mode is :floor
+}
+
+test "abstainers may not count toward a quorum, and a majority may be of all members"
+    with scenarios {
+  with_three_members(() => {
+    edit_file("rules.txt", "amendments: more than 1/2", "amendments: at least 60% of all members")
+    edit_file("rules.txt", "quorum: at least 2", "quorum: more than 1/2")
+    edit_file("rules.txt", "ignored", "count as absent")
+    chair_and_quit(open_meeting + "\ryaa\r" + "\ryna\r")
+    for line in [
+      "Quorum: more than 1/2 of the 3 members, not counting any who abstain",
+      "An amendment needs: at least 60% of all 3 members",
+      "A1 (T) was not decided, for want of a quorum: 1 aye, 0 no, 2 abstaining.",
+      "A1 (T) was rejected: 1 aye, 1 no, 1 abstaining.",
+    ] {
+      expect saved_minutes().contains("{line}\n")
+    }
+  })
 }
 
 table RollKey | keys: Str | vote: Vote? {

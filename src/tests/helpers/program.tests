@@ -1,35 +1,8 @@
 // Runs the real main on a simulated machine, for a test that says `with scenarios`.
 import extra/tui
 import server/scenarios { HostProcess, becomes_true, start_command }
-import ../../fixtures { proposals_text }
-import ../../main { on_machine }
 import ./files { saved_charter }
 import ./keys { all_aye, open_meeting }
-
-pub const three_members = """
-  members: A, B, C
-  quorum: at least 2
-  amendments: more than 1/2
-  charter: at least 3/4
-  abstentions: ignored
-  """
-
-pub const two_years = "Members serve two years."
-pub const one_year = "## A1: T\namends: Article 1\nstrike: two years\ninsert: one year\n"
-
-// A misprint that reading 1 adopts, and its correction in reading 2.
-pub const misprint = "A1; amends: Article 1; substitute: Members serve tree years."
-pub const correction = "B1; reading: 2; amends: Article 1; strike: tree; insert: three"
-pub const misprint_and_correction = proposals_text([misprint, correction])
-
-// Runs a scene on the papers of three members, with this text for Article 1.
-pub fn with_three_members(article: Str = two_years, proposals: Str = one_year, scene: fn()) {
-  drafted = "# T\n## Article 1\n{article}\n"
-  on_machine(
-    [("draft.txt", drafted), ("proposals.txt", proposals), ("rules.txt", three_members)],
-    scene,
-  )
-}
 
 pub fn screen(program: HostProcess) -> Text {
   var pane = tui.Pane.new(80, 24, 0)
