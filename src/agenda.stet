@@ -363,8 +363,8 @@ fn take_up(index: Size, amendments: [List<Size>], edit order: List<Size>) {
 }
 
 // Of the proposals with one target, those that would make others moot come first: removals, then
-// substitutes, and then changes of words, in reading order and the widest first. New paragraphs
-// are last. Ties stay in the order in which they were handed in.
+// substitutes, and then changes of words, in the order of the text and the widest first. New
+// paragraphs are last. Ties stay in the order in which they were handed in.
 fn precedence(link: Link) -> (Int, Int, Int, Int) {
   article = if link.target is :article(place) { place } else { 0 }
   match link.change {

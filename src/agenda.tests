@@ -19,7 +19,7 @@ test "an amendment comes before its target, wherever it's listed and however dee
   ]) == "E C B A D Final"
 }
 
-test "the proposal that goes furthest comes first, and then it's reading order" {
+test "the proposal that goes furthest comes first, and then it's the order of the text" {
   expect order([
     "Append; amends: One; append: Always.",
     "Later; amends: One; strike: private",

@@ -119,7 +119,7 @@ pub fn App.new(path: Path, papers: folder.Papers, today: Date) -> App {
     written: Frozen.of(papers.written),
     known: Frozen.of(Found {}),
     rules: Frozen.of(papers.rules),
-    held: with_new_proposals(papers.held),
+    held: after_receiving(papers.held),
   }
 
   app.show_question()
@@ -148,7 +148,7 @@ pub fn App.new(path: Path, papers: folder.Papers, today: Date) -> App {
   app
 }
 
-fn with_new_proposals(take held: Proceedings) -> Proceedings {
+fn after_receiving(take held: Proceedings) -> Proceedings {
   held.receive_new() catch refusal { panic("loading the papers checked this: {refusal.message}") }
   held
 }
@@ -203,7 +203,7 @@ fn App.show_question(edit self) {
 fn App.with_step(self, step: Step) -> Proceedings {
   var next = copy @held
   next.add(step)
-  with_new_proposals(next)
+  after_receiving(next)
 }
 
 fn App.perform(edit self, step: Step) {
@@ -418,7 +418,7 @@ fn App.after(self, action: Action) -> Proceedings {
     }
     :withdraw => @with_step(:withdrawn(@selected_id()))
     :adjourn => @with_step(:adjourned)
-    :undo => with_new_proposals(@held.undone())
+    :undo => after_receiving(@held.undone())
   }
 }
 

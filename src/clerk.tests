@@ -182,7 +182,7 @@ fn Sheet.written_in(self, gap: Size) -> List<Text> {
   insertions.sorted_by(insertion => insertion.rank).flat_map(insertion => copy insertion.words)
 }
 
-fn Sheet.reading(self) -> List<Text> {
+fn Sheet.amended_words(self) -> List<Text> {
   if @is_removed { return [] }
   if @substitute is some(words) { return words }
   var words = @written_in(0)
@@ -207,11 +207,11 @@ pub fn Clerk.pencil_in(edit self, index: Size) {
   kind = sheet.kind else panic("it's a proposal")
   edit target = @sheets[sheet.amends() else return]
   match kind {
-    :substitute => target.substitute = sheet.reading()
+    :substitute => target.substitute = sheet.amended_words()
     :remove => target.is_removed = true
     else => {
       for at in sheet.from..sheet.to { target.crossed_out.add(at) }
-      var insertion = Insertion { rank: (closeness(kind), index), words: sheet.reading() }
+      var insertion = Insertion { rank: (closeness(kind), index), words: sheet.amended_words() }
       if kind is :append_paragraph { insertion.words.insert(0, new_paragraph) }
       if kind is :insert_paragraph and not insertion.words.is_empty() {
         insertion.words.insert(0, new_paragraph)
@@ -260,7 +260,7 @@ pub fn Clerk.tidy(edit self) {
 
 // The article's text if this sheet, and each that it amends, were adopted now.
 pub fn Clerk.if_adopted(take self, index: Size) -> Text {
-  target = @sheets[index].amends() else return typed(@sheets[index].reading())
+  target = @sheets[index].amends() else return typed(@sheets[index].amended_words())
   @pencil_in(index)
   @if_adopted(target)
 }
@@ -277,7 +277,7 @@ fn Clerk.clean_sheets(self) -> List<Sheet> {
     for index, sheet in @sheets {
       is_added_here = sheet.kind == :add and sheet.status is :adopted and sheet.target == place
       if index != place and not is_added_here { continue }
-      words = without_empty_paragraphs(sheet.reading())
+      words = without_empty_paragraphs(sheet.amended_words())
       if words.is_empty() { continue }
       clean.push(Sheet { name: sheet.heading.cut(':').0, heading: sheet.heading, words })
     }

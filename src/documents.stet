@@ -1,9 +1,9 @@
 // The text of the charter, the working draft and the minutes.
 import ./agenda { Agenda }
+import ./amended_text { Passage }
 import ./business { Business, Standing }
 import ./phrases
 import ./proceedings { Entry, Meeting, Proceedings }
-import ./reading { Passage }
 import ./voting { Vote }
 
 pub const no_charter = "No charter has been adopted.\n"
@@ -12,19 +12,19 @@ pub const meeting_heading = "\n## Meeting "
 
 // Until the charter is adopted, this has none of the draft's wording.
 pub fn charter(business: Business) -> Text {
-  passages = reading.charter(business) else return no_charter
+  passages = amended_text.charter(business) else return no_charter
   articles(business.agenda, passages)
 }
 
 pub fn working_draft(business: Business) -> Text {
   "WORKING DRAFT, with the amendments adopted so far\n\n"
-    + articles(business.agenda, reading.working_draft(business))
+    + articles(business.agenda, amended_text.working_draft(business))
 }
 
 fn articles(plan: Agenda, passages: [Passage]) -> Text {
   var text = "# {plan.draft.title}\n"
   for passage in passages {
-    text.add("\n## {plan.articles[passage.article].heading}\n{reading.text(passage.pieces)}\n")
+    text.add("\n## {plan.articles[passage.article].heading}\n{amended_text.text(passage.pieces)}\n")
   }
 
   text

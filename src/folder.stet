@@ -46,11 +46,11 @@ pub fn load(folder: Path) -> Papers {
   saved = found else Record { draft: drafted, proposals: [], steps: [] }
   blaming("draft.txt", () => saved.check_draft(drafted))
   written = read_proposals(folder, saved)
-  proposed = blaming("proposals.txt", () => saved.with_new_proposals(written))
+  proposed = blaming("proposals.txt", () => saved.received_then_new(written))
 
   // What a new proposal has to fit depends on the reading, so the record is replayed without them.
   recorded = blaming("record.json", () => saved.replay(Agenda.new(drafted, saved.proposals)))
-  held = blaming("proposals.txt", () => recorded.with_proposals(proposed[saved.proposals.size..]))
+  held = blaming("proposals.txt", () => recorded.replayed_with(proposed[saved.proposals.size..]))
   outlook = held.outlook() catch refusal {
     fail Problem { message: "proposals.txt: {refusal.message}" }
   }

@@ -1,6 +1,7 @@
 // Plays generated meetings against the clerk in clerk.tests, and compares them after every move.
 import random
 import ./agenda { Agenda, final_id }
+import ./amended_text
 import ./business { Standing }
 import ./clerk { Clerk, Idea, Kind, Sheet, Status, closed_up }
 import ./documents
@@ -9,9 +10,10 @@ import ./fixtures { opening, proposals_text, vote, vote_for_reading }
 import ./paper { Mistake }
 import ./proceedings { Proceedings, Refusal }
 import ./proposals { Proposal }
-import ./reading
 import ./record
 
+// `adopt_too` is the same move as `adopt`. Having two cases makes it twice as likely to be
+// generated, since most of what can go wrong takes several adoptions.
 type Move =
   | adopt
   | adopt_too
@@ -70,7 +72,7 @@ table status_of(standing: Standing) -> Status? {
   :set_aside(_) => :set_aside
 }
 
-// Compares where each proposal stands, both readings of each open one, and the working draft.
+// Compares where each proposal stands, both previews of each open one, and the working draft.
 fn Game.compare(self) {
   business = @held.business
   expect @held.reading() == @clerk.reading
@@ -80,9 +82,9 @@ fn Game.compare(self) {
     at = business.agenda.position(sheet.name)
     expect status_of(business.standings[at]) == sheet.status
     if not sheet.is_open() { continue }
-    shown = reading.preview(business, at)
-    expect @as_typed(reading.text(shown.if_adopted)) == @clerk.if_adopted(index)
-    expect @as_typed(reading.text(shown.if_rejected)) == @clerk.if_rejected(index)
+    shown = amended_text.preview(business, at)
+    expect @as_typed(amended_text.text(shown.if_adopted)) == @clerk.if_adopted(index)
+    expect @as_typed(amended_text.text(shown.if_rejected)) == @clerk.if_rejected(index)
   }
 
   expect @as_typed(@working_draft()) == @clerk.fair_copy()
@@ -172,8 +174,8 @@ fn Game.withdraw(edit self, choice: u8) {
 // Starts again from the record, with the proposals in a file that has these briefs.
 fn Game.restarted(self, briefs: [Text]) -> Proceedings {
   saved = record.of(@held)
-  new = saved.with_new_proposals(parsed(briefs))[saved.proposals.size..]
-  saved.replay(agenda_for(saved.proposals)).with_proposals(new)
+  new = saved.received_then_new(parsed(briefs))[saved.proposals.size..]
+  saved.replay(agenda_for(saved.proposals)).replayed_with(new)
 }
 
 // The file is also turned upside down.

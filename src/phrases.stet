@@ -1,9 +1,9 @@
 // The sentences that the screen and the minutes share.
 import ./agenda { Agenda }
+import ./amended_text
 import ./business { Standing }
 import ./proceedings { Entry, Meeting }
 import ./proposals { Reading, Rewording }
-import ./reading
 import ./voting { Roll, Rules, Share, Stake, Verdict }
 import ./words
 
@@ -17,7 +17,7 @@ pub fn name(plan: Agenda, at: Size) -> Text {
 pub fn motion(plan: Agenda, standings: [Standing], at: Size) -> Text {
   proposal = plan.motions[at].proposal
     else return "Adopt the draft, with the amendments made to it, as the charter."
-  text = reading.new_words(plan, standings, at)
+  text = amended_text.new_words(plan, standings, at)
   quoted = if text.is_empty() { "nothing" } else { "“{text}”" }
   sentence = match proposal.request {
     :reword(target, rewording) => "In {target}, {reword(rewording, text)}."

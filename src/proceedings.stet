@@ -2,11 +2,11 @@
 // step is checked in the same way whether the chair has just taken it or it's read from the record.
 import time { Date }
 import ./agenda { Agenda }
+import ./amended_text { next_draft }
 import ./business { Business, Standing, adopted_in, is_adoption_of, is_vote_on, stake_of }
 import ./paper { Mistake }
 import ./phrases
 import ./proposals { Proposal, Reading }
-import ./reading { next_draft }
 import ./voting { Consent, Roll, Rules, Vote, passes, suffices }
 
 // A meeting keeps the rules that it opened with. `present` has an item for each member.
@@ -395,7 +395,7 @@ fn open_motion(current: Business, id: Str) -> Size {
 }
 
 // The same steps, on papers that also have these new proposals. None of them is received yet.
-pub fn Proceedings.with_proposals(self, new: [Proposal]) -> Proceedings {
+pub fn Proceedings.replayed_with(self, new: [Proposal]) -> Proceedings {
   claim if succeeds {
     result.entries.map(entry => entry.step) == @entries.map(entry => entry.step)
   }

@@ -1,11 +1,11 @@
 // The panel that shows one motion: where it stands, what it asks, and how the text would then read.
 import extra/term_ui as ui
 import extra/tui { Run, Style }
+import ./amended_text
 import ./amending { Piece }
 import ./business { Business }
 import ./paper
 import ./phrases
-import ./reading
 import ./words
 
 const question_title = "The question before us"
@@ -104,7 +104,7 @@ fn comparison(business: Business, at: Size) {
   plan = business.agenda
   article = paper.label(plan.articles[plan.motions[at].article].heading)
   above = plan.amended_proposals(at)
-  preview = reading.preview(business, at)
+  preview = amended_text.preview(business, at)
   if above.is_empty() {
     passage("If adopted, {article} would read:", preview.if_adopted, preview.if_rejected, inserted)
     passage("As it stands:", preview.if_rejected, preview.if_adopted, struck)
@@ -120,11 +120,11 @@ fn comparison(business: Business, at: Size) {
   }
 }
 
-// Shows one reading, and marks the words that the other lacks.
+// Shows one text of a preview, and marks the words that the other lacks.
 fn passage(title: Str, pieces: [Piece], other: [Piece], marked: Style) {
   common = Set.of(other.map(piece => (piece.source, piece.at)))
   heading(title)
-  if reading.text(pieces).is_empty() {
+  if amended_text.text(pieces).is_empty() {
     return ui.text("(There is no such article.)", style: Style { italic: true })
   }
 
@@ -135,7 +135,7 @@ fn passage(title: Str, pieces: [Piece], other: [Piece], marked: Style) {
 fn whole_charter(business: Business) {
   plan = business.agenda
   heading(plan.draft.title)
-  for part in reading.working_draft(business) {
+  for part in amended_text.working_draft(business) {
     heading(plan.articles[part.article].heading)
     ui.styled_text(runs(part.pieces, inserted, piece => piece.source != plan.last()))
   }

@@ -68,7 +68,7 @@ pub fn Record.check_draft(self, current: Draft) {
 
 // Returns the proposals that were received, in their first order, and then the new ones. That order
 // breaks ties on the agenda, so moving a proposal within the file mustn't change it.
-pub fn Record.with_new_proposals(self, current: [Proposal]) -> List<Proposal> {
+pub fn Record.received_then_new(self, current: [Proposal]) -> List<Proposal> {
   claim if succeeds { @proposals.is_prefix_of(result) }
 
   var unmatched = copy current

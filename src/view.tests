@@ -75,16 +75,16 @@ fn saved_article(label: Str) -> Text {
   paper.single_spaced(paper.prose(section.body))
 }
 
-// Votes on the question, and returns the two readings that were on the screen during the roll call.
-fn Chair.vote_on_readings(edit self, is_adopted: Bool) -> (Text, Text) {
-  readings = @wording("\r").cut_text(" would read: ").1 else panic("there's a preview")
+// Votes on the question, and returns the two texts of the preview that its roll call showed.
+fn Chair.vote_on_preview(edit self, is_adopted: Bool) -> (Text, Text) {
+  preview = @wording("\r").cut_text(" would read: ").1 else panic("there's a preview")
   _ = @press(if is_adopted { "yyyyynnnn\r" } else { "yyyynnnnn\r" })
-  if readings.cut_text(" As it stands: ") is (if_adopted, some(as_it_stands)) {
+  if preview.cut_text(" As it stands: ") is (if_adopted, some(as_it_stands)) {
     return (if_adopted, as_it_stands)
   }
 
-  without = readings.cut_text(" but not this: ").1 else panic("there's a second reading")
-  (readings.cut_text(" With A").0, without)
+  without = preview.cut_text(" but not this: ").1 else panic("there's a second text")
+  (preview.cut_text(" With A").0, without)
 }
 
 test "however the votes go, the files get the text that was on the screen" (outcomes: [Bool; 13]) {
@@ -95,7 +95,7 @@ test "however the votes go, the files get the text that was on the screen" (outc
     (motion, is_adopted) = (plan.motions[chair.app.selected], outcomes[chair.app.selected])
     label = paper.label(plan.articles[motion.article].heading)
     before = saved_article(label)
-    (if_adopted, if_rejected) = chair.vote_on_readings(is_adopted)
+    (if_adopted, if_rejected) = chair.vote_on_preview(is_adopted)
     chosen = if is_adopted { if_adopted } else { if_rejected }
     if motion.amends is some(parent) and parent != plan.last() {
       question = chair.app.selected
@@ -130,7 +130,7 @@ test "a further reading is offered once it's in order, and consent whenever ther
     == "enter vote  p postpone  t attendance  j adjourn  r reading 2  u undo  q quit"
 }
 
-test "the keys fit on a screen of 80 columns" {
+test "the help's last key is shown on a screen of 80 columns, even if the help has to wrap" {
   var chair = Chair()
   expect chair.press(open_meeting).contains("quit") and chair.press("\r").contains("cancel")
 }

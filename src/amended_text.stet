@@ -1,5 +1,5 @@
 // How the charter reads. It's worked out afresh from the draft and the motions that were adopted,
-// and a preview is the same reading with one more motion supposed adopted.
+// and a preview is the same text with one more motion supposed adopted.
 import ./agenda { Agenda }
 import ./amending { Piece, amended, is_adopted_wording }
 import ./business { Business, Standing, adopted_in, adoptions, is_vote_on }
@@ -81,7 +81,7 @@ pub fn new_words(plan: Agenda, standings: [Standing], at: Size) -> Text {
   text(amended(plan, adoptions(standings), at, plan.motions[at].article))
 }
 
-// For an amendment to a proposal, both readings suppose that the proposal is adopted in its turn.
+// For an amendment to a proposal, both texts suppose that the proposal is adopted in its turn.
 pub fn preview(business: Business, at: Size) -> Preview {
   claim result.if_adopted == supposing(business, at, true)
   claim result.if_rejected == supposing(business, at, false)
