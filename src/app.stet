@@ -2,7 +2,6 @@
 import time { Date }
 import ./agenda { final_id }
 import ./ballot { Ballot }
-import ./documents { Found }
 import ./folder
 import ./phrases
 import ./proceedings {
@@ -10,6 +9,7 @@ import ./proceedings {
 }
 import ./proposals { Proposal }
 import ./record
+import ./safekeeping { Found, Known }
 import ./voting { Rules }
 
 const nothing_to_put = "No more questions can be put at this meeting."
@@ -37,8 +37,7 @@ pub data Notice { text: Text = "", is_warning: Bool = false }
 pub type App {
   path: Path,
   written: Frozen<List<Proposal>>,  // What proposals.txt had when the program started.
-  may_overwrite: Bool = false,      // The documents hold nothing that isn't recorded or kept.
-  known: Frozen<Found>,             // The documents as this copy last wrote or checked them.
+  output: Frozen<Known>,
   pub readonly rules: Frozen<Rules>,
   pub readonly held: Proceedings,
   pub readonly notice: Notice = Notice {},
@@ -51,10 +50,12 @@ pub type App {
   claim every method except [commit] { keeps_adjourned_meetings(old @held, @held) }
   // No document is overwritten until what the record lacks has been kept.
   claim every method {
-    before folder.write_documents(_, _) { old @may_overwrite or folder.keep_unrecorded returned _ }
+    before folder.write_documents(_, _) {
+      old @output is :safe(_) or folder.keep_unrecorded returned _
+    }
   }
   claim every method {
-    if @may_overwrite { old @may_overwrite or folder.keep_unrecorded returned _ }
+    if @output is :safe(_) { old @output is :safe(_) or folder.keep_unrecorded returned _ }
   }
   // Nothing is saved until the folder has been compared with the proceedings on the screen.
   claim every method {
@@ -112,12 +113,12 @@ pub fn App.new(path: Path, papers: folder.Papers, today: Date) -> App {
   }
 
   claim before folder.write_documents(_, _) { folder.keep_unrecorded returned _ }
-  claim if succeeds and result.may_overwrite { folder.keep_unrecorded returned _ }
+  claim if succeeds and result.output is :safe(_) { folder.keep_unrecorded returned _ }
 
   var app = App {
     path,
     written: Frozen.of(papers.written),
-    known: Frozen.of(Found {}),
+    output: Frozen.of(Known.in_doubt(folder.read_documents(path))),
     rules: Frozen.of(papers.rules),
     held: after_receiving(papers.held),
   }
@@ -215,8 +216,8 @@ fn App.perform(edit self, step: Step) {
 // chair can try again without calling the roll again.
 fn App.commit(edit self, next: Proceedings, announcement: Text) {
   found = folder.read_documents(@path)
-  if found.has_news_since(@known, @held) { return @abandon(overtaken) }
-  if found.trouble is not none { @may_overwrite = false }
+  if found.has_news_since(@output, @held) { return @abandon(overtaken) }
+  if found.trouble() is not none { @output = Frozen.of(Known.in_doubt(@output.documents())) }
   folder.save_record(@path, @held, next) catch e {
     return match e {
       folder.Overtaken(_) => @abandon(overtaken)
@@ -231,19 +232,23 @@ fn App.commit(edit self, next: Proceedings, announcement: Text) {
   @write_documents()
 }
 
+// For documents that have just been read. If it fails, they stay in doubt.
 fn App.keep_unrecorded(edit self, recorded: Proceedings) {
-  @known = Frozen.of(folder.read_documents(@path))
-  if folder.keep_unrecorded(@path, recorded) is some(kept) {
+  if folder.keep_unrecorded(@path, @output.documents(), recorded) is some(kept) {
     @warn("The record may be out of date. The documents are kept in {kept}.")
   }
 
-  @may_overwrite = true
+  @output = Frozen.of(Known.safe(@output.documents()))
 }
 
 fn App.write_documents(edit self) {
   {
-    if not @may_overwrite { @keep_unrecorded(@held) }
-    @known = Frozen.of(folder.write_documents(@path, @held))
+    if @output is :in_doubt(_) {
+      @output = Frozen.of(Known.in_doubt(folder.read_documents(@path)))
+      @keep_unrecorded(@held)
+    }
+
+    @output = Frozen.of(Known.safe(folder.write_documents(@path, @held)))
   } catch e {
     reason = match e {
       folder.Problem(problem) => problem.message

@@ -7,7 +7,7 @@ import ./proceedings { Entry, Meeting, Proceedings }
 import ./voting { Vote }
 
 pub const no_charter = "No charter has been adopted.\n"
-const minutes_title = "# Minutes: "
+pub const minutes_title = "# Minutes: "
 pub const meeting_heading = "\n## Meeting "
 
 // Until the charter is adopted, this has none of the draft's wording.
@@ -146,62 +146,4 @@ fn names(meeting: Meeting, is_wanted: fn(Size) -> Bool) -> Text {
 // A line, unless it would list nothing.
 fn listed(label: Str, items: Str) -> List<Text> {
   if items.is_empty() { [] } else { ["{label}: {items}"] }
-}
-
-// The documents in the folder. One that's missing is empty. One that can't be read is none, and
-// `trouble` says why.
-pub data Found {
-  charter: List<u8>? = none,
-  working_draft: List<u8>? = none,
-  minutes: List<u8>? = none,
-  trouble: Text? = none,
-}
-
-// Whether writing the documents again would lose anything.
-pub fn Found.says_more_than(self, held: Proceedings) -> Bool {
-  @has_news_since(Found { charter: [], working_draft: [], minutes: [] }, held)
-}
-
-// The same, for just the documents that are seen to have changed.
-pub fn Found.has_news_since(self, known: Found, held: Proceedings) -> Bool {
-  (arrived(@charter, known.charter) is some(text) and is_other_charter(text, held))
-    or (arrived(@minutes, known.minutes) is some(text) and is_other_minutes(text, held))
-    or (arrived(@working_draft, known.working_draft) is some(text)
-      and is_other_working_draft(text, @minutes, held))
-}
-
-fn arrived(found: [u8]?, known: [u8]?) -> [u8]? {
-  if known is none or found == known or found?.is_empty() == true { none } else { found }
-}
-
-fn is_other_charter(text: [u8], held: Proceedings) -> Bool {
-  text != no_charter.bytes and text != charter(held.business).bytes
-}
-
-fn is_other_minutes(text: [u8], held: Proceedings) -> Bool {
-  // Until a meeting opens, the draft's title can change, and the minutes have nothing else.
-  is_just_title = text.starts_with(minutes_title) and not text.trim().has('\n')
-  if held.entries.is_empty() and is_just_title { return false }
-  not minutes(held).bytes.starts_with(text)
-}
-
-// The working draft may be all that's left of a vote. But until a meeting opens, the draft can be
-// edited, so one that's beside its own empty minutes is taken to be from before an edit.
-fn is_other_working_draft(text: [u8], minutes_beside: [u8]?, held: Proceedings) -> Bool {
-  has_empty_minutes = text.cut_bytes("\n# ").1?.cut('\n').0 is some(title)
-    and minutes_beside == concat([minutes_title, title, "\n"])
-  if held.entries.is_empty() and has_empty_minutes { return false }
-  not was_working_draft(held, text)
-}
-
-fn was_working_draft(held: Proceedings, text: [u8]) -> Bool {
-  // It's nearly always the latest, which takes no replay.
-  if text == working_draft(held.business).bytes { return true }
-  var earlier = Proceedings.new(held.agenda_of(1))
-  for entry in held.entries {
-    if text == working_draft(earlier.business).bytes { return true }
-    earlier.add(entry.step) catch refusal { panic("this step was taken before: {refusal.message}") }
-  }
-
-  false
 }

@@ -4,13 +4,14 @@ import io
 import json
 import ./agenda { Agenda }
 import ./business { Business }
-import ./documents { Found }
+import ./documents
 import ./draft
 import ./paper { Mistake }
 import ./proceedings { Proceedings }
 import ./proposals { Proposal }
 import ./record { Record }
 import ./rules_paper
+import ./safekeeping { Document, Found }
 import ./voting { Rules }
 
 // Why the folder can't be used, in words for the secretary.
@@ -66,7 +67,9 @@ pub fn read_proposals(folder: Path, saved: Record) -> List<Proposal> {
 
 fn read_record(folder: Path) -> Record? {
   contents = read_if_there("{folder}/record.json") else {
-    if not has_met(folder) { return none }
+    minutes = read_if_there("{folder}/output/minutes.txt")
+    charter = read_if_there("{folder}/output/charter.txt")
+    if not safekeeping.has_met(minutes, charter) { return none }
     fail Problem {
       message: "record.json is missing, but output/ tells of a meeting. Put it back, or move output/ away to start afresh",
     }
@@ -75,14 +78,6 @@ fn read_record(folder: Path) -> Record? {
   json.decode_saved<Record>(contents) catch e {
     fail Problem { message: "record.json is damaged: {e}" }
   }
-}
-
-// Whether the documents have anything that a fresh start would wipe.
-fn has_met(folder: Path) -> Bool {
-  minutes = read_if_there("{folder}/output/minutes.txt")
-  charter = read_if_there("{folder}/output/charter.txt")
-  minutes?.contains(documents.meeting_heading) == true
-    or (charter is some(text) and text != documents.no_charter.bytes)
 }
 
 fn read_if_there(file: Path) -> List<u8>? {
@@ -109,7 +104,7 @@ pub fn save_record(folder: Path, held: Proceedings, next: Proceedings) {
   seen = file_changes.snapshot(file) catch e { fail file_problem(e) }
   if seen.bytes is some(contents) {
     found = json.decode_saved<Record>(contents) catch _ { fail Overtaken {} }
-    if not found.is_stage_of(held) { fail Overtaken {} }
+    if not safekeeping.is_earlier_stage(found, held) { fail Overtaken {} }
   }
 
   seen.replace_if_unchanged(file, json.pretty(json.encode(record.of(next)))) catch e {
@@ -119,8 +114,7 @@ pub fn save_record(folder: Path, held: Proceedings, next: Proceedings) {
 }
 
 // Copies the documents if writing them again would lose anything, and returns where they went.
-pub fn keep_unrecorded(folder: Path, held: Proceedings) -> Text? {
-  found = read_documents(folder)
+pub fn keep_unrecorded(folder: Path, found: Found, held: Proceedings) -> Text? {
   if found.says_more_than(held) {
     return copy_documents(folder) catch e {
       fail Problem {
@@ -129,26 +123,22 @@ pub fn keep_unrecorded(folder: Path, held: Proceedings) -> Text? {
     }
   }
 
-  if found.trouble is some(message) { fail Unreadable { message } }
+  if found.trouble() is some(message) { fail Unreadable { message } }
   none
 }
 
 // It goes on past one that can't be read, since the others may still have to be kept.
 pub fn read_documents(folder: Path) -> Found {
-  var trouble: Text? = none
-  charter = read_document("{folder}/output/charter.txt", edit trouble)
-  working_draft = read_document("{folder}/output/working-draft.txt", edit trouble)
-  minutes = read_document("{folder}/output/minutes.txt", edit trouble)
-  Found { charter, working_draft, minutes, trouble }
+  Found {
+    charter: read_document("{folder}/output/charter.txt"),
+    working_draft: read_document("{folder}/output/working-draft.txt"),
+    minutes: read_document("{folder}/output/minutes.txt"),
+  }
 }
 
-fn read_document(file: Path, edit trouble: Text?) -> List<u8>? {
-  contents = read_if_there(file) catch problem {
-    trouble = problem.message
-    return none
-  }
-
-  contents else []
+fn read_document(file: Path) -> Document {
+  contents = read_if_there(file) catch problem { return :unreadable(problem.message) }
+  :text(contents else return :missing)
 }
 
 fn copy_documents(folder: Path) -> Text {
@@ -183,7 +173,7 @@ pub fn write_documents(folder: Path, held: Proceedings) -> Found {
     fail file_problem(e)
   }
 
-  Found { charter, working_draft, minutes }
+  Found { charter: :text(charter), working_draft: :text(working_draft), minutes: :text(minutes) }
 }
 
 // Reports a mistake as being in this file.

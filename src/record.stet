@@ -27,16 +27,6 @@ pub fn of(held: Proceedings) -> Record {
   }
 }
 
-// Whether `later` has all of these steps, taken on the same papers.
-pub fn Record.is_stage_of(self, later: Proceedings) -> Bool {
-  plan = later.agenda_of(1)
-  ids = Set.of(@proposals.map(proposal => proposal.id))
-  @steps.is_empty()
-    or (@steps == later.entries.first_items(@steps.size).map(entry => entry.step)
-      and @draft == plan.draft
-      and @proposals == plan.proposals.filter(proposal => ids.has(proposal.id)))
-}
-
 // Once a meeting has opened on the draft, it's always read in the same way.
 pub fn Record.draft_edition(self) -> Edition {
   if @steps.is_empty() { paper.latest } else { @draft.edition }
