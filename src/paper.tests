@@ -220,3 +220,50 @@ test "a proposal that an earlier edition read keeps its spaces, even in its id" 
   received.add_proposal(older)
   expect proposals.parse(typed, received) == [older]
 }
+
+test "each edition refuses the headings that it did, and says why" {
+  (in_wording, hidden, in_name) = ("part of the wording", "hidden by", "can't be indented")
+  edition = each(Edition.all)
+  in_drafts: [(Str, [Str; 3])] = [
+    ("# B", ["", in_wording, in_wording]),
+    ("\u{200b}# B", ["", "", in_wording]),
+    ("\u{200b}##B", ["", "", hidden]),
+    ("# B\n\u{200b}## C", ["", in_wording, hidden]),
+    (" ##B", ["", "", ""]),
+  ]
+  for (line, reasons) in in_drafts {
+    expect is_refused_for(reasons[Int(edition)], () => {
+      _ = draft.parse("# T\n## A\nx\n{line}", edition)
+    })
+  }
+
+  var received = proposals.Received()
+  received.add_proposal(proposals.Proposal {
+    id: "P",
+    title: "T",
+    mover: none,
+    request: :remove("A"),
+    edition,
+  })
+
+  in_proposals: [(Str, [Str; 3])] = [
+    (" # B", ["", in_wording, in_wording]),
+    (" \u{200b}## B", ["", "", in_wording]),
+    (" ##B", ["", "", ""]),
+    ("by: B\n # C", ["", "", in_name]),
+    ("by: B\n ##C", ["", "", in_name]),
+  ]
+  for (line, reasons) in in_proposals {
+    typed = "## P: T\namends: A\nappend: x\n{line}"
+    expect is_refused_for(reasons[Int(edition)], () => { _ = proposals.parse(typed, received) })
+  }
+}
+
+// An empty reason means that it isn't refused.
+fn is_refused_for(reason: Str, parse: fn() fails Mistake) -> Bool {
+  parse() catch mistake {
+    return not reason.is_empty() and mistake.message.contains(reason)
+  }
+
+  reason.is_empty()
+}

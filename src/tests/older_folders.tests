@@ -164,3 +164,12 @@ test "a new article displaces an older rival, however that spaced its name" with
   _ = articles_after([:postponed("A1"), vote("B", "yyy")])
   expect documents.minutes(folder.load("papers").held).contains("A1 (T) was set aside")
 }
+
+test "a name that's spelled as only an older new article's was is quoted by today's rules"
+    with folder {
+  pasted_meeting(2)
+  edit_file("proposals.txt", "adds: Article 1", "adds: Article\u{202f}1")
+  edit_file("record.json", `"Article 1"`, "\"Article\u{202f}1\"")
+  hand_in(proposals_text(["B; amends: Article\u{202f}1; strike: years.\n \u{a0}\n The"]))
+  expect problem().contains("isn't in Article\u{202f}1")
+}
