@@ -1,7 +1,8 @@
 // Links each proposal of one reading to its target, and puts them all in the order of business.
 import ./draft { Draft }
+import ./editions { Edition }
 import ./motions { Change, Motion, Span, Splice, is_in_order }
-import ./paper { Edition, Mistake, Names }
+import ./paper { Mistake, Names }
 import ./proposals { Proposal, Reading, Rewording }
 import ./words { Word, paragraph_break }
 
@@ -147,7 +148,7 @@ pub fn Agenda.new(draft: Draft, all: [Proposal], reading: Reading = 1) -> Agenda
 fn check_ids(proposals: [Proposal]) {
   var used = Names()
   for proposal in proposals {
-    if used.find(proposal.id, proposal.edition) is not none or proposal.id == final_id {
+    if used.find(proposal.id, proposal.edition.spaces) is not none or proposal.id == final_id {
       fail name_in_use(proposal)
     }
 
@@ -172,7 +173,7 @@ data Targets {
 }
 
 fn Targets.find(self, name: Str, edition: Edition) -> Target? {
-  @named.get(try @names.find(name, edition))
+  @named.get(try @names.find(name, edition.spaces))
 }
 
 fn Targets.why_not_found(self, name: Str) -> Text {
@@ -209,7 +210,7 @@ fn new_labels(proposals: [Proposal]) -> Map<Text, Text> {
   for proposal in proposals {
     :add(article) = proposal.request else continue
     own = paper.label(article.heading)
-    label = earlier.find(own, proposal.edition) else own
+    label = earlier.find(own, proposal.edition.spaces) else own
     earlier.add(label)
     labels[proposal.id] = label
   }
@@ -225,7 +226,7 @@ fn make_room(
 ) {
   for proposal in proposals {
     :add(article) = proposal.request else continue
-    if article.follows.map(name => targets.names.find(name, proposal.edition) else name)
+    if article.follows.map(name => targets.names.find(name, proposal.edition.spaces) else name)
         == follows {
       targets.added[proposal.id] = articles.size
       articles.push(Article { heading: article.heading, words: [] })

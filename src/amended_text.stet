@@ -4,8 +4,8 @@ import ./agenda { Agenda }
 import ./amending { Piece, amended, is_adopted_wording }
 import ./business { Business, Standing, adopted_in, adoptions, is_vote_on }
 import ./draft { Draft }
+import ./editions
 import ./markup { Markup }
-import ./paper
 import ./words { paragraph_break }
 
 // `article` is a position in the agenda's articles.
@@ -73,7 +73,7 @@ pub fn next_draft(business: Business) -> Draft {
     text: text(passage.pieces),
   })
 
-  Draft { title: plan.draft.title, articles, edition: paper.latest }
+  Draft { title: plan.draft.title, articles, edition: editions.latest }
 }
 
 // The words that a proposal would put in, with its own amendments so far.

@@ -6,7 +6,7 @@ test "a draft has a title and articles" {
         Article { heading: "Preamble", text: "We, the founders." },
         Article { heading: "Article 1: Name", text: "It's X." },
       ],
-      edition: paper.latest,
+      edition: editions.latest,
     }
 }
 

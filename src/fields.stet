@@ -1,25 +1,26 @@
 // Lines such as "quorum: at least 5", of which the rules and the proposals are made. A value goes
 // on over the indented lines below it, and a line that begins with // is a comment.
-import ./paper { Edition, Line, Mistake }
+import ./editions { Spaces }
+import ./paper { Line, Mistake }
 
 // `body` begins with what follows the colon.
-pub data Field { name: Text, line: Int, body: List<Line>, edition: Edition }
+pub data Field { name: Text, line: Int, body: List<Line>, spaces: Spaces }
 
 pub data Fields { all: List<Field> }
 
-pub fn Field.text(self) -> Text { paper.prose(@body, @edition) }
+pub fn Field.text(self) -> Text { paper.prose(@body, @spaces) }
 
 pub fn Field.mistake(self, message: Str) -> Mistake { Mistake { line: @line, message } }
 
 pub fn Fields.get(self, name: Str) -> Field? { @all.first_where(field => field.name == name) }
 
 // Each field has one of the `known` names, is given once and isn't blank.
-pub fn parse(lines: [Line], known: [Str], edition: Edition = paper.latest) -> Fields {
+pub fn parse(lines: [Line], known: [Str], spaces: Spaces = :unicode) -> Fields {
   var fields = Fields { all: [] }
   for line in lines {
     if line.text.starts_with("//") { continue }
     if line.text.trim_start() == line.text and not line.text.is_empty() {
-      field = begin_field(line, known, edition)
+      field = begin_field(line, known, spaces)
       if fields.get(field.name) is not none {
         fail line.mistake("\"{field.name}:\" is given twice")
       }
@@ -39,12 +40,12 @@ pub fn parse(lines: [Line], known: [Str], edition: Edition = paper.latest) -> Fi
   fields
 }
 
-fn begin_field(line: Line, known: [Str], edition: Edition) -> Field {
+fn begin_field(line: Line, known: [Str], spaces: Spaces) -> Field {
   (written, rest) = line.text.cut(':')
   name = written.trim().lower_ascii()
   if rest is some(value) and known.any(choice => choice == name) {
     first = Line { number: line.number, text: value }
-    return Field { name, line: line.number, body: [first], edition }
+    return Field { name, line: line.number, body: [first], spaces }
   }
 
   choices = known.map(choice => "{choice}:").join(" ")

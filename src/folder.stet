@@ -6,6 +6,7 @@ import ./agenda { Agenda }
 import ./business { Business }
 import ./documents
 import ./draft
+import ./editions
 import ./paper { Mistake }
 import ./proceedings { Proceedings }
 import ./proposals { Proposal }
@@ -42,7 +43,7 @@ pub fn lock(folder: Path) -> io.Lock {
 pub fn load(folder: Path) -> Papers {
   rules = blaming("rules.txt", () => rules_paper.parse(io.read_text("{folder}/rules.txt")))
   found = read_record(folder)
-  edition = found?.draft_edition() else paper.latest
+  edition = found?.draft_edition() else editions.latest
   drafted = blaming("draft.txt", () => draft.parse(io.read_text("{folder}/draft.txt"), edition))
   saved = found else Record { draft: drafted, proposals: [], steps: [] }
   blaming("draft.txt", () => saved.check_draft(drafted))

@@ -1,17 +1,7 @@
-// What the secretary's text files have in common: lines, headed sections and paragraphs.
+// What the secretary's text files have in common: lines, headed sections and paragraphs. Where
+// a parameter is for older editions, its default is today's rule.
 import unicode
-
-// The rules by which a paper's lines are read as wording. What a meeting has received keeps its
-// edition, so a change to those rules needs a new one. Records that name none are of the first, in
-// which only "- " began a clause, and wording could hold a heading. Until the third, an invisible
-// character could hide one, and so could a mover's or a new article's name. And only ASCII's spaces
-// counted in a blank line, a heading or a name.
-pub type Edition = first | second | third
-
-pub const latest = Edition.third
-
-// The byte order mark, the zero-width space and joiners, and the soft hyphen.
-const invisible: [Char] = ['\u{feff}', '\u{200b}', '\u{200c}', '\u{200d}', '\u{2060}', '\u{ad}']
+import ./editions { Clauses, Spaces }
 
 // A mistake in a paper. `line` is none if no one line is at fault.
 pub data Mistake { line: Int? = none, message: Text }
@@ -59,8 +49,8 @@ pub fn outline(contents: Str) -> Outline {
   found
 }
 
-pub fn Section.heading(self, edition: Edition) -> Text {
-  text = plain_spaced(@typed_heading, edition)
+pub fn Section.heading(self, spaces: Spaces) -> Text {
+  text = plain_spaced(@typed_heading, spaces)
   if label(text).is_empty() { fail @mistake("this heading has no name") }
   text
 }
@@ -73,8 +63,8 @@ expect label("Article 3: Council") == "Article 3" and label("Preamble") == "Prea
 pub fn single_spaced(text: Str) -> Text { text.words().list().join(" ") }
 
 // For a heading or a name.
-pub fn plain_spaced(text: Str, edition: Edition = latest) -> Text {
-  if edition is :first | :second { single_spaced(text) } else { unicode.words(text).join(" ") }
+pub fn plain_spaced(text: Str, spaces: Spaces = :unicode) -> Text {
+  if spaces is :ascii { single_spaced(text) } else { unicode.words(text).join(" ") }
 }
 
 // Names that papers of any edition gave, so some may have other spaces than plain ones.
@@ -87,26 +77,26 @@ pub fn Names.add(edit self, name: Str) {
   _ = @by_plain.get_or_insert(plain_spaced(name), name)
 }
 
-// The one that a paper of this edition means. Of several that are alike, that's the one which it
+// The one that a paper with these spaces means. Of several that are alike, that's the one which it
 // spells exactly, or else the first.
-pub fn Names.find(self, name: Str, edition: Edition) -> Text? {
+pub fn Names.find(self, name: Str, spaces: Spaces) -> Text? {
   if @spelled.has(name) { return name }
-  if edition is :first | :second { return none }
+  if spaces is :ascii { return none }
   try @by_plain.get(plain_spaced(name))
 }
 
-pub fn Line.is_blank(self, edition: Edition) -> Bool {
-  (if edition is :first | :second { @text.trim() } else { unicode.trim(@text) }).is_empty()
+pub fn Line.is_blank(self, spaces: Spaces = :unicode) -> Bool {
+  (if spaces is :ascii { @text.trim() } else { unicode.trim(@text) }).is_empty()
 }
 
 // Joins lines into paragraphs, so that it doesn't matter where they were wrapped. A blank line ends
 // a paragraph, and a clause starts one.
-pub fn prose(body: [Line], edition: Edition = latest) -> Text {
+pub fn prose(body: [Line], spaces: Spaces = :unicode, clauses: Clauses = :any_mark) -> Text {
   var text = "", follows_blank = false
   for line in body {
-    words = if line.is_blank(edition) { "" } else { single_spaced(line.text) }
+    words = if line.is_blank(spaces) { "" } else { single_spaced(line.text) }
     if not text.is_empty() and not words.is_empty() {
-      text.add(if follows_blank or begins_clause(words, edition) { "\n\n" } else { " " })
+      text.add(if follows_blank or begins_clause(words, clauses) { "\n\n" } else { " " })
     }
 
     text.add(words)
@@ -116,54 +106,9 @@ pub fn prose(body: [Line], edition: Edition = latest) -> Text {
   text
 }
 
-// Prose that may go into the charter.
-pub fn wording(body: [Line], edition: Edition) -> Text {
-  if edition is not :first
-      and body.first_where(line => is_like_heading(line.as_seen(edition))) is some(line) {
-    fail line.mistake("this looks like a heading, which can't be part of the wording")
-  }
-
-  prose(body, edition)
-}
-
-pub fn Section.wording(self, edition: Edition) -> Text {
-  if @body.first_where(line => line.as_seen(edition).starts_with("##")) is some(line) {
-    fail line.mistake("this heading is hidden by an invisible character. Type its line again")
-  }
-
-  wording(@body, edition)
-}
-
-// For the lines that continue a name.
-pub fn refuse_headings(continued: [Line], edition: Edition) {
-  if edition is :first | :second { return }
-  for line in continued {
-    seen = line.as_seen(edition)
-    if is_like_heading(seen) or unicode.trim(seen).starts_with("##") {
-      fail line.mistake("this looks like a heading, which can't be indented")
-    }
-  }
-}
-
-fn Line.as_seen(self, edition: Edition) -> Text {
-  if edition is :first | :second { return @text }
-  var seen = ""
-  for char in @text.chars {
-    if not invisible.has(char) { seen.push_char(char) }
-  }
-
-  seen
-}
-
-fn is_like_heading(line: Str) -> Bool {
-  unindented = unicode.split_prefix_where(line, char => char.is_space()).1
-  (marks, rest) = unicode.split_prefix_where(unindented, char => char == '#')
-  not marks.is_empty() and rest.chars.first()?.is_space() == true
-}
-
-fn begins_clause(line: Str, edition: Edition) -> Bool {
+fn begins_clause(line: Str, clauses: Clauses) -> Bool {
   line.starts_with("- ")
-    or (edition is not :first and unicode.words(line) is [first, _, ..] and is_clause_mark(first))
+    or (clauses is :any_mark and unicode.words(line) is [first, _, ..] and is_clause_mark(first))
 }
 
 // Such as "*", "12.", "(3)", "(b)" or "(iv)".

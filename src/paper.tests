@@ -1,5 +1,6 @@
 import ./agenda { Agenda }
 import ./draft
+import ./editions { Edition }
 import ./fixtures { short_draft }
 import ./proposals
 import ./words

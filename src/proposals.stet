@@ -1,6 +1,8 @@
 // The proposals as their movers wrote them, and how proposals.txt is read.
+import ./editions { Edition, latest }
 import ./fields { Fields }
-import ./paper { Edition, Line, Section }
+import ./headings
+import ./paper { Line, Section }
 
 // The draft goes through reading 1, and then through as many more as the meetings take it to.
 pub type Reading = Int where it >= 1
@@ -79,11 +81,11 @@ pub fn Received.add_target(edit self, reading: Reading, name: Str, edition: Edit
 // The id itself may read differently in each edition.
 fn Received.edition_of(self, section: Section) -> Edition {
   for edition in Edition.all {
-    heading = paper.plain_spaced(section.typed_heading, edition)
+    heading = paper.plain_spaced(section.typed_heading, edition.spaces)
     if @proposals.get(paper.label(heading)) == edition { return edition }
   }
 
-  paper.latest
+  latest
 }
 
 pub fn parse(contents: Str, received: Received = Received()) -> List<Proposal> {
@@ -99,9 +101,9 @@ pub fn parse(contents: Str, received: Received = Received()) -> List<Proposal> {
 
 fn parse_proposal(section: Section, received: Received) -> Proposal {
   own = received.edition_of(section)
-  heading = section.heading(own)
+  heading = section.heading(own.spaces)
   id = paper.label(heading)
-  given = fields.parse(section.body.map(line => emptied_if_blank(line)), field_names, own)
+  given = fields.parse(section.body.map(line => emptied_if_blank(line)), field_names, own.spaces)
   title = (heading.cut(':').1 else "").trim()
   if title.is_empty() {
     fail section.mistake(`give it a title, like "## A1: Shorter terms"`)
@@ -117,7 +119,7 @@ fn parse_proposal(section: Section, received: Received) -> Proposal {
       fail field.mistake("\"{field.name}:\" doesn't go with this proposal's other fields")
     }
 
-    if field.name is "by" | "adds" { paper.refuse_headings(field.body[1..], own) }
+    if field.name is "by" | "adds" { headings.refuse(field.body[1..], :name, own.heading_check) }
   }
 
   mover = given.get("by").map(field => paper.single_spaced(field.text()))
@@ -128,7 +130,7 @@ fn parse_proposal(section: Section, received: Received) -> Proposal {
 // So one can be pasted below a proposal that's been received.
 fn emptied_if_blank(line: Line) -> Line {
   is_indented = line.text.trim_start() != line.text
-  if line.is_blank(paper.latest) and not is_indented { Line { ..line, text: "" } } else { line }
+  if line.is_blank() and not is_indented { Line { ..line, text: "" } } else { line }
 }
 
 fn parse_reading(given: Fields) -> Reading {
@@ -149,7 +151,7 @@ fn parse_request(
 ) -> (Request, List<Text>) {
   if reference(given, "removes", received) is some(target) { return (:remove(target), ["removes"]) }
   if given.get("adds") is some(field) {
-    heading = paper.plain_spaced(field.text(), editions.own)
+    heading = paper.plain_spaced(field.text(), field.spaces)
     if paper.label(heading).is_empty() { fail section.mistake("the new article has no name") }
     text = wording(given, "text", editions) else fail section.mistake(`a new article needs "text:"`)
     article = NewArticle { heading, follows: reference(given, "follows", received), text }
@@ -207,13 +209,15 @@ fn parse_rewording(section: Section, given: Fields, editions: Editions) -> Rewor
 }
 
 fn wording(given: Fields, name: Str, editions: Editions) -> Text? {
-  paper.wording((try given.get(name)).body, editions.own)
+  field = try given.get(name)
+  headings.refuse(field.body, :proposal, editions.own.heading_check)
+  paper.prose(field.body, editions.own.spaces, editions.own.clauses)
 }
 
 // It's empty if it isn't given.
 fn quotation(given: Fields, name: Str, editions: Editions) -> Text {
   field = given.get(name) else return ""
-  paper.prose(field.body, editions.target)
+  paper.prose(field.body, editions.target.spaces, editions.target.clauses)
 }
 
 // A name that's copied from an earlier edition keeps its spaces, which may be all that tell it from
@@ -221,5 +225,5 @@ fn quotation(given: Fields, name: Str, editions: Editions) -> Text {
 fn reference(given: Fields, name: Str, received: Received) -> Text? {
   field = try given.get(name)
   typed = paper.single_spaced(field.text())
-  if received.spellings.has(typed) { typed } else { paper.plain_spaced(typed, field.edition) }
+  if received.spellings.has(typed) { typed } else { paper.plain_spaced(typed, field.spaces) }
 }

@@ -1,4 +1,4 @@
-import ./paper { Mistake, latest }
+import ./paper { Mistake }
 
 fn request(body: Str) -> Request { parse("## A1: Title\n{body}")[0].request }
 

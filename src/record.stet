@@ -2,7 +2,8 @@
 import json { Json }
 import ./agenda { Agenda }
 import ./draft { Draft }
-import ./paper { Edition, Mistake }
+import ./editions { Edition }
+import ./paper { Mistake }
 import ./proceedings { Proceedings, Step }
 import ./proposals { Proposal, Received }
 
@@ -29,7 +30,7 @@ pub fn of(held: Proceedings) -> Record {
 
 // Once a meeting has opened on the draft, it's always read in the same way.
 pub fn Record.draft_edition(self) -> Edition {
-  if @steps.is_empty() { paper.latest } else { @draft.edition }
+  if @steps.is_empty() { editions.latest } else { @draft.edition }
 }
 
 // How each article and proposal that's been received was read.

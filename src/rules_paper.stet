@@ -7,8 +7,8 @@ import ./voting { Abstentions, Comparison, Majority, Positive, Quorum, Rules, Sh
 const field_names: [Str] = ["members", "quorum", "amendments", "charter", "abstentions"]
 
 pub fn parse(contents: Str) -> Rules {
-  // The third edition is only about the draft and the proposals.
-  given = fields.parse(paper.lines(contents), field_names, :second)
+  // Unlike the draft and the proposals, this paper doesn't take a no-break space as a plain one.
+  given = fields.parse(paper.lines(contents), field_names, spaces: :ascii)
   members = parse_members(required(given, "members"))
   Rules {
     members,
