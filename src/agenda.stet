@@ -1,8 +1,8 @@
 // Links each proposal of one reading to its target, and puts them all in the order of business.
 import ./draft { Draft }
-import ./editions { Edition }
 import ./motions { Change, Motion, Span, Splice, is_in_order }
-import ./paper { Mistake, Names }
+import ./names { Names }
+import ./paper { Mistake }
 import ./proposals { Proposal, Reading, Rewording }
 import ./words { Word, paragraph_break }
 
@@ -98,14 +98,10 @@ data Link { target: Target, change: Change }
 pub fn Agenda.new(draft: Draft, all: [Proposal], reading: Reading = 1) -> Agenda {
   claim if succeeds { result.reading == reading and result.draft == draft }
 
-  check_ids(all)
+  readings = readings_by_id(all)
   proposals = all.filter(proposal => proposal.reading == reading)
-  var (articles, targets) = lay_out(draft, proposals)
-  for proposal in all {
-    if proposal.reading != reading { targets.elsewhere[proposal.id] = proposal.reading }
-  }
-
-  links = proposals.map(proposal => link(proposal, targets, articles, proposals))
+  var (articles, targets) = lay_out(draft, proposals, readings)
+  links = proposals.map(proposal => link(proposal, edit targets, articles, proposals))
   order = order_of_business(links)
 
   var positions = List<Size?>.filled(proposals.size, none)
@@ -145,15 +141,16 @@ pub fn Agenda.new(draft: Draft, all: [Proposal], reading: Reading = 1) -> Agenda
   }
 }
 
-fn check_ids(proposals: [Proposal]) {
-  var used = Names()
+// It fails if an id is used twice.
+fn readings_by_id(proposals: [Proposal]) -> Names<Reading> {
+  var readings = Names<Reading>()
   for proposal in proposals {
-    if used.find(proposal.id, proposal.edition.spaces) is not none or proposal.id == final_id {
-      fail name_in_use(proposal)
-    }
-
-    used.add(proposal.id)
+    is_used = readings.find(proposal.id, proposal.edition.spaces) is not none
+    if is_used or proposal.id == final_id { fail name_in_use(proposal) }
+    readings.add(proposal.id, proposal.reading)
   }
+
+  readings
 }
 
 fn name_in_use(proposal: Proposal) -> Mistake { mistake(proposal, "that name is already in use") }
@@ -162,93 +159,96 @@ fn mistake(proposal: Proposal, message: Str) -> Mistake {
   Mistake { message: "{proposal.id}: {message}" }
 }
 
-// What labels and ids refer to. `added` has the place of each new article, by its proposal's id.
-// `elsewhere` has the reading of each proposal that isn't for this one.
+// What labels and ids refer to.
 data Targets {
-  names: Names = Names(),
-  named: Map<Text, Target> = Map(),
-  added: Map<Text, Size> = Map(),
-  new_labels: Map<Text, Text>,
-  elsewhere: Map<Text, Reading> = Map(),
-}
-
-fn Targets.find(self, name: Str, edition: Edition) -> Target? {
-  @named.get(try @names.find(name, edition.spaces))
+  readings: Names<Reading>,           // of every reading's proposals
+  named: Names<Target> = Names(),     // the draft's articles, and this reading's proposals
+  added: Map<Text, Size> = Map(),     // the place of each new article, by its proposal's id
+  new_labels: Names<Text> = Names(),  // of the new articles that are linked so far
 }
 
 fn Targets.why_not_found(self, name: Str) -> Text {
-  other =
-    @elsewhere.get(name) else return "no proposal, and no article of the draft, is named {name}"
+  other = @readings.find(name, :ascii)
+    else return "no proposal, and no article of the draft, is named {name}"
   "{name} is for reading {other}, and can't be amended in any other"
 }
 
 // Returns the drafted and the proposed articles, in the order that the charter would have them.
-fn lay_out(draft: Draft, proposals: [Proposal]) -> (List<Article>, Targets) {
-  var articles = List<Article>(), targets = Targets { new_labels: new_labels(proposals) }
-  for article in draft.articles { targets.names.add(paper.label(article.heading)) }
-  for article in draft.articles {
-    label = paper.label(article.heading)
-    targets.named[label] = :article(articles.size)
-    articles.push(Article { heading: article.heading, words: words.split(article.text) })
-    make_room(edit articles, edit targets, proposals, label)
+fn lay_out(
+  draft: Draft,
+  proposals: [Proposal],
+  take readings: Names<Reading>,
+) -> (List<Article>, Targets) {
+  var articles = List<Article>(), targets = Targets { readings }
+  followers = followers_of(draft, proposals)
+  for at, following in followers {
+    if draft.articles.get(at) is some(article) {
+      targets.named.add(paper.label(article.heading), :article(articles.size))
+      articles.push(Article { heading: article.heading, words: words.split(article.text) })
+    }
+
+    for (id, heading) in following {
+      targets.added[id] = articles.size
+      articles.push(Article { heading, words: [] })
+    }
   }
 
-  make_room(edit articles, edit targets, proposals, none)
   for index, proposal in proposals {
-    if targets.find(proposal.id, proposal.edition) is not none { fail name_in_use(proposal) }
-    targets.names.add(proposal.id)
-    targets.named[proposal.id] = :proposal(index)
+    if targets.named.find(proposal.id, proposal.edition.spaces) is not none {
+      fail name_in_use(proposal)
+    }
+
+    targets.named.add(proposal.id, :proposal(index))
   }
 
   (articles, targets)
 }
 
-// The label of each new article, by its proposal's id. Rivals get the same one, whatever their
-// spaces.
-fn new_labels(proposals: [Proposal]) -> Map<Text, Text> {
-  var earlier = Names(), labels = Map<Text, Text>()
+// The ids and headings of the new articles that follow each of the draft's, and then of those that
+// go at the end. One that names no article of the draft is left out.
+fn followers_of(draft: Draft, proposals: [Proposal]) -> List<List<(Text, Text)>> {
+  var drafted = Names<Size>()
+  for at, article in draft.articles { drafted.add(paper.label(article.heading), at) }
+
+  var followers = List.filled(draft.articles.size + 1, List<(Text, Text)>())
   for proposal in proposals {
     :add(article) = proposal.request else continue
-    own = paper.label(article.heading)
-    label = earlier.find(own, proposal.edition.spaces) else own
-    earlier.add(label)
-    labels[proposal.id] = label
-  }
-
-  labels
-}
-
-fn make_room(
-  edit articles: List<Article>,
-  edit targets: Targets,
-  proposals: [Proposal],
-  follows: Text?,
-) {
-  for proposal in proposals {
-    :add(article) = proposal.request else continue
-    if article.follows.map(name => targets.names.find(name, proposal.edition.spaces) else name)
-        == follows {
-      targets.added[proposal.id] = articles.size
-      articles.push(Article { heading: article.heading, words: [] })
+    at = if article.follows is some(name) {
+      drafted.find(name, proposal.edition.spaces) else continue
+    } else {
+      draft.articles.size
     }
+
+    followers[at].push((proposal.id, article.heading))
   }
+
+  followers
 }
 
-fn link(proposal: Proposal, targets: Targets, articles: [Article], proposals: [Proposal]) -> Link {
+fn link(
+  proposal: Proposal,
+  edit targets: Targets,
+  articles: [Article],
+  proposals: [Proposal],
+) -> Link {
   if proposal.request is :add(article) {
     label = paper.label(article.heading)
-    if targets.find(label, proposal.edition) is some(:article(_)) {
+    if targets.named.find(label, proposal.edition.spaces) is some(:article(_)) {
       fail mistake(proposal, "the draft already has {label}")
     }
 
     place = targets.added.get(proposal.id)
       else fail mistake(proposal, "\"follows:\" has to name an article of the draft")
-    return Link { target: :article(place), change: :add(targets.new_labels[proposal.id]) }
+
+    // Rivals get the same label, whatever their spaces.
+    common = targets.new_labels.find(label, proposal.edition.spaces) else label
+    targets.new_labels.add(common, common)
+    return Link { target: :article(place), change: :add(common) }
   }
 
   name = proposal.request.target() else panic("only a new article has no target")
-  target =
-    targets.find(name, proposal.edition) else fail mistake(proposal, targets.why_not_found(name))
+  target = targets.named.find(name, proposal.edition.spaces)
+    else fail mistake(proposal, targets.why_not_found(name))
   target_words = match target {
     :article(place) => articles[place].words
     :proposal(index) => {

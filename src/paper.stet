@@ -67,24 +67,6 @@ pub fn plain_spaced(text: Str, spaces: Spaces = :unicode) -> Text {
   if spaces is :ascii { single_spaced(text) } else { unicode.words(text).join(" ") }
 }
 
-// Names that papers of any edition gave, so some may have other spaces than plain ones.
-pub type Names { spelled: Set<Text>, by_plain: Map<Text, Text> }
-
-pub fn Names.new() -> Names { Names { spelled: Set(), by_plain: Map() } }
-
-pub fn Names.add(edit self, name: Str) {
-  @spelled.add(name)
-  _ = @by_plain.get_or_insert(plain_spaced(name), name)
-}
-
-// The one that a paper with these spaces means. Of several that are alike, that's the one which it
-// spells exactly, or else the first.
-pub fn Names.find(self, name: Str, spaces: Spaces) -> Text? {
-  if @spelled.has(name) { return name }
-  if spaces is :ascii { return none }
-  try @by_plain.get(plain_spaced(name))
-}
-
 pub fn Line.is_blank(self, spaces: Spaces = :unicode) -> Bool {
   (if spaces is :ascii { @text.trim() } else { unicode.trim(@text) }).is_empty()
 }

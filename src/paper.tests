@@ -3,6 +3,7 @@ import ./draft
 import ./editions { Edition }
 import ./fixtures { short_draft }
 import ./proposals
+import ./recorded_editions { RecordedEditions }
 import ./words
 
 // Ways for a line to begin.
@@ -217,9 +218,9 @@ test "a proposal that an earlier edition read keeps its spaces, even in its id" 
     edition,
   }
 
-  var received = proposals.Received()
-  received.add_proposal(older)
-  expect proposals.parse(typed, received) == [older]
+  var recorded = RecordedEditions()
+  recorded.add_proposal(older)
+  expect proposals.parse(typed, recorded) == [older]
 }
 
 test "each edition refuses the headings that it did, and says why" {
@@ -238,8 +239,8 @@ test "each edition refuses the headings that it did, and says why" {
     })
   }
 
-  var received = proposals.Received()
-  received.add_proposal(proposals.Proposal {
+  var recorded = RecordedEditions()
+  recorded.add_proposal(proposals.Proposal {
     id: "P",
     title: "T",
     mover: none,
@@ -256,7 +257,7 @@ test "each edition refuses the headings that it did, and says why" {
   ]
   for (line, reasons) in in_proposals {
     typed = "## P: T\namends: A\nappend: x\n{line}"
-    expect is_refused_for(reasons[Int(edition)], () => { _ = proposals.parse(typed, received) })
+    expect is_refused_for(reasons[Int(edition)], () => { _ = proposals.parse(typed, recorded) })
   }
 }
 

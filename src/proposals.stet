@@ -3,6 +3,7 @@ import ./editions { Edition, latest }
 import ./fields { Fields }
 import ./headings
 import ./paper { Line, Section }
+import ./recorded_editions { RecordedEditions }
 
 // The draft goes through reading 1, and then through as many more as the meetings take it to.
 pub type Reading = Int where it >= 1
@@ -57,38 +58,7 @@ const field_names: [Str] = [
   "append paragraph", "substitute", "removes", "adds", "follows", "text", "reading",
 ]
 
-// How the articles of draft.txt and the proposals that a meeting has received were read.
-pub type Received {
-  proposals: Map<Text, Edition> = Map(),           // by id
-  targets: Map<(Reading, Text), Edition> = Map(),  // by name, as it's spelled and with plain spaces
-  spellings: Set<Text> = Set(),                    // of those names, and of new articles'
-}
-
-pub fn Received.new() -> Received { Received {} }
-
-pub fn Received.add_proposal(edit self, proposal: Proposal) {
-  @proposals[proposal.id] = proposal.edition
-  @add_target(proposal.reading, proposal.id, proposal.edition)
-  if proposal.request is :add(article) { @spellings.add(paper.label(article.heading)) }
-}
-
-pub fn Received.add_target(edit self, reading: Reading, name: Str, edition: Edition) {
-  _ = @targets.get_or_insert((reading, paper.plain_spaced(name)), edition)
-  @targets[(reading, name)] = edition
-  @spellings.add(name)
-}
-
-// The id itself may read differently in each edition.
-fn Received.edition_of(self, section: Section) -> Edition {
-  for edition in Edition.all {
-    heading = paper.plain_spaced(section.typed_heading, edition.spaces)
-    if @proposals.get(paper.label(heading)) == edition { return edition }
-  }
-
-  latest
-}
-
-pub fn parse(contents: Str, received: Received = Received()) -> List<Proposal> {
+pub fn parse(contents: Str, recorded: RecordedEditions = RecordedEditions()) -> List<Proposal> {
   outline = paper.outline(contents)
   if outline.opening.first_where(
     line => not line.text.is_blank() and not line.text.starts_with("//")
@@ -96,11 +66,11 @@ pub fn parse(contents: Str, received: Received = Received()) -> List<Proposal> {
     fail stray.mistake(`begin each proposal with a line like "## A1: Shorter terms"`)
   }
 
-  outline.sections.map(section => parse_proposal(section, received))
+  outline.sections.map(section => parse_proposal(section, recorded))
 }
 
-fn parse_proposal(section: Section, received: Received) -> Proposal {
-  own = received.edition_of(section)
+fn parse_proposal(section: Section, recorded: RecordedEditions) -> Proposal {
+  own = recorded.of_proposal(section) else latest
   heading = section.heading(own.spaces)
   id = paper.label(heading)
   given = fields.parse(section.body.map(line => emptied_if_blank(line)), field_names, own.spaces)
@@ -110,10 +80,10 @@ fn parse_proposal(section: Section, received: Received) -> Proposal {
   }
 
   reading = parse_reading(given)
-  target = received.targets.get((reading, reference(given, "amends", received) else "")) else own
+  target = recorded.of_target(reading, reference(given, "amends", recorded) else "") else own
   editions = Editions { own, target }
 
-  (request, used) = parse_request(section, given, editions, received)
+  (request, used) = parse_request(section, given, editions, recorded)
   for field in given.all {
     if field.name is not "by" | "reading" and not used.any(name => name == field.name) {
       fail field.mistake("\"{field.name}:\" doesn't go with this proposal's other fields")
@@ -147,18 +117,18 @@ fn parse_request(
   section: Section,
   given: Fields,
   editions: Editions,
-  received: Received,
+  recorded: RecordedEditions,
 ) -> (Request, List<Text>) {
-  if reference(given, "removes", received) is some(target) { return (:remove(target), ["removes"]) }
+  if reference(given, "removes", recorded) is some(target) { return (:remove(target), ["removes"]) }
   if given.get("adds") is some(field) {
     heading = paper.plain_spaced(field.text(), field.spaces)
     if paper.label(heading).is_empty() { fail section.mistake("the new article has no name") }
     text = wording(given, "text", editions) else fail section.mistake(`a new article needs "text:"`)
-    article = NewArticle { heading, follows: reference(given, "follows", received), text }
+    article = NewArticle { heading, follows: reference(given, "follows", recorded), text }
     return (:add(article), ["adds", "follows", "text"])
   }
 
-  target = reference(given, "amends", received)
+  target = reference(given, "amends", recorded)
     else fail section.mistake(`a proposal needs "amends:", "removes:" or "adds:"`)
   if wording(given, "substitute", editions) is some(text) {
     return (:substitute(target, text), ["amends", "substitute"])
@@ -220,10 +190,8 @@ fn quotation(given: Fields, name: Str, editions: Editions) -> Text {
   paper.prose(field.body, editions.target.spaces, editions.target.clauses)
 }
 
-// A name that's copied from an earlier edition keeps its spaces, which may be all that tell it from
-// another.
-fn reference(given: Fields, name: Str, received: Received) -> Text? {
+// The article or the proposal that a field names.
+fn reference(given: Fields, name: Str, recorded: RecordedEditions) -> Text? {
   field = try given.get(name)
-  typed = paper.single_spaced(field.text())
-  if received.spellings.has(typed) { typed } else { paper.plain_spaced(typed, field.spaces) }
+  recorded.all_names.spelling(paper.single_spaced(field.text()), field.spaces)
 }

@@ -5,7 +5,8 @@ import ./draft { Draft }
 import ./editions { Edition }
 import ./paper { Mistake }
 import ./proceedings { Proceedings, Step }
-import ./proposals { Proposal, Received }
+import ./proposals { Proposal }
+import ./recorded_editions { RecordedEditions }
 
 // `draft` is that of reading 1, and `proposals` has just those that a meeting has received.
 pub data Record { draft: Draft, proposals: List<Proposal>, steps: List<Step> }
@@ -33,16 +34,12 @@ pub fn Record.draft_edition(self) -> Edition {
   if @steps.is_empty() { editions.latest } else { @draft.edition }
 }
 
-// How each article and proposal that's been received was read.
-pub fn Record.editions(self) -> Received {
-  var received = Received()
-  for proposal in @proposals { received.add_proposal(proposal) }
-  if @steps.is_empty() { return received }
-  for article in @draft.articles {
-    received.add_target(1, paper.label(article.heading), @draft.edition)
-  }
-
-  received
+pub fn Record.editions(self) -> RecordedEditions {
+  var recorded = RecordedEditions()
+  for proposal in @proposals { recorded.add_proposal(proposal) }
+  if @steps.is_empty() { return recorded }
+  for article in @draft.articles { recorded.add_article(article.heading, @draft.edition) }
+  recorded
 }
 
 // The draft is fixed once a meeting has opened on it.
