@@ -2,7 +2,7 @@
 import ./editions { Edition, latest }
 import ./fields { Fields }
 import ./headings
-import ./paper { Line, Section }
+import ./paper { Line, Mistake, Section }
 import ./recorded_editions { RecordedEditions }
 
 // The draft goes through reading 1, and then through as many more as the meetings take it to.
@@ -16,6 +16,8 @@ pub data Proposal {
   edition: Edition = :first,
   reading: Reading = 1,
 }
+
+pub fn Proposal.mistake(self, message: Str) -> Mistake { Mistake { message: "{@id}: {message}" } }
 
 // A target is an article's label or another proposal's id.
 pub type Request =

@@ -1,5 +1,3 @@
-import ./paper { Mistake }
-
 fn request(body: Str) -> Request { parse("## A1: Title\n{body}")[0].request }
 
 test "a proposal has an id, a title and perhaps a mover" {
