@@ -78,6 +78,8 @@ pub fn Proceedings.new(agenda: Frozen<Agenda>) -> Proceedings {
 
 pub fn Proceedings.reading(self) -> Reading { @business.agenda.reading }
 
+pub fn Proceedings.steps(self) -> List<Step> { @entries.map(entry => entry.step) }
+
 // For a reading that has begun.
 pub fn Proceedings.agenda_of(self, number: Reading) -> Frozen<Agenda> {
   if number == @reading() { @business.agenda } else { @earlier[number - 1] }
@@ -394,6 +396,41 @@ fn open_motion(current: Business, id: Str) -> Size {
   fail Refusal { message: "{id} isn't open." }
 }
 
+// A step that was refused as it was taken again, by its position.
+pub data OutOfOrder { at: Size, message: Text }
+
+// Takes the steps from the start, on the agenda of reading 1.
+pub fn replay(first: Frozen<Agenda>, steps: [Step]) -> Proceedings {
+  claim if succeeds { result.entries.map(entry => entry.step) == steps }
+
+  replay_until(first, steps, _ => false)
+}
+
+// The same, but it stops as soon as the business is as wanted.
+fn replay_until(
+  first: Frozen<Agenda>,
+  steps: [Step],
+  is_wanted: pure fn(Business) -> Bool,
+) -> Proceedings {
+  var held = Proceedings.new(first)
+  for at, step in steps {
+    if is_wanted(held.business) { break }
+    held.add(step) catch refusal { fail OutOfOrder { at, message: refusal.message } }
+  }
+
+  held
+}
+
+// Whether the business is as wanted now, or was before any of the steps.
+pub fn Proceedings.has_ever_had(self, is_wanted: pure fn(Business) -> Bool) -> Bool {
+  if is_wanted(@business) { return true }  // This is the usual case, and takes no replay.
+  stage = replay_until(@agenda_of(1), @steps(), is_wanted) catch refused {
+    panic("this step was taken before: {refused.message}")
+  }
+
+  stage.entries.size < @entries.size
+}
+
 // The same steps, on papers that also have these new proposals. None of them is received yet.
 pub fn Proceedings.replayed_with(self, new: [Proposal]) -> Proceedings {
   claim if succeeds {
@@ -408,13 +445,10 @@ pub fn Proceedings.replayed_with(self, new: [Proposal]) -> Proceedings {
   }
 
   first = @agenda_of(1)
-  var again = Proceedings.new(Frozen.of(Agenda.new(first.draft, first.proposals + new)))
-  for entry in @entries {
-    // Only a new proposal that doesn't fit its reading can stop a step that was taken before.
-    again.add(entry.step) catch misfit { fail Mistake { message: misfit.message } }
-  }
+  plan = Agenda.new(first.draft, first.proposals + new)
 
-  again
+  // Only a new proposal that doesn't fit its reading can stop a step that was taken before.
+  replay(Frozen.of(plan), @steps()) catch misfit { fail Mistake { message: misfit.message } }
 }
 
 // Takes a step that receives whatever is new in the papers, if a meeting is in session.
@@ -455,9 +489,7 @@ pub fn Proceedings.undone(self) -> Proceedings {
     fail Refusal { message: "Meeting {number} was adjourned, and that can't be undone." }
   }
 
-  var earlier = Proceedings.new(@agenda_of(1))
-  for entry in @entries[..end] { earlier.add(entry.step) }
-  earlier
+  replay(@agenda_of(1), @steps()[..end]) catch refused { fail Refusal { message: refused.message } }
 }
 
 // The rest of this file is for claims.

@@ -25,7 +25,7 @@ pub fn of(held: Proceedings) -> Record {
   Record {
     draft: plan.draft,
     proposals: plan.proposals.filter(proposal => received.has(proposal.id)),
-    steps: held.entries.map(entry => entry.step),
+    steps: held.steps(),
   }
 }
 
@@ -75,12 +75,7 @@ pub fn Record.replay(self, take plan: Agenda) -> Proceedings {
   // No step is skipped, even one that's refused.
   claim if succeeds { result.entries.map(entry => entry.step) == @steps }
 
-  var held = Proceedings.new(Frozen.of(plan))
-  for index, step in @steps {
-    held.add(step) catch refusal {
-      fail Mistake { message: "step {index + 1} is out of order. {refusal.message}" }
-    }
+  proceedings.replay(Frozen.of(plan), @steps) catch refused {
+    fail Mistake { message: "step {refused.at + 1} is out of order. {refused.message}" }
   }
-
-  held
 }

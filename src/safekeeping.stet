@@ -89,17 +89,5 @@ fn Found.has_other_working_draft(self, held: Proceedings) -> Bool {
   has_empty_minutes = text.cut_bytes("\n# ").1?.cut('\n').0 is some(title)
     and @minutes.contents() == concat([minutes_title, title, "\n"])
   if held.entries.is_empty() and has_empty_minutes { return false }
-  not was_working_draft(held, text)
-}
-
-fn was_working_draft(held: Proceedings, text: [u8]) -> Bool {
-  // It's nearly always the latest, which takes no replay.
-  if text == documents.working_draft(held.business).bytes { return true }
-  var earlier = Proceedings.new(held.agenda_of(1))
-  for entry in held.entries {
-    if text == documents.working_draft(earlier.business).bytes { return true }
-    earlier.add(entry.step) catch refusal { panic("this step was taken before: {refusal.message}") }
-  }
-
-  false
+  not held.has_ever_had(business => text == documents.working_draft(business).bytes)
 }
