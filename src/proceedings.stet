@@ -1,5 +1,7 @@
 // The meetings, as a list of steps. Everything else follows from the papers and that list, so a
 // step is checked in the same way whether the chair has just taken it or it's read from the record.
+part proceedings_spec
+
 import time { Date }
 import ./agenda { Agenda }
 import ./amended_text { next_draft }
@@ -145,97 +147,18 @@ pub fn next_agenda(current: Business) -> Agenda {
   Agenda.new(next_draft(current), current.agenda.proposals, current.agenda.reading + 1)
 }
 
-// A step that's refused changes nothing.
+// A step that's refused changes nothing. The other rules are spelled out in proceedings_spec.stet.
 pub fn Proceedings.add(edit self, step: Step) {
   spec before = old self
   claim if fails { identical(self, before) }
-  claim if succeeds {
-    @entries.map(entry => entry.step) == before.entries.map(entry => entry.step) + [step]
-  }
-
-  // A roll call is counted by its meeting's rules, a consent adopts the question, and no other step
-  // adopts anything. A new reading starts with nothing decided.
-  claim if succeeds and step is :voted(call) {
-    before.meeting() is some(current)
-      and is_counted(before.business, @business, call, current.rules)
-  } else if succeeds and step is :consented(id) {
-    before.business.question() is some(at)
-      and @business.agenda.motions[at].id == id
-      and is_adoption_of(before.business, @business, at)
-      and @business.standings[at] is :adopted(:by_consent(_))
-  } else if @reading() != before.reading() {
-    every standing in @business.standings { not standing.is_settled() }
-  } else {
-    adopted_in(@business.standings) == adopted_in(before.business.standings)
-  }
-
-  // The next reading begins just if a roll call carries it, with the majority for an amendment.
-  claim if succeeds and step is :voted_on_reading(call) {
-    before.meeting() is some(current)
-      and leaves_nothing_behind(before.business)
-      and session(before.entries) is some(told)
-      and told.admits(call.votes)
-      and call.votes.size == current.rules.members.size
-      and @reading()
-        == if passes(Roll { rules: current.rules, votes: call.votes }, :amendment) {
-          before.reading() + 1
-        } else {
-          before.reading()
-        }
-  } else {
-    @reading() == before.reading()
-  }
-
-  // It starts from the working draft. All that the minutes tell of earlier steps is left as it was.
-  claim if @reading() != before.reading() {
-    identical(@earlier, before.earlier + [before.business.agenda])
-      and if next_draft(before.business) returns left { @business.agenda.draft == left }
-  } else {
-    identical(@earlier, before.earlier) and identical(@business.agenda, before.business.agenda)
-  }
-
-  claim if succeeds { identical(@entries[..before.entries.size], before.entries) }
-
-  // No business is done without a quorum, and with one, a proper roll call is never refused.
-  claim if succeeds
-      and step is :voted(_) | :consented(_) | :voted_on_reading(_) | :postponed(_) | :withdrawn(_) {
-    before.meeting() is some(current) and current.has_quorum()
-  }
-
-  claim if step is :voted(call) and before.is_proper(call) { succeeds }
-  claim if step is :voted_on_reading(call) and before.is_proper_motion(call) {
-    if next_agenda(before.business) returns _ { succeeds }
-  }
-
-  // Consent is refused just if those present are too few for the quorum or the majority.
-  claim if step is :consented(id)
-      and before.meeting() is some(current)
-      and before.business.question() is some(at)
-      and before.business.agenda.find(id) == at {
-    consent = Consent { rules: current.rules, present: current.attendance() }
-    succeeds == suffices(consent, stake_of(before.business.agenda.motions[at]))
-  }
-
-  // What's postponed returns just when a meeting opens, and the next one always can.
-  claim if succeeds and step is :postponed(id) {
-    @business.agenda.find(id) is some(at) and @business.standings[at] is :postponed
-  }
-
-  claim if succeeds and step is :opened(_) {
-    @business.standings == before.business.standings.map(was => if was is :postponed {
-      Standing.pending
-    } else {
-      was
-    })
-  } else {
-    stays_postponed(before.business, @business)
-  }
-
-  claim if step is :adjourned { succeeds == (before.meeting() is not none) }
-  claim if step is :opened(opening) and opening.present.size == opening.rules.members.size {
-    charter = before.business.standings[before.business.agenda.last()]
-    succeeds == (before.meeting() is none and charter is not :adopted(_))
-  }
+  claim if succeeds { extends_the_past(before, step, self) }
+  claim if succeeds { has_its_quorum(before, step) }
+  claim if succeeds { adopts_as_voted(before, step, self) }
+  claim if succeeds { begins_reading_as_voted(before, step, self) }
+  claim if succeeds { carries_the_text_over(before, self) }
+  claim if succeeds { postpones_until_next_meeting(before, step, self) }
+  claim if must_be_taken(before, step) { succeeds }
+  claim if must_be_refused(before, step) { fails }
 
   var after = copy @business
   meeting = @carry_out(step, edit after)
@@ -490,118 +413,4 @@ pub fn Proceedings.undone(self) -> Proceedings {
   }
 
   replay(@agenda_of(1), @steps()[..end]) catch refused { fail Refusal { message: refused.message } }
-}
-
-// The rest of this file is for claims.
-
-spec data Session { rules: Rules, present: List<Bool> }
-
-// The meeting that's in session, by the steps alone.
-spec fn session(entries: [Frozen<Entry>]) -> Session? {
-  latest = entries.last() else return none
-  if latest.step is :opened(opening) {
-    return Session { rules: opening.rules, present: opening.present }
-  }
-
-  earlier = session(entries[..entries.size - 1]) else return none
-  match latest.step {
-    :attendance(present) => Session { ..earlier, present }
-    :voted(call) => Session { ..earlier, present: call.votes.map(vote => vote is not :absent) }
-    :voted_on_reading(call) => Session {
-      ..earlier,
-      present: call.votes.map(vote => vote is not :absent),
-    }
-    :adjourned => none
-    else => earlier
-  }
-}
-
-spec fn Session.admits(self, votes: [Vote]) -> Bool {
-  votes.size == @rules.members.size
-    and every member, vote in votes { vote is :absent or @present.get(member) == true }
-}
-
-spec fn has_roll_call(entries: [Frozen<Entry>], id: Str, roll: Roll) -> Bool {
-  latest = entries.last() else return false
-  earlier = entries[..entries.size - 1]
-  has_roll_call(earlier, id, roll) or is_roll_call(earlier, latest.step, id, roll)
-}
-
-spec fn is_roll_call(earlier: [Frozen<Entry>], step: Step, id: Str, roll: Roll) -> Bool {
-  (:voted(call), some(meeting)) = (step, session(earlier)) else return false
-  call.id == id
-    and call.votes == roll.votes
-    and roll.rules == meeting.rules
-    and meeting.admits(roll.votes)
-}
-
-spec fn has_consent(entries: [Frozen<Entry>], id: Str, consent: Consent) -> Bool {
-  latest = entries.last() else return false
-  earlier = entries[..entries.size - 1]
-  has_consent(earlier, id, consent) or is_consent(earlier, latest.step, id, consent)
-}
-
-spec fn is_consent(earlier: [Frozen<Entry>], step: Step, id: Str, consent: Consent) -> Bool {
-  (:consented(asked), some(meeting)) = (step, session(earlier)) else return false
-  asked == id
-    and consent.rules == meeting.rules
-    and consent.present == meeting.present.count(is_present => is_present)
-}
-
-// Each meeting that was adjourned still has just the steps that it had.
-pub spec fn keeps_adjourned_meetings(before: Proceedings, after: Proceedings) -> Bool {
-  every end, entry in before.entries {
-    if entry.step is :adjourned {
-      end < after.entries.size
-        and every at in 0..=end { after.entries[at].step == before.entries[at].step }
-    }
-  }
-}
-
-spec fn stays_postponed(before: Business, after: Business) -> Bool {
-  every at, was in before.standings {
-    if was is :postponed {
-      after.standings.get(at) is some(:postponed | :withdrawn | :set_aside(_))
-    }
-  }
-}
-
-// The call was on the question before the meeting, which is adopted just if these rules say so.
-spec fn is_counted(
-  before: Business,
-  after: Business,
-  call: RollCall,
-  rules: Frozen<Rules>,
-) -> Bool {
-  at = before.question() else return false
-  motion = before.agenda.motions[at]
-  motion.id == call.id
-    and is_vote_on(before, after, at)
-    and call.votes.size == rules.members.size
-    and (after.standings[at] is :adopted(_))
-      == passes(Roll { rules, votes: call.votes }, stake_of(motion))
-    and if after.standings[at] is :adopted(how) {
-      how is :by_roll_call(_) and is_adoption_of(before, after, at)
-    }
-}
-
-spec fn Proceedings.is_proper(self, call: RollCall) -> Bool {
-  (some(meeting), some(current)) = (@meeting(), session(@entries)) else return false
-  at = @business.question() else return false
-  meeting.has_quorum() and @business.agenda.find(call.id) == at and current.admits(call.votes)
-}
-
-// No proposal is open, and the charter is neither postponed nor adopted.
-spec fn leaves_nothing_behind(current: Business) -> Bool {
-  last = current.agenda.last()
-  current.standings[last] is not :postponed | :adopted(_)
-    and every at in 0..last { not current.standings[at].is_open() }
-}
-
-spec fn Proceedings.is_proper_motion(self, call: ReadingCall) -> Bool {
-  (some(meeting), some(current)) = (@meeting(), session(@entries)) else return false
-  meeting.has_quorum()
-    and leaves_nothing_behind(@business)
-    and call.reading == @reading() + 1
-    and current.admits(call.votes)
 }
