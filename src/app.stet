@@ -2,6 +2,7 @@
 import time { Date }
 import ./agenda { final_id }
 import ./ballot { Ballot }
+import ./business { stake_of }
 import ./folder
 import ./phrases
 import ./proceedings {
@@ -10,7 +11,7 @@ import ./proceedings {
 import ./proposals { Proposal }
 import ./record
 import ./safekeeping { Found, Known }
-import ./voting { Rules }
+import ./voting { Rules, Stake }
 
 const nothing_to_put = "No more questions can be put at this meeting."
 const only_a_reading = "Press r to call the roll on a further reading."
@@ -24,12 +25,19 @@ pub data Register { members: List<Text>, present: List<Bool>, cursor: Size = 0 }
 // What the chair is asked to confirm.
 pub type Action = consent | withdraw | adjourn | undo
 
+// What a roll is called on.
+pub type Subject =
+  | question  // which is the motion that's selected
+  | further_reading
+
 pub type Mode =
   | floor
   | attendance(Register)
-  | roll_call(Ballot)     // on the motion that's selected
-  | reading_call(Ballot)  // on taking the draft to the next reading
+  | roll_call(subject: Subject, ballot: Ballot)
   | confirming(Action)
+
+// What the chair can do to the proceedings.
+type Move = step(Step) | undo
 
 pub data Notice { text: Text = "", is_warning: Bool = false }
 
@@ -66,8 +74,8 @@ pub type App {
     }
   }
   // A meeting opens only on the rules, the draft and the proposals that the folder has just then.
-  claim every method except [perform] {
-    before App.perform(_, step) {
+  claim every method {
+    before App.with_step(_, step) {
       if step is :opened(opening) {
         last folder.load(_) returned papers
           and papers.rules == opening.rules
@@ -76,15 +84,15 @@ pub type App {
     }
   }
   // A further reading is recorded only if the folder still has the proposals that it started with.
-  claim every method except [perform] {
-    before App.perform(_, step) {
+  claim every method {
+    before App.with_step(_, step) {
       if step is :voted_on_reading(_) {
         last folder.read_proposals(_, _) returned found and found == old @written
       }
     }
   }
   // So is a vote on the charter.
-  claim every method except [perform, with_step] {
+  claim every method {
     before App.with_step(_, step) {
       if is_on_charter(step) {
         last folder.read_proposals(_, _) returned found and found == old @written
@@ -201,15 +209,91 @@ fn App.show_question(edit self) {
   @selected = business.question() else business.agenda.last()
 }
 
+// Every step and undo that the chair makes comes through here.
+fn App.perform(edit self, move: Move) {
+  next = @after(move) catch refusal { return @abandon(refusal.message) }
+  announcement = match move {
+    :step(_) => news(next, @held.entries.size)
+    :undo => "Undone: {@last_summary()}"
+  }
+
+  @commit(next, announcement)
+}
+
+// The proceedings as the move would leave them. This and the checks below fail with a Refusal.
+fn App.after(self, move: Move) -> Proceedings {
+  after_receiving(match move {
+    :step(step) => {
+      @check_papers_for(step)
+      @with_step(step)
+    }
+    :undo => @held.undone()
+  })
+}
+
 fn App.with_step(self, step: Step) -> Proceedings {
   var next = copy @held
   next.add(step)
-  after_receiving(next)
+  next
 }
 
-fn App.perform(edit self, step: Step) {
-  next = @with_step(step) catch refusal { return @refuse(refusal.message) }
-  @commit(next, news(next, @held.entries.size))
+// The secretary may have edited the papers since they were loaded, which stops these steps.
+fn App.check_papers_for(self, step: Step) {
+  match step {
+    :opened(opening) => @check_papers(opening.rules)
+    :voted(call) => @check_proposals_if_on_charter(call.id)
+    :consented(id) => @check_proposals_if_on_charter(id)
+    :voted_on_reading(_) => _ = @meeting_for_further_reading()
+    :received(_) | :attendance(_) | :postponed(_) | :withdrawn(_) | :adjourned => {}
+  }
+}
+
+fn App.check_papers(self, rules: Rules) {
+  message = "The papers have changed. Quit and start again, to open the meeting on them."
+  papers = folder.load(@path) catch problem {
+    fail Refusal { message: "{message}\n{problem.message}" }
+  }
+
+  if papers.rules != rules or papers.held != @held { fail Refusal { message } }
+}
+
+// The charter isn't put over a proposal that the meeting hasn't seen.
+fn App.check_proposals_if_on_charter(self, id: Str) {
+  if id == final_id { @check_proposals("put the charter") }
+}
+
+fn App.check_proposals(self, purpose: Str) {
+  message = "The proposals have changed. Quit and start again, to {purpose}."
+  written = folder.read_proposals(@path, record.of(@held)) catch problem {
+    fail Refusal { message: "{message}\n{problem.message}" }
+  }
+
+  if Frozen.of(written) != @written { fail Refusal { message } }
+}
+
+// The next reading receives the proposals as they were loaded. If the secretary had edited one
+// since, the next start would refuse that edit.
+fn App.meeting_for_further_reading(self) -> Meeting {
+  claim if succeeds { @held.meeting() == result }
+
+  meeting = @held.meeting_for_further_reading()
+  @check_proposals("move the reading on them")
+  _ = proceedings.next_agenda(@held.business) catch misfit {
+    number = @held.reading() + 1
+    fail Refusal {
+      message: "A proposal for reading {number} doesn't fit the working draft.\n{misfit.message}",
+    }
+  }
+
+  meeting
+}
+
+// The meeting, and the question that a roll call or a consent would be on.
+fn App.question_to_put(self) -> (Meeting, Size) {
+  meeting = @held.quorate_meeting()
+  if @held.has_failed() { fail Refusal { message: only_a_reading } }
+  question = @held.business.question() else fail Refusal { message: nothing_to_put }
+  (meeting, question)
 }
 
 // Nothing is announced until it's saved. If the save fails, the screen stays as it is, so that the
@@ -261,7 +345,10 @@ fn App.write_documents(edit self) {
 
 // Between meetings, this is the first step toward opening one, and everyone starts as absent.
 pub fn App.begin_attendance(edit self) {
-  if @held.meeting() is none and @why_not_open() is some(reason) { return @refuse(reason) }
+  if @held.meeting() is none {
+    @check_papers(@rules) catch refusal { return @refuse(refusal.message) }
+  }
+
   @notice = Notice {}
   @mode = :attendance(
     if @held.meeting() is some(meeting) {
@@ -273,100 +360,71 @@ pub fn App.begin_attendance(edit self) {
 }
 
 pub fn App.record_attendance(edit self, present: [Bool], today: Date) {
-  if @held.meeting() is not none { return @perform(:attendance(present)) }
-  if @why_not_open() is some(reason) { return @abandon(reason) }
-  @perform(:opened(Opening { date: today, rules: @rules, present }))
-}
+  step: Step = if @held.meeting() is none {
+    :opened(Opening { date: today, rules: @rules, present })
+  } else {
+    :attendance(present)
+  }
 
-// The secretary may have edited the papers since they were loaded.
-fn App.why_not_open(self) -> Text? {
-  message = "The papers have changed. Quit and start again, to open the meeting on them."
-  papers = folder.load(@path) catch problem { return "{message}\n{problem.message}" }
-  if Frozen.of(papers.rules) == @rules and papers.held == @held { return none }
-  message
+  @perform(:step(step))
 }
 
 // If the chair has been looking at another motion, this only goes back to the question, so that a
 // roll is never called on wording that wasn't on the screen.
 pub fn App.begin_roll_call(edit self) {
-  claim if old @mode is :floor and @mode is :roll_call(begun) {
-    @held.business.question() == @selected and @held.meeting() == begun.meeting
+  claim if old @mode is :floor and @mode is :roll_call(subject, begun) {
+    subject is :question
+      and @held.business.question() == @selected
+      and @held.meeting() == begun.meeting
   }
 
-  meeting = @held.quorate_meeting() catch refusal { return @refuse(refusal.message) }
-  if @held.has_failed() { return @refuse(only_a_reading) }
-  question = @held.business.question() else return @refuse(nothing_to_put)
+  (meeting, question) = @question_to_put() catch refusal { return @refuse(refusal.message) }
   if @selected != question {
     @selected = question
     @notice = Notice { text: "This question comes first. Press Enter to call the roll on it." }
     return
   }
 
-  @check_question() catch refusal { return @refuse(refusal.message) }
+  @check_proposals_if_on_charter(@selected_id()) catch refusal { return @refuse(refusal.message) }
   @notice = Notice {}
-  @mode = :roll_call(Ballot.new(meeting))
-}
-
-pub fn App.record_roll_call(edit self, ballot: Ballot) {
-  // What's recorded is the ballot's answers, on the motion that's on show.
-  claim before App.perform(_, step) {
-    shown = (old @held).business.agenda.motions.get(old @selected)
-    step is :voted(call) and ballot.is_told_by(call.votes) and shown?.id == call.id
-  }
-
-  roll = ballot.roll() else return @refuse(not_all_answered)
-  @check_question() catch refusal { return @abandon(refusal.message) }
-  @perform(:voted(RollCall { id: @selected_id(), votes: roll.votes }))
-}
-
-// The charter isn't put over a proposal that the meeting hasn't seen.
-fn App.check_question(self) {
-  if @selected_id() == final_id { @check_proposals("put the charter") }
-}
-
-fn App.check_proposals(self, purpose: Str) {
-  message = "The proposals have changed. Quit and start again, to {purpose}."
-  written = folder.read_proposals(@path, record.of(@held)) catch problem {
-    fail Refusal { message: "{message}\n{problem.message}" }
-  }
-
-  if Frozen.of(written) != @written { fail Refusal { message } }
+  @mode = :roll_call(:question, Ballot.new(meeting))
 }
 
 pub fn App.begin_reading_call(edit self) {
-  claim if old @mode is :floor and @mode is :reading_call(begun) {
-    @held.meeting() == begun.meeting
+  claim if old @mode is :floor and @mode is :roll_call(subject, begun) {
+    subject is :further_reading and @held.meeting() == begun.meeting
   }
 
   meeting = @meeting_for_further_reading() catch refusal { return @refuse(refusal.message) }
-  (@mode, @notice) = (:reading_call(Ballot.new(meeting)), Notice {})
+  (@mode, @notice) = (:roll_call(:further_reading, Ballot.new(meeting)), Notice {})
 }
 
-pub fn App.record_reading_call(edit self, ballot: Ballot) {
-  claim before App.perform(_, step) {
-    step is :voted_on_reading(call) and ballot.is_told_by(call.votes)
+pub fn App.stake(self, subject: Subject) -> Stake {
+  match subject {
+    :question => stake_of(@held.business.agenda.motions[@selected])
+    :further_reading => :amendment
   }
-
-  roll = ballot.roll() else return @refuse(not_all_answered)
-  _ = @meeting_for_further_reading() catch refusal { return @abandon(refusal.message) }
-  @perform(:voted_on_reading(ReadingCall { reading: @held.reading() + 1, votes: roll.votes }))
 }
 
-// The next reading receives the proposals as they were loaded. If the secretary had edited one
-// since, the next start would refuse that edit.
-fn App.meeting_for_further_reading(self) -> Meeting {
-  claim if succeeds { @held.meeting() == result }
-
-  meeting = @held.meeting_for_further_reading()
-  @check_proposals("move the reading on them")
-  _ = proceedings.next_agenda(@held.business) catch misfit {
-    number = @held.reading() + 1
-    fail Refusal {
-      message: "A proposal for reading {number} doesn't fit the working draft.\n{misfit.message}",
+pub fn App.record_roll_call(edit self, subject: Subject, ballot: Ballot) {
+  // What's recorded is the ballot's answers, on the motion that's on show.
+  claim before App.perform(_, move) {
+    if subject is :question {
+      shown = (old @held).business.agenda.motions.get(old @selected)
+      move is :step(:voted(call)) and ballot.is_told_by(call.votes) and shown?.id == call.id
+    } else {
+      move is :step(:voted_on_reading(call)) and ballot.is_told_by(call.votes)
     }
   }
 
-  meeting
+  roll = ballot.roll() else return @refuse(not_all_answered)
+  step: Step = match subject {
+    :question => :voted(RollCall { id: @selected_id(), votes: roll.votes })
+    :further_reading =>
+      :voted_on_reading(ReadingCall { reading: @held.reading() + 1, votes: roll.votes })
+  }
+
+  @perform(:step(step))
 }
 
 // If the chair has been looking at another motion, the question comes back on show with the prompt.
@@ -375,17 +433,16 @@ pub fn App.ask_for_consent(edit self) {
     @held.business.question() == @selected
   }
 
-  _ = @held.quorate_meeting() catch refusal { return @refuse(refusal.message) }
-  if @held.has_failed() { return @refuse(only_a_reading) }
-  @selected = @held.business.question() else return @refuse(nothing_to_put)
+  (_, question) = @question_to_put() catch refusal { return @refuse(refusal.message) }
+  @selected = question
   @ask(:consent)
 }
 
-pub fn App.postpone(edit self) { @perform(:postponed(@selected_id())) }
+pub fn App.postpone(edit self) { @perform(:step(:postponed(@selected_id()))) }
 
 // Refuses at once what would be out of order after it was confirmed.
 pub fn App.ask(edit self, action: Action) {
-  _ = @after(action) catch refusal { return @refuse(refusal.message) }
+  _ = @after(@move_for(action)) catch refusal { return @refuse(refusal.message) }
   (@mode, @notice) = (:confirming(action), Notice {})
 }
 
@@ -408,22 +465,15 @@ pub fn App.confirm(edit self, action: Action) {
     }
   }
 
-  next = @after(action) catch refusal { return @abandon(refusal.message) }
-  @commit(
-    next,
-    if action is :undo { "Undone: {@last_summary()}" } else { news(next, @held.entries.size) },
-  )
+  @perform(@move_for(action))
 }
 
-fn App.after(self, action: Action) -> Proceedings {
+fn App.move_for(self, action: Action) -> Move {
   match action {
-    :consent => {
-      @check_question()
-      @with_step(:consented(@selected_id()))
-    }
-    :withdraw => @with_step(:withdrawn(@selected_id()))
-    :adjourn => @with_step(:adjourned)
-    :undo => after_receiving(@held.undone())
+    :consent => :step(:consented(@selected_id()))
+    :withdraw => :step(:withdrawn(@selected_id()))
+    :adjourn => :step(:adjourned)
+    :undo => :undo
   }
 }
 

@@ -5,7 +5,7 @@ import extra/term_ui as ui
 import extra/tui { Style }
 import ./app { Action, App }
 import ./ballot { Ballot }
-import ./business { Business, stake_of }
+import ./business { Business }
 import ./phrases
 import ./question_view
 import ./voting { Stake, Vote }
@@ -22,10 +22,10 @@ pub fn show(edit app: App, today: Date) {
     match app.mode {
       :floor | :confirming(_) => queue(edit app, question)
       :attendance(_) => attendance_sheet(edit app, today)
-      :roll_call(_) | :reading_call(_) => roll_call(edit app)
+      :roll_call(_, _) => roll_call(edit app)
     }
 
-    if app.mode is :reading_call(_) {
+    if app.mode is :roll_call(:further_reading, _) {
       question_view.show_reading_motion(app.held.business)
     } else {
       question_view.show(app.held.business, app.selected, question == app.selected)
@@ -197,12 +197,7 @@ fn roll_call(edit app: App) {
         | (:char('x'), :absent)
   }
 
-  (shown, stake): (Ballot, Stake) = match app.mode {
-    :roll_call(begun) => (begun, stake_of(app.held.business.agenda.motions[app.selected]))
-    :reading_call(begun) => (begun, :amendment)
-    else => return
-  }
-
+  :roll_call(subject, shown) = app.mode else return
   var ballot = copy shown
   ui.panel("Roll call", width: side_width, () => {
     cursor = ui.list("roll", ballot.answers.size + 1, ballot.cursor, row => {
@@ -218,7 +213,7 @@ fn roll_call(edit app: App) {
 
     ballot.cursor = cursor
     ui.separator()
-    running_count(ballot, stake)
+    running_count(ballot, app.stake(subject))
   })
 
   for vote in Vote.all {
@@ -226,12 +221,8 @@ fn roll_call(edit app: App) {
   }
 
   if ui.is_pressed(:backspace, help: "back") { ballot.back() }
-  is_on_reading = app.mode is :reading_call(_)
-  app.mode = if is_on_reading { :reading_call(ballot) } else { :roll_call(ballot) }
-  if ui.is_pressed(:enter, help: "record") {
-    if is_on_reading { app.record_reading_call(ballot) } else { app.record_roll_call(ballot) }
-  }
-
+  app.mode = :roll_call(subject, ballot)
+  if ui.is_pressed(:enter, help: "record") { app.record_roll_call(subject, ballot) }
   if ui.is_pressed(:escape, help: "cancel") { app.cancel() }
 }
 

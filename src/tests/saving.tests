@@ -118,7 +118,7 @@ test "whatever keys are pressed on any screen, a restart finds what was on it" (
   var chair = Chair((Int(columns % 120), Int(rows % 40)))
   for choice in choices.first_items(25) {
     _ = chair.press(phrasebook[choice % phrasebook.size])
-    if chair.app.mode is :roll_call(_) | :confirming(:consent) {
+    if chair.app.mode is :roll_call(_, _) | :confirming(:consent) {
       expect chair.app.held.business.question() == chair.app.selected
     }
   }
