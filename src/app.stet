@@ -104,6 +104,10 @@ spec fn is_on_charter(step: Step) -> Bool {
   (step is :voted(call) and call.id == final_id) or (step is :consented(id) and id == final_id)
 }
 
+spec fn was_just_read(judged: Found) -> Bool {
+  last folder.read_documents(_) returned found and found == judged
+}
+
 spec fn was_saved(held: Proceedings) -> Bool {
   any folder.save_record(_, _, saved) returned _ { identical(saved, held) }
 }
@@ -122,6 +126,7 @@ pub fn App.new(path: Path, papers: folder.Papers, today: Date) -> App {
 
   claim before folder.write_documents(_, _) { folder.keep_unrecorded returned _ }
   claim if succeeds and result.output is :safe(_) { folder.keep_unrecorded returned _ }
+  claim before folder.keep_unrecorded(_, judged, _) { was_just_read(judged) }
 
   var app = App {
     path,
@@ -326,6 +331,9 @@ fn App.keep_unrecorded(edit self, recorded: Proceedings) {
 }
 
 fn App.write_documents(edit self) {
+  // What's judged for keeping is what the folder has just then.
+  claim before folder.keep_unrecorded(_, judged, _) { was_just_read(judged) }
+
   {
     if @output is :in_doubt(_) {
       @output = Frozen.of(Known.in_doubt(folder.read_documents(@path)))
