@@ -44,7 +44,8 @@ A vote is a roll call or a unanimous consent.
 - Short of an adjournment, undo goes back any number of steps, even past the charter's adoption or the
   meeting's opening, and leaves no trace in the minutes.
 - Quitting doesn't adjourn. A roll call that hasn't been recorded is dropped.
-- A further reading can begin with no proposals, and even with no articles.
+- A further reading can begin with no proposals, and even with no articles. The motion for it is refused
+  if one of its proposals doesn't fit the working draft.
 
 ### The order of business, and what's moot
 - Business goes through the charter from the top. For one target, the proposal that goes furthest
@@ -65,8 +66,8 @@ A vote is a roll call or a unanimous consent.
 ### The amended text
 - A proposal quotes another as that was first written, and an article as the reading began. So it
   can't amend words that an amendment put in during the same reading.
-- A substitute or a removal overrides the changes already made to its target. But a substitute can't
-  replace words that another substitute or a new article brought in the same reading.
+- A removal overrides the changes already made to its article, as a substitute does. But a substitute
+  can't replace words that another substitute or a new article brought in the same reading.
 - Wording from `insert:` or `append:` makes no paragraph break of its own, even if it begins as a clause
   does. It runs on from its neighbour, unless a break is left between them. So if all the words of an
   article's last paragraph are struck, what's appended is a paragraph in its place.
@@ -76,10 +77,10 @@ A vote is a roll call or a unanimous consent.
 - Words that are put in at one place come in this order, whenever they were adopted: a replacement,
   those placed by `after:`, those placed only by `before:` or appended, and new paragraphs. Ties go as
   handed in.
-- Articles are never renumbered, and headings can't be amended.
+- Headings can't be amended.
 
 ### The papers
-- In the list of members, a comma or a line break always ends a name.
+- In the list of members, a line break ends a name, as a comma does.
 - Only "##" in the first column begins an article. A quotation may begin as a heading does.
 - Quotations match whole words, with their case. A dash (—) separates words, and a hyphen or a slash
   doesn't. Line breaks and extra spaces don't count, and a no-break space becomes a plain one.
